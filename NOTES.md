@@ -1,0 +1,15 @@
+# Notes
+
+## Open questions
+- **May one corner be pinned to two?** The spec only refuses pins that cross. For now this is refused too, since such pins don't say which way round the corner should open. A caller who wants a corner to split lists it twice, and pins each copy.
+- **What does "keep their order" mean if one outline is listed clockwise and the other counterclockwise?** Following both lists would turn the shape inside out, so for now the second is walked backward. Pins cross if they cross on the shapes as drawn, whatever the lists' directions.
+- **Is a fraction below 0 or above 1 a "fraction of the change"?** For now it isn't, and passing one is the caller's mistake.
+
+## Rules that must always hold
+1. The first frame has every corner of my first outline, exactly, and the last frame has every corner of my second.
+2. Every frame has the same number of vertices.
+3. Matches keep their order around both outlines, and go round once.
+4. A pair that I pin is matched.
+5. Pins that would cross are refused, and good pins aren't.
+6. The shape doesn't shrivel on the way. A turned copy of a shape is reached by turning it.
+7. Every frame closes, and the shape never jumps, even at the very start and finish.
