@@ -1,0 +1,128 @@
+// Describes a closed outline by the lengths and headings of its edges.
+//
+// Edge k runs from corner k to the next. A *position* counts corners or edges without wrapping, so
+// that a walk can begin anywhere and go all the way round by counting up.
+import math { pi, tau }
+import vectors { Vec2 }
+
+pub type Point = Vec2<F64>
+
+// Detail below this share of the perimeter is taken for rounding error.
+pub const negligible = 1e-9
+
+pub type Winding = counterclockwise | clockwise
+
+pub type Outline {
+  pub readonly corners: List<Point>,
+  pub readonly perimeter: F64,
+  // The share of the perimeter that comes before each corner.
+  distances: List<F64>,
+  // Each edge's angle from the x axis. These don't wrap, so neighbors differ by the turn between
+  // them.
+  headings: List<F64>,
+  total_turn: F64,
+} where corners.size >= 1 and distances.size == corners.size and headings.size == corners.size
+
+// `winding` only settles which way the outline turns where it doubles straight back.
+pub fn Outline.new(take corners: List<Point>, winding: Winding) -> Outline {
+  require corners.size >= 1
+
+  sides = sides_of(corners)
+  lengths = sides.map(length_of)
+  perimeter = lengths.sum()
+
+  // An outline that's all in one place has no lengths to go by, so its edges share alike.
+  shares =
+    lengths.map(length => if perimeter > 0.0 { length / perimeter } else { 1.0 / F64(sides.size) })
+  var distances = List<F64>(), distance = 0.0
+  for share in shares {
+    distances.push(distance)
+    distance += share
+  }
+
+  directed = List.filled_by(sides.size, k => k).filter(k => lengths[k] / perimeter > negligible)
+  (headings, total_turn) = headings_of(sides, directed, winding)
+  Outline { corners, perimeter, distances, headings, total_turn }
+}
+
+pub fn Outline.size(self) -> Size { @corners.size }
+
+pub fn Outline.corner(self, position: Int) -> Point { @corners[position.floor_mod(@size())] }
+
+// Returns how far round the outline a corner is, where a whole lap is 1.
+pub fn Outline.distance(self, position: Int) -> F64 {
+  @distances[position.floor_mod(@size())] + F64(position.floor_div(@size()))
+}
+
+pub fn Outline.heading(self, position: Int) -> F64 {
+  @headings[position.floor_mod(@size())] + F64(position.floor_div(@size())) * @total_turn
+}
+
+// Returns the way that an outline runs round its area, or none if it has no area on balance, as
+// with a line or an even figure of eight.
+pub fn winding_of(corners: [Point]) -> Winding? {
+  perimeter = sides_of(corners).sum(length_of)
+  if perimeter == 0.0 { return none }
+
+  // Measuring in perimeters keeps the products from overflowing or vanishing.
+  offsets = corners.map(corner => (corner - corners[0]) / perimeter)
+  var area = 0.0
+  for k in 1..offsets.size { area += offsets[k - 1].cross(offsets[k]) / 2.0 }
+  if area.abs() < negligible { none } else if area > 0.0 { :counterclockwise } else { :clockwise }
+}
+
+// Vec2.length squares its parts, which fails on very large and very small outlines.
+pub fn length_of(side: Point) -> F64 { side.x.hypot(side.y) }
+
+// Returns the same angle, between -pi and pi.
+pub fn wrap_angle(angle: F64) -> F64 { angle - tau * (angle / tau).round() }
+
+pub fn sides_of(corners: [Point]) -> List<Point> {
+  List.filled_by(corners.size, k => corners[(k + 1) % corners.size] - corners[k])
+}
+
+// Returns each side's heading, and the sum of the turns. `directed` lists the sides that are long
+// enough to have a direction. The others fan out evenly across the turn that they sit in, so that a
+// repeated corner opens into a bevel.
+fn headings_of(sides: [Point], directed: [Int], winding: Winding) -> (List<F64>, F64) {
+  var headings = List.filled(sides.size, 0.0)
+  if directed.is_empty() { return (headings, 0.0) }
+
+  angles = directed.map(k => sides[k].y.atan2(sides[k].x))
+  var turns =
+    List.filled_by(angles.size, k => wrap_angle(angles[(k + 1) % angles.size] - angles[k]))
+  settle_reversals(edit turns, winding)
+  total_turn = tau * (turns.sum() / tau).round()
+
+  var heading = angles[0]
+  for k, first in directed {
+    next = if k + 1 < directed.size { directed[k + 1] } else { directed[0] + sides.size }
+    for position in first..next {
+      fanned = heading + turns[k] * F64(position - first) / F64(next - first)
+      headings[position % sides.size] = fanned - F64(position / sides.size) * total_turn
+    }
+
+    heading += turns[k]
+  }
+
+  (headings, total_turn)
+}
+
+// Where an outline doubles straight back, only rounding says whether it turned left or right, and
+// the wrong choice would make the morph unwind a loop that isn't there. So this treats each
+// reversal as a spike, which turns with the outline, until that makes more than one lap. The rest
+// are slits, and are told by the turns beside them.
+fn settle_reversals(edit turns: List<F64>, winding: Winding) {
+  sign = if winding is :counterclockwise { 1.0 } else { -1.0 }
+  count = turns.size
+  var reversals = List.filled_by(count, k => k).filter(k => turns[k].abs() > pi - negligible)
+  for k in reversals { turns[k] = sign * pi }
+
+  reversals.sort_by(k => -sign * (turns[(k + count - 1) % count] + turns[(k + 1) % count]))
+  var laps = (sign * turns.sum() / tau).round()
+  for k in reversals {
+    if laps <= 1.0 { break }
+    turns[k] = -sign * pi
+    laps -= 1.0
+  }
+}

@@ -1,0 +1,51 @@
+import vectors { vec2 }
+import ./shapes { points, polygon, rectangle }
+
+fn degrees(corners: [Point], winding: Winding = :counterclockwise) -> List<F64> {
+  outline = Outline.new(corners, winding)
+  List.filled_by(corners.size + 1, k => outline.heading(k).to_degrees().round())
+}
+
+test "distances and headings carry on past either end of a lap" {
+  outline = Outline.new(rectangle(3, 1), :counterclockwise)
+  expect outline.perimeter == 8.0
+  expect [-1, 0, 1, 2, 5].map(k => outline.distance(k)) == [-0.125, 0.0, 0.375, 0.5, 1.375]
+  expect [-1, 0, 3, 5].map(k => outline.heading(k).to_degrees().round())
+    == [-90.0, 0.0, 270.0, 450.0]
+  expect outline.corner(-1) == vec2(0.0, 1.0)
+}
+
+test "a repeated corner heads halfway between its neighbors" {
+  expect degrees(points([(0, 0), (0, 0), (1, 0), (1, 1), (1, 1), (0, 1)]))
+    == [-45.0, 0.0, 90.0, 135.0, 180.0, 270.0, 315.0]
+}
+
+test "a closing corner that misses by a rounding error adds no loop" {
+  corners = rectangle(1, 1) + [vec2(1e-16, -1e-17)]
+  expect degrees(corners) == [0.0, 90.0, 180.0, 270.0, 315.0, 360.0]
+}
+
+test "a line turns the way that it's told to" {
+  line = points([(0, 0), (1, 0)])
+  expect degrees(line) == [0.0, 180.0, 360.0]
+  expect degrees(line, :clockwise) == [0.0, -180.0, -360.0]
+}
+
+test "a spike turns with the outline, and a slit turns against it" {
+  corners =
+    points([(0, 0), (2, 0), (2, -1), (2, 0), (4, 0), (4, 4), (2, 4), (2, 3), (2, 4), (0, 4)])
+  expect degrees(corners) == [0.0, -90.0, 90.0, 0.0, 90.0, 180.0, 270.0, 90.0, 180.0, 270.0, 360.0]
+}
+
+test "the winding is found at any scale" {
+  scale = each(1e-300, 1.0, 1e280)
+  corners = polygon(5).map(corner => corner * scale)
+  expect winding_of(corners) == :counterclockwise
+  expect winding_of(corners.reversed()) == :clockwise
+}
+
+test "a point, a line and an even figure of eight have no winding" {
+  expect winding_of(points([(1, 1)])) is none
+  expect winding_of(points([(0, 0), (1, 2), (3, 6)])) is none
+  expect winding_of(points([(0, 0), (1, 1), (1, 0), (0, 1)])) is none
+}

@@ -1,0 +1,17 @@
+// Outlines and measurements that the tests share. They use none of the package's code.
+import math { tau }
+import vectors { Vec2, vec2 }
+
+type Point = Vec2<F64>
+
+pub fn points(pairs: [(Int, Int)]) -> List<Point> { pairs.map(((x, y)) => vec2(F64(x), F64(y))) }
+
+pub fn rectangle(width: Int, height: Int) -> List<Point> {
+  points([(0, 0), (width, 0), (width, height), (0, height)])
+}
+
+pub fn polygon(count: Size) -> List<Point> {
+  List.filled_by(count, k => direction(tau * F64(k) / F64(count)))
+}
+
+pub fn direction(angle: F64) -> Point { vec2(angle.cos(), angle.sin()) }
