@@ -15,3 +15,22 @@ pub fn polygon(count: Size) -> List<Point> {
 }
 
 pub fn direction(angle: F64) -> Point { vec2(angle.cos(), angle.sin()) }
+
+pub fn distance(a: Point, b: Point) -> F64 { (a.x - b.x).hypot(a.y - b.y) }
+
+pub fn perimeter(corners: [Point]) -> F64 {
+  List.filled_by(corners.size, k => distance(corners[k], corners[(k + 1) % corners.size])).sum()
+}
+
+// Returns the farthest that any vertex is from its counterpart, or infinity if one isn't finite.
+pub fn difference(a: [Point], b: [Point]) -> F64 {
+  require a.size == b.size
+
+  var farthest = 0.0
+  for k, point in a {
+    if not point.is_finite() or not b[k].is_finite() { return F64.infinity() }
+    farthest = max(farthest, distance(point, b[k]))
+  }
+
+  farthest
+}

@@ -1,0 +1,102 @@
+// Draws the outlines between two that have the same number of edges, by blending each edge's length
+// and heading. Headings don't wrap, so blending them blends the turns between the edges too.
+import vectors { vec2 }
+import ./outline { Point, length_of, sides_of }
+
+// How much of the gap in a blended outline is closed by swinging its edges, beside changing their
+// lengths. Lengths alone would keep every angle, but can't close a gap across a thin shape.
+const swing = 0.25
+
+pub data Edge { length: F64, heading: F64 }
+
+pub type Pose { edges: List<Edge>, perimeter: F64, center: Point }
+
+// `headings` has the heading of each edge, since one that has no length doesn't show it.
+pub fn Pose.new(vertices: [Point], headings: [F64]) -> Pose {
+  require vertices.size >= 1, headings.size == vertices.size
+
+  sides = sides_of(vertices)
+  edges =
+    List.filled_by(sides.size, k => Edge { length: length_of(sides[k]), heading: headings[k] })
+  Pose { edges, perimeter: edges.sum(edge => edge.length), center: balance(vertices).center }
+}
+
+// Returns the outline that's `fraction` of the way from one pose to another. Its perimeter and its
+// center change at an even rate.
+pub fn between(start: Pose, finish: Pose, fraction: F64) -> List<Point> {
+  require start.edges.size >= 1, finish.edges.size == start.edges.size
+
+  count = start.edges.size
+  center = start.center + (finish.center - start.center) * fraction
+  perimeter = mix(start.perimeter, finish.perimeter, fraction)
+  if perimeter == 0.0 { return List.filled(count, center) }
+
+  // The work is done at a perimeter of 1, so that no size of outline can overflow.
+  strokes = List.filled_by(count, k => {
+    (first, last) = (start.edges[k], finish.edges[k])
+    heading = mix(first.heading, last.heading, fraction)
+    Stroke {
+      length: mix(first.length, last.length, fraction) / perimeter,
+      direction: vec2(heading.cos(), heading.sin()),
+    }
+  })
+
+  vertices = draw_closed(strokes)
+  drawn = balance(vertices)
+
+  // Closing can shorten the outline, and this puts the length back.
+  length = if drawn.perimeter > 0.0 { drawn.perimeter } else { 1.0 }
+  vertices.map(vertex => center + (vertex - drawn.center) / length * perimeter)
+}
+
+pub fn mix(start: F64, finish: F64, fraction: F64) -> F64 { start + (finish - start) * fraction }
+
+data Stroke { length: F64, direction: Point }
+
+// Returns how far a stroke's end moves when it's pulled. Long strokes give more than short ones,
+// and all give more along their length than across it.
+fn Stroke.give(self, pull: Point) -> Point {
+  (pull * swing + @direction * (@direction.dot(pull) * (1.0 - swing))) * @length
+}
+
+// Lays the strokes end to end. They seldom come back to where they began, so each gives way to the
+// one pull that closes the gap. That's the least-squares way to share out the change.
+fn draw_closed(strokes: [Stroke]) -> List<Point> {
+  var gap = vec2(0.0, 0.0), give_x = vec2(0.0, 0.0), give_y = vec2(0.0, 0.0)
+  for stroke in strokes {
+    gap -= stroke.direction * stroke.length
+    give_x += stroke.give(vec2(1.0, 0.0))
+    give_y += stroke.give(vec2(0.0, 1.0))
+  }
+
+  // The lengths add up to 1, so the divisor is at least `swing`.
+  pull = vec2(gap.cross(give_y), give_x.cross(gap)) / give_x.cross(give_y)
+
+  var vertices = List<Point>(), pen = vec2(0.0, 0.0)
+  for stroke in strokes {
+    vertices.push(pen)
+    pen += stroke.direction * stroke.length + stroke.give(pull)
+  }
+
+  vertices
+}
+
+pub data Balance { center: Point, perimeter: F64 }
+
+// Returns an outline's length, and where it would balance if it were made of wire. Unlike the mean
+// of the vertices, that doesn't move when a vertex is inserted.
+pub fn balance(vertices: [Point]) -> Balance {
+  require vertices.size >= 1
+
+  sides = sides_of(vertices)
+  lengths = sides.map(length_of)
+  perimeter = lengths.sum()
+  if perimeter == 0.0 { return Balance { center: vertices[0], perimeter } }
+
+  var offset = vec2(0.0, 0.0)
+  for k, side in sides {
+    offset += (vertices[k] - vertices[0] + side / 2.0) * (lengths[k] / perimeter)
+  }
+
+  Balance { center: vertices[0] + offset, perimeter }
+}

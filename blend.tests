@@ -1,0 +1,44 @@
+import math { pi }
+import ./shapes { difference, direction, distance, perimeter, points, rectangle }
+
+fn upright(width: Int, height: Int) -> Pose {
+  Pose.new(rectangle(width, height), [0.0, pi / 2.0, pi, 1.5 * pi])
+}
+
+test "an edge that's the same at both ends keeps its length" {
+  expect difference(between(upright(1, 1), upright(9, 1), 0.25), rectangle(3, 1)) < 1e-12
+}
+
+test "halfway through a half turn, a shape is on its side at full size" {
+  turned = Pose.new(points([(4, 2), (0, 2), (0, 0), (4, 0)]), [pi, 1.5 * pi, 2.0 * pi, 2.5 * pi])
+  halfway = between(upright(4, 2), turned, 0.5)
+  expect difference(halfway, points([(3, -1), (3, 3), (1, 3), (1, -1)])) < 1e-12
+}
+
+test "one point moves to another" {
+  halfway = between(Pose.new(points([(0, 0)]), [0.0]), Pose.new(points([(2, 4)]), [0.0]), 0.5)
+  expect halfway == points([(1, 2)])
+}
+
+test "inserting a vertex doesn't move the center" {
+  expect balance(points([(0, 0), (1, 0), (4, 0), (4, 4), (0, 4)])).center == vec2(2.0, 2.0)
+}
+
+test "the gap is shared out, and none is left for the last edge" (drawn: List<(u8, u8)>) {
+  // The last stroke has no length, so its vertex shows where the pen ended up.
+  total = drawn.sum(((length, _)) => F64(length) + 1.0)
+  var strokes = drawn.map(((length, angle)) => Stroke {
+    length: (F64(length) + 1.0) / total,
+    direction: direction(F64(angle)),
+  })
+
+  strokes.push(Stroke { length: 0.0, direction: direction(0.0) })
+  vertices = draw_closed(strokes)
+  expect distance(vertices[0], vertices[drawn.size]) < 1e-12
+}
+
+test "a frame that had to be closed still has the blended perimeter" {
+  corners = points([(0, 0), (8, 0), (0, 6), (0, 6)])
+  triangle = Pose.new(corners, [0.0, F64(6.0).atan2(-8.0), 1.25 * pi, 1.5 * pi])
+  expect perimeter(between(upright(1, 5), triangle, 0.5)).is_near(18.0, 1e-12)
+}
