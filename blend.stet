@@ -1,7 +1,7 @@
 // Draws the outlines between two that have the same number of edges, by blending each edge's length
 // and heading. Headings don't wrap, so blending them blends the turns between the edges too.
 import vectors { vec2 }
-import ./outline { Point, length_of, sides_of }
+import ./geometry { Point, balance, length_of, mix, sides_of }
 
 // How much of the gap in a blended outline is closed by swinging its edges, beside changing their
 // lengths. Lengths alone would keep every angle, but can't close a gap across a thin shape.
@@ -18,6 +18,7 @@ pub fn Pose.new(vertices: [Point], headings: [F64]) -> Pose {
   sides = sides_of(vertices)
   edges =
     List.filled_by(sides.size, k => Edge { length: length_of(sides[k]), heading: headings[k] })
+
   Pose { edges, perimeter: edges.sum(edge => edge.length), center: balance(vertices).center }
 }
 
@@ -49,8 +50,6 @@ pub fn between(start: Pose, finish: Pose, fraction: F64) -> List<Point> {
   vertices.map(vertex => center + (vertex - drawn.center) / length * perimeter)
 }
 
-pub fn mix(start: F64, finish: F64, fraction: F64) -> F64 { start + (finish - start) * fraction }
-
 data Stroke { length: F64, direction: Point }
 
 // Returns how far a stroke's end moves when it's pulled. Long strokes give more than short ones,
@@ -79,24 +78,4 @@ fn draw_closed(strokes: [Stroke]) -> List<Point> {
   }
 
   vertices
-}
-
-pub data Balance { center: Point, perimeter: F64 }
-
-// Returns an outline's length, and where it would balance if it were made of wire. Unlike the mean
-// of the vertices, that doesn't move when a vertex is inserted.
-pub fn balance(vertices: [Point]) -> Balance {
-  require vertices.size >= 1
-
-  sides = sides_of(vertices)
-  lengths = sides.map(length_of)
-  perimeter = lengths.sum()
-  if perimeter == 0.0 { return Balance { center: vertices[0], perimeter } }
-
-  var offset = vec2(0.0, 0.0)
-  for k, side in sides {
-    offset += (vertices[k] - vertices[0] + side / 2.0) * (lengths[k] / perimeter)
-  }
-
-  Balance { center: vertices[0] + offset, perimeter }
 }

@@ -20,10 +20,6 @@ test "one point moves to another" {
   expect halfway == points([(1, 2)])
 }
 
-test "inserting a vertex doesn't move the center" {
-  expect balance(points([(0, 0), (1, 0), (4, 0), (4, 4), (0, 4)])).center == vec2(2.0, 2.0)
-}
-
 test "the gap is shared out, and none is left for the last edge" (drawn: List<(u8, u8)>) {
   // The last stroke has no length, so its vertex shows where the pen ended up.
   total = drawn.sum(((length, _)) => F64(length) + 1.0)

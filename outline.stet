@@ -3,9 +3,7 @@
 // Edge k runs from corner k to the next. A *position* counts corners or edges without wrapping, so
 // that a walk can begin anywhere and go all the way round by counting up.
 import math { pi, tau }
-import vectors { Vec2 }
-
-pub type Point = Vec2<F64>
+import ./geometry { Point, length_of, sides_of, wrap_angle }
 
 // Detail below this share of the perimeter is taken for rounding error.
 pub const negligible = 1e-9
@@ -69,16 +67,6 @@ pub fn winding_of(corners: [Point]) -> Winding? {
   var area = 0.0
   for k in 1..offsets.size { area += offsets[k - 1].cross(offsets[k]) / 2.0 }
   if area.abs() < negligible { none } else if area > 0.0 { :counterclockwise } else { :clockwise }
-}
-
-// Vec2.length squares its parts, which fails on very large and very small outlines.
-pub fn length_of(side: Point) -> F64 { side.x.hypot(side.y) }
-
-// Returns the same angle, between -pi and pi.
-pub fn wrap_angle(angle: F64) -> F64 { angle - tau * (angle / tau).round() }
-
-pub fn sides_of(corners: [Point]) -> List<Point> {
-  List.filled_by(corners.size, k => corners[(k + 1) % corners.size] - corners[k])
 }
 
 // Returns each side's heading, and the sum of the turns. `directed` lists the sides that are long

@@ -1,0 +1,37 @@
+// Small measurements on points and closed lists of points.
+import math { tau }
+import vectors { Vec2, vec2 }
+
+pub type Point = Vec2<F64>
+
+// Vec2.length squares its parts, which fails on very large and very small outlines.
+pub fn length_of(side: Point) -> F64 { side.x.hypot(side.y) }
+
+// Returns the same angle, between -pi and pi.
+pub fn wrap_angle(angle: F64) -> F64 { angle - tau * (angle / tau).round() }
+
+pub fn sides_of(corners: [Point]) -> List<Point> {
+  List.filled_by(corners.size, k => corners[(k + 1) % corners.size] - corners[k])
+}
+
+pub fn mix(start: F64, finish: F64, fraction: F64) -> F64 { start + (finish - start) * fraction }
+
+pub data Balance { center: Point, perimeter: F64 }
+
+// Returns an outline's length, and where it would balance if it were made of wire. Unlike the mean
+// of the vertices, that doesn't move when a vertex is inserted.
+pub fn balance(vertices: [Point]) -> Balance {
+  require vertices.size >= 1
+
+  sides = sides_of(vertices)
+  lengths = sides.map(length_of)
+  perimeter = lengths.sum()
+  if perimeter == 0.0 { return Balance { center: vertices[0], perimeter } }
+
+  var offset = vec2(0.0, 0.0)
+  for k, side in sides {
+    offset += (vertices[k] - vertices[0] + side / 2.0) * (lengths[k] / perimeter)
+  }
+
+  Balance { center: vertices[0] + offset, perimeter }
+}
