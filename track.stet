@@ -1,0 +1,125 @@
+// Chooses the stations on an outline, which are the places that the search may match with each
+// other.
+//
+// A corner that isn't a station is still in the plan. It keeps its place in proportion between the
+// stations on either side.
+import ./geometry { Point, balance, length_of, mix }
+import ./outline { Outline, negligible }
+import ./pairing { Piece }
+
+// Long edges get stations of their own, so that a corner can land partway along one. No piece is
+// longer than the perimeter divided by this.
+const least_pieces = 48
+
+// `next_corner` is the position of the first corner at or after the station.
+pub data Station { distance: F64, next_corner: Int }
+
+// Piece k runs from station k to the next. Both lists go round twice, so that any lap is a slice.
+// `fixed` has the index of the station for each corner that was asked for.
+pub data Track { size: Size, stations: List<Station>, pieces: List<Piece>, fixed: List<Int> }
+
+// `fixed` has the positions of corners that must be stations, rising within one lap. The track
+// begins at the first of them, or at a prominent corner if there are none. Up to `detail` more
+// corners become stations.
+pub fn Track.new(outline: Outline, fixed: [Int], detail: Size) -> Track {
+  seeds: List<Int> = if fixed.is_empty() { [landmark(outline)] } else { copy fixed }
+  var stations = List<Station>(), fixed_stations = List<Int>()
+  for span in simplify(outline, seeds, detail) {
+    if fixed.get(fixed_stations.size) == span.first { fixed_stations.push(stations.size) }
+    add_stations(edit stations, outline, span)
+  }
+
+  size = stations.size
+  for k in 0..=size {
+    stations.push(Station {
+      distance: stations[k].distance + 1.0,
+      next_corner: stations[k].next_corner + outline.size(),
+    })
+  }
+
+  pieces = List.filled_by(2 * size, k => piece_between(outline, stations[k], stations[k + 1]))
+  Track { size, stations, pieces, fixed: fixed_stations }
+}
+
+// Returns the corner that's farthest from the center, which doesn't depend on where the list
+// begins.
+fn landmark(outline: Outline) -> Int {
+  center = balance(outline.corners).center
+  outline.corners.find_max_by(corner => length_of(corner - center))
+    else panic("an outline has a corner")
+}
+
+// The corners from `first` to `last`, and the one between them that strays most from a straight
+// line.
+data Span { first: Int, last: Int, farthest: Int, error: F64 }
+
+fn Span.new(outline: Outline, first: Int, last: Int) -> Span {
+  var span = Span { first, last, farthest: first, error: 0.0 }
+  if outline.perimeter == 0.0 { return span }
+
+  origin = outline.corner(first)
+  chord = (outline.corner(last) - origin) / outline.perimeter
+  for position in first + 1..last {
+    error = distance_to_chord((outline.corner(position) - origin) / outline.perimeter, chord)
+    if error > span.error { span = Span { first, last, farthest: position, error } }
+  }
+
+  span
+}
+
+fn distance_to_chord(point: Point, chord: Point) -> F64 {
+  square = chord.length_squared()
+  along = if square > 0.0 { (point.dot(chord) / square).clamp(0.0, 1.0) } else { 0.0 }
+  (point - chord * along).length()
+}
+
+// Cuts a lap into spans at the seeds, and then at the corners that matter most to its shape
+// (Douglas and Peucker's method). It stops early if every span is straight.
+fn simplify(outline: Outline, seeds: [Int], detail: Size) -> List<Span> {
+  ends = seeds + [seeds[0] + outline.size()]
+  var spans = List.filled_by(seeds.size, k => Span.new(outline, ends[k], ends[k + 1]))
+  for _ in 0..detail {
+    worst = spans.find_max_by(span => span.error) else panic("a lap has a span")
+    Span { first, last, farthest, error } = spans[worst]
+    if error <= negligible { break }
+    spans[worst] = Span.new(outline, first, farthest)
+    spans.insert(worst + 1, Span.new(outline, farthest, last))
+  }
+
+  spans
+}
+
+// Adds a station at the span's first corner, and more at even distances if the span is long.
+fn add_stations(edit stations: List<Station>, outline: Outline, span: Span) {
+  (start, end) = (outline.distance(span.first), outline.distance(span.last))
+  stations.push(Station { distance: start, next_corner: span.first })
+
+  // The slack keeps rounding from cutting two equal edges differently.
+  count =
+    ((end - start) * F64(least_pieces) - 1e-6).ceil().to_int() else panic("a share is at most 1")
+  var next_corner = span.first
+  for k in 1..count {
+    distance = mix(start, end, F64(k) / F64(count))
+    while outline.distance(next_corner) < distance { next_corner += 1 }
+    stations.push(Station { distance, next_corner })
+  }
+}
+
+// Returns a straight piece with the length and the mean heading of the outline between two
+// stations.
+fn piece_between(outline: Outline, start: Station, end: Station) -> Piece {
+  var length = 0.0, weighted = 0.0
+  for edge in start.next_corner - 1..end.next_corner {
+    overlap =
+      min(outline.distance(edge + 1), end.distance) - max(outline.distance(edge), start.distance)
+    if overlap > 0.0 {
+      length += overlap
+      weighted += overlap * outline.heading(edge)
+    }
+  }
+
+  Piece {
+    length,
+    heading: if length > 0.0 { weighted / length } else { outline.heading(start.next_corner) },
+  }
+}
