@@ -34,3 +34,23 @@ pub fn difference(a: [Point], b: [Point]) -> F64 {
 
   farthest
 }
+
+pub fn star(tips: Size) -> List<Point> {
+  List.filled_by(
+    2 * tips,
+    k => direction(tau * F64(k) / F64(2 * tips)) * if k % 2 == 0 { 1.0 } else { 0.4 },
+  )
+}
+
+pub fn arrow() -> List<Point> {
+  points([(0, 2), (6, 2), (6, 0), (10, 3), (6, 6), (6, 4), (0, 4)])
+}
+
+pub fn turned(corners: [Point], angle: F64) -> List<Point> {
+  corners.map(corner => corner.rotate(direction(angle)))
+}
+
+// Returns the same outline, listed from another corner.
+pub fn relisted(corners: [Point], first: Size) -> List<Point> {
+  corners[first..] + corners[..first]
+}
