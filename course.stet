@@ -1,0 +1,40 @@
+// Says where one outline is at each time, as the steps of an alignment go by. Step k lasts from
+// time k to time k + 1, and goes at an even speed.
+import ./geometry { mix }
+import ./outline { Outline }
+import ./track { Track }
+
+// `first` is the position of the first corner that's reached, and `times` has each corner's time
+// from there on. `distances` has the distance round the outline at each whole time.
+pub type Course { pub readonly first: Int, pub readonly times: List<F64>, distances: List<F64> }
+
+// `strides` has the number of pieces in each step, and makes one lap from the station `start`.
+pub fn Course.new(outline: Outline, track: Track, start: Size, strides: [Size]) -> Course {
+  var times = List<F64>(), distances: List<F64> = [track.stations[start].distance], at = start
+  for step, stride in strides {
+    (here, next) = (track.stations[at], track.stations[at + stride])
+    for position in here.next_corner..next.next_corner {
+      times.push(F64(step) + share(outline.distance(position), here.distance, next.distance))
+    }
+
+    distances.push(next.distance)
+    at += stride
+  }
+
+  Course { first: track.stations[start].next_corner, times, distances }
+}
+
+// Returns how far along an edge the outline is at a time. The edge is counted from the first
+// corner.
+pub fn Course.along(self, outline: Outline, offset: Int, time: F64) -> F64 {
+  // The end of the lap belongs to the last step.
+  step = min(time.floor().to_int() else panic("times are finite"), @distances.size - 2)
+  (start, end) = (@distances[step], @distances[step + 1])
+  distance = min(mix(start, end, time - F64(step)), end)
+  share(distance, outline.distance(@first + offset), outline.distance(@first + offset + 1))
+}
+
+// Returns how far a distance is from `start` to `end`. Rounding can put it just outside them.
+fn share(distance: F64, start: F64, end: F64) -> F64 {
+  if end > start { ((distance - start) / (end - start)).clamp(0.0, 1.0) } else { 0.0 }
+}

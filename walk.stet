@@ -1,0 +1,63 @@
+// Walks round two outlines together, and decides the order in which their corners are reached.
+//
+// Times say when each corner is due, but only as advice. Whatever they hold, every corner is
+// reached once and in order.
+
+// Corners that are due this close together are reached at once.
+const same_time = 1e-6
+
+// A lap of an outline's corners. An *offset* counts corners from the first one that's reached.
+pub data Walk { size: Size, first: Size, is_reversed: Bool } where first < size
+
+// Returns the index of a corner in the outline's own list. The offsets -1 and `size` are the
+// neighbors across the seam.
+pub fn Walk.corner(self, offset: Int) -> Size {
+  require -1 <= offset <= @size
+
+  index = if @is_reversed { @first - offset } else { @first + offset }
+  if index < 0 { index + @size } else if index >= @size { index - @size } else { index }
+}
+
+// A vertex as one outline sees it: at the corner with this offset, or on the edge that follows it.
+// A vertex that comes before the first corner has the offset -1.
+pub data Progress { offset: Int, is_corner: Bool }
+
+pub data Vertex { from: Progress, to: Progress, time: F64 }
+
+// Returns a vertex for each corner of either outline, or one for both where they're due together.
+pub fn interleave(from_times: [F64], to_times: [F64]) -> List<Vertex> {
+  var vertices = List<Vertex>(), i: Size = 0, j: Size = 0
+  while i < from_times.size or j < to_times.size {
+    lead = if i == from_times.size {
+      Lead.to
+    } else if j == to_times.size {
+      Lead.from
+    } else {
+      lead_at(from_times[i], to_times[j])
+    }
+
+    time = if lead is :to { to_times[j] } else { from_times[i] }
+    if lead is not :to { i += 1 }
+    if lead is not :from { j += 1 }
+    vertices.push(Vertex {
+      from: Progress { offset: i - 1, is_corner: lead is not :to },
+      to: Progress { offset: j - 1, is_corner: lead is not :from },
+      time,
+    })
+  }
+
+  vertices
+}
+
+// Which outline has the next corner.
+type Lead = from | to | both
+
+fn lead_at(from_time: F64, to_time: F64) -> Lead {
+  if (from_time - to_time).abs() <= same_time {
+    :both
+  } else if from_time < to_time {
+    :from
+  } else {
+    :to
+  }
+}
