@@ -27,10 +27,10 @@ pub fn align(from: Track, to: Track, weights: Weights) -> Alignment {
     List.filled_by(to.size, to_start => Alignment { from_start: 0, to_start, steps: [lap] })
 
   // Starts that turn least are likeliest to win, and an early winner cuts the others short.
-  starts.sort_by(start => wrap_angle(search.mean_turn(start)).abs())
+  starts.sort_by(start => wrap_angle(start.mean_turn(from, to)).abs())
   var best = Scored { alignment: starts[0], score: F64.infinity() }
   for start in starts {
-    _ = search.try_to_beat(edit best, start, search.mean_turn(start))
+    _ = search.try_to_beat(edit best, start, start.mean_turn(from, to))
   }
 
   // The start was forced and the turn was a guess. So begin again halfway round, where the match
@@ -38,7 +38,7 @@ pub fn align(from: Track, to: Track, weights: Weights) -> Alignment {
   for _ in 0..polish_rounds {
     moved = search.restarted_halfway(best.alignment)
     start = Alignment { ..moved, steps: [lap] }
-    if not search.try_to_beat(edit best, start, search.mean_turn(moved)) { break }
+    if not search.try_to_beat(edit best, start, moved.mean_turn(from, to)) { break }
   }
 
   best.alignment
@@ -64,7 +64,7 @@ fn Search.try_to_beat(self, edit best: Scored, rough: Alignment, turn: F64) -> B
 
   // What the guess at the turn was out by was counted as bending, so it's taken back.
   alignment = Alignment { ..rough, steps }
-  true_turn = @mean_turn(alignment)
+  true_turn = alignment.mean_turn(@from, @to)
   score = (cost - (true_turn - turn).powi(2) + least_cost) * @handicap(true_turn)
   is_better = score < best.score - least_saving
   if is_better { best = Scored { alignment, score } }
@@ -76,10 +76,10 @@ fn Search.try_to_beat(self, edit best: Scored, rough: Alignment, turn: F64) -> B
 fn Search.handicap(self, turn: F64) -> F64 { 1.0 + @weights.turn_cost * wrap_angle(turn).powi(2) }
 
 // Returns the mean change of heading, which is the turn that leaves the least bending.
-fn Search.mean_turn(self, alignment: Alignment) -> F64 {
-  var turn = 0.0, i = alignment.from_start, j = alignment.to_start
-  for step in alignment.steps {
-    (a, b) = (joined(@from.pieces[i..i + step.from]), joined(@to.pieces[j..j + step.to]))
+pub fn Alignment.mean_turn(self, from: Track, to: Track) -> F64 {
+  var turn = 0.0, i = @from_start, j = @to_start
+  for step in @steps {
+    (a, b) = (joined(from.pieces[i..i + step.from]), joined(to.pieces[j..j + step.to]))
     turn += (b.heading - a.heading) * (a.length + b.length) / 2.0
     (i, j) = (i + step.from, j + step.to)
   }

@@ -11,7 +11,7 @@ fn track_of(corners: [Point]) -> Track {
 
 fn turn_between(from_corners: [Point], to_corners: [Point]) -> F64 {
   (from, to) = (track_of(from_corners), track_of(to_corners))
-  wrap_angle(Search { from, to, weights }.mean_turn(align(from, to, weights)))
+  wrap_angle(align(from, to, weights).mean_turn(from, to))
 }
 
 test "a turned copy is matched by turning, wherever its list begins" {

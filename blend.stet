@@ -1,7 +1,7 @@
 // Draws the outlines between two that have the same number of edges, by blending each edge's length
 // and heading. Headings don't wrap, so blending them blends the turns between the edges too.
 import vectors { vec2 }
-import ./geometry { Point, balance, length_of, mix, sides_of }
+import ./geometry { Balance, Point, balance, length_of, mix, sides_of }
 
 // How much of the gap in a blended outline is closed by swinging its edges, beside changing their
 // lengths. Lengths alone would keep every angle, but can't close a gap across a thin shape.
@@ -9,17 +9,23 @@ const swing = 0.25
 
 pub data Edge { length: F64, heading: F64 }
 
-pub type Pose { edges: List<Edge>, perimeter: F64, center: Point }
+pub type Pose {
+  pub readonly vertices: List<Point>,
+  edges: List<Edge>,
+  perimeter: F64,
+  center: Point,
+}
 
 // `headings` has the heading of each edge, since one that has no length doesn't show it.
-pub fn Pose.new(vertices: [Point], headings: [F64]) -> Pose {
+pub fn Pose.new(take vertices: [Point], headings: [F64]) -> Pose {
   require vertices.size >= 1, headings.size == vertices.size
 
   sides = sides_of(vertices)
   edges =
     List.filled_by(sides.size, k => Edge { length: length_of(sides[k]), heading: headings[k] })
 
-  Pose { edges, perimeter: edges.sum(edge => edge.length), center: balance(vertices).center }
+  Balance { center, perimeter } = balance(vertices)
+  Pose { vertices, edges, perimeter, center }
 }
 
 // Returns the outline that's `fraction` of the way from one pose to another. Its perimeter and its

@@ -18,6 +18,16 @@ pub fn Walk.corner(self, offset: Int) -> Size {
   if index < 0 { index + @size } else if index >= @size { index - @size } else { index }
 }
 
+// Returns the same lap, begun some corners later.
+pub fn Walk.advanced(self, count: Int) -> Walk {
+  Walk { ..self, first: @corner(count.floor_mod(@size)) }
+}
+
+// Returns an outline's corners in the order that they're reached.
+pub fn Walk.arrange<T: Copy>(self, corners: [T]) -> List<T> {
+  List.filled_by(@size, offset => corners[@corner(offset)])
+}
+
 // A vertex as one outline sees it: at the corner with this offset, or on the edge that follows it.
 // A vertex that comes before the first corner has the offset -1.
 pub data Progress { offset: Int, is_corner: Bool }
