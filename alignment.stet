@@ -1,6 +1,6 @@
 // Searches for the best way to line two tracks up: where each begins, and how far the shape turns.
 import ./geometry { wrap_angle }
-import ./pairing { Costs, Piece, Step, cheapest }
+import ./pairing { Costs, Piece, Step, cheapest, step_cost }
 import ./track { Track }
 
 // Even a perfect match is taken to cost this much, so that among near ties the least turn wins.
@@ -36,12 +36,14 @@ pub fn align(from: Track, to: Track, weights: Weights) -> Alignment {
   // The start was forced and the turn was a guess. So begin again halfway round, where the match
   // was free, with the turn that it really has.
   for _ in 0..polish_rounds {
-    moved = search.restarted_halfway(best.alignment)
+    moved = search.restarted(best.alignment, best.alignment.steps.size / 2)
     start = Alignment { ..moved, steps: [lap] }
     if not search.try_to_beat(edit best, start, moved.mean_turn(from, to)) { break }
   }
 
-  best.alignment
+  // The seam goes where two corners meet, so that it doesn't hold back what's evened out.
+  joints = search.joints(best.alignment)
+  search.evened(search.restarted(best.alignment, joints.first() else 0))
 }
 
 type Search { from: read Track, to: read Track, weights: Weights }
@@ -93,13 +95,60 @@ fn joined(pieces: [Piece]) -> Piece {
   Piece { length, heading: pieces.sum(piece => piece.length * piece.heading) / length }
 }
 
-// Returns the same matches, listed from the middle.
-fn Search.restarted_halfway(self, alignment: Alignment) -> Alignment {
-  half = alignment.steps.size / 2
-  (early, late) = (alignment.steps[..half], alignment.steps[half..])
+// Returns the same matches, listed from another step.
+fn Search.restarted(self, alignment: Alignment, first: Size) -> Alignment {
+  (early, late) = (alignment.steps[..first], alignment.steps[first..])
+  skipped = merged(early)
   Alignment {
-    from_start: (alignment.from_start + early.sum(step => step.from)) % @from.size,
-    to_start: (alignment.to_start + early.sum(step => step.to)) % @to.size,
+    from_start: (alignment.from_start + skipped.from) % @from.size,
+    to_start: (alignment.to_start + skipped.to) % @to.size,
     steps: late + early,
   }
+}
+
+fn merged(steps: [Step]) -> Step {
+  Step { from: steps.sum(step => step.from), to: steps.sum(step => step.to) }
+}
+
+// Returns the index of each step that begins at a corner of both outlines.
+fn Search.joints(self, alignment: Alignment) -> List<Size> {
+  var joints = List<Size>(), i = alignment.from_start, j = alignment.to_start
+  for index, step in alignment.steps {
+    if @from.stations[i].is_corner and @to.stations[j].is_corner { joints.push(index) }
+    (i, j) = (i + step.from, j + step.to)
+  }
+
+  joints
+}
+
+// The search can only stretch by whole pieces, which would make a symmetrical morph lopsided. So
+// the steps from one joint to the next become a single even step, wherever that costs no more.
+fn Search.evened(self, alignment: Alignment) -> Alignment {
+  costs = Costs { turn: alignment.mean_turn(@from, @to), stretch_cost: @weights.stretch_cost }
+  ends = @joints(alignment).filter(index => index > 0) + [alignment.steps.size]
+  var steps = List<Step>(), begin: Size = 0, i = alignment.from_start, j = alignment.to_start
+  for end in ends {
+    uneven = alignment.steps[begin..end]
+    even = merged(uneven)
+    (from, to) = (@from.pieces[i..i + even.from], @to.pieces[j..j + even.to])
+    if step_cost(from, to, costs) <= total_cost(from, to, uneven, costs) {
+      steps.push(even)
+    } else {
+      steps.extend(uneven)
+    }
+
+    (begin, i, j) = (end, i + even.from, j + even.to)
+  }
+
+  Alignment { ..alignment, steps }
+}
+
+fn total_cost(from: [Piece], to: [Piece], steps: [Step], costs: Costs) -> F64 {
+  var cost = 0.0, i = 0, j = 0
+  for step in steps {
+    cost += step_cost(from[i..i + step.from], to[j..j + step.to], costs)
+    (i, j) = (i + step.from, j + step.to)
+  }
+
+  cost
 }

@@ -14,7 +14,7 @@ test "a vertex is inserted for a corner that has no partner" {
   found = plan(rectangle(4, 4), house)
   expect found.size() == 5
   peak = found.matches.first_where(each => each.to == :corner(3)) else panic("the peak is missing")
-  expect peak.from is :between(2, 3, _)
+  expect peak.from is :between(2, 3, along) and along.is_near(0.5, 1e-9)
 }
 
 test "an outline stays still on the way to itself, however it's listed" {

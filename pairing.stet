@@ -45,6 +45,27 @@ pub fn cheapest(from: [Piece], to: [Piece], costs: Costs, limit: F64) -> Pairing
   if cost < limit { Pairing { steps: trace_back(cells, width), cost } } else { none }
 }
 
+// Returns the cost of one step that takes all of both runs, however many pieces each has.
+pub fn step_cost(from: [Piece], to: [Piece], costs: Costs) -> F64 {
+  (from_ends, to_ends) = (ends_of(from), ends_of(to))
+  var mean_square = 0.0, done = 0.0, i = 0, j = 0
+  while i < from.size and j < to.size {
+    end = min(from_ends[i], to_ends[j])
+    mean_square += (end - done) * (to[j].heading - from[i].heading - costs.turn).powi(2)
+    done = end
+    if from_ends[i] <= to_ends[j] { i += 1 } else { j += 1 }
+  }
+
+  (a, b) = (from.sum(piece => piece.length), to.sum(piece => piece.length))
+  costs.stretch_cost * stretch(a, b) + mean_square * (a + b) / 2.0
+}
+
+// Returns the share of a run that's done at the end of each piece.
+fn ends_of(run: [Piece]) -> List<F64> {
+  left = lengths_left(run)
+  left[1..].map(rest => if left[0] > 0.0 { 1.0 - rest / left[0] } else { 1.0 })
+}
+
 // Returns the work of changing one length to another. It's the same if the two are swapped, and
 // doesn't change if both are cut into equal parts.
 fn stretch(a: F64, b: F64) -> F64 {

@@ -11,6 +11,11 @@ test "a piece that was cut in two is paired with its halves, at no cost" {
     == Pairing { steps: [Step { from: 1, to: 2 }, Step { from: 1, to: 1 }], cost: 0.0 }
 }
 
+test "a step with several pieces on both sides bends only where their headings differ" {
+  (from, to) = (pieces([(0.25, 0.0), (0.75, 2.0)]), pieces([(0.5, 0.5), (0.5, 2.5)]))
+  expect step_cost(from, to, costs) == 0.25 * 2.0 * 2.0
+}
+
 test "pieces with no length can be paired" {
   expect cheapest(pieces([(0.0, 0.0)]), pieces([(0.0, 1.0)]), costs, 1.0)?.cost == 0.0
 }
@@ -68,7 +73,9 @@ test "it finds the cheapest of all pairings, under any limit that allows it" (
     found = cheapest(from, to, costs, limit) else panic("no pairing was found")
     var i = 0, j = 0, cost = 0.0
     for step in found.steps {
-      cost += model_step_cost(from[i..i + step.from], to[j..j + step.to])
+      (from_run, to_run) = (from[i..i + step.from], to[j..j + step.to])
+      expect step_cost(from_run, to_run, costs).is_near(model_step_cost(from_run, to_run), 1e-12)
+      cost += model_step_cost(from_run, to_run)
       (i, j) = (i + step.from, j + step.to)
     }
 

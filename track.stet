@@ -12,7 +12,7 @@ import ./pairing { Piece }
 const least_pieces = 48
 
 // `next_corner` is the position of the first corner at or after the station.
-pub data Station { distance: F64, next_corner: Int }
+pub data Station { distance: F64, next_corner: Int, is_corner: Bool }
 
 // Piece k runs from station k to the next. Both lists go round twice, so that any lap is a slice.
 // `fixed` has the index of the station for each corner that was asked for.
@@ -32,6 +32,7 @@ pub fn Track.new(outline: Outline, fixed: [Int], detail: Size) -> Track {
   size = stations.size
   for k in 0..=size {
     stations.push(Station {
+      ..stations[k],
       distance: stations[k].distance + 1.0,
       next_corner: stations[k].next_corner + outline.size(),
     })
@@ -92,7 +93,7 @@ fn simplify(outline: Outline, seeds: [Int], detail: Size) -> List<Span> {
 // Adds a station at the span's first corner, and more at even distances if the span is long.
 fn add_stations(edit stations: List<Station>, outline: Outline, span: Span) {
   (start, end) = (outline.distance(span.first), outline.distance(span.last))
-  stations.push(Station { distance: start, next_corner: span.first })
+  stations.push(Station { distance: start, next_corner: span.first, is_corner: true })
 
   // The slack keeps rounding from cutting two equal edges differently.
   count =
@@ -101,7 +102,7 @@ fn add_stations(edit stations: List<Station>, outline: Outline, span: Span) {
   for k in 1..count {
     distance = mix(start, end, F64(k) / F64(count))
     while outline.distance(next_corner) < distance { next_corner += 1 }
-    stations.push(Station { distance, next_corner })
+    stations.push(Station { distance, next_corner, is_corner: false })
   }
 }
 
