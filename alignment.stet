@@ -19,36 +19,61 @@ pub data Weights { stretch_cost: F64, turn_cost: F64 }
 // The steps make one lap of both tracks, beginning at these two stations.
 pub data Alignment { from_start: Size, to_start: Size, steps: List<Step> }
 
-// Tries the first station of `from` against every station of `to`, and polishes the best.
+// Returns the best alignment that's found. It matches the tracks' fixed stations with each other.
 pub fn align(from: Track, to: Track, weights: Weights) -> Alignment {
+  require from.fixed.size == to.fixed.size
+
   search = Search { from, to, weights }
-  lap = Step { from: from.size, to: to.size }
-  var starts =
-    List.filled_by(to.size, to_start => Alignment { from_start: 0, to_start, steps: [lap] })
-
-  // Starts that turn least are likeliest to win, and an early winner cuts the others short.
-  starts.sort_by(start => wrap_angle(start.mean_turn(from, to)).abs())
-  var best = Scored { alignment: starts[0], score: F64.infinity() }
-  for start in starts {
-    _ = search.try_to_beat(edit best, start, start.mean_turn(from, to))
-  }
-
-  // The start was forced and the turn was a guess. So begin again halfway round, where the match
-  // was free, with the turn that it really has.
-  for _ in 0..polish_rounds {
-    moved = search.restarted(best.alignment, best.alignment.steps.size / 2)
-    start = Alignment { ..moved, steps: [lap] }
-    if not search.try_to_beat(edit best, start, moved.mean_turn(from, to)) { break }
-  }
+  best = if from.fixed.is_empty() { search.best_free() } else { search.best_pinned() }
 
   // The seam goes where two corners meet, so that it doesn't hold back what's evened out.
-  joints = search.joints(best.alignment)
-  search.evened(search.restarted(best.alignment, joints.first() else 0))
+  search.evened(search.restarted(best, search.joints(best).first() else 0))
 }
 
 type Search { from: read Track, to: read Track, weights: Weights }
 
 data Scored { alignment: Alignment, score: F64 }
+
+// Tries the first station of `from` against every station of `to`, and polishes the best.
+fn Search.best_free(self) -> Alignment {
+  lap = Step { from: @from.size, to: @to.size }
+  var starts =
+    List.filled_by(@to.size, to_start => Alignment { from_start: 0, to_start, steps: [lap] })
+
+  // Starts that turn least are likeliest to win, and an early winner cuts the others short.
+  starts.sort_by(start => wrap_angle(start.mean_turn(@from, @to)).abs())
+  var best = Scored { alignment: starts[0], score: F64.infinity() }
+  for start in starts {
+    _ = @try_to_beat(edit best, start, start.mean_turn(@from, @to))
+  }
+
+  // The start was forced and the turn was a guess. So begin again halfway round, where the match
+  // was free, with the turn that it really has.
+  for _ in 0..polish_rounds {
+    moved = @restarted(best.alignment, best.alignment.steps.size / 2)
+    start = Alignment { ..moved, steps: [lap] }
+    if not @try_to_beat(edit best, start, moved.mean_turn(@from, @to)) { break }
+  }
+
+  best.alignment
+}
+
+// Pins settle the start, and cut the lap into sections. Only the turn is left to polish.
+fn Search.best_pinned(self) -> Alignment {
+  (from_ends, to_ends) = (@from.fixed + [@from.size], @to.fixed + [@to.size])
+  sections = List.filled_by(@from.fixed.size, k => Step {
+    from: from_ends[k + 1] - from_ends[k],
+    to: to_ends[k + 1] - to_ends[k],
+  })
+
+  rough = Alignment { from_start: 0, to_start: 0, steps: sections }
+  var best = Scored { alignment: rough, score: F64.infinity() }
+  for _ in 0..=polish_rounds {
+    if not @try_to_beat(edit best, rough, best.alignment.mean_turn(@from, @to)) { break }
+  }
+
+  best.alignment
+}
 
 // Finds the cheapest pairing within each step of `rough`, and keeps the result if it beats the
 // best.

@@ -11,6 +11,7 @@ import ./alignment { Weights, align }
 import ./blend { Pose }
 import ./course { Course }
 import ./outline { Outline, winding_of }
+import ./pins { stops_for }
 import ./track { Track }
 import ./walk { Progress, Vertex, Walk, interleave }
 
@@ -35,7 +36,16 @@ pub data Options {
 
 pub type Side = from | to
 
-pub type Problem = no_corners(Side) | bad_corner(Side, Size)
+// A corner of each outline, by its index, that have to be matched with each other.
+pub data Pin { from: Int, to: Int }
+
+pub type Problem =
+  | no_corners(Side)
+  | bad_corner(Side, Size)
+  | pin_out_of_range(Pin)
+  | pins_share_corner(Pin, Pin)
+  // These three come in one order round `from`, and in the other round `to`.
+  | pins_cross(Pin, Pin, Pin)
 
 Problem is Shown {
   fn text(self) -> Text {
@@ -43,9 +53,14 @@ Problem is Shown {
       :no_corners(side) => "the `{side.name}` outline has no corners"
       :bad_corner(side, index) =>
         "corner {index} of the `{side.name}` outline isn't a number within {max_coordinate} of 0"
+      :pin_out_of_range(pin) => "the pin {pin.label()} names a corner that doesn't exist"
+      :pins_share_corner(a, b) => "the pins {a.label()} and {b.label()} share a corner"
+      :pins_cross(a, b, c) => "the pins {a.label()}, {b.label()} and {c.label()} would cross"
     }
   }
 }
+
+fn Pin.label(self) -> Text { "{@from}->{@to}" }
 
 // Where a vertex is on one of the outlines. It's either one of the corners, or was inserted the
 // given share of the way from one corner to its neighbor.
@@ -63,28 +78,35 @@ pub type Plan {
 }
 
 // Matches two closed outlines. Each is a list of corners, whose last joins up with its first.
-pub fn plan(from: [Point], to: [Point], options: Options = Options {}) -> Plan fails Problem {
+pub fn plan(from: [Point], to: [Point], pins: [Pin] = [], options: Options = Options {}) -> Plan
+    fails Problem {
   check_corners(from, :from)
   check_corners(to, :to)
+  for pin in pins {
+    if not (0 <= pin.from < from.size and 0 <= pin.to < to.size) { fail :pin_out_of_range(pin) }
+  }
 
   // Going round the two in opposite directions would turn the shape inside out.
   (from_winding, to_winding) = (winding_of(from), winding_of(to))
   is_reversed = from_winding is not none and to_winding is not none and from_winding != to_winding
   winding = from_winding else to_winding else :counterclockwise
-  from_walk = Walk { size: from.size, first: 0, is_reversed: false }
-  to_walk = Walk { size: to.size, first: 0, is_reversed }
+  first = pins.first() else Pin { from: 0, to: 0 }
+  from_walk = Walk { size: from.size, first: first.from, is_reversed: false }
+  to_walk = Walk { size: to.size, first: first.to, is_reversed }
+  stops = stops_for(pins, from_walk, to_walk)
+
   from_outline = Outline.new(from_walk.arrange(from), winding)
   to_outline = Outline.new(to_walk.arrange(to), winding)
 
-  from_track = Track.new(from_outline, [], options.detail)
-  to_track = Track.new(to_outline, [], options.detail)
+  from_track = Track.new(from_outline, stops.map(stop => stop.from), options.detail)
+  to_track = Track.new(to_outline, stops.map(stop => stop.to), options.detail)
   weights = Weights { stretch_cost: options.stretch_cost, turn_cost: options.turn_cost }
   found = align(from_track, to_track, weights)
   from_course =
     Course.new(from_outline, from_track, found.from_start, found.steps.map(step => step.from))
   to_course = Course.new(to_outline, to_track, found.to_start, found.steps.map(step => step.to))
 
-  vertices = interleave(from_course.times, to_course.times)
+  vertices = interleave(from_course.times, to_course.times, stops)
   from_lap = from_walk.advanced(from_course.first)
   to_lap = to_walk.advanced(to_course.first)
   matches = vertices.map(vertex => Match {

@@ -18,6 +18,13 @@ pub fn Walk.corner(self, offset: Int) -> Size {
   if index < 0 { index + @size } else if index >= @size { index - @size } else { index }
 }
 
+pub fn Walk.offset(self, corner: Int) -> Size {
+  require 0 <= corner < @size
+
+  offset = if @is_reversed { @first - corner } else { corner - @first }
+  if offset < 0 { offset + @size } else { offset }
+}
+
 // Returns the same lap, begun some corners later.
 pub fn Walk.advanced(self, count: Int) -> Walk {
   Walk { ..self, first: @corner(count.floor_mod(@size)) }
@@ -34,18 +41,24 @@ pub data Progress { offset: Int, is_corner: Bool }
 
 pub data Vertex { from: Progress, to: Progress, time: F64 }
 
-// Returns a vertex for each corner of either outline, or one for both where they're due together.
-pub fn interleave(from_times: [F64], to_times: [F64]) -> List<Vertex> {
-  var vertices = List<Vertex>(), i: Size = 0, j: Size = 0
+// The offsets of two corners that have to be reached together.
+pub data Stop { from: Size, to: Size }
+
+// Returns a vertex for each corner of either outline, or one for both where they're due together or
+// make a stop. The stops have to rise on both sides.
+pub fn interleave(from_times: [F64], to_times: [F64], stops: [Stop]) -> List<Vertex> {
+  var vertices = List<Vertex>(), i: Size = 0, j: Size = 0, stops_made: Size = 0
   while i < from_times.size or j < to_times.size {
-    lead = if i == from_times.size {
-      Lead.to
-    } else if j == to_times.size {
-      Lead.from
-    } else {
-      lead_at(from_times[i], to_times[j])
+    // An outline that has reached the next stop, or its end, waits there for the other.
+    stop = stops.get(stops_made) else Stop { from: from_times.size, to: to_times.size }
+    lead: Lead = match (i == stop.from, j == stop.to) {
+      (true, true) => :both
+      (true, false) => :to
+      (false, true) => :from
+      (false, false) => lead_at(from_times[i], to_times[j])
     }
 
+    if i == stop.from and j == stop.to { stops_made += 1 }
     time = if lead is :to { to_times[j] } else { from_times[i] }
     if lead is not :to { i += 1 }
     if lead is not :from { j += 1 }
@@ -63,11 +76,6 @@ pub fn interleave(from_times: [F64], to_times: [F64]) -> List<Vertex> {
 type Lead = from | to | both
 
 fn lead_at(from_time: F64, to_time: F64) -> Lead {
-  if (from_time - to_time).abs() <= same_time {
-    :both
-  } else if from_time < to_time {
-    :from
-  } else {
-    :to
-  }
+  if (from_time - to_time).abs() <= same_time { return :both }
+  if from_time < to_time { :from } else { :to }
 }

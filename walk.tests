@@ -16,5 +16,11 @@ fn label(progress: Progress) -> Text {
 }
 
 test "corners are reached in order of time, and together if they're due together" {
-  expect picture(interleave([0.0, 1.0, 2.0], [0.5, 1.0000001, 2.5])) == "0:-1+ 0+:0 1:1 2:1+ 2+:2"
+  expect picture(interleave([0.0, 1.0, 2.0], [0.5, 1.0000001, 2.5], []))
+    == "0:-1+ 0+:0 1:1 2:1+ 2+:2"
+}
+
+test "a stop is made whatever the times say" {
+  expect picture(interleave([0.0, 1.0, 2.0], [0.0, 1.0, 2.0], [Stop { from: 2, to: 1 }]))
+    == "0:0 1:0+ 2:1 2+:2"
 }
