@@ -4,7 +4,7 @@ import ./pairing { Costs, Piece, Step, cheapest, step_cost }
 import ./track { Track }
 
 // Even a perfect match is taken to cost this much, so that among near ties the least turn wins.
-const least_cost = 0.001
+const least_cost = 0.01
 
 // A change has to save this much to be an improvement, and not a rounding error.
 const least_saving = 1e-12
@@ -12,9 +12,8 @@ const least_saving = 1e-12
 // Polishing seldom helps after two or three rounds.
 const polish_rounds = 8
 
-// `stretch_cost` weighs stretching against bending, and `turn_cost` marks down a match that turns
-// the whole shape.
-pub data Weights { stretch_cost: F64, turn_cost: F64 }
+// morph.Options says what these mean.
+pub data Weights { stretch_cost: F64, crease_cost: F64, turn_cost: F64 }
 
 // The steps make one lap of both tracks, beginning at these two stations.
 pub data Alignment { from_start: Size, to_start: Size, steps: List<Step> }
@@ -78,7 +77,7 @@ fn Search.best_pinned(self) -> Alignment {
 // Finds the cheapest pairing within each step of `rough`, and keeps the result if it beats the
 // best.
 fn Search.try_to_beat(self, edit best: Scored, rough: Alignment, turn: F64) -> Bool {
-  costs = Costs { turn, stretch_cost: @weights.stretch_cost }
+  costs = @costs(turn)
   limit = best.score / @handicap(turn) - least_cost
   var steps = List<Step>(), cost = 0.0, i = rough.from_start, j = rough.to_start
   for section in rough.steps {
@@ -96,6 +95,17 @@ fn Search.try_to_beat(self, edit best: Scored, rough: Alignment, turn: F64) -> B
   is_better = score < best.score - least_saving
   if is_better { best = Scored { alignment, score } }
   is_better
+}
+
+// Flattening every crease of both tracks costs `crease_cost`, however many there are.
+fn Search.costs(self, turn: F64) -> Costs {
+  creases = creases_in(@from) + creases_in(@to)
+  crease_cost = if creases > 0.0 { @weights.crease_cost / creases } else { 0.0 }
+  Costs { turn, stretch_cost: @weights.stretch_cost, crease_cost }
+}
+
+fn creases_in(track: Track) -> F64 {
+  track.pieces[..track.size].sum(piece => piece.crease.powi(2))
 }
 
 // The handicap multiplies the cost. So a shape turns all the way to match a copy of itself, but
@@ -149,7 +159,7 @@ fn Search.joints(self, alignment: Alignment) -> List<Size> {
 // The search can only stretch by whole pieces, which would make a symmetrical morph lopsided. So
 // the steps from one joint to the next become a single even step, wherever that costs no more.
 fn Search.evened(self, alignment: Alignment) -> Alignment {
-  costs = Costs { turn: alignment.mean_turn(@from, @to), stretch_cost: @weights.stretch_cost }
+  costs = @costs(alignment.mean_turn(@from, @to))
   ends = @joints(alignment).filter(index => index > 0) + [alignment.steps.size]
   var steps = List<Step>(), begin: Size = 0, i = alignment.from_start, j = alignment.to_start
   for end in ends {

@@ -3,7 +3,7 @@ import ./geometry { Point }
 import ./outline { Outline }
 import ./shapes { arrow, polygon, rectangle, relisted, star, turned }
 
-const weights = Weights { stretch_cost: 0.5, turn_cost: 0.5 }
+const weights = Weights { stretch_cost: 10.0, crease_cost: 10.0, turn_cost: 0.25 }
 
 fn track_of(corners: [Point]) -> Track {
   Track.new(Outline.new(corners, :counterclockwise), [], 100)

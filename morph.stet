@@ -22,12 +22,14 @@ pub type Point = Vec2<F64>
 pub type Fraction = F64 where 0.0 <= it <= 1.0
 pub type Weight = F64 where 0.0 <= it <= 1e6
 
+// The costs were tuned by eye, on icons. Bending has a weight of 1.
 pub data Options {
-  // What stretching costs beside bending. Raise it to spread corners evenly, and lower it to match
-  // corners with corners.
-  stretch_cost: Weight = 0.5,
+  // What it costs to change the lengths of edges. Raise it to spread corners more evenly.
+  stretch_cost: Weight = 10.0,
+  // What it costs to flatten a corner or to make one. Raise it to match corners with corners.
+  crease_cost: Weight = 10.0,
   // How much a match is marked down for turning the whole shape. At 0, any turn is free.
-  turn_cost: Weight = 0.5,
+  turn_cost: Weight = 0.25,
   // How many of each outline's corners the search places. It takes those that matter most to the
   // shape, and the rest follow in proportion. The search's time can grow as the fourth power of
   // this.
@@ -100,7 +102,12 @@ pub fn plan(from: [Point], to: [Point], pins: [Pin] = [], options: Options = Opt
 
   from_track = Track.new(from_outline, stops.map(stop => stop.from), options.detail)
   to_track = Track.new(to_outline, stops.map(stop => stop.to), options.detail)
-  weights = Weights { stretch_cost: options.stretch_cost, turn_cost: options.turn_cost }
+  weights = Weights {
+    stretch_cost: options.stretch_cost,
+    crease_cost: options.crease_cost,
+    turn_cost: options.turn_cost,
+  }
+
   found = align(from_track, to_track, weights)
   from_course =
     Course.new(from_outline, from_track, found.from_start, found.steps.map(step => step.from))

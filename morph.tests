@@ -1,5 +1,5 @@
 import vectors { vec2 }
-import ./shapes { arrow, difference, points, polygon, rectangle, relisted, star, turned }
+import ./shapes { arrow, difference, horseshoe, points, polygon, rectangle, relisted, star, turned }
 
 test "a square grows into a bar with no extra vertices" {
   found = plan(rectangle(1, 1), rectangle(9, 1))
@@ -30,6 +30,13 @@ test "a turned copy is reached by turning" {
   found = plan(arrow(), relisted(turned(arrow(), angle), 4))
   (frame, expected) = (found.at(0.3), turned(found.at(0.0), 0.3 * angle))
   expect difference(frame.map(p => p - frame[0]), expected.map(p => p - expected[0])) < 1e-9
+}
+
+test "a bar bends into a horseshoe, with its ends on the horseshoe's ends" {
+  found = plan(rectangle(10, 1), horseshoe(4.6))
+  for (from, to) in [(0, 0), (1, 24), (2, 25), (3, 49)] {
+    expect found.matches.has(Match { from: :corner(from), to: :corner(to) })
+  }
 }
 
 test "a shape grows from a point, and shrinks to one, without bending" {

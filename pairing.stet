@@ -1,16 +1,17 @@
 // Pairs two runs of straight pieces with the least stretching and bending, by dynamic programming.
 
 // The length is a share of its outline's perimeter, so a change of size alone costs nothing.
-pub data Piece { length: F64, heading: F64 }
+// `crease` is the turn at the piece's start.
+pub data Piece { length: F64, heading: F64, crease: F64 = 0.0 }
 
 // Takes the next few pieces from each run, and matches them in proportion to their lengths.
 pub data Step { from: Size, to: Size }
 
 pub data Pairing { steps: List<Step>, cost: F64 }
 
-// `turn` is the angle that the shape turns through as a whole, which isn't bending. `stretch_cost`
-// weighs stretching against bending.
-pub data Costs { turn: F64, stretch_cost: F64 }
+// `turn` is the angle that the shape turns through as a whole, which isn't bending. The other two
+// weigh stretching, and changes to the creases, against bending.
+pub data Costs { turn: F64, stretch_cost: F64, crease_cost: F64 }
 
 // Returns the cheapest series of steps that uses up both runs, or none if it would cost `limit` or
 // more. Each step has a single piece on at least one side. A low limit saves most of the work.
@@ -33,7 +34,7 @@ pub fn cheapest(from: [Piece], to: [Piece], costs: Costs, limit: F64) -> Pairing
         continue
       }
 
-      fan = Fan { origin: here, stride: 1, stretch_cost: costs.stretch_cost, limit }
+      fan = Fan { origin: here, stride: 1, costs, limit }
       ahead = Piece { ..from[i], heading: from[i].heading + costs.turn }
       fan.try_runs(edit cells, here + width + 1, ahead, to[j..])
       behind = Piece { ..to[j], heading: to[j].heading - costs.turn }
@@ -45,7 +46,8 @@ pub fn cheapest(from: [Piece], to: [Piece], costs: Costs, limit: F64) -> Pairing
   if cost < limit { Pairing { steps: trace_back(cells, width), cost } } else { none }
 }
 
-// Returns the cost of one step that takes all of both runs, however many pieces each has.
+// Returns the cost of one step that takes all of both runs, however many pieces each has. It leaves
+// out the creases, which don't depend on how the runs are stretched.
 pub fn step_cost(from: [Piece], to: [Piece], costs: Costs) -> F64 {
   (from_ends, to_ends) = (ends_of(from), ends_of(to))
   var mean_square = 0.0, done = 0.0, i = 0, j = 0
@@ -76,12 +78,15 @@ data Cell { cost: F64, previous: Size }
 
 // The steps from one cell that pair a single piece with a longer and longer run. Their cells are
 // `stride` apart.
-data Fan { origin: Size, stride: Size, stretch_cost: F64, limit: F64 }
+data Fan { origin: Size, stride: Size, costs: Costs, limit: F64 }
 
 fn Fan.try_runs(self, edit cells: [Cell], first_cell: Size, single: Piece, run: [Piece]) {
-  spent = cells[@origin].cost
-  var length = 0.0, bent = 0.0
+  var spent = cells[@origin].cost, length = 0.0, bent = 0.0
   for k, piece in run {
+    // Only the run's first crease meets the single piece's. The others have to be flattened.
+    change = if k == 0 { piece.crease - single.crease } else { piece.crease }
+    spent += @costs.crease_cost * change * change
+
     angle = piece.heading - single.heading
     length += piece.length
     bent += piece.length * angle * angle
@@ -89,7 +94,7 @@ fn Fan.try_runs(self, edit cells: [Cell], first_cell: Size, single: Piece, run: 
     // Bending is the mean square of the change in heading, times the mean of the two lengths.
     mean_square = if length > 0.0 { bent / length } else { angle * angle }
     cost = spent
-      + @stretch_cost * stretch(single.length, length)
+      + @costs.stretch_cost * stretch(single.length, length)
       + mean_square * (single.length + length) / 2.0
 
     edit cell = cells[first_cell + k * @stride]
@@ -97,7 +102,7 @@ fn Fan.try_runs(self, edit cells: [Cell], first_cell: Size, single: Piece, run: 
 
     // No longer run can cost less than this.
     least_stretch = if length > single.length { stretch(single.length, length) } else { 0.0 }
-    if spent + @stretch_cost * least_stretch + bent / 2.0 >= @limit { return }
+    if spent + @costs.stretch_cost * least_stretch + bent / 2.0 >= @limit { return }
   }
 }
 

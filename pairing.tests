@@ -1,4 +1,4 @@
-const costs = Costs { turn: 0.5, stretch_cost: 0.7 }
+const costs = Costs { turn: 0.5, stretch_cost: 0.7, crease_cost: 0.1 }
 
 fn pieces(pairs: [(F64, F64)]) -> List<Piece> {
   pairs.map(((length, heading)) => Piece { length, heading })
@@ -36,6 +36,12 @@ fn model_step_cost(from: [Piece], to: [Piece]) -> F64 {
   work
 }
 
+// The first creases meet, and every other is matched with a straight line.
+fn model_crease_cost(from: [Piece], to: [Piece]) -> F64 {
+  flattened = (from[1..] + to[1..]).sum(piece => piece.crease.powi(2))
+  costs.crease_cost * ((from[0].crease - to[0].crease).powi(2) + flattened)
+}
+
 // Tries every series of steps.
 fn model_least_cost(from: [Piece], to: [Piece]) -> F64 {
   if from.is_empty() and to.is_empty() { return 0.0 }
@@ -43,7 +49,8 @@ fn model_least_cost(from: [Piece], to: [Piece]) -> F64 {
   for i in 1..=from.size {
     for j in 1..=to.size {
       if i > 1 and j > 1 { continue }
-      least = min(least, model_step_cost(from[..i], to[..j]) + model_least_cost(from[i..], to[j..]))
+      first = model_step_cost(from[..i], to[..j]) + model_crease_cost(from[..i], to[..j])
+      least = min(least, first + model_least_cost(from[i..], to[j..]))
     }
   }
 
@@ -56,6 +63,7 @@ fn drawn_pieces(drawn: [(u8, u8)]) -> List<Piece> {
   drawn.map(((length, heading)) => Piece {
     length: (F64(length % 16) + 1.0) / 40.0,
     heading: F64(heading % 16) / 5.0,
+    crease: F64((Int(length) + Int(heading)) % 5) - 2.0,
   })
 }
 
@@ -75,7 +83,7 @@ test "it finds the cheapest of all pairings, under any limit that allows it" (
     for step in found.steps {
       (from_run, to_run) = (from[i..i + step.from], to[j..j + step.to])
       expect step_cost(from_run, to_run, costs).is_near(model_step_cost(from_run, to_run), 1e-12)
-      cost += model_step_cost(from_run, to_run)
+      cost += model_step_cost(from_run, to_run) + model_crease_cost(from_run, to_run)
       (i, j) = (i + step.from, j + step.to)
     }
 

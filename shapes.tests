@@ -54,3 +54,10 @@ pub fn turned(corners: [Point], angle: F64) -> List<Point> {
 pub fn relisted(corners: [Point], first: Size) -> List<Point> {
   corners[first..] + corners[..first]
 }
+
+// A strip between two arcs, which is `angle` radians long. Its ends are the corners 24 to 25 and 49
+// to 0.
+pub fn horseshoe(angle: F64) -> List<Point> {
+  arc = List.filled_by(25, k => direction(angle * (F64(k) / 24.0 - 0.5) - tau / 4.0))
+  arc + arc.reversed().map(point => point * 0.65)
+}

@@ -38,7 +38,12 @@ pub fn Track.new(outline: Outline, fixed: [Int], detail: Size) -> Track {
     })
   }
 
-  pieces = List.filled_by(2 * size, k => piece_between(outline, stations[k], stations[k + 1]))
+  var pieces = List.filled_by(2 * size, k => piece_between(outline, stations[k], stations[k + 1]))
+  for k in 0..size {
+    crease = pieces[size + k].heading - pieces[size + k - 1].heading
+    (pieces[k].crease, pieces[size + k].crease) = (crease, crease)
+  }
+
   Track { size, stations, pieces, fixed: fixed_stations }
 }
 

@@ -21,7 +21,7 @@ fn plans() -> List<Plan> {
 
 fn polygon(vertices: [Point], row: Int, column: Int) -> Html {
   center = Point { x: F64(column) + 0.5, y: F64(row) + 0.5 }
-  pixels = vertices.map(vertex => (center + vertex * 0.42) * F64(cell))
+  pixels = vertices.map(vertex => (center + vertex * 0.37) * F64(cell))
   points = pixels.map(pixel => "{pixel.x.to_fixed(1)},{pixel.y.to_fixed(1)}").join(" ")
   color = "hsl({200 + 15 * column} 65% 50%)"
   "<polygon fill='{color}' points='{points}'/>\n"
