@@ -1,11 +1,16 @@
 // Draws the outlines between two that have the same number of edges, by blending each edge's length
 // and heading. Headings don't wrap, so blending them blends the turns between the edges too.
+import math { tau }
 import vectors { vec2 }
 import ./geometry { Balance, Point, balance, length_of, mix, sides_of }
 
 // How much of the gap in a blended outline is closed by swinging its edges, beside changing their
 // lengths. Lengths alone would keep every angle, but can't close a gap across a thin shape.
 const swing = 0.25
+
+// Edges whose ends are farther apart than this share of their length are curled before they're
+// closed.
+const widest_gap = 0.75
 
 pub data Edge { length: F64, heading: F64 }
 
@@ -39,7 +44,7 @@ pub fn between(start: Pose, finish: Pose, fraction: F64) -> List<Point> {
   if perimeter == 0.0 { return List.filled(count, center) }
 
   // The work is done at a perimeter of 1, so that no size of outline can overflow.
-  strokes = List.filled_by(count, k => {
+  var strokes = List.filled_by(count, k => {
     (first, last) = (start.edges[k], finish.edges[k])
     heading = mix(first.heading, last.heading, fraction)
     Stroke {
@@ -48,6 +53,7 @@ pub fn between(start: Pose, finish: Pose, fraction: F64) -> List<Point> {
     }
   })
 
+  curl_if_straight(edit strokes)
   vertices = draw_closed(strokes)
   drawn = balance(vertices)
 
@@ -64,12 +70,34 @@ fn Stroke.give(self, pull: Point) -> Point {
   (pull * swing + @direction * (@direction.dot(pull) * (1.0 - swing))) * @length
 }
 
+// Returns the way back from the end of the last stroke to the start of the first.
+fn gap_in(strokes: [Stroke]) -> Point {
+  var gap = vec2(0.0, 0.0)
+  for stroke in strokes { gap -= stroke.direction * stroke.length }
+  gap
+}
+
+// The turns of outlines that cross themselves can cancel out, and closing a straight line would
+// shrink it to a point. So the straighter the strokes are, the more they're curled, up to a whole
+// circle.
+fn curl_if_straight(edit strokes: [Stroke]) {
+  curl = tau * (gap_in(strokes).length() - widest_gap) / (1.0 - widest_gap)
+  if curl <= 0.0 { return }
+
+  var from_middle = -0.5
+  for edit stroke in strokes {
+    angle = curl * (from_middle + stroke.length / 2.0)
+    stroke.direction = stroke.direction.rotate(vec2(angle.cos(), angle.sin()))
+    from_middle += stroke.length
+  }
+}
+
 // Lays the strokes end to end. They seldom come back to where they began, so each gives way to the
 // one pull that closes the gap. That's the least-squares way to share out the change.
 fn draw_closed(strokes: [Stroke]) -> List<Point> {
-  var gap = vec2(0.0, 0.0), give_x = vec2(0.0, 0.0), give_y = vec2(0.0, 0.0)
+  gap = gap_in(strokes)
+  var give_x = vec2(0.0, 0.0), give_y = vec2(0.0, 0.0)
   for stroke in strokes {
-    gap -= stroke.direction * stroke.length
     give_x += stroke.give(vec2(1.0, 0.0))
     give_y += stroke.give(vec2(0.0, 1.0))
   }

@@ -31,7 +31,11 @@ pub fn Course.along(self, outline: Outline, offset: Int, time: F64) -> F64 {
   step = min(time.floor().to_int() else panic("times are finite"), @distances.size - 2)
   (start, end) = (@distances[step], @distances[step + 1])
   distance = min(mix(start, end, time - F64(step)), end)
-  share(distance, outline.distance(@first + offset), outline.distance(@first + offset + 1))
+  along = share(distance, outline.distance(@first + offset), outline.distance(@first + offset + 1))
+  if offset < @times.size - 1 { return along }
+
+  // The lap ends on the edge where it began, and rounding mustn't carry it past its own start.
+  min(along, share(@distances[0], outline.distance(@first - 1), outline.distance(@first)))
 }
 
 // Returns how far a distance is from `start` to `end`. Rounding can put it just outside them.

@@ -27,16 +27,19 @@ pub fn Outline.new(take corners: List<Point>, winding: Winding) -> Outline {
 
   sides = sides_of(corners)
   lengths = sides.map(length_of)
-  perimeter = lengths.sum()
-
-  // An outline that's all in one place has no lengths to go by, so its edges share alike.
-  shares =
-    lengths.map(length => if perimeter > 0.0 { length / perimeter } else { 1.0 / F64(sides.size) })
-  var distances = List<F64>(), distance = 0.0
-  for share in shares {
-    distances.push(distance)
-    distance += share
+  var reached = List<F64>(), perimeter = 0.0
+  for length in lengths {
+    reached.push(perimeter)
+    perimeter += length
   }
+
+  // Dividing last keeps every distance within the lap. An outline that's all in one place has no
+  // lengths to go by, so its edges share alike.
+  distances = List.filled_by(sides.size, k => if perimeter > 0.0 {
+    reached[k] / perimeter
+  } else {
+    F64(k) / F64(sides.size)
+  })
 
   directed = List.filled_by(sides.size, k => k).filter(k => lengths[k] / perimeter > negligible)
   (headings, total_turn) = headings_of(sides, directed, winding)

@@ -61,3 +61,8 @@ pub fn horseshoe(angle: F64) -> List<Point> {
   arc = List.filled_by(25, k => direction(angle * (F64(k) / 24.0 - 0.5) - tau / 4.0))
   arc + arc.reversed().map(point => point * 0.65)
 }
+
+// Returns the area, which is negative if the corners run clockwise.
+pub fn area(corners: [Point]) -> F64 {
+  List.filled_by(corners.size, k => corners[k].cross(corners[(k + 1) % corners.size])).sum() / 2.0
+}

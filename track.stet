@@ -47,16 +47,19 @@ pub fn Track.new(outline: Outline, fixed: [Int], detail: Size) -> Track {
   Track { size, stations, pieces, fixed: fixed_stations }
 }
 
-// Returns the corner that's farthest from the center, which doesn't depend on where the list
-// begins.
+// Returns the corner that's farthest from the center. The slight lean to one side breaks ties the
+// same way wherever the list begins.
 fn landmark(outline: Outline) -> Int {
   center = balance(outline.corners).center
-  outline.corners.find_max_by(corner => length_of(corner - center))
-    else panic("an outline has a corner")
+  lean = Point { x: 1e-6, y: 1e-7 }
+  farthest =
+    outline.corners.find_max_by(corner => length_of(corner - center) + lean.dot(corner - center))
+  farthest else panic("an outline has a corner")
 }
 
 // The corners from `first` to `last`, and the one between them that strays most from a straight
 // line.
+// `error` is how far it strays, in whole units of `negligible`.
 data Span { first: Int, last: Int, farthest: Int, error: F64 }
 
 fn Span.new(outline: Outline, first: Int, last: Int) -> Span {
@@ -66,7 +69,11 @@ fn Span.new(outline: Outline, first: Int, last: Int) -> Span {
   origin = outline.corner(first)
   chord = (outline.corner(last) - origin) / outline.perimeter
   for position in first + 1..last {
-    error = distance_to_chord((outline.corner(position) - origin) / outline.perimeter, chord)
+    distance = distance_to_chord((outline.corner(position) - origin) / outline.perimeter, chord)
+
+    // If rounding broke ties, two copies of a gear would keep different teeth, and spin to match
+    // them.
+    error = (distance / negligible).floor()
     if error > span.error { span = Span { first, last, farthest: position, error } }
   }
 
@@ -87,7 +94,7 @@ fn simplify(outline: Outline, seeds: [Int], detail: Size) -> List<Span> {
   for _ in 0..detail {
     worst = spans.find_max_by(span => span.error) else panic("a lap has a span")
     Span { first, last, farthest, error } = spans[worst]
-    if error <= negligible { break }
+    if error == 0.0 { break }
     spans[worst] = Span.new(outline, first, farthest)
     spans.insert(worst + 1, Span.new(outline, farthest, last))
   }

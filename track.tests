@@ -16,10 +16,10 @@ fn chosen(corners: [Point], fixed: [Int], detail: Size) -> List<Int> {
 
 test "long edges are cut into equal pieces" {
   track = track_of(rectangle(1, 1), [], 100)
-  expect track.size == least_pieces
+  expect track.size == least_pieces and track.stations[0].next_corner == 2
   for k, piece in track.pieces {
     expect piece.length.is_near(1.0 / F64(least_pieces), 1e-12)
-    expect piece.heading.is_near(F64(k / 12) * tau / 4.0, 1e-12)
+    expect piece.heading.is_near(F64(2 + k / 12) * tau / 4.0, 1e-12)
   }
 }
 

@@ -1,0 +1,165 @@
+// Tries the rules in NOTES.md on all sorts of outlines, through the calls that a user has.
+import morph { Options, Pin, Place, Plan, Point, plan }
+import ../shapes {
+  area, arrow, difference, distance, horseshoe, perimeter, polygon, rectangle, relisted, star,
+  turned,
+}
+
+// Checks one side of a plan against the frame at that end.
+fn expect_one_lap(corners: [Point], places: [Place], frame: [Point], is_reversed: Bool) {
+  step = if is_reversed { corners.size - 1 } else { 1 }
+  expect places.count(place => place is :corner(_)) == corners.size
+  for k, place in places {
+    (last_corner, along) = progress(place)
+    match places[(k + 1) % places.size] {
+      :corner(next) => expect next == (last_corner + step) % corners.size
+      :between(before, after, next_along) => {
+        expect before == last_corner and after == (before + step) % corners.size
+        expect along <= next_along <= 1.0
+      }
+    }
+
+    if place is :corner(index) { expect frame[k] == corners[index] }
+  }
+}
+
+fn progress(place: Place) -> (Int, F64) {
+  match place {
+    :corner(index) => (index, 0.0)
+    :between(before, _, along) => (before, along)
+  }
+}
+
+fn expect_rules(from: [Point], to: [Point], found: Plan) {
+  (start, finish) = (found.at(0.0), found.at(1.0))
+  expect_one_lap(from, found.matches.map(each => each.from), start, false)
+  expect_one_lap(to, found.matches.map(each => each.to), finish, found.is_reversed)
+  expect found.size() <= from.size + to.size
+
+  // Rounding grows with the size of the shapes, and with their distance from the origin.
+  size = perimeter(from) + perimeter(to)
+  rounding =
+    1e-12 * (size + distance(from[0], Point.zero()) + distance(to[0], Point.zero())) + 1e-320
+  for fraction in [0.0, 0.1, 0.5, 0.9, 1.0] {
+    frame = found.at(fraction)
+    expect frame.size == found.size()
+    blended = (1.0 - fraction) * perimeter(from) + fraction * perimeter(to)
+    expect perimeter(frame).is_near(blended, rounding)
+  }
+
+  // The exact frames at the ends are where the blended ones lead.
+  travel = size + distance(from[0], to[0])
+  expect difference(found.at(1e-9), start) <= 1e-6 * travel + rounding
+  expect difference(found.at(1.0 - 1e-9), finish) <= 1e-6 * travel + rounding
+}
+
+// On a small grid, corners often repeat, line up, double back and cross.
+type Coordinate = Int where -3 <= it <= 3
+type Sketch = List<(Coordinate, Coordinate)> where 1 <= it.size <= 12
+
+fn outline_of(sketch: Sketch) -> List<Point> {
+  sketch.map(((x, y)) => Point { x: F64(x), y: F64(y) })
+}
+
+test "the rules hold for any two sketches" (from_sketch: Sketch, to_sketch: Sketch) {
+  (from, to) = (outline_of(from_sketch), outline_of(to_sketch))
+  expect_rules(from, to, plan(from, to))
+}
+
+test "vertices keep their order round a repeated closing corner" {
+  (from, to) =
+    (outline_of([(0, 0), each((0, -1), (1, 0))]), outline_of([(1, 1), (0, 2), (2, 2), (1, 1)]))
+  expect_rules(from, to, plan(from, to))
+}
+
+test "vertices keep their order where the lap begins partway along an edge" {
+  (from, to) = (outline_of([(0, 0), (-1, 0), (0, 0)]), outline_of([(0, 0)]))
+  options = Options { stretch_cost: 0.0, crease_cost: 0.000002, turn_cost: 1.0, detail: 1 }
+  expect_rules(from, to, plan(from, to, [], options))
+}
+
+test "a figure of eight that's pinned to its other lobe doesn't collapse or jump halfway" {
+  eight = outline_of([(3, 1), (2, 0), (3, 0), (2, 1)])
+  found = plan(eight, eight, [Pin { from: 0, to: 2 }], Options {
+    stretch_cost: 30.0,
+    crease_cost: 0.0,
+    detail: 0,
+  })
+
+  expect_rules(eight, eight, found)
+  expect difference(found.at(0.499), found.at(0.501)) < 0.05
+}
+
+test "the rules hold with pins, and with any options" (
+  from_sketch: Sketch,
+  to_sketch: Sketch,
+  drawn: [(u8, u8); 2],
+  options: Options,
+) {
+  (from, to) = (outline_of(from_sketch), outline_of(to_sketch))
+  var pins = drawn.map(((a, b)) => Pin { from: Int(a) % from.size, to: Int(b) % to.size })
+
+  // Two pins can't cross, so they're good unless they share a corner.
+  if pins[0].from == pins[1].from or pins[0].to == pins[1].to { pins.truncate(1) }
+  found = plan(from, to, pins, options)
+  expect_rules(from, to, found)
+  for pin in pins {
+    expect found.matches.has(morph.Match { from: :corner(pin.from), to: :corner(pin.to) })
+  }
+}
+
+type Scatter = List<Point> where it.size <= 6
+
+test "any floats are either refused or morphed" (from: Scatter, to: Scatter, options: Options) {
+  is_usable = not from.is_empty()
+    and not to.is_empty()
+    and (from + to).all(corner => corner.x.abs() <= 1e280 and corner.y.abs() <= 1e280)
+  found = plan(from, to, [], options) catch _ {
+    expect not is_usable
+    return
+  }
+
+  expect is_usable
+  expect_rules(from, to, found)
+}
+
+test "the rules hold at extreme sizes, and far from the origin" {
+  (scale, shift) = (each(1e-315, 1e-200, 1.0, 9e278), each(0.0, 1e12))
+  from = arrow().map(corner => corner * scale)
+  to = star(5).map(corner => corner + Point { x: shift, y: -shift })
+  expect_rules(from, to, plan(from, to))
+}
+
+fn icons() -> List<List<Point>> {
+  [arrow(), star(5), star(3), polygon(3), polygon(24), rectangle(8, 1), horseshoe(4.6)]
+}
+
+// Returns the area that the shape would have if its perimeter were 1.
+fn plumpness(corners: [Point]) -> F64 { area(corners) / perimeter(corners).powi(2) }
+
+test "no icon shrivels or jumps on the way to another" {
+  from = icons()[each(0..7)]
+  upright = icons()[each(0..7)].map(corner => corner / 2.0)
+  to = turned(upright, 2.5).reversed()
+  found = plan(from, to)
+  expect_rules(from, to, found)
+  var previous = found.at(0.0)
+  for step in 1..=50 {
+    frame = found.at(F64(step) / 50.0)
+
+    // A bar gets 18% slimmer as it bends into a much smaller horseshoe, since its inner side
+    // shortens later than it bends. No other pair loses 1%.
+    expect plumpness(frame) >= 0.8 * min(plumpness(from), plumpness(upright))
+    expect difference(frame, previous) <= 0.02 * max(perimeter(from), perimeter(to))
+    previous = frame
+  }
+}
+
+test "a gear with more corners than the detail doesn't spin on the way to a copy of itself" {
+  gear = star(70)
+  found = plan(gear, relisted(gear, each(1, 37, 90)).map(corner => corner * 3.0), [], Options {
+    detail: 20,
+  })
+
+  expect difference(found.at(0.5), found.at(0.0).map(corner => corner * 2.0)) < 1e-9
+}
