@@ -6,6 +6,6 @@ test "corners are timed in proportion within their steps" {
   course = Course.new(outline, Track.new(outline, [0], 100), 6, [12, 36])
   expect course.first == 1
   expect course.times.map(time => time.round_to(3)) == [0.5, 1.167, 1.5, 1.833]
-  expect course.along(outline, -1, 0.25).is_near(0.75, 1e-12)
-  expect course.along(outline, 3, 2.0).is_near(0.5, 1e-12)
+  expect course.along(-1, 0.25).is_near(0.75, 1e-12)
+  expect course.along(3, 2.0).is_near(0.5, 1e-12)
 }

@@ -5,15 +5,13 @@
 
 pub module
 
-import math { tau }
 import vectors { Vec2 }
-import ./alignment { Weights, align }
+import ./alignment { Weights }
 import ./blend { Pose }
-import ./course { Course }
+import ./course { Course, chart }
 import ./outline { Outline, winding_of }
 import ./pins { stops_for }
-import ./track { Track }
-import ./walk { Progress, Vertex, Walk, interleave }
+import ./walk { Trail, Walk, interleave }
 
 // Within this, no perimeter and no frame can overflow.
 pub const max_coordinate = 1e280
@@ -99,51 +97,32 @@ pub fn plan(from: [Point], to: [Point], pins: [Pin] = [], options: Options = Opt
 
   from_outline = Outline.new(from_walk.arrange(from), winding)
   to_outline = Outline.new(to_walk.arrange(to), winding)
+  (from_course, to_course) =
+    chart(from_outline, to_outline, stops, options.weights(), options.detail)
+  weave = interleave(from_course.times, to_course.times, stops)
 
-  from_track = Track.new(from_outline, stops.map(stop => stop.from), options.detail)
-  to_track = Track.new(to_outline, stops.map(stop => stop.to), options.detail)
-  weights = Weights {
-    stretch_cost: options.stretch_cost,
-    crease_cost: options.crease_cost,
-    turn_cost: options.turn_cost,
-  }
-
-  found = align(from_track, to_track, weights)
-  from_course =
-    Course.new(from_outline, from_track, found.from_start, found.steps.map(step => step.from))
-  to_course = Course.new(to_outline, to_track, found.to_start, found.steps.map(step => step.to))
-
-  vertices = interleave(from_course.times, to_course.times, stops)
-  from_lap = from_walk.advanced(from_course.first)
-  to_lap = to_walk.advanced(to_course.first)
-  matches = vertices.map(vertex => Match {
-    from: place_of(
-      from_lap,
-      vertex.from,
-      from_course.along(from_outline, vertex.from.offset, vertex.time),
-    ),
-    to: place_of(to_lap, vertex.to, to_course.along(to_outline, vertex.to.offset, vertex.time)),
-  })
-
-  // Whole turns are taken off, so that the shape goes the short way round.
-  whole_turns = tau * (found.mean_turn(from_track, to_track) / tau).round()
-  from_headings =
-    vertices.map(vertex => from_outline.heading(from_course.first + vertex.from.offset))
-  to_headings =
-    vertices.map(vertex => to_outline.heading(to_course.first + vertex.to.offset) - whole_turns)
+  // The lap begins at the first pin, or else wherever the search chose.
+  from_lap = if pins.is_empty() { from_walk.advanced(from_course.first) } else { from_walk }
+  to_lap = if pins.is_empty() { to_walk.advanced(to_course.first) } else { to_walk }
+  from_places = places_on(from_lap, weave.from, from_course, weave.times)
+  to_places = places_on(to_lap, weave.to, to_course, weave.times)
 
   // An outline that's all in one place has no headings of its own, so the other just grows from it.
-  start = Pose.new(
-    matches.map(each => point_at(from, each.from)),
-    if from_outline.perimeter == 0.0 { to_headings } else { from_headings },
-  )
-
-  finish = Pose.new(
-    matches.map(each => point_at(to, each.to)),
-    if to_outline.perimeter == 0.0 { from_headings } else { to_headings },
-  )
-
-  Plan { matches, is_reversed, start, finish }
+  from_headings = weave.from.marks.map(mark => from_course.heading(mark.offset))
+  to_headings = weave.to.marks.map(mark => to_course.heading(mark.offset))
+  Plan {
+    matches: List.filled_by(from_places.size, k => Match {
+      from: from_places[k],
+      to: to_places[k],
+    }),
+    is_reversed,
+    start: pose_of(
+      from,
+      from_places,
+      if from_outline.is_point() { to_headings } else { from_headings },
+    ),
+    finish: pose_of(to, to_places, if to_outline.is_point() { from_headings } else { to_headings }),
+  }
 }
 
 // Returns the number of vertices in each frame.
@@ -164,13 +143,29 @@ fn check_corners(corners: [Point], side: Side) fails Problem {
   }
 }
 
-fn place_of(lap: Walk, progress: Progress, along: F64) -> Place {
-  corner = lap.corner(progress.offset)
-  if progress.is_corner {
-    :corner(corner)
-  } else {
-    :between(corner, lap.corner(progress.offset + 1), along)
+fn Options.weights(self) -> Weights {
+  Weights { stretch_cost: @stretch_cost, crease_cost: @crease_cost, turn_cost: @turn_cost }
+}
+
+// Returns each vertex's place on one outline, numbered as the user listed it.
+fn places_on(lap: Walk, trail: Trail, course: Course, times: [F64]) -> List<Place> {
+  var places = List<Place>()
+  for k, mark in trail.marks {
+    corner = lap.corner(mark.offset)
+    places.push(
+      if mark.is_corner {
+        :corner(corner)
+      } else {
+        :between(corner, lap.corner(mark.offset + 1), course.along(mark.offset, times[k]))
+      }
+    )
   }
+
+  places
+}
+
+fn pose_of(corners: [Point], places: [Place], headings: [F64]) -> Pose {
+  Pose.new(places.map(place => point_at(corners, place)), headings)
 }
 
 fn point_at(corners: [Point], place: Place) -> Point {

@@ -48,6 +48,8 @@ pub fn Outline.new(take corners: List<Point>, winding: Winding) -> Outline {
 
 pub fn Outline.size(self) -> Size { @corners.size }
 
+pub fn Outline.is_point(self) -> Bool { @perimeter == 0.0 }
+
 pub fn Outline.corner(self, position: Int) -> Point { @corners[position.floor_mod(@size())] }
 
 // Returns how far round the outline a corner is, where a whole lap is 1.

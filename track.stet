@@ -64,7 +64,7 @@ data Span { first: Int, last: Int, farthest: Int, error: F64 }
 
 fn Span.new(outline: Outline, first: Int, last: Int) -> Span {
   var span = Span { first, last, farthest: first, error: 0.0 }
-  if outline.perimeter == 0.0 { return span }
+  if outline.is_point() { return span }
 
   origin = outline.corner(first)
   chord = (outline.corner(last) - origin) / outline.perimeter

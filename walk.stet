@@ -39,37 +39,42 @@ pub fn Walk.arrange<T: Copy>(self, corners: [T]) -> List<T> {
 // A vertex that comes before the first corner has the offset -1.
 pub data Progress { offset: Int, is_corner: Bool }
 
-pub data Vertex { from: Progress, to: Progress, time: F64 }
+// The vertices so far, as one outline sees them, and the number of its corners among them.
+pub type Trail { pub readonly marks: List<Progress> = [], pub readonly corners: Size = 0 }
+
+fn Trail.add(edit self, is_corner: Bool) {
+  if is_corner { @corners += 1 }
+  @marks.push(Progress { offset: @corners - 1, is_corner })
+}
+
+// All three have an item for each vertex.
+pub data Weave { from: Trail, to: Trail, times: List<F64> }
 
 // The offsets of two corners that have to be reached together.
 pub data Stop { from: Size, to: Size }
 
 // Returns a vertex for each corner of either outline, or one for both where they're due together or
 // make a stop. The stops have to rise on both sides.
-pub fn interleave(from_times: [F64], to_times: [F64], stops: [Stop]) -> List<Vertex> {
-  var vertices = List<Vertex>(), i: Size = 0, j: Size = 0, stops_made: Size = 0
-  while i < from_times.size or j < to_times.size {
+pub fn interleave(from_times: [F64], to_times: [F64], stops: [Stop]) -> Weave {
+  var from = Trail {}, to = Trail {}, times = List<F64>(), stops_made: Size = 0
+  while from.corners < from_times.size or to.corners < to_times.size {
     // An outline that has reached the next stop, or its end, waits there for the other.
     stop = stops.get(stops_made) else Stop { from: from_times.size, to: to_times.size }
-    lead: Lead = match (i == stop.from, j == stop.to) {
+    (from_waits, to_waits) = (from.corners == stop.from, to.corners == stop.to)
+    lead: Lead = match (from_waits, to_waits) {
       (true, true) => :both
       (true, false) => :to
       (false, true) => :from
-      (false, false) => lead_at(from_times[i], to_times[j])
+      (false, false) => lead_at(from_times[from.corners], to_times[to.corners])
     }
 
-    if i == stop.from and j == stop.to { stops_made += 1 }
-    time = if lead is :to { to_times[j] } else { from_times[i] }
-    if lead is not :to { i += 1 }
-    if lead is not :from { j += 1 }
-    vertices.push(Vertex {
-      from: Progress { offset: i - 1, is_corner: lead is not :to },
-      to: Progress { offset: j - 1, is_corner: lead is not :from },
-      time,
-    })
+    if from_waits and to_waits { stops_made += 1 }
+    times.push(if lead is :to { to_times[to.corners] } else { from_times[from.corners] })
+    from.add(lead is not :to)
+    to.add(lead is not :from)
   }
 
-  vertices
+  Weave { from, to, times }
 }
 
 // Which outline has the next corner.

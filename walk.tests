@@ -7,8 +7,10 @@ test "a walk wraps round in either direction" {
 }
 
 // Shows a corner as its offset, and a place on the edge after it with a plus sign.
-fn picture(vertices: [Vertex]) -> Text {
-  vertices.map(vertex => "{label(vertex.from)}:{label(vertex.to)}").join(" ")
+fn picture(weave: Weave) -> Text {
+  List
+    .filled_by(weave.times.size, k => "{label(weave.from.marks[k])}:{label(weave.to.marks[k])}")
+    .join(" ")
 }
 
 fn label(progress: Progress) -> Text {
