@@ -174,3 +174,28 @@ fn point_at(corners: [Point], place: Place) -> Point {
     :between(before, after, along) => corners[before] + (corners[after] - corners[before]) * along
   }
 }
+
+// The claims above are written in terms of these definitions, which are never compiled.
+
+// Whether no two pins share a corner, and every three come in the same order round both outlines.
+pub spec fn can_all_be_kept(pins: [Pin], is_reversed: Bool) -> Bool {
+  (every a in pins {
+    every b in pins { (a.from == b.from) == (a.to == b.to) }
+  })
+    and every a in pins {
+      every b in pins {
+        every c in pins {
+          if are_in_order(a.from, b.from, c.from) {
+            if is_reversed {
+              are_in_order(c.to, b.to, a.to)
+            } else {
+              are_in_order(a.to, b.to, c.to)
+            }
+          }
+        }
+      }
+    }
+}
+
+// Whether going forward round an outline from corner a reaches b before c.
+pub spec fn are_in_order(a: Int, b: Int, c: Int) -> Bool { a < b < c or b < c < a or c < a < b }

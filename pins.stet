@@ -1,12 +1,39 @@
 // Puts the user's pins in the order that they're reached, and refuses those that can't all be kept.
-import ./morph { Pin, Problem }
-import ./walk { Stop, Walk }
+import ./morph { Pin, Problem, can_all_be_kept }
+import ./walk { Stop, Walk, are_rising }
 
-// Returns a stop for each different pin. Both walks have to begin at the first pin.
+// Returns a stop for each different pin.
 pub fn stops_for(pins: [Pin], from: Walk, to: Walk) -> List<Stop> fails Problem {
+  proved require not from.is_reversed
+  proved require every pin in pins { is_within(pin, from, to) }
+  proved require if pins.first() is some(pin) { pin.from == from.first and pin.to == to.first }
+  claim succeeds == can_all_be_kept(pins, to.is_reversed)
+  claim if succeeds { are_rising(result, from.size, to.size) }
+  claim if succeeds {
+    every pin in pins {
+      any stop in result { is_stop_for(stop, pin, from, to) }
+    }
+  }
+
   first = pins.first() else return []
+  proof seen_from_first(pins, from, to)
+
+  sorted = pins.sorted_by(each => from.offset(each.from))
   var stops: List<Stop> = [Stop { from: 0, to: 0 }], last = first
-  for pin in pins.sorted_by(each => from.offset(each.from)) {
+  for at, pin in sorted {
+    invariant pins.has(last) and are_rising(stops, from.size, to.size)
+    invariant stops.size >= 1 and is_stop_for(stops[stops.size - 1], last, from, to)
+    invariant last == if at == 0 { first } else { sorted[at - 1] }
+    invariant every k in 0..at {
+      any stop in stops { is_stop_for(stop, sorted[k], from, to) }
+    }
+
+    invariant every k in 0..at { sorted[k] == last or precedes(sorted[k], last, from, to) }
+    invariant every j in 0..at {
+      every k in 0..at { agree(sorted[j], sorted[k], from, to) }
+    }
+
+    prove pins.has(pin) and from.offset(last.from) <= from.offset(pin.from)
     if pin == last { continue }
     if pin.from == last.from or pin.to == last.to { fail :pins_share_corner(last, pin) }
     if pin.to == first.to { fail :pins_share_corner(first, pin) }
@@ -15,5 +42,35 @@ pub fn stops_for(pins: [Pin], from: Walk, to: Walk) -> List<Stop> fails Problem 
     last = pin
   }
 
+  prove every pin in pins { sorted.has(pin) }
   stops
+}
+
+pub spec fn is_stop_for(stop: Stop, pin: Pin, from: Walk, to: Walk) -> Bool {
+  is_within(pin, from, to) and stop.from == from.offset(pin.from) and stop.to == to.offset(pin.to)
+}
+
+pub spec fn is_within(pin: Pin, from: Walk, to: Walk) -> Bool {
+  0 <= pin.from < from.size and 0 <= pin.to < to.size
+}
+
+// Whether both walks reach pin a before pin b.
+spec fn precedes(a: Pin, b: Pin, from: Walk, to: Walk) -> Bool {
+  is_within(a, from, to)
+    and is_within(b, from, to)
+    and from.offset(a.from) < from.offset(b.from)
+    and to.offset(a.to) < to.offset(b.to)
+}
+
+spec fn agree(a: Pin, b: Pin, from: Walk, to: Walk) -> Bool {
+  a == b or precedes(a, b, from, to) or precedes(b, a, from, to)
+}
+
+// Once both outlines are cut open at one pin, it's enough to compare the others two at a time.
+proof fn seen_from_first(pins: [Pin], from: Walk, to: Walk) {
+  require not from.is_reversed, every pin in pins { is_within(pin, from, to) }
+  require pins.size >= 1, pins[0].from == from.first, pins[0].to == to.first
+  claim can_all_be_kept(pins, to.is_reversed) == every a in pins {
+    every b in pins { agree(a, b, from, to) }
+  }
 }
