@@ -19,7 +19,7 @@ pub type Pose {
   edges: List<Edge>,
   perimeter: F64,
   center: Point,
-}
+} where edges.size == vertices.size
 
 // `headings` has the heading of each edge, since one that has no length doesn't show it.
 pub fn Pose.new(take vertices: [Point], headings: [F64]) -> Pose {
@@ -37,6 +37,7 @@ pub fn Pose.new(take vertices: [Point], headings: [F64]) -> Pose {
 // center change at an even rate.
 pub fn between(start: Pose, finish: Pose, fraction: F64) -> List<Point> {
   require start.edges.size >= 1, finish.edges.size == start.edges.size
+  claim result.size == start.vertices.size
 
   count = start.edges.size
   center = start.center + (finish.center - start.center) * fraction

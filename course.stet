@@ -26,6 +26,8 @@ pub fn chart(
   weights: Weights,
   detail: Size,
 ) -> (Course, Course) {
+  claim result.0.times.size == from.size() and result.1.times.size == to.size()
+
   from_track = Track.new(from, stops.map(stop => stop.from), detail)
   to_track = Track.new(to, stops.map(stop => stop.to), detail)
   found = align(from_track, to_track, weights)

@@ -9,9 +9,9 @@ import vectors { Vec2 }
 import ./alignment { Weights }
 import ./blend { Pose }
 import ./course { Course, chart }
-import ./outline { Outline, winding_of }
+import ./outline { Outline, run_opposite_ways, winding_of }
 import ./pins { stops_for }
-import ./walk { Trail, Walk, interleave }
+import ./walk { Progress, Trail, Walk, interleave }
 
 // Within this, no perimeter and no frame can overflow.
 pub const max_coordinate = 1e280
@@ -76,10 +76,39 @@ pub type Plan {
   start: Pose,
   finish: Pose,
 }
+  claim @start.vertices.size == @matches.size and @finish.vertices.size == @matches.size
 
 // Matches two closed outlines. Each is a list of corners, whose last joins up with its first.
 pub fn plan(from: [Point], to: [Point], pins: [Pin] = [], options: Options = Options {}) -> Plan
     fails Problem {
+  // Nothing is refused but bad outlines and bad pins.
+  claim succeeds
+    == (is_usable(from)
+      and is_usable(to)
+      and (every pin in pins { 0 <= pin.from < from.size and 0 <= pin.to < to.size })
+      and can_all_be_kept(pins, run_opposite_ways(from, to)))
+
+  // Every corner appears exactly, at the vertex that's matched with it.
+  claim if succeeds {
+    shows_every_corner(result.start.vertices, result.from_places(), from)
+  }
+
+  claim if succeeds {
+    shows_every_corner(result.finish.vertices, result.to_places(), to)
+  }
+
+  // Matches keep their order.
+  claim if succeeds { result.is_reversed == run_opposite_ways(from, to) }
+  claim if succeeds { goes_round_once(result.from_places(), from.size, false) }
+  claim if succeeds {
+    goes_round_once(result.to_places(), to.size, result.is_reversed)
+  }
+
+  // Pinned pairs are matched.
+  claim if succeeds {
+    every pin in pins { is_matched(pin, result.matches) }
+  }
+
   check_corners(from, :from)
   check_corners(to, :to)
   for pin in pins {
@@ -87,14 +116,13 @@ pub fn plan(from: [Point], to: [Point], pins: [Pin] = [], options: Options = Opt
   }
 
   // Going round the two in opposite directions would turn the shape inside out.
-  (from_winding, to_winding) = (winding_of(from), winding_of(to))
-  is_reversed = from_winding is not none and to_winding is not none and from_winding != to_winding
-  winding = from_winding else to_winding else :counterclockwise
+  is_reversed = run_opposite_ways(from, to)
   first = pins.first() else Pin { from: 0, to: 0 }
   from_walk = Walk { size: from.size, first: first.from, is_reversed: false }
   to_walk = Walk { size: to.size, first: first.to, is_reversed }
   stops = stops_for(pins, from_walk, to_walk)
 
+  winding = winding_of(from) else winding_of(to) else :counterclockwise
   from_outline = Outline.new(from_walk.arrange(from), winding)
   to_outline = Outline.new(to_walk.arrange(to), winding)
   (from_course, to_course) =
@@ -106,15 +134,23 @@ pub fn plan(from: [Point], to: [Point], pins: [Pin] = [], options: Options = Opt
   to_lap = if pins.is_empty() { to_walk.advanced(to_course.first) } else { to_walk }
   from_places = places_on(from_lap, weave.from, from_course, weave.times)
   to_places = places_on(to_lap, weave.to, to_course, weave.times)
+  matches = List.filled_by(from_places.size, k => Match { from: from_places[k], to: to_places[k] })
+
+  // Each pin is a stop, each stop is a vertex, and numbering that vertex gives the pin back.
+  prove every pin in pins { is_matched(pin, matches) } by {
+    prove from_walk.corner(from_walk.offset(pin.from)) == pin.from
+    prove to_walk.corner(to_walk.offset(pin.to)) == pin.to
+    prove any k in 0..matches.size {
+      weave.from.marks[k].is_at(from_walk.offset(pin.from))
+        and weave.to.marks[k].is_at(to_walk.offset(pin.to))
+    }
+  }
 
   // An outline that's all in one place has no headings of its own, so the other just grows from it.
   from_headings = weave.from.marks.map(mark => from_course.heading(mark.offset))
   to_headings = weave.to.marks.map(mark => to_course.heading(mark.offset))
   Plan {
-    matches: List.filled_by(from_places.size, k => Match {
-      from: from_places[k],
-      to: to_places[k],
-    }),
+    matches,
     is_reversed,
     start: pose_of(
       from,
@@ -130,16 +166,22 @@ pub fn Plan.size(self) -> Size { @matches.size }
 
 // Returns the outline at a fraction of the change. Its last vertex joins up with its first.
 pub fn Plan.at(self, fraction: Fraction) -> List<Point> {
+  claim result.size == @size()
+  claim if fraction == 0.0 { identical(result, @start.vertices) }
+  claim if fraction == 1.0 { identical(result, @finish.vertices) }
+
   if fraction == 0.0 { return @start.vertices }
   if fraction == 1.0 { return @finish.vertices }
   blend.between(@start, @finish, fraction)
 }
 
 fn check_corners(corners: [Point], side: Side) fails Problem {
+  claim succeeds == is_usable(corners)
+
   if corners.is_empty() { fail :no_corners(side) }
   for index, corner in corners {
-    is_usable = corner.x.abs() <= max_coordinate and corner.y.abs() <= max_coordinate
-    if not is_usable { fail :bad_corner(side, index) }
+    is_in_range = corner.x.abs() <= max_coordinate and corner.y.abs() <= max_coordinate
+    if not is_in_range { fail :bad_corner(side, index) }
   }
 }
 
@@ -149,8 +191,20 @@ fn Options.weights(self) -> Weights {
 
 // Returns each vertex's place on one outline, numbered as the user listed it.
 fn places_on(lap: Walk, trail: Trail, course: Course, times: [F64]) -> List<Place> {
+  proved require trail.corners == lap.size
+  claim result.size == trail.marks.size
+  claim every k, place in result { is_place_for(place, trail.marks[k], lap) }
+  claim goes_round_once(result, lap.size, lap.is_reversed)
+  claim every index in 0..lap.size {
+    any place in result { place.is_corner(index) }
+  } by {
+    prove any mark in trail.marks { mark.is_at(lap.offset(index)) }
+  }
+
   var places = List<Place>()
   for k, mark in trail.marks {
+    invariant places.size == k and every j in 0..k { is_place_for(places[j], trail.marks[j], lap) }
+
     corner = lap.corner(mark.offset)
     places.push(
       if mark.is_corner {
@@ -165,6 +219,13 @@ fn places_on(lap: Walk, trail: Trail, course: Course, times: [F64]) -> List<Plac
 }
 
 fn pose_of(corners: [Point], places: [Place], headings: [F64]) -> Pose {
+  claim result.vertices.size == places.size
+  claim every k, place in places {
+    if place is :corner(index) {
+      index < corners.size and identical(result.vertices[k], corners[index])
+    }
+  }
+
   Pose.new(places.map(place => point_at(corners, place)), headings)
 }
 
@@ -176,6 +237,68 @@ fn point_at(corners: [Point], place: Place) -> Point {
 }
 
 // The claims above are written in terms of these definitions, which are never compiled.
+
+pub spec fn is_usable(corners: [Point]) -> Bool {
+  corners.size >= 1 and every corner in corners {
+    corner.x.abs() <= max_coordinate and corner.y.abs() <= max_coordinate
+  }
+}
+
+pub spec fn Plan.from_places(self) -> [Place] { @matches.map(each => each.from) }
+
+pub spec fn Plan.to_places(self) -> [Place] { @matches.map(each => each.to) }
+
+pub spec fn Place.is_corner(self, index: Int) -> Bool { self is :corner(own) and own == index }
+
+pub spec fn is_matched(pin: Pin, matches: [Match]) -> Bool {
+  any each in matches { each.from.is_corner(pin.from) and each.to.is_corner(pin.to) }
+}
+
+pub spec fn shows_every_corner(frame: [Point], places: [Place], corners: [Point]) -> Bool {
+  frame.size == places.size and every index, corner in corners {
+    any k in 0..places.size { places[k].is_corner(index) and identical(frame[k], corner) }
+  }
+}
+
+// Whether each place follows the one before, all the way round, and no corner comes twice.
+pub spec fn goes_round_once(places: [Place], size: Int, is_reversed: Bool) -> Bool {
+  places.size >= 1
+    and follows(places[places.size - 1], places[0], size, is_reversed)
+    and (every k in 1..places.size { follows(places[k - 1], places[k], size, is_reversed) })
+    and every later, place in places {
+      every k in 0..later {
+        if place is :corner(index) { not places[k].is_corner(index) }
+      }
+    }
+}
+
+// Whether `next` is the corner that comes after `place`, or is on the edge that leads to it.
+pub spec fn follows(place: Place, next: Place, size: Int, is_reversed: Bool) -> Bool {
+  behind: Int = match place {
+    :corner(index) => index
+    :between(index, _, _) => index
+  }
+
+  ahead = if is_reversed {
+    if behind == 0 { size - 1 } else { behind - 1 }
+  } else {
+    if behind == size - 1 { 0 } else { behind + 1 }
+  }
+
+  match next {
+    :corner(index) => index == ahead
+    :between(before, after, _) => before == behind and after == ahead
+  }
+}
+
+spec fn is_place_for(place: Place, mark: Progress, lap: Walk) -> Bool {
+  -1 <= mark.offset < lap.size and match place {
+    :corner(index) => mark.is_corner and index == lap.corner(mark.offset)
+    :between(before, after, _) => not mark.is_corner
+      and before == lap.corner(mark.offset)
+      and after == lap.corner(mark.offset + 1)
+  }
+}
 
 // Whether no two pins share a corner, and every three come in the same order round both outlines.
 pub spec fn can_all_be_kept(pins: [Pin], is_reversed: Bool) -> Bool {

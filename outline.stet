@@ -74,6 +74,10 @@ pub fn winding_of(corners: [Point]) -> Winding? {
   if area.abs() < negligible { none } else if area > 0.0 { :counterclockwise } else { :clockwise }
 }
 
+pub fn run_opposite_ways(a: [Point], b: [Point]) -> Bool {
+  winding_of(a) is some(first) and winding_of(b) is some(second) and first != second
+}
+
 // Returns each side's heading, and the sum of the turns. `directed` lists the sides that are long
 // enough to have a direction. The others fan out evenly across the turn that they sit in, so that a
 // repeated corner opens into a bevel.
