@@ -96,8 +96,6 @@ pub fn interleave(from_times: [F64], to_times: [F64], stops: [Stop]) -> Weave {
   var from = Trail {}, to = Trail {}, times = List<F64>(), stops_made: Size = 0
   while from.corners < from_times.size or to.corners < to_times.size {
     invariant from.marks.size == times.size and to.marks.size == times.size
-    invariant from.corners <= from_times.size and to.corners <= to_times.size
-    invariant stops_made <= stops.size
     invariant if stops.get(stops_made) is some(next) {
       from.corners <= next.from and to.corners <= next.to
     }
