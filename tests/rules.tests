@@ -163,3 +163,25 @@ test "a gear with more corners than the detail doesn't spin on the way to a copy
 
   expect difference(found.at(0.5), found.at(0.0).map(corner => corner * 2.0)) < 1e-9
 }
+
+type Radius = Int where 1 <= it <= 9
+type Radii = List<Radius> where 3 <= it.size <= 20
+
+test "if turning is free, any copy is reached without bending" (
+  radii: Radii,
+  angle: u8,
+  first: u8,
+  is_reversed: Bool,
+) {
+  from = List.filled_by(radii.size, k => polygon(radii.size)[k] * F64(radii[k]))
+  moved =
+    turned(relisted(from, Int(first) % from.size), F64(angle)).map(corner => corner * 3.0 + 5.0)
+  found =
+    plan(from, if is_reversed { moved.reversed() } else { moved }, [], Options { turn_cost: 0.0 })
+  (start, halfway) = (found.at(0.0), found.at(0.5))
+  for j in 0..found.size() {
+    for k in 0..j {
+      expect distance(halfway[j], halfway[k]).is_near(2.0 * distance(start[j], start[k]), 1e-6)
+    }
+  }
+}
