@@ -11,5 +11,13 @@
 3. Matches keep their order around both outlines, and go round once.
 4. A pair that I pin is matched.
 5. Pins that would cross are refused, and good pins aren't.
-6. The shape doesn't shrivel on the way. A turned copy of a shape is reached by turning it.
+6. The shape doesn't shrivel on the way. A turned copy of a shape is reached by turning it, unless a small bend saves a long turn.
 7. Every frame closes, and the shape never jumps, even at the very start and finish.
+
+## Other rules
+- A frame's perimeter, and its center as a loop of wire, change at an even rate.
+- The shape as a whole turns the short way round, so never by more than half a turn.
+- A symmetrical shape turns as little as it can. One that's nearly symmetrical may bend a little to save a long turn, unless `turn_cost` is 0.
+- An outline that's all in one place is a point. The other shape grows from it, or shrinks to it, without bending.
+- An outline with no area on balance, such as a line or an even figure of eight, is walked as it's listed.
+- The same pin may be given twice, and pins may come in any order.

@@ -36,7 +36,7 @@ pub data Options {
 
 pub type Side = from | to
 
-// A corner of each outline, by its index, that have to be matched with each other.
+// The indexes of two corners, one on each outline, that have to be matched with each other.
 pub data Pin { from: Int, to: Int }
 
 pub type Problem =
