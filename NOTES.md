@@ -1,10 +1,5 @@
 # Notes
 
-## Open questions
-- **May one corner be pinned to two?** The spec only refuses pins that cross. For now this is refused too, since such pins don't say which way round the corner should open. A caller who wants a corner to split lists it twice, and pins each copy.
-- **What does "keep their order" mean if one outline is listed clockwise and the other counterclockwise?** Following both lists would turn the shape inside out, so for now the second is walked backward. Pins cross if they cross on the shapes as drawn, whatever the lists' directions.
-- **Is a fraction below 0 or above 1 a "fraction of the change"?** For now it isn't, and passing one is the caller's mistake.
-
 ## Rules that must always hold
 1. The first frame has every corner of my first outline, exactly, and the last frame has every corner of my second.
 2. Every frame has the same number of vertices.
@@ -15,6 +10,9 @@
 7. Every frame closes, and the shape never jumps, even at the very start and finish.
 
 ## Other rules
+- Two pins on one corner are refused. A caller who wants a corner to split lists it twice, and pins each copy.
+- Outlines that are listed in opposite directions are matched as drawn, so the second is walked backward. Pins cross if they cross on the shapes as drawn.
+- A fraction outside 0 to 1 is the caller's mistake.
 - A frame's perimeter, and its center as a loop of wire, change at an even rate.
 - The shape as a whole turns the short way round, so never by more than half a turn.
 - A symmetrical shape turns as little as it can. One that's nearly symmetrical may bend a little to save a long turn, unless `turn_cost` is 0.
