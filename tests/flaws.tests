@@ -1,8 +1,12 @@
 // Checks that flaws too small to see don't spoil a morph, through the calls that a user has.
 import math { tau }
 import morph { Match, Pin, Plan, Point, plan }
+import random { Rng }
 import vectors { vec2 }
-import ../shapes { area, difference, distance, points, polygon, turned }
+import ../shapes {
+  area, arrow, difference, direction, distance, horseshoe, perimeter, points, polygon, relisted,
+  star, turned,
+}
 
 fn frames_of(found: Plan) -> List<List<Point>> { List.filled_by(21, k => found.at(F64(k) / 20.0)) }
 
@@ -72,4 +76,119 @@ test "a finely sampled ellipse is still a curve, and turns without bending" {
   ellipse = polygon(5000).map(corner => corner.times(vec2(10.0, 4.0)))
   angle = F64(60.0).to_radians()
   expect bending(plan(ellipse, turned(ellipse, angle)), angle) < 1e-9
+}
+
+// Each of these is about 20 units across, and runs counterclockwise.
+fn icons() -> List<List<Point>> {
+  small = [star(5), star(3), polygon(3), polygon(24), horseshoe(4.6)]
+  [bar(), square(), arrow().map(p => p * 2.0)] + small.map(icon => icon.map(p => p * 10.0))
+}
+
+type IconNumber = Int where 0 <= it < 8
+
+// `knots` has up to 12 spots with a few corners each, and `scribble` has one spot with so many that
+// they're a good part of the perimeter. `jitter` shakes every corner of a close tracing.
+type Damage = none_at_all | missed_closing | knots | scribble | traced_knots | jitter
+
+data Specimen { icon: IconNumber, damage: Damage, seed: u64, is_backward: Bool }
+
+fn Specimen.clean(self) -> List<Point> { icons()[@icon] }
+
+fn Specimen.flawed(self) -> List<Point> {
+  var rng = random.new(@seed)
+  clean = relisted(@clean(), rng.below(@clean().size))
+  damaged = match @damage {
+    :none_at_all => clean
+    :missed_closing => clean + [clean[0] + shake(edit rng)]
+    :knots => knotted(clean, 1 + rng.below(12), 6, edit rng)
+    :scribble => knotted(clean, 1, 500, edit rng)
+    :traced_knots => knotted(traced(clean, 3000), 1 + rng.below(12), 6, edit rng)
+    :jitter => traced(clean, 300 + rng.below(9000)).map(corner => corner + shake(edit rng))
+  }
+
+  if @is_backward { damaged.reversed() } else { damaged }
+}
+
+// Returns a step of up to 0.01 each way.
+fn shake(edit rng: Rng) -> Point { vec2(rng.float() - 0.5, rng.float() - 0.5) * 0.02 }
+
+// Returns the same outline, with about `count` corners.
+fn traced(corners: [Point], count: Int) -> List<Point> {
+  var trace = List<Point>()
+  for k, corner in corners {
+    next = corners[(k + 1) % corners.size]
+    steps = (distance(corner, next) / perimeter(corners) * F64(count)).to_int_clamped(1, count)
+    for step in 0..steps { trace.push(corner.mix(next, F64(step) / F64(steps))) }
+  }
+
+  trace
+}
+
+// Puts knots in place of some corners, and on some edges. Each stays within a thousandth of the
+// perimeter of its spot.
+fn knotted(corners: [Point], count: Int, most_corners: Int, edit rng: Rng) -> List<Point> {
+  spots = List.filled_by(count, _ => rng.below(2 * corners.size))
+  reach = perimeter(corners) / 1000.0
+  var outline = List<Point>()
+  for k, corner in corners {
+    on_edge = corner.mix(corners[(k + 1) % corners.size], rng.float())
+    outline += if spots.has(2 * k) { knot(corner, reach, most_corners, edit rng) } else { [corner] }
+    if spots.has(2 * k + 1) { outline += knot(on_edge, reach, most_corners, edit rng) }
+  }
+
+  outline
+}
+
+fn knot(spot: Point, reach: F64, most_corners: Int, edit rng: Rng) -> List<Point> {
+  radius = reach * [1.0, 0.1, 1e-4][rng.below(3)]
+  List.filled_by(
+    1 + rng.below(most_corners),
+    _ => spot + direction(tau * rng.float()) * radius * rng.float().sqrt(),
+  )
+}
+
+// Returns how far the farthest vertex is from an outline's edges.
+fn straying(frame: [Point], corners: [Point]) -> F64 {
+  var farthest = 0.0
+  for vertex in frame {
+    var nearest = F64.infinity()
+    for k, corner in corners {
+      side = corners[(k + 1) % corners.size] - corner
+      along = ((vertex - corner).dot(side) / side.length_squared()).clamp(0.0, 1.0)
+      nearest = min(nearest, distance(vertex, corner + side * along))
+    }
+
+    farthest = max(farthest, nearest)
+  }
+
+  farthest
+}
+
+test "an icon doesn't visibly change on the way to itself, whatever flaws it has at either end" (
+  from: Specimen,
+  drawn: Specimen,
+) {
+  set_time_limit(120s)
+  to = Specimen { ..drawn, icon: from.icon }
+  (found, clean) = (plan(from.flawed(), to.flawed()), from.clean())
+  sign = if from.is_backward { -1.0 } else { 1.0 }
+  for fraction in [0.2, 0.5, 0.8] {
+    frame = found.at(fraction)
+    expect straying(frame, clean) <= 0.004 * perimeter(clean)
+    expect (sign * area(frame)).is_near(area(clean), 0.05 * area(clean))
+  }
+}
+
+test "no icon shrivels or swells on the way to another, whatever flaws they have" (
+  from: Specimen,
+  to: Specimen,
+  angle: u8,
+) {
+  set_time_limit(120s)
+  found = plan(from.flawed(), turned(to.flawed(), F64(angle)))
+  (first, last) = (area(from.clean()), area(to.clean()))
+  sign = if from.is_backward { -1.0 } else { 1.0 }
+  for frame in frames_of(found) {
+    expect 0.8 * min(first, last) <= sign * area(frame) <= 1.3 * max(first, last)
+  }
 }
