@@ -78,7 +78,7 @@ fn Search.best_pinned(self) -> Alignment {
 // best.
 fn Search.try_to_beat(self, edit best: Scored, rough: Alignment, turn: F64) -> Bool {
   costs = @costs(turn)
-  limit = best.score / @handicap(turn) - least_cost
+  limit = best.score / @handicap(turn) - @floor()
   var steps = List<Step>(), cost = 0.0, i = rough.from_start, j = rough.to_start
   for section in rough.steps {
     (from, to) = (@from.pieces[i..i + section.from], @to.pieces[j..j + section.to])
@@ -91,11 +91,14 @@ fn Search.try_to_beat(self, edit best: Scored, rough: Alignment, turn: F64) -> B
   // What the guess at the turn was out by was counted as bending, so it's taken back.
   alignment = Alignment { ..rough, steps }
   true_turn = alignment.mean_turn(@from, @to)
-  score = (cost - (true_turn - turn).powi(2) + least_cost) * @handicap(true_turn)
+  score = (cost - (true_turn - turn).powi(2) + @floor()) * @handicap(true_turn)
   is_better = score < best.score - least_saving
   if is_better { best = Scored { alignment, score } }
   is_better
 }
+
+// Flaws widen the near ties, or a symmetrical shape would spin to match one flaw with another.
+fn Search.floor(self) -> F64 { least_cost + @weights.crease_cost * @from.doubt * @to.doubt }
 
 // Flattening every crease of both tracks costs `crease_cost`, however many there are.
 fn Search.costs(self, turn: F64) -> Costs {

@@ -2,7 +2,7 @@
 // and heading. Headings don't wrap, so blending them blends the turns between the edges too.
 import math { tau }
 import vectors { vec2 }
-import ./geometry { Balance, Point, balance, length_of, mix, sides_of }
+import ./geometry { Balance, Point, balance, length_of, mix, perimeter_of, sides_of }
 
 // How much of the gap in a blended outline is closed by swinging its edges, beside changing their
 // lengths. Lengths alone would keep every angle, but can't close a gap across a thin shape.
@@ -16,9 +16,13 @@ pub data Edge { length: F64, heading: F64 }
 
 pub type Pose {
   pub readonly vertices: List<Point>,
+  // These three describe the outline with its flaws mended.
   edges: List<Edge>,
   perimeter: F64,
   center: Point,
+  // How far each vertex is from its mended place. It's empty if there are no flaws.
+  flaws: List<Point> = [],
+  flawed_perimeter: F64,
 } where edges.size == vertices.size
 
 // `headings` has the heading of each edge, since one that has no length doesn't show it.
@@ -30,7 +34,16 @@ pub fn Pose.new(take vertices: [Point], headings: [F64]) -> Pose {
     List.filled_by(sides.size, k => Edge { length: length_of(sides[k]), heading: headings[k] })
 
   Balance { center, perimeter } = balance(vertices)
-  Pose { vertices, edges, perimeter, center }
+  Pose { vertices, edges, perimeter, center, flawed_perimeter: perimeter }
+}
+
+// `headings` are those of the mended edges.
+pub fn Pose.flawed(take vertices: [Point], mended: [Point], headings: [F64]) -> Pose {
+  require mended.size == vertices.size
+
+  flaws = List.filled_by(vertices.size, k => vertices[k] - mended[k])
+  flawed_perimeter = perimeter_of(vertices)
+  Pose { ..Pose.new(mended, headings), vertices, flaws, flawed_perimeter }
 }
 
 // Returns the outline that's `fraction` of the way from one pose to another. Its perimeter and its
@@ -60,7 +73,51 @@ pub fn between(start: Pose, finish: Pose, fraction: F64) -> List<Point> {
 
   // Closing can shorten the outline, and this puts the length back.
   length = if drawn.perimeter > 0.0 { drawn.perimeter } else { 1.0 }
-  vertices.map(vertex => center + (vertex - drawn.center) / length * perimeter)
+  if start.flaws.is_empty() and finish.flaws.is_empty() {
+    return vertices.map(vertex => center + (vertex - drawn.center) / length * perimeter)
+  }
+
+  mended = vertices.map(vertex => (vertex - drawn.center) / length * perimeter)
+  with_flaws(mended, start, finish, fraction).map(vertex => center + vertex)
+}
+
+// Puts both poses' flaws back on a frame that's centered on the origin. They turn with their edges,
+// and those of the start fade out as those of the finish fade in.
+fn with_flaws(mended: [Point], start: Pose, finish: Pose, fraction: F64) -> List<Point> {
+  var faded = copy mended, lingering = copy mended
+  for k in 0..mended.size {
+    turn = finish.edges[k].heading - start.edges[k].heading
+    (leaving, coming) = (start.flaw(k, turn * fraction), finish.flaw(k, turn * (fraction - 1.0)))
+    faded[k] += leaving * (1.0 - fraction) + coming * fraction
+    lingering[k] = leaving * fraction + coming * (1.0 - fraction)
+  }
+
+  // Jitter that has faded by half has lost more than half of its extra length, and scaling the
+  // frame to make that up would swell it. So the flaws linger for as much of it as they can give.
+  perimeter = mix(start.flawed_perimeter, finish.flawed_perimeter, fraction)
+  most = 4.0 * fraction * (1.0 - fraction)
+  longest = perimeter_of(moved(faded, lingering, most))
+  var frame = faded, length = perimeter_of(frame), amount = 0.0
+  for _ in 0..3 {
+    if length >= perimeter { break }
+    amount = mix(amount, most, (perimeter - length) / (max(longest, perimeter) - length))
+    frame = moved(faded, lingering, amount)
+    length = perimeter_of(frame)
+  }
+
+  if length > 0.0 { frame.map(vertex => vertex / length * perimeter) } else { frame }
+}
+
+fn Pose.flaw(self, vertex: Size, turn: F64) -> Point {
+  if @flaws.is_empty() {
+    vec2(0.0, 0.0)
+  } else {
+    @flaws[vertex].rotate(vec2(turn.cos(), turn.sin()))
+  }
+}
+
+fn moved(vertices: [Point], steps: [Point], amount: F64) -> List<Point> {
+  List.filled_by(vertices.size, k => vertices[k] + steps[k] * amount)
 }
 
 data Stroke { length: F64, direction: Point }

@@ -25,11 +25,12 @@ pub fn chart(
   stops: [Stop],
   weights: Weights,
   detail: Size,
+  blur: F64,
 ) -> (Course, Course) {
   claim result.0.times.size == from.size() and result.1.times.size == to.size()
 
-  from_track = Track.new(from, stops.map(stop => stop.from), detail)
-  to_track = Track.new(to, stops.map(stop => stop.to), detail)
+  from_track = Track.new(from, stops.map(stop => stop.from), detail, blur)
+  to_track = Track.new(to, stops.map(stop => stop.to), detail, blur)
   found = align(from_track, to_track, weights)
   from_course = Course.new(from, from_track, found.from_start, found.steps.map(step => step.from))
   var to_course = Course.new(to, to_track, found.to_start, found.steps.map(step => step.to))

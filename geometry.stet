@@ -14,6 +14,8 @@ pub fn sides_of(corners: [Point]) -> List<Point> {
   List.filled_by(corners.size, k => corners[(k + 1) % corners.size] - corners[k])
 }
 
+pub fn perimeter_of(corners: [Point]) -> F64 { sides_of(corners).sum(length_of) }
+
 pub fn mix(start: F64, finish: F64, fraction: F64) -> F64 { start + (finish - start) * fraction }
 
 pub data Balance { center: Point, perimeter: F64 }

@@ -9,6 +9,7 @@ import vectors { Vec2 }
 import ./alignment { Weights }
 import ./blend { Pose }
 import ./course { Course, chart }
+import ./flaws { mend }
 import ./outline { Outline, run_opposite_ways, winding_of }
 import ./pins { stops_for }
 import ./walk { Progress, Trail, Walk, interleave }
@@ -123,10 +124,12 @@ pub fn plan(from: [Point], to: [Point], pins: [Pin] = [], options: Options = Opt
   stops = stops_for(pins, from_walk, to_walk)
 
   winding = winding_of(from) else winding_of(to) else :counterclockwise
-  from_outline = Outline.new(from_walk.arrange(from), winding)
-  to_outline = Outline.new(to_walk.arrange(to), winding)
+  (from_mended, to_mended) = (mend(from_walk.arrange(from)), mend(to_walk.arrange(to)))
+  blur = max(from_mended.blur, to_mended.blur)
+  from_outline = Outline.new(from_mended.corners, winding)
+  to_outline = Outline.new(to_mended.corners, winding)
   (from_course, to_course) =
-    chart(from_outline, to_outline, stops, options.weights(), options.detail)
+    chart(from_outline, to_outline, stops, options.weights(), options.detail, blur)
   weave = interleave(from_course.times, to_course.times, stops)
 
   // The lap begins at the first pin, or else wherever the search chose.
@@ -154,10 +157,16 @@ pub fn plan(from: [Point], to: [Point], pins: [Pin] = [], options: Options = Opt
     is_reversed,
     start: pose_of(
       from,
+      from_walk.restore(from_outline.corners),
       from_places,
       if from_outline.is_point() { to_headings } else { from_headings },
     ),
-    finish: pose_of(to, to_places, if to_outline.is_point() { from_headings } else { to_headings }),
+    finish: pose_of(
+      to,
+      to_walk.restore(to_outline.corners),
+      to_places,
+      if to_outline.is_point() { from_headings } else { to_headings },
+    ),
   }
 }
 
@@ -218,7 +227,7 @@ fn places_on(lap: Walk, trail: Trail, course: Course, times: [F64]) -> List<Plac
   places
 }
 
-fn pose_of(corners: [Point], places: [Place], headings: [F64]) -> Pose {
+fn pose_of(corners: [Point], mended: [Point], places: [Place], headings: [F64]) -> Pose {
   claim result.vertices.size == places.size
   claim every k, place in places {
     if place is :corner(index) {
@@ -226,7 +235,9 @@ fn pose_of(corners: [Point], places: [Place], headings: [F64]) -> Pose {
     }
   }
 
-  Pose.new(places.map(place => point_at(corners, place)), headings)
+  vertices = places.map(place => point_at(corners, place))
+  if mended == corners { return Pose.new(vertices, headings) }
+  Pose.flawed(vertices, places.map(place => point_at(mended, place)), headings)
 }
 
 fn point_at(corners: [Point], place: Place) -> Point {

@@ -3,7 +3,7 @@
 // Edge k runs from corner k to the next. A *position* counts corners or edges without wrapping, so
 // that a walk can begin anywhere and go all the way round by counting up.
 import math { pi, tau }
-import ./geometry { Point, length_of, sides_of, wrap_angle }
+import ./geometry { Point, length_of, perimeter_of, sides_of, wrap_angle }
 
 // Detail below this share of the perimeter is taken for rounding error.
 pub const negligible = 1e-9
@@ -64,7 +64,7 @@ pub fn Outline.heading(self, position: Int) -> F64 {
 // Returns the way that an outline runs round its area, or none if it has no area on balance, as
 // with a line or an even figure of eight.
 pub fn winding_of(corners: [Point]) -> Winding? {
-  perimeter = sides_of(corners).sum(length_of)
+  perimeter = perimeter_of(corners)
   if perimeter == 0.0 { return none }
 
   // Measuring in perimeters keeps the products from overflowing or vanishing.

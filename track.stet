@@ -16,17 +16,27 @@ pub data Station { distance: F64, next_corner: Int, is_corner: Bool }
 
 // Piece k runs from station k to the next. Both lists go round twice, so that any lap is a slice.
 // `fixed` has the index of the station for each corner that was asked for.
-pub data Track { size: Size, stations: List<Station>, pieces: List<Piece>, fixed: List<Int> }
+// `doubt` is the angle that flaws may have put a piece's heading out by.
+pub data Track {
+  size: Size,
+  stations: List<Station>,
+  pieces: List<Piece>,
+  fixed: List<Int>,
+  doubt: F64,
+}
 
 // `fixed` has the positions of corners that must be stations, rising within one lap. The track
 // begins at the first of them, or at a prominent corner if there are none. Up to `detail` more
 // corners become stations.
-pub fn Track.new(outline: Outline, fixed: [Int], detail: Size) -> Track {
+//
+// Differences within `blur`, a share of the perimeter, don't add a station. If flaws did, a flawed
+// square would spin to line its extra stations up with those of another.
+pub fn Track.new(outline: Outline, fixed: [Int], detail: Size, blur: F64 = 0.0) -> Track {
   seeds: List<Int> = if fixed.is_empty() { [landmark(outline)] } else { copy fixed }
   var stations = List<Station>(), fixed_stations = List<Int>()
-  for span in simplify(outline, seeds, detail) {
+  for span in simplify(outline, seeds, detail, blur) {
     if fixed.get(fixed_stations.size) == span.first { fixed_stations.push(stations.size) }
-    add_stations(edit stations, outline, span)
+    add_stations(edit stations, outline, span, blur)
   }
 
   size = stations.size
@@ -44,7 +54,7 @@ pub fn Track.new(outline: Outline, fixed: [Int], detail: Size) -> Track {
     (pieces[k].crease, pieces[size + k].crease) = (crease, crease)
   }
 
-  Track { size, stations, pieces, fixed: fixed_stations }
+  Track { size, stations, pieces, fixed: fixed_stations, doubt: blur * F64(least_pieces) }
 }
 
 // Returns the corner that's farthest from the center. The slight lean to one side breaks ties the
@@ -87,14 +97,14 @@ fn distance_to_chord(point: Point, chord: Point) -> F64 {
 }
 
 // Cuts a lap into spans at the seeds, and then at the corners that matter most to its shape
-// (Douglas and Peucker's method). It stops early if every span is straight.
-fn simplify(outline: Outline, seeds: [Int], detail: Size) -> List<Span> {
+// (Douglas and Peucker's method). It stops early if every span is straight to within `blur`.
+fn simplify(outline: Outline, seeds: [Int], detail: Size, blur: F64) -> List<Span> {
   ends = seeds + [seeds[0] + outline.size()]
   var spans = List.filled_by(seeds.size, k => Span.new(outline, ends[k], ends[k + 1]))
   for _ in 0..detail {
     worst = spans.find_max_by(span => span.error) else panic("a lap has a span")
     Span { first, last, farthest, error } = spans[worst]
-    if error == 0.0 { break }
+    if error * negligible <= blur { break }
     spans[worst] = Span.new(outline, first, farthest)
     spans.insert(worst + 1, Span.new(outline, farthest, last))
   }
@@ -103,13 +113,13 @@ fn simplify(outline: Outline, seeds: [Int], detail: Size) -> List<Span> {
 }
 
 // Adds a station at the span's first corner, and more at even distances if the span is long.
-fn add_stations(edit stations: List<Station>, outline: Outline, span: Span) {
+fn add_stations(edit stations: List<Station>, outline: Outline, span: Span, blur: F64) {
   (start, end) = (outline.distance(span.first), outline.distance(span.last))
   stations.push(Station { distance: start, next_corner: span.first, is_corner: true })
 
   // The slack keeps rounding from cutting two equal edges differently.
-  count =
-    ((end - start) * F64(least_pieces) - 1e-6).ceil().to_int() else panic("a share is at most 1")
+  count = ((end - start - blur) * F64(least_pieces) - 1e-6).ceil().to_int()
+    else panic("a share is at most 1")
   var next_corner = span.first
   for k in 1..count {
     distance = mix(start, end, F64(k) / F64(count))

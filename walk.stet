@@ -35,6 +35,11 @@ pub fn Walk.arrange<T: Copy>(self, corners: [T]) -> List<T> {
   List.filled_by(@size, offset => corners[@corner(offset)])
 }
 
+// Undoes `arrange`.
+pub fn Walk.restore<T: Copy>(self, arranged: [T]) -> List<T> {
+  List.filled_by(@size, corner => arranged[@offset(corner)])
+}
+
 // A vertex as one outline sees it: at the corner with this offset, or on the edge that follows it.
 // A vertex that comes before the first corner has the offset -1.
 pub data Progress { offset: Int, is_corner: Bool }

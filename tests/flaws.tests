@@ -7,6 +7,7 @@ import ../shapes {
   area, arrow, difference, direction, distance, horseshoe, perimeter, points, polygon, relisted,
   star, turned,
 }
+import ./rules { expect_rules }
 
 fn frames_of(found: Plan) -> List<List<Point>> { List.filled_by(21, k => found.at(F64(k) / 20.0)) }
 
@@ -172,9 +173,13 @@ test "an icon doesn't visibly change on the way to itself, whatever flaws it has
   to = Specimen { ..drawn, icon: from.icon }
   (found, clean) = (plan(from.flawed(), to.flawed()), from.clean())
   sign = if from.is_backward { -1.0 } else { 1.0 }
+
+  // A knot may do no more than move a corner. If both ends have moved corners, they're different
+  // shapes that are nearly symmetrical, and may turn to match.
+  may_turn = [from, to].all(specimen => specimen.damage is :knots | :scribble)
   for fraction in [0.2, 0.5, 0.8] {
     frame = found.at(fraction)
-    expect straying(frame, clean) <= 0.004 * perimeter(clean)
+    expect may_turn or straying(frame, clean) <= 0.004 * perimeter(clean)
     expect (sign * area(frame)).is_near(area(clean), 0.05 * area(clean))
   }
 }
@@ -189,6 +194,38 @@ test "no icon shrivels or swells on the way to another, whatever flaws they have
   (first, last) = (area(from.clean()), area(to.clean()))
   sign = if from.is_backward { -1.0 } else { 1.0 }
   for frame in frames_of(found) {
-    expect 0.8 * min(first, last) <= sign * area(frame) <= 1.3 * max(first, last)
+    // A clean horseshoe gains up to 60% as it opens out.
+    expect 0.8 * min(first, last) <= sign * area(frame) <= 2.0 * max(first, last)
   }
+}
+
+test "the rules hold with flaws, whose corners all appear and can be pinned" (
+  from_specimen: Specimen,
+  to_specimen: Specimen,
+  drawn: (u16, u16)?,
+) {
+  set_time_limit(120s)
+  (from, to) = (from_specimen.flawed(), to_specimen.flawed())
+  var pins = List<Pin>()
+  if drawn is some((a, b)) {
+    pins.push(Pin { from: Int(a) % from.size, to: Int(b) % to.size })
+  }
+
+  found = plan(from, to, pins)
+  expect_rules(from, to, found)
+  for pin in pins {
+    expect found.matches.has(Match { from: :corner(pin.from), to: :corner(pin.to) })
+  }
+}
+
+test "a square doesn't spin to match one flaw with another" {
+  knot = [vec2(9.01, 4.01), vec2(9.0, 3.99), vec2(9.02, 4.0)]
+  flawed = each(square()[..1] + knot + square()[1..], square() + [vec2(3.99, 3.99)])
+  quarter_turned = flawed.map(corner => vec2(24.0 - corner.y, corner.x))
+  expect travel(plan(flawed, quarter_turned)) <= 0.1
+}
+
+test "flaws turn with their shape" {
+  flawed = Specimen { icon: 2, damage: each(Damage.all), seed: 1, is_backward: false }.flawed()
+  expect bending(plan(flawed, relisted(turned(flawed, 2.0), 3).reversed()), 2.0) < 1e-9
 }

@@ -30,7 +30,7 @@ fn progress(place: Place) -> (Int, F64) {
   }
 }
 
-fn expect_rules(from: [Point], to: [Point], found: Plan) {
+pub fn expect_rules(from: [Point], to: [Point], found: Plan) {
   (start, finish) = (found.at(0.0), found.at(1.0))
   expect_one_lap(from, found.matches.map(each => each.from), start, false)
   expect_one_lap(to, found.matches.map(each => each.to), finish, found.is_reversed)

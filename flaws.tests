@@ -1,0 +1,40 @@
+import math { tau }
+import vectors { vec2 }
+import ./shapes { difference, direction, distance, points, polygon, rectangle, star }
+
+test "a stray corner joins its neighbor, and the other corners stay where they are" {
+  stray = vec2(0.01, -0.01)
+  expect mend(rectangle(14, 2) + [stray]).corners == [stray] + rectangle(14, 2)[1..] + [stray]
+}
+
+test "a knot on a curve is laid along it" {
+  var corners = polygon(5000)
+  corners.swap(100, 102)
+  mended = mend(corners).corners
+  expect difference(mended, corners) < 0.005
+  expect mended[..80] == corners[..80] and mended[130..] == corners[130..]
+  for k in 80..130 { expect mended[k].cross(mended[k + 1]) >= 0.0 }
+}
+
+test "a clean outline is left exactly as it is, however fine" {
+  corners =
+    each(polygon(500), polygon(5000), star(70), points([(0, 0), (0, 0), (1, 0)]), polygon(1))
+  expect mend(corners) == Mended { corners, blur: 0.0 }
+}
+
+// The loop has 40 edges, and sits on the bottom of a square whose perimeter is 1000.
+fn looped_square(radius: F64) -> List<Point> {
+  ring =
+    List.filled_by(41, k => vec2(100.0, radius) + direction(tau * (F64(k) / 40.0 - 0.25)) * radius)
+  rectangle(250, 250)[..1] + ring + rectangle(250, 250)[1..]
+}
+
+test "a loop within a thousandth of the perimeter of one spot is a flaw, and a larger one isn't" {
+  expect mend(looped_square(1.0)).corners[1..42]
+    .all(corner => distance(corner, vec2(100.0, 0.0)) < 1e-9)
+  expect mend(looped_square(2.5)).corners == looped_square(2.5)
+}
+
+test "teeth that are easy to see aren't flaws, however long they make the perimeter" {
+  expect mend(star(2000)).corners == star(2000)
+}
