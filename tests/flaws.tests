@@ -81,11 +81,32 @@ test "a finely sampled ellipse is still a curve, and turns without bending" {
 
 // Each of these is about 20 units across, and runs counterclockwise.
 fn icons() -> List<List<Point>> {
-  small = [star(5), star(3), polygon(3), polygon(24), horseshoe(4.6)]
-  [bar(), square(), arrow().map(p => p * 2.0)] + small.map(icon => icon.map(p => p * 10.0))
+  small = [star(5), star(3), polygon(3), polygon(24), horseshoe(4.6), heart(), crescent()]
+  [bar(), square(), arrow().map(p => p * 2.0)]
+    + small.map(icon => icon.map(p => p * 10.0))
+    + [cracked_square()]
 }
 
-type IconNumber = Int where 0 <= it < 8
+// These three have places where the outline all but doubles back.
+fn heart() -> List<Point> {
+  List.filled_by(60, k => {
+    t = tau * F64(k) / 60.0
+    y = 13.0 * t.cos() - 5.0 * (2.0 * t).cos() - 2.0 * (3.0 * t).cos() - (4.0 * t).cos()
+    vec2(-16.0 * t.sin().powi(3), y) / 16.0
+  })
+}
+
+fn crescent() -> List<Point> {
+  rim = polygon(60)[..=30]
+  rim + rim[1..30].reversed().map(corner => corner.times(vec2(1.0, 0.4)))
+}
+
+// It has a crack in one side, and a whisker on another.
+fn cracked_square() -> List<Point> {
+  points([(4, 4), (12, 4), (12, 9), (12, 4), (20, 4), (20, 9), (24, 9), (20, 9), (20, 20), (4, 20)])
+}
+
+type IconNumber = Int where 0 <= it < 11
 
 // `knots` has up to 12 spots with a few corners each, and `scribble` has one spot with so many that
 // they're a good part of the perimeter. `jitter` shakes every corner of a close tracing.
@@ -228,4 +249,17 @@ test "a square doesn't spin to match one flaw with another" {
 test "flaws turn with their shape" {
   flawed = Specimen { icon: 2, damage: each(Damage.all), seed: 1, is_backward: false }.flawed()
   expect bending(plan(flawed, relisted(turned(flawed, 2.0), 3).reversed()), 2.0) < 1e-9
+}
+
+test "a flaw that crosses the two sides of a cusp or a crack doesn't add a loop" {
+  (clean, index, shift) = each((icons()[8], 1, 0.03), (cracked_square(), 3, -0.01))
+  var flawed = copy clean
+  flawed[index].x += shift
+  expect straying(plan(flawed, clean).at(0.5), clean) <= 0.1
+}
+
+test "a line with a knot at one end stays a line" {
+  line = points([(0, 0), (4, 0), (10, 0)])
+  flawed = [vec2(0.0, -0.005), vec2(0.0, -0.02)] + line[1..]
+  expect straying(plan(flawed, line).at(0.5), line) <= 0.1
 }
