@@ -6,7 +6,7 @@
 // first. A spot is a flaw, unless it's part of a curve that goes on without doubling back.
 import math { pi }
 import ./geometry { Balance, Point, balance, length_of, perimeter_of, sides_of }
-import ./outline { negligible }
+import ./outline { hairpin, negligible }
 
 // A flaw stays within a thousandth of the perimeter of one place, so it's up to two across. The
 // rest is slack, which also keeps the edges of any regular polygon from tying with the limit.
@@ -15,11 +15,8 @@ const share_of_perimeter = 0.0021
 // Jitter or fine teeth can make a perimeter so long that its share would be easy to see.
 const share_of_width = 0.05
 
-// No one corner counts for more than this, so that a curve with a cusp is still a curve.
-const sharpest_turn = 2.0 * pi / 3.0
-
 // Returns the distance within which detail is too small to see.
-fn flaw_limit(corners: [Point]) -> F64 {
+pub fn flaw_limit(corners: [Point]) -> F64 {
   Balance { center, perimeter } = balance(corners)
   var radius = 0.0
   for corner in corners { radius = max(radius, length_of(corner - center)) }
@@ -88,8 +85,9 @@ fn spots_in(corners: [Point], limit: F64) -> List<Spot> {
   for position in start..lap_end {
     k = position % count
     if lengths[k] / perimeter > negligible {
+      // A hairpin doesn't count in full, so that a curve with a cusp is still a curve.
       next = sides[k] / lengths[k]
-      turning += min(direction.cross(next).atan2(direction.dot(next)).abs(), sharpest_turn)
+      turning += min(direction.cross(next).atan2(direction.dot(next)).abs(), hairpin)
       direction = next
     }
 

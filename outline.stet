@@ -8,6 +8,12 @@ import ./geometry { Point, length_of, perimeter_of, sides_of, wrap_angle }
 // Detail below this share of the perimeter is taken for rounding error.
 pub const negligible = 1e-9
 
+// A corner that turns more than this is a hairpin, whose two sides a flaw could have swapped.
+pub const hairpin = 2.0 * pi / 3.0
+
+// Beyond this turn, a side runs back along itself, and no longer shows where it lies.
+const fold = 5.0 * pi / 6.0
+
 pub type Winding = counterclockwise | clockwise
 
 pub type Outline {
@@ -21,8 +27,9 @@ pub type Outline {
   total_turn: F64,
 } where corners.size >= 1 and distances.size == corners.size and headings.size == corners.size
 
-// `winding` only settles which way the outline turns where it doubles straight back.
-pub fn Outline.new(take corners: List<Point>, winding: Winding) -> Outline {
+// `winding` and `unseen` only settle which way the outline turns at hairpins. `unseen` is the
+// widest gap that's too small to see.
+pub fn Outline.new(take corners: List<Point>, winding: Winding, unseen: F64 = 0.0) -> Outline {
   require corners.size >= 1
 
   sides = sides_of(corners)
@@ -42,7 +49,7 @@ pub fn Outline.new(take corners: List<Point>, winding: Winding) -> Outline {
   })
 
   directed = List.filled_by(sides.size, k => k).filter(k => lengths[k] / perimeter > negligible)
-  (headings, total_turn) = headings_of(sides, directed, winding)
+  (headings, total_turn) = headings_of(sides, directed, winding, unseen)
   Outline { corners, perimeter, distances, headings, total_turn }
 }
 
@@ -81,14 +88,14 @@ pub fn run_opposite_ways(a: [Point], b: [Point]) -> Bool {
 // Returns each side's heading, and the sum of the turns. `directed` lists the sides that are long
 // enough to have a direction. The others fan out evenly across the turn that they sit in, so that a
 // repeated corner opens into a bevel.
-fn headings_of(sides: [Point], directed: [Int], winding: Winding) -> (List<F64>, F64) {
+fn headings_of(sides: [Point], directed: [Int], winding: Winding, unseen: F64) -> (List<F64>, F64) {
   var headings = List.filled(sides.size, 0.0)
   if directed.is_empty() { return (headings, 0.0) }
 
   angles = directed.map(k => sides[k].y.atan2(sides[k].x))
   var turns =
     List.filled_by(angles.size, k => wrap_angle(angles[(k + 1) % angles.size] - angles[k]))
-  settle_reversals(edit turns, winding)
+  settle_hairpins(edit turns, directed.map(k => length_of(sides[k])), winding, unseen)
   total_turn = tau * (turns.sum() / tau).round()
 
   var heading = angles[0]
@@ -105,14 +112,66 @@ fn headings_of(sides: [Point], directed: [Int], winding: Winding) -> (List<F64>,
   (headings, total_turn)
 }
 
-// Where an outline doubles straight back, only rounding says whether it turned left or right, and
-// the wrong choice would make the morph unwind a loop that isn't there. So this treats each
-// reversal as a spike, which turns with the outline, until that makes more than one lap. The rest
-// are slits, and are told by the turns beside them.
-fn settle_reversals(edit turns: List<F64>, winding: Winding) {
+// Where an outline doubles back, a flaw or rounding can decide whether it seems to turn left or
+// right, and the wrong choice would make the morph unwind a loop that can't be seen. So a hairpin
+// turns the way that its sides show where they part. Turn k comes at the end of length k.
+fn settle_hairpins(edit turns: List<F64>, lengths: [F64], winding: Winding, unseen: F64) {
   sign = if winding is :counterclockwise { 1.0 } else { -1.0 }
+  measured = copy turns
+
+  // Jitter can make one side of a line a little longer than the other, so this is short of half a
+  // lap.
+  far_end = 0.45 * lengths.sum()
+  var reversals = List<Size>()
+  for k, turn in measured {
+    if turn.abs() <= hairpin { continue }
+    Parting { reach, gap } = parting_from(k, measured, lengths, unseen, far_end)
+
+    // Sides that never part are those of a line, whose ends both turn with the outline.
+    side = if gap.abs() > unseen { gap } else if reach == far_end { sign } else { 0.0 }
+    if side == 0.0 and turn.abs() > pi - negligible { reversals.push(k) }
+    if side.sign() == -turn.sign() { turns[k] -= tau * turn.sign() }
+  }
+
+  settle_reversals(edit turns, reversals, sign)
+}
+
+// `gap` is how far apart a hairpin's sides are at the distance `reach` from its tip. It's positive
+// if they're placed as they would be by a left turn.
+data Parting { reach: F64, gap: F64 }
+
+// Follows both sides of a hairpin until they're seen to part, one of them folds, or they reach
+// `far_end`.
+fn parting_from(tip: Size, turns: [F64], lengths: [F64], unseen: F64, far_end: F64) -> Parting {
   count = turns.size
-  var reversals = List.filled_by(count, k => k).filter(k => turns[k].abs() > pi - negligible)
+  var back = tip, ahead = (tip + 1) % count, back_end = lengths[back], ahead_end = lengths[ahead]
+  var reach = 0.0, gap = 0.0, angle = pi * turns[tip].sign() - turns[tip]
+  loop {
+    end = min(min(back_end, ahead_end), far_end)
+    gap += (end - reach) * 2.0 * (angle.clamp(-pi, pi) / 2.0).sin()
+    reach = end
+    is_back = back_end <= ahead_end
+    corner = if is_back { (back + count - 1) % count } else { ahead }
+    if gap.abs() > unseen or reach == far_end or turns[corner].abs() > fold {
+      return Parting { reach, gap }
+    }
+
+    angle -= turns[corner]
+    if is_back {
+      back = corner
+      back_end += lengths[back]
+    } else {
+      ahead = (corner + 1) % count
+      ahead_end += lengths[ahead]
+    }
+  }
+}
+
+// Settles the places where the outline doubles straight back, and whose sides don't show which way.
+// Each is a spike, which turns with the outline, until that makes more than one lap. The rest are
+// slits, and are told by the turns beside them.
+fn settle_reversals(edit turns: List<F64>, take reversals: List<Size>, sign: F64) {
+  count = turns.size
   for k in reversals { turns[k] = sign * pi }
 
   reversals.sort_by(k => -sign * (turns[(k + count - 1) % count] + turns[(k + 1) % count]))

@@ -49,3 +49,10 @@ test "a point, a line and an even figure of eight have no winding" {
   expect winding_of(points([(0, 0), (1, 2), (3, 6)])) is none
   expect winding_of(points([(0, 0), (1, 1), (1, 0), (0, 1)])) is none
 }
+
+test "a hairpin whose sides cross is a loop only if the loop is wide enough to see" {
+  // The slit's sides swap over, so that its mouth is -1 wide.
+  corners = points([(0, 0), (100, 0), (100, 100), (50, 100), (50, 50), (51, 100), (0, 100)])
+  laps = [0.5, 2.0].map(unseen => Outline.new(corners, :counterclockwise, unseen).total_turn / tau)
+  expect laps == [2.0, 1.0]
+}
