@@ -263,3 +263,19 @@ test "a line with a knot at one end stays a line" {
   flawed = [vec2(0.0, -0.005), vec2(0.0, -0.02)] + line[1..]
   expect straying(plan(flawed, line).at(0.5), line) <= 0.1
 }
+
+test "a flaw doesn't decide which way a figure of eight runs" {
+  eight = points([(0, 0), (20, 10), (20, 0), (0, 10)])
+  found = plan(eight + [vec2(0.01, 0.0)], eight + [vec2(-0.01, 0.0)])
+  expect not found.is_reversed and travel(found) <= 0.1
+}
+
+test "a flaw doesn't hide which way a hairline or a slightly uneven eight runs" {
+  clean = each(
+    [vec2(0.0, 0.0), vec2(20.0, 0.0), vec2(20.0, 0.03), vec2(0.0, 0.03)],
+    [vec2(0.0, 0.0), vec2(20.0, 10.0), vec2(20.0, 0.0), vec2(0.0, 10.5)],
+  )
+
+  found = plan(clean + [vec2(0.01, -0.01)], clean.reversed())
+  expect found.is_reversed and travel(found) <= 0.1
+}
