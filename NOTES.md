@@ -22,6 +22,6 @@
 - The shape as a whole turns the short way round, so never by more than half a turn.
 - A symmetrical shape turns as little as it can. One that's nearly symmetrical may bend a little to save a long turn, unless `turn_cost` is 0. If there are flaws, it may bend a little more.
 - An outline that's all in one place is a point. The other shape grows from it, or shrinks to it, without bending.
-- An outline with no area on balance, such as a line or an even figure of eight, is walked as it's listed.
+- An outline with no area on balance, such as a line or an even figure of eight, is walked as it's listed. So is a figure of eight that's even but for its flaws.
 - A loop that's nowhere wider than a flaw isn't part of the shape, however long it is. So the tip of a cusp, a spike or a crack turns the way that its sides show where they part.
 - The same pin may be given twice, and pins may come in any order.

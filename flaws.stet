@@ -10,7 +10,7 @@ import ./outline { hairpin, negligible }
 
 // A flaw stays within a thousandth of the perimeter of one place, so it's up to two across. The
 // rest is slack, which also keeps the edges of any regular polygon from tying with the limit.
-const share_of_perimeter = 0.0021
+pub const share_of_perimeter = 0.0021
 
 // Jitter or fine teeth can make a perimeter so long that its share would be easy to see.
 const share_of_width = 0.05

@@ -3,6 +3,7 @@
 // Edge k runs from corner k to the next. A *position* counts corners or edges without wrapping, so
 // that a walk can begin anywhere and go all the way round by counting up.
 import math { pi, tau }
+import ./flaws { flaw_limit, mend, share_of_perimeter }
 import ./geometry { Point, length_of, perimeter_of, sides_of, wrap_angle }
 
 // Detail below this share of the perimeter is taken for rounding error.
@@ -78,7 +79,18 @@ pub fn winding_of(corners: [Point]) -> Winding? {
   offsets = corners.map(corner => (corner - corners[0]) / perimeter)
   var area = 0.0
   for k in 1..offsets.size { area += offsets[k - 1].cross(offsets[k]) / 2.0 }
-  if area.abs() < negligible { none } else if area > 0.0 { :counterclockwise } else { :clockwise }
+  if area.abs() < negligible { return none }
+
+  winding: Winding = if area > 0.0 { :counterclockwise } else { :clockwise }
+  if area.abs() > share_of_perimeter { return winding }
+
+  // Flaws may account for so small an area. A thin shape still has a direction, but a figure of
+  // eight, which doesn't turn on balance, would only have that of its flaws.
+  mended = mend(corners)
+  doubt = mended.blur / 2.0 * (perimeter_of(mended.corners) / perimeter).powi(2)
+  is_even = area.abs() <= doubt
+    and Outline.new(mended.corners, winding, flaw_limit(corners)).total_turn == 0.0
+  if is_even { none } else { winding }
 }
 
 pub fn run_opposite_ways(a: [Point], b: [Point]) -> Bool {
