@@ -64,7 +64,14 @@ fn landmark(outline: Outline) -> Int {
   lean = Point { x: 1e-6, y: 1e-7 }
   farthest =
     outline.corners.find_max_by(corner => length_of(corner - center) + lean.dot(corner - center))
-  farthest else panic("an outline has a corner")
+  var position: Int = farthest else panic("an outline has a corner")
+
+  // The list may begin partway through a repeated corner, such as a flaw that was mended.
+  while not outline.is_point() and outline.corner(position - 1) == outline.corner(position) {
+    position -= 1
+  }
+
+  position
 }
 
 // The corners from `first` to `last`, and the one between them that strays most from a straight

@@ -279,3 +279,8 @@ test "a flaw doesn't hide which way a hairline or a slightly uneven eight runs" 
   found = plan(clean + [vec2(0.01, -0.01)], clean.reversed())
   expect found.is_reversed and travel(found) <= 0.1
 }
+
+test "a flawed icon stays exactly still on the way to itself, wherever its list begins" {
+  flawed = each(flawed_bar(), heart())
+  expect travel(plan(flawed, relisted(flawed, each(0..flawed.size)))) < 1e-9
+}
