@@ -16,16 +16,21 @@ pub const share_of_perimeter = 0.0021
 const share_of_width = 0.05
 
 // Returns the distance within which detail is too small to see.
-pub fn flaw_limit(corners: [Point]) -> F64 {
+fn flaw_limit(corners: [Point]) -> F64 {
   Balance { center, perimeter } = balance(corners)
   var radius = 0.0
   for corner in corners { radius = max(radius, length_of(corner - center)) }
   min(share_of_perimeter * perimeter, share_of_width * 2.0 * radius)
 }
 
-// `blur` is how far the flaws may have thrown off the outline's measurements, as a share of its
-// perimeter. It's 0 if nothing had to move.
-pub data Mended { corners: List<Point>, blur: F64 }
+pub data Mended {
+  corners: List<Point>,
+  // The distance within which detail was too small to see.
+  limit: F64,
+  // How far the flaws may have thrown off the outline's measurements, as a share of its perimeter.
+  // It's 0 if nothing had to move.
+  blur: F64,
+}
 
 // Moves the corners of each flaw onto the straight line that bridges it. Every other corner stays
 // exactly where it is.
@@ -43,12 +48,13 @@ pub fn mend(corners: [Point]) -> Mended {
     }
   }
 
-  if mended == corners { return Mended { corners: mended, blur: 0.0 } }
+  if mended == corners { return Mended { corners: mended, limit, blur: 0.0 } }
 
   // A measurement has two ends, and each may be out by the size of a flaw.
   var largest = 0.0
   for k, corner in corners { largest = max(largest, length_of(corner - mended[k])) }
-  Mended { blur: min(2.0 * largest, limit) / perimeter_of(mended), corners: mended }
+  blur = min(2.0 * largest, limit) / perimeter_of(mended)
+  Mended { corners: mended, limit, blur }
 }
 
 // Has the corners at the positions from `first` up to `end`, which wrap round the outline.

@@ -19,7 +19,8 @@ test "a knot on a curve is laid along it" {
 test "a clean outline is left exactly as it is, however fine" {
   corners =
     each(polygon(500), polygon(5000), star(70), points([(0, 0), (0, 0), (1, 0)]), polygon(1))
-  expect mend(corners) == Mended { corners, blur: 0.0 }
+  mended = mend(corners)
+  expect mended.corners == corners and mended.blur == 0.0
 }
 
 // The loop has 40 edges, and sits on the bottom of a square whose perimeter is 1000.

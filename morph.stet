@@ -9,7 +9,7 @@ import vectors { Vec2 }
 import ./alignment { Weights }
 import ./blend { Pose }
 import ./course { Course, chart }
-import ./flaws { flaw_limit, mend }
+import ./flaws { mend }
 import ./outline { Outline, run_opposite_ways, winding_of }
 import ./pins { stops_for }
 import ./walk { Progress, Trail, Walk, interleave }
@@ -126,8 +126,8 @@ pub fn plan(from: [Point], to: [Point], pins: [Pin] = [], options: Options = Opt
   winding = winding_of(from) else winding_of(to) else :counterclockwise
   (from_mended, to_mended) = (mend(from_walk.arrange(from)), mend(to_walk.arrange(to)))
   blur = max(from_mended.blur, to_mended.blur)
-  from_outline = Outline.new(from_mended.corners, winding, flaw_limit(from))
-  to_outline = Outline.new(to_mended.corners, winding, flaw_limit(to))
+  from_outline = Outline.new(from_mended.corners, winding, from_mended.limit)
+  to_outline = Outline.new(to_mended.corners, winding, to_mended.limit)
   (from_course, to_course) =
     chart(from_outline, to_outline, stops, options.weights(), options.detail, blur)
   weave = interleave(from_course.times, to_course.times, stops)

@@ -3,7 +3,7 @@
 // Edge k runs from corner k to the next. A *position* counts corners or edges without wrapping, so
 // that a walk can begin anywhere and go all the way round by counting up.
 import math { pi, tau }
-import ./flaws { flaw_limit, mend, share_of_perimeter }
+import ./flaws { mend, share_of_perimeter }
 import ./geometry { Point, length_of, perimeter_of, sides_of, wrap_angle }
 
 // Detail below this share of the perimeter is taken for rounding error.
@@ -88,8 +88,8 @@ pub fn winding_of(corners: [Point]) -> Winding? {
   // eight, which doesn't turn on balance, would only have that of its flaws.
   mended = mend(corners)
   doubt = mended.blur / 2.0 * (perimeter_of(mended.corners) / perimeter).powi(2)
-  is_even = area.abs() <= doubt
-    and Outline.new(mended.corners, winding, flaw_limit(corners)).total_turn == 0.0
+  is_even =
+    area.abs() <= doubt and Outline.new(mended.corners, winding, mended.limit).total_turn == 0.0
   if is_even { none } else { winding }
 }
 

@@ -1,6 +1,7 @@
-// Morphs two outlines of a million corners each, with no pins and then with many.
+// Morphs two outlines of a million corners each, with no pins, with many, and with jitter.
 import math { tau }
 import morph { Pin, Point }
+import random
 
 const count = 1_000_000
 
@@ -13,6 +14,16 @@ fn flower(petals: F64) -> List<Point> {
 
 fn perimeter(corners: [Point]) -> F64 {
   List.filled_by(corners.size, k => (corners[(k + 1) % corners.size] - corners[k]).length()).sum()
+}
+
+// The jitter is too small to see, but makes the outline some 50 times as long.
+fn jittered(corners: [Point], seed: u64) -> List<Point> {
+  var rng = random.new(seed), shaken = List<Point>()
+  for corner in corners {
+    shaken.push(corner + Point { x: rng.float() - 0.5, y: rng.float() - 0.5 } * 0.001)
+  }
+
+  shaken
 }
 
 fn main() -> u8 {
@@ -31,6 +42,14 @@ fn main() -> u8 {
       Log.line("the halfway frame has lost its shape")
       return 1
     }
+  }
+
+  began = Clock.monotonic()
+  halfway = morph.plan(jittered(from, 1), jittered(from, 2)).at(0.5)
+  Console.print("jitter: {halfway.size} vertices in {Clock.monotonic() - began}")
+  if not halfway.all(vertex => 0.68 <= vertex.length() <= 1.32) {
+    Log.line("the jittery flower has changed its size")
+    return 1
   }
 
   0
