@@ -284,3 +284,11 @@ test "a flawed icon stays exactly still on the way to itself, wherever its list 
   flawed = each(flawed_bar(), heart())
   expect travel(plan(flawed, relisted(flawed, each(0..flawed.size)))) < 1e-9
 }
+
+test "a knot that coils the other way doesn't reverse its outline" {
+  // The coil has more area than the bar, but is within a thousandth of the perimeter of its corner.
+  coil = List.filled_by(3000, k => bar()[0] + direction(-tau * F64(k) / 10.0) * 0.2)
+  found = plan(bar() + coil, bar())
+  expect area(bar() + coil) < 0.0 and not found.is_reversed
+  expect straying(found.at(0.5), bar()) <= 0.2
+}
