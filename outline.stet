@@ -72,25 +72,38 @@ pub fn Outline.heading(self, position: Int) -> F64 {
 // Returns the way that an outline runs round its area, or none if it has no area on balance, as
 // with a line or an even figure of eight.
 pub fn winding_of(corners: [Point]) -> Winding? {
-  perimeter = perimeter_of(corners)
-  if perimeter == 0.0 { return none }
+  area = relative_area(corners)
+  if not (negligible <= area.abs() <= share_of_perimeter) { return winding_for(area) }
 
-  // Measuring in perimeters keeps the products from overflowing or vanishing.
+  // Flaws may account for so small an area.
+  mended = mend(corners)
+  mended_area = relative_area(mended.corners)
+  if mended.blur == 0.0 or mended_area.abs() > mended.blur / 2.0 { return winding_for(mended_area) }
+
+  // If it's still in doubt, the turns decide. Those of a figure of eight cancel out.
+  guess = winding_for(area) else :counterclockwise
+  winding_for(Outline.new(mended.corners, guess, mended.limit).total_turn)
+}
+
+fn winding_for(signed: F64) -> Winding? {
+  if signed.abs() < negligible {
+    none
+  } else if signed > 0.0 {
+    :counterclockwise
+  } else {
+    :clockwise
+  }
+}
+
+// Returns the area in square perimeters, which keeps the products from overflowing or vanishing.
+fn relative_area(corners: [Point]) -> F64 {
+  perimeter = perimeter_of(corners)
+  if perimeter == 0.0 { return 0.0 }
+
   offsets = corners.map(corner => (corner - corners[0]) / perimeter)
   var area = 0.0
   for k in 1..offsets.size { area += offsets[k - 1].cross(offsets[k]) / 2.0 }
-  if area.abs() < negligible { return none }
-
-  winding: Winding = if area > 0.0 { :counterclockwise } else { :clockwise }
-  if area.abs() > share_of_perimeter { return winding }
-
-  // Flaws may account for so small an area. A thin shape still has a direction, but a figure of
-  // eight, which doesn't turn on balance, would only have that of its flaws.
-  mended = mend(corners)
-  doubt = mended.blur / 2.0 * (perimeter_of(mended.corners) / perimeter).powi(2)
-  is_even =
-    area.abs() <= doubt and Outline.new(mended.corners, winding, mended.limit).total_turn == 0.0
-  if is_even { none } else { winding }
+  area
 }
 
 pub fn run_opposite_ways(a: [Point], b: [Point]) -> Bool {
