@@ -1,10 +1,10 @@
 # Notes
 
 ## Open questions
-- **Is a knot still a flaw if it's within a thousandth of the perimeter, but big enough to see?** That can happen once jitter or fine teeth make the perimeter some 25 times the outline's width. For now, nothing wider than a twentieth of the outline is a flaw.
+- **Is a knot still a flaw if it's within a thousandth of the perimeter, but big enough to see?** That can happen once jitter or fine teeth make the perimeter some 25 times the outline's width. For now it isn't: the limit stops growing at about a twentieth of the width.
 
 ## Rules that must always hold
-1. The first frame has every corner of my first outline, exactly, and the last frame has every corner of my second.
+1. Every corner that I gave, stray or not, appears exactly at the start or finish, in order.
 2. Every frame has the same number of vertices.
 3. Matches keep their order around both outlines, and go round once.
 4. A pair that I pin is matched.
@@ -12,7 +12,6 @@
 6. The shape doesn't shrivel on the way. A turned copy of a shape is reached by turning it, unless a small bend saves a long turn.
 7. Every frame closes, and the shape never jumps, even at the very start and finish.
 8. A flaw too small to see never makes my shape shrivel or turn inside out.
-9. Every corner that I gave, stray or not, appears exactly at the start or finish, in order.
 
 ## Other rules
 - Two pins on one corner are refused. A caller who wants a corner to split lists it twice, and pins each copy.

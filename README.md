@@ -48,19 +48,27 @@ An outline is a list of one or more corners, whose last joins up with its first.
 
 The costs go from 0 to a million. Pass them as in `morph.plan(from, to, [], morph.Options { turn_cost: 0.0 })`.
 
-## How it works
-1. Each outline is cut into short pieces, at its most telling corners and along its long edges (track.stet).
-2. For each starting alignment, dynamic programming pairs the pieces at the least cost (pairing.stet). The best alignment is then polished (alignment.stet).
-3. Both outlines are walked together, which gives a vertex for each corner (walk.stet).
-4. A frame blends each edge's length and heading, shares out the gap that's left, and is scaled to the blended perimeter (blend.stet).
+## Flaws
+Stray corners, back-steps, knots and jitter that are too small to see don't spoil a morph. They turn with the shape, and fade in or out. Their corners keep their numbers, can be pinned, and appear exactly at the start or finish.
 
-A plan takes a few milliseconds for a few dozen corners, up to a quarter of a second for a thousand, and about a second for a million. A frame takes about 30 ns a vertex. Raising `detail` is costly: hard cases took 3 seconds at 256, and 50 at 512.
+**A flaw is a run of corners that stay within 0.21% of the perimeter of the first of them.** That covers anything within a thousandth of the perimeter of one spot. The limit is never more than a tenth of the distance from the outline's center to its farthest corner, which only matters once the perimeter is some 25 times the width. A run isn't a flaw if it's part of a finely sampled curve, which goes on beyond the limit without turning more than half a turn there.
+
+A loop that's clearly wider than the limit is part of the shape, and is unwound if the other outline doesn't have it.
+
+## How it works
+1. Each outline's flaws are straightened out (flaws.stet).
+2. It's then cut into short pieces, at its most telling corners and along its long edges (track.stet).
+3. For each starting alignment, dynamic programming pairs the pieces at the least cost (pairing.stet). The best alignment is then polished (alignment.stet).
+4. Both outlines are walked together, which gives a vertex for each corner (walk.stet).
+5. A frame blends each edge's length and heading, shares out the gap that's left, gets its flaws back, and is scaled to the blended perimeter (blend.stet).
+
+A plan takes a few milliseconds for a few dozen corners, up to a quarter of a second for a thousand, and about a second for a million. A frame takes about 30 ns a vertex, or twice that with flaws. Raising `detail` is costly: hard cases took 3 seconds at 256, and 50 at 512.
 
 The search doesn't promise the best of all possible matches, and nothing stops a frame from crossing itself. Pins can steer a morph that does.
 
 ## What's proved
 These hold for every call that doesn't panic.
-- The frame at 0 has every corner of the first outline, bit for bit, and the frame at 1 has every corner of the second.
+- The frame at 0 has every corner of the first outline, stray or not, bit for bit, and the frame at 1 has every corner of the second.
 - Every frame has the same number of vertices.
 - The matches go round each outline once, in order, and each inserted vertex is assigned to the edge between the corners on either side of it.
 - Every pinned pair is matched.
@@ -72,5 +80,6 @@ Order and crossing depend on whether the two outlines run the same way round. Fi
 - Inserted vertices lie on their edges, in order.
 - Every frame closes and has the blended perimeter, and the blended frames lead smoothly to the exact ones at the ends.
 - A turned copy is reached by turning, a bar bends into a horseshoe, and a set of icons neither shrivel nor jump.
+- Icons with drawn flaws, at either end or both, neither shrivel nor turn inside out, and keep their shape on the way to themselves.
 - The dynamic programming finds the same least cost as trying every pairing.
 - No call panics, on generated outlines that repeat corners, cross themselves or have extreme sizes. Indexes that aren't proved are checked at run time.

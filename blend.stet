@@ -94,6 +94,7 @@ fn with_flaws(mended: [Point], start: Pose, finish: Pose, fraction: F64) -> List
 
   // Jitter that has faded by half has lost more than half of its extra length, and scaling the
   // frame to make that up would swell it. So the flaws linger for as much of it as they can give.
+  // That's nothing at either end, and a fixed number of guesses keeps the frames from jumping.
   perimeter = mix(start.flawed_perimeter, finish.flawed_perimeter, fraction)
   most = 4.0 * fraction * (1.0 - fraction)
   longest = perimeter_of(moved(faded, lingering, most))

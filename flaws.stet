@@ -74,12 +74,13 @@ fn spots_in(corners: [Point], limit: F64) -> List<Spot> {
   perimeter = lengths.sum()
   if perimeter == 0.0 { return [] }
 
-  // Beginning after the longest edge keeps the seam out of a flaw, and gives a copy the same spots.
+  // Beginning after the longest edge gives a copy the same spots, wherever its list begins.
   longest = lengths.find_max_by(length => (length / perimeter / negligible).round())
     else panic("an outline has an edge")
   (start, lap_end) = (longest + 1, longest + 1 + count)
 
-  // The last spot also takes any corners that are back within the limit of the first.
+  // The last spot also takes any corners that are back within the limit of the first, so that the
+  // seam doesn't leave a short step.
   var last_start = lap_end - 1
   while last_start > start
       and length_of(corners[last_start % count] - corners[start % count]) <= limit {
