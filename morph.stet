@@ -235,6 +235,12 @@ fn pose_of(corners: [Point], mended: [Point], places: [Place], headings: [F64]) 
     }
   }
 
+  claim if every index in 0..corners.size {
+    any place in places { place.is_corner(index) }
+  } {
+    shows_every_corner(result.vertices, places, corners)
+  }
+
   vertices = places.map(place => point_at(corners, place))
   if mended == corners { return Pose.new(vertices, headings) }
   Pose.flawed(vertices, places.map(place => point_at(mended, place)), headings)
