@@ -9,16 +9,16 @@ import ../shapes {
 }
 import ./rules { expect_rules }
 
-fn frames_of(found: Plan) -> List<List<Point>> { List.filled_by(21, k => found.at(F64(k) / 20.0)) }
+pub fn frames_of(found: Plan) -> List<List<Point>> { List.filled_by(21, k => found.at(F64(k) / 20.0)) }
 
 // Returns the farthest that any vertex gets from where it began.
-fn travel(found: Plan) -> F64 {
+pub fn travel(found: Plan) -> F64 {
   start = found.at(0.0)
   frames_of(found).map(frame => difference(frame, start)).max() else panic("there are frames")
 }
 
 // Returns the farthest that any vertex gets from where an even turn would put it.
-fn bending(found: Plan, angle: F64) -> F64 {
+pub fn bending(found: Plan, angle: F64) -> F64 {
   var farthest = 0.0
   for k, frame in frames_of(found) {
     rigid = turned(found.at(0.0), angle * F64(k) / 20.0)
