@@ -9,7 +9,9 @@ import ../shapes {
 }
 import ./rules { expect_rules }
 
-pub fn frames_of(found: Plan) -> List<List<Point>> { List.filled_by(21, k => found.at(F64(k) / 20.0)) }
+pub fn frames_of(found: Plan) -> List<List<Point>> {
+  List.filled_by(21, k => found.at(F64(k) / 20.0))
+}
 
 // Returns the farthest that any vertex gets from where it began.
 pub fn travel(found: Plan) -> F64 {
@@ -110,7 +112,7 @@ type IconNumber = Int where 0 <= it < 11
 
 // `knots` has up to 12 spots with a few corners each, and `scribble` has one spot with so many that
 // they're a good part of the perimeter. `jitter` shakes every corner of a close tracing.
-type Damage = none_at_all | missed_closing | knots | scribble | traced_knots | jitter
+pub type Damage = none_at_all | missed_closing | knots | scribble | traced_knots | jitter
 
 data Specimen { icon: IconNumber, damage: Damage, seed: u64, is_backward: Bool }
 
@@ -119,7 +121,12 @@ fn Specimen.clean(self) -> List<Point> { icons()[@icon] }
 fn Specimen.flawed(self) -> List<Point> {
   var rng = random.new(@seed)
   clean = relisted(@clean(), rng.below(@clean().size))
-  damaged = match @damage {
+  flawed = damaged(clean, @damage, edit rng)
+  if @is_backward { flawed.reversed() } else { flawed }
+}
+
+pub fn damaged(clean: [Point], damage: Damage, edit rng: Rng) -> List<Point> {
+  match damage {
     :none_at_all => clean
     :missed_closing => clean + [clean[0] + shake(edit rng)]
     :knots => knotted(clean, 1 + rng.below(12), 6, edit rng)
@@ -127,8 +134,6 @@ fn Specimen.flawed(self) -> List<Point> {
     :traced_knots => knotted(traced(clean, 3000), 1 + rng.below(12), 6, edit rng)
     :jitter => traced(clean, 300 + rng.below(9000)).map(corner => corner + shake(edit rng))
   }
-
-  if @is_backward { damaged.reversed() } else { damaged }
 }
 
 // Returns a step of up to 0.01 each way.
@@ -194,13 +199,9 @@ test "an icon doesn't visibly change on the way to itself, whatever flaws it has
   to = Specimen { ..drawn, icon: from.icon }
   (found, clean) = (plan(from.flawed(), to.flawed()), from.clean())
   sign = if from.is_backward { -1.0 } else { 1.0 }
-
-  // A knot may do no more than move a corner. If both ends have moved corners, they're different
-  // shapes that are nearly symmetrical, and may turn to match.
-  may_turn = [from, to].all(specimen => specimen.damage is :knots | :scribble)
   for fraction in [0.2, 0.5, 0.8] {
     frame = found.at(fraction)
-    expect may_turn or straying(frame, clean) <= 0.004 * perimeter(clean)
+    expect straying(frame, clean) <= 0.004 * perimeter(clean)
     expect (sign * area(frame)).is_near(area(clean), 0.05 * area(clean))
   }
 }

@@ -1,9 +1,10 @@
 // Checks that a shape that looks symmetrical doesn't spin, through the calls that a user has.
 import math { tau }
 import morph { Match, Pin, Plan, Point, plan }
+import random { Rng }
 import vectors { vec2 }
-import ../shapes { points, polygon, relisted, turned }
-import ./flaws { bending, frames_of, travel }
+import ../shapes { area, direction, perimeter, points, polygon, relisted, star, turned }
+import ./flaws { Damage, bending, damaged, frames_of, travel }
 
 fn outline(pairs: [(F64, F64)]) -> List<Point> { pairs.map(((x, y)) => vec2(x, y)) }
 
@@ -86,4 +87,90 @@ test "a house still turns to reach its turned copy, without bending" {
   house = points([(12, 2), (20, 10), (20, 20), (4, 20), (4, 10)])
   on_its_side = points([(22, 12), (14, 20), (4, 20), (4, 4), (14, 4)])
   expect bending(plan(house, on_its_side), tau / 4.0) < 1e-9
+}
+
+// An exact icon, which is the same after a turn of one part in `order`. It's centered on the
+// origin, and its farthest corner is 1 away.
+data Icon { corners: List<Point>, order: Int }
+
+// Returns the icon that has these corners, and then the same again for each other part of the turn.
+fn repeated(part: [Point], order: Int) -> Icon {
+  radius = part.map(corner => corner.length()).max() else panic("a part has corners")
+  parts = List.filled_by(order, k => turned(part, tau * F64(k) / F64(order)))
+  Icon { corners: parts.flat_map(each => each.map(corner => corner / radius)), order }
+}
+
+fn gear(teeth: Int, depth: F64) -> Icon {
+  part = polygon(2 * teeth)[..2]
+  repeated([part[0] * (1.0 - depth), part[0], part[1], part[1] * (1.0 - depth)], teeth)
+}
+
+fn icons() -> List<Icon> {
+  petal = polygon(120)[..24].map(p => p * (1.0 + 0.3 * (5.0 * p.y.atan2(p.x)).cos()))
+  rounded_corner = polygon(32)[..=8].map(p => p + 3.0)
+  ellipse = polygon(60)[..30].map(p => p.times(vec2(10.0, 6.0)))
+  [3, 4, 5, 6, 8, 12, 16, 24, 48, 100, 400].map(count => repeated(polygon(1), count))
+    + [3, 5, 12].map(tips => repeated(star(tips)[..2], tips))
+    + [gear(8, 0.25), gear(30, 0.15), repeated(petal, 5), repeated(rounded_corner, 4)]
+    + [repeated(ellipse, 2), repeated(points([(7, -1), (7, 1)]), 2)]
+    // These are a plus, a pinwheel, a crossed star, a bow tie and an asterisk of no width.
+    + [repeated(points([(3, -1), (3, 1), (1, 1)]), 4), repeated(points([(3, 0), (6, 5)]), 3)]
+    + [Icon { corners: [0, 2, 4, 1, 3].map(k => polygon(5)[k]), order: 5 }]
+    + [Icon { corners: [1, 7, 11, 5].map(k => polygon(12)[k]), order: 1 }]
+    + [repeated(points([(0, 0), (1, 0)]), 3)]
+}
+
+type IconNumber = Int where 0 <= it < 25
+
+// `one_corner` and `every_corner` move them by all that the README allows.
+type Slip = exact | two_decimals | one_decimal | one_corner | every_corner
+
+data Export { slip: Slip, damage: Damage, seed: u64 }
+
+fn Export.of(self, exact: [Point]) -> List<Point> {
+  var rng = random.new(@seed)
+  corners = relisted(exact, rng.below(exact.size))
+  reach = perimeter(exact) / 500.0
+  slipped = match @slip {
+    :exact => corners
+    :two_decimals => rounded(corners, 2)
+    :one_decimal => rounded(corners, 1)
+    :one_corner => [nudged(corners[0], reach, edit rng)] + corners[1..]
+    :every_corner => corners.map(corner => nudged(corner, reach, edit rng))
+  }
+
+  damaged(slipped, @damage, edit rng)
+}
+
+fn nudged(corner: Point, reach: F64, edit rng: Rng) -> Point {
+  corner + direction(tau * rng.float()) * reach
+}
+
+test "an icon turns into a copy of itself no further than its symmetry requires" (
+  number: IconNumber,
+  from: Export,
+  to: Export,
+  degrees: u16?,
+  growth: u8,
+  is_backward: Bool,
+) {
+  set_time_limit(120s)
+  Icon { corners, order } = icons()[number]
+  (angle, size) = (F64(degrees else 0).to_radians(), 8.0 + F64(growth) / 16.0)
+  copied = to.of(turned(corners, angle).map(corner => corner * size))
+
+  // An outline with no area is walked as it's listed, so backward it's another shape.
+  has_area = area(corners).abs() > 1e-9
+  found = plan(
+    from.of(corners.map(corner => corner * 10.0)),
+    if is_backward and has_area { copied.reversed() } else { copied },
+  )
+
+  // A few slips' worth of turning or travel can't be told from the slips themselves.
+  part = tau / F64(order)
+  least = (angle - part * (angle / part).round()).abs()
+  slip = perimeter(corners) / 500.0
+  expect spin(found).abs() <= least + 5.0 * slip
+  exact_travel = (direction(least) * size - vec2(10.0, 0.0)).length()
+  expect travel(found) <= exact_travel + 12.0 * slip * max(size, 10.0)
 }
