@@ -127,6 +127,12 @@ pub fn Alignment.mean_turn(self, from: Track, to: Track) -> F64 {
   turn
 }
 
+// Returns the cost of stretching and bending, without that of the creases.
+pub fn Alignment.strain(self, from: Track, to: Track, weights: Weights) -> F64 {
+  costs = Search { from, to, weights }.costs(@mean_turn(from, to))
+  total_cost(from.pieces[@from_start..], to.pieces[@to_start..], @steps, costs)
+}
+
 fn joined(pieces: [Piece]) -> Piece {
   length = pieces.sum(piece => piece.length)
   if length == 0.0 { return pieces[pieces.size - 1] }

@@ -3,7 +3,9 @@
 import math { tau }
 import ./alignment { Weights, align }
 import ./geometry { mix }
-import ./outline { Outline }
+import ./outline { Outline, negligible }
+import ./overlay { Overlay, Pair }
+import ./symmetry { likeness }
 import ./track { Track }
 import ./walk { Stop }
 
@@ -18,7 +20,14 @@ pub type Course {
   rewind: F64 = 0.0,
 } where times.size == outline.size()
 
-// Searches for the best match between two outlines, and returns the course of each.
+// `turn` is the angle that the shape turns through as a whole, and `strain` is what it costs to
+// stretch and bend it. `is_copy` says that the outlines were matched by laying one on the other.
+pub data Chart { from: Course, to: Course, turn: F64, strain: F64, is_copy: Bool = false }
+
+// A match that costs no more than this doesn't visibly stretch or bend.
+const slight_strain = 0.001
+
+// Finds the best match between two outlines, and returns the course of each.
 pub fn chart(
   from: Outline,
   to: Outline,
@@ -26,18 +35,53 @@ pub fn chart(
   weights: Weights,
   detail: Size,
   blur: F64,
-) -> (Course, Course) {
-  claim result.0.times.size == from.size() and result.1.times.size == to.size()
+) -> Chart {
+  claim result.from.times.size == from.size() and result.to.times.size == to.size()
 
-  from_track = Track.new(from, stops.map(stop => stop.from), detail, blur)
-  to_track = Track.new(to, stops.map(stop => stop.to), detail, blur)
+  pinned = stops.map(stop => Pair { from: stop.from, to: stop.to })
+  searched = search(from, to, pinned, weights, detail, blur)
+  if not stops.is_empty() or weights.turn_cost == 0.0 { return searched }
+
+  // The search's own match stands if it turns no further, and hardly strains the shape but to save
+  // turning.
+  Overlay { turn, misfit, pairs } = likeness(from, to) else return searched
+  saved = turn.abs() - searched.turn.abs()
+  if saved >= -misfit - negligible
+      and searched.strain <= slight_strain + weights.turn_cost * max(saved, 0.0) {
+    return searched
+  }
+
+  Chart { ..search(from, to, pairs, weights, detail, blur), turn, is_copy: true }
+}
+
+// Searches for the best match that keeps the fixed pairs.
+fn search(
+  from: Outline,
+  to: Outline,
+  fixed: [Pair],
+  weights: Weights,
+  detail: Size,
+  blur: F64,
+) -> Chart {
+  claim result.from.times.size == from.size() and result.to.times.size == to.size()
+
+  from_track = Track.new(from, fixed.map(pair => pair.from), detail, blur)
+  to_track = Track.new(to, fixed.map(pair => pair.to), detail, blur)
   found = align(from_track, to_track, weights)
   from_course = Course.new(from, from_track, found.from_start, found.steps.map(step => step.from))
   var to_course = Course.new(to, to_track, found.to_start, found.steps.map(step => step.to))
 
   // Whole turns are taken off, so that the shape goes the short way round.
-  to_course.rewind = -tau * (found.mean_turn(from_track, to_track) / tau).round()
-  (from_course, to_course)
+  turn = found.mean_turn(from_track, to_track)
+  to_course.rewind = -tau * (turn / tau).round()
+  strain = found.strain(from_track, to_track, weights)
+  Chart { from: from_course, to: to_course, turn: turn + to_course.rewind, strain }
+}
+
+// Returns the heading that an edge ends at, given its headings on the two outlines. The loops that
+// only one copy has are too small to see, so they aren't unwound.
+pub fn Chart.last_heading(self, from: F64, to: F64) -> F64 {
+  if @is_copy { to - tau * ((to - from - @turn) / tau).round() } else { to }
 }
 
 // `strides` has the number of pieces in each step, and makes one lap from the station `start`.

@@ -18,6 +18,17 @@ pub fn perimeter_of(corners: [Point]) -> F64 { sides_of(corners).sum(length_of) 
 
 pub fn mix(start: F64, finish: F64, fraction: F64) -> F64 { start + (finish - start) * fraction }
 
+// Returns the place on the edge from `start` to `end` that's nearest to a point.
+pub fn nearest_on(start: Point, end: Point, point: Point) -> Point {
+  side = end - start
+  square = side.length_squared()
+  if square > 0.0 {
+    start + side * ((point - start).dot(side) / square).clamp(0.0, 1.0)
+  } else {
+    start
+  }
+}
+
 pub data Balance { center: Point, perimeter: F64 }
 
 // Returns an outline's length, and where it would balance if it were made of wire. Unlike the mean

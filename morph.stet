@@ -10,8 +10,9 @@ import ./alignment { Weights }
 import ./blend { Pose }
 import ./course { Course, chart }
 import ./flaws { mend }
-import ./outline { Outline, run_opposite_ways, winding_of }
+import ./outline { Outline, winding_of }
 import ./pins { stops_for }
+import ./symmetry { run_opposite_ways }
 import ./walk { Progress, Trail, Walk, interleave }
 
 // Within this, no perimeter and no frame can overflow.
@@ -128,8 +129,8 @@ pub fn plan(from: [Point], to: [Point], pins: [Pin] = [], options: Options = Opt
   blur = max(from_mended.blur, to_mended.blur)
   from_outline = Outline.new(from_mended.corners, winding, from_mended.limit)
   to_outline = Outline.new(to_mended.corners, winding, to_mended.limit)
-  (from_course, to_course) =
-    chart(from_outline, to_outline, stops, options.weights(), options.detail, blur)
+  charted = chart(from_outline, to_outline, stops, options.weights(), options.detail, blur)
+  (from_course, to_course) = (charted.from, charted.to)
   weave = interleave(from_course.times, to_course.times, stops)
 
   // The lap begins at the first pin, or else wherever the search chose.
@@ -151,7 +152,11 @@ pub fn plan(from: [Point], to: [Point], pins: [Pin] = [], options: Options = Opt
 
   // An outline that's all in one place has no headings of its own, so the other just grows from it.
   from_headings = weave.from.marks.map(mark => from_course.heading(mark.offset))
-  to_headings = weave.to.marks.map(mark => to_course.heading(mark.offset))
+  to_headings = List.filled_by(
+    weave.to.marks.size,
+    k => charted.last_heading(from_headings[k], to_course.heading(weave.to.marks[k].offset)),
+  )
+
   Plan {
     matches,
     is_reversed,

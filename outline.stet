@@ -65,6 +65,12 @@ pub fn Outline.distance(self, position: Int) -> F64 {
   @distances[position.floor_mod(@size())] + F64(position.floor_div(@size()))
 }
 
+// Returns the position of the first corner that's at least this far round the outline.
+pub fn Outline.position_at(self, distance: F64) -> Int {
+  laps = (distance.ceil() - 1.0).to_int() else panic("distances are finite")
+  @distances.partition_point(reached => reached < distance - F64(laps)) + laps * @size()
+}
+
 pub fn Outline.heading(self, position: Int) -> F64 {
   @headings[position.floor_mod(@size())] + F64(position.floor_div(@size())) * @total_turn
 }
@@ -96,7 +102,7 @@ fn winding_for(signed: F64) -> Winding? {
 }
 
 // Returns the area in square perimeters, which keeps the products from overflowing or vanishing.
-fn relative_area(corners: [Point]) -> F64 {
+pub fn relative_area(corners: [Point]) -> F64 {
   perimeter = perimeter_of(corners)
   if perimeter == 0.0 { return 0.0 }
 
@@ -104,10 +110,6 @@ fn relative_area(corners: [Point]) -> F64 {
   var area = 0.0
   for k in 1..offsets.size { area += offsets[k - 1].cross(offsets[k]) / 2.0 }
   area
-}
-
-pub fn run_opposite_ways(a: [Point], b: [Point]) -> Bool {
-  winding_of(a) is some(first) and winding_of(b) is some(second) and first != second
 }
 
 // Returns each side's heading, and the sum of the turns. `directed` lists the sides that are long

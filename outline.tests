@@ -15,6 +15,11 @@ test "distances and headings carry on past either end of a lap" {
   expect outline.corner(-1) == vec2(0.0, 1.0)
 }
 
+test "a distance leads to the first corner that's as far round, on any lap" {
+  outline = Outline.new(points([(0, 0), (1, 0), (1, 0), (1, 1), (0, 1)]), :counterclockwise)
+  expect [-0.3, 0.0, 0.25, 0.3, 0.9, 1.25].map(d => outline.position_at(d)) == [-1, 0, 1, 3, 5, 6]
+}
+
 test "a repeated corner heads halfway between its neighbors" {
   expect degrees(points([(0, 0), (0, 0), (1, 0), (1, 1), (1, 1), (0, 1)]))
     == [-45.0, 0.0, 90.0, 135.0, 180.0, 270.0, 315.0]

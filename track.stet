@@ -3,7 +3,7 @@
 //
 // A corner that isn't a station is still in the plan. It keeps its place in proportion between the
 // stations on either side.
-import ./geometry { Point, balance, length_of, mix }
+import ./geometry { Point, balance, length_of, mix, nearest_on }
 import ./outline { Outline, negligible }
 import ./pairing { Piece }
 
@@ -86,7 +86,8 @@ fn Span.new(outline: Outline, first: Int, last: Int) -> Span {
   origin = outline.corner(first)
   chord = (outline.corner(last) - origin) / outline.perimeter
   for position in first + 1..last {
-    distance = distance_to_chord((outline.corner(position) - origin) / outline.perimeter, chord)
+    point = (outline.corner(position) - origin) / outline.perimeter
+    distance = (point - nearest_on(Point.zero(), chord, point)).length()
 
     // If rounding broke ties, two copies of a gear would keep different teeth, and spin to match
     // them.
@@ -95,12 +96,6 @@ fn Span.new(outline: Outline, first: Int, last: Int) -> Span {
   }
 
   span
-}
-
-fn distance_to_chord(point: Point, chord: Point) -> F64 {
-  square = chord.length_squared()
-  along = if square > 0.0 { (point.dot(chord) / square).clamp(0.0, 1.0) } else { 0.0 }
-  (point - chord * along).length()
 }
 
 // Cuts a lap into spans at the seeds, and then at the corners that matter most to its shape

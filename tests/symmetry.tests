@@ -1,9 +1,9 @@
 // Checks that a shape that looks symmetrical doesn't spin, through the calls that a user has.
 import math { tau }
-import morph { Match, Pin, Plan, Point, plan }
+import morph { Match, Options, Pin, Plan, Point, plan }
 import random { Rng }
 import vectors { vec2 }
-import ../shapes { area, direction, perimeter, points, polygon, relisted, star, turned }
+import ../shapes { area, direction, perimeter, points, polygon, rectangle, relisted, star, turned }
 import ./flaws { Damage, bending, damaged, frames_of, travel }
 
 fn outline(pairs: [(F64, F64)]) -> List<Point> { pairs.map(((x, y)) => vec2(x, y)) }
@@ -113,16 +113,17 @@ fn icons() -> List<Icon> {
     + [3, 5, 12].map(tips => repeated(star(tips)[..2], tips))
     + [gear(8, 0.25), gear(30, 0.15), repeated(petal, 5), repeated(rounded_corner, 4)]
     + [repeated(ellipse, 2), repeated(points([(7, -1), (7, 1)]), 2)]
-    // These are a plus, a pinwheel, a crossed star, a bow tie and an asterisk of no width.
+    // These are a plus, a pinwheel, a crossed star, a bow tie, an asterisk of no width and a thin
+    // plus.
     + [repeated(points([(3, -1), (3, 1), (1, 1)]), 4), repeated(points([(3, 0), (6, 5)]), 3)]
     + [Icon { corners: [0, 2, 4, 1, 3].map(k => polygon(5)[k]), order: 5 }]
     + [Icon { corners: [1, 7, 11, 5].map(k => polygon(12)[k]), order: 1 }]
-    + [repeated(points([(0, 0), (1, 0)]), 3)]
+    + [repeated(points([(0, 0), (1, 0)]), 3), repeated(points([(200, -1), (200, 1), (1, 1)]), 4)]
 }
 
-type IconNumber = Int where 0 <= it < 25
+type IconNumber = Int where 0 <= it < 26
 
-// `one_corner` and `every_corner` move them by all that the README allows.
+// How the corners slip. `one_corner` and `every_corner` move them by all that the README allows.
 type Slip = exact | two_decimals | one_decimal | one_corner | every_corner
 
 data Export { slip: Slip, damage: Damage, seed: u64 }
@@ -173,4 +174,64 @@ test "an icon turns into a copy of itself no further than its symmetry requires"
   expect spin(found).abs() <= least + 5.0 * slip
   exact_travel = (direction(least) * size - vec2(10.0, 0.0)).length()
   expect travel(found) <= exact_travel + 12.0 * slip * max(size, 10.0)
+}
+
+test "a shape that's plainly not symmetrical turns all the way to its copy" {
+  long_tip = [vec2(1.15, 0.0)] + star(5)[1..]
+  notched = [vec2(0.9, 0.0)] + polygon(100)[1..]
+  missing_tooth = gear(24, 0.2).corners[4..]
+  scalene = [vec2(1.1, 0.1)] + polygon(3)[1..]
+  shape = each(long_tip, notched, missing_tooth, scalene).map(corner => corner * 10.0)
+  angle = F64(each(72, 120, -179)).to_radians()
+  expect bending(plan(shape, turned(shape, angle)), angle) < 1e-9
+  expect spin(plan(rounded(shape, 2), rounded(turned(shape, angle), 2))).is_near(angle, 0.01)
+}
+
+test "the limit on symmetry is where the README puts it" {
+  // A quarter turn leaves the corners 0.85% of the perimeter apart, or else 0.95%.
+  (share, turn) = each((0.0085, 0.0), (0.0095, tau / 4.0))
+  half = share * 4.0 * F64(2.0).sqrt() / 2.0
+  oblong =
+    points([(1, 1), (-1, 1), (-1, -1), (1, -1)]).map(p => p.times(vec2(1.0 + half, 1.0 - half)))
+
+  // At this cost, the search would never choose to stretch by itself.
+  found = plan(oblong, turned(oblong, tau / 4.0), [], Options { stretch_cost: 1e6 })
+  expect spin(found).abs().is_near(turn, 1e-6)
+}
+
+test "a round shape doesn't stop short of its copy, though it would nearly fit" {
+  oval = polygon(200).map(corner => corner.times(vec2(10.0, 9.0)))
+  angle = F64(each(3, 20, 80)).to_radians()
+  expect bending(plan(oval, turned(oval, angle)), angle) < 1e-9
+}
+
+test "a high cost of turning still keeps a copy upright" {
+  oblong = rectangle(16, 12)
+  found = plan(oblong, turned(oblong, tau / 4.0), [], Options { turn_cost: 1000.0 })
+  expect spin(found).abs() < 1e-9
+}
+
+test "with no cost of turning, a triangle still turns to its best match" {
+  tilted = turned(small_triangle(), tau / 3.0)
+  found = plan(small_triangle(), tilted, [], Options { turn_cost: 0.0 })
+  expect bending(found, tau / 3.0) < 1e-9
+}
+
+test "a slip doesn't decide which way a bow tie runs" {
+  bow_tie = points([(0, 0), (20, 10), (20, 0), (0, 10)])
+  found = plan([vec2(0.0, 0.1)] + bow_tie[1..], [vec2(0.0, -0.1)] + bow_tie[1..])
+  expect not found.is_reversed and travel(found) <= 0.21
+}
+
+test "a slip doesn't decide which way a thin asterisk runs" {
+  arms = polygon(3).map(tip => tip * 10.0)
+  (fat, crossed) = (asterisk(arms, 0.05), asterisk(arms, each(0.0, -0.05)))
+  is_backward = each(false, true)
+  found = plan(fat, if is_backward { crossed.reversed() } else { crossed })
+  expect found.is_reversed == is_backward and travel(found) <= 0.11
+}
+
+// Its inner corners are `waist` from the center.
+fn asterisk(tips: [Point], waist: F64) -> List<Point> {
+  tips.flat_map(tip => [tip, tip.normalize_or_zero().rotate(direction(tau / 6.0)) * waist])
 }

@@ -1,0 +1,133 @@
+// Lays one outline over another, to see whether the two are the same shape.
+import vectors { vec2 }
+import ./geometry { Point, nearest_on }
+
+// A fit seldom takes more than two or three rounds to settle.
+const most_rounds = 5
+
+// The indexes of two corners that lie on each other.
+pub data Pair { from: Int, to: Int }
+
+// `misfit` is the typical distance between the outlines, once the first has made the turn.
+pub data Overlay { turn: F64, misfit: F64, pairs: List<Pair> }
+
+// Moves, scales and turns `from` to fit `to`, and returns none unless that leaves them within
+// `limit` of each other all the way round. Both are about the same size, are centered on the
+// origin, and end with their first corner again. Those first corners are laid on each other.
+pub fn overlay(from: [Point], to: [Point], limit: F64) -> Overlay? {
+  // The first corners only give a rough turn. Each walk leads to a better fit, and so to a better
+  // walk.
+  var spin = ratio(from[0], to[0]).normalize_or_zero()
+  var placed = from.map(corner => corner.rotate(spin))
+  for round in 1..=most_rounds {
+    Walked { links, pairs } = try walk_together(placed, to, limit)
+    motion = fit(links)
+    spin = spin.rotate(motion.spin)
+    if round < most_rounds and placed.any(p => (motion.of(p) - p).length() > limit / 10.0) {
+      placed = placed.map(corner => motion.of(corner))
+      continue
+    }
+
+    squares = links.map(link => (motion.of(link.from) - link.to).length_squared())
+    if not squares.all(square => square <= limit * limit) { break }
+    misfit = ((squares.sum() + toll(limit) * F64(links.size - pairs.size)) / F64(links.size)).sqrt()
+    return Overlay { turn: spin.y.atan2(spin.x), misfit, pairs }
+  }
+
+  none
+}
+
+// Multiplying by `spin`, as a complex number, both turns and scales.
+data Motion { spin: Point, shift: Point }
+
+fn Motion.of(self, point: Point) -> Point { point.rotate(@spin) + @shift }
+
+// Returns a multiple of the spin that takes one point to the other.
+fn ratio(from: Point, to: Point) -> Point { vec2(from.dot(to), from.cross(to)) }
+
+// A place on each outline, which the walk is at together.
+data Link { from: Point, to: Point }
+
+// Returns the motion that brings the links' ends closest, by least squares.
+fn fit(links: [Link]) -> Motion {
+  var from_mean = Point.zero(), to_mean = Point.zero()
+  for link in links {
+    from_mean += link.from / F64(links.size)
+    to_mean += link.to / F64(links.size)
+  }
+
+  var spin = Point.zero(), spread = 0.0
+  for link in links {
+    spin += ratio(link.from - from_mean, link.to - to_mean)
+    spread += (link.from - from_mean).length_squared()
+  }
+
+  Motion { spin: spin / spread, shift: to_mean - from_mean.rotate(spin / spread) }
+}
+
+// Passing a corner by itself counts as a gap of half the limit, so that closer corners are paired.
+fn toll(limit: F64) -> F64 { limit * limit / 4.0 }
+
+data Walked { links: List<Link>, pairs: List<Pair> }
+
+// The cheapest way found to have passed a corner of each outline, and the cell before it.
+data Cell { at: Pair, cost: F64, previous: Size }
+
+// Walks round both outlines with the least sum of squared gaps, by dynamic programming. Each step
+// passes a corner of one or of both. The fit is still rough, so a gap may be twice the limit.
+fn walk_together(from: [Point], to: [Point], limit: F64) -> Walked? {
+  var cells: List<Cell> = [Cell { at: Pair { from: 0, to: 0 }, cost: 0.0, previous: 0 }]
+
+  // Only the cells that can be reached are kept, in order. `above` is the first that can still lead
+  // anywhere from the row before.
+  var above: Size = 0
+  for i in 0..from.size - 1 {
+    row: Size = if i == 0 { 0 } else { cells.size }
+    if i > 0 and above == row { return none }
+    for j in max(cells[above].at.to, Int(i == 0))..to.size - 1 {
+      at = Pair { from: i, to: j }
+      while above < row and cells[above].at.to < j - 1 { above += 1 }
+      var best = Cell { at, cost: F64.infinity(), previous: 0 }
+      for previous in [above, above + 1, cells.size - 1] {
+        before = cells.get(previous) else continue
+        if not (0 <= i - before.at.from <= 1 and 0 <= j - before.at.to <= 1) { continue }
+        link = link_for(before.at, at, from, to)
+        square = (link.to - link.from).length_squared()
+        cost = before.cost + square + if is_paired(before.at, at) { 0.0 } else { toll(limit) }
+        if square <= 4.0 * limit * limit and cost < best.cost { best = Cell { at, cost, previous } }
+      }
+
+      if best.cost.is_finite() { cells.push(best) } else if above == row { break }
+    }
+
+    above = row
+  }
+
+  if cells[cells.size - 1].at != Pair { from: from.size - 2, to: to.size - 2 } { return none }
+  trace_back(cells, from, to)
+}
+
+fn trace_back(cells: [Cell], from: [Point], to: [Point]) -> Walked {
+  var links = List<Link>(), pairs = List<Pair>(), cell = cells[cells.size - 1]
+  while cell.at != cells[0].at {
+    before = cells[cell.previous]
+    links.push(link_for(before.at, cell.at, from, to))
+    if is_paired(before.at, cell.at) { pairs.push(cell.at) }
+    cell = before
+  }
+
+  links.push(Link { from: from[0], to: to[0] })
+  pairs.push(cell.at)
+  Walked { links, pairs: pairs.reversed() }
+}
+
+fn is_paired(before: Pair, at: Pair) -> Bool { before.from < at.from and before.to < at.to }
+
+// A corner that's passed by itself is linked to the edge that the other outline is on.
+fn link_for(before: Pair, at: Pair, from: [Point], to: [Point]) -> Link {
+  (a, b) = (from[at.from], to[at.to])
+  Link {
+    from: if before.from < at.from { a } else { nearest_on(a, from[at.from + 1], b) },
+    to: if before.to < at.to { b } else { nearest_on(b, to[at.to + 1], a) },
+  }
+}

@@ -1,0 +1,188 @@
+// Recognizes a copy of a shape, and finds the least turn that reaches it.
+//
+// The search can't be trusted with this. It goes by lengths and angles, which a slight slip of the
+// corners can change a lot, so it would spin a symmetrical shape to match one slip with another.
+// This goes by where the outlines lie.
+import math { tau }
+import ./flaws { mend }
+import ./geometry { Point, balance, length_of, wrap_angle }
+import ./outline { Outline, negligible, relative_area, winding_of }
+import ./overlay { Overlay, Pair, overlay }
+
+// A corner may be out of place by this share of the perimeter.
+const slip = 0.002
+
+// Slips can put a thin shape's turn out by this angle.
+const slipped_turn = 0.03
+
+// Copies are within this of each other. Their corners may be two slips apart, and the worst slips
+// can lead the fit astray by a little more than that again.
+const share_of_perimeter = 0.009
+
+// Fine teeth can make a perimeter so long that its share would hide the whole shape.
+const share_of_radius = 0.25
+
+// These are shares of the perimeter too. A start is tried in every stretch, on laps that skip the
+// corners within a stride of each other. The chosen start is then fitted more finely.
+const stretch = 0.002
+const coarse_stride = 0.004
+const fine_stride = 0.001
+
+// Returns the way to lay one outline on the other with the least turn, or none if they aren't
+// copies. Its pairs are positions, which rise within one lap.
+pub fn likeness(from_outline: Outline, to_outline: Outline) -> Overlay? {
+  if from_outline.is_point() or to_outline.is_point() { return none }
+  (from, to) = (Figure.new(from_outline), Figure.new(to_outline))
+  if from.lap(0, coarse_stride).corners.size <= to.lap(0, coarse_stride).corners.size {
+    return least_overlay(from, to)
+  }
+
+  back = try least_overlay(to, from)
+  pairs = back.pairs.map(pair => Pair { from: pair.to, to: pair.from })
+  Overlay { ..back, turn: -back.turn, pairs }
+}
+
+// Lays a landmark of `from` on the corners of `to`, which should be the one with more of them.
+fn least_overlay(from: Figure, to: Figure) -> Overlay? {
+  limit = min(share_of_perimeter * max(from.perimeter(), to.perimeter()), share_of_radius)
+  landmark = from.landmark(0.0, 1.0) else panic("an outline has a corner")
+  from_lap = from.lap(landmark, coarse_stride)
+  fits = to.starts(from.corner(landmark), limit)
+    .filter_map(start => from_lap.laid_on(to.lap(start, coarse_stride), limit))
+  chosen = try least_turn(fits, limit)
+
+  // The start was forced, so the fine fit begins halfway round, where the match was free.
+  halfway = chosen.pairs[chosen.pairs.size / 2]
+  from.lap(halfway.from, fine_stride).laid_on(to.lap(halfway.to, fine_stride), limit) else chosen
+}
+
+// A smooth shape still fits when it's turned a little short, but would bend if it stopped there. So
+// the best fit only gives way to another by a symmetry, which is one that fits at every one of some
+// number of even turns, give or take `slack`.
+fn least_turn(fits: [Overlay], slack: F64) -> Overlay? {
+  best = try fits.min_by(fit => fit.misfit)
+
+  // Each choice is an order of symmetry, and the fit that it would lead to.
+  var choices: List<(Int, Size)> = List.filled_by(fits.size, k => {
+    order = F64(k + 1)
+    (k + 1, closest(fits, wrap_angle(best.turn * order) / order))
+  })
+
+  // Counting the misfit keeps the tips of fine teeth from being laid on their roots.
+  choices.sort_by(((_, k)) => fits[k].turn.abs() + 2.0 * fits[k].misfit)
+  (_, chosen) = try choices.first_where(((order, _)) => has_order(fits, best.turn, order, slack))
+  fits[chosen]
+}
+
+fn closest(fits: [Overlay], turn: F64) -> Size {
+  fits.find_min_by(fit => wrap_angle(fit.turn - turn).abs() + fit.misfit)
+    else panic("there's a fit")
+}
+
+// Among many turns, flaws may spoil the odd fit.
+fn has_order(fits: [Overlay], turn: F64, order: Int, slack: F64) -> Bool {
+  var misses = 0
+  for k in 1..order {
+    next = turn + tau * F64(k) / F64(order)
+    if not fits.any(fit => wrap_angle(fit.turn - next).abs() <= slack) { misses += 1 }
+    if misses > order / 8 { return false }
+  }
+
+  true
+}
+
+// Returns whether `b` has to be walked backward to go round the same way as `a`.
+pub fn run_opposite_ways(a: [Point], b: [Point]) -> Bool {
+  is_opposite = winding_of(a) is some(first) and winding_of(b) is some(second) and first != second
+  if not is_thin(a) and not is_thin(b) { return is_opposite }
+
+  // Slips may have decided the windings, so a copy is walked the way that makes it one. A figure of
+  // eight can be one both ways, and mustn't turn further than an even one would as it's listed.
+  match (turn_to_copy(a, b), turn_to_copy(a, b.reversed())) {
+    (some(listed), some(backward)) => is_opposite and backward <= listed + slipped_turn
+    (some(_), none) => false
+    (none, some(_)) => true
+    (none, none) => is_opposite
+  }
+}
+
+// Returns whether slips could account for an outline's area. Jitter makes any outline seem thin
+// until it's mended, by lengthening its perimeter.
+fn is_thin(corners: [Point]) -> Bool {
+  relative_area(corners).abs() <= slip and relative_area(mend(corners).corners).abs() <= slip
+}
+
+fn turn_to_copy(from: [Point], to: [Point]) -> F64? {
+  (a, b) = (mend(from).corners, mend(to).corners)
+  found = try likeness(Outline.new(a, :counterclockwise), Outline.new(b, :counterclockwise))
+  found.turn.abs()
+}
+
+// An outline as it would be if it were centered on the origin, and scaled to a radius of 1.
+type Figure { outline: read Outline, center: Point, radius: F64 }
+
+fn Figure.new(outline: Outline) -> Figure {
+  center = balance(outline.corners).center
+  var radius = 0.0
+  for corner in outline.corners { radius = max(radius, length_of(corner - center)) }
+  Figure { outline, center, radius }
+}
+
+fn Figure.perimeter(self) -> F64 { @outline.perimeter / @radius }
+
+fn Figure.corner(self, position: Int) -> Point { (@outline.corner(position) - @center) / @radius }
+
+// Returns the position of the most prominent corner between two distances round the outline.
+fn Figure.landmark(self, start: F64, end: F64) -> Int? {
+  @highest(start, end, position => {
+    // A stray corner has a short edge, and a copy needn't have it, so long edges count too.
+    here = @outline.distance(position)
+    edge = min(here - @outline.distance(position - 1), @outline.distance(position + 1) - here)
+    @corner(position).length() + 0.2 * edge * @perimeter()
+  })
+}
+
+// Returns the corners that another figure's landmark might lie on: the most prominent of each
+// stretch, and the one that it's nearest to already.
+fn Figure.starts(self, landmark: Point, limit: F64) -> List<Int> {
+  var starts = List<Int>(), reached = 0.0
+  while reached < 1.0 {
+    if @landmark(reached, reached + stretch) is some(start) { starts.push(start) }
+    reached += stretch
+  }
+
+  nearest = @highest(0.0, 1.0, position => -(@corner(position) - landmark).length_squared())
+  starts.push_unique(nearest else panic("an outline has a corner"))
+  starts.filter(start => (@corner(start).length() - landmark.length()).abs() <= 2.0 * limit)
+}
+
+// Of a corner that's repeated, this gives the first.
+fn Figure.highest(self, start: F64, end: F64, height: fn(Int) -> F64) -> Int? {
+  first = @outline.position_at(start)
+  heights = List.filled_by(@outline.position_at(end) - first, k => height(first + k))
+  offset = try heights.find_max_by(each => each)
+  @outline.position_at(@outline.distance(first + offset))
+}
+
+// Some of a figure's corners, from one of them round to the same again.
+data Lap { positions: List<Int>, corners: List<Point> }
+
+// Each step goes to the last corner within a stride, or else along one longer edge. The slack keeps
+// rounding from giving two copies different steps.
+fn Figure.lap(self, first: Int, stride: F64) -> Lap {
+  var positions = List<Int>(), position = first
+  while position < first + @outline.size() {
+    positions.push(position)
+    here = @outline.distance(position) + negligible
+    position = max(@outline.position_at(here + stride) - 1, @outline.position_at(here))
+  }
+
+  positions.push(first + @outline.size())
+  Lap { positions, corners: positions.map(each => @corner(each)) }
+}
+
+fn Lap.laid_on(self, other: Lap, limit: F64) -> Overlay? {
+  fit = try overlay(@corners, other.corners, limit)
+  pairs = fit.pairs.map(pair => Pair { from: @positions[pair.from], to: other.positions[pair.to] })
+  Overlay { ..fit, pairs }
+}
