@@ -293,3 +293,42 @@ test "a knot that coils the other way doesn't reverse its outline" {
   expect area(bar() + coil) < 0.0 and not found.is_reversed
   expect straying(found.at(0.5), bar()) <= 0.2
 }
+
+// Returns the center of an outline as a loop of wire, with all its vertices counted.
+fn wire_center(corners: [Point]) -> Point {
+  var moment = vec2(0.0, 0.0)
+  for k, corner in corners {
+    next = corners[(k + 1) % corners.size]
+    moment += (corner + next) / 2.0 * distance(corner, next)
+  }
+
+  moment / perimeter(corners)
+}
+
+// Returns the farthest that a frame's center gets from its even path.
+fn drift(from: [Point], to: [Point]) -> F64 {
+  var farthest = 0.0
+  for k, frame in frames_of(plan(from, to)) {
+    even = wire_center(from).mix(wire_center(to), F64(k) / 20.0)
+    farthest = max(farthest, distance(wire_center(frame), even))
+  }
+
+  farthest
+}
+
+// This is the README's limit.
+fn limit_of(corners: [Point]) -> F64 {
+  center = wire_center(corners)
+  radius = corners.map(corner => distance(corner, center)).max() else panic("there's a corner")
+  min(0.0021 * perimeter(corners), 0.1 * radius)
+}
+
+test "a flawed triangle's center keeps to its even path" {
+  expect drift(points([(8, 5), (19, 12), (8, 19)]) + [vec2(8.01, 4.99)], square()) <= 0.01
+}
+
+test "a flawed line's center keeps to its even path on the way to a sunburst" {
+  line = [vec2(0.0, 0.0), vec2(19.96, 0.0), vec2(20.0, 0.0)]
+  sunburst = star(150).map(corner => corner * 0.2)
+  expect drift(line, sunburst) <= max(limit_of(line), limit_of(sunburst))
+}
