@@ -332,3 +332,39 @@ test "a flawed line's center keeps to its even path on the way to a sunburst" {
   sunburst = star(150).map(corner => corner * 0.2)
   expect drift(line, sunburst) <= max(limit_of(line), limit_of(sunburst))
 }
+
+type Shape = icon(IconNumber) | line | sunburst(u8)
+
+// Returns the shape at a perimeter of 60, with flaws that add under a thousandth to that. Some
+// corners get a spare one just before them, and the closing corner misses.
+fn slightly_flawed(shape: Shape, edit rng: Rng) -> List<Point> {
+  drawn = match shape {
+    :icon(number) => icons()[number]
+    :line => points([(0, 0), (1, 0)])
+    :sunburst(tips) => star(50 + Size(tips))
+  }
+
+  clean = drawn.map(corner => corner * (60.0 / perimeter(drawn)))
+  var flawed = List<Point>(), rate = rng.float()
+  for k, corner in clean {
+    before = clean[(k + clean.size - 1) % clean.size]
+    back = min(0.12 / distance(corner, before), 0.5) * rng.float().sqrt()
+    if rng.float() < rate { flawed.push(corner.mix(before, back)) }
+    flawed.push(corner)
+  }
+
+  flawed + [flawed[0] + shake(edit rng)]
+}
+
+test "slight flaws keep any frame's center within the flaw limit of its even path" (
+  from_shape: Shape,
+  to_shape: Shape,
+  angle: u8,
+  seed: u64,
+) {
+  set_time_limit(120s)
+  var rng = random.new(seed)
+  from = slightly_flawed(from_shape, edit rng)
+  to = turned(slightly_flawed(to_shape, edit rng), F64(angle))
+  expect drift(from, to) <= max(limit_of(from), limit_of(to))
+}
