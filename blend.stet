@@ -2,6 +2,7 @@
 // and heading. Headings don't wrap, so blending them blends the turns between the edges too.
 import math { tau }
 import vectors { vec2 }
+import ./flaws { share_of_perimeter }
 import ./geometry { Balance, Point, balance, length_of, mix, perimeter_of, sides_of }
 
 // How much of the gap in a blended outline is closed by swinging its edges, beside changing their
@@ -23,6 +24,7 @@ pub type Pose {
   // How far each vertex is from its mended place. It's empty if there are no flaws.
   flaws: List<Point> = [],
   flawed_perimeter: F64,
+  flawed_center: Point,
 } where edges.size == vertices.size
 
 // `headings` has the heading of each edge, since one that has no length doesn't show it.
@@ -34,7 +36,7 @@ pub fn Pose.new(take vertices: [Point], headings: [F64]) -> Pose {
     List.filled_by(sides.size, k => Edge { length: length_of(sides[k]), heading: headings[k] })
 
   Balance { center, perimeter } = balance(vertices)
-  Pose { vertices, edges, perimeter, center, flawed_perimeter: perimeter }
+  Pose { vertices, edges, perimeter, center, flawed_perimeter: perimeter, flawed_center: center }
 }
 
 // `headings` are those of the mended edges.
@@ -42,8 +44,8 @@ pub fn Pose.flawed(take vertices: [Point], mended: [Point], headings: [F64]) -> 
   require mended.size == vertices.size
 
   flaws = List.filled_by(vertices.size, k => vertices[k] - mended[k])
-  flawed_perimeter = perimeter_of(vertices)
-  Pose { ..Pose.new(mended, headings), vertices, flaws, flawed_perimeter }
+  Balance { center: flawed_center, perimeter: flawed_perimeter } = balance(vertices)
+  Pose { ..Pose.new(mended, headings), vertices, flaws, flawed_perimeter, flawed_center }
 }
 
 // Returns the outline that's `fraction` of the way from one pose to another. Its perimeter and its
@@ -78,7 +80,21 @@ pub fn between(start: Pose, finish: Pose, fraction: F64) -> List<Point> {
   }
 
   mended = vertices.map(vertex => (vertex - drawn.center) / length * perimeter)
-  with_flaws(mended, start, finish, fraction).map(vertex => center + vertex)
+  frame = with_flaws(mended, start, finish, fraction)
+
+  // A heavy flaw is left out of the center, or the shape would be seen to swing round it.
+  if start.has_heavy_flaws() or finish.has_heavy_flaws() {
+    return frame.map(vertex => center + vertex)
+  }
+
+  flawed_center = start.flawed_center + (finish.flawed_center - start.flawed_center) * fraction
+  offset = balance(frame).center
+  frame.map(vertex => flawed_center + (vertex - offset))
+}
+
+// Flaws that add under a thousandth to the perimeter can't pull the center as far as this.
+fn Pose.has_heavy_flaws(self) -> Bool {
+  length_of(@flawed_center - @center) > 2.0 * share_of_perimeter * @perimeter
 }
 
 // Puts both poses' flaws back on a frame that's centered on the origin. They turn with their edges,
