@@ -1,4 +1,5 @@
-// Morphs two outlines of a million corners each, with no pins, with many, and with jitter.
+// Morphs two outlines of a million corners each, with no pins, with many, with jitter, and as
+// rounded copies.
 import math { tau }
 import morph { Pin, Point }
 import random
@@ -26,6 +27,10 @@ fn jittered(corners: [Point], seed: u64) -> List<Point> {
   shaken
 }
 
+fn rounded(corners: [Point]) -> List<Point> {
+  corners.map(corner => corner.map(part => (part * 100.0).round() / 100.0))
+}
+
 fn main() -> u8 {
   (from, to) = (flower(3.0), flower(5.0))
   for pin_count in [0, 10_000] {
@@ -50,6 +55,17 @@ fn main() -> u8 {
   if not halfway.all(vertex => 0.68 <= vertex.length() <= 1.32) {
     Log.line("the jittery flower has changed its size")
     return 1
+  }
+
+  rounded_at = Clock.monotonic()
+  grown = morph.plan(rounded(to.map(p => p * 8.0)), rounded(to.map(p => p * 10.0)))
+  (start, finish) = (grown.at(0.0), grown.at(1.0))
+  Console.print("rounded: {start.size} vertices in {Clock.monotonic() - rounded_at}")
+  for k, vertex in start {
+    if (vertex * 1.25 - finish[k]).length() > 0.3 {
+      Log.line("the rounded flower has turned")
+      return 1
+    }
   }
 
   0
