@@ -1,7 +1,7 @@
 # Notes
 
 ## Open questions
-- **Is a knot still a flaw if it's within a thousandth of the perimeter, but big enough to see?** That can happen once jitter or fine teeth make the perimeter some 25 times the outline's width. For now it isn't: the limit stops growing at about a twentieth of the width.
+- **Does a shape still look symmetrical if its corners are within a five-hundredth of the perimeter of their places, but that's easy to see?** That can happen once fine teeth make the perimeter some 25 times the outline's width, as with a star of 60 long tips. For now it doesn't: the limit on copies stops growing at about an eighth of the width, or else any two such shapes would count as copies.
 
 ## Rules that must always hold
 1. Every corner that I gave, stray or not, appears exactly at the start or finish, in order.
@@ -12,15 +12,18 @@
 6. The shape doesn't shrivel on the way. A turned copy of a shape is reached by turning it, unless a small bend saves a long turn.
 7. Every frame closes, and the shape never jumps, even at the very start and finish.
 8. A flaw too small to see never makes my shape shrivel or turn inside out.
+9. A shape that looks symmetrical never spins further than the exact shape would, on the way to a copy of itself.
 
 ## Other rules
 - Two pins on one corner are refused. A caller who wants a corner to split lists it twice, and pins each copy.
 - Outlines that are listed in opposite directions are matched as drawn, so the second is walked backward. Pins cross if they cross on the shapes as drawn.
 - A fraction outside 0 to 1 is the caller's mistake.
-- A frame's perimeter, and its center as a loop of wire, change at an even rate. The perimeter counts flaws, and the center doesn't.
+- A frame's perimeter, and its center as a loop of wire, change at an even rate. The perimeter counts flaws. Where flaws add under a thousandth to each perimeter, a frame's center, flaws included, stays within the larger flaw limit of its even path. Heavier flaws may be left out of the center.
 - The shape as a whole turns the short way round, so never by more than half a turn.
-- A symmetrical shape turns as little as it can. One that's nearly symmetrical may bend a little to save a long turn, unless `turn_cost` is 0. If there are flaws, it may bend a little more.
+- A shape that's nearly symmetrical, but beyond README.md's limit, may still bend a little to save a long turn, unless `turn_cost` is 0. If there are flaws, it may bend a little more.
 - An outline that's all in one place is a point. The other shape grows from it, or shrinks to it, without bending.
 - An outline with no area on balance, such as a line or an even figure of eight, is walked as it's listed. So is a figure of eight that's even but for its flaws.
+- Where slipped corners could account for an outline's area, and it's only a copy of the other when it's walked one way, it's walked that way. That outranks the line above, and holds with pins too. If it's a copy both ways, it isn't walked backward at the price of a longer turn.
+- A knot that's big enough to see isn't a flaw, even if it's within a thousandth of a very long perimeter.
 - A loop that's nowhere wider than a flaw isn't part of the shape, however long it is. So the tip of a cusp, a spike or a crack turns the way that its sides show where they part.
 - The same pin may be given twice, and pins may come in any order.

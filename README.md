@@ -53,14 +53,22 @@ Stray corners, back-steps, knots and jitter that are too small to see don't spoi
 
 **A flaw is a run of corners that stay within 0.21% of the perimeter of the first of them.** That covers anything within a thousandth of the perimeter of one spot. The limit is never more than a tenth of the distance from the outline's center to its farthest corner, which only matters once the perimeter is some 25 times the width. A run isn't a flaw if it's part of a finely sampled curve, which goes on beyond the limit without turning more than half a turn there.
 
-A loop that's clearly wider than the limit is part of the shape, and is unwound if the other outline doesn't have it.
+A loop that's clearly wider than the limit is part of the shape, and is unwound if the other outline doesn't have it, unless the two are copies.
+
+## Copies and symmetry
+A shape that looks symmetrical turns into a copy of itself as little as the exact shape would, whatever the copy's size, angle, first corner or direction. So an icon that was exported with one or two decimals just grows, and doesn't spin.
+
+**Two outlines are copies if they stay within 0.9% of the perimeter of each other, all the way round, once one is moved, scaled and turned to fit the other best.** If they also fit at evenly spaced turns from there, the shape is symmetrical, and makes the least of those turns. That covers corners that are each within a five-hundredth of the perimeter of their exact places, with flaws or without. The limit is never more than a quarter of the distance from the outline's center to its farthest corner. That begins to matter once the perimeter is some 14 times the width, and no longer covers a five-hundredth beyond some 25 times.
+
+Pins overrule this, and a `turn_cost` of 0 turns it off. A figure of eight that's even shows no direction, so list its copy the same way round.
 
 ## How it works
 1. Each outline's flaws are straightened out (flaws.stet).
 2. It's then cut into short pieces, at its most telling corners and along its long edges (track.stet).
 3. For each starting alignment, dynamic programming pairs the pieces at the least cost (pairing.stet). The best alignment is then polished (alignment.stet).
-4. Both outlines are walked together, which gives a vertex for each corner (walk.stet).
-5. A frame blends each edge's length and heading, shares out the gap that's left, gets its flaws back, and is scaled to the blended perimeter (blend.stet).
+4. If the outlines are copies (symmetry.stet, overlay.stet), and that alignment turns or strains the shape more than it need, the corners that lie on each other are matched instead (course.stet).
+5. Both outlines are walked together, which gives a vertex for each corner (walk.stet).
+6. A frame blends each edge's length and heading, shares out the gap that's left, gets its flaws back, and is scaled to the blended perimeter (blend.stet).
 
 A plan takes a few milliseconds for a few dozen corners, up to a quarter of a second for a thousand, and about a second for a million. A frame takes about 30 ns a vertex, or twice that with flaws. Raising `detail` is costly: hard cases took 3 seconds at 256, and 50 at 512.
 
@@ -81,5 +89,7 @@ Order and crossing depend on whether the two outlines run the same way round. Fi
 - Every frame closes and has the blended perimeter, and the blended frames lead smoothly to the exact ones at the ends.
 - A turned copy is reached by turning, a bar bends into a horseshoe, and a set of icons neither shrivel nor jump.
 - Icons with drawn flaws, at either end or both, neither shrivel nor turn inside out, and keep their shape on the way to themselves.
+- Symmetrical icons, with their corners rounded or slipped and with drawn flaws, turn no further than their symmetry requires. Shapes that plainly aren't symmetrical turn all the way.
+- With slight flaws, a frame's center stays within the flaw limit of its even path.
 - The dynamic programming finds the same least cost as trying every pairing.
 - No call panics, on generated outlines that repeat corners, cross themselves or have extreme sizes. Indexes that aren't proved are checked at run time.
