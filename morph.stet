@@ -140,6 +140,9 @@ pub fn plan(from: [Point], to: [Point], pins: [Pin] = [], options: Options = Opt
   to_places = places_on(to_lap, weave.to, to_course, weave.times)
   matches = List.filled_by(from_places.size, k => Match { from: from_places[k], to: to_places[k] })
 
+  // Without this step, the claim on the order round `to` takes the longer search.
+  prove goes_round_once(matches.map(each => each.to), to.size, is_reversed)
+
   // Each pin is a stop, each stop is a vertex, and numbering that vertex gives the pin back.
   prove every pin in pins { is_matched(pin, matches) } by {
     prove from_walk.corner(from_walk.offset(pin.from)) == pin.from
