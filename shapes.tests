@@ -1,5 +1,6 @@
 // Outlines and measurements that the tests share. They use none of the package's code.
 import math { tau }
+import random
 import vectors { Vec2, vec2 }
 
 type Point = Vec2<F64>
@@ -65,4 +66,30 @@ pub fn horseshoe(angle: F64) -> List<Point> {
 // Returns the area, which is negative if the corners run clockwise.
 pub fn area(corners: [Point]) -> F64 {
   List.filled_by(corners.size, k => corners[k].cross(corners[(k + 1) % corners.size])).sum() / 2.0
+}
+
+// Returns a random outline in the unit square that doesn't cross itself, and runs counterclockwise.
+pub fn blob(count: Size, seed: u64) -> List<Point> {
+  var rng = random.new(seed)
+  var corners = List.filled_by(count, _ => vec2(rng.float(), rng.float()))
+
+  // Undoing a crossing shortens the outline, so this ends.
+  while first_crossing(corners) is some((j, k)) { corners[j + 1..=k].reverse() }
+  if area(corners) > 0.0 { corners } else { corners.reversed() }
+}
+
+fn first_crossing(corners: [Point]) -> (Int, Int)? {
+  for k in 0..corners.size {
+    for j in 0..k - 1 {
+      (a, b, c, d) = (corners[j], corners[j + 1], corners[k], corners[(k + 1) % corners.size])
+      if separates(a, b, c, d) and separates(c, d, a, b) { return (j, k) }
+    }
+  }
+
+  none
+}
+
+// Returns whether c and d are on opposite sides of the line through a and b.
+fn separates(a: Point, b: Point, c: Point, d: Point) -> Bool {
+  (b - a).cross(c - a) * (b - a).cross(d - a) < 0.0
 }
