@@ -23,7 +23,8 @@
 - A shape that's nearly symmetrical, but beyond README.md's limit, may still bend a little to save a long turn, unless `turn_cost` is 0. If there are flaws, it may bend a little more.
 - An outline that's all in one place is a point. The other shape grows from it, or shrinks to it, without bending.
 - An outline with no area on balance, such as a line or an even figure of eight, is walked as it's listed. So is a figure of eight that's even but for its flaws.
-- Where slipped corners could account for an outline's area, and it's only a copy of the other when it's walked one way, it's walked that way. That outranks the line above, and holds with pins too. If it's a copy both ways, it isn't walked backward at the price of a longer turn.
+- An outline that has some area, and neither crosses nor touches itself, runs the way that it's drawn, however thin it is.
+- Where an outline does cross or touch itself, even with its flaws mended, and slipped corners could account for its area, a copy of it is walked the way that makes it one. That outranks the two lines above, and holds with pins too, but not if it's nearly a copy as drawn. If it's a copy both ways, it isn't walked backward at the price of a longer turn.
 - A knot that's big enough to see isn't a flaw, even if it's within a thousandth of a very long perimeter.
 - A loop that's nowhere wider than a flaw isn't part of the shape, however long it is. So the tip of a cusp, a spike or a crack turns the way that its sides show where they part.
 - The same pin may be given twice, and pins may come in any order.

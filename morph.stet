@@ -9,7 +9,9 @@ import vectors { Vec2 }
 import ./alignment { Weights }
 import ./blend { Pose }
 import ./course { Course, chart }
+import ./crossing { touches_itself }
 import ./flaws { mend }
+import ./geometry { perimeter_of }
 import ./outline { Outline, winding_of }
 import ./pins { stops_for }
 import ./symmetry { run_opposite_ways }
@@ -84,11 +86,11 @@ pub type Plan {
 pub fn plan(from: [Point], to: [Point], pins: [Pin] = [], options: Options = Options {}) -> Plan
     fails Problem {
   // Nothing is refused but bad outlines and bad pins.
-  claim succeeds
-    == (is_usable(from)
-      and is_usable(to)
-      and (every pin in pins { 0 <= pin.from < from.size and 0 <= pin.to < to.size })
-      and can_all_be_kept(pins, run_opposite_ways(from, to)))
+  spec is_in_range = is_usable(from)
+    and is_usable(to)
+    and every pin in pins { 0 <= pin.from < from.size and 0 <= pin.to < to.size }
+
+  claim succeeds == (is_in_range and can_all_be_kept(pins, run_opposite_ways(from, to)))
 
   // Every corner appears exactly, at the vertex that's matched with it.
   claim if succeeds {
@@ -104,6 +106,15 @@ pub fn plan(from: [Point], to: [Point], pins: [Pin] = [], options: Options = Opt
   claim if succeeds { goes_round_once(result.from_places(), from.size, false) }
   claim if succeeds {
     goes_round_once(result.to_places(), to.size, result.is_reversed)
+  }
+
+  // Order and crossing go by the shapes as drawn, whatever `run_opposite_ways` may come to say.
+  spec is_plain = shows_its_direction(from) and shows_its_direction(to)
+  spec is_drawn_reversed = runs_clockwise(from) != runs_clockwise(to)
+
+  claim if is_plain and succeeds { result.is_reversed == is_drawn_reversed }
+  claim if is_plain {
+    succeeds == (is_in_range and can_all_be_kept(pins, is_drawn_reversed))
   }
 
   // Pinned pairs are matched.
@@ -267,6 +278,28 @@ pub spec fn is_usable(corners: [Point]) -> Bool {
   corners.size >= 1 and every corner in corners {
     corner.x.abs() <= max_coordinate and corner.y.abs() <= max_coordinate
   }
+}
+
+// Whether an outline has too much area for slips or flaws to account for, or else has some area and
+// is clear of itself.
+pub spec fn shows_its_direction(corners: [Point]) -> Bool {
+  share = area_share(corners).abs()
+  share > 0.0021 or (share >= 1e-9 and not touches_itself(corners))
+}
+
+pub spec fn runs_clockwise(corners: [Point]) -> Bool { area_share(corners) < 0.0 }
+
+// The signed area, as a share of the square of the perimeter.
+pub spec fn area_share(corners: [Point]) -> F64 {
+  perimeter = perimeter_of(corners)
+  if perimeter == 0.0 { 0.0 } else { fan_area(corners, corners.size, perimeter) }
+}
+
+// The area of the first few corners, in square units, as a fan of triangles from corner 0.
+pub spec fn fan_area(corners: [Point], count: Int, unit: F64) -> F64 {
+  if not (2 <= count <= corners.size) { return 0.0 }
+  (a, b) = ((corners[count - 2] - corners[0]) / unit, (corners[count - 1] - corners[0]) / unit)
+  fan_area(corners, count - 1, unit) + a.cross(b) / 2.0
 }
 
 pub spec fn Plan.from_places(self) -> [Place] { @matches.map(each => each.from) }

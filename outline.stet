@@ -3,8 +3,10 @@
 // Edge k runs from corner k to the next. A *position* counts corners or edges without wrapping, so
 // that a walk can begin anywhere and go all the way round by counting up.
 import math { pi, tau }
+import ./crossing { touches_itself }
 import ./flaws { mend, share_of_perimeter }
 import ./geometry { Point, length_of, perimeter_of, sides_of, wrap_angle }
+import ./morph { area_share, fan_area, runs_clockwise, shows_its_direction }
 
 // Detail below this share of the perimeter is taken for rounding error.
 pub const negligible = 1e-9
@@ -78,16 +80,25 @@ pub fn Outline.heading(self, position: Int) -> F64 {
 // Returns the way that an outline runs round its area, or none if it has no area on balance, as
 // with a line or an even figure of eight.
 pub fn winding_of(corners: [Point]) -> Winding? {
-  area = relative_area(corners)
-  if not (negligible <= area.abs() <= share_of_perimeter) { return winding_for(area) }
+  claim if shows_its_direction(corners) {
+    result == if runs_clockwise(corners) { Winding.clockwise } else { Winding.counterclockwise }
+  }
 
-  // Flaws may account for so small an area.
+  area = relative_area(corners)
+  as_drawn = try winding_for(area)
+  if area.abs() > share_of_perimeter { return as_drawn }
+
+  // Flaws may account for so small an area, but mending mustn't turn a hairline over.
+  as_mended = mended_winding(corners, as_drawn)
+  if as_mended != as_drawn and touches_itself(corners) { as_mended } else { as_drawn }
+}
+
+fn mended_winding(corners: [Point], guess: Winding) -> Winding? {
   mended = mend(corners)
-  mended_area = relative_area(mended.corners)
-  if mended.blur == 0.0 or mended_area.abs() > mended.blur / 2.0 { return winding_for(mended_area) }
+  area = relative_area(mended.corners)
+  if mended.blur == 0.0 or area.abs() > mended.blur / 2.0 { return winding_for(area) }
 
   // If it's still in doubt, the turns decide. Those of a figure of eight cancel out.
-  guess = winding_for(area) else :counterclockwise
   winding_for(Outline.new(mended.corners, guess, mended.limit).total_turn)
 }
 
@@ -103,12 +114,19 @@ fn winding_for(signed: F64) -> Winding? {
 
 // Returns the area in square perimeters, which keeps the products from overflowing or vanishing.
 pub fn relative_area(corners: [Point]) -> F64 {
+  claim identical(result, area_share(corners))
+
   perimeter = perimeter_of(corners)
   if perimeter == 0.0 { return 0.0 }
 
   offsets = corners.map(corner => (corner - corners[0]) / perimeter)
   var area = 0.0
-  for k in 1..offsets.size { area += offsets[k - 1].cross(offsets[k]) / 2.0 }
+  for k in 1..offsets.size {
+    invariant identical(area, fan_area(corners, k, perimeter))
+
+    area += offsets[k - 1].cross(offsets[k]) / 2.0
+  }
+
   area
 }
 

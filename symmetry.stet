@@ -4,8 +4,10 @@
 // corners can change a lot, so it would spin a symmetrical shape to match one slip with another.
 // This goes by where the outlines lie.
 import math { tau }
+import ./crossing { touches_itself }
 import ./flaws { mend }
 import ./geometry { Point, balance, length_of, wrap_angle }
+import ./morph { runs_clockwise, shows_its_direction }
 import ./outline { Outline, negligible, relative_area, winding_of }
 import ./overlay { Overlay, Pair, overlay }
 
@@ -22,6 +24,9 @@ const share_of_perimeter = 0.009
 // Fine teeth can make a perimeter so long that its share would hide the whole shape.
 const share_of_radius = 0.25
 
+// A hairline fits about as well either way round, so just missing the limit one way shows nothing.
+const near_miss = 1.25
+
 // These are shares of the perimeter too. A start is tried in every stretch, on laps that skip the
 // corners within a stride of each other. The chosen start is then fitted more finely.
 const stretch = 0.002
@@ -29,22 +34,22 @@ const coarse_stride = 0.004
 const fine_stride = 0.001
 
 // Returns the way to lay one outline on the other with the least turn, or none if they aren't
-// copies. Its pairs are positions, which rise within one lap.
-pub fn likeness(from_outline: Outline, to_outline: Outline) -> Overlay? {
+// copies. Its pairs are positions, which rise within one lap. `leeway` multiplies the limit.
+pub fn likeness(from_outline: Outline, to_outline: Outline, leeway: F64 = 1.0) -> Overlay? {
   if from_outline.is_point() or to_outline.is_point() { return none }
   (from, to) = (Figure.new(from_outline), Figure.new(to_outline))
   if from.lap(0, coarse_stride).corners.size <= to.lap(0, coarse_stride).corners.size {
-    return least_overlay(from, to)
+    return least_overlay(from, to, leeway)
   }
 
-  back = try least_overlay(to, from)
+  back = try least_overlay(to, from, leeway)
   pairs = back.pairs.map(pair => Pair { from: pair.to, to: pair.from })
   Overlay { ..back, turn: -back.turn, pairs }
 }
 
 // Lays a landmark of `from` on the corners of `to`, which should be the one with more of them.
-fn least_overlay(from: Figure, to: Figure) -> Overlay? {
-  limit = min(share_of_perimeter * max(from.perimeter(), to.perimeter()), share_of_radius)
+fn least_overlay(from: Figure, to: Figure, leeway: F64) -> Overlay? {
+  limit = leeway * min(share_of_perimeter * max(from.perimeter(), to.perimeter()), share_of_radius)
   landmark = from.landmark(0.0, 1.0) else panic("an outline has a corner")
   from_lap = from.lap(landmark, coarse_stride)
   fits = to.starts(from.corner(landmark), limit)
@@ -93,17 +98,35 @@ fn has_order(fits: [Overlay], turn: F64, order: Int, slack: F64) -> Bool {
 
 // Returns whether `b` has to be walked backward to go round the same way as `a`.
 pub fn run_opposite_ways(a: [Point], b: [Point]) -> Bool {
-  is_opposite = winding_of(a) is some(first) and winding_of(b) is some(second) and first != second
-  if not is_thin(a) and not is_thin(b) { return is_opposite }
-
-  // Slips may have decided the windings, so a copy is walked the way that makes it one. A figure of
-  // eight can be one both ways, and mustn't turn further than an even one would as it's listed.
-  match (turn_to_copy(a, b), turn_to_copy(a, b.reversed())) {
-    (some(listed), some(backward)) => is_opposite and backward <= listed + slipped_turn
-    (some(_), none) => false
-    (none, some(_)) => true
-    (none, none) => is_opposite
+  claim if shows_its_direction(a) and shows_its_direction(b) {
+    result == (runs_clockwise(a) != runs_clockwise(b))
   }
+
+  is_opposite = winding_of(a) is some(first) and winding_of(b) is some(second) and first != second
+
+  // Slips may have decided a winding, so a copy is walked the way that makes it one. But a thin
+  // shape's mirror image can pass for a copy too, and only a tangle shows that slips were at work.
+  (is_a_thin, is_b_thin) = (is_thin(a), is_thin(b))
+  has_slipped = (is_a_thin or is_b_thin)
+    and is_copy_against_windings(a, b, is_opposite)
+    and ((is_a_thin and is_tangled(a)) or (is_b_thin and is_tangled(b)))
+  is_opposite != has_slipped
+}
+
+// Returns whether `b` is a copy of `a` when it's walked the other way from what the windings say.
+fn is_copy_against_windings(a: [Point], b: [Point], is_opposite: Bool) -> Bool {
+  as_wound = if is_opposite { b.reversed() } else { copy b }
+  turn = turn_to_copy(a, as_wound.reversed()) else return false
+  turn_as_wound = turn_to_copy(a, as_wound, near_miss) else return true
+
+  // A figure of eight can be a copy both ways, and mustn't turn further than an even one would as
+  // it's listed.
+  is_opposite and turn_as_wound > turn + slipped_turn
+}
+
+// Returns whether an outline touches itself, other than by its flaws.
+fn is_tangled(corners: [Point]) -> Bool {
+  touches_itself(corners) and touches_itself(mend(corners).corners)
 }
 
 // Returns whether slips could account for an outline's area. Jitter makes any outline seem thin
@@ -112,9 +135,9 @@ fn is_thin(corners: [Point]) -> Bool {
   relative_area(corners).abs() <= slip and relative_area(mend(corners).corners).abs() <= slip
 }
 
-fn turn_to_copy(from: [Point], to: [Point]) -> F64? {
+fn turn_to_copy(from: [Point], to: [Point], leeway: F64 = 1.0) -> F64? {
   (a, b) = (mend(from).corners, mend(to).corners)
-  found = try likeness(Outline.new(a, :counterclockwise), Outline.new(b, :counterclockwise))
+  found = try likeness(Outline.new(a, :counterclockwise), Outline.new(b, :counterclockwise), leeway)
   found.turn.abs()
 }
 
