@@ -35,16 +35,20 @@ pub data Mended {
 // Moves the corners of each flaw onto the straight line that bridges it. Every other corner stays
 // exactly where it is.
 pub fn mend(corners: [Point]) -> Mended {
-  claim result.corners.size == corners.size
+  // No corner moves beyond the limit, which is at most the README's. It's NaN if a corner is.
+  claim stay_within(result.corners, corners, result.limit)
+  claim not (result.limit > 0.0021 * balance(corners).perimeter)
 
   limit = flaw_limit(corners)
   var mended = copy corners
   spots = spots_in(corners, limit)
   for k, spot in spots {
+    invariant stay_within(mended, corners, limit)
+
     (before, after) = (spots[(k + spots.size - 1) % spots.size], spots[(k + 1) % spots.size])
     is_alone = not before.runs_on and not spot.runs_on
     if is_alone or doubles_back(before, spot) or doubles_back(spot, after) {
-      straighten(edit mended, spot)
+      straighten(edit mended, corners, spot, limit)
     }
   }
 
@@ -59,8 +63,15 @@ pub fn mend(corners: [Point]) -> Mended {
 
 // Has the corners at the positions from `first` up to `end`, which wrap round the outline.
 // `turning` adds up their turns, left and right alike. `runs_on` says that the edge to the next
-// spot is within the limit too.
-data Spot { first: Int, end: Int, turning: F64, runs_on: Bool }
+// spot is within the limit too. Any corners from `tail` on are near the next spot's first instead.
+data Spot { first: Int, tail: Int, end: Int, turning: F64, runs_on: Bool }
+
+// Returns the position of the corner that one of the spot's corners is within the limit of.
+fn Spot.anchor(self, position: Int) -> Int {
+  if position < @tail { @first } else { @end }
+}
+
+fn are_near(a: Point, b: Point, limit: F64) -> Bool { length_of(a - b) <= limit }
 
 // A knot can lie across two spots, but no more.
 fn doubles_back(spot: Spot, next: Spot) -> Bool {
@@ -68,6 +79,8 @@ fn doubles_back(spot: Spot, next: Spot) -> Bool {
 }
 
 fn spots_in(corners: [Point], limit: F64) -> List<Spot> {
+  claim every spot in result { is_anchored(spot, corners, limit) }
+
   count = corners.size
   sides = sides_of(corners)
   lengths = sides.map(length_of)
@@ -83,13 +96,22 @@ fn spots_in(corners: [Point], limit: F64) -> List<Spot> {
   // seam doesn't leave a short step.
   var last_start = lap_end - 1
   while last_start > start
-      and length_of(corners[last_start % count] - corners[start % count]) <= limit {
+      and are_near(corners[last_start % count], corners[lap_end % count], limit) {
+    invariant every position in last_start + 1..lap_end {
+      is_within(corners[position % count], corners[lap_end % count], limit)
+    }
+
     last_start -= 1
   }
 
   var spots = List<Spot>(), first = start, turning = 0.0
   var direction = sides[longest] / lengths[longest]
   for position in start..lap_end {
+    invariant 0 <= first <= position and every spot in spots { is_anchored(spot, corners, limit) }
+    invariant every passed in first + 1..=min(position, last_start) {
+      is_within(corners[passed % count], corners[first % count], limit)
+    }
+
     k = position % count
     if lengths[k] / perimeter > negligible {
       // A hairpin doesn't count in full, so that a curve with a cusp is still a curve.
@@ -99,9 +121,9 @@ fn spots_in(corners: [Point], limit: F64) -> List<Spot> {
     }
 
     end = position + 1
-    leaves = end <= last_start and length_of(corners[end % count] - corners[first % count]) > limit
+    leaves = end <= last_start and not are_near(corners[end % count], corners[first % count], limit)
     if leaves or end == lap_end {
-      spots.push(Spot { first, end, turning, runs_on: lengths[k] <= limit })
+      spots.push(Spot { first, tail: last_start + 1, end, turning, runs_on: lengths[k] <= limit })
       (first, turning) = (end, 0.0)
     }
   }
@@ -109,20 +131,57 @@ fn spots_in(corners: [Point], limit: F64) -> List<Spot> {
   spots
 }
 
-// Moves a spot's corners onto the line from its first corner to the next spot's. Where a long edge
-// follows, they all become that first corner. On a curve, each stays as near as their order allows.
-fn straighten(edit corners: [Point], spot: Spot) {
+// Moves a spot's corners onto the line from its first corner to the next spot's. On a curve, each
+// stays as near as their order allows. They're gathered instead if a long edge follows, or if their
+// order would drag a back-step beyond the limit.
+fn straighten(edit mended: [Point], corners: [Point], spot: Spot, limit: F64) {
+  proved require stay_within(mended, corners, limit) and is_anchored(spot, corners, limit)
+  claim stay_within(mended, corners, limit)
+
+  if not spot.runs_on { return gather(edit mended, corners, spot, limit) }
   count = corners.size
   origin = corners[spot.first % count]
   chord = corners[spot.end % count] - origin
   length = length_of(chord)
   var along = 0.0
   for position in spot.first + 1..spot.end {
-    edit corner = corners[position % count]
-    if spot.runs_on {
-      along = ((corner - origin).dot(chord / length) / length).clamp(along, 1.0)
-    }
+    invariant stay_within(mended, corners, limit)
 
-    corner = origin + chord * along
+    corner = corners[position % count]
+    along = ((corner - origin).dot(chord / length) / length).clamp(along, 1.0)
+    moved = origin + chord * along
+    if not are_near(corner, moved, limit) { return gather(edit mended, corners, spot, limit) }
+    mended[position % count] = moved
   }
 }
+
+// Moves each of a spot's corners to its anchor.
+fn gather(edit mended: [Point], corners: [Point], spot: Spot, limit: F64) {
+  proved require stay_within(mended, corners, limit) and is_anchored(spot, corners, limit)
+  claim stay_within(mended, corners, limit)
+
+  for position in spot.first + 1..spot.end {
+    invariant stay_within(mended, corners, limit)
+
+    mended[position % corners.size] = corners[spot.anchor(position) % corners.size]
+  }
+}
+
+// Whether every corner is either untouched, or has moved no further than the limit.
+spec fn stay_within(mended: [Point], corners: [Point], limit: F64) -> Bool {
+  mended.size == corners.size and every k, corner in corners {
+    identical(mended[k], corner) or is_within(corner, mended[k], limit)
+  }
+}
+
+spec fn is_anchored(spot: Spot, corners: [Point], limit: F64) -> Bool {
+  corners.size >= 1 and spot.first >= 0 and every position in spot.first + 1..spot.end {
+    is_within(
+      corners[position % corners.size],
+      corners[spot.anchor(position) % corners.size],
+      limit,
+    )
+  }
+}
+
+spec fn is_within(a: Point, b: Point, limit: F64) -> Bool { (a.x - b.x).hypot(a.y - b.y) <= limit }

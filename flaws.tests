@@ -1,6 +1,7 @@
 import math { tau }
+import random
 import vectors { vec2 }
-import ./shapes { difference, direction, distance, points, polygon, rectangle, star }
+import ./shapes { difference, direction, distance, limit_of, points, polygon, rectangle, star }
 
 test "a stray corner joins its neighbor, and the other corners stay where they are" {
   stray = vec2(0.01, -0.01)
@@ -38,4 +39,27 @@ test "a loop within a thousandth of the perimeter of one spot is a flaw, and a l
 
 test "teeth that are easy to see aren't flaws, however long they make the perimeter" {
   expect mend(star(2000)).corners == star(2000)
+}
+
+fn expect_within_limit(corners: [Point]) {
+  mended = mend(corners)
+  expect mended.limit.is_near(limit_of(corners), 1e-9 * mended.limit)
+  expect difference(mended.corners, corners) <= mended.limit
+}
+
+test "a back-step on a curve isn't dragged forward by more than the limit" {
+  // The limit is ten and a half edges, so a spot begins at every eleventh corner.
+  arc = polygon(5000)[..4950]
+  corners = arc[..=110] + [arc[119], arc[101]] + arc[111..]
+  expect_within_limit(corners)
+  mended = mend(corners).corners
+  for k in 80..140 { expect mended[k].cross(mended[k + 1]) >= 0.0 }
+}
+
+test "no corner of a shaky curve is moved beyond the limit" (shake: u8, extra: u8, seed: u64) {
+  var rng = random.new(seed)
+  reach = F64(shake) / 20_000.0
+  expect_within_limit(
+    polygon(400 + 8 * Size(extra)).map(p => p + direction(tau * rng.float()) * reach * rng.float())
+  )
 }

@@ -93,3 +93,21 @@ fn first_crossing(corners: [Point]) -> (Int, Int)? {
 fn separates(a: Point, b: Point, c: Point, d: Point) -> Bool {
   (b - a).cross(c - a) * (b - a).cross(d - a) < 0.0
 }
+
+// Returns the center of an outline as a loop of wire, with all its vertices counted.
+pub fn wire_center(corners: [Point]) -> Point {
+  var moment = vec2(0.0, 0.0)
+  for k, corner in corners {
+    next = corners[(k + 1) % corners.size]
+    moment += (corner + next) / 2.0 * distance(corner, next)
+  }
+
+  moment / perimeter(corners)
+}
+
+// This is the README's limit on flaws.
+pub fn limit_of(corners: [Point]) -> F64 {
+  center = wire_center(corners)
+  radius = corners.map(corner => distance(corner, center)).max() else panic("there's a corner")
+  min(0.0021 * perimeter(corners), 0.1 * radius)
+}

@@ -4,8 +4,8 @@ import morph { Match, Pin, Plan, Point, plan }
 import random { Rng }
 import vectors { vec2 }
 import ../shapes {
-  area, arrow, difference, direction, distance, horseshoe, perimeter, points, polygon, relisted,
-  star, turned,
+  area, arrow, difference, direction, distance, horseshoe, limit_of, perimeter, points, polygon,
+  relisted, star, turned, wire_center,
 }
 import ./rules { expect_rules }
 
@@ -294,17 +294,6 @@ test "a knot that coils the other way doesn't reverse its outline" {
   expect straying(found.at(0.5), bar()) <= 0.2
 }
 
-// Returns the center of an outline as a loop of wire, with all its vertices counted.
-fn wire_center(corners: [Point]) -> Point {
-  var moment = vec2(0.0, 0.0)
-  for k, corner in corners {
-    next = corners[(k + 1) % corners.size]
-    moment += (corner + next) / 2.0 * distance(corner, next)
-  }
-
-  moment / perimeter(corners)
-}
-
 // Returns the farthest that a frame's center gets from its even path.
 fn drift(from: [Point], to: [Point]) -> F64 {
   var farthest = 0.0
@@ -314,13 +303,6 @@ fn drift(from: [Point], to: [Point]) -> F64 {
   }
 
   farthest
-}
-
-// This is the README's limit.
-fn limit_of(corners: [Point]) -> F64 {
-  center = wire_center(corners)
-  radius = corners.map(corner => distance(corner, center)).max() else panic("there's a corner")
-  min(0.0021 * perimeter(corners), 0.1 * radius)
 }
 
 test "a flawed triangle's center keeps to its even path" {
