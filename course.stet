@@ -3,6 +3,7 @@
 import math { tau }
 import ./alignment { Weights, align }
 import ./geometry { mix }
+import ./morph { Fraction }
 import ./outline { Outline, negligible }
 import ./overlay { Overlay, Pair }
 import ./symmetry { likeness }
@@ -105,17 +106,12 @@ pub fn Course.heading(self, offset: Int) -> F64 { @outline.heading(@first + offs
 
 // Returns how far along an edge the outline is at a time. The edge is counted from the first
 // corner.
-pub fn Course.along(self, offset: Int, time: F64) -> F64 {
+pub fn Course.along(self, offset: Int, time: F64) -> Fraction {
   // The end of the lap belongs to the last step.
   step = min(time.floor().to_int() else panic("times are finite"), @distances.size - 2)
   (start, end) = (@distances[step], @distances[step + 1])
   distance = min(mix(start, end, time - F64(step)), end)
-  along =
-    share(distance, @outline.distance(@first + offset), @outline.distance(@first + offset + 1))
-  if offset < @times.size - 1 { return along }
-
-  // The lap ends on the edge where it began, and rounding mustn't carry it past its own start.
-  min(along, share(@distances[0], @outline.distance(@first - 1), @outline.distance(@first)))
+  share(distance, @outline.distance(@first + offset), @outline.distance(@first + offset + 1))
 }
 
 // Returns how far a distance is from `start` to `end`. Rounding can put it just outside them.

@@ -108,6 +108,17 @@ pub fn plan(from: [Point], to: [Point], pins: [Pin] = [], options: Options = Opt
     goes_round_once(result.to_places(), to.size, result.is_reversed)
   }
 
+  // Each inserted vertex is on its edge, and those that share an edge are in order along it.
+  claim if succeeds {
+    advances_along_edges(result.from_places())
+      and shows_every_insertion(result.start.vertices, result.from_places(), from)
+  }
+
+  claim if succeeds {
+    advances_along_edges(result.to_places())
+      and shows_every_insertion(result.finish.vertices, result.to_places(), to)
+  }
+
   // Order and crossing go by the shapes as drawn, whatever `run_opposite_ways` may come to say.
   spec is_plain = shows_its_direction(from) and shows_its_direction(to)
   spec is_drawn_reversed = runs_clockwise(from) != runs_clockwise(to)
@@ -151,7 +162,9 @@ pub fn plan(from: [Point], to: [Point], pins: [Pin] = [], options: Options = Opt
   to_places = places_on(to_lap, weave.to, to_course, weave.times)
   matches = List.filled_by(from_places.size, k => Match { from: from_places[k], to: to_places[k] })
 
-  // Without this step, the claim on the order round `to` takes the longer search.
+  // Without these steps, the claims on order take the longer search.
+  prove identical(matches.map(each => each.from), from_places)
+  prove identical(matches.map(each => each.to), to_places)
   prove goes_round_once(matches.map(each => each.to), to.size, is_reversed)
 
   // Each pin is a stop, each stop is a vertex, and numbering that vertex gives the pin back.
@@ -223,6 +236,7 @@ fn places_on(lap: Walk, trail: Trail, course: Course, times: [F64]) -> List<Plac
   claim result.size == trail.marks.size
   claim every k, place in result { is_place_for(place, trail.marks[k], lap) }
   claim goes_round_once(result, lap.size, lap.is_reversed)
+  claim advances_along_edges(result)
   claim every index in 0..lap.size {
     any place in result { place.is_corner(index) }
   } by {
@@ -232,15 +246,28 @@ fn places_on(lap: Walk, trail: Trail, course: Course, times: [F64]) -> List<Plac
   var places = List<Place>()
   for k, mark in trail.marks {
     invariant places.size == k and every j in 0..k { is_place_for(places[j], trail.marks[j], lap) }
+    invariant every place in places { place.is_within_edge() }
+    invariant every j in 1..k { places[j].is_not_behind(places[j - 1]) }
+    invariant if k > 0 and trail.marks[k - 1].offset == lap.size - 1 {
+      places[0].is_not_behind(places[k - 1])
+    }
 
     corner = lap.corner(mark.offset)
-    places.push(
-      if mark.is_corner {
-        :corner(corner)
-      } else {
-        :between(corner, lap.corner(mark.offset + 1), course.along(mark.offset, times[k]))
-      }
-    )
+    if mark.is_corner {
+      places.push(:corner(corner))
+      continue
+    }
+
+    // Rounding mustn't put a vertex behind the one before, or carry the lap past its own start.
+    least = if places.last() is some(:between(_, _, previous)) { previous } else { 0.0 }
+    most = if mark.offset == lap.size - 1 and places[0] is :between(_, _, first) {
+      first
+    } else {
+      1.0
+    }
+
+    along = course.along(mark.offset, times[k]).clamp(least, most)
+    places.push(:between(corner, lap.corner(mark.offset + 1), along))
   }
 
   places
@@ -248,6 +275,7 @@ fn places_on(lap: Walk, trail: Trail, course: Course, times: [F64]) -> List<Plac
 
 fn pose_of(corners: [Point], mended: [Point], places: [Place], headings: [F64]) -> Pose {
   claim result.vertices.size == places.size
+  claim shows_every_insertion(result.vertices, places, corners)
   claim every k, place in places {
     if place is :corner(index) {
       index < corners.size and identical(result.vertices[k], corners[index])
@@ -315,6 +343,36 @@ pub spec fn is_matched(pin: Pin, matches: [Match]) -> Bool {
 pub spec fn shows_every_corner(frame: [Point], places: [Place], corners: [Point]) -> Bool {
   frame.size == places.size and every index, corner in corners {
     any k in 0..places.size { places[k].is_corner(index) and identical(frame[k], corner) }
+  }
+}
+
+// Whether each inserted vertex is its share of the way from one of its corners to the other.
+pub spec fn shows_every_insertion(frame: [Point], places: [Place], corners: [Point]) -> Bool {
+  frame.size == places.size and every k, place in places {
+    if place is :between(before, after, along) {
+      before < corners.size
+        and after < corners.size
+        and identical(frame[k], corners[before] + (corners[after] - corners[before]) * along)
+    }
+  }
+}
+
+// Whether no inserted vertex is beyond the ends of its edge, or behind the vertex before it.
+pub spec fn advances_along_edges(places: [Place]) -> Bool {
+  places.size >= 1
+    and places[0].is_not_behind(places[places.size - 1])
+    and (every k in 1..places.size { places[k].is_not_behind(places[k - 1]) })
+    and every place in places { place.is_within_edge() }
+}
+
+pub spec fn Place.is_within_edge(self) -> Bool {
+  if self is :between(_, _, along) { 0.0 <= along <= 1.0 } else { true }
+}
+
+pub spec fn Place.is_not_behind(self, previous: Place) -> Bool {
+  match (previous, self) {
+    (:between(_, _, earlier), :between(_, _, later)) => earlier <= later
+    else => true
   }
 }
 

@@ -19,8 +19,18 @@ fn expect_one_lap(corners: [Point], places: [Place], frame: [Point], is_reversed
       }
     }
 
-    if place is :corner(index) { expect frame[k] == corners[index] }
+    match place {
+      :corner(index) => expect frame[k] == corners[index]
+      :between(before, after, _) => expect_on_edge(frame[k], corners[before], corners[after], along)
+    }
   }
+}
+
+fn expect_on_edge(vertex: Point, start: Point, end: Point, along: F64) {
+  length = distance(start, end)
+  rounding = 1e-14 * (length + distance(start, Point.zero())) + 1e-320
+  expect distance(start, vertex).is_near(along * length, rounding)
+  expect distance(vertex, end).is_near((1.0 - along) * length, rounding)
 }
 
 fn progress(place: Place) -> (Int, F64) {
@@ -184,4 +194,22 @@ test "if turning is free, any copy is reached without bending" (
       expect distance(halfway[j], halfway[k]).is_near(2.0 * distance(start[j], start[k]), 1e-6)
     }
   }
+}
+
+test "a corner that's added on an edge is matched with that very place" (
+  radii: Radii,
+  cuts: [Radius; 3],
+  is_pinned: Bool,
+) {
+  plain = List.filled_by(radii.size, k => polygon(radii.size)[k] * F64(radii[k]))
+
+  // The corners are spread along the longest edge, since close ones would be flaws.
+  next = relisted(plain, 1)
+  before = List.filled_by(plain.size, k => k).max_by(k => distance(plain[k], next[k]))
+    else panic("there's an edge")
+  shares = List.filled_by(3, k => (F64(k + 1) + F64(cuts[k]) / 20.0) / 5.0)
+  added = shares.map(share => plain[before].mix(next[before], share))
+  pins: List<Pin> = if is_pinned { [Pin { from: 0, to: 0 }] } else { [] }
+  found = plan(plain, plain[..=before] + added + plain[before + 1..], pins)
+  expect difference(found.at(0.0), found.at(1.0)) <= 1e-9
 }
