@@ -19,7 +19,7 @@
 - Outlines that are listed in opposite directions are matched as drawn, so the second is walked backward. Pins cross if they cross on the shapes as drawn.
 - A fraction outside 0 to 1 is the caller's mistake.
 - A frame's perimeter, and its center as a loop of wire, change at an even rate. The perimeter counts flaws. Where flaws add under a thousandth to each perimeter, a frame's center, flaws included, stays within the larger flaw limit of its even path. Heavier flaws may be left out of the center.
-- The shape as a whole turns the short way round, so never by more than half a turn.
+- The shape as a whole turns the short way round, so never by more than half a turn. Its turn is the mean of its edges' turns, by length.
 - A shape that's nearly symmetrical, but beyond README.md's limit, may still bend a little to save a long turn, unless `turn_cost` is 0. If there are flaws, it may bend a little more.
 - An outline that's all in one place is a point. The other shape grows from it, or shrinks to it, without bending.
 - An outline with no area on balance, such as a line or an even figure of eight, is walked as it's listed. So is a figure of eight that's even but for its flaws.

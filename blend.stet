@@ -1,9 +1,10 @@
 // Draws the outlines between two that have the same number of edges, by blending each edge's length
 // and heading. Headings don't wrap, so blending them blends the turns between the edges too.
-import math { tau }
+import math { pi, tau }
 import vectors { vec2 }
 import ./flaws { share_of_perimeter }
 import ./geometry { Balance, Point, balance, length_of, mix, perimeter_of, sides_of }
+import ./outline { negligible }
 
 // How much of the gap in a blended outline is closed by swinging its edges, beside changing their
 // lengths. Lengths alone would keep every angle, but can't close a gap across a thin shape.
@@ -18,7 +19,7 @@ pub data Edge { length: F64, heading: F64 }
 pub type Pose {
   pub readonly vertices: List<Point>,
   // These three describe the outline with its flaws mended.
-  edges: List<Edge>,
+  pub readonly edges: List<Edge>,
   perimeter: F64,
   center: Point,
   // How far each vertex is from its mended place. It's empty if there are no flaws.
@@ -46,6 +47,22 @@ pub fn Pose.flawed(take vertices: [Point], mended: [Point], headings: [F64]) -> 
   flaws = List.filled_by(vertices.size, k => vertices[k] - mended[k])
   Balance { center: flawed_center, perimeter: flawed_perimeter } = balance(vertices)
   Pose { ..Pose.new(mended, headings), vertices, flaws, flawed_perimeter, flawed_center }
+}
+
+// Takes whole turns off the headings, if the edges would otherwise make more than half a turn from
+// `start` on average. An exact half turn stays as it is.
+pub fn Pose.take_short_way(edit self, start: Pose) {
+  claim identical(@vertices, old @vertices)
+
+  if @perimeter == 0.0 or start.perimeter == 0.0 { return }
+  var turn = 0.0
+  for k, first in start.edges {
+    weight = (first.length / start.perimeter + @edges[k].length / @perimeter) / 2.0
+    turn += weight * (@edges[k].heading - first.heading)
+  }
+
+  if turn.abs() <= pi + negligible { return }
+  for edit edge in @edges { edge.heading -= tau * (turn / tau).round() }
 }
 
 // Returns the outline that's `fraction` of the way from one pose to another. Its perimeter and its

@@ -184,22 +184,23 @@ pub fn plan(from: [Point], to: [Point], pins: [Pin] = [], options: Options = Opt
     k => charted.last_heading(from_headings[k], to_course.heading(weave.to.marks[k].offset)),
   )
 
-  Plan {
-    matches,
-    is_reversed,
-    start: pose_of(
-      from,
-      from_walk.restore(from_outline.corners),
-      from_places,
-      if from_outline.is_point() { to_headings } else { from_headings },
-    ),
-    finish: pose_of(
-      to,
-      to_walk.restore(to_outline.corners),
-      to_places,
-      if to_outline.is_point() { from_headings } else { to_headings },
-    ),
-  }
+  start = pose_of(
+    from,
+    from_walk.restore(from_outline.corners),
+    from_places,
+    if from_outline.is_point() { to_headings } else { from_headings },
+  )
+
+  var finish = pose_of(
+    to,
+    to_walk.restore(to_outline.corners),
+    to_places,
+    if to_outline.is_point() { from_headings } else { to_headings },
+  )
+
+  // The search's turn can be out where a repeated corner opens, or a loop unwinds across the seam.
+  finish.take_short_way(start)
+  Plan { matches, is_reversed, start, finish }
 }
 
 // Returns the number of vertices in each frame.

@@ -1,5 +1,9 @@
+import math { pi }
 import vectors { vec2 }
-import ./shapes { arrow, difference, horseshoe, points, polygon, rectangle, relisted, star, turned }
+import ./shapes {
+  Sketch, arrow, difference, horseshoe, outline_of, points, polygon, rectangle, relisted, star,
+  turned,
+}
 
 test "a square grows into a bar with no extra vertices" {
   found = plan(rectangle(1, 1), rectangle(9, 1))
@@ -56,4 +60,47 @@ test "a corner that isn't a usable number is refused" {
   bad = each(F64.nan(), F64.infinity(), -1e300)
   expect plan(arrow() + [vec2(bad, 0.0)], arrow()) fails :bad_corner(:from, 7)
   expect plan(arrow(), [vec2(0.0, bad)]) fails :bad_corner(:to, 0)
+}
+
+fn mean_turn(found: Plan) -> F64 {
+  (first, last) = (found.start.edges, found.finish.edges)
+
+  // A point's edges have no length, and any other perimeter is at least 2.
+  first_total = max(first.sum(edge => edge.length), 1.0)
+  last_total = max(last.sum(edge => edge.length), 1.0)
+  var turn = 0.0
+  for k, edge in first {
+    weight = (edge.length / first_total + last[k].length / last_total) / 2.0
+    turn += weight * (last[k].heading - edge.heading)
+  }
+
+  turn
+}
+
+test "a shape goes the short way round where a loop unwinds across the seam" {
+  (from, to) = (points([(1, 0), (0, 1), (1, 1)]), points([(3, 0), (2, 0), (0, 3), (0, 1)]))
+  options = Options { stretch_cost: 0.1, crease_cost: 57.0, turn_cost: 0.0, detail: 0 }
+  expect mean_turn(plan(from, to, [], options)).abs() <= pi
+}
+
+test "a shape goes the short way round where a repeated corner opens" {
+  line = points([(0, 0), (0, 0), (-1, 0)])
+  pins = [Pin { from: 1, to: 0 }, Pin { from: 0, to: 2 }]
+  options = Options { stretch_cost: 0.0, crease_cost: 0.0, turn_cost: 0.0, detail: 0 }
+  expect mean_turn(plan(line, line[..1] + line, pins, options)).abs() <= pi
+}
+
+test "on average, a sketch's edges are never planned to make more than half a turn" (
+  from: Sketch,
+  to: Sketch,
+  drawn: (u8, u8)?,
+  options: Options?,
+) {
+  var pins = List<Pin>()
+  if drawn is some((a, b)) {
+    pins.push(Pin { from: Int(a) % from.size, to: Int(b) % to.size })
+  }
+
+  found = plan(outline_of(from), outline_of(to), pins, options else Options {})
+  expect mean_turn(found).abs() <= pi + 1e-6
 }

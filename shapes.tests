@@ -96,6 +96,7 @@ fn separates(a: Point, b: Point, c: Point, d: Point) -> Bool {
 
 // Returns the center of an outline as a loop of wire, with all its vertices counted.
 pub fn wire_center(corners: [Point]) -> Point {
+  if perimeter(corners) == 0.0 { return corners[0] }
   var moment = vec2(0.0, 0.0)
   for k, corner in corners {
     next = corners[(k + 1) % corners.size]
@@ -110,4 +111,12 @@ pub fn limit_of(corners: [Point]) -> F64 {
   center = wire_center(corners)
   radius = corners.map(corner => distance(corner, center)).max() else panic("there's a corner")
   min(0.0021 * perimeter(corners), 0.1 * radius)
+}
+
+// On a small grid, corners often repeat, line up, double back and cross.
+pub type Coordinate = Int where -3 <= it <= 3
+pub type Sketch = List<(Coordinate, Coordinate)> where 1 <= it.size <= 12
+
+pub fn outline_of(sketch: Sketch) -> List<Point> {
+  sketch.map(((x, y)) => Point { x: F64(x), y: F64(y) })
 }

@@ -1,8 +1,9 @@
 // Tries the rules in NOTES.md on all sorts of outlines, through the calls that a user has.
+import math { pi, tau }
 import morph { Options, Pin, Place, Plan, Point, plan }
 import ../shapes {
-  area, arrow, difference, distance, horseshoe, perimeter, polygon, rectangle, relisted, star,
-  turned,
+  Sketch, area, arrow, difference, distance, horseshoe, outline_of, perimeter, polygon, rectangle,
+  relisted, star, turned, wire_center,
 }
 
 // Checks one side of a plan against the frame at that end.
@@ -63,17 +64,71 @@ pub fn expect_rules(from: [Point], to: [Point], found: Plan) {
   expect difference(found.at(1.0 - 1e-9), finish) <= 1e-6 * travel + rounding
 }
 
-// On a small grid, corners often repeat, line up, double back and cross.
-type Coordinate = Int where -3 <= it <= 3
-type Sketch = List<(Coordinate, Coordinate)> where 1 <= it.size <= 12
+// Checks how the shape moves as a whole. Flaws may shift its center, so it mustn't have any.
+fn expect_even_motion(from: [Point], to: [Point], found: Plan) {
+  for step in 0..=20 {
+    fraction = F64(step) / 20.0
+    even = wire_center(from).mix(wire_center(to), fraction)
+    expect distance(wire_center(found.at(fraction)), even) <= 1e-12
+  }
 
-fn outline_of(sketch: Sketch) -> List<Point> {
-  sketch.map(((x, y)) => Point { x: F64(x), y: F64(y) })
+  expect_short_turn(found)
+  expect_no_jump(found)
+}
+
+// Follows each edge from frame to frame. The shape's turn is the mean of theirs, by length.
+fn expect_short_turn(found: Plan) {
+  frames = List.filled_by(101, step => found.at(F64(step) / 100.0))
+  (first, last) = (perimeter(frames[0]), perimeter(frames[100]))
+  var turn = 0.0, doubt = 0.0
+  for k in 0..found.size() {
+    sides = frames.map(frame => frame[(k + 1) % frame.size] - frame[k])
+    (start, finish) = (sides[0].length(), sides[100].length())
+    weight = (share(start, first) + share(finish, last)) / 2.0
+    seen = sides.filter(side => side.length() > 1e-9)
+    for j in 1..seen.size {
+      turn += weight * seen[j - 1].cross(seen[j]).atan2(seen[j - 1].dot(seen[j]))
+    }
+
+    // Closing a tangle can shrink an edge until its ends pass each other, which looks like a turn.
+    // morph.tests checks the turn that's planned for those edges too.
+    blended = List.filled_by(101, step => start + (finish - start) * F64(step) / 100.0)
+    if any step in 1..100 { sides[step].length() < blended[step] / 2.0 } { doubt += weight * tau }
+  }
+
+  expect turn.abs() <= pi + doubt + 1e-6
+}
+
+fn share(part: F64, whole: F64) -> F64 {
+  if whole > 0.0 { part / whole } else { 0.0 }
+}
+
+// Closes in on the fastest moment of each tenth of the morph, where a jump would be.
+pub fn expect_no_jump(found: Plan) {
+  size = perimeter(found.at(0.0)) + perimeter(found.at(1.0))
+  for tenth in 0..10 {
+    var early = F64(tenth) / 10.0, late = F64(tenth + 1) / 10.0
+    var before = found.at(early), after = found.at(late)
+    stride = difference(before, after)
+    for _ in 0..24 {
+      middle = (early + late) / 2.0
+      frame = found.at(middle)
+      if difference(before, frame) > difference(frame, after) {
+        (late, after) = (middle, frame)
+      } else {
+        (early, before) = (middle, frame)
+      }
+    }
+
+    expect difference(before, after) <= 1e-5 * (size + stride)
+  }
 }
 
 test "the rules hold for any two sketches" (from_sketch: Sketch, to_sketch: Sketch) {
   (from, to) = (outline_of(from_sketch), outline_of(to_sketch))
-  expect_rules(from, to, plan(from, to))
+  found = plan(from, to)
+  expect_rules(from, to, found)
+  expect_even_motion(from, to, found)
 }
 
 test "vertices keep their order round a repeated closing corner" {
@@ -100,6 +155,18 @@ test "a figure of eight that's pinned to its other lobe doesn't collapse or jump
   expect difference(found.at(0.499), found.at(0.501)) < 0.05
 }
 
+// Two pins can't cross, so they're good unless they share a corner.
+pub fn good_pins(drawn: [(u8, u8); 2], from: [Point], to: [Point]) -> List<Pin> {
+  pins = drawn.map(((a, b)) => Pin { from: Int(a) % from.size, to: Int(b) % to.size })
+  if pins[0].from == pins[1].from or pins[0].to == pins[1].to { pins[..1] } else { pins }
+}
+
+test "a bow tie moves evenly into a line, though one edge's ends pass each other" {
+  (from, to) = (outline_of([(1, -1), (1, 1), (-1, 0), (-1, 1)]), outline_of([(0, -1), (-1, -1)]))
+  options = Options { stretch_cost: 0.0, crease_cost: 0.0, turn_cost: 0.0, detail: 0 }
+  expect_even_motion(from, to, plan(from, to, good_pins([(1, 0), (2, 1)], from, to), options))
+}
+
 test "the rules hold with pins, and with any options" (
   from_sketch: Sketch,
   to_sketch: Sketch,
@@ -107,12 +174,10 @@ test "the rules hold with pins, and with any options" (
   options: Options,
 ) {
   (from, to) = (outline_of(from_sketch), outline_of(to_sketch))
-  var pins = drawn.map(((a, b)) => Pin { from: Int(a) % from.size, to: Int(b) % to.size })
-
-  // Two pins can't cross, so they're good unless they share a corner.
-  if pins[0].from == pins[1].from or pins[0].to == pins[1].to { pins.truncate(1) }
+  pins = good_pins(drawn, from, to)
   found = plan(from, to, pins, options)
   expect_rules(from, to, found)
+  expect_even_motion(from, to, found)
   for pin in pins {
     expect found.matches.has(morph.Match { from: :corner(pin.from), to: :corner(pin.to) })
   }
