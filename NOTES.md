@@ -19,6 +19,7 @@
 - Outlines that are listed in opposite directions are matched as drawn, so the second is walked backward. Pins cross if they cross on the shapes as drawn.
 - A fraction outside 0 to 1 is the caller's mistake.
 - A frame's perimeter, and its center as a loop of wire, change at an even rate. The perimeter counts flaws. Where flaws add under a thousandth to each perimeter, a frame's center, flaws included, stays within the larger flaw limit of its even path. Heavier flaws may be left out of the center.
+- A frame that would have under four fifths of the smaller end's area is puffed up to that. So is one that's under four fifths as plump as the slimmer end, by area over the square of the perimeter. A part that's inside out counts against the area. Neither applies if an end has loops or no area.
 - The shape as a whole turns the short way round, so never by more than half a turn. Its turn is the mean of its edges' turns, by length.
 - A shape that's nearly symmetrical, but beyond README.md's limit, may still bend a little to save a long turn, unless `turn_cost` is 0. If there are flaws, it may bend a little more.
 - An outline that's all in one place is a point. The other shape grows from it, or shrinks to it, without bending.

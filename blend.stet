@@ -3,7 +3,7 @@
 import math { pi, tau }
 import vectors { vec2 }
 import ./flaws { share_of_perimeter }
-import ./geometry { Balance, Point, balance, length_of, mix, perimeter_of, sides_of }
+import ./geometry { Balance, Point, area_of, balance, length_of, mix, perimeter_of, sides_of }
 import ./outline { negligible }
 
 // How much of the gap in a blended outline is closed by swinging its edges, beside changing their
@@ -14,14 +14,22 @@ const swing = 0.25
 // closed.
 const widest_gap = 0.75
 
+// A frame keeps this share of the smaller end's area, both as it is and for its perimeter.
+const least_area = 0.8
+
+// Each round makes up most of the area that's lacking. Stopping when it's near enough would make
+// the frames jump.
+const inflation_rounds = 8
+
 pub data Edge { length: F64, heading: F64 }
 
 pub type Pose {
   pub readonly vertices: List<Point>,
-  // These three describe the outline with its flaws mended.
+  // These four describe the outline with its flaws mended.
   pub readonly edges: List<Edge>,
   perimeter: F64,
   center: Point,
+  plumpness: F64,
   // How far each vertex is from its mended place. It's empty if there are no flaws.
   flaws: List<Point> = [],
   flawed_perimeter: F64,
@@ -29,7 +37,8 @@ pub type Pose {
 } where edges.size == vertices.size
 
 // `headings` has the heading of each edge, since one that has no length doesn't show it.
-pub fn Pose.new(take vertices: [Point], headings: [F64]) -> Pose {
+// Outline.plumpness says what `plumpness` is.
+pub fn Pose.new(take vertices: [Point], headings: [F64], plumpness: F64 = 0.0) -> Pose {
   require vertices.size >= 1, headings.size == vertices.size
 
   sides = sides_of(vertices)
@@ -37,16 +46,29 @@ pub fn Pose.new(take vertices: [Point], headings: [F64]) -> Pose {
     List.filled_by(sides.size, k => Edge { length: length_of(sides[k]), heading: headings[k] })
 
   Balance { center, perimeter } = balance(vertices)
-  Pose { vertices, edges, perimeter, center, flawed_perimeter: perimeter, flawed_center: center }
+  Pose {
+    vertices,
+    edges,
+    perimeter,
+    center,
+    plumpness,
+    flawed_perimeter: perimeter,
+    flawed_center: center,
+  }
 }
 
-// `headings` are those of the mended edges.
-pub fn Pose.flawed(take vertices: [Point], mended: [Point], headings: [F64]) -> Pose {
+// `headings` and `plumpness` are those of the mended outline.
+pub fn Pose.flawed(
+  take vertices: [Point],
+  mended: [Point],
+  headings: [F64],
+  plumpness: F64,
+) -> Pose {
   require mended.size == vertices.size
 
   flaws = List.filled_by(vertices.size, k => vertices[k] - mended[k])
   Balance { center: flawed_center, perimeter: flawed_perimeter } = balance(vertices)
-  Pose { ..Pose.new(mended, headings), vertices, flaws, flawed_perimeter, flawed_center }
+  Pose { ..Pose.new(mended, headings, plumpness), vertices, flaws, flawed_perimeter, flawed_center }
 }
 
 // Takes whole turns off the headings, if the edges would otherwise make more than half a turn from
@@ -87,8 +109,17 @@ pub fn between(start: Pose, finish: Pose, fraction: F64) -> List<Point> {
   })
 
   curl_if_straight(edit strokes)
-  vertices = draw_closed(strokes)
-  drawn = balance(vertices)
+  var vertices = draw_closed(strokes), drawn = balance(vertices)
+
+  // Sides that bend at different times can close up or cross, so the area is put back too.
+  if least_plumpness(start, finish, perimeter) is some(least) {
+    for _ in 0..inflation_rounds {
+      lacking = least * drawn.perimeter.powi(2) - area_of(vertices)
+      if lacking * least <= 0.0 { break }
+      vertices = inflated(vertices, lacking)
+      drawn = balance(vertices)
+    }
+  }
 
   // Closing can shorten the outline, and this puts the length back.
   length = if drawn.perimeter > 0.0 { drawn.perimeter } else { 1.0 }
@@ -107,6 +138,18 @@ pub fn between(start: Pose, finish: Pose, fraction: F64) -> List<Point> {
   flawed_center = start.flawed_center + (finish.flawed_center - start.flawed_center) * fraction
   offset = balance(frame).center
   frame.map(vertex => flawed_center + (vertex - offset))
+}
+
+// Returns the plumpness that a frame with this perimeter mustn't fall below, or none if either end
+// has no area to keep.
+fn least_plumpness(start: Pose, finish: Pose, perimeter: F64) -> F64? {
+  if start.plumpness * finish.plumpness <= 0.0 { return none }
+  (first, last) = (start.plumpness.abs(), finish.plumpness.abs())
+  smaller_area = min(
+    first * (start.perimeter / perimeter).powi(2),
+    last * (finish.perimeter / perimeter).powi(2),
+  )
+  start.plumpness.sign() * least_area * max(min(first, last), smaller_area)
 }
 
 // Flaws that add under a thousandth to the perimeter can't pull the center as far as this.
@@ -187,16 +230,7 @@ fn curl_if_straight(edit strokes: [Stroke]) {
 // Lays the strokes end to end. They seldom come back to where they began, so each gives way to the
 // one pull that closes the gap. That's the least-squares way to share out the change.
 fn draw_closed(strokes: [Stroke]) -> List<Point> {
-  gap = gap_in(strokes)
-  var give_x = vec2(0.0, 0.0), give_y = vec2(0.0, 0.0)
-  for stroke in strokes {
-    give_x += stroke.give(vec2(1.0, 0.0))
-    give_y += stroke.give(vec2(0.0, 1.0))
-  }
-
-  // The lengths add up to 1, so the divisor is at least `swing`.
-  pull = vec2(gap.cross(give_y), give_x.cross(gap)) / give_x.cross(give_y)
-
+  pull = pull_across(gap_in(strokes), strokes)
   var vertices = List<Point>(), pen = vec2(0.0, 0.0)
   for stroke in strokes {
     vertices.push(pen)
@@ -204,4 +238,41 @@ fn draw_closed(strokes: [Stroke]) -> List<Point> {
   }
 
   vertices
+}
+
+// Returns the pull that moves the end of the last stroke across a gap.
+fn pull_across(gap: Point, strokes: [Stroke]) -> Point {
+  var give_x = vec2(0.0, 0.0), give_y = vec2(0.0, 0.0)
+  for stroke in strokes {
+    give_x += stroke.give(vec2(1.0, 0.0))
+    give_y += stroke.give(vec2(0.0, 1.0))
+  }
+
+  // The divisor is at least `swing` times the square of the strokes' whole length.
+  vec2(gap.cross(give_y), give_x.cross(gap)) / give_x.cross(give_y)
+}
+
+// Adds about `area` to a closed outline, as if by pressure from inside. Its sides give way as they
+// do in closing, so this too is the least-squares way to share out the change.
+fn inflated(vertices: [Point], area: F64) -> List<Point> {
+  claim result.size == vertices.size
+
+  sides = sides_of(vertices)
+  strokes = sides.map(side => Stroke { length: side.length(), direction: side.normalize_or_zero() })
+
+  // A change to a side adds the most area if it's at right angles to the way to its middle.
+  pushes = List.filled_by(sides.size, k => (vertices[k] + sides[k] / 2.0).rotate(vec2(0.0, 1.0)))
+  var gap = vec2(0.0, 0.0)
+  for k, stroke in strokes { gap -= stroke.give(pushes[k]) }
+  pull = pull_across(gap, strokes)
+
+  var steps = List<Point>(), step = vec2(0.0, 0.0), gain = 0.0
+  for k, stroke in strokes {
+    steps.push(step)
+    change = stroke.give(pushes[k] + pull)
+    step += change
+    gain += change.dot(pushes[k] + pull)
+  }
+
+  if gain > 0.0 { moved(vertices, steps, area / gain) } else { vertices }
 }

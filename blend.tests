@@ -1,5 +1,5 @@
 import math { pi }
-import ./shapes { difference, direction, distance, perimeter, points, rectangle }
+import ./shapes { area, difference, direction, distance, perimeter, points, rectangle }
 
 fn upright(width: Int, height: Int) -> Pose {
   Pose.new(rectangle(width, height), [0.0, pi / 2.0, pi, 1.5 * pi])
@@ -37,4 +37,11 @@ test "a frame that had to be closed still has the blended perimeter" {
   corners = points([(0, 0), (8, 0), (0, 6), (0, 6)])
   triangle = Pose.new(corners, [0.0, F64(6.0).atan2(-8.0), 1.25 * pi, 1.5 * pi])
   expect perimeter(between(upright(1, 5), triangle, 0.5)).is_near(18.0, 1e-12)
+}
+
+test "inflating adds the area that's asked for, however the outline runs or crosses itself" {
+  corners =
+    each(rectangle(8, 1), rectangle(8, 1).reversed(), points([(0, 0), (8, 1), (8, 0), (0, 1)]))
+  more = each(0.01, -0.01)
+  expect (area(inflated(corners, more)) - area(corners)).is_near(more, 1e-5)
 }

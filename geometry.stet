@@ -16,6 +16,16 @@ pub fn sides_of(corners: [Point]) -> List<Point> {
 
 pub fn perimeter_of(corners: [Point]) -> F64 { sides_of(corners).sum(length_of) }
 
+// The area is negative if the corners run clockwise.
+pub fn area_of(corners: [Point]) -> F64 {
+  var twice = 0.0
+  for k in 2..corners.size {
+    twice += (corners[k - 1] - corners[0]).cross(corners[k] - corners[0])
+  }
+
+  twice / 2.0
+}
+
 pub fn mix(start: F64, finish: F64, fraction: F64) -> F64 { start + (finish - start) * fraction }
 
 // Returns the place on the edge from `start` to `end` that's nearest to a point.

@@ -189,6 +189,7 @@ pub fn plan(from: [Point], to: [Point], pins: [Pin] = [], options: Options = Opt
     from_walk.restore(from_outline.corners),
     from_places,
     if from_outline.is_point() { to_headings } else { from_headings },
+    from_outline.plumpness(),
   )
 
   var finish = pose_of(
@@ -196,6 +197,7 @@ pub fn plan(from: [Point], to: [Point], pins: [Pin] = [], options: Options = Opt
     to_walk.restore(to_outline.corners),
     to_places,
     if to_outline.is_point() { from_headings } else { to_headings },
+    to_outline.plumpness(),
   )
 
   // The search's turn can be out where a repeated corner opens, or a loop unwinds across the seam.
@@ -274,7 +276,13 @@ fn places_on(lap: Walk, trail: Trail, course: Course, times: [F64]) -> List<Plac
   places
 }
 
-fn pose_of(corners: [Point], mended: [Point], places: [Place], headings: [F64]) -> Pose {
+fn pose_of(
+  corners: [Point],
+  mended: [Point],
+  places: [Place],
+  headings: [F64],
+  plumpness: F64,
+) -> Pose {
   claim result.vertices.size == places.size
   claim shows_every_insertion(result.vertices, places, corners)
   claim every k, place in places {
@@ -290,8 +298,8 @@ fn pose_of(corners: [Point], mended: [Point], places: [Place], headings: [F64]) 
   }
 
   vertices = places.map(place => point_at(corners, place))
-  if mended == corners { return Pose.new(vertices, headings) }
-  Pose.flawed(vertices, places.map(place => point_at(mended, place)), headings)
+  if mended == corners { return Pose.new(vertices, headings, plumpness) }
+  Pose.flawed(vertices, places.map(place => point_at(mended, place)), headings, plumpness)
 }
 
 fn point_at(corners: [Point], place: Place) -> Point {

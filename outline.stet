@@ -60,6 +60,13 @@ pub fn Outline.size(self) -> Size { @corners.size }
 
 pub fn Outline.is_point(self) -> Bool { @perimeter == 0.0 }
 
+// Returns the area in square perimeters, which is negative if the outline runs clockwise. It's 0
+// for one that has loops, since their areas count twice or cancel out.
+pub fn Outline.plumpness(self) -> F64 {
+  area = relative_area(@corners)
+  if area.abs() >= negligible and @total_turn == tau * area.sign() { area } else { 0.0 }
+}
+
 pub fn Outline.corner(self, position: Int) -> Point { @corners[position.floor_mod(@size())] }
 
 // Returns how far round the outline a corner is, where a whole lap is 1.

@@ -210,7 +210,7 @@ fn icons() -> List<List<Point>> {
 }
 
 // Returns the area that the shape would have if its perimeter were 1.
-fn plumpness(corners: [Point]) -> F64 { area(corners) / perimeter(corners).powi(2) }
+pub fn plumpness(corners: [Point]) -> F64 { area(corners) / perimeter(corners).powi(2) }
 
 test "no icon shrivels or jumps on the way to another" {
   from = icons()[each(0..7)]

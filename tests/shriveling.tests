@@ -1,0 +1,102 @@
+// Checks that shapes keep their area on the way, through the calls that a user has.
+import morph { Options, Pin, Plan, Point, plan }
+import ../shapes {
+  area, arrow, blob, difference, horseshoe, perimeter, points, polygon, rectangle, star, turned,
+}
+import ./rules { expect_no_jump, expect_rules, good_pins, plumpness }
+
+// Each pair of digits is a corner's x and y.
+fn drawing(corners: Str) -> List<Point> {
+  points(corners.words().map(word => (Int(word[0] - '0'), Int(word[1] - '0'))))
+}
+
+fn letter_m() -> List<Point> { drawing("00 20 25 42 65 60 80 88 68 45 28 08") }
+
+fn letter_s() -> List<Point> { drawing("00 60 65 25 27 67 69 09 03 43 42 02") }
+
+// They all run counterclockwise.
+fn icons() -> List<List<Point>> {
+  [
+    letter_m(),
+    letter_s(),
+    drawing("00 60 62 22 24 54 55 25 27 67 69 09"),              // E
+    drawing("00 60 62 22 29 09"),                                // L
+    drawing("30 50 57 87 89 09 07 37"),                          // T
+    drawing("00 70 79 69 61 11 19 09"),                          // U
+    drawing("00 80 82 32 87 89 09 07 57 02"),                    // Z
+    drawing("00 90 99 09 02 72 77 37 36 66 63 13 18 88 81 01"),  // A spiral
+    drawing("30 60 63 93 96 66 69 39 36 06 03 33"),              // A plus
+    drawing("31 97 79 35 26 04"),                                // A check mark
+    arrow(),
+    star(5),
+    star(12),
+    polygon(3),
+    polygon(24),
+    rectangle(8, 1),
+    horseshoe(4.6),
+  ]
+}
+
+// Areas are signed, so a part that's inside out counts against them.
+fn expect_no_shriveling(from: [Point], to: [Point], found: Plan) {
+  var previous = found.at(0.0)
+  for step in 1..=50 {
+    frame = found.at(F64(step) / 50.0)
+    expect area(frame) >= 0.75 * min(area(from), area(to))
+    expect plumpness(frame) >= 0.75 * min(plumpness(from), plumpness(to))
+
+    // Keeping the area mustn't make the shape lurch.
+    stride = difference(frame.map(p => p - frame[0]), previous.map(p => p - previous[0]))
+    expect stride <= 0.1 * max(perimeter(from), perimeter(to))
+    previous = frame
+  }
+}
+
+test "an M with two awkward pins keeps its area on the way to an S" {
+  (from, to) = (letter_m(), letter_s())
+  found = plan(from, to, [Pin { from: 1, to: 11 }, Pin { from: 5, to: 10 }])
+  expect_no_shriveling(from, to, found)
+  expect_rules(from, to, found)
+  expect_no_jump(found)
+}
+
+test "it keeps its area when it's listed clockwise too" {
+  found =
+    plan(letter_m().reversed(), letter_s(), [Pin { from: 10, to: 11 }, Pin { from: 6, to: 10 }])
+  expect -area(found.at(F64(each(1..10)) / 10.0)) >= 0.75 * area(letter_s())
+}
+
+test "no letter or icon shrivels on the way to another" {
+  set_time_limit(120s)
+  from = icons()[each(0..17)]
+  for to in icons() { expect_no_shriveling(from, to, plan(from, to)) }
+}
+
+type IconNumber = Int where 0 <= it < 17
+type Count = Int where 3 <= it <= 30
+type Shape = icon(IconNumber) | blob(Count, u64)
+
+fn Shape.corners(self) -> List<Point> {
+  match self {
+    :icon(number) => icons()[number]
+    :blob(count, seed) => blob(count, seed).map(corner => corner * 10.0)
+  }
+}
+
+test "no shape shrivels or jumps, whatever its pins and options" (
+  from_shape: Shape,
+  to_shape: Shape,
+  angle: u8,
+  drawn: [(u8, u8); 2],
+  options: Options?,
+) {
+  set_time_limit(120s)
+  (from, to) = (from_shape.corners(), turned(to_shape.corners(), F64(angle)))
+  pins = good_pins(drawn, from, to)
+  for count in 0..=pins.size {
+    found = plan(from, to, pins[..count], options else Options {})
+    expect_no_shriveling(from, to, found)
+    expect_rules(from, to, found)
+    expect_no_jump(found)
+  }
+}
