@@ -19,13 +19,14 @@
 - Outlines that are listed in opposite directions are matched as drawn, so the second is walked backward. Pins cross if they cross on the shapes as drawn.
 - A fraction outside 0 to 1 is the caller's mistake.
 - A frame's perimeter, and its center as a loop of wire, change at an even rate. The perimeter counts flaws. Where flaws add under a thousandth to each perimeter, a frame's center, flaws included, stays within the larger flaw limit of its even path. Heavier flaws may be left out of the center.
-- A frame that would have under four fifths of the smaller end's area is puffed up to that. So is one that's under four fifths as plump as the slimmer end, by area over the square of the perimeter. A part that's inside out counts against the area. Neither applies if an end has loops or no area.
+- A frame that would have under four fifths of the smaller end's area is puffed up to that. So is one that's under four fifths as plump as the slimmer end, by area over the square of the perimeter. A part that's inside out counts against the area. The areas are those of the mended outlines, and neither rule applies if an end has loops.
 - The shape as a whole turns the short way round, so never by more than half a turn. Its turn is the mean of its edges' turns, by length.
 - A shape that's nearly symmetrical, but beyond README.md's limit, may still bend a little to save a long turn, unless `turn_cost` is 0. If there are flaws, it may bend a little more.
 - An outline that's all in one place is a point. The other shape grows from it, or shrinks to it, without bending.
 - An outline with no area on balance, such as a line or an even figure of eight, is walked as it's listed. So is a figure of eight that's even but for its flaws.
 - An outline that has some area, and neither crosses nor touches itself, runs the way that it's drawn, however thin it is.
 - Where an outline does cross or touch itself, even with its flaws mended, and slipped corners could account for its area, a copy of it is walked the way that makes it one. That outranks the two lines above, and holds with pins too, but not if it's nearly a copy as drawn. If it's a copy both ways, it isn't walked backward at the price of a longer turn.
+- An outline that neither crosses nor touches itself is left unmended if mending would give it a loop.
 - A knot that's big enough to see isn't a flaw, even if it's within a thousandth of a very long perimeter.
 - A loop that's nowhere wider than a flaw isn't part of the shape, however long it is. So the tip of a cusp, a spike or a crack turns the way that its sides show where they part.
 - The same pin may be given twice, and pins may come in any order.

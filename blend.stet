@@ -4,7 +4,7 @@ import math { pi, tau }
 import vectors { vec2 }
 import ./flaws { share_of_perimeter }
 import ./geometry { Balance, Point, area_of, balance, length_of, mix, perimeter_of, sides_of }
-import ./outline { negligible }
+import ./outline { Plumpness, negligible }
 
 // How much of the gap in a blended outline is closed by swinging its edges, beside changing their
 // lengths. Lengths alone would keep every angle, but can't close a gap across a thin shape.
@@ -29,7 +29,7 @@ pub type Pose {
   pub readonly edges: List<Edge>,
   perimeter: F64,
   center: Point,
-  plumpness: F64,
+  plumpness: Plumpness?,
   // How far each vertex is from its mended place. It's empty if there are no flaws.
   flaws: List<Point> = [],
   flawed_perimeter: F64,
@@ -37,8 +37,7 @@ pub type Pose {
 } where edges.size == vertices.size
 
 // `headings` has the heading of each edge, since one that has no length doesn't show it.
-// Outline.plumpness says what `plumpness` is.
-pub fn Pose.new(take vertices: [Point], headings: [F64], plumpness: F64 = 0.0) -> Pose {
+pub fn Pose.new(take vertices: [Point], headings: [F64], plumpness: Plumpness? = none) -> Pose {
   require vertices.size >= 1, headings.size == vertices.size
 
   sides = sides_of(vertices)
@@ -62,7 +61,7 @@ pub fn Pose.flawed(
   take vertices: [Point],
   mended: [Point],
   headings: [F64],
-  plumpness: F64,
+  plumpness: Plumpness?,
 ) -> Pose {
   require mended.size == vertices.size
 
@@ -114,9 +113,9 @@ pub fn between(start: Pose, finish: Pose, fraction: F64) -> List<Point> {
   // Sides that bend at different times can close up or cross, so the area is put back too.
   if least_plumpness(start, finish, perimeter) is some(least) {
     for _ in 0..inflation_rounds {
-      lacking = least * drawn.perimeter.powi(2) - area_of(vertices)
-      if lacking * least <= 0.0 { break }
-      vertices = inflated(vertices, lacking)
+      lacking = least.amount * drawn.perimeter.powi(2) - least.sign * area_of(vertices)
+      if lacking <= 0.0 { break }
+      vertices = inflated(vertices, least.sign * lacking)
       drawn = balance(vertices)
     }
   }
@@ -140,16 +139,15 @@ pub fn between(start: Pose, finish: Pose, fraction: F64) -> List<Point> {
   frame.map(vertex => flawed_center + (vertex - offset))
 }
 
-// Returns the plumpness that a frame with this perimeter mustn't fall below, or none if either end
-// has no area to keep.
-fn least_plumpness(start: Pose, finish: Pose, perimeter: F64) -> F64? {
-  if start.plumpness * finish.plumpness <= 0.0 { return none }
-  (first, last) = (start.plumpness.abs(), finish.plumpness.abs())
-  smaller_area = min(
-    first * (start.perimeter / perimeter).powi(2),
-    last * (finish.perimeter / perimeter).powi(2),
-  )
-  start.plumpness.sign() * least_area * max(min(first, last), smaller_area)
+// Returns the plumpness that a frame with this perimeter mustn't fall below, if there is one.
+fn least_plumpness(start: Pose, finish: Pose, perimeter: F64) -> Plumpness? {
+  (first, last) = (try start.plumpness, try finish.plumpness)
+  if first.sign != last.sign { return none }
+
+  // Working with the root of the area keeps it from overflowing.
+  root = min(first.amount.sqrt() * start.perimeter, last.amount.sqrt() * finish.perimeter)
+  amount = max(min(first.amount, last.amount), (root / perimeter).powi(2))
+  Plumpness { ..first, amount: least_area * amount }
 }
 
 // Flaws that add under a thousandth to the perimeter can't pull the center as far as this.

@@ -10,9 +10,8 @@ import ./alignment { Weights }
 import ./blend { Pose }
 import ./course { Course, chart }
 import ./crossing { touches_itself }
-import ./flaws { mend }
 import ./geometry { perimeter_of }
-import ./outline { Outline, winding_of }
+import ./outline { Outline, Plumpness, winding_of }
 import ./pins { stops_for }
 import ./symmetry { run_opposite_ways }
 import ./walk { Progress, Trail, Walk, interleave }
@@ -147,10 +146,9 @@ pub fn plan(from: [Point], to: [Point], pins: [Pin] = [], options: Options = Opt
   stops = stops_for(pins, from_walk, to_walk)
 
   winding = winding_of(from) else winding_of(to) else :counterclockwise
-  (from_mended, to_mended) = (mend(from_walk.arrange(from)), mend(to_walk.arrange(to)))
-  blur = max(from_mended.blur, to_mended.blur)
-  from_outline = Outline.new(from_mended.corners, winding, from_mended.limit)
-  to_outline = Outline.new(to_mended.corners, winding, to_mended.limit)
+  (from_outline, from_blur) = Outline.mended(from_walk.arrange(from), winding)
+  (to_outline, to_blur) = Outline.mended(to_walk.arrange(to), winding)
+  blur = max(from_blur, to_blur)
   charted = chart(from_outline, to_outline, stops, options.weights(), options.detail, blur)
   (from_course, to_course) = (charted.from, charted.to)
   weave = interleave(from_course.times, to_course.times, stops)
@@ -281,7 +279,7 @@ fn pose_of(
   mended: [Point],
   places: [Place],
   headings: [F64],
-  plumpness: F64,
+  plumpness: Plumpness?,
 ) -> Pose {
   claim result.vertices.size == places.size
   claim shows_every_insertion(result.vertices, places, corners)

@@ -56,15 +56,34 @@ pub fn Outline.new(take corners: List<Point>, winding: Winding, unseen: F64 = 0.
   Outline { corners, perimeter, distances, headings, total_turn }
 }
 
+// Returns an outline with its flaws mended, and the blur that they leave. Mending a narrow part can
+// make its sides cross, so an outline that's clear of itself is left alone if it would gain a loop.
+pub fn Outline.mended(take corners: List<Point>, winding: Winding) -> (Outline, F64) {
+  claim result.0.size() == corners.size
+
+  mended = mend(corners)
+  outline = Outline.new(mended.corners, winding, mended.limit)
+  lap = if winding is :counterclockwise { tau } else { -tau }
+  if outline.total_turn != lap and not touches_itself(corners) {
+    return (Outline.new(corners, winding), 0.0)
+  }
+
+  (outline, mended.blur)
+}
+
 pub fn Outline.size(self) -> Size { @corners.size }
 
 pub fn Outline.is_point(self) -> Bool { @perimeter == 0.0 }
 
-// Returns the area in square perimeters, which is negative if the outline runs clockwise. It's 0
-// for one that has loops, since their areas count twice or cancel out.
-pub fn Outline.plumpness(self) -> F64 {
-  area = relative_area(@corners)
-  if area.abs() >= negligible and @total_turn == tau * area.sign() { area } else { 0.0 }
+// `amount` is an outline's area in square perimeters. `sign` is -1 if it runs clockwise, or else 1.
+pub data Plumpness { amount: F64, sign: F64 }
+
+// Returns none for an outline that has loops, since their areas count twice or cancel out.
+pub fn Outline.plumpness(self) -> Plumpness? {
+  sign = @total_turn.sign()
+  amount = sign * relative_area(@corners)
+  if @total_turn.abs() != tau or amount < -negligible { return none }
+  Plumpness { amount: max(amount, 0.0), sign }
 }
 
 pub fn Outline.corner(self, position: Int) -> Point { @corners[position.floor_mod(@size())] }

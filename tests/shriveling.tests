@@ -1,7 +1,8 @@
 // Checks that shapes keep their area on the way, through the calls that a user has.
 import morph { Options, Pin, Plan, Point, plan }
 import ../shapes {
-  area, arrow, blob, difference, horseshoe, perimeter, points, polygon, rectangle, star, turned,
+  area, arrow, blob, difference, distance, horseshoe, limit_of, perimeter, points, polygon,
+  rectangle, relisted, star, turned,
 }
 import ./rules { expect_no_jump, expect_rules, good_pins, plumpness }
 
@@ -99,4 +100,50 @@ test "no shape shrivels or jumps, whatever its pins and options" (
     expect_rules(from, to, found)
     expect_no_jump(found)
   }
+}
+
+test "mending a thin shape's narrow end doesn't give it a loop to unwind" {
+  from = points([
+    (2160, 237),
+    (2190, 196),
+    (8540, 102),
+    (2420, 217),
+    (9430, 100),
+    (5230, 185),
+    (7440, 173),
+    (8370, 253),
+  ])
+  to = icons()[each(0..17)].map(corner => corner * 1000.0)
+  expect_no_shriveling(from, to, plan(from, to))
+}
+
+test "a thin shape doesn't turn inside out" (
+  from_shape: Shape,
+  to_shape: Shape,
+  thinness: Count,
+  drawn: [(u8, u8); 2],
+) {
+  set_time_limit(120s)
+  from = from_shape.corners().map(corner => Point { ..corner, x: corner.x * 3.0 * F64(thinness) })
+  to = to_shape.corners().map(corner => corner * F64(thinness))
+  pins = good_pins(drawn, from, to)
+  for count in 0..=pins.size {
+    found = plan(from, to, pins[..count])
+    expect_right_side_out(found)
+
+    // An end that's narrower than the flaw limit is mended to a tip, and loses area by that.
+    has_flaws = any k, next in relisted(from, 1) { distance(from[k], next) <= limit_of(from) }
+    if not has_flaws { expect_no_shriveling(from, to, found) }
+  }
+}
+
+fn expect_right_side_out(found: Plan) {
+  for step in 1..50 { expect plumpness(found.at(F64(step) / 50.0)) >= -1e-9 }
+}
+
+test "a line, a hairline or a flattened T doesn't turn inside out on the way to a spiral" {
+  flattened = icons()[4].map(corner => Point { ..corner, x: corner.x * 60.0 })
+  from = each(points([(0, 0), (1000, 0)]), rectangle(1000, 1), flattened)
+  to = icons()[7].map(corner => corner * 20.0)
+  expect_right_side_out(plan(from, to, [Pin { from: 0, to: each(0..16) }]))
 }
