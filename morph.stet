@@ -91,6 +91,14 @@ pub fn plan(from: [Point], to: [Point], pins: [Pin] = [], options: Options = Opt
 
   claim succeeds == (is_in_range and can_all_be_kept(pins, run_opposite_ways(from, to)))
 
+  // A refusal names pins that are at fault.
+  claim if fails :pin_out_of_range(pin) {
+    pins.has(pin) and not (0 <= pin.from < from.size and 0 <= pin.to < to.size)
+  }
+
+  claim if fails :pins_share_corner(a, b) { share_a_corner(a, b, pins) }
+  claim if fails :pins_cross(a, b, c) { would_cross(a, b, c, pins, run_opposite_ways(from, to)) }
+
   // Every corner appears exactly, at the vertex that's matched with it.
   claim if succeeds {
     shows_every_corner(result.start.vertices, result.from_places(), from)
@@ -99,6 +107,8 @@ pub fn plan(from: [Point], to: [Point], pins: [Pin] = [], options: Options = Opt
   claim if succeeds {
     shows_every_corner(result.finish.vertices, result.to_places(), to)
   }
+
+  claim if succeeds { result.size() <= from.size + to.size }
 
   // Matches keep their order.
   claim if succeeds { result.is_reversed == run_opposite_ways(from, to) }
@@ -441,6 +451,18 @@ pub spec fn can_all_be_kept(pins: [Pin], is_reversed: Bool) -> Bool {
         }
       }
     }
+}
+
+pub spec fn share_a_corner(a: Pin, b: Pin, pins: [Pin]) -> Bool {
+  pins.has(a) and pins.has(b) and (a.from == b.from) != (a.to == b.to)
+}
+
+pub spec fn would_cross(a: Pin, b: Pin, c: Pin, pins: [Pin], is_reversed: Bool) -> Bool {
+  pins.has(a)
+    and pins.has(b)
+    and pins.has(c)
+    and are_in_order(a.from, b.from, c.from)
+    and if is_reversed { are_in_order(a.to, b.to, c.to) } else { are_in_order(c.to, b.to, a.to) }
 }
 
 // Whether going forward round an outline from corner a reaches b before c.

@@ -62,6 +62,13 @@ test "a corner that isn't a usable number is refused" {
   expect plan(arrow(), [vec2(0.0, bad)]) fails :bad_corner(:to, 0)
 }
 
+test "a refused outline is named in the message" {
+  expect "{Problem.no_corners(:to)}" == "the `to` outline has no corners"
+  expect "{Problem.bad_corner(:from, 7)}".starts_with(
+    "corner 7 of the `from` outline isn't a number"
+  )
+}
+
 fn mean_turn(found: Plan) -> F64 {
   (first, last) = (found.start.edges, found.finish.edges)
 

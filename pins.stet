@@ -1,5 +1,5 @@
 // Puts the user's pins in the order that they're reached, and refuses those that can't all be kept.
-import ./morph { Pin, Problem, can_all_be_kept }
+import ./morph { Pin, Problem, can_all_be_kept, share_a_corner, would_cross }
 import ./walk { Stop, Walk, are_rising }
 
 // Returns a stop for each different pin.
@@ -8,6 +8,9 @@ pub fn stops_for(pins: [Pin], from: Walk, to: Walk) -> List<Stop> fails Problem 
   proved require every pin in pins { is_within(pin, from, to) }
   proved require if pins.first() is some(pin) { pin.from == from.first and pin.to == to.first }
   claim succeeds == can_all_be_kept(pins, to.is_reversed)
+  claim never fails :pin_out_of_range(_)
+  claim if fails :pins_share_corner(a, b) { share_a_corner(a, b, pins) }
+  claim if fails :pins_cross(a, b, c) { would_cross(a, b, c, pins, to.is_reversed) }
   claim if succeeds { are_rising(result, from.size, to.size) }
   claim if succeeds {
     every pin in pins {

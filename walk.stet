@@ -96,11 +96,13 @@ pub fn interleave(from_times: [F64], to_times: [F64], stops: [Stop]) -> Weave {
   proved require are_rising(stops, from_times.size, to_times.size)
   claim result.from.corners == from_times.size and result.to.corners == to_times.size
   claim result.from.marks.size == result.times.size and result.to.marks.size == result.times.size
+  claim result.times.size <= from_times.size + to_times.size
   claim every stop in stops { is_made(stop, result.from.marks, result.to.marks) }
 
   var from = Trail {}, to = Trail {}, times = List<F64>(), stops_made: Size = 0
   while from.corners < from_times.size or to.corners < to_times.size {
     invariant from.marks.size == times.size and to.marks.size == times.size
+    invariant times.size <= from.corners + to.corners
     invariant if stops.get(stops_made) is some(next) {
       from.corners <= next.from and to.corners <= next.to
     }
