@@ -3,7 +3,8 @@
 import ./geometry { Point, perimeter_of }
 
 // Returns whether any two edges meet, other than at the corner that joins them. A corner that's
-// listed twice in a row counts once.
+// listed twice in a row counts once. This takes seconds if the line is on 100,000 edges at once, so
+// ask it last.
 pub fn touches_itself(outline: [Point]) -> Bool {
   corners = tidied(outline)
   count = corners.size

@@ -64,8 +64,12 @@ pub fn Outline.mended(take corners: List<Point>, winding: Winding) -> (Outline, 
   mended = mend(corners)
   outline = Outline.new(mended.corners, winding, mended.limit)
   lap = if winding is :counterclockwise { tau } else { -tau }
-  if outline.total_turn != lap and not touches_itself(corners) {
-    return (Outline.new(corners, winding), 0.0)
+  if outline.total_turn != lap {
+    // A real loop shows in the turns, which spares a sweep.
+    as_drawn = Outline.new(corners, winding)
+    if as_drawn.total_turn == lap and not touches_itself(as_drawn.corners) {
+      return (as_drawn, 0.0)
+    }
   }
 
   (outline, mended.blur)
