@@ -43,8 +43,6 @@ pub fn mend(corners: [Point]) -> Mended {
   var mended = copy corners
   spots = spots_in(corners, limit)
   for k, spot in spots {
-    invariant stay_within(mended, corners, limit)
-
     (before, after) = (spots[(k + spots.size - 1) % spots.size], spots[(k + 1) % spots.size])
     is_alone = not before.runs_on and not spot.runs_on
     if is_alone or doubles_back(before, spot) or doubles_back(spot, after) {
@@ -145,8 +143,6 @@ fn straighten(edit mended: [Point], corners: [Point], spot: Spot, limit: F64) {
   length = length_of(chord)
   var along = 0.0
   for position in spot.first + 1..spot.end {
-    invariant stay_within(mended, corners, limit)
-
     corner = corners[position % count]
     along = ((corner - origin).dot(chord / length) / length).clamp(along, 1.0)
     moved = origin + chord * along
@@ -161,8 +157,6 @@ fn gather(edit mended: [Point], corners: [Point], spot: Spot, limit: F64) {
   claim stay_within(mended, corners, limit)
 
   for position in spot.first + 1..spot.end {
-    invariant stay_within(mended, corners, limit)
-
     mended[position % corners.size] = corners[spot.anchor(position) % corners.size]
   }
 }

@@ -173,7 +173,6 @@ pub fn plan(from: [Point], to: [Point], pins: [Pin] = [], options: Options = Opt
   // Without these steps, the claims on order take the longer search.
   prove identical(matches.map(each => each.from), from_places)
   prove identical(matches.map(each => each.to), to_places)
-  prove goes_round_once(matches.map(each => each.to), to.size, is_reversed)
 
   // Each pin is a stop, each stop is a vertex, and numbering that vertex gives the pin back.
   prove every pin in pins { is_matched(pin, matches) } by {

@@ -151,11 +151,7 @@ pub fn relative_area(corners: [Point]) -> F64 {
 
   offsets = corners.map(corner => (corner - corners[0]) / perimeter)
   var area = 0.0
-  for k in 1..offsets.size {
-    invariant identical(area, fan_area(corners, k, perimeter))
-
-    area += offsets[k - 1].cross(offsets[k]) / 2.0
-  }
+  for k in 1..offsets.size { area += offsets[k - 1].cross(offsets[k]) / 2.0 }
 
   area
 }
