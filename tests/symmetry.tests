@@ -231,6 +231,19 @@ test "a slip doesn't decide which way a thin asterisk runs" {
   expect found.is_reversed == is_backward and travel(found) <= 0.11
 }
 
+test "a line or a zigzag doesn't spin, whichever way slips leave it running" (seed: u64) {
+  var rng = random.new(seed)
+  exact = each(
+    points([(0, 0), (10, 0), (20, 0), (10, 0)]),
+    points([(0, 0), (10, 0), (0, 10), (10, 10), (0, 10), (10, 0)]),
+  )
+
+  reach = perimeter(exact) / 500.0
+  from = exact.map(corner => nudged(corner, reach, edit rng))
+  to = exact.map(corner => nudged(corner, reach, edit rng))
+  expect travel(plan(from, to)) <= 12.0 * reach
+}
+
 // Its inner corners are `waist` from the center.
 fn asterisk(tips: [Point], waist: F64) -> List<Point> {
   tips.flat_map(tip => [tip, tip.normalize_or_zero().rotate(direction(tau / 6.0)) * waist])
