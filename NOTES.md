@@ -2,6 +2,8 @@
 
 ## Open questions
 - **Does a shape still look symmetrical if its corners are within a five-hundredth of the perimeter of their places, but that's easy to see?** That can happen once fine teeth make the perimeter some 25 times the outline's width, as with a star of 60 long tips. For now it doesn't: the limit on copies stops growing at about an eighth of the width, or else any two such shapes would count as copies.
+- **Has a frame shriveled if it keeps its area, but pinches or crosses itself in one place?** Awkward pins can do that, and so can a spiral with no pins. For now it hasn't: only the area as a whole is kept.
+- **How far has a shape turned if it bends a lot too?** For now it's the mean of its edges' turns. Going by the best rigid fit from frame to frame instead, about one morph in fifty with two random pins passes half a turn, by up to some 40 degrees, and tangles go further.
 
 ## Rules that must always hold
 1. Every corner that I gave, stray or not, appears exactly at the start or finish, in order.
@@ -19,7 +21,7 @@
 - Outlines that are listed in opposite directions are matched as drawn, so the second is walked backward. Pins cross if they cross on the shapes as drawn.
 - A fraction outside 0 to 1 is the caller's mistake.
 - A frame's perimeter, and its center as a loop of wire, change at an even rate. The perimeter counts flaws. Where flaws add under a thousandth to each perimeter, a frame's center, flaws included, stays within the larger flaw limit of its even path. Heavier flaws may be left out of the center.
-- A frame that would have under four fifths of the smaller end's area is puffed up to that. So is one that's under four fifths as plump as the slimmer end, by area over the square of the perimeter. A part that's inside out counts against the area. The areas are those of the mended outlines, and neither rule applies if an end has loops.
+- A frame that would have under four fifths of the smaller end's area is inflated to about that. So is one that's under four fifths as plump as the slimmer end, by area over the square of the perimeter. A part that's inside out counts against the area. The areas are those of the mended outlines, and neither rule applies if an end has loops.
 - The shape as a whole turns the short way round, so never by more than half a turn. Its turn is the mean of its edges' turns, by length.
 - A shape that's nearly symmetrical, but beyond README.md's limit, may still bend a little to save a long turn, unless `turn_cost` is 0. If there are flaws, it may bend a little more.
 - An outline that's all in one place is a point. The other shape grows from it, or shrinks to it, without bending.

@@ -60,7 +60,7 @@ A shape that looks symmetrical turns into a copy of itself as little as the exac
 
 **Two outlines are copies if they stay within 0.9% of the perimeter of each other, all the way round, once one is moved, scaled and turned to fit the other best.** If they also fit at evenly spaced turns from there, the shape is symmetrical, and makes the least of those turns. That covers corners that are each within a five-hundredth of the perimeter of their exact places, with flaws or without. The limit is never more than a quarter of the distance from the outline's center to its farthest corner. That begins to matter once the perimeter is some 14 times the width, and no longer covers a five-hundredth beyond some 25 times.
 
-Pins overrule this, and a `turn_cost` of 0 turns it off. A figure of eight that's even shows no direction, so list its copy the same way round.
+Pins overrule this, and a `turn_cost` of 0 turns it off. A figure of eight that's even shows no direction, so list its copy the same way round. An outline that neither crosses nor touches itself runs the way it's drawn, however thin it is.
 
 ## How it works
 1. Each outline's flaws are straightened out (flaws.stet).
@@ -68,7 +68,7 @@ Pins overrule this, and a `turn_cost` of 0 turns it off. A figure of eight that'
 3. For each starting alignment, dynamic programming pairs the pieces at the least cost (pairing.stet). The best alignment is then polished (alignment.stet).
 4. If the outlines are copies (symmetry.stet, overlay.stet), and that alignment turns or strains the shape more than it need, the corners that lie on each other are matched instead (course.stet).
 5. Both outlines are walked together, which gives a vertex for each corner (walk.stet).
-6. A frame blends each edge's length and heading, shares out the gap that's left, gets its flaws back, and is scaled to the blended perimeter (blend.stet).
+6. A frame blends each edge's length and heading, shares out the gap that's left, is inflated if it has lost over a fifth of the smaller end's area, gets its flaws back, and is scaled to the blended perimeter (blend.stet).
 
 A plan takes a few milliseconds for a few dozen corners, up to a quarter of a second for a thousand, and about a second for a million. A frame takes about 30 ns a vertex, or twice that with flaws. Raising `detail` is costly: hard cases took 3 seconds at 256, and 50 at 512.
 
@@ -77,19 +77,29 @@ The search doesn't promise the best of all possible matches, and nothing stops a
 ## What's proved
 These hold for every call that doesn't panic.
 - The frame at 0 has every corner of the first outline, stray or not, bit for bit, and the frame at 1 has every corner of the second.
-- Every frame has the same number of vertices.
-- The matches go round each outline once, in order, and each inserted vertex is assigned to the edge between the corners on either side of it.
+- Every frame has the same number of vertices, which is at most the two outlines' corners together.
+- The matches go round each outline once, in order.
+- Each inserted vertex is assigned to the edge between the corners on either side of it. Its `along` is from 0 to 1, and never behind that of the vertex before it on that edge. At the start or finish it's that share of the way along the edge, but for rounding.
 - Every pinned pair is matched.
-- Pins that cross are refused, and nothing is refused but what's listed above.
+- Pins that cross are refused, and nothing is refused but what's listed above. The pins that a refusal names are at fault.
+- Order and crossing go by the outlines as drawn, which is by the signs of their areas, if both show their direction. One does if its area is over 0.21% of the square of its perimeter. So does a thinner one, down to a billionth, if it's found not to cross or touch itself.
+- Mending moves no corner further than the flaw limit, which is at most 0.21% of the perimeter.
 
-Order and crossing depend on whether the two outlines run the same way round. Finding that out is only tested.
+The proofs stop short of these, which are only tested:
+- Finding whether an outline touches itself. That's compared with trying every pair of edges.
+- Which way a thin outline runs if it does touch itself, as with a bow tie or a hairline with a knot.
+- Measuring a perimeter, and the flaw limit's cap of a tenth of the radius.
 
 ## What's only tested
-- Inserted vertices lie on their edges, in order.
+Nothing is proved of the frames in between but their number of vertices.
 - Every frame closes and has the blended perimeter, and the blended frames lead smoothly to the exact ones at the ends.
-- A turned copy is reached by turning, a bar bends into a horseshoe, and a set of icons neither shrivel nor jump.
+- On drawn sketches, with any options and up to two pins, the center moves at an even rate, the shape never jumps, and its edges make at most half a turn on average. That leaves out the flip of an edge whose ends pass each other as a tangle closes.
+- Letters, icons and random outlines that don't cross themselves keep three quarters of the smaller end's area, with any options and up to two pins. Of a line, or a shape with ends that are narrower than a flaw, it's only tested that the area as a whole doesn't turn inside out. An outline that has loops may lose its area.
+- A turned copy is reached by turning, and a bar bends into a horseshoe.
 - Icons with drawn flaws, at either end or both, neither shrivel nor turn inside out, and keep their shape on the way to themselves.
 - Symmetrical icons, with their corners rounded or slipped and with drawn flaws, turn no further than their symmetry requires. Shapes that plainly aren't symmetrical turn all the way.
 - With slight flaws, a frame's center stays within the flaw limit of its even path.
 - The dynamic programming finds the same least cost as trying every pairing.
-- No call panics, on generated outlines that repeat corners, cross themselves or have extreme sizes. Indexes that aren't proved are checked at run time.
+- No call panics, on generated outlines that repeat corners, cross themselves or have extreme sizes.
+
+Indexes that aren't proved are checked at run time, and so is that no `along` is NaN.
