@@ -102,8 +102,9 @@ test "no shape shrivels or jumps, whatever its pins and options" (
   }
 }
 
-test "mending a thin shape's narrow end doesn't give it a loop to unwind" {
-  from = points([
+// Mending its narrow end makes two of its sides cross.
+fn splinter() -> List<Point> {
+  points([
     (2160, 237),
     (2190, 196),
     (8540, 102),
@@ -113,6 +114,15 @@ test "mending a thin shape's narrow end doesn't give it a loop to unwind" {
     (7440, 173),
     (8370, 253),
   ])
+}
+
+test "mending a thin shape's narrow end doesn't give it a loop to unwind" {
+  to = icons()[each(0..17)].map(corner => corner * 1000.0)
+  expect_no_shriveling(splinter(), to, plan(splinter(), to))
+}
+
+test "a closing corner that misses doesn't turn a thin shape inside out" {
+  from = splinter() + [Point { x: 2159.99, y: 236.99 }]
   to = icons()[each(0..17)].map(corner => corner * 1000.0)
   expect_no_shriveling(from, to, plan(from, to))
 }
