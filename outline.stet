@@ -17,6 +17,10 @@ pub const hairpin = 2.0 * pi / 3.0
 // Beyond this turn, a side runs back along itself, and no longer shows where it lies.
 const fold = 5.0 * pi / 6.0
 
+// An outline with more loops than this was drawn with them, as a spirograph is, however narrow they
+// are.
+const most_stray_loops = 3
+
 pub type Winding = counterclockwise | clockwise
 
 pub type Outline {
@@ -193,18 +197,24 @@ fn settle_hairpins(edit turns: List<F64>, lengths: [F64], winding: Winding, unse
   // Jitter can make one side of a line a little longer than the other, so this is short of half a
   // lap.
   far_end = 0.45 * lengths.sum()
-  var reversals = List<Size>()
+  var reversals = List<Size>(), doubts = List<(F64, Size)>()
   for k, turn in measured {
     if turn.abs() <= hairpin { continue }
     Parting { reach, gap } = parting_from(k, measured, lengths, unseen, far_end)
 
     // Sides that never part are those of a line, whose ends both turn with the outline.
     side = if gap.abs() > unseen { gap } else if reach == far_end { sign } else { 0.0 }
-    if side == 0.0 and turn.abs() > pi - negligible { reversals.push(k) }
-    if side.sign() == -turn.sign() { turns[k] -= tau * turn.sign() }
+    is_overruled = side.sign() == -turn.sign()
+    if is_overruled { turns[k] -= tau * turn.sign() }
+    if side == 0.0 and turn.abs() > pi - negligible {
+      reversals.push(k)
+    } else if side == 0.0 or is_overruled {
+      doubts.push((gap.abs(), k))
+    }
   }
 
   settle_reversals(edit turns, reversals, sign)
+  settle_doubts(edit turns, doubts.sorted_by(((gap, _)) => gap).map(((_, k)) => k), sign)
 }
 
 // `gap` is how far apart a hairpin's sides are at the distance `reach` from its tip. It's positive
@@ -252,4 +262,14 @@ fn settle_reversals(edit turns: List<F64>, take reversals: List<Size>, sign: F64
     turns[k] = -sign * pi
     laps -= 1.0
   }
+}
+
+// Settles the hairpins whose sides fold again before they're seen to part, or part against the turn
+// at the tip. As many are turned the other way as it takes to leave one lap, or none if that can't
+// be done. `doubts` begins with the narrowest.
+fn settle_doubts(edit turns: List<F64>, doubts: [Size], sign: F64) {
+  excess = (turns.sum() / tau - sign).round().to_int() else panic("turns are finite")
+  suspects = doubts.filter(k => turns[k] * F64(excess) > 0.0)
+  if excess.abs() > min(suspects.size, most_stray_loops) { return }
+  for k in suspects[..excess.abs()] { turns[k] -= tau * turns[k].sign() }
 }

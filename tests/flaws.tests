@@ -75,6 +75,12 @@ test "a crossed star keeps its loops, and turns without bending" {
   expect bending(plan(crossed, turned(crossed, angle)), angle) < 1e-9
 }
 
+test "a spirograph keeps its narrow loops, and only grows" {
+  rose = List.filled_by(101, k => direction(tau * F64(50 * k) / 101.0))
+  grown = rose.map(corner => corner.map(part => (part * 1100.0).round() / 1000.0))
+  expect travel(plan(rose, grown, [Pin { from: 0, to: 0 }])) <= 0.11
+}
+
 test "a finely sampled ellipse is still a curve, and turns without bending" {
   ellipse = polygon(5000).map(corner => corner.times(vec2(10.0, 4.0)))
   angle = F64(60.0).to_radians()
