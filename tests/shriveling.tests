@@ -157,3 +157,13 @@ test "a line, a hairline or a flattened T doesn't turn inside out on the way to 
   to = icons()[7].map(corner => corner * 20.0)
   expect_right_side_out(plan(from, to, [Pin { from: 0, to: each(0..16) }]))
 }
+
+// Its closing corner misses by enough to make a loop that isn't a flaw.
+fn looped_bar() -> List<Point> {
+  points([(50, 110), (190, 110), (190, 130), (50, 130), (51, 109)])
+}
+
+test "a bar with a small loop keeps its area on the way to a square" {
+  square = rectangle(140, 140)
+  expect_no_shriveling(looped_bar(), square, plan(looped_bar(), square))
+}
