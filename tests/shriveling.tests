@@ -1,8 +1,8 @@
 // Checks that shapes keep their area on the way, through the calls that a user has.
 import morph { Options, Pin, Plan, Point, plan }
 import ../shapes {
-  area, arrow, blob, difference, distance, horseshoe, limit_of, perimeter, points, polygon,
-  rectangle, relisted, star, turned,
+  Sketch, area, arrow, blob, difference, distance, horseshoe, limit_of, outline_of, perimeter,
+  points, polygon, rectangle, relisted, star, turned,
 }
 import ./rules { expect_no_jump, expect_rules, good_pins, plumpness }
 
@@ -39,14 +39,21 @@ fn icons() -> List<List<Point>> {
 }
 
 // Areas are signed, so a part that's inside out counts against them.
-fn expect_no_shriveling(from: [Point], to: [Point], found: Plan) {
-  var previous = found.at(0.0)
+fn expect_area_kept(from: [Point], to: [Point], found: Plan) {
   for step in 1..=50 {
     frame = found.at(F64(step) / 50.0)
     expect area(frame) >= 0.75 * min(area(from), area(to))
     expect plumpness(frame) >= 0.75 * min(plumpness(from), plumpness(to))
+  }
+}
 
-    // Keeping the area mustn't make the shape lurch.
+fn expect_no_shriveling(from: [Point], to: [Point], found: Plan) {
+  expect_area_kept(from, to, found)
+
+  // Keeping the area mustn't make the shape lurch.
+  var previous = found.at(0.0)
+  for step in 1..=50 {
+    frame = found.at(F64(step) / 50.0)
     stride = difference(frame.map(p => p - frame[0]), previous.map(p => p - previous[0]))
     expect stride <= 0.1 * max(perimeter(from), perimeter(to))
     previous = frame
@@ -166,4 +173,52 @@ fn looped_bar() -> List<Point> {
 test "a bar with a small loop keeps its area on the way to a square" {
   square = rectangle(140, 140)
   expect_no_shriveling(looped_bar(), square, plan(looped_bar(), square))
+}
+
+type Percent = Int where 1 <= it <= 20
+
+// A loop halfway along an edge, whose size is a share of that edge.
+data Loop { edge: u8, size: Percent, is_inside: Bool }
+
+fn Loop.added_to(self, corners: [Point]) -> List<Point> {
+  listed = relisted(corners, Int(@edge) % corners.size)
+  (start, end) = (listed[listed.size - 1], listed[0])
+  unit = (end - start) * F64(@size) / 100.0
+  height = if @is_inside { 1 } else { -1 }
+  listed
+    + points([(1, 0), (0, height), (-1, 0)]).map(step => start.mix(end, 0.5) + step.rotate(unit))
+}
+
+type Loops = List<Loop> where it.size <= 3
+type Tangle = looped(Shape, Loops) | sketch(Sketch)
+
+// Its area is never negative.
+fn Tangle.corners(self) -> List<Point> {
+  corners = match self {
+    :sketch(sketch) => outline_of(sketch)
+    :looped(shape, loops) => {
+      var looped = shape.corners()
+      for each in loops { looped = each.added_to(looped) }
+      looped
+    }
+  }
+
+  if area(corners) < 0.0 { corners.reversed() } else { corners }
+}
+
+test "no outline shrivels, however it crosses itself" (
+  from_tangle: Tangle,
+  to_tangle: Tangle,
+  drawn: [(u8, u8); 2],
+  options: Options?,
+) {
+  set_time_limit(120s)
+  (from, to) = (from_tangle.corners(), to_tangle.corners())
+
+  // With less area than this, a tangle doesn't show which side is its inside.
+  if [from, to].any(corners => area(corners) <= 0.0021 * perimeter(corners).powi(2)) { return }
+  pins = good_pins(drawn, from, to)
+  for count in 0..=pins.size {
+    expect_area_kept(from, to, plan(from, to, pins[..count], options else Options {}))
+  }
 }
