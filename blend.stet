@@ -4,7 +4,7 @@ import math { pi, tau }
 import vectors { vec2 }
 import ./flaws { share_of_perimeter }
 import ./geometry { Balance, Point, area_of, balance, length_of, mix, perimeter_of, sides_of }
-import ./outline { Plumpness, negligible }
+import ./outline { Winding, negligible, relative_area }
 
 // How much of the gap in a blended outline is closed by swinging its edges, beside changing their
 // lengths. Lengths alone would keep every angle, but can't close a gap across a thin shape.
@@ -17,19 +17,33 @@ const widest_gap = 0.75
 // A frame keeps this share of the smaller end's area, both as it is and for its perimeter.
 const least_area = 0.8
 
-// Each round makes up most of the area that's lacking. Stopping when it's near enough would make
-// the frames jump.
-const inflation_rounds = 8
+// A round usually makes up most of the area that's lacking, but a plump frame with loops takes
+// many.
+const inflation_rounds = 32
+
+// Stopping while a frame lacked more plumpness than this would make the frames jump.
+const near_enough = 1e-12
 
 pub data Edge { length: F64, heading: F64 }
 
+// `plumpness` is an outline's area in square perimeters, where a part that's inside out counts
+// against it. `side` is that of a square with the same area, which can't overflow as the area
+// could.
+data Bulk { plumpness: F64, side: F64 }
+
+fn Bulk.new(vertices: [Point], perimeter: F64, winding: Winding) -> Bulk {
+  plumpness = winding.sign() * relative_area(vertices)
+  Bulk { plumpness, side: max(plumpness, 0.0).sqrt() * perimeter }
+}
+
 pub type Pose {
   pub readonly vertices: List<Point>,
+  winding: Winding,
   // These four describe the outline with its flaws mended.
   pub readonly edges: List<Edge>,
   perimeter: F64,
   center: Point,
-  plumpness: Plumpness?,
+  bulk: Bulk,
   // How far each vertex is from its mended place. It's empty if there are no flaws.
   flaws: List<Point> = [],
   flawed_perimeter: F64,
@@ -37,7 +51,7 @@ pub type Pose {
 } where edges.size == vertices.size
 
 // `headings` has the heading of each edge, since one that has no length doesn't show it.
-pub fn Pose.new(take vertices: [Point], headings: [F64], plumpness: Plumpness? = none) -> Pose {
+pub fn Pose.new(take vertices: [Point], headings: [F64], winding: Winding) -> Pose {
   require vertices.size >= 1, headings.size == vertices.size
 
   sides = sides_of(vertices)
@@ -47,27 +61,28 @@ pub fn Pose.new(take vertices: [Point], headings: [F64], plumpness: Plumpness? =
   Balance { center, perimeter } = balance(vertices)
   Pose {
     vertices,
+    winding,
     edges,
     perimeter,
     center,
-    plumpness,
+    bulk: Bulk.new(vertices, perimeter, winding),
     flawed_perimeter: perimeter,
     flawed_center: center,
   }
 }
 
-// `headings` and `plumpness` are those of the mended outline.
+// `headings` are those of the mended outline.
 pub fn Pose.flawed(
   take vertices: [Point],
   mended: [Point],
   headings: [F64],
-  plumpness: Plumpness?,
+  winding: Winding,
 ) -> Pose {
   require mended.size == vertices.size
 
   flaws = List.filled_by(vertices.size, k => vertices[k] - mended[k])
   Balance { center: flawed_center, perimeter: flawed_perimeter } = balance(vertices)
-  Pose { ..Pose.new(mended, headings, plumpness), vertices, flaws, flawed_perimeter, flawed_center }
+  Pose { ..Pose.new(mended, headings, winding), vertices, flaws, flawed_perimeter, flawed_center }
 }
 
 // Takes whole turns off the headings, if the edges would otherwise make more than half a turn from
@@ -108,25 +123,14 @@ pub fn between(start: Pose, finish: Pose, fraction: F64) -> List<Point> {
   })
 
   curl_if_straight(edit strokes)
-  var vertices = draw_closed(strokes), drawn = balance(vertices)
 
   // Sides that bend at different times can close up or cross, so the area is put back too.
-  if least_plumpness(start, finish, perimeter) is some(least) {
-    for _ in 0..inflation_rounds {
-      lacking = least.amount * drawn.perimeter.powi(2) - least.sign * area_of(vertices)
-      if lacking <= 0.0 { break }
-      vertices = inflated(vertices, least.sign * lacking)
-      drawn = balance(vertices)
-    }
-  }
-
-  // Closing can shorten the outline, and this puts the length back.
-  length = if drawn.perimeter > 0.0 { drawn.perimeter } else { 1.0 }
+  least = least_plumpness(start.bulk, finish.bulk, perimeter)
+  mended = filled_out(draw_closed(strokes), least, start.winding, perimeter)
   if start.flaws.is_empty() and finish.flaws.is_empty() {
-    return vertices.map(vertex => center + (vertex - drawn.center) / length * perimeter)
+    return mended.map(vertex => center + vertex)
   }
 
-  mended = vertices.map(vertex => (vertex - drawn.center) / length * perimeter)
   frame = with_flaws(mended, start, finish, fraction)
 
   // A heavy flaw is left out of the center, or the shape would be seen to swing round it.
@@ -139,15 +143,34 @@ pub fn between(start: Pose, finish: Pose, fraction: F64) -> List<Point> {
   frame.map(vertex => flawed_center + (vertex - offset))
 }
 
-// Returns the plumpness that a frame with this perimeter mustn't fall below, if there is one.
-fn least_plumpness(start: Pose, finish: Pose, perimeter: F64) -> Plumpness? {
-  (first, last) = (try start.plumpness, try finish.plumpness)
-  if first.sign != last.sign { return none }
+// Returns the plumpness that a frame with this perimeter mustn't fall below.
+fn least_plumpness(first: Bulk, last: Bulk, perimeter: F64) -> F64 {
+  // Slips can leave a line or a figure of eight with less than no area.
+  slimmer = min(first.plumpness, last.plumpness)
+  if slimmer < 0.0 { return slimmer }
+  least_area * max(slimmer, (min(first.side, last.side) / perimeter).powi(2))
+}
 
-  // Working with the root of the area keeps it from overflowing.
-  root = min(first.amount.sqrt() * start.perimeter, last.amount.sqrt() * finish.perimeter)
-  amount = max(min(first.amount, last.amount), (root / perimeter).powi(2))
-  Plumpness { ..first, amount: least_area * amount }
+// Inflates an outline whose perimeter is about 1 until its plumpness is at least about `least`.
+// It's then centered on the origin, and scaled to `perimeter`.
+fn filled_out(
+  take closed: List<Point>,
+  least: F64,
+  winding: Winding,
+  perimeter: F64,
+) -> List<Point> {
+  claim result.size == closed.size
+
+  var vertices = closed, drawn = balance(vertices)
+  for _ in 0..inflation_rounds {
+    lacking = least * drawn.perimeter.powi(2) - winding.sign() * area_of(vertices)
+    if lacking <= near_enough { break }
+    vertices = inflated(vertices, winding.sign() * lacking)
+    drawn = balance(vertices)
+  }
+
+  length = if drawn.perimeter > 0.0 { drawn.perimeter } else { 1.0 }
+  vertices.map(vertex => (vertex - drawn.center) / length * perimeter)
 }
 
 // Flaws that add under a thousandth to the perimeter can't pull the center as far as this.

@@ -2,7 +2,7 @@ import math { pi }
 import ./shapes { area, difference, direction, distance, perimeter, points, rectangle }
 
 fn upright(width: Int, height: Int) -> Pose {
-  Pose.new(rectangle(width, height), [0.0, pi / 2.0, pi, 1.5 * pi])
+  Pose.new(rectangle(width, height), [0.0, pi / 2.0, pi, 1.5 * pi], :counterclockwise)
 }
 
 test "an edge that's the same at both ends keeps its length" {
@@ -10,13 +10,21 @@ test "an edge that's the same at both ends keeps its length" {
 }
 
 test "halfway through a half turn, a shape is on its side at full size" {
-  turned = Pose.new(points([(4, 2), (0, 2), (0, 0), (4, 0)]), [pi, 1.5 * pi, 2.0 * pi, 2.5 * pi])
+  turned = Pose.new(
+    points([(4, 2), (0, 2), (0, 0), (4, 0)]),
+    [pi, 1.5 * pi, 2.0 * pi, 2.5 * pi],
+    :counterclockwise,
+  )
   halfway = between(upright(4, 2), turned, 0.5)
   expect difference(halfway, points([(3, -1), (3, 3), (1, 3), (1, -1)])) < 1e-12
 }
 
 test "one point moves to another" {
-  halfway = between(Pose.new(points([(0, 0)]), [0.0]), Pose.new(points([(2, 4)]), [0.0]), 0.5)
+  halfway = between(
+    Pose.new(points([(0, 0)]), [0.0], :counterclockwise),
+    Pose.new(points([(2, 4)]), [0.0], :counterclockwise),
+    0.5,
+  )
   expect halfway == points([(1, 2)])
 }
 
@@ -35,7 +43,7 @@ test "the gap is shared out, and none is left for the last edge" (drawn: List<(u
 
 test "a frame that had to be closed still has the blended perimeter" {
   corners = points([(0, 0), (8, 0), (0, 6), (0, 6)])
-  triangle = Pose.new(corners, [0.0, F64(6.0).atan2(-8.0), 1.25 * pi, 1.5 * pi])
+  triangle = Pose.new(corners, [0.0, F64(6.0).atan2(-8.0), 1.25 * pi, 1.5 * pi], :counterclockwise)
   expect perimeter(between(upright(1, 5), triangle, 0.5)).is_near(18.0, 1e-12)
 }
 

@@ -11,7 +11,7 @@ import ./blend { Pose }
 import ./course { Course, chart }
 import ./crossing { touches_itself }
 import ./geometry { perimeter_of }
-import ./outline { Outline, Plumpness, winding_of }
+import ./outline { Outline, Winding, winding_of }
 import ./pins { stops_for }
 import ./symmetry { run_opposite_ways }
 import ./walk { Progress, Trail, Walk, interleave }
@@ -196,7 +196,7 @@ pub fn plan(from: [Point], to: [Point], pins: [Pin] = [], options: Options = Opt
     from_walk.restore(from_outline.corners),
     from_places,
     if from_outline.is_point() { to_headings } else { from_headings },
-    from_outline.plumpness(),
+    winding,
   )
 
   var finish = pose_of(
@@ -204,7 +204,7 @@ pub fn plan(from: [Point], to: [Point], pins: [Pin] = [], options: Options = Opt
     to_walk.restore(to_outline.corners),
     to_places,
     if to_outline.is_point() { from_headings } else { to_headings },
-    to_outline.plumpness(),
+    winding,
   )
 
   // The search's turn can be out where a repeated corner opens, or a loop unwinds across the seam.
@@ -288,7 +288,7 @@ fn pose_of(
   mended: [Point],
   places: [Place],
   headings: [F64],
-  plumpness: Plumpness?,
+  winding: Winding,
 ) -> Pose {
   claim result.vertices.size == places.size
   claim shows_every_insertion(result.vertices, places, corners)
@@ -305,8 +305,8 @@ fn pose_of(
   }
 
   vertices = places.map(place => point_at(corners, place))
-  if mended == corners { return Pose.new(vertices, headings, plumpness) }
-  Pose.flawed(vertices, places.map(place => point_at(mended, place)), headings, plumpness)
+  if mended == corners { return Pose.new(vertices, headings, winding) }
+  Pose.flawed(vertices, places.map(place => point_at(mended, place)), headings, winding)
 }
 
 fn point_at(corners: [Point], place: Place) -> Point {

@@ -23,6 +23,11 @@ const most_stray_loops = 3
 
 pub type Winding = counterclockwise | clockwise
 
+// Returns the sign of an area, or of a turn, that goes this way.
+pub fn Winding.sign(self) -> F64 {
+  if self is :counterclockwise { 1.0 } else { -1.0 }
+}
+
 pub type Outline {
   pub readonly corners: List<Point>,
   pub readonly perimeter: F64,
@@ -67,7 +72,7 @@ pub fn Outline.mended(take corners: List<Point>, winding: Winding) -> (Outline, 
 
   mended = mend(corners)
   outline = Outline.new(mended.corners, winding, mended.limit)
-  lap = if winding is :counterclockwise { tau } else { -tau }
+  lap = winding.sign() * tau
   if outline.total_turn != lap {
     // A real loop shows in the turns, which spares a sweep.
     as_drawn = Outline.new(corners, winding)
@@ -82,17 +87,6 @@ pub fn Outline.mended(take corners: List<Point>, winding: Winding) -> (Outline, 
 pub fn Outline.size(self) -> Size { @corners.size }
 
 pub fn Outline.is_point(self) -> Bool { @perimeter == 0.0 }
-
-// `amount` is an outline's area in square perimeters. `sign` is -1 if it runs clockwise, or else 1.
-pub data Plumpness { amount: F64, sign: F64 }
-
-// Returns none for an outline that has loops, since their areas count twice or cancel out.
-pub fn Outline.plumpness(self) -> Plumpness? {
-  sign = @total_turn.sign()
-  amount = sign * relative_area(@corners)
-  if @total_turn.abs() != tau or amount < -negligible { return none }
-  Plumpness { amount: max(amount, 0.0), sign }
-}
 
 pub fn Outline.corner(self, position: Int) -> Point { @corners[position.floor_mod(@size())] }
 
@@ -191,7 +185,7 @@ fn headings_of(sides: [Point], directed: [Int], winding: Winding, unseen: F64) -
 // right, and the wrong choice would make the morph unwind a loop that can't be seen. So a hairpin
 // turns the way that its sides show where they part. Turn k comes at the end of length k.
 fn settle_hairpins(edit turns: List<F64>, lengths: [F64], winding: Winding, unseen: F64) {
-  sign = if winding is :counterclockwise { 1.0 } else { -1.0 }
+  sign = winding.sign()
   measured = copy turns
 
   // Jitter can make one side of a line a little longer than the other, so this is short of half a
