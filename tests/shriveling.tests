@@ -4,6 +4,7 @@ import ../shapes {
   Sketch, area, arrow, blob, difference, distance, horseshoe, limit_of, outline_of, perimeter,
   points, polygon, rectangle, relisted, star, turned,
 }
+import ./flaws { frames_of }
 import ./rules { expect_no_jump, expect_rules, good_pins, plumpness }
 
 // Each pair of digits is a corner's x and y.
@@ -220,5 +221,12 @@ test "no outline shrivels, however it crosses itself" (
   pins = good_pins(drawn, from, to)
   for count in 0..=pins.size {
     expect_area_kept(from, to, plan(from, to, pins[..count], options else Options {}))
+  }
+}
+
+test "a bar with a small loop doesn't writhe on the way to a square" {
+  square = points([(50, 50), (190, 50), (190, 190), (50, 190)])
+  for frame in frames_of(plan(looped_bar(), square)) {
+    expect frame.all(vertex => 40.0 <= vertex.x <= 200.0 and 40.0 <= vertex.y <= 200.0)
   }
 }
