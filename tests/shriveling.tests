@@ -1,8 +1,8 @@
 // Checks that shapes keep their area on the way, through the calls that a user has.
 import morph { Options, Pin, Plan, Point, plan }
 import ../shapes {
-  Sketch, area, arrow, blob, difference, distance, horseshoe, limit_of, outline_of, perimeter,
-  points, polygon, rectangle, relisted, star, turned,
+  Sketch, area, arrow, blob, difference, direction, distance, horseshoe, limit_of, outline_of,
+  perimeter, points, polygon, rectangle, relisted, star, turned,
 }
 import ./flaws { frames_of }
 import ./rules { expect_no_jump, expect_rules, good_pins, plumpness }
@@ -229,4 +229,32 @@ test "a bar with a small loop doesn't writhe on the way to a square" {
   for frame in frames_of(plan(looped_bar(), square)) {
     expect frame.all(vertex => 40.0 <= vertex.x <= 200.0 and 40.0 <= vertex.y <= 200.0)
   }
+}
+
+// Returns the share of the perimeter that's on its way to swing over a quarter turn against the
+// rest.
+fn share_swung(found: Plan) -> F64 {
+  (early, late) = (found.at(0.25), found.at(0.75))
+  swings = List.filled_by(found.size(), k => {
+    next = (k + 1) % found.size()
+    (before, after) = (early[next] - early[k], late[next] - late[k])
+    direction(before.cross(after).atan2(before.dot(after))) * (before.length() + after.length())
+  })
+
+  mean = Point { x: swings.sum(swing => swing.x), y: swings.sum(swing => swing.y) }
+  swung =
+    swings.filter(swing => swing.cross(mean).abs() > swing.dot(mean)).sum(swing => swing.length())
+  swung / (perimeter(early) + perimeter(late))
+}
+
+test "a small loop on a regular polygon is unwound where it is" (
+  from_count: Count,
+  to_count: Count,
+  drawn: Loop,
+  angle: u8,
+) {
+  set_time_limit(120s)
+  looped = Loop { ..drawn, size: min(drawn.size, 5) }.added_to(polygon(from_count))
+  plain = turned(polygon(to_count), F64(angle))
+  for found in [plan(looped, plain), plan(plain, looped)] { expect share_swung(found) <= 0.25 }
 }
