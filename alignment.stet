@@ -1,4 +1,5 @@
 // Searches for the best way to line two tracks up: where each begins, and how far the shape turns.
+import math { pi }
 import ./geometry { wrap_angle }
 import ./pairing { Costs, Piece, Step, cheapest, step_cost }
 import ./track { Track }
@@ -25,7 +26,9 @@ pub fn align(from: Track, to: Track, weights: Weights) -> Alignment {
   search = Search { from, to, weights }
   best = if from.fixed.is_empty() { search.best_free() } else { search.best_pinned() }
 
-  // The seam goes where two corners meet, so that it doesn't hold back what's evened out.
+  // The seam stays where it unwinds a loop. Otherwise it goes where two corners meet, so that it
+  // doesn't hold back what's evened out.
+  if search.unwinds() { return search.evened(best) }
   search.evened(search.restarted(best, search.joints(best).first() else 0))
 }
 
@@ -33,14 +36,32 @@ type Search { from: read Track, to: read Track, weights: Weights }
 
 data Scored { alignment: Alignment, score: F64 }
 
-// Tries the first station of `from` against every station of `to`, and polishes the best.
+// Returns whether one track has loops that the other lacks. They're unwound at the seam.
+fn Search.unwinds(self) -> Bool { (@from.total_turn() - @to.total_turn()).abs() > pi }
+
+// Returns the starts to try. The first station of `from` against every station of `to` will do,
+// unless the seam has to be at a loop. Then they're the pairs of stations that look best over an
+// even lap.
+fn Search.starts(self, lap: Step) -> List<Alignment> {
+  if not @unwinds() {
+    return List.filled_by(@to.size, to_start => Alignment { from_start: 0, to_start, steps: [lap] })
+  }
+
+  all = List.filled_by(@from.size * @to.size, k => {
+    alignment = Alignment { from_start: k / @to.size, to_start: k % @to.size, steps: [lap] }
+    strain = alignment.strain(@from, @to, @weights)
+    Scored { alignment, score: (strain + @floor()) * @handicap(alignment.mean_turn(@from, @to)) }
+  })
+
+  all.sorted_by(each => each.score)[..@to.size].map(each => each.alignment)
+}
+
+// Tries each start, and polishes the best.
 fn Search.best_free(self) -> Alignment {
   lap = Step { from: @from.size, to: @to.size }
-  var starts =
-    List.filled_by(@to.size, to_start => Alignment { from_start: 0, to_start, steps: [lap] })
 
   // Starts that turn least are likeliest to win, and an early winner cuts the others short.
-  starts.sort_by(start => wrap_angle(start.mean_turn(@from, @to)).abs())
+  starts = @starts(lap).sorted_by(start => wrap_angle(start.mean_turn(@from, @to)).abs())
   var best = Scored { alignment: starts[0], score: F64.infinity() }
   for start in starts {
     _ = @try_to_beat(edit best, start, start.mean_turn(@from, @to))

@@ -57,6 +57,8 @@ pub fn Track.new(outline: Outline, fixed: [Int], detail: Size, blur: F64 = 0.0) 
   Track { size, stations, pieces, fixed: fixed_stations, doubt: blur * F64(least_pieces) }
 }
 
+pub fn Track.total_turn(self) -> F64 { @pieces[@size].heading - @pieces[0].heading }
+
 // Returns the corner that's farthest from the center. The slight lean to one side breaks ties the
 // same way wherever the list begins.
 fn landmark(outline: Outline) -> Int {
