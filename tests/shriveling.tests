@@ -155,6 +155,13 @@ test "a thin shape doesn't turn inside out" (
   }
 }
 
+test "a hairline keeps its area as it bends into a Z" {
+  from = points([(23, -11), (8668, 18024), (8623, 18045), (-23, 11)])
+  to = points([(8841, 11061), (-1159, 9958), (9877, 1114), (-3, 25)])
+    + points([(3, -25), (10002, 1078), (-1033, 9922), (8846, 11011)])
+  expect_no_shriveling(from, to, plan(from, to, [Pin { from: 3, to: 0 }, Pin { from: 0, to: 1 }]))
+}
+
 fn expect_right_side_out(found: Plan) {
   for step in 1..50 { expect plumpness(found.at(F64(step) / 50.0)) >= -1e-9 }
 }
