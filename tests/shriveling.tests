@@ -1,8 +1,8 @@
 // Checks that shapes keep their area on the way, through the calls that a user has.
 import morph { Options, Pin, Plan, Point, plan }
 import ../shapes {
-  Sketch, area, arrow, blob, difference, direction, distance, horseshoe, limit_of, outline_of,
-  perimeter, points, polygon, rectangle, relisted, star, turned,
+  Sketch, area, arrow, blob, difference, direction, horseshoe, outline_of, perimeter, points,
+  polygon, rectangle, relisted, star, turned,
 }
 import ./flaws { frames_of }
 import ./rules { expect_no_jump, expect_rules, good_pins, plumpness }
@@ -135,7 +135,7 @@ test "a closing corner that misses doesn't turn a thin shape inside out" {
   expect_no_shriveling(from, to, plan(from, to))
 }
 
-test "a thin shape doesn't turn inside out" (
+test "a thin shape doesn't shrivel or turn inside out" (
   from_shape: Shape,
   to_shape: Shape,
   thinness: Count,
@@ -148,10 +148,7 @@ test "a thin shape doesn't turn inside out" (
   for count in 0..=pins.size {
     found = plan(from, to, pins[..count])
     expect_right_side_out(found)
-
-    // An end that's narrower than the flaw limit is mended to a tip, and loses area by that.
-    has_flaws = any k, next in relisted(from, 1) { distance(from[k], next) <= limit_of(from) }
-    if not has_flaws { expect_no_shriveling(from, to, found) }
+    expect_no_shriveling(from, to, found)
   }
 }
 
@@ -160,6 +157,38 @@ test "a hairline keeps its area as it bends into a Z" {
   to = points([(8841, 11061), (-1159, 9958), (9877, 1114), (-3, 25)])
     + points([(3, -25), (10002, 1078), (-1033, 9922), (8846, 11011)])
   expect_no_shriveling(from, to, plan(from, to, [Pin { from: 3, to: 0 }, Pin { from: 0, to: 1 }]))
+}
+
+type Bend = Int where -80 <= it <= 80
+type Headings = List<Bend> where 1 <= it.size <= 4
+
+// Returns a stroke that's narrower than a flaw. It has a leg at each heading, in degrees.
+fn hairline(headings: Headings, thinness: Count) -> List<Point> {
+  var path: List<Point> = [Point.zero()]
+  for k, heading in headings { path.push(path[k] + direction(F64(heading).to_radians())) }
+  path + path.reversed().map(corner => Point { ..corner, y: corner.y + 0.01 / F64(thinness) })
+}
+
+test "no hairline shrivels or jumps" (
+  from_headings: Headings,
+  to_headings: Headings,
+  thinness: Count,
+  drawn: [(u8, u8); 2],
+) {
+  set_time_limit(120s)
+  (from, to) = (hairline(from_headings, thinness), hairline(to_headings, thinness))
+  pins = good_pins(drawn, from, to)
+  for count in 0..=pins.size {
+    found = plan(from, to, pins[..count])
+    expect_no_shriveling(from, to, found)
+    expect_rules(from, to, found)
+    expect_no_jump(found)
+  }
+
+  // Most frames have area to spare, so more pins are tried.
+  for k in 0..to.size {
+    expect_area_kept(from, to, plan(from, to, [Pin { ..pins[0], to: k }]))
+  }
 }
 
 fn expect_right_side_out(found: Plan) {
