@@ -48,6 +48,7 @@ pub type Pose {
   flaws: List<Point> = [],
   flawed_perimeter: F64,
   flawed_center: Point,
+  flawed_bulk: Bulk,
 } where edges.size == vertices.size
 
 // `headings` has the heading of each edge, since one that has no length doesn't show it.
@@ -59,15 +60,17 @@ pub fn Pose.new(take vertices: [Point], headings: [F64], winding: Winding) -> Po
     List.filled_by(sides.size, k => Edge { length: length_of(sides[k]), heading: headings[k] })
 
   Balance { center, perimeter } = balance(vertices)
+  bulk = Bulk.new(vertices, perimeter, winding)
   Pose {
     vertices,
     winding,
     edges,
     perimeter,
     center,
-    bulk: Bulk.new(vertices, perimeter, winding),
+    bulk,
     flawed_perimeter: perimeter,
     flawed_center: center,
+    flawed_bulk: bulk,
   }
 }
 
@@ -82,7 +85,14 @@ pub fn Pose.flawed(
 
   flaws = List.filled_by(vertices.size, k => vertices[k] - mended[k])
   Balance { center: flawed_center, perimeter: flawed_perimeter } = balance(vertices)
-  Pose { ..Pose.new(mended, headings, winding), vertices, flaws, flawed_perimeter, flawed_center }
+  Pose {
+    ..Pose.new(mended, headings, winding),
+    vertices,
+    flaws,
+    flawed_perimeter,
+    flawed_center,
+    flawed_bulk: Bulk.new(vertices, flawed_perimeter, winding),
+  }
 }
 
 // Takes whole turns off the headings, if the edges would otherwise make more than half a turn from
@@ -131,11 +141,19 @@ pub fn between(start: Pose, finish: Pose, fraction: F64) -> List<Point> {
     return mended.map(vertex => center + vertex)
   }
 
-  frame = with_flaws(mended, start, finish, fraction)
+  flawed_perimeter = mix(start.flawed_perimeter, finish.flawed_perimeter, fraction)
+  var frame = with_flaws(mended, start, finish, fraction, flawed_perimeter)
 
   // A heavy flaw is left out of the center, or the shape would be seen to swing round it.
   if start.has_heavy_flaws() or finish.has_heavy_flaws() {
     return frame.map(vertex => center + vertex)
+  }
+
+  // Mending a hairline's ends takes away much of its area, which has to be kept too.
+  if flawed_perimeter > 0.0 and not start.has_long_flaws() and not finish.has_long_flaws() {
+    least_flawed = least_plumpness(start.flawed_bulk, finish.flawed_bulk, flawed_perimeter)
+    scaled = frame.map(vertex => vertex / flawed_perimeter)
+    frame = filled_out(scaled, least_flawed, start.winding, flawed_perimeter)
   }
 
   flawed_center = start.flawed_center + (finish.flawed_center - start.flawed_center) * fraction
@@ -178,9 +196,20 @@ fn Pose.has_heavy_flaws(self) -> Bool {
   length_of(@flawed_center - @center) > 2.0 * share_of_perimeter * @perimeter
 }
 
+// Jitter or a coil this long changes an outline's plumpness in ways that can't be seen.
+fn Pose.has_long_flaws(self) -> Bool { @flawed_perimeter > 1.1 * @perimeter }
+
 // Puts both poses' flaws back on a frame that's centered on the origin. They turn with their edges,
-// and those of the start fade out as those of the finish fade in.
-fn with_flaws(mended: [Point], start: Pose, finish: Pose, fraction: F64) -> List<Point> {
+// and those of the start fade out as those of the finish fade in. It ends up with `perimeter`.
+fn with_flaws(
+  mended: [Point],
+  start: Pose,
+  finish: Pose,
+  fraction: F64,
+  perimeter: F64,
+) -> List<Point> {
+  claim result.size == mended.size
+
   var faded = copy mended, lingering = copy mended
   for k in 0..mended.size {
     turn = finish.edges[k].heading - start.edges[k].heading
@@ -192,7 +221,6 @@ fn with_flaws(mended: [Point], start: Pose, finish: Pose, fraction: F64) -> List
   // Jitter that has faded by half has lost more than half of its extra length, and scaling the
   // frame to make that up would swell it. So the flaws linger for as much of it as they can give.
   // That's nothing at either end, and a fixed number of guesses keeps the frames from jumping.
-  perimeter = mix(start.flawed_perimeter, finish.flawed_perimeter, fraction)
   most = 4.0 * fraction * (1.0 - fraction)
   longest = perimeter_of(moved(faded, lingering, most))
   var frame = faded, length = perimeter_of(frame), amount = 0.0
