@@ -7,7 +7,7 @@ import ../shapes {
   area, arrow, difference, direction, distance, horseshoe, limit_of, perimeter, points, polygon,
   relisted, star, turned, wire_center,
 }
-import ./rules { expect_rules }
+import ./rules { expect_no_jump, expect_rules }
 
 pub fn frames_of(found: Plan) -> List<List<Point>> {
   List.filled_by(21, k => found.at(F64(k) / 20.0))
@@ -355,4 +355,10 @@ test "slight flaws keep any frame's center within the flaw limit of its even pat
   from = slightly_flawed(from_shape, edit rng)
   to = turned(slightly_flawed(to_shape, edit rng), F64(angle))
   expect drift(from, to) <= max(limit_of(from), limit_of(to))
+}
+
+test "a back-step at the end of a line doesn't flicker" {
+  flawed = [vec2(0.02, 0.0), vec2(20.02, 0.0), vec2(20.0, 0.0)]
+  found = plan(flawed, [vec2(10.0, 0.0), vec2(0.02, 0.0)])
+  expect_no_jump(found)
 }
