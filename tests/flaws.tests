@@ -4,8 +4,8 @@ import morph { Match, Pin, Plan, Point, plan }
 import random { Rng }
 import vectors { vec2 }
 import ../shapes {
-  area, arrow, difference, direction, distance, horseshoe, limit_of, perimeter, points, polygon,
-  relisted, star, turned, wire_center,
+  Sketch, area, arrow, difference, direction, distance, horseshoe, limit_of, outline_of, perimeter,
+  points, polygon, relisted, star, turned, wire_center,
 }
 import ./rules { expect_no_jump, expect_rules }
 
@@ -361,4 +361,26 @@ test "a back-step at the end of a line doesn't flicker" {
   flawed = [vec2(0.02, 0.0), vec2(20.02, 0.0), vec2(20.0, 0.0)]
   found = plan(flawed, [vec2(10.0, 0.0), vec2(0.02, 0.0)])
   expect_no_jump(found)
+}
+
+// Some corners get a spare one just before or beyond them, on the line of their edge.
+fn stuttering(corners: [Point], edit rng: Rng) -> List<Point> {
+  var flawed = List<Point>()
+  for k, corner in corners {
+    before = corners[(k + corners.size - 1) % corners.size]
+    if rng.below(2) == 0 {
+      flawed.push(corner + (before - corner) * (rng.float() - 0.5) * 0.004)
+    }
+
+    flawed.push(corner)
+  }
+
+  flawed
+}
+
+test "no flaw makes a sketch jump" (from: Sketch, to: Sketch, has_knots: Bool, seed: u64) {
+  set_time_limit(120s)
+  var rng = random.new(seed)
+  start = knotted(stuttering(outline_of(from), edit rng), 2 * Int(has_knots), 3, edit rng)
+  expect_no_jump(plan(start, stuttering(outline_of(to), edit rng)))
 }
