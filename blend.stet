@@ -223,10 +223,14 @@ fn with_flaws(
   // That's nothing at either end, and a fixed number of guesses keeps the frames from jumping.
   most = 4.0 * fraction * (1.0 - fraction)
   longest = perimeter_of(moved(faded, lingering, most))
+
+  // Lingering may add next to no length. With this much held in reserve, it still moves no vertex
+  // further than the length that's lacking, and so doesn't set in all at once.
+  reserve = lingering.map(length_of).max() else panic("a frame has a vertex")
   var frame = faded, length = perimeter_of(frame), amount = 0.0
   for _ in 0..3 {
     if length >= perimeter { break }
-    amount = mix(amount, most, (perimeter - length) / (max(longest, perimeter) - length))
+    amount = mix(amount, most, (perimeter - length) / (max(longest, perimeter) - length + reserve))
     frame = moved(faded, lingering, amount)
     length = perimeter_of(frame)
   }
