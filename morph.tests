@@ -51,6 +51,12 @@ test "a shape grows from a point, and shrinks to one, without bending" {
   expect difference(shrinking.at(0.25), shrinking.at(0.0).map(p => p * 0.75)) < 1e-9
 }
 
+test "a shape that has all but shrunk to a point still has a frame" {
+  // An easing that decays toward 0 ends up at the least float.
+  frame = plan(points([(1, 2)]), polygon(24)).at(F64.from_bits(1))
+  expect frame.all(vertex => vertex == vec2(1.0, 2.0))
+}
+
 test "an empty outline is refused" {
   expect plan([], arrow()) fails :no_corners(:from)
   expect plan(arrow(), []) fails :no_corners(:to)
