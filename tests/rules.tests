@@ -205,6 +205,24 @@ test "the rules hold at extreme sizes, and far from the origin" {
   expect_rules(from, to, plan(from, to))
 }
 
+type Halvings = Int where 0 <= it <= 12
+
+test "every frame is finite, however near its size comes to the least float" (
+  from_sketch: Sketch,
+  to_sketch: Sketch,
+  size: Halvings,
+  early: Halvings,
+) {
+  (from, to) = (outline_of(from_sketch), outline_of(to_sketch))
+  (least, scale, fraction) = (F64.from_bits(1), F64(0.5).powi(size), F64(0.5).powi(early))
+  growing = plan(from[..1], to.map(corner => corner * scale))
+  expect growing.at(least / fraction).all(vertex => vertex.is_finite())
+
+  specks = [from, to].map(corners => corners.map(corner => corner * (least / scale)))
+  found = plan(specks[0], specks[1])
+  expect (found.at(fraction) + found.at(1.0 - fraction)).all(vertex => vertex.is_finite())
+}
+
 fn icons() -> List<List<Point>> {
   [arrow(), star(5), star(3), polygon(3), polygon(24), rectangle(8, 1), horseshoe(4.6)]
 }
