@@ -24,7 +24,8 @@ const inflation_rounds = 32
 // Stopping while a frame lacked more plumpness than this would make the frames jump.
 const near_enough = 1e-12
 
-pub data Edge { length: F64, heading: F64 }
+// `share` is the edge's share of the perimeter, or 0 if the outline is all in one place.
+pub data Edge { share: F64, heading: F64 }
 
 // `plumpness` is an outline's area in square perimeters, where a part that's inside out counts
 // against it. `side` is that of a square with the same area, which can't overflow as the area
@@ -55,11 +56,13 @@ pub type Pose {
 pub fn Pose.new(take vertices: [Point], headings: [F64], winding: Winding) -> Pose {
   require vertices.size >= 1, headings.size == vertices.size
 
-  sides = sides_of(vertices)
-  edges =
-    List.filled_by(sides.size, k => Edge { length: length_of(sides[k]), heading: headings[k] })
-
   Balance { center, perimeter } = balance(vertices)
+  sides = sides_of(vertices)
+  edges = List.filled_by(sides.size, k => Edge {
+    share: if perimeter > 0.0 { length_of(sides[k]) / perimeter } else { 0.0 },
+    heading: headings[k],
+  })
+
   bulk = Bulk.new(vertices, perimeter, winding)
   Pose {
     vertices,
@@ -103,7 +106,7 @@ pub fn Pose.take_short_way(edit self, start: Pose) {
   if @perimeter == 0.0 or start.perimeter == 0.0 { return }
   var turn = 0.0
   for k, first in start.edges {
-    weight = (first.length / start.perimeter + @edges[k].length / @perimeter) / 2.0
+    weight = (first.share + @edges[k].share) / 2.0
     turn += weight * (@edges[k].heading - first.heading)
   }
 
@@ -119,15 +122,16 @@ pub fn between(start: Pose, finish: Pose, fraction: F64) -> List<Point> {
 
   count = start.edges.size
   center = start.center + (finish.center - start.center) * fraction
-  perimeter = mix(start.perimeter, finish.perimeter, fraction)
+  (leaving, coming) = ((1.0 - fraction) * start.perimeter, fraction * finish.perimeter)
+  perimeter = leaving + coming
   if perimeter == 0.0 { return List.filled(count, center) }
 
-  // The work is done at a perimeter of 1, so that no size of outline can overflow.
+  // The work is done at a perimeter of 1, so that no size of outline can overflow or vanish.
   var strokes = List.filled_by(count, k => {
     (first, last) = (start.edges[k], finish.edges[k])
     heading = mix(first.heading, last.heading, fraction)
     Stroke {
-      length: mix(first.length, last.length, fraction) / perimeter,
+      length: mix(first.share, last.share, coming / perimeter),
       direction: vec2(heading.cos(), heading.sin()),
     }
   })

@@ -77,13 +77,9 @@ test "a refused outline is named in the message" {
 
 fn mean_turn(found: Plan) -> F64 {
   (first, last) = (found.start.edges, found.finish.edges)
-
-  // A point's edges have no length, and any other perimeter is at least 2.
-  first_total = max(first.sum(edge => edge.length), 1.0)
-  last_total = max(last.sum(edge => edge.length), 1.0)
   var turn = 0.0
   for k, edge in first {
-    weight = (edge.length / first_total + last[k].length / last_total) / 2.0
+    weight = (edge.share + last[k].share) / 2.0
     turn += weight * (last[k].heading - edge.heading)
   }
 
