@@ -248,3 +248,14 @@ test "a line or a zigzag doesn't spin, whichever way slips leave it running" (se
 fn asterisk(tips: [Point], waist: F64) -> List<Point> {
   tips.flat_map(tip => [tip, tip.normalize_or_zero().rotate(direction(tau / 6.0)) * waist])
 }
+
+// Each corner is on the circle, but is shifted round it by a share of the even step.
+fn uneven_circle(shifts: [F64]) -> List<Point> {
+  List.filled_by(shifts.size, k => direction(tau * (F64(k) + shifts[k]) / F64(shifts.size)) * 10.0)
+}
+
+test "a circle doesn't spin to match its uneven corners with another's" {
+  circles =
+    [3, 6].map(rate => uneven_circle(List.filled_by(24, k => 0.3 * F64(rate * k * k).sin())))
+  expect spin(plan(circles[0], circles[1])).abs() <= tau / 24.0
+}
