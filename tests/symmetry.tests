@@ -259,3 +259,22 @@ test "a circle doesn't spin to match its uneven corners with another's" {
     [3, 6].map(rate => uneven_circle(List.filled_by(24, k => 0.3 * F64(rate * k * k).sin())))
   expect spin(plan(circles[0], circles[1])).abs() <= tau / 24.0
 }
+
+type TraceCount = Int where 24 <= it <= 120
+
+test "a circle or an oval doesn't spin, wherever its corners lie on it" (
+  from_count: TraceCount,
+  to_count: TraceCount,
+  is_oval: Bool,
+  seed: u64,
+) {
+  set_time_limit(120s)
+  var rng = random.new(seed)
+  squash = vec2(1.0, if is_oval { 0.5 + 0.5 * rng.float() } else { 1.0 })
+  from = uneven_circle(List.filled_by(from_count, _ => 0.8 * rng.float()))
+  to = uneven_circle(List.filled_by(to_count, _ => 0.8 * rng.float()))
+  found = plan(from.map(corner => corner.times(squash)), to.map(corner => corner.times(squash)))
+
+  // A corner may slide as far as its neighbor, and each fit may be out by a few degrees more.
+  expect spin(found).abs() <= tau / F64(min(from_count, to_count)) + F64(10.0).to_radians()
+}
