@@ -6,7 +6,7 @@
 import math { tau }
 import ./crossing { touches_itself }
 import ./flaws { mend }
-import ./geometry { Point, balance, length_of, wrap_angle }
+import ./geometry { Point, balance, length_of, nearest_on, wrap_angle }
 import ./morph { runs_clockwise, shows_its_direction }
 import ./outline { Outline, negligible, relative_area, winding_of }
 import ./overlay { Overlay, Pair, overlay }
@@ -23,6 +23,10 @@ const share_of_perimeter = 0.009
 
 // Fine teeth can make a perimeter so long that its share would hide the whole shape.
 const share_of_radius = 0.25
+
+// Corners that don't lie on each other can each drag a fit round a smooth shape by a little more
+// than the limit. So the turn from one fit to another may be out by this many times the limit.
+const turn_slack = 3.0
 
 // A hairline fits about as well either way round, so just missing the limit one way shows nothing.
 const near_miss = 1.25
@@ -54,7 +58,7 @@ fn least_overlay(from: Figure, to: Figure, leeway: F64) -> Overlay? {
   from_lap = from.lap(landmark, coarse_stride)
   fits = to.starts(from.corner(landmark), limit)
     .filter_map(start => from_lap.laid_on(to.lap(start, coarse_stride), limit))
-  chosen = try least_turn(fits, limit)
+  chosen = try least_turn(fits, turn_slack * limit + to.untried_turn(limit))
 
   // The start was forced, so the fine fit begins halfway round, where the match was free.
   halfway = chosen.pairs[chosen.pairs.size / 2]
@@ -154,6 +158,19 @@ fn Figure.new(outline: Outline) -> Figure {
 fn Figure.perimeter(self) -> F64 { @outline.perimeter / @radius }
 
 fn Figure.corner(self, position: Int) -> Point { (@outline.corner(position) - @center) / @radius }
+
+// A figure that's within `limit` of a circle fits at every turn, but is only tried at its corners.
+// Returns how far that can be from a given turn, or 0 if the figure isn't round.
+fn Figure.untried_turn(self, limit: F64) -> F64 {
+  var longest = 0.0
+  for position in 0..@outline.size() {
+    (start, end) = (@corner(position), @corner(position + 1))
+    if nearest_on(start, end, Point.zero()).length() < 1.0 - limit { return 0.0 }
+    longest = max(longest, (end - start).length())
+  }
+
+  longest / 2.0
+}
 
 // Returns the position of the most prominent corner between two distances round the outline.
 fn Figure.landmark(self, start: F64, end: F64) -> Int? {
