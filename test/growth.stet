@@ -1,6 +1,7 @@
 // Checks that a plan's time doesn't grow much faster than its outlines do.
 import math { tau }
 import morph { Point }
+import random
 
 const count = 400_000
 
@@ -16,6 +17,42 @@ fn sunburst() -> List<Point> {
   List.filled_by(count, k => direction(F64(k) / F64(count)) * [1.0, 0.1][k % 2])
 }
 
+// Its teeth lie level, one above another.
+fn comb() -> List<Point> {
+  teeth = List.filled_by(count, k => Point {
+    x: [0.0, 1.0, 1.0, 0.0][k % 4],
+    y: F64(k / 2 * 2) / F64(count),
+  })
+
+  teeth + [Point { x: -0.1, y: 1.0 }, Point { x: -0.1, y: 0.0 }]
+}
+
+// It winds out, and back in between its own turns.
+fn spiral() -> List<Point> {
+  arm = List.filled_by(count / 2, k => direction(F64(k) / 4.0) * F64(k + 4))
+  arm + arm.reversed().map(corner => corner - corner.normalize_or_zero())
+}
+
+fn scribble() -> List<Point> {
+  var rng = random.new(1)
+  List.filled_by(count, _ => Point { x: rng.float(), y: rng.float() })
+}
+
+type Shape = comb | upright_comb | sunburst | spiral | scribble | coil | shuttle | dot
+
+fn Shape.corners(self) -> List<Point> {
+  match self {
+    :comb => comb()
+    :upright_comb => comb().map(corner => Point { x: corner.y, y: corner.x })
+    :sunburst => sunburst()
+    :spiral => spiral()
+    :scribble => scribble()
+    :coil => List.filled_by(count, k => direction(F64(k) / 60.0))
+    :shuttle => List.filled_by(count, k => Point { x: F64(k % 2), y: 0.0 })
+    :dot => List.filled(count, Point.zero())
+  }
+}
+
 fn time_to_mirror(corners: [Point]) -> Duration {
   mirrored = corners.map(corner => Point { ..corner, y: -corner.y })
   began = Clock.monotonic()
@@ -25,11 +62,11 @@ fn time_to_mirror(corners: [Point]) -> Duration {
 
 fn main() -> u8 {
   usual = time_to_mirror(circle())
-  for (name, corners) in [("sunburst", sunburst())] {
-    took = time_to_mirror(corners)
-    Console.print("{name}: {took}, where a circle takes {usual}")
+  for shape in Shape.all {
+    took = time_to_mirror(shape.corners())
+    Console.print("{shape.name}: {took}, where a circle takes {usual}")
     if took > usual * most_slowdown {
-      Log.line("the {name} is too slow")
+      Log.line("the {shape.name} is too slow")
       return 1
     }
   }
