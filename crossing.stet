@@ -2,39 +2,77 @@
 // sweeps across it from left to right, and each edge is tried against its neighbors on that line.
 import ./geometry { Point, perimeter_of }
 
+// Adding an edge moves the others on its shelf, so a shelf is split before that gets slow.
+const edges_per_shelf = 256
+
 // Returns whether any two edges meet, other than at the corner that joins them. A corner that's
-// listed twice in a row counts once. This takes seconds if the line is on 100,000 edges at once, so
-// ask it last.
+// listed twice in a row counts once.
 pub fn touches_itself(outline: [Point]) -> Bool {
-  corners = tidied(outline)
+  sweep_finds_touch(tidied(outline), edges_per_shelf)
+}
+
+fn sweep_finds_touch(corners: [Point], shelf_limit: Size) -> Bool {
   count = corners.size
   if count < 3 { return true }
 
   order = List.filled_by(count, k => k).sorted_by(k => (corners[k].x, corners[k].y))
-
-  // These are the edges that the line is on, from the bottom up.
-  var edges = List<Edge>()
+  var line = Line { shelf_limit }
   for rank, k in order {
     corner = corners[k]
     if rank > 0 and corners[order[rank - 1]] == corner { return true }
 
-    at = edges.partition_point(edge => edge.side_of(corner) > 0.0)
-    while edges.get(at)?.right == corner { edges.remove(at) }
+    var starting = [corners[(k + count - 1) % count], corners[(k + 1) % count]]
+      .filter(neighbor => (neighbor.x, neighbor.y) > (corner.x, corner.y))
+      .map(neighbor => Edge { left: corner, right: neighbor })
+    if starting.size == 2 and starting[0].side_of(starting[1].right) <= 0.0 { starting.reverse() }
 
-    var end = at
-    for neighbor in [corners[(k + count - 1) % count], corners[(k + 1) % count]] {
-      if (neighbor.x, neighbor.y) < (corner.x, corner.y) { continue }
-      is_upper = end > at and edges[at].side_of(neighbor) > 0.0
-      edges.insert(at + Int(is_upper), Edge { left: corner, right: neighbor })
-      end += 1
-    }
-
-    for upper in max(at, 1)..min(end + 1, edges.size) {
-      if edges[upper - 1].meets(edges[upper]) { return true }
+    line.remove_ending(corner)
+    nearby = line.insert(corner, starting)
+    for upper in 1..nearby.size {
+      if nearby[upper - 1].meets(nearby[upper]) { return true }
     }
   }
 
   false
+}
+
+// Has the edges that the line is on, from the bottom up, on shelves that are never empty.
+type Line { shelf_limit: Size, shelves: List<List<Edge>> = [] }
+
+// Returns the shelf and the index of the lowest edge that isn't below a corner. If they all are,
+// it's the place after the last.
+fn Line.place_of(self, corner: Point) -> (Size, Size) {
+  lower = @shelves[..@shelves.size - 1]
+  shelf = lower.partition_point(edges => edges[edges.size - 1].side_of(corner) > 0.0)
+  (shelf, @shelves[shelf].partition_point(edge => edge.side_of(corner) > 0.0))
+}
+
+fn Line.remove_ending(edit self, corner: Point) {
+  while not @shelves.is_empty() {
+    (shelf, at) = @place_of(corner)
+    if @shelves[shelf].get(at)?.right != corner { return }
+    @shelves[shelf].remove(at)
+    if @shelves[shelf].is_empty() { @shelves.remove(shelf) }
+  }
+}
+
+// Adds the edges that start at a corner, and returns them between their neighbors on the line.
+fn Line.insert(edit self, corner: Point, starting: [Edge]) -> List<Edge> {
+  if @shelves.is_empty() {
+    if not starting.is_empty() { @shelves.push(copy starting) }
+    return starting
+  }
+
+  (shelf, at) = @place_of(corner)
+  lower = if at == 0 and shelf > 0 { @shelves[shelf - 1][..] } else { @shelves[shelf][..at] }
+  nearby = lower.last_items(1) + starting + @shelves[shelf][at..].first_items(1)
+  @shelves[shelf].replace_range(at, at, starting)
+  if @shelves[shelf].size > @shelf_limit {
+    upper = @shelves[shelf].split_off(@shelves[shelf].size / 2)
+    @shelves.insert(shelf + 1, upper)
+  }
+
+  nearby
 }
 
 // Drops repeated corners, and brings the outline to a size whose products can't overflow or vanish.

@@ -35,6 +35,9 @@ test "the sweep agrees with trying every pair of edges" (seed: u64) {
     spots: List<Spot> = blob(3 + rng.below(14), u64(rng.below(1 << 40)))
       .map(p => ((p.x * width).to_int_clamped(0, 99), (p.y * width).to_int_clamped(0, 99)))
     expect touches_itself(points(spots)) == model_touches(spots)
+    for shelf_limit in 1..=3 {
+      expect sweep_finds_touch(tidied(points(spots)), shelf_limit) == model_touches(spots)
+    }
   }
 }
 
