@@ -91,7 +91,15 @@ pub fn plan(from: [Point], to: [Point], pins: [Pin] = [], options: Options = Opt
 
   claim succeeds == (is_in_range and can_all_be_kept(pins, run_opposite_ways(from, to)))
 
-  // A refusal names pins that are at fault.
+  // A refusal names an outline, a corner or pins that are at fault.
+  claim if fails :no_corners(side) {
+    (if side is :from { from } else { to }).is_empty()
+  }
+
+  claim if fails :bad_corner(side, index) {
+    is_bad_corner(if side is :from { from } else { to }, index)
+  }
+
   claim if fails :pin_out_of_range(pin) {
     pins.has(pin) and not (0 <= pin.from < from.size and 0 <= pin.to < to.size)
   }
@@ -228,6 +236,8 @@ pub fn Plan.at(self, fraction: Fraction) -> List<Point> {
 
 fn check_corners(corners: [Point], side: Side) fails Problem {
   claim succeeds == is_usable(corners)
+  claim if fails :no_corners(named) { named == side and corners.is_empty() }
+  claim if fails :bad_corner(named, index) { named == side and is_bad_corner(corners, index) }
 
   if corners.is_empty() { fail :no_corners(side) }
   for index, corner in corners {
@@ -322,6 +332,11 @@ pub spec fn is_usable(corners: [Point]) -> Bool {
   corners.size >= 1 and every corner in corners {
     corner.x.abs() <= max_coordinate and corner.y.abs() <= max_coordinate
   }
+}
+
+pub spec fn is_bad_corner(corners: [Point], index: Size) -> Bool {
+  index < corners.size
+    and not (corners[index].x.abs() <= max_coordinate and corners[index].y.abs() <= max_coordinate)
 }
 
 // Whether an outline has too much area for slips or flaws to account for, or else has some area and

@@ -8,6 +8,8 @@ pub fn stops_for(pins: [Pin], from: Walk, to: Walk) -> List<Stop> fails Problem 
   proved require every pin in pins { is_within(pin, from, to) }
   proved require if pins.first() is some(pin) { pin.from == from.first and pin.to == to.first }
   claim succeeds == can_all_be_kept(pins, to.is_reversed)
+  claim never fails :no_corners(_)
+  claim never fails :bad_corner(_, _)
   claim never fails :pin_out_of_range(_)
   claim if fails :pins_share_corner(a, b) { share_a_corner(a, b, pins) }
   claim if fails :pins_cross(a, b, c) { would_cross(a, b, c, pins, to.is_reversed) }
