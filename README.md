@@ -53,7 +53,7 @@ Stray corners, back-steps, knots and jitter that are too small to see don't spoi
 
 **A flaw is a run of corners that stay within 0.21% of the perimeter of the first of them.** That covers anything within a thousandth of the perimeter of one spot. The limit is never more than a tenth of the distance from the outline's center to its farthest corner, which only matters once the perimeter is some 25 times the width. A run isn't a flaw if it's part of a finely sampled curve, which goes on beyond the limit without turning more than half a turn there.
 
-A loop that's clearly wider than the limit is part of the shape, and is unwound if the other outline doesn't have it, unless the two are copies.
+A loop that's clearly wider than the limit is part of the shape, and is unwound if the other outline doesn't have it, unless the two are copies. With no pins, one loop is unwound where it is. With pins, list first a pin that's at the loop, or the whole shape twists to unwind it. It can twist for several loops too.
 
 ## Copies and symmetry
 A shape that looks symmetrical turns into a copy of itself as little as the exact shape would, whatever the copy's size, angle, first corner or direction. So an icon that was exported with one or two decimals just grows, and doesn't spin.
@@ -70,9 +70,9 @@ Pins overrule this, and a `turn_cost` of 0 turns it off. A figure of eight that'
 5. Both outlines are walked together, which gives a vertex for each corner (walk.stet).
 6. A frame blends each edge's length and heading, shares out the gap that's left, is inflated if it has lost over a fifth of the smaller end's area, gets its flaws back, and is scaled to the blended perimeter (blend.stet).
 
-A plan takes a few milliseconds for a few dozen corners, up to a quarter of a second for a thousand, and about a second for a million. A frame takes about 30 ns a vertex, or twice that with flaws. Raising `detail` is costly: hard cases took 3 seconds at 256, and 50 at 512.
+A plan takes a few milliseconds for a few dozen corners, up to a quarter of a second for a thousand, and about a second for a million, or several if they're all teeth. A frame takes about 30 ns a vertex, three or four times that with flaws, and more if it has to be inflated. Raising `detail` is costly: hard cases took 3 seconds at 256, and 50 at 512.
 
-The search doesn't promise the best of all possible matches, and nothing stops a frame from crossing itself. Pins can steer a morph that does.
+The search doesn't promise the best of all possible matches, and nothing stops a frame from crossing itself. Pins can steer a morph that does. The perimeter changes evenly, so a shape with many teeth swells as they flatten.
 
 ## What's proved
 These hold for every call that doesn't panic.
@@ -81,7 +81,7 @@ These hold for every call that doesn't panic.
 - The matches go round each outline once, in order.
 - Each inserted vertex is assigned to the edge between the corners on either side of it. Its `along` is from 0 to 1, and never behind that of the vertex before it on that edge. At the start or finish it's that share of the way along the edge, but for rounding.
 - Every pinned pair is matched.
-- Pins that cross are refused, and nothing is refused but what's listed above. The pins that a refusal names are at fault.
+- Pins that cross are refused, and nothing is refused but what's listed above. The outline, corner or pins that a refusal names are at fault.
 - Order and crossing go by the outlines as drawn, which is by the signs of their areas, if both show their direction. One does if its area is over 0.21% of the square of its perimeter. So does a thinner one, down to a billionth, if it's found not to cross or touch itself.
 - Mending moves no corner further than the flaw limit, which is at most 0.21% of the perimeter.
 
@@ -94,12 +94,15 @@ The proofs stop short of these, which are only tested:
 Nothing is proved of the frames in between but their number of vertices.
 - Every frame closes and has the blended perimeter, and the blended frames lead smoothly to the exact ones at the ends.
 - On drawn sketches, with any options and up to two pins, the center moves at an even rate, the shape never jumps, and its edges make at most half a turn on average. That leaves out the flip of an edge whose ends pass each other as a tangle closes.
-- Letters, icons and random outlines that don't cross themselves keep three quarters of the smaller end's area, with any options and up to two pins. Of a line, or a shape with ends that are narrower than a flaw, it's only tested that the area as a whole doesn't turn inside out. An outline that has loops may lose its area.
+- Letters, icons and random outlines that don't cross themselves keep three quarters of the smaller end's area, with any options and up to two pins. So do hairlines, and outlines that cross themselves but have an area over 0.21% of the square of their perimeter. Of a line, it's only tested that the area as a whole doesn't turn inside out.
+- A small loop on a regular polygon is unwound where it is.
 - A turned copy is reached by turning, and a bar bends into a horseshoe.
 - Icons with drawn flaws, at either end or both, neither shrivel nor turn inside out, and keep their shape on the way to themselves.
-- Symmetrical icons, with their corners rounded or slipped and with drawn flaws, turn no further than their symmetry requires. Shapes that plainly aren't symmetrical turn all the way.
+- A knot doesn't give a thin outline a loop, and flaws don't make a sketch jump.
+- Symmetrical icons, with their corners rounded or slipped and with drawn flaws, turn no further than their symmetry requires. Shapes that plainly aren't symmetrical turn all the way. Two tracings of one circle or oval, with 24 corners or more, turn by at most the mean step between corners and 10 degrees.
 - With slight flaws, a frame's center stays within the flaw limit of its even path.
 - The dynamic programming finds the same least cost as trying every pairing.
 - No call panics, on generated outlines that repeat corners, cross themselves or have extreme sizes.
+- Combs, sunbursts, spirals and scribbles of 400,000 corners take at most 25 times as long to plan as a circle.
 
 Indexes that aren't proved are checked at run time, and so is that no `along` is NaN.
