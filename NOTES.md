@@ -1,12 +1,8 @@
 # Notes
 
 ## Open questions
-- **Does a shape still look symmetrical if its corners are within a five-hundredth of the perimeter of their places, but that's easy to see?** That can happen once fine teeth make the perimeter some 25 times the outline's width, as with a star of 60 long tips. For now it doesn't: the limit on copies stops growing at about an eighth of the width, or else any two such shapes would count as copies. From some 8 times the width, such slips can already be as wide as a tooth, and the shape may then turn by a tooth or two.
-- **Has a frame shriveled if it keeps its area, but pinches or crosses itself in one place?** Awkward pins can do that, and so can a spiral with no pins. For now it hasn't: only the area as a whole is kept.
-- **How far has a shape turned if it bends a lot too?** For now it's the mean of its edges' turns. Going by the best rigid fit from frame to frame instead, about one morph in fifty with two random pins passes half a turn, by up to some 40 degrees, and tangles go further.
 - **May a shape swell on the way?** For now it may, since the perimeter changes evenly. Halfway to a circle of its own size, a star of 12 tips is 1.5 times as wide, and one of 30 is 2.7 times. Capping the size would give up the even perimeter.
-- **May a shape twist to unwind a loop, if it keeps its area?** For now it may, if it has several loops, or its first pin isn't at the loop. The bar (5,11) (19,11) (19,13) (5,13) (5.1,10.9) does on its way to a square, with corner 2 pinned. The alternative is to treat small visible loops as flaws.
-- **Which wins when a thin shape with a flaw passes for a copy of its mirror image, rule 9 or rules 5 and 8?** For now it's rule 9, if the shape touches itself both as drawn and as mended. So about one random splinter in ten thousand is walked the wrong way round its mirror image, and turns inside out. The alternative is always to go by the area, and let slipped bow ties spin.
+- **May a shape twist to unwind a loop, if it keeps its area?** For now it may, if its first pin isn't at the loop. The bar (5,11) (19,11) (19,13) (5,13) (5.1,10.9) does on its way to a square, with corner 2 pinned. The alternative is to treat small visible loops as flaws.
 - **Should unlike shapes count as copies just because they're within the limit?** For now they do. So about one rounded polygon of 7 to 12 sides in 75 turns further than it need into another polygon, as with an octagon that makes a quarter turn into a circle. A lower limit would no longer cover a five-hundredth.
 
 ## Rules that must always hold
@@ -14,10 +10,10 @@
 2. Every frame has the same number of vertices.
 3. Matches keep their order around both outlines, and go round once.
 4. A pair that I pin is matched.
-5. Pins that would cross are refused, and good pins aren't.
+5. Pins that would cross are refused, and good pins aren't. They're judged on the shapes as drawn, except that a thin outline that touches itself, even when mended, is walked the way that makes it a copy.
 6. The shape doesn't shrivel on the way. A turned copy of a shape is reached by turning it, unless a small bend saves a long turn.
 7. Every frame closes, and the shape never jumps, even at the very start and finish.
-8. A flaw too small to see never makes my shape shrivel or turn inside out.
+8. A flaw too small to see never makes my shape shrivel or turn inside out, except that a thin outline that touches itself, even when mended, is walked the way that makes it a copy.
 9. A shape that looks symmetrical never spins further than the exact shape would, on the way to a copy of itself.
 
 ## Other rules
@@ -26,12 +22,16 @@
 - A fraction outside 0 to 1 is the caller's mistake.
 - A frame's perimeter, and its center as a loop of wire, change at an even rate. The perimeter counts flaws. Where flaws add under a thousandth to each perimeter, a frame's center, flaws included, stays within the larger flaw limit of its even path. Heavier flaws may be left out of the center.
 - A frame that would have under four fifths of the smaller end's area is inflated to about that. So is one that's under four fifths as plump as the slimmer end, by area over the square of the perimeter. A part that's inside out counts against the area. Both rules go by the mended outlines, and by those that were given too, unless their flaws are heavy or add over a tenth to a perimeter.
-- The shape as a whole turns the short way round, so never by more than half a turn. Its turn is the mean of its edges' turns, by length.
+- A frame that keeps its area, but pinches or crosses itself, hasn't shriveled.
+- A shape with several loops may twist.
+- The shape as a whole turns the short way round, so never by more than half a turn. Its turn is the mean of its edges' turns, by length, however much it bends.
 - A shape that's nearly symmetrical, but beyond README.md's limit, may still bend a little to save a long turn, unless `turn_cost` is 0. If there are flaws, it may bend a little more.
+- The limit on copies stops growing with the perimeter, so a finely toothed shape with visible slips may turn.
 - An outline that's all in one place is a point. The other shape grows from it, or shrinks to it, without bending.
 - An outline with no area on balance, such as a line or an even figure of eight, is walked as it's listed. So is a figure of eight that's even but for its flaws.
 - An outline that has some area, and neither crosses nor touches itself, runs the way that it's drawn, however thin it is.
 - Where an outline does cross or touch itself, even with its flaws mended, and slipped corners could account for its area, a copy of it is walked the way that makes it one. That outranks the two lines above, and holds with pins too, but not if it's nearly a copy as drawn. If it's a copy both ways, it isn't walked backward at the price of a longer turn.
+- Nothing more is promised of the direction of a hairline that's narrower than its own jitter.
 - An outline that neither crosses nor touches itself is left unmended if mending would give it a loop.
 - A knot that's big enough to see isn't a flaw, even if it's within a thousandth of a very long perimeter.
 - A loop that's nowhere wider than a flaw isn't part of the shape, however long it is. So the tip of a cusp, a spike or a crack turns the way that its sides show where they part. Up to three tips whose sides leave that in doubt turn whichever way leaves no loop. An outline with more keeps its loops.

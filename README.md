@@ -58,9 +58,9 @@ A loop that's clearly wider than the limit is part of the shape, and is unwound 
 ## Copies and symmetry
 A shape that looks symmetrical turns into a copy of itself as little as the exact shape would, whatever the copy's size, angle, first corner or direction. So an icon that was exported with one or two decimals just grows, and doesn't spin.
 
-**Two outlines are copies if they stay within 0.9% of the perimeter of each other, all the way round, once one is moved, scaled and turned to fit the other best.** If they also fit at evenly spaced turns from there, the shape is symmetrical, and makes the least of those turns. That covers corners that are each within a five-hundredth of the perimeter of their exact places, with flaws or without. The limit is never more than a quarter of the distance from the outline's center to its farthest corner. That begins to matter once the perimeter is some 14 times the width, and no longer covers a five-hundredth beyond some 25 times.
+**Two outlines are copies if they stay within 0.9% of the perimeter of each other, all the way round, once one is moved, scaled and turned to fit the other best.** If they also fit at evenly spaced turns from there, the shape is symmetrical, and makes the least of those turns. That covers corners that are each within a five-hundredth of the perimeter of their exact places, with flaws or without. The limit is never more than a quarter of the distance from the outline's center to its farthest corner. That begins to matter once the perimeter is some 14 times the width, and no longer covers a five-hundredth beyond some 25 times. So a finely toothed shape with visible slips may turn. From some 8 times the width, a five-hundredth can be as wide as a tooth, and the shape may turn by a tooth or two.
 
-Pins overrule this, and a `turn_cost` of 0 turns it off. A figure of eight that's even shows no direction, so list its copy the same way round. An outline that neither crosses nor touches itself runs the way it's drawn, however thin it is.
+Pins overrule this, and a `turn_cost` of 0 turns it off. A figure of eight that's even shows no direction, so list its copy the same way round. An outline that neither crosses nor touches itself runs the way it's drawn, however thin it is. A thin one that touches itself, even when mended, is walked the way that makes it a copy, and pins are judged that way too. Thin means that its area is at most 0.2% of the square of its perimeter. So about one flawed splinter in ten thousand turns inside out on the way to its mirror image. Nothing more is promised of the direction of a hairline that's narrower than its own jitter.
 
 ## How it works
 1. Each outline's flaws are straightened out (flaws.stet).
@@ -72,7 +72,9 @@ Pins overrule this, and a `turn_cost` of 0 turns it off. A figure of eight that'
 
 A plan takes a few milliseconds for a few dozen corners, up to a quarter of a second for a thousand, and about a second for a million, or several if they're all teeth. A frame takes about 30 ns a vertex, three or four times that with flaws, and more if it has to be inflated. Raising `detail` is costly: hard cases took 3 seconds at 256, and 50 at 512.
 
-The search doesn't promise the best of all possible matches, and nothing stops a frame from crossing itself. Pins can steer a morph that does. The perimeter changes evenly, so a shape with many teeth swells as they flatten.
+The search doesn't promise the best of all possible matches, and only a frame's area as a whole is kept, so it may pinch or cross itself. Pins can steer a morph that does. The perimeter changes evenly, so a shape with many teeth swells as they flatten.
+
+A shape's turn is the mean of its edges' turns, by length, and is never over half a turn. If it bends a lot too, its best rigid fit can turn further.
 
 ## What's proved
 These hold for every call that doesn't panic.
