@@ -47,6 +47,10 @@ pub fn arrow() -> List<Point> {
   points([(0, 2), (6, 2), (6, 0), (10, 3), (6, 6), (6, 4), (0, 4)])
 }
 
+pub fn thin_u() -> List<Point> {
+  points([(4, 4), (6, 4), (6, 18), (18, 18), (18, 4), (20, 4), (20, 20), (4, 20)])
+}
+
 pub fn turned(corners: [Point], angle: F64) -> List<Point> {
   corners.map(corner => corner.rotate(direction(angle)))
 }
@@ -106,11 +110,14 @@ pub fn wire_center(corners: [Point]) -> Point {
   moment / perimeter(corners)
 }
 
+pub fn reach_of(corners: [Point]) -> F64 {
+  center = wire_center(corners)
+  corners.map(corner => distance(corner, center)).max() else panic("there's a corner")
+}
+
 // This is the README's limit on flaws.
 pub fn limit_of(corners: [Point]) -> F64 {
-  center = wire_center(corners)
-  radius = corners.map(corner => distance(corner, center)).max() else panic("there's a corner")
-  min(0.0021 * perimeter(corners), 0.1 * radius)
+  min(0.0021 * perimeter(corners), 0.1 * reach_of(corners))
 }
 
 // On a small grid, corners often repeat, line up, double back and cross.

@@ -20,7 +20,7 @@ fn hairline() -> List<Point> {
 
 fn mirrored(corners: [Point]) -> List<Point> { corners.map(corner => vec2(corner.x, -corner.y)) }
 
-fn pins_of(pairs: [(Int, Int)]) -> List<Pin> { pairs.map(((from, to)) => Pin { from, to }) }
+pub fn pins_of(pairs: [(Int, Int)]) -> List<Pin> { pairs.map(((from, to)) => Pin { from, to }) }
 
 test "good pins from a hairline to its mirror image are kept, and crossing ones are refused" {
   (from, to) = (hairline(), mirrored(hairline()))

@@ -1,0 +1,40 @@
+// Checks that shapes stay in their box on the way, through the calls that a user has.
+import math { tau }
+import morph { Plan, Point, plan }
+import vectors { vec2 }
+import ../shapes { area, distance, perimeter, polygon, reach_of, star, thin_u, turned }
+import ./direction { pins_of }
+import ./flaws { frames_of }
+
+// Gives a shape of radius 1 a radius of 10 round (12, 12), with its first corner at (12, 2).
+fn as_icon(corners: [Point]) -> List<Point> {
+  turned(corners, -tau / 4.0).map(corner => corner * 10.0 + 12.0)
+}
+
+fn farthest_from_middle(frame: [Point]) -> F64 {
+  frame.map(vertex => distance(vertex, vec2(12.0, 12.0))).max() else panic("there's a vertex")
+}
+
+test "a badge stays in its box on the way to a circle, and back" {
+  (badge, circle) = (as_icon(star(each(12, 30))), as_icon(polygon(48)))
+  for found in [plan(badge, circle), plan(circle, badge)] {
+    expect 10.9 <= farthest_from_middle(found.at(0.5)) <= 11.001
+    for frame in frames_of(found) {
+      expect farthest_from_middle(frame) <= 11.001
+      expect area(frame) >= area(badge) - 1e-9
+    }
+  }
+}
+
+// Bends the arms of the thin U, which may have more corners after its own, until they point the
+// other way.
+fn flip(letter: [Point]) -> Plan {
+  flipped = thin_u().map(corner => vec2(corner.x, 24.0 - corner.y))
+  plan(letter, flipped, pins_of([(0, 1), (1, 0), (4, 5), (5, 4)]))
+}
+
+test "a thin U still straightens into a long bar" {
+  bar = flip(thin_u()).at(0.5)
+  expect reach_of(bar).is_near(21.8, 0.1) and area(bar).is_near(73.0, 0.5)
+  expect perimeter(bar).is_near(92.0, 1e-9)
+}
