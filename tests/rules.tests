@@ -2,8 +2,8 @@
 import math { pi, tau }
 import morph { Options, Pin, Place, Plan, Point, plan }
 import ../shapes {
-  Sketch, area, arrow, difference, distance, horseshoe, outline_of, perimeter, polygon, rectangle,
-  relisted, star, turned, wire_center,
+  Sketch, area, arrow, difference, distance, horseshoe, outline_of, perimeter, polygon, reach_of,
+  rectangle, relisted, star, turned, wire_center,
 }
 
 // Checks one side of a plan against the frame at that end.
@@ -41,6 +41,24 @@ fn progress(place: Place) -> (Int, F64) {
   }
 }
 
+// How far a frame reaches beyond 1.1 times the farther-reaching end, and how much more area it has
+// than the smaller end. The unit is the ends' perimeters together, so that nothing overflows.
+data Excess { reach: F64, area: F64 }
+
+fn excess_of(frame: [Point], start: [Point], finish: [Point]) -> Excess {
+  unit = perimeter(start) + perimeter(finish)
+  (own, first, last) = (in_units(frame, unit), in_units(start, unit), in_units(finish, unit))
+  sign = if area(first) + area(last) < 0.0 { -1.0 } else { 1.0 }
+  Excess {
+    reach: reach_of(own) - 1.1 * max(reach_of(first), reach_of(last)),
+    area: sign * area(own) - min(sign * area(first), sign * area(last)),
+  }
+}
+
+fn in_units(corners: [Point], unit: F64) -> List<Point> {
+  corners.map(corner => (corner - corners[0]) / unit)
+}
+
 pub fn expect_rules(from: [Point], to: [Point], found: Plan) {
   (start, finish) = (found.at(0.0), found.at(1.0))
   expect_one_lap(from, found.matches.map(each => each.from), start, false)
@@ -56,6 +74,10 @@ pub fn expect_rules(from: [Point], to: [Point], found: Plan) {
     expect frame.size == found.size()
     blended = (1.0 - fraction) * perimeter(from) + fraction * perimeter(to)
     expect perimeter(frame).is_near(blended, rounding)
+    if size == 0.0 { continue }
+
+    (excess, slack) = (excess_of(frame, start, finish), 1e-9 + rounding / size)
+    expect excess.reach <= slack or excess.area <= slack
   }
 
   // The exact frames at the ends are where the blended ones lead.

@@ -1,10 +1,12 @@
 // Checks that shapes stay in their box on the way, through the calls that a user has.
 import math { tau }
 import morph { Plan, Point, plan }
+import random
 import vectors { vec2 }
 import ../shapes { area, distance, perimeter, polygon, reach_of, star, thin_u, turned }
 import ./direction { pins_of }
-import ./flaws { frames_of }
+import ./flaws { Damage, damaged, frames_of }
+import ./rules { expect_rules }
 
 // Gives a shape of radius 1 a radius of 10 round (12, 12), with its first corner at (12, 2).
 fn as_icon(corners: [Point]) -> List<Point> {
@@ -37,4 +39,18 @@ test "a thin U still straightens into a long bar" {
   bar = flip(thin_u()).at(0.5)
   expect reach_of(bar).is_near(21.8, 0.1) and area(bar).is_near(73.0, 0.5)
   expect perimeter(bar).is_near(92.0, 1e-9)
+}
+
+type Count = Int where 3 <= it <= 30
+
+test "no star swells on the way to a polygon, whatever flaws it has" (
+  tips: Count,
+  sides: Count,
+  damage: Damage,
+  seed: u64,
+) {
+  set_time_limit(120s)
+  var rng = random.new(seed)
+  (from, to) = (damaged(as_icon(star(tips)), damage, edit rng), as_icon(polygon(sides)))
+  expect_rules(from, to, plan(from, to))
 }
