@@ -1,7 +1,7 @@
 # Notes
 
 ## Open questions
-- **May a shape swell on the way?** For now it may, since the perimeter changes evenly. Halfway to a circle of its own size, a star of 12 tips is 1.5 times as wide, and one of 30 is 2.7 times. Capping the size would give up the even perimeter.
+- **Which wins when an invisible coil has much of a shape's area, rule 8 or rule 10?** For now it's rule 8. If flaws are heavy or add over a tenth to a perimeter, and they change an end's area by over a fifth of the smaller end's, a frame also keeps the smaller end's area as mended. It may then reach past the limit. The alternative is to let it shrivel.
 - **May a shape twist to unwind a loop, if it keeps its area?** For now it may, if its first pin isn't at the loop. The bar (5,11) (19,11) (19,13) (5,13) (5.1,10.9) does on its way to a square, with corner 2 pinned. The alternative is to treat small visible loops as flaws.
 - **Should unlike shapes count as copies just because they're within the limit?** For now they do. So about one rounded polygon of 7 to 12 sides in 75 turns further than it need into another polygon, as with an octagon that makes a quarter turn into a circle. A lower limit would no longer cover a five-hundredth.
 
@@ -15,13 +15,15 @@
 7. Every frame closes, and the shape never jumps, even at the very start and finish.
 8. A flaw too small to see never makes my shape shrivel or turn inside out, except that a thin outline that touches itself, even when mended, is walked the way that makes it a copy.
 9. A shape that looks symmetrical never spins further than the exact shape would, on the way to a copy of itself.
+10. No frame reaches over a tenth further than both ends, unless it has no more area than the smaller end.
 
 ## Other rules
 - Two pins on one corner are refused. A caller who wants a corner to split lists it twice, and pins each copy.
 - Outlines that are listed in opposite directions are matched as drawn, so the second is walked backward. Pins cross if they cross on the shapes as drawn.
 - A fraction outside 0 to 1 is the caller's mistake.
-- A frame's perimeter, and its center as a loop of wire, change at an even rate. The perimeter counts flaws. Where flaws add under a thousandth to each perimeter, a frame's center, flaws included, stays within the larger flaw limit of its even path. Heavier flaws may be left out of the center.
+- A frame's perimeter, and its center as a loop of wire, change at an even rate. Only a frame that's made smaller for rule 10 falls short of that perimeter. The perimeter counts flaws. Where flaws add under a thousandth to each perimeter, a frame's center, flaws included, stays within the larger flaw limit of its even path. Heavier flaws may be left out of the center.
 - A frame that would have under four fifths of the smaller end's area is inflated to about that. So is one that's under four fifths as plump as the slimmer end, by area over the square of the perimeter. A part that's inside out counts against the area. Both rules go by the mended outlines, and by those that were given too, unless their flaws are heavy or add over a tenth to a perimeter.
+- If an end has no area on balance, as a line or an even figure of eight has none, every frame is brought within the limit on reach.
 - A frame that keeps its area, but pinches or crosses itself, hasn't shriveled.
 - A shape with several loops may twist.
 - The shape as a whole turns the short way round, so never by more than half a turn. Its turn is the mean of its edges' turns, by length, however much it bends.

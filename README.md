@@ -48,6 +48,11 @@ An outline is a list of one or more corners, whose last joins up with its first.
 
 The costs go from 0 to a million. Pass them as in `morph.plan(from, to, [], morph.Options { turn_cost: 0.0 })`.
 
+## Size
+A frame's center moves at an even rate. Its perimeter changes at one too, unless that would make the shape swell out of its box. An outline's *reach* is the distance from its center, as a loop of wire, to its farthest vertex, flaws included.
+
+**A frame that would reach over 1.1 times as far as the farther-reaching end is made smaller about its center, down to that limit.** But it's never made so small that it has less area than the smaller end, and a frame that already has less isn't made smaller at all. So a thin U may still straighten into a long bar. If a coil too small to see accounts for over a fifth of that area, the area without it is kept too.
+
 ## Flaws
 Stray corners, back-steps, knots and jitter that are too small to see don't spoil a morph. They turn with the shape, and fade in or out. Their corners keep their numbers, can be pinned, and appear exactly at the start or finish.
 
@@ -68,11 +73,11 @@ Pins overrule this, and a `turn_cost` of 0 turns it off. A figure of eight that'
 3. For each starting alignment, dynamic programming pairs the pieces at the least cost (pairing.stet). The best alignment is then polished (alignment.stet).
 4. If the outlines are copies (symmetry.stet, overlay.stet), and that alignment turns or strains the shape more than it need, the corners that lie on each other are matched instead (course.stet).
 5. Both outlines are walked together, which gives a vertex for each corner (walk.stet).
-6. A frame blends each edge's length and heading, shares out the gap that's left, is inflated if it has lost over a fifth of the smaller end's area, gets its flaws back, and is scaled to the blended perimeter (blend.stet).
+6. A frame blends each edge's length and heading, shares out the gap that's left, is inflated if it has lost over a fifth of the smaller end's area, gets its flaws back, and is scaled to the blended perimeter, or less if it would reach too far (blend.stet).
 
 A plan takes a few milliseconds for a few dozen corners, up to a quarter of a second for a thousand, and about a second for a million, or several if they're all teeth. A frame takes about 30 ns a vertex, three or four times that with flaws, and more if it has to be inflated. Raising `detail` is costly: hard cases took 3 seconds at 256, and 50 at 512.
 
-The search doesn't promise the best of all possible matches, and only a frame's area as a whole is kept, so it may pinch or cross itself. Pins can steer a morph that does. The perimeter changes evenly, so a shape with many teeth swells as they flatten.
+The search doesn't promise the best of all possible matches, and only a frame's area as a whole is kept, so it may pinch or cross itself. Pins can steer a morph that does.
 
 A shape's turn is the mean of its edges' turns, by length, and is never over half a turn. If it bends a lot too, its best rigid fit can turn further.
 
@@ -94,7 +99,8 @@ The proofs stop short of these, which are only tested:
 
 ## What's only tested
 Nothing is proved of the frames in between but their number of vertices.
-- Every frame closes and has the blended perimeter, and the blended frames lead smoothly to the exact ones at the ends.
+- Every frame closes, and the blended frames lead smoothly to the exact ones at the ends.
+- No frame passes the limit on reach, unless it has no more area than the smaller end. A frame has the blended perimeter unless it was made smaller, and is made no smaller than that rule asks.
 - On drawn sketches, with any options and up to two pins, the center moves at an even rate, the shape never jumps, and its edges make at most half a turn on average. That leaves out the flip of an edge whose ends pass each other as a tangle closes.
 - Letters, icons and random outlines that don't cross themselves keep three quarters of the smaller end's area, with any options and up to two pins. So do hairlines, and outlines that cross themselves but have an area over 0.21% of the square of their perimeter. Of a line, it's only tested that the area as a whole doesn't turn inside out.
 - A small loop on a regular polygon is unwound where it is.

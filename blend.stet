@@ -3,7 +3,9 @@
 import math { pi, tau }
 import vectors { vec2 }
 import ./flaws { share_of_perimeter }
-import ./geometry { Balance, Point, area_of, balance, length_of, mix, perimeter_of, sides_of }
+import ./geometry {
+  Balance, Point, area_of, balance, length_of, mix, perimeter_of, reach_of, sides_of,
+}
 import ./outline { Winding, negligible, relative_area }
 
 // How much of the gap in a blended outline is closed by swinging its edges, beside changing their
@@ -17,6 +19,9 @@ const widest_gap = 0.75
 // A frame keeps this share of the smaller end's area, both as it is and for its perimeter.
 const least_area = 0.8
 
+// A frame may reach this many times as far from its center as the farther-reaching end.
+const most_reach = 1.1
+
 // A round usually makes up most of the area that's lacking, but a plump frame with loops takes
 // many.
 const inflation_rounds = 32
@@ -29,12 +34,16 @@ pub data Edge { share: F64, heading: F64 }
 
 // `plumpness` is an outline's area in square perimeters, where a part that's inside out counts
 // against it. `side` is that of a square with the same area, which can't overflow as the area
-// could.
-data Bulk { plumpness: F64, side: F64 }
+// could. `reach` is the distance from its center to its farthest vertex.
+data Bulk { plumpness: F64, side: F64, reach: F64 }
 
-fn Bulk.new(vertices: [Point], perimeter: F64, winding: Winding) -> Bulk {
+fn Bulk.new(vertices: [Point], center: Point, perimeter: F64, winding: Winding) -> Bulk {
   plumpness = winding.sign() * relative_area(vertices)
-  Bulk { plumpness, side: max(plumpness, 0.0).sqrt() * perimeter }
+  Bulk {
+    plumpness,
+    side: max(plumpness, 0.0).sqrt() * perimeter,
+    reach: reach_of(vertices, center),
+  }
 }
 
 pub type Pose {
@@ -63,7 +72,7 @@ pub fn Pose.new(take vertices: [Point], headings: [F64], winding: Winding) -> Po
     heading: headings[k],
   })
 
-  bulk = Bulk.new(vertices, perimeter, winding)
+  bulk = Bulk.new(vertices, center, perimeter, winding)
   Pose {
     vertices,
     winding,
@@ -94,7 +103,7 @@ pub fn Pose.flawed(
     flaws,
     flawed_perimeter,
     flawed_center,
-    flawed_bulk: Bulk.new(vertices, flawed_perimeter, winding),
+    flawed_bulk: Bulk.new(vertices, flawed_center, flawed_perimeter, winding),
   }
 }
 
@@ -114,8 +123,8 @@ pub fn Pose.take_short_way(edit self, start: Pose) {
   for edit edge in @edges { edge.heading -= tau * (turn / tau).round() }
 }
 
-// Returns the outline that's `fraction` of the way from one pose to another. Its perimeter and its
-// center change at an even rate.
+// Returns the outline that's `fraction` of the way from one pose to another. Its center moves at an
+// even rate. Its perimeter changes at one too, unless that would make it swell.
 pub fn between(start: Pose, finish: Pose, fraction: F64) -> List<Point> {
   require start.edges.size >= 1, finish.edges.size == start.edges.size
   claim result.size == start.vertices.size
@@ -142,27 +151,63 @@ pub fn between(start: Pose, finish: Pose, fraction: F64) -> List<Point> {
   least = least_plumpness(start.bulk, finish.bulk, perimeter)
   mended = filled_out(draw_closed(strokes), least, start.winding, perimeter)
   if start.flaws.is_empty() and finish.flaws.is_empty() {
-    return mended.map(vertex => center + vertex)
+    scale = scale_to_fit(mended, Point.zero(), start.bulk, finish.bulk, start.winding)
+    return mended.map(vertex => center + vertex * scale)
   }
 
   flawed_perimeter = mix(start.flawed_perimeter, finish.flawed_perimeter, fraction)
   var frame = with_flaws(mended, start, finish, fraction, flawed_perimeter)
 
-  // A heavy flaw is left out of the center, or the shape would be seen to swing round it.
-  if start.has_heavy_flaws() or finish.has_heavy_flaws() {
-    return frame.map(vertex => center + vertex)
-  }
+  is_heavy = start.has_heavy_flaws() or finish.has_heavy_flaws()
+  is_slight = not is_heavy and not start.has_long_flaws() and not finish.has_long_flaws()
 
   // Mending a hairline's ends takes away much of its area, which has to be kept too.
-  if flawed_perimeter > 0.0 and not start.has_long_flaws() and not finish.has_long_flaws() {
+  if flawed_perimeter > 0.0 and is_slight {
     least_flawed = least_plumpness(start.flawed_bulk, finish.flawed_bulk, flawed_perimeter)
     scaled = frame.map(vertex => vertex / flawed_perimeter)
     frame = filled_out(scaled, least_flawed, start.winding, flawed_perimeter)
   }
 
-  flawed_center = start.flawed_center + (finish.flawed_center - start.flawed_center) * fraction
   offset = balance(frame).center
-  frame.map(vertex => flawed_center + (vertex - offset))
+  var scale = scale_to_fit(frame, offset, start.flawed_bulk, finish.flawed_bulk, start.winding)
+
+  // A coil can have as much area as its shape, and mustn't be the reason that the shape shrivels.
+  side = smaller_side(start.bulk, finish.bulk)
+  if not is_slight and (start.has_bulky_flaws(side) or finish.has_bulky_flaws(side)) {
+    scale = max(scale, least_scale(mended, side, start.winding))
+  }
+
+  // A heavy flaw is left out of the center, or the shape would be seen to swing round it.
+  if is_heavy { return frame.map(vertex => center + vertex * scale) }
+
+  flawed_center = start.flawed_center + (finish.flawed_center - start.flawed_center) * fraction
+  frame.map(vertex => flawed_center + (vertex - offset) * scale)
+}
+
+// Returns the scale, of at most 1, that brings a frame's reach within the limit. It stops short
+// where the frame would have less area than the smaller end.
+fn scale_to_fit(frame: [Point], center: Point, first: Bulk, last: Bulk, winding: Winding) -> F64 {
+  limit = most_reach * max(first.reach, last.reach)
+
+  // Most frames are within the limit, and squares show that faster than lengths do.
+  inverse = 1.0 / limit
+  if frame.all(vertex => ((vertex - center) * inverse).length_squared() <= 1.0) { return 1.0 }
+
+  fitted = limit / max(reach_of(frame, center), limit)
+  max(fitted, least_scale(frame, smaller_side(first, last), winding))
+}
+
+// Returns the `side` of the end with less area. A line's area may be a rounding error, and frames
+// would flicker if theirs were compared with it.
+fn smaller_side(first: Bulk, last: Bulk) -> F64 {
+  if min(first.plumpness, last.plumpness) < negligible { 0.0 } else { min(first.side, last.side) }
+}
+
+// Returns the scale that leaves a frame the area of a square with this side, or 1 if it has less.
+fn least_scale(frame: [Point], side: F64, winding: Winding) -> F64 {
+  if side == 0.0 { return 0.0 }
+  own_side = max(winding.sign() * relative_area(frame), 0.0).sqrt() * perimeter_of(frame)
+  side / max(own_side, side)
 }
 
 // Returns the plumpness that a frame with this perimeter mustn't fall below.
@@ -202,6 +247,11 @@ fn Pose.has_heavy_flaws(self) -> Bool {
 
 // Jitter or a coil this long changes an outline's plumpness in ways that can't be seen.
 fn Pose.has_long_flaws(self) -> Bool { @flawed_perimeter > 1.1 * @perimeter }
+
+// Returns whether flaws add or take away more area than a square with this side could spare.
+fn Pose.has_bulky_flaws(self, side: F64) -> Bool {
+  ((@flawed_bulk.side / side).powi(2) - (@bulk.side / side).powi(2)).abs() > 1.0 - least_area
+}
 
 // Puts both poses' flaws back on a frame that's centered on the origin. They turn with their edges,
 // and those of the start fade out as those of the finish fade in. It ends up with `perimeter`.

@@ -5,7 +5,7 @@
 // The corners are gathered into *spots*. Each has the corners that stay within the limit of its
 // first. A spot is a flaw, unless it's part of a curve that goes on without doubling back.
 import math { pi }
-import ./geometry { Balance, Point, balance, length_of, perimeter_of, sides_of }
+import ./geometry { Balance, Point, balance, length_of, perimeter_of, reach_of, sides_of }
 import ./outline { hairpin, negligible }
 
 // A flaw stays within a thousandth of the perimeter of one place, so it's up to two across. The
@@ -18,9 +18,7 @@ const share_of_width = 0.05
 // Returns the distance within which detail is too small to see.
 fn flaw_limit(corners: [Point]) -> F64 {
   Balance { center, perimeter } = balance(corners)
-  var radius = 0.0
-  for corner in corners { radius = max(radius, length_of(corner - center)) }
-  min(share_of_perimeter * perimeter, share_of_width * 2.0 * radius)
+  min(share_of_perimeter * perimeter, share_of_width * 2.0 * reach_of(corners, center))
 }
 
 pub data Mended {

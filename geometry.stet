@@ -58,3 +58,10 @@ pub fn balance(vertices: [Point]) -> Balance {
 
   Balance { center: vertices[0] + offset, perimeter }
 }
+
+// Returns the distance from a center to the farthest vertex.
+pub fn reach_of(vertices: [Point], center: Point) -> F64 {
+  var reach = 0.0
+  for vertex in vertices { reach = max(reach, length_of(vertex - center)) }
+  reach
+}

@@ -6,7 +6,7 @@
 import math { tau }
 import ./crossing { touches_itself }
 import ./flaws { mend }
-import ./geometry { Point, balance, length_of, nearest_on, wrap_angle }
+import ./geometry { Point, balance, nearest_on, reach_of, wrap_angle }
 import ./morph { runs_clockwise, shows_its_direction }
 import ./outline { Outline, negligible, relative_area, winding_of }
 import ./overlay { Overlay, Pair, overlay }
@@ -150,9 +150,7 @@ type Figure { outline: read Outline, center: Point, radius: F64 }
 
 fn Figure.new(outline: Outline) -> Figure {
   center = balance(outline.corners).center
-  var radius = 0.0
-  for corner in outline.corners { radius = max(radius, length_of(corner - center)) }
-  Figure { outline, center, radius }
+  Figure { outline, center, radius: reach_of(outline.corners, center) }
 }
 
 fn Figure.perimeter(self) -> F64 { @outline.perimeter / @radius }

@@ -73,11 +73,16 @@ pub fn expect_rules(from: [Point], to: [Point], found: Plan) {
     frame = found.at(fraction)
     expect frame.size == found.size()
     blended = (1.0 - fraction) * perimeter(from) + fraction * perimeter(to)
-    expect perimeter(frame).is_near(blended, rounding)
+    expect perimeter(frame) <= blended + rounding
     if size == 0.0 { continue }
 
     (excess, slack) = (excess_of(frame, start, finish), 1e-9 + rounding / size)
     expect excess.reach <= slack or excess.area <= slack
+
+    // A frame is only made smaller to keep it from swelling, and no further than that takes.
+    if perimeter(frame) < blended - rounding {
+      expect excess.reach >= -slack and excess.area >= -slack
+    }
   }
 
   // The exact frames at the ends are where the blended ones lead.

@@ -3,10 +3,10 @@ import math { tau }
 import morph { Plan, Point, plan }
 import random
 import vectors { vec2 }
-import ../shapes { area, distance, perimeter, polygon, reach_of, star, thin_u, turned }
+import ../shapes { area, distance, perimeter, points, polygon, reach_of, star, thin_u, turned }
 import ./direction { pins_of }
 import ./flaws { Damage, damaged, frames_of }
-import ./rules { expect_rules }
+import ./rules { expect_no_jump, expect_rules }
 
 // Gives a shape of radius 1 a radius of 10 round (12, 12), with its first corner at (12, 2).
 fn as_icon(corners: [Point]) -> List<Point> {
@@ -39,6 +39,21 @@ test "a thin U still straightens into a long bar" {
   bar = flip(thin_u()).at(0.5)
   expect reach_of(bar).is_near(21.8, 0.1) and area(bar).is_near(73.0, 0.5)
   expect perimeter(bar).is_near(92.0, 1e-9)
+}
+
+test "a U of no width has no area to keep, and doesn't flicker as it's made smaller" {
+  wire = points([(0, 0), (0, 9), (9, 9), (9, 0), (9, 9), (0, 9)])
+  angle = each(0.0, 0.3, 2.0)
+  (from, to) = (turned(wire, angle), turned(wire.map(p => vec2(p.x, -p.y)), angle))
+  found = plan(from, to, pins_of([(0, 0), (3, 3)]))
+  expect reach_of(found.at(0.5)).is_near(1.1 * reach_of(wire), 1e-9)
+  expect_no_jump(found)
+}
+
+test "a coil that cancels a thin U's area doesn't make it shrivel" {
+  coil = List.filled_by(8000, k => thin_u()[7] + polygon(10)[9 - k % 10] * 0.2)
+  expect area(thin_u() + coil) < 0.0
+  expect farthest_from_middle(flip(thin_u() + coil).at(0.5)) >= 21.0
 }
 
 type Count = Int where 3 <= it <= 30
