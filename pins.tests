@@ -1,5 +1,8 @@
+import random
 import ./morph { Match, plan }
-import ./shapes { arrow, difference, distance, points, polygon, rectangle, star, turned }
+import ./shapes {
+  Sketch, arrow, difference, distance, outline_of, points, polygon, rectangle, star, turned,
+}
 
 fn pins_of(pairs: [(Int, Int)]) -> List<Pin> { pairs.map(((from, to)) => Pin { from, to }) }
 
@@ -72,4 +75,25 @@ test "pins are all kept, or are refused if they can't be" (
   for pin in pins {
     expect start.find(from[pin.from]) is some(vertex) and finish[vertex] == to[pin.to]
   }
+}
+
+test "shuffling or repeating the pins never changes a morph" (
+  from_sketch: Sketch,
+  to_sketch: Sketch,
+  options: morph.Options?,
+  seed: u64,
+) {
+  set_time_limit(120s)
+  (from, to) = (outline_of(from_sketch), outline_of(to_sketch))
+  var rng = random.new(seed), pins = List<Pin>()
+  for _ in 0..6 {
+    pin = Pin { from: rng.below(from.size), to: rng.below(to.size) }
+    _ = plan(from, to, pins + [pin]) catch _ { continue }
+    pins.push(pin)
+  }
+
+  var shuffled = pins + pins[..rng.below(2)]
+  rng.shuffle(edit shuffled)
+  plans = [pins, shuffled].map(listed => plan(from, to, listed, options else morph.Options {}))
+  expect plans[0].matches == plans[1].matches and plans[0].at(0.4) == plans[1].at(0.4)
 }
