@@ -2,7 +2,7 @@
 
 ## Open questions
 - **Which wins when an invisible coil has much of a shape's area, rule 8 or rule 10?** For now it's rule 8. If flaws are heavy or add over a tenth to a perimeter, and they change an end's area by over a fifth of the smaller end's, a frame also keeps the smaller end's area as mended. It may then reach past the limit. The alternative is to let it shrivel.
-- **May a shape twist to unwind a loop, if it keeps its area?** For now it may, if its first pin isn't at the loop. The bar (5,11) (19,11) (19,13) (5,13) (5.1,10.9) does on its way to a square, with corner 2 pinned. The alternative is to treat small visible loops as flaws.
+- **May a shape twist to unwind a loop, if it keeps its area?** For now it may, if its lowest pin isn't at the loop. The bar (5,11) (19,11) (19,13) (5,13) (5.1,10.9) does on its way to a square, with corner 2 pinned. The alternative is to treat small visible loops as flaws.
 - **Should unlike shapes count as copies just because they're within the limit?** For now they do. So about one rounded polygon of 7 to 12 sides in 75 turns further than it need into another polygon, as with an octagon that makes a quarter turn into a circle. A lower limit would no longer cover a five-hundredth.
 
 ## Rules that must always hold
@@ -16,6 +16,7 @@
 8. A flaw too small to see never makes my shape shrivel or turn inside out, except that a thin outline that touches itself, even when mended, is walked the way that makes it a copy.
 9. A shape that looks symmetrical never spins further than the exact shape would, on the way to a copy of itself.
 10. No frame reaches over a tenth further than both ends, unless it has no more area than the smaller end.
+11. The order in which I list my pins never changes the morph.
 
 ## Other rules
 - Two pins on one corner are refused. A caller who wants a corner to split lists it twice, and pins each copy.
@@ -37,4 +38,4 @@
 - An outline that neither crosses nor touches itself is left unmended if mending would give it a loop.
 - A knot that's big enough to see isn't a flaw, even if it's within a thousandth of a very long perimeter.
 - A loop that's nowhere wider than a flaw isn't part of the shape, however long it is. So the tip of a cusp, a spike or a crack turns the way that its sides show where they part. Up to three tips whose sides leave that in doubt turn whichever way leaves no loop. An outline with more keeps its loops.
-- The same pin may be given twice, and pins may come in any order.
+- The same pin may be given twice.

@@ -58,7 +58,7 @@ Stray corners, back-steps, knots and jitter that are too small to see don't spoi
 
 **A flaw is a run of corners that stay within 0.21% of the perimeter of the first of them.** That covers anything within a thousandth of the perimeter of one spot. The limit is never more than a tenth of the distance from the outline's center to its farthest corner, which only matters once the perimeter is some 25 times the width. A run isn't a flaw if it's part of a finely sampled curve, which goes on beyond the limit without turning more than half a turn there.
 
-A loop that's clearly wider than the limit is part of the shape, and is unwound if the other outline doesn't have it, unless the two are copies. With no pins, one loop is unwound where it is. With pins, list first a pin that's at the loop, or the whole shape twists to unwind it. It can twist for several loops too.
+A loop that's clearly wider than the limit is part of the shape, and is unwound if the other outline doesn't have it, unless the two are copies. With no pins, one loop is unwound where it is. With pins, the lowest has to be at the loop, or the whole shape twists to unwind it. It can twist for several loops too.
 
 ## Copies and symmetry
 A shape that looks symmetrical turns into a copy of itself as little as the exact shape would, whatever the copy's size, angle, first corner or direction. So an icon that was exported with one or two decimals just grows, and doesn't spin.
@@ -103,6 +103,7 @@ Nothing is proved of the frames in between but their number of vertices.
 - No frame passes the limit on reach, unless it has no more area than the smaller end. A frame has the blended perimeter unless it was made smaller, and is made no smaller than that rule asks.
 - On drawn sketches, with any options and up to two pins, the center moves at an even rate, the shape never jumps, and its edges make at most half a turn on average. That leaves out the flip of an edge whose ends pass each other as a tangle closes.
 - Letters, icons and random outlines that don't cross themselves keep three quarters of the smaller end's area, with any options and up to two pins. So do hairlines, and outlines that cross themselves but have an area over 0.21% of the square of their perimeter. Of a line, it's only tested that the area as a whole doesn't turn inside out.
+- Shuffling or repeating the pins changes neither the matches nor the frames.
 - A small loop on a regular polygon is unwound where it is.
 - A turned copy is reached by turning, and a bar bends into a horseshoe.
 - Icons with drawn flaws, at either end or both, neither shrivel nor turn inside out, and keep their shape on the way to themselves.

@@ -158,7 +158,9 @@ pub fn plan(from: [Point], to: [Point], pins: [Pin] = [], options: Options = Opt
 
   // Going round the two in opposite directions would turn the shape inside out.
   is_reversed = run_opposite_ways(from, to)
-  first = pins.first() else Pin { from: 0, to: 0 }
+
+  // Beginning at the lowest pin keeps the order that they're listed in from mattering.
+  first = pins.min_by(pin => pin.from) else Pin { from: 0, to: 0 }
   from_walk = Walk { size: from.size, first: first.from, is_reversed: false }
   to_walk = Walk { size: to.size, first: first.to, is_reversed }
   stops = stops_for(pins, from_walk, to_walk)
@@ -171,7 +173,7 @@ pub fn plan(from: [Point], to: [Point], pins: [Pin] = [], options: Options = Opt
   (from_course, to_course) = (charted.from, charted.to)
   weave = interleave(from_course.times, to_course.times, stops)
 
-  // The lap begins at the first pin, or else wherever the search chose.
+  // The lap begins at the lowest pin, or else wherever the search chose.
   from_lap = if pins.is_empty() { from_walk.advanced(from_course.first) } else { from_walk }
   to_lap = if pins.is_empty() { to_walk.advanced(to_course.first) } else { to_walk }
   from_places = places_on(from_lap, weave.from, from_course, weave.times)

@@ -6,7 +6,7 @@ import ./walk { Stop, Walk, are_rising }
 pub fn stops_for(pins: [Pin], from: Walk, to: Walk) -> List<Stop> fails Problem {
   proved require not from.is_reversed
   proved require every pin in pins { is_within(pin, from, to) }
-  proved require if pins.first() is some(pin) { pin.from == from.first and pin.to == to.first }
+  proved require pins.is_empty() or pins.has(Pin { from: from.first, to: to.first })
   claim succeeds == can_all_be_kept(pins, to.is_reversed)
   claim never fails :no_corners(_)
   claim never fails :bad_corner(_, _)
@@ -20,7 +20,8 @@ pub fn stops_for(pins: [Pin], from: Walk, to: Walk) -> List<Stop> fails Problem 
     }
   }
 
-  first = pins.first() else return []
+  if pins.is_empty() { return [] }
+  first = Pin { from: from.first, to: to.first }
   proof seen_from_first(pins, from, to)
 
   sorted = pins.sorted_by(each => from.offset(each.from))
@@ -74,7 +75,7 @@ spec fn agree(a: Pin, b: Pin, from: Walk, to: Walk) -> Bool {
 // Once both outlines are cut open at one pin, it's enough to compare the others two at a time.
 proof fn seen_from_first(pins: [Pin], from: Walk, to: Walk) {
   require not from.is_reversed, every pin in pins { is_within(pin, from, to) }
-  require pins.size >= 1, pins[0].from == from.first, pins[0].to == to.first
+  require pins.has(Pin { from: from.first, to: to.first })
   claim can_all_be_kept(pins, to.is_reversed) == every a in pins {
     every b in pins { agree(a, b, from, to) }
   }
