@@ -17,7 +17,7 @@ fn letter_m() -> List<Point> { drawing("00 20 25 42 65 60 80 88 68 45 28 08") }
 fn letter_s() -> List<Point> { drawing("00 60 65 25 27 67 69 09 03 43 42 02") }
 
 // They all run counterclockwise.
-fn icons() -> List<List<Point>> {
+pub fn icons() -> List<List<Point>> {
   [
     letter_m(),
     letter_s(),
@@ -81,7 +81,7 @@ test "no letter or icon shrivels on the way to another" {
   for to in icons() { expect_no_shriveling(from, to, plan(from, to)) }
 }
 
-type IconNumber = Int where 0 <= it < 17
+pub type IconNumber = Int where 0 <= it < 17
 type Count = Int where 3 <= it <= 30
 type Shape = icon(IconNumber) | blob(Count, u64)
 

@@ -30,7 +30,7 @@ test "a badge stays in its box on the way to a circle, and back" {
 
 // Bends the arms of the thin U, which may have more corners after its own, until they point the
 // other way.
-fn flip(letter: [Point]) -> Plan {
+pub fn flip(letter: [Point]) -> Plan {
   flipped = thin_u().map(corner => vec2(corner.x, 24.0 - corner.y))
   plan(letter, flipped, pins_of([(0, 1), (1, 0), (4, 5), (5, 4)]))
 }
