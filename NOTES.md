@@ -2,7 +2,6 @@
 
 ## Open questions
 - **Which wins when an invisible coil has much of a shape's area, rule 8 or rule 10?** For now it's rule 8. If flaws are heavy or add over a tenth to a perimeter, and they change an end's area by over a fifth of the smaller end's, a frame also keeps the smaller end's area as mended. It may then reach past the limit. The alternative is to let it shrivel.
-- **May a shape twist to unwind a loop, if it keeps its area?** For now it may, if its lowest pin isn't at the loop. The bar (5,11) (19,11) (19,13) (5,13) (5.1,10.9) does on its way to a square, with corner 2 pinned. The alternative is to treat small visible loops as flaws.
 - **Should unlike shapes count as copies just because they're within the limit?** For now they do. So about one rounded polygon of 7 to 12 sides in 75 turns further than it need into another polygon, as with an octagon that makes a quarter turn into a circle. A lower limit would no longer cover a five-hundredth.
 
 ## Rules that must always hold
@@ -26,7 +25,7 @@
 - A frame that would have under four fifths of the smaller end's area is inflated to about that. So is one that's under four fifths as plump as the slimmer end, by area over the square of the perimeter. A part that's inside out counts against the area. Both rules go by the mended outlines, and by those that were given too, unless their flaws are heavy or add over a tenth to a perimeter.
 - If an end has no area on balance, as a line or an even figure of eight has none, every frame is brought within the limit on reach.
 - A frame that keeps its area, but pinches or crosses itself, hasn't shriveled.
-- A shape with several loops may twist.
+- A single loop is unwound where it is, whichever corners are pinned. A shape with several loops may twist.
 - The shape as a whole turns the short way round, so never by more than half a turn. Its turn is the mean of its edges' turns, by length, however much it bends.
 - A shape that's nearly symmetrical, but beyond README.md's limit, may still bend a little to save a long turn, unless `turn_cost` is 0. If there are flaws, it may bend a little more.
 - The limit on copies stops growing with the perimeter, so a finely toothed shape with visible slips may turn.

@@ -37,7 +37,7 @@ To see some morphs, run `stet build demo/main.stet -o tmp/demo && tmp/demo > tmp
 
 An outline is a list of one or more corners, whose last joins up with its first. It may run either way round and repeat corners. A frame can begin at any of its vertices, so find a corner by `matches`.
 
-`plan` refuses an empty outline, a coordinate that's NaN or beyond ±1e280, a pin on a corner that doesn't exist, two pins on one corner, and pins that would cross. To split a corner in two, list it twice and pin each copy.
+`plan` refuses an empty outline, a coordinate that's NaN or beyond ±1e280, a pin on a corner that doesn't exist, two pins on one corner, and pins that would cross. To split a corner in two, list it twice and pin each copy. The order of the pins never changes the morph.
 
 | Option | Default | Raise it to |
 |-|-|-|
@@ -58,7 +58,7 @@ Stray corners, back-steps, knots and jitter that are too small to see don't spoi
 
 **A flaw is a run of corners that stay within 0.21% of the perimeter of the first of them.** That covers anything within a thousandth of the perimeter of one spot. The limit is never more than a tenth of the distance from the outline's center to its farthest corner, which only matters once the perimeter is some 25 times the width. A run isn't a flaw if it's part of a finely sampled curve, which goes on beyond the limit without turning more than half a turn there.
 
-A loop that's clearly wider than the limit is part of the shape, and is unwound if the other outline doesn't have it, unless the two are copies. With no pins, one loop is unwound where it is. With pins, the lowest has to be at the loop, or the whole shape twists to unwind it. It can twist for several loops too.
+A loop that's clearly wider than the limit is part of the shape, and is unwound if the other outline doesn't have it, unless the two are copies. A single loop is unwound where it is, with any pins or none. If pinned outlines have a loop each, either one becomes the other or each is unwound where it is, whichever stretches and bends the shape less. A shape with several loops may twist.
 
 ## Copies and symmetry
 A shape that looks symmetrical turns into a copy of itself as little as the exact shape would, whatever the copy's size, angle, first corner or direction. So an icon that was exported with one or two decimals just grows, and doesn't spin.
@@ -68,7 +68,7 @@ A shape that looks symmetrical turns into a copy of itself as little as the exac
 Pins overrule this, and a `turn_cost` of 0 turns it off. A figure of eight that's even shows no direction, so list its copy the same way round. An outline that neither crosses nor touches itself runs the way it's drawn, however thin it is. A thin one that touches itself, even when mended, is walked the way that makes it a copy, and pins are judged that way too. Thin means that its area is at most 0.2% of the square of its perimeter. So about one flawed splinter in ten thousand turns inside out on the way to its mirror image. Nothing more is promised of the direction of a hairline that's narrower than its own jitter.
 
 ## How it works
-1. Each outline's flaws are straightened out (flaws.stet).
+1. Each outline's flaws are straightened out (flaws.stet). If there are pins, a loop's whole turn is taken off at its tip (loops.stet).
 2. It's then cut into short pieces, at its most telling corners and along its long edges (track.stet).
 3. For each starting alignment, dynamic programming pairs the pieces at the least cost (pairing.stet). The best alignment is then polished (alignment.stet).
 4. If the outlines are copies (symmetry.stet, overlay.stet), and that alignment turns or strains the shape more than it need, the corners that lie on each other are matched instead (course.stet).
@@ -104,7 +104,7 @@ Nothing is proved of the frames in between but their number of vertices.
 - On drawn sketches, with any options and up to two pins, the center moves at an even rate, the shape never jumps, and its edges make at most half a turn on average. That leaves out the flip of an edge whose ends pass each other as a tangle closes.
 - Letters, icons and random outlines that don't cross themselves keep three quarters of the smaller end's area, with any options and up to two pins. So do hairlines, and outlines that cross themselves but have an area over 0.21% of the square of their perimeter. Of a line, it's only tested that the area as a whole doesn't turn inside out.
 - Shuffling or repeating the pins changes neither the matches nor the frames.
-- A small loop on a regular polygon is unwound where it is.
+- A small loop on a regular polygon is unwound where it is. So is one at either end or both of an icon that's pinned to itself at any of its corners.
 - A turned copy is reached by turning, and a bar bends into a horseshoe.
 - Icons with drawn flaws, at either end or both, neither shrivel nor turn inside out, and keep their shape on the way to themselves.
 - A knot doesn't give a thin outline a loop, and flaws don't make a sketch jump.

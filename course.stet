@@ -3,6 +3,7 @@
 import math { tau }
 import ./alignment { Weights, align }
 import ./geometry { mix }
+import ./loops { unwound, ways_to_unwind }
 import ./morph { Fraction }
 import ./outline { Outline, negligible }
 import ./overlay { Overlay, Pair }
@@ -39,9 +40,9 @@ pub fn chart(
 ) -> Chart {
   claim result.from.times.size == from.size() and result.to.times.size == to.size()
 
-  pinned = stops.map(stop => Pair { from: stop.from, to: stop.to })
-  searched = search(from, to, pinned, weights, detail, blur)
-  if not stops.is_empty() or weights.turn_cost == 0.0 { return searched }
+  if not stops.is_empty() { return match_pinned(from, to, stops, weights, detail, blur) }
+  searched = search(from, to, [], weights, detail, blur)
+  if weights.turn_cost == 0.0 { return searched }
 
   // The search's own match stands if it turns no further, and hardly strains the shape but to save
   // turning.
@@ -53,6 +54,29 @@ pub fn chart(
   }
 
   Chart { ..search(from, to, pairs, weights, detail, blur), turn, is_copy: true }
+}
+
+// The search unwinds loops at its seam, which pins hold in place. So they're unwound beforehand.
+fn match_pinned(
+  from: Outline,
+  to: Outline,
+  stops: [Stop],
+  weights: Weights,
+  detail: Size,
+  blur: F64,
+) -> Chart {
+  claim result.from.times.size == from.size() and result.to.times.size == to.size()
+
+  pinned = stops.map(stop => Pair { from: stop.from, to: stop.to })
+  var best: Chart? = none
+  for (from_turns, to_turns) in ways_to_unwind(from, to) {
+    start = unwound(from, from_turns) else continue
+    finish = unwound(to, to_turns) else continue
+    found = search(start, finish, pinned, weights, detail, blur)
+    if found.strain + slight_strain < (best?.strain else F64.infinity()) { best = found }
+  }
+
+  best else search(from, to, pinned, weights, detail, blur)
 }
 
 // Searches for the best match that keeps the fixed pairs.

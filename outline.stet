@@ -28,6 +28,10 @@ pub fn Winding.sign(self) -> F64 {
   if self is :counterclockwise { 1.0 } else { -1.0 }
 }
 
+// The edges at the positions `first` and `last` meet, and `tip` is a corner between them. `turns`
+// is 1 if the loop runs counterclockwise, and -1 if it runs clockwise.
+pub data Loop { first: Int, tip: Int, last: Int, turns: Int }
+
 pub type Outline {
   pub readonly corners: List<Point>,
   pub readonly perimeter: F64,
@@ -37,6 +41,8 @@ pub type Outline {
   // them.
   headings: List<F64>,
   total_turn: F64,
+  // A loop whose whole turn has been taken off the headings.
+  unwound: Loop? = none,
 } where corners.size >= 1 and distances.size == corners.size and headings.size == corners.size
 
 // `winding` and `unseen` only settle which way the outline turns at hairpins. `unseen` is the
@@ -103,6 +109,52 @@ pub fn Outline.position_at(self, distance: F64) -> Int {
 
 pub fn Outline.heading(self, position: Int) -> F64 {
   @headings[position.floor_mod(@size())] + F64(position.floor_div(@size())) * @total_turn
+}
+
+// Returns the positions of some corners, from `first` round to the same again. Each step goes to
+// the last corner within a stride, or else along one longer edge. The slack keeps rounding from
+// giving two copies different steps.
+pub fn Outline.lap(self, first: Int, stride: F64) -> List<Int> {
+  var positions = List<Int>(), position = first
+  while position < first + @size() {
+    positions.push(position)
+    here = @distance(position) + negligible
+    position = max(@position_at(here + stride) - 1, @position_at(here))
+  }
+
+  positions.push(first + @size())
+  positions
+}
+
+// Returns the number of whole turns that a lap makes, counterclockwise.
+pub fn Outline.whole_turns(self) -> Int {
+  (@total_turn / tau).round().to_int() else panic("turns are finite")
+}
+
+// Returns the same outline, but turning the other way at a loop's tip, which cancels the loop.
+pub fn Outline.unwinding(self, unwound: Loop) -> Outline {
+  var headings = copy @headings
+  for edit heading in headings[unwound.tip.floor_mod(@size())..] {
+    heading -= tau * F64(unwound.turns)
+  }
+
+  Outline { ..self, headings, total_turn: tau * F64(@whole_turns() - unwound.turns), unwound }
+}
+
+// Returns the outline with headings that go straight into its unwound loop and straight out, and
+// only turn at one corner. That's a pinned one if the loop has any, and otherwise its tip. The
+// result is none if no loop was unwound.
+pub fn Outline.smoothed(self, pinned: [Int]) -> Outline? {
+  Loop { first, tip, last, .. } = try @unwound
+  up_to_last = pinned.map(position => last - (last - position).floor_mod(@size()))
+  corner = up_to_last.first_where(position => position > first) else tip
+  var headings = copy @headings
+  for position in first + 1..last {
+    straight = @heading(if position < corner { first } else { last })
+    headings[position.floor_mod(@size())] += straight - @heading(position)
+  }
+
+  Outline { ..self, headings }
 }
 
 // Returns the way that an outline runs round its area, or none if it has no area on balance, as

@@ -8,7 +8,7 @@ import ./crossing { touches_itself }
 import ./flaws { mend }
 import ./geometry { Point, balance, nearest_on, reach_of, wrap_angle }
 import ./morph { runs_clockwise, shows_its_direction }
-import ./outline { Outline, negligible, relative_area, winding_of }
+import ./outline { Outline, relative_area, winding_of }
 import ./overlay { Overlay, Pair, overlay }
 
 // A corner may be out of place by this share of the perimeter.
@@ -205,17 +205,8 @@ fn Figure.highest(self, start: F64, end: F64, height: fn(Int) -> F64) -> Int? {
 // Some of a figure's corners, from one of them round to the same again.
 data Lap { positions: List<Int>, corners: List<Point> }
 
-// Each step goes to the last corner within a stride, or else along one longer edge. The slack keeps
-// rounding from giving two copies different steps.
 fn Figure.lap(self, first: Int, stride: F64) -> Lap {
-  var positions = List<Int>(), position = first
-  while position < first + @outline.size() {
-    positions.push(position)
-    here = @outline.distance(position) + negligible
-    position = max(@outline.position_at(here + stride) - 1, @outline.position_at(here))
-  }
-
-  positions.push(first + @outline.size())
+  positions = @outline.lap(first, stride)
   Lap { positions, corners: positions.map(each => @corner(each)) }
 }
 

@@ -48,9 +48,16 @@ pub fn Track.new(outline: Outline, fixed: [Int], detail: Size, blur: F64 = 0.0) 
     })
   }
 
-  var pieces = List.filled_by(2 * size, k => piece_between(outline, stations[k], stations[k + 1]))
+  // A loop that's to be unwound has no creases, or they'd outweigh the shape's own corners.
+  var pieces = pieces_of(outline, stations)
+  smooth = if outline.smoothed(fixed) is some(plain) {
+    pieces_of(plain, stations)
+  } else {
+    copy pieces
+  }
+
   for k in 0..size {
-    crease = pieces[size + k].heading - pieces[size + k - 1].heading
+    crease = smooth[size + k].heading - smooth[size + k - 1].heading
     (pieces[k].crease, pieces[size + k].crease) = (crease, crease)
   }
 
@@ -130,6 +137,10 @@ fn add_stations(edit stations: List<Station>, outline: Outline, span: Span, blur
     while outline.distance(next_corner) < distance { next_corner += 1 }
     stations.push(Station { distance, next_corner, is_corner: false })
   }
+}
+
+fn pieces_of(outline: Outline, stations: [Station]) -> List<Piece> {
+  List.filled_by(stations.size - 1, k => piece_between(outline, stations[k], stations[k + 1]))
 }
 
 // Returns a straight piece with the length and the mean heading of the outline between two
