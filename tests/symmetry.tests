@@ -278,3 +278,42 @@ test "a circle or an oval doesn't spin, wherever its corners lie on it" (
   // A corner may slide as far as its neighbor, and each fit may be out by a few degrees more.
   expect spin(found).abs() <= tau / F64(min(from_count, to_count)) + F64(10.0).to_radians()
 }
+
+// Returns the shape's turn in degrees, which is the mean of its edges' turns, by length.
+fn mean_turn(found: Plan) -> F64 {
+  frames = frames_of(found)
+  (first, last) = (perimeter(frames[0]), perimeter(frames[20]))
+  var turn = 0.0
+  for k in 0..found.size() {
+    sides = frames.map(frame => frame[(k + 1) % frame.size] - frame[k])
+    weight = (sides[0].length() / first + sides[20].length() / last) / 2.0
+    seen = sides.filter(side => side.length() > 1e-9)
+    for j in 1..seen.size {
+      turn += weight * seen[j - 1].cross(seen[j]).atan2(seen[j - 1].dot(seen[j]))
+    }
+  }
+
+  turn.to_degrees()
+}
+
+fn expect_turn_within(degrees: F64, a: [Point], b: [Point]) {
+  for found in [plan(a, b), plan(b, a)] { expect mean_turn(found).abs() <= degrees }
+}
+
+fn tenths(pairs: [(Int, Int)]) -> List<Point> { points(pairs).map(corner => corner / 10.0) }
+
+test "a rounded octagon doesn't spin into a polygon of 14 sides" {
+  octagon = tenths([(120, 40), (177, 63), (200, 120), (177, 177)])
+    + tenths([(120, 200), (63, 177), (40, 120), (63, 63)])
+  other = tenths([(120, 40), (155, 48), (183, 70), (198, 102), (198, 138), (183, 170), (155, 192)])
+    + tenths([(120, 200), (85, 192), (57, 170), (42, 138), (42, 102), (57, 70), (85, 48)])
+  expect_turn_within(32.5, octagon, other)
+}
+
+test "a rounded polygon of 9 sides doesn't spin into one of 11" {
+  nine = tenths([(120, 60), (159, 74), (179, 110), (172, 150), (141, 176)])
+    + tenths([(99, 176), (68, 150), (61, 110), (81, 74)])
+  eleven = tenths([(137, 62), (165, 81), (179, 111), (175, 145), (152, 170), (120, 180)])
+    + tenths([(88, 170), (65, 145), (61, 111), (75, 81), (103, 62)])
+  expect_turn_within(30.0, nine, eleven)
+}
