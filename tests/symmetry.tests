@@ -317,3 +317,35 @@ test "a rounded polygon of 9 sides doesn't spin into one of 11" {
     + tenths([(88, 170), (65, 145), (61, 111), (75, 81), (103, 62)])
   expect_turn_within(30.0, nine, eleven)
 }
+
+test "rounded polygons that aren't within the limit on copies don't spin either" {
+  nine = tenths([(168, 156), (134, 178), (93, 174), (65, 144)])
+    + tenths([(63, 103), (87, 70), (127, 60), (164, 79), (180, 117)])
+  octagon = tenths([(174, 76), (189, 127), (164, 174), (113, 189)])
+    + tenths([(66, 164), (51, 113), (76, 66), (127, 51)])
+  expect_turn_within(32.5, nine, octagon)
+}
+
+// Its radius is from 6 to 12, and is usually small, since rounding then matters most.
+fn rounded_polygon(sides: Size, places: Int, edit rng: Rng) -> List<Point> {
+  radius = 6.0 + 6.0 * rng.float().powi(3)
+  rounded(turned(polygon(sides), tau * rng.float()).map(corner => corner * radius + 12.0), places)
+}
+
+// Polygons with a few sides are about as far from each other as the limit on copies.
+type FewSides = Int where 7 <= it <= 14
+type Sides = Int where 3 <= it <= 64
+
+test "one rounded polygon turns into another by at most half a side and 10 degrees" (
+  few: [FewSides; 2],
+  others: [Sides; 2],
+  seed: u64,
+) {
+  set_time_limit(120s)
+  var rng = random.new(seed)
+  for (a, b) in [(8, few[0]), (few[0], few[1]), (few[1], others[0]), (others[0], others[1])] {
+    places = [1, 1, 1, 2, 12][rng.below(5)]
+    from = rounded_polygon(a, places, edit rng)
+    expect_turn_within(180.0 / F64(min(a, b)) + 10.0, from, rounded_polygon(b, places, edit rng))
+  }
+}
