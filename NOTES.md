@@ -2,7 +2,6 @@
 
 ## Open questions
 - **Which wins when an invisible coil has much of a shape's area, rule 8 or rule 10?** For now it's rule 8. If flaws are heavy or add over a tenth to a perimeter, and they change an end's area by over a fifth of the smaller end's, a frame also keeps the smaller end's area as mended. It may then reach past the limit. The alternative is to let it shrivel.
-- **Should unlike shapes count as copies just because they're within the limit?** For now they do. So about one rounded polygon of 7 to 12 sides in 75 turns further than it need into another polygon, as with an octagon that makes a quarter turn into a circle. A lower limit would no longer cover a five-hundredth.
 
 ## Rules that must always hold
 1. Every corner that I gave, stray or not, appears exactly at the start or finish, in order.

@@ -20,10 +20,11 @@ pub data Weights { stretch_cost: F64, crease_cost: F64, turn_cost: F64 }
 pub data Alignment { from_start: Size, to_start: Size, steps: List<Step> }
 
 // Returns the best alignment that's found. It matches the tracks' fixed stations with each other.
-pub fn align(from: Track, to: Track, weights: Weights) -> Alignment {
+// If there are none, it passes over any alignment that turns by more than `most_turn`.
+pub fn align(from: Track, to: Track, weights: Weights, most_turn: F64? = none) -> Alignment {
   require from.fixed.size == to.fixed.size
 
-  search = Search { from, to, weights }
+  search = Search { from, to, weights, most_turn }
   best = if from.fixed.is_empty() { search.best_free() } else { search.best_pinned() }
 
   // The seam stays where it unwinds a loop. Otherwise it goes where two corners meet, so that it
@@ -32,7 +33,7 @@ pub fn align(from: Track, to: Track, weights: Weights) -> Alignment {
   search.evened(search.restarted(best, search.joints(best).first() else 0))
 }
 
-type Search { from: read Track, to: read Track, weights: Weights }
+type Search { from: read Track, to: read Track, weights: Weights, most_turn: F64? = none }
 
 data Scored { alignment: Alignment, score: F64 }
 
@@ -109,9 +110,11 @@ fn Search.try_to_beat(self, edit best: Scored, rough: Alignment, turn: F64) -> B
     (i, j) = (i + section.from, j + section.to)
   }
 
-  // What the guess at the turn was out by was counted as bending, so it's taken back.
   alignment = Alignment { ..rough, steps }
   true_turn = alignment.mean_turn(@from, @to)
+  if @most_turn is some(most) and wrap_angle(true_turn).abs() > most { return false }
+
+  // What the guess at the turn was out by was counted as bending, so it's taken back.
   score = (cost - (true_turn - turn).powi(2) + @floor()) * @handicap(true_turn)
   is_better = score < best.score - least_saving
   if is_better { best = Scored { alignment, score } }

@@ -2,12 +2,12 @@
 // time k to time k + 1, and goes at an even speed.
 import math { tau }
 import ./alignment { Weights, align }
-import ./geometry { mix }
+import ./geometry { mix, wrap_angle }
 import ./loops { unwound, ways_to_unwind }
 import ./morph { Fraction }
 import ./outline { Outline, negligible }
 import ./overlay { Overlay, Pair }
-import ./symmetry { likeness }
+import ./symmetry { likeness, shorter_turn }
 import ./track { Track }
 import ./walk { Stop }
 
@@ -29,6 +29,9 @@ pub data Chart { from: Course, to: Course, turn: F64, strain: F64, is_copy: Bool
 // A match that costs no more than this doesn't visibly stretch or bend.
 const slight_strain = 0.001
 
+// This many samples in a lap find its turn to within a degree.
+const turn_samples = 1000
+
 // Finds the best match between two outlines, and returns the course of each.
 pub fn chart(
   from: Outline,
@@ -41,19 +44,29 @@ pub fn chart(
   claim result.from.times.size == from.size() and result.to.times.size == to.size()
 
   if not stops.is_empty() { return match_pinned(from, to, stops, weights, detail, blur) }
-  searched = search(from, to, [], weights, detail, blur)
-  if weights.turn_cost == 0.0 { return searched }
+  var best = search(from, to, [], weights, detail, blur)
+  if weights.turn_cost == 0.0 { return best }
 
-  // The search's own match stands if it turns no further, and hardly strains the shape but to save
-  // turning.
-  Overlay { turn, misfit, pairs } = likeness(from, to) else return searched
-  saved = turn.abs() - searched.turn.abs()
-  if saved >= -misfit - negligible
-      and searched.strain <= slight_strain + weights.turn_cost * max(saved, 0.0) {
-    return searched
+  if likeness(from, to) is some(fit) {
+    if not best.is_as_good_as(fit, weights) {
+      matched = search(from, to, fit.pairs, weights, detail, blur)
+      best = Chart { ..matched, turn: fit.turn, is_copy: true }
+    }
+
+    if fit.pairs_most_corners() { return best }
   }
 
-  Chart { ..search(from, to, pairs, weights, detail, blur), turn, is_copy: true }
+  // Slips can make two unlike shapes match best a long way round, in a fit or in the search.
+  most_turn = shorter_turn(from, to, wrap_angle(best.mean_turn())) else return best
+  search(from, to, [], weights, detail, blur, most_turn)
+}
+
+// The search's own match stands if it turns no further than the fit, and hardly strains the shape
+// but to save turning.
+fn Chart.is_as_good_as(self, fit: Overlay, weights: Weights) -> Bool {
+  saved = fit.turn.abs() - @turn.abs()
+  saved >= -fit.misfit - negligible
+    and @strain <= slight_strain + weights.turn_cost * max(saved, 0.0)
 }
 
 // The search unwinds loops at its seam, which pins hold in place. So they're unwound beforehand.
@@ -87,12 +100,13 @@ fn search(
   weights: Weights,
   detail: Size,
   blur: F64,
+  most_turn: F64? = none,
 ) -> Chart {
   claim result.from.times.size == from.size() and result.to.times.size == to.size()
 
   from_track = Track.new(from, fixed.map(pair => pair.from), detail, blur)
   to_track = Track.new(to, fixed.map(pair => pair.to), detail, blur)
-  found = align(from_track, to_track, weights)
+  found = align(from_track, to_track, weights, most_turn)
   from_course = Course.new(from, from_track, found.from_start, found.steps.map(step => step.from))
   var to_course = Course.new(to, to_track, found.to_start, found.steps.map(step => step.to))
 
@@ -107,6 +121,23 @@ fn search(
 // only one copy has are too small to see, so they aren't unwound.
 pub fn Chart.last_heading(self, from: F64, to: F64) -> F64 {
   if @is_copy { to - tau * ((to - from - @turn) / tau).round() } else { to }
+}
+
+// Returns the mean of the edges' turns. Where corners slide, that can be well beyond the turn that
+// lays one outline on the other.
+fn Chart.mean_turn(self) -> F64 {
+  var turn = 0.0
+  for step in 0..@from.distances.size - 1 {
+    length = (@from.step_length(step) + @to.step_length(step)) / 2.0
+    count = (length * F64(turn_samples)).ceil().to_int() else panic("a share is at most 1")
+    for k in 0..count {
+      time = F64(step) + (F64(k) + 0.5) / F64(count)
+      first = @from.heading_at(time)
+      turn += (@last_heading(first, @to.heading_at(time)) - first) * length / F64(count)
+    }
+  }
+
+  turn
 }
 
 // `strides` has the number of pieces in each step, and makes one lap from the station `start`.
@@ -131,11 +162,21 @@ pub fn Course.heading(self, offset: Int) -> F64 { @outline.heading(@first + offs
 // Returns how far along an edge the outline is at a time. The edge is counted from the first
 // corner.
 pub fn Course.along(self, offset: Int, time: F64) -> Fraction {
+  (start, end) = (@outline.distance(@first + offset), @outline.distance(@first + offset + 1))
+  share(@distance_at(time), start, end)
+}
+
+fn Course.step_length(self, step: Int) -> F64 { @distances[step + 1] - @distances[step] }
+
+fn Course.heading_at(self, time: F64) -> F64 {
+  @heading(@outline.position_at(@distance_at(time)) - 1 - @first)
+}
+
+fn Course.distance_at(self, time: F64) -> F64 {
   // The end of the lap belongs to the last step.
   step = min(time.floor().to_int() else panic("times are finite"), @distances.size - 2)
   (start, end) = (@distances[step], @distances[step + 1])
-  distance = min(mix(start, end, time - F64(step)), end)
-  share(distance, @outline.distance(@first + offset), @outline.distance(@first + offset + 1))
+  min(mix(start, end, time - F64(step)), end)
 }
 
 // Returns how far a distance is from `start` to `end`. Rounding can put it just outside them.

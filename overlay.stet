@@ -9,7 +9,11 @@ const most_rounds = 5
 pub data Pair { from: Int, to: Int }
 
 // `misfit` is the typical distance between the outlines, once the first has made the turn.
-pub data Overlay { turn: F64, misfit: F64, pairs: List<Pair> }
+// `unpaired` counts the corners that lie on no corner of the other outline.
+pub data Overlay { turn: F64, misfit: F64, pairs: List<Pair>, unpaired: Int }
+
+// Unlike shapes can be within the limit of each other, but few of their corners then coincide.
+pub fn Overlay.pairs_most_corners(self) -> Bool { @pairs.size > 2 * @unpaired }
 
 // Moves, scales and turns `from` to fit `to`, and returns none unless that leaves them within
 // `limit` of each other all the way round. Both are about the same size, are centered on the
@@ -30,8 +34,9 @@ pub fn overlay(from: [Point], to: [Point], limit: F64) -> Overlay? {
 
     squares = links.map(link => (motion.of(link.from) - link.to).length_squared())
     if not squares.all(square => square <= limit * limit) { break }
-    misfit = ((squares.sum() + toll(limit) * F64(links.size - pairs.size)) / F64(links.size)).sqrt()
-    return Overlay { turn: spin.y.atan2(spin.x), misfit, pairs }
+    unpaired = links.size - pairs.size
+    misfit = ((squares.sum() + toll(limit) * F64(unpaired)) / F64(links.size)).sqrt()
+    return Overlay { turn: spin.y.atan2(spin.x), misfit, pairs, unpaired }
   }
 
   none

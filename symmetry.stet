@@ -28,6 +28,9 @@ const share_of_radius = 0.25
 // than the limit. So the turn from one fit to another may be out by this many times the limit.
 const turn_slack = 3.0
 
+// Unlike shapes may turn this much further than their symmetry requires, which is 8 degrees.
+const spare_turn = tau / 45.0
+
 // A hairline fits about as well either way round, so just missing the limit one way shows nothing.
 const near_miss = 1.25
 
@@ -51,18 +54,44 @@ pub fn likeness(from_outline: Outline, to_outline: Outline, leeway: F64 = 1.0) -
   Overlay { ..back, turn: -back.turn, pairs }
 }
 
-// Lays a landmark of `from` on the corners of `to`, which should be the one with more of them.
+// Returns how far one outline need turn into another, if both are symmetrical and that makes it
+// less than `turn`.
+pub fn shorter_turn(from: Outline, to: Outline, turn: F64) -> F64? {
+  if from.is_point() or to.is_point() or turn.abs() <= spare_turn { return none }
+
+  // The simpler outline is quicker to try, and usually settles it.
+  simpler = if from.size() <= to.size() { from } else { to }
+  finer = if from.size() <= to.size() { to } else { from }
+  first = least_turn_like(turn, simpler) + spare_turn
+  if first >= turn.abs() { return none }
+  both = max(first, least_turn_like(turn, finer) + spare_turn)
+  if both < turn.abs() { both } else { none }
+}
+
+// Returns the size of the least turn that leaves an outline looking as it does after `turn`.
+fn least_turn_like(turn: F64, outline: Outline) -> F64 {
+  figure = Figure.new(outline)
+  limit = figure.limit()
+  fits =
+    fits_of(figure, figure, limit).map(fit => Overlay { ..fit, turn: wrap_angle(fit.turn + turn) })
+  (least_turn(fits, figure.slack(limit))?.turn else turn).abs()
+}
+
 fn least_overlay(from: Figure, to: Figure, leeway: F64) -> Overlay? {
-  limit = leeway * min(share_of_perimeter * max(from.perimeter(), to.perimeter()), share_of_radius)
-  landmark = from.landmark(0.0, 1.0) else panic("an outline has a corner")
-  from_lap = from.lap(landmark, coarse_stride)
-  fits = to.starts(from.corner(landmark), limit)
-    .filter_map(start => from_lap.laid_on(to.lap(start, coarse_stride), limit))
-  chosen = try least_turn(fits, turn_slack * limit + to.untried_turn(limit))
+  limit = leeway * max(from.limit(), to.limit())
+  chosen = try least_turn(fits_of(from, to, limit), to.slack(limit))
 
   // The start was forced, so the fine fit begins halfway round, where the match was free.
   halfway = chosen.pairs[chosen.pairs.size / 2]
   from.lap(halfway.from, fine_stride).laid_on(to.lap(halfway.to, fine_stride), limit) else chosen
+}
+
+// Lays a landmark of `from` on the corners of `to`, which should be the one with more of them.
+fn fits_of(from: Figure, to: Figure, limit: F64) -> List<Overlay> {
+  landmark = from.landmark(0.0, 1.0) else panic("an outline has a corner")
+  from_lap = from.lap(landmark, coarse_stride)
+  to.starts(from.corner(landmark), limit)
+    .filter_map(start => from_lap.laid_on(to.lap(start, coarse_stride), limit))
 }
 
 // A smooth shape still fits when it's turned a little short, but would bend if it stopped there. So
@@ -156,6 +185,12 @@ fn Figure.new(outline: Outline) -> Figure {
 fn Figure.perimeter(self) -> F64 { @outline.perimeter / @radius }
 
 fn Figure.corner(self, position: Int) -> Point { (@outline.corner(position) - @center) / @radius }
+
+// Returns how far a copy may stray from the figure.
+fn Figure.limit(self) -> F64 { min(share_of_perimeter * @perimeter(), share_of_radius) }
+
+// Returns how far the nearest fit can be from a turn at which the figure is symmetrical.
+fn Figure.slack(self, limit: F64) -> F64 { turn_slack * limit + @untried_turn(limit) }
 
 // A figure that's within `limit` of a circle fits at every turn, but is only tried at its corners.
 // Returns how far that can be from a given turn, or 0 if the figure isn't round.
