@@ -27,6 +27,8 @@ pub fn ways_to_unwind(from: Outline, to: Outline) -> List<(Int, Int)> {
 // Returns the outline with the turn of its shortest loop taken off at that loop's tip, or none if
 // it has no loop. `turns` is 1 for a counterclockwise loop, and -1 for a clockwise one.
 pub fn unwound(outline: Outline, turns: Int) -> Outline? {
+  claim if result is some(changed) { changed.size() == outline.size() }
+
   if turns == 0 { return outline }
   (first, last) = try shortest_loop(outline, F64(turns))
 
