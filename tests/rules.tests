@@ -48,7 +48,10 @@ data Excess { reach: F64, area: F64 }
 fn excess_of(frame: [Point], start: [Point], finish: [Point]) -> Excess {
   unit = perimeter(start) + perimeter(finish)
   (own, first, last) = (in_units(frame, unit), in_units(start, unit), in_units(finish, unit))
-  sign = if area(first) + area(last) < 0.0 { -1.0 } else { 1.0 }
+
+  // Ends with no area on balance don't show which side is the inside.
+  both = area(first) + area(last)
+  sign = if (if both.abs() > 1e-9 { both } else { area(own) }) < 0.0 { -1.0 } else { 1.0 }
   Excess {
     reach: reach_of(own) - 1.1 * max(reach_of(first), reach_of(last)),
     area: sign * area(own) - min(sign * area(first), sign * area(last)),
