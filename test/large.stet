@@ -6,6 +6,9 @@ import random
 
 const count = 1_000_000
 
+// Both flowers reach 1.3 from the origin.
+const most_reach = 1.1 * 1.3
+
 fn flower(petals: F64) -> List<Point> {
   List.filled_by(count, k => {
     angle = tau * F64(k) / F64(count)
@@ -41,9 +44,10 @@ fn main() -> u8 {
     Console.print("{pin_count} pins: {halfway.size} vertices in {Clock.monotonic() - began}")
 
     // Neither flower comes within 0.7 of its center. Petals that unbend may reach out farther.
-    is_full = halfway.all(vertex => vertex.length() >= 0.7)
-    if not is_full
-        or not perimeter(halfway).is_near((perimeter(from) + perimeter(to)) / 2.0, 1e-9) {
+    is_full = halfway.all(vertex => 0.7 <= vertex.length() <= most_reach + 1e-9)
+    is_at_limit = halfway.any(vertex => vertex.length() >= most_reach - 1e-9)
+    shortfall = (perimeter(from) + perimeter(to)) / 2.0 - perimeter(halfway)
+    if not is_full or not (shortfall.abs() <= 1e-9 or (shortfall > 0.0 and is_at_limit)) {
       Log.line("the halfway frame has lost its shape")
       return 1
     }
