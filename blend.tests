@@ -1,5 +1,5 @@
 import math { pi }
-import ./shapes { area, difference, direction, distance, perimeter, points, rectangle }
+import ./shapes { area, difference, direction, distance, perimeter, points, rectangle, relisted }
 
 fn upright(width: Int, height: Int) -> Pose {
   Pose.new(rectangle(width, height), [0.0, pi / 2.0, pi, 1.5 * pi], :counterclockwise)
@@ -45,6 +45,15 @@ test "a frame that had to be closed still has the blended perimeter" {
   corners = points([(0, 0), (8, 0), (0, 6), (0, 6)])
   triangle = Pose.new(corners, [0.0, F64(6.0).atan2(-8.0), 1.25 * pi, 1.5 * pi], :counterclockwise)
   expect perimeter(between(upright(1, 5), triangle, 0.5)).is_near(18.0, 1e-12)
+}
+
+test "headings that cancel out into a straight line don't make a frame collapse or jump" {
+  eight = points([(3, 1), (2, 0), (3, 0), (2, 1)])
+  start = Pose.new(eight, [-0.75 * pi, 0.0, 0.75 * pi, 0.0], :counterclockwise)
+  finish = Pose.new(relisted(eight, 2), [0.75 * pi, 0.0, -0.75 * pi, 0.0], :counterclockwise)
+  for fraction in [0.499, 0.501] {
+    expect difference(between(start, finish, fraction), between(start, finish, 0.5)) < 0.025
+  }
 }
 
 test "inflating adds the area that's asked for, however the outline runs or crosses itself" {
