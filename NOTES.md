@@ -27,6 +27,7 @@
 - A single loop is unwound where it is, whichever corners are pinned. A shape with several loops may twist.
 - The shape as a whole turns the short way round, so never by more than half a turn. Its turn is the mean of its edges' turns, by length, however much it bends.
 - A shape that's nearly symmetrical, but beyond README.md's limit, may still bend a little to save a long turn, unless `turn_cost` is 0. If there are flaws, it may bend a little more.
+- Two unlike shapes that are both symmetrical, by the limit on copies, turn at most about 8 degrees further than the coarser symmetry requires. Pins overrule that, and a `turn_cost` of 0 turns it off.
 - The limit on copies stops growing with the perimeter, so a finely toothed shape with visible slips may turn.
 - An outline that's all in one place is a point. The other shape grows from it, or shrinks to it, without bending.
 - An outline with no area on balance, such as a line or an even figure of eight, is walked as it's listed. So is a figure of eight that's even but for its flaws.

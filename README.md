@@ -65,7 +65,7 @@ A shape that looks symmetrical turns into a copy of itself as little as the exac
 
 **Two outlines are copies if they stay within 0.9% of the perimeter of each other, all the way round, once one is moved, scaled and turned to fit the other best.** If they also fit at evenly spaced turns from there, the shape is symmetrical, and makes the least of those turns. That covers corners that are each within a five-hundredth of the perimeter of their exact places, with flaws or without. The limit is never more than a quarter of the distance from the outline's center to its farthest corner. That begins to matter once the perimeter is some 14 times the width, and no longer covers a five-hundredth beyond some 25 times. So a finely toothed shape with visible slips may turn. From some 8 times the width, a five-hundredth can be as wide as a tooth, and the shape may turn by a tooth or two.
 
-**With no pins and the default options, one regular polygon turns into another by at most half the angle between the corners of the one with fewer, plus 10 degrees.** That covers radii of 6 to 12, rounded to one decimal or more. Any two unlike shapes that are both symmetrical are kept from spinning in the same way.
+**With no pins and the default options, one regular polygon turns into another by at most half the angle between the corners of the one with fewer, plus 10 degrees.** That covers radii of 6 to 12, rounded to one decimal or more.
 
 Pins overrule all this, and a `turn_cost` of 0 turns it off. A figure of eight that's even shows no direction, so list its copy the same way round. An outline that neither crosses nor touches itself runs the way it's drawn, however thin it is. A thin one that touches itself, even when mended, is walked the way that makes it a copy, and pins are judged that way too. Thin means that its area is at most 0.2% of the square of its perimeter. So about one flawed splinter in ten thousand turns inside out on the way to its mirror image. Nothing more is promised of the direction of a hairline that's narrower than its own jitter.
 
@@ -77,7 +77,7 @@ Pins overrule all this, and a `turn_cost` of 0 turns it off. A figure of eight t
 5. Both outlines are walked together, which gives a vertex for each corner (walk.stet).
 6. A frame blends each edge's length and heading, shares out the gap that's left, is inflated if it has lost over a fifth of the smaller end's area, gets its flaws back, and is scaled to the blended perimeter, or less if it would reach too far (blend.stet).
 
-A plan takes a few milliseconds for a few dozen corners, up to a quarter of a second for a thousand, and about a second for a million, or several if they're all teeth. A frame takes about 30 ns a vertex, three or four times that with flaws, and more if it has to be inflated. Raising `detail` is costly: hard cases took 3 seconds at 256, and 50 at 512.
+A plan takes a few milliseconds for a few dozen corners, up to a quarter of a second for a thousand, and about a second for a million, or several if they're all teeth. A frame takes about 30 ns a vertex, three or four times that with flaws, and more if it has to be inflated or made smaller. Raising `detail` is costly: hard cases took 3 seconds at 256, and 50 at 512.
 
 The search doesn't promise the best of all possible matches, and only a frame's area as a whole is kept, so it may pinch or cross itself. Pins can steer a morph that does.
 
@@ -102,7 +102,7 @@ The proofs stop short of these, which are only tested:
 ## What's only tested
 Nothing is proved of the frames in between but their number of vertices.
 - Every frame closes, and the blended frames lead smoothly to the exact ones at the ends.
-- No frame passes the limit on reach, unless it has no more area than the smaller end. A frame has the blended perimeter unless it was made smaller, and is made no smaller than that rule asks.
+- On sketches, icons and stars, with drawn flaws or pins, no frame passes the limit on reach, unless it has no more area than the smaller end. A frame has the blended perimeter unless it was made smaller, and is made no smaller than that rule asks.
 - On drawn sketches, with any options and up to two pins, the center moves at an even rate, the shape never jumps, and its edges make at most half a turn on average. That leaves out the flip of an edge whose ends pass each other as a tangle closes.
 - Letters, icons and random outlines that don't cross themselves keep three quarters of the smaller end's area, with any options and up to two pins. So do hairlines, and outlines that cross themselves but have an area over 0.21% of the square of their perimeter. Of a line, it's only tested that the area as a whole doesn't turn inside out.
 - Shuffling or repeating the pins changes neither the matches nor the frames.
