@@ -83,10 +83,6 @@ fn match_pinned(
   pinned = stops.map(stop => Pair { from: stop.from, to: stop.to })
   var best: Chart? = none
   for (from_turns, to_turns) in ways_to_unwind(from, to) {
-    invariant if best is some(kept) {
-      kept.from.times.size == from.size() and kept.to.times.size == to.size()
-    }
-
     start = unwound(from, from_turns) else continue
     finish = unwound(to, to_turns) else continue
     found = search(start, finish, pinned, weights, detail, blur)

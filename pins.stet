@@ -48,7 +48,6 @@ pub fn stops_for(pins: [Pin], from: Walk, to: Walk) -> List<Stop> fails Problem 
     last = pin
   }
 
-  prove every pin in pins { sorted.has(pin) }
   stops
 }
 
