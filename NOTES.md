@@ -1,7 +1,7 @@
 # Notes
 
 ## Open questions
-- **Which wins when an invisible coil has much of a shape's area, rule 8 or rule 10?** For now it's rule 8. If flaws are heavy or add over a tenth to a perimeter, and they change an end's area by over a fifth of the smaller end's, a frame also keeps the smaller end's area as mended. It may then reach past the limit. The alternative is to let it shrivel.
+None.
 
 ## Rules that must always hold
 1. Every corner that I gave, stray or not, appears exactly at the start or finish, in order.
@@ -13,8 +13,10 @@
 7. Every frame closes, and the shape never jumps, even at the very start and finish.
 8. A flaw too small to see never makes my shape shrivel or turn inside out, except that a thin outline that touches itself, even when mended, is walked the way that makes it a copy.
 9. A shape that looks symmetrical never spins further than the exact shape would, on the way to a copy of itself.
-10. No frame reaches over a tenth further than both ends, unless it has no more area than the smaller end.
+10. No frame reaches over a tenth further than both ends, unless it has no more area than the smaller end. Rule 8 outranks this: if flaws are heavy or add over a tenth to a perimeter, and they change an end's area by over a fifth of the smaller end's, a frame also keeps the smaller end's area as mended, and may reach further.
 11. The order in which I list my pins never changes the morph.
+12. In a whole shape, a hole never shows outside its part or overlaps another of its holes, and the same goes for parts within a hole. That isn't promised while one of those outlines crosses itself, or for a held outline that winds like a C at either end.
+13. Every outline of a whole shape keeps rules 1 to 5, 7 and 11. For a held outline, rule 12 outranks the rules on area and perimeter.
 
 ## Other rules
 - Two pins on one corner are refused. A caller who wants a corner to split lists it twice, and pins each copy.
@@ -38,3 +40,10 @@
 - A knot that's big enough to see isn't a flaw, even if it's within a thousandth of a very long perimeter.
 - A loop that's nowhere wider than a flaw isn't part of the shape, however long it is. So the tip of a cusp, a spike or a crack turns the way that its sides show where they part. Up to three tips whose sides leave that in doubt turn whichever way leaves no loop. An outline with more keeps its loops.
 - The same pin may be given twice.
+
+## Other rules for whole shapes
+- An outline's holder is the one of least area that surrounds it without touching. Only outlines with no holder may cross or touch.
+- Outlines pair if neither has a holder, or if their holders are paired. As many pair as can, by size and place, and listing order only breaks ties. One that's left over shrinks to a point or grows from one, without bending, and takes what it holds along.
+- A pin pairs its outlines and their holders. It's refused if it names no outline, gives one two partners or joins different depths.
+- A pair with no holder morphs as it would alone, but all parts run one way and all holes the other.
+- A held outline moves and turns with its holder. It's only moved aside or made smaller when it's short of room.
