@@ -65,3 +65,21 @@ pub fn reach_of(vertices: [Point], center: Point) -> F64 {
   for vertex in vertices { reach = max(reach, length_of(vertex - center)) }
   reach
 }
+
+// The least upright box round some points.
+pub data Bounds { low: Point, high: Point }
+
+pub fn Bounds.new(points: [Point]) -> Bounds {
+  require points.size >= 1
+
+  var low = points[0], high = points[0]
+  for point in points { (low, high) = (low.min(point), high.max(point)) }
+  Bounds { low, high }
+}
+
+pub fn Bounds.meets(self, other: Bounds) -> Bool {
+  @low.x <= other.high.x and other.low.x <= @high.x and @low.y <= other.high.y and other.low.y <= @high.y
+}
+
+// Returns the length of the longer side.
+pub fn Bounds.extent(self) -> F64 { (@high - @low).max_abs_component() }
