@@ -127,3 +127,7 @@ pub type Sketch = List<(Coordinate, Coordinate)> where 1 <= it.size <= 12
 pub fn outline_of(sketch: Sketch) -> List<Point> {
   sketch.map(((x, y)) => Point { x: F64(x), y: F64(y) })
 }
+
+pub fn box(left: Int, top: Int, right: Int, bottom: Int) -> List<Point> {
+  points([(left, top), (right, top), (right, bottom), (left, bottom)])
+}

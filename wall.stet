@@ -104,6 +104,8 @@ fn path_meets(path: [Point], edges: [Segment]) -> Bool {
     )
   )
   middle = path.size / 2
+
+  // allow(deep-input): The path is halved at each level.
   not near.is_empty() and (path_meets(path[..=middle], near) or path_meets(path[middle..], near))
 }
 
