@@ -113,14 +113,31 @@ pub fn Pose.take_short_way(edit self, start: Pose) {
   claim identical(@vertices, old @vertices)
 
   if @perimeter == 0.0 or start.perimeter == 0.0 { return }
+  turn = @turn_from(start)
+  if turn.abs() <= pi + negligible { return }
+  @add_turn(-tau * (turn / tau).round())
+}
+
+// Returns the mean of the edges' turns from `start`, by length.
+pub fn Pose.turn_from(self, start: Pose) -> F64 {
+  // On the way to or from a point, they all turn alike.
+  if @perimeter == 0.0 or start.perimeter == 0.0 {
+    return @edges[0].heading - start.edges[0].heading
+  }
+
   var turn = 0.0
   for k, first in start.edges {
     weight = (first.share + @edges[k].share) / 2.0
     turn += weight * (@edges[k].heading - first.heading)
   }
 
-  if turn.abs() <= pi + negligible { return }
-  for edit edge in @edges { edge.heading -= tau * (turn / tau).round() }
+  turn
+}
+
+pub fn Pose.add_turn(edit self, turn: F64) {
+  claim identical(@vertices, old @vertices)
+
+  for edit edge in @edges { edge.heading += turn }
 }
 
 // Returns the outline that's `fraction` of the way from one pose to another. Its center moves at an

@@ -10,6 +10,9 @@ pub fn length_of(side: Point) -> F64 { side.x.hypot(side.y) }
 // Returns the same angle, between -pi and pi.
 pub fn wrap_angle(angle: F64) -> F64 { angle - tau * (angle / tau).round() }
 
+// Returns an angle in the form that Vec2.rotate takes.
+pub fn cos_sin(angle: F64) -> Point { vec2(angle.cos(), angle.sin()) }
+
 pub fn sides_of(corners: [Point]) -> List<Point> {
   List.filled_by(corners.size, k => corners[(k + 1) % corners.size] - corners[k])
 }
@@ -78,7 +81,10 @@ pub fn Bounds.new(points: [Point]) -> Bounds {
 }
 
 pub fn Bounds.meets(self, other: Bounds) -> Bool {
-  @low.x <= other.high.x and other.low.x <= @high.x and @low.y <= other.high.y and other.low.y <= @high.y
+  @low.x <= other.high.x
+    and other.low.x <= @high.x
+    and @low.y <= other.high.y
+    and other.low.y <= @high.y
 }
 
 // Returns the length of the longer side.

@@ -150,6 +150,12 @@ pub fn plan(from: [Point], to: [Point], pins: [Pin] = [], options: Options = Opt
     every pin in pins { is_matched(pin, result.matches) }
   }
 
+  plan_turning(from, to, pins, options, 0.0)
+}
+
+// Matches two outlines that are carried round by `turn`. Their own turn counts from there.
+fn plan_turning(from: [Point], to: [Point], pins: [Pin], options: Options, turn: F64) -> Plan
+    fails Problem {
   check_corners(from, :from)
   check_corners(to, :to)
   for pin in pins {
@@ -169,7 +175,8 @@ pub fn plan(from: [Point], to: [Point], pins: [Pin] = [], options: Options = Opt
   (from_outline, from_blur) = Outline.mended(from_walk.arrange(from), winding)
   (to_outline, to_blur) = Outline.mended(to_walk.arrange(to), winding)
   blur = max(from_blur, to_blur)
-  charted = chart(from_outline, to_outline, stops, options.weights(), options.detail, blur)
+  upright = if turn == 0.0 { to_outline } else { to_outline.turned(-turn) }
+  charted = chart(from_outline, upright, stops, options.weights(), options.detail, blur)
   (from_course, to_course) = (charted.from, charted.to)
   weave = interleave(from_course.times, to_course.times, stops)
 
@@ -219,6 +226,7 @@ pub fn plan(from: [Point], to: [Point], pins: [Pin] = [], options: Options = Opt
 
   // The search's turn can be out where a repeated corner opens, or a loop unwinds across the seam.
   finish.take_short_way(start)
+  if turn != 0.0 { finish.add_turn(turn) }
   Plan { matches, is_reversed, start, finish }
 }
 

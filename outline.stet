@@ -5,7 +5,7 @@
 import math { pi, tau }
 import ./crossing { touches_itself }
 import ./flaws { mend, share_of_perimeter }
-import ./geometry { Point, length_of, perimeter_of, sides_of, wrap_angle }
+import ./geometry { Point, cos_sin, length_of, perimeter_of, sides_of, wrap_angle }
 import ./morph { area_share, fan_area, runs_clockwise, shows_its_direction }
 
 // Detail below this share of the perimeter is taken for rounding error.
@@ -124,6 +124,16 @@ pub fn Outline.lap(self, first: Int, stride: F64) -> List<Int> {
 
   positions.push(first + @size())
   positions
+}
+
+// Returns the same outline, turned about its first corner and moved so that that's the origin.
+pub fn Outline.turned(self, angle: F64) -> Outline {
+  by_angle = cos_sin(angle)
+  Outline {
+    ..self,
+    corners: @corners.map(corner => (corner - @corners[0]).rotate(by_angle)),
+    headings: @headings.map(heading => heading + angle),
+  }
 }
 
 // Returns the number of whole turns that a lap makes, counterclockwise.
