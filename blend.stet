@@ -52,7 +52,7 @@ pub type Pose {
   // These four describe the outline with its flaws mended.
   pub readonly edges: List<Edge>,
   perimeter: F64,
-  center: Point,
+  pub readonly center: Point,
   bulk: Bulk,
   // How far each vertex is from its mended place. It's empty if there are no flaws.
   flaws: List<Point> = [],

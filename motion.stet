@@ -1,0 +1,58 @@
+// Describes how an outline moves as a whole, which is what carries the outlines that it holds.
+import ./blend { Pose }
+import ./geometry { Point, cos_sin, reach_of }
+import ./outline { negligible }
+
+// The lists have an item for the start and one for the finish. The centers leave flaws out.
+pub data Motion { centers: [Point; 2], reaches: [F64; 2], turn: F64 }
+
+pub fn Motion.new(start: Pose, finish: Pose) -> Motion {
+  Motion {
+    centers: [start.center, finish.center],
+    reaches: [reach_of(start.vertices, start.center), reach_of(finish.vertices, finish.center)],
+    turn: finish.turn_from(start),
+  }
+}
+
+pub fn Motion.axes_at(self, fraction: F64) -> Axes {
+  Axes {
+    center: @centers[0] * (1.0 - fraction) + @centers[1] * fraction,
+    unit: @reaches[0] * (1.0 - fraction) + @reaches[1] * fraction,
+    heading: cos_sin(@turn * fraction),
+  }
+}
+
+// Seen in its own axes, an outline stays on the origin, doesn't turn, and reaches about 1.
+pub data Axes { center: Point, unit: F64, heading: Point }
+
+pub fn Axes.local(self, point: Point) -> Point {
+  if @unit == 0.0 { return Point.zero() }
+  ((point - @center) / @unit).rotate(Point { ..@heading, y: -@heading.y })
+}
+
+// One end of a holder's morph, with its vertices in its own axes.
+pub type Setting { pub readonly axes: Axes, vertices: List<Point> }
+
+pub fn Setting.new(vertices: [Point], axes: Axes) -> Setting {
+  Setting { axes, vertices: vertices.map(vertex => axes.local(vertex)) }
+}
+
+// Returns where a place in the holder is carried to at its other end. It moves as the vertices do
+// on average, by Floater's mean value weights. Those are all taken as positive, so that they can't
+// cancel out in a holder that winds or crosses itself.
+pub fn Setting.carried(self, place: Point, other: Setting) -> Point {
+  var moved = Point.zero(), total = 0.0
+  for k, vertex in @vertices {
+    next = (k + 1) % @vertices.size
+    (a, b) = (vertex - place, @vertices[next] - place)
+    (to_a, to_b) = (max(a.length(), negligible), max(b.length(), negligible))
+
+    // This is the tangent of half the angle that the edge fills.
+    tangent = (a / to_a - b / to_b).length() / max((a / to_a + b / to_b).length(), negligible)
+    moved += (other.vertices[k] - vertex) * (tangent / to_a)
+    moved += (other.vertices[next] - @vertices[next]) * (tangent / to_b)
+    total += tangent / to_a + tangent / to_b
+  }
+
+  if total > 0.0 { place + moved / total } else { place }
+}
