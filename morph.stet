@@ -2,8 +2,12 @@
 //
 //     plan = morph.plan(square, star)
 //     halfway = plan.at(0.5)
+//
+// whole.stet does the same for whole shapes, with holes and several parts.
 
 pub module
+
+part whole
 
 import vectors { Vec2 }
 import ./alignment { Weights }

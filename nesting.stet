@@ -51,6 +51,11 @@ pub fn Nesting.new(shape: [List<Point>]) -> Nesting fails Touch {
   nesting
 }
 
+// A point that stands in for a missing partner has no index, and holds nothing.
+pub fn Nesting.held_by(self, index: Size?) -> List<Size> {
+  if index is some(holder) { @held[holder] } else { [] }
+}
+
 // Returns the side of a square with an outline's area, which can't overflow as the area could.
 pub fn side_of(corners: [Point]) -> F64 {
   relative_area(corners).abs().sqrt() * perimeter_of(corners)

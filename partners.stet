@@ -6,17 +6,32 @@ import ./nesting { side_of }
 
 // An outline's size and place, in the axes of its shape or holder. `side` is that of a square with
 // its area. One of the places is its own, and the other is where its holder would carry it.
-pub data Profile { side: F64, width: F64, at_start: Point, at_finish: Point }
+pub data Profile { side: F64, width: F64, slant: Point, at_start: Point, at_finish: Point }
 
 pub fn Profile.new(corners: [Point], axes: Axes) -> Profile {
   center = balance(corners).center
   unit = if axes.unit > 0.0 { axes.unit } else { 1.0 }
+  width = 2.0 * reach_of(corners, center) / unit
   Profile {
     side: side_of(corners) / unit,
-    width: 2.0 * reach_of(corners, center) / unit,
+    width,
+    slant: slant_of(corners.map(corner => Axes { ..axes, center }.local(corner)), width),
     at_start: axes.local(center),
     at_finish: axes.local(center),
   }
+}
+
+// Returns how much longer a centered outline is one way than the other, which is all that tells the
+// bars of an X apart. It points at twice the angle, so that a bar's two ends agree.
+fn slant_of(corners: [Point], width: F64) -> Point {
+  var moment = Point.zero(), weight = 0.0
+  for k, a in corners {
+    b = corners[(k + 1) % corners.size]
+    moment += (a.rotate(a) + a.rotate(b) + b.rotate(b)) * ((b - a).length() / 3.0)
+    weight += (b - a).length() * width
+  }
+
+  if weight > 0.0 { moment / weight } else { moment }
 }
 
 pub fn Profile.held_at_start(corners: [Point], start: Setting, finish: Setting) -> Profile {
@@ -41,15 +56,65 @@ pub fn axes_of(shape: [List<Point>]) -> Axes {
   Axes { center: (low + high) / 2.0, unit: length_of(high - low) / 2.0, heading: cos_sin(0.0) }
 }
 
+// Two outlines that pair, or one that's left over. `holder` is the number of the couple that holds
+// them.
+pub data Couple { from: Size?, to: Size?, holder: Size? }
+
+pub fn Couple.start(self, from: [List<Point>], to: [List<Point>]) -> List<Point> {
+  if @from is some(index) { from[index] } else { center_of(to, @to) }
+}
+
+pub fn Couple.finish(self, from: [List<Point>], to: [List<Point>]) -> List<Point> {
+  if @to is some(index) { to[index] } else { center_of(from, @from) }
+}
+
+// Returns the point that stands in for the partner of an outline that's left over.
+fn center_of(shape: [List<Point>], index: Size?) -> List<Point> {
+  [balance(shape[index else panic("a couple has an outline")]).center]
+}
+
+// Pairs up outlines, each of which is given by its index and its profile. Pairs come before those
+// that are left over, and then the larger come first.
+pub fn couples_among(
+  from: [(Size, Profile)],
+  to: [(Size, Profile)],
+  holder: Size?,
+) -> List<Couple> {
+  chosen = partners_for(from.map(each => each.1), to.map(each => each.1))
+  var sized = List<(Couple, F64)>(), unpaired = Map.of_pairs(to)
+  for k, (index, profile) in from {
+    partner = chosen[k].map(other => to[other].0)
+    other_side = if partner is some(other) {
+      unpaired.swap_remove(other)?.side else panic("a partner is taken once")
+    } else {
+      0.0
+    }
+
+    sized.push((Couple { from: index, to: partner, holder }, profile.side + other_side))
+  }
+
+  for (index, profile) in to {
+    if unpaired.has(index) {
+      sized.push((Couple { from: none, to: index, holder }, profile.side))
+    }
+  }
+
+  sized.sort_by(((couple, side)) => (couple.from is none or couple.to is none, -side))
+  sized.map(((couple, _)) => couple)
+}
+
 fn Profile.difference(self, other: Profile) -> F64 {
   places =
     (@at_start - other.at_start).length_squared() + (@at_finish - other.at_finish).length_squared()
-  (@side - other.side).powi(2) + (@width - other.width).powi(2) + places / 2.0
+  (@side - other.side).powi(2)
+    + (@width - other.width).powi(2)
+    + (@slant - other.slant).length_squared()
+    + places / 2.0
 }
 
 // Makes as many pairs as there can be, with the least difference in all. Returns the index in `to`
 // of each partner.
-pub fn partners_for(from: [Profile], to: [Profile]) -> List<Size?> {
+fn partners_for(from: [Profile], to: [Profile]) -> List<Size?> {
   var most = 1.0
   for a in from {
     for b in to { most = max(most, a.difference(b)) }
