@@ -179,7 +179,7 @@ fn plan_turning(from: [Point], to: [Point], pins: [Pin], options: Options, turn:
   (from_outline, from_blur) = Outline.mended(from_walk.arrange(from), winding)
   (to_outline, to_blur) = Outline.mended(to_walk.arrange(to), winding)
   blur = max(from_blur, to_blur)
-  upright = if turn == 0.0 { to_outline } else { to_outline.turned(-turn) }
+  upright: read Outline = if turn == 0.0 { to_outline } else { to_outline.turned(-turn) }
   charted = chart(from_outline, upright, stops, options.weights(), options.detail, blur)
   (from_course, to_course) = (charted.from, charted.to)
   weave = interleave(from_course.times, to_course.times, stops)

@@ -3,6 +3,7 @@ import graph
 import ./geometry { Bounds, Point, balance, cos_sin, length_of, reach_of }
 import ./motion { Axes, Setting }
 import ./nesting { side_of }
+import ./ties { Ties }
 
 // An outline's size and place, in the axes of its shape or holder. `side` is that of a square with
 // its area. One of the places is its own, and the other is where its holder would carry it.
@@ -73,34 +74,41 @@ fn center_of(shape: [List<Point>], index: Size?) -> List<Point> {
   [balance(shape[index else panic("a couple has an outline")]).center]
 }
 
-// Pairs up outlines, each of which is given by its index and its profile. Pairs come before those
-// that are left over, and then the larger come first.
+// Pairs up outlines, given the profile for each one's index. Pairs come before those that are left
+// over, and then the larger come first.
 pub fn couples_among(
-  from: [(Size, Profile)],
-  to: [(Size, Profile)],
+  from: Map<Size, Profile>,
+  to: Map<Size, Profile>,
+  ties: Ties,
   holder: Size?,
 ) -> List<Couple> {
-  chosen = partners_for(from.map(each => each.1), to.map(each => each.1))
-  var sized = List<(Couple, F64)>(), unpaired = Map.of_pairs(to)
-  for k, (index, profile) in from {
-    partner = chosen[k].map(other => to[other].0)
-    other_side = if partner is some(other) {
-      unpaired.swap_remove(other)?.side else panic("a partner is taken once")
-    } else {
-      0.0
-    }
+  free_from = from.entry_list().filter(entry => ties.partner_of(entry.key) is none)
+  free_to = to.entry_list().filter(entry => not ties.is_taken(entry.key))
+  chosen = partners_for(free_from.map(entry => entry.value), free_to.map(entry => entry.value))
 
-    sized.push((Couple { from: index, to: partner, holder }, profile.side + other_side))
-  }
-
-  for (index, profile) in to {
-    if unpaired.has(index) {
-      sized.push((Couple { from: none, to: index, holder }, profile.side))
+  var couples = List<Couple>()
+  for index, _ in from {
+    if ties.partner_of(index) is some(partner) {
+      couples.push(Couple { from: index, to: partner, holder })
     }
   }
 
-  sized.sort_by(((couple, side)) => (couple.from is none or couple.to is none, -side))
-  sized.map(((couple, _)) => couple)
+  for k, entry in free_from {
+    couples.push(Couple { from: entry.key, to: chosen[k].map(other => free_to[other].key), holder })
+  }
+
+  for k, entry in free_to {
+    if not chosen.has(k) { couples.push(Couple { from: none, to: entry.key, holder }) }
+  }
+
+  couples.sorted_by(
+    each => (each.from is none or each.to is none, -side_in(from, each.from) - side_in(to, each.to))
+  )
+}
+
+fn side_in(profiles: Map<Size, Profile>, index: Size?) -> F64 {
+  key = index else return 0.0
+  profiles.get(key)?.side else panic("pins only pair outlines whose holders are paired")
 }
 
 fn Profile.difference(self, other: Profile) -> F64 {

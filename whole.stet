@@ -5,6 +5,11 @@ part of morph
 import ./motion { Motion, Setting }
 import ./nesting { Nesting }
 import ./partners { Couple, Profile, axes_of, couples_among }
+import ./ties { Ties }
+
+// A corner of each shape, which have to be matched. That pairs their outlines, and so their
+// holders.
+pub data ShapePin { from_outline: Int, from_corner: Int, to_outline: Int, to_corner: Int }
 
 // Each number is the index of an outline, but for the last in `bad_corner`, which is the corner's.
 pub type ShapeProblem =
@@ -12,6 +17,13 @@ pub type ShapeProblem =
   | bad_corner(Side, Size, Size)
   // These two cross or touch, and at least one of them has a holder.
   | outlines_touch(Side, Size, Size)
+  | no_such_outline(ShapePin)
+  | depths_differ(ShapePin)
+  // These give two partners to one of their outlines, or to one that holds them.
+  | two_partners(ShapePin, ShapePin)
+  | pin_out_of_range(ShapePin)
+  | pins_share_corner(ShapePin, ShapePin)
+  | pins_cross(ShapePin, ShapePin, ShapePin)
 
 ShapeProblem is Shown {
   fn text(self) -> Text {
@@ -19,9 +31,19 @@ ShapeProblem is Shown {
       :no_corners(side, index) => "outline {index} of the `{side.name}` shape has no corners"
       :bad_corner(side, index, corner) => "corner {corner} of outline {index} of the `{side.name}` shape isn't a number within {max_coordinate} of 0"
       :outlines_touch(side, a, b) =>
-        "outlines {a} and {b} of the `{side.name}` shape cross or touch inside another"
+        "outlines {a} and {b} of the `{side.name}` shape cross or touch, but one has a holder"
+      :no_such_outline(pin) => "the pin {pin.label()} names an outline that doesn't exist"
+      :depths_differ(pin) => "the pin {pin.label()} joins outlines at different depths"
+      :two_partners(a, b) => "the pins {a.label()} and {b.label()} give an outline two partners"
+      :pin_out_of_range(pin) => "the pin {pin.label()} names a corner that doesn't exist"
+      :pins_share_corner(a, b) => "the pins {a.label()} and {b.label()} share a corner"
+      :pins_cross(a, b, c) => "the pins {a.label()}, {b.label()} and {c.label()} would cross"
     }
   }
+}
+
+fn ShapePin.label(self) -> Text {
+  "{@from_corner}->{@to_corner} (outlines {@from_outline}->{@to_outline})"
 }
 
 // Describes one of the outlines that every frame has.
@@ -46,13 +68,16 @@ pub type ShapePlan { pub readonly outlines: List<FrameOutline>, plans: List<Plan
 pub fn plan_shapes(
   from: [List<Point>],
   to: [List<Point>],
+  pins: [ShapePin] = [],
   options: Options = Options {},
 ) -> ShapePlan fails ShapeProblem {
   (from_nesting, to_nesting) = (nesting_of(from, :from), nesting_of(to, :to))
+  tied = Ties.new(pins, from_nesting, to_nesting)
   (from_axes, to_axes) = (axes_of(from), axes_of(to))
   var couples = couples_among(
-    from_nesting.unheld.map(k => (k, Profile.new(from[k], from_axes))),
-    to_nesting.unheld.map(k => (k, Profile.new(to[k], to_axes))),
+    Map.of(from_nesting.unheld, k => (k, Profile.new(from[k], from_axes))),
+    Map.of(to_nesting.unheld, k => (k, Profile.new(to[k], to_axes))),
+    tied,
     none,
   )
 
@@ -62,8 +87,8 @@ pub fn plan_shapes(
     couple = couples[plans.size]
     turn = if couple.holder is some(holder) { motions[holder].turn } else { 0.0 }
     (first, last) = (couple.start(from, to), couple.finish(from, to))
-    found = plan_turning(first, last, [], options, turn) catch _ {
-      panic("the corners were checked")
+    found = plan_turning(first, last, tied.pins_on(couple.from), options, turn) catch problem {
+      fail problem_with(couple, problem)
     }
 
     moves = Motion.new(found.start, found.finish)
@@ -74,8 +99,9 @@ pub fn plan_shapes(
       start = Setting.new(found.start.vertices, moves.axes_at(0.0))
       finish = Setting.new(found.finish.vertices, moves.axes_at(1.0))
       couples += couples_among(
-        from_held.map(k => (k, Profile.held_at_start(from[k], start, finish))),
-        to_held.map(k => (k, Profile.held_at_finish(to[k], start, finish))),
+        Map.of(from_held, k => (k, Profile.held_at_start(from[k], start, finish))),
+        Map.of(to_held, k => (k, Profile.held_at_finish(to[k], start, finish))),
+        tied,
         plans.size,
       )
     }
@@ -113,6 +139,22 @@ fn nesting_of(shape: [List<Point>], side: Side) -> Nesting fails ShapeProblem {
   Nesting.new(shape) catch touch {
     fail ShapeProblem.outlines_touch(side, touch.first, touch.second)
   }
+}
+
+// Returns a pair's refusal of its pins, with the outlines named.
+fn problem_with(couple: Couple, problem: Problem) -> ShapeProblem {
+  match problem {
+    :no_corners(_) | :bad_corner(_, _) => panic("the corners were checked")
+    :pin_out_of_range(pin) => :pin_out_of_range(pin.on(couple))
+    :pins_share_corner(a, b) => :pins_share_corner(a.on(couple), b.on(couple))
+    :pins_cross(a, b, c) => :pins_cross(a.on(couple), b.on(couple), c.on(couple))
+  }
+}
+
+fn Pin.on(self, couple: Couple) -> ShapePin {
+  (some(from_outline), some(to_outline)) =
+    (couple.from, couple.to) else panic("only a pair has pins")
+  ShapePin { from_outline, from_corner: @from, to_outline, to_corner: @to }
 }
 
 // `winding` is the way that the plan's own frames run, if they have any area.

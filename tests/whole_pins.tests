@@ -1,0 +1,70 @@
+// Pins whole shapes, through the calls that a user has.
+import morph { Match, ShapePin, ShapeProblem, plan_shapes }
+import ../shapes { area, box }
+import ./whole { Shape, cross_icon, hundredths, is_all_at }
+
+pub fn pin(from_outline: Int, from_corner: Int, to_outline: Int, to_corner: Int) -> ShapePin {
+  ShapePin { from_outline, from_corner, to_outline, to_corner }
+}
+
+pub fn eight() -> Shape { [box(5, 0, 19, 24), box(8, 3, 16, 10), box(8, 14, 16, 21)] }
+
+pub fn relisted_eight() -> Shape { [0, 2, 1].map(k => eight()[k]) }
+
+test "a menu's outer bars become an X, and its middle one shrinks" {
+  menu: Shape = [box(3, 5, 21, 7), box(3, 11, 21, 13), box(3, 17, 21, 19)]
+  pins = [pin(0, 0, 0, 0), pin(2, 0, 1, 3)]
+  found = plan_shapes(menu, cross_icon(), pins)
+  expect found.outlines.map(each => (each.from, each.to)) == [(0, 0), (2, 1), (1, none)]
+  expect found.outlines.all(each => not each.is_hole)
+  expect found.outlines[0].matches.has(Match { from: :corner(0), to: :corner(0) })
+  expect found.outlines[1].matches.has(Match { from: :corner(0), to: :corner(3) })
+  for shape in hundredths(found)[..100] {
+    expect shape.count(vertices => area(vertices) > 0.0) == 3
+  }
+
+  expect is_all_at(found.at(1.0)[2], 12.0, 12.0)
+  expect plan_shapes(menu, cross_icon() + [box(0, 0, 24, 24)], pins) fails :outlines_touch(
+    :to,
+    0,
+    1,
+  )
+}
+
+test "a pin on two holes pairs their parts too" {
+  two: Shape = [box(0, 0, 9, 9), box(3, 3, 6, 6), box(20, 0, 29, 9), box(23, 3, 26, 6)]
+  pairs = plan_shapes(two, two, [pin(1, 0, 3, 0)]).outlines.map(each => (each.from, each.to))
+  expect pairs == [(0, 2), (2, 0), (1, 3), (3, 1)]
+
+  (inner, outer) = (pin(1, 0, 3, 0), each(pin(0, 0, 0, 0), pin(2, 0, 2, 0)))
+  expect refusal(two, two, [inner, outer]) == :two_partners(inner, outer)
+}
+
+fn refusal(from: Shape, to: Shape, pins: [ShapePin]) -> ShapeProblem? {
+  _ = plan_shapes(from, to, pins) catch problem { return problem }
+  none
+}
+
+fn refusal_between_eights(pins: [ShapePin]) -> ShapeProblem? {
+  refusal(eight(), relisted_eight(), pins)
+}
+
+test "pins that can't be kept are refused, with their outlines" {
+  expect refusal_between_eights([pin(0, 0, 1, 0)]) == :depths_differ(pin(0, 0, 1, 0))
+  for stray in [pin(3, 0, 0, 0), pin(0, 0, 3, 0), pin(-1, 0, 0, 0)] {
+    expect refusal_between_eights([stray]) == :no_such_outline(stray)
+  }
+
+  (a, b, c) = (pin(1, 0, 2, 0), pin(1, 1, 2, 2), pin(1, 2, 2, 1))
+  for rival in [pin(1, 1, 1, 1), pin(2, 1, 2, 1)] {
+    expect refusal_between_eights([a, rival]) == :two_partners(a, rival)
+  }
+
+  expect refusal_between_eights([a, b, c]) == :pins_cross(a, b, c)
+  expect refusal_between_eights([a, pin(1, 0, 2, 1)]) == :pins_share_corner(a, pin(1, 0, 2, 1))
+  expect refusal_between_eights([pin(1, 4, 2, 0)]) == :pin_out_of_range(pin(1, 4, 2, 0))
+  expect refusal_between_eights([a, b, a]) is none
+}
+
+expect "{ShapeProblem.depths_differ(pin(0, 2, 1, 3))}"
+  == "the pin 2->3 (outlines 0->1) joins outlines at different depths"
