@@ -5,6 +5,7 @@ part of morph
 import ./motion { Motion, Setting }
 import ./nesting { Nesting }
 import ./partners { Couple, Profile, axes_of, couples_among }
+import ./seating { Seating }
 import ./ties { Ties }
 
 // A corner of each shape, which have to be matched. That pairs their outlines, and so their
@@ -62,7 +63,11 @@ pub data FrameOutline {
   is_to_reversed: Bool,
 }
 
-pub type ShapePlan { pub readonly outlines: List<FrameOutline>, plans: List<Plan> }
+pub type ShapePlan {
+  pub readonly outlines: List<FrameOutline>,
+  plans: List<Plan>,
+  seating: Seating,
+}
 
 // Matches two shapes. Each is a list of closed outlines, in any order and direction.
 pub fn plan_shapes(
@@ -119,13 +124,21 @@ pub fn plan_shapes(
     motions.push(moves)
   }
 
-  ShapePlan { outlines, plans }
+  ShapePlan { outlines, seating: Seating.new(couples, plans, motions), plans }
 }
 
 // Returns the shape at a fraction of the change, with an item for each of `outlines`. Parts have
 // a positive area and holes a negative one, so it can be filled by the nonzero rule.
 pub fn ShapePlan.at(self, fraction: Fraction) -> List<List<Point>> {
-  List.filled_by(@plans.size, k => @outlines[k].directed(@plans[k].at(fraction)))
+  alone = @plans.map(each => each.at(fraction))
+  placed = @seating.placed(alone, fraction)
+  List.filled_by(@outlines.size, k => {
+    // Placing an outline rounds its corners, which have to be exact where it's as it was given.
+    own = @outlines[k]
+    is_given =
+      (fraction == 0.0 and own.from is not none) or (fraction == 1.0 and own.to is not none)
+    own.directed(if is_given { alone[k] } else { placed[k] })
+  })
 }
 
 fn nesting_of(shape: [List<Point>], side: Side) -> Nesting fails ShapeProblem {
