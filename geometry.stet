@@ -80,6 +80,10 @@ pub fn Bounds.new(points: [Point]) -> Bounds {
   Bounds { low, high }
 }
 
+pub fn Bounds.around(center: Point, radius: F64) -> Bounds {
+  Bounds { low: center - vec2(radius, radius), high: center + vec2(radius, radius) }
+}
+
 pub fn Bounds.meets(self, other: Bounds) -> Bool {
   @low.x <= other.high.x
     and other.low.x <= @high.x
