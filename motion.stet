@@ -14,6 +14,9 @@ pub fn Motion.new(start: Pose, finish: Pose) -> Motion {
   }
 }
 
+// Returns whether the outline grows from a point or shrinks to one.
+pub fn Motion.has_point_end(self) -> Bool { @reaches.has(0.0) }
+
 pub fn Motion.axes_at(self, fraction: F64) -> Axes {
   Axes {
     center: @centers[0] * (1.0 - fraction) + @centers[1] * fraction,

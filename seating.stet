@@ -1,12 +1,16 @@
-// Places each held outline in its holder's frames.
+// Places each held outline in its holder's frames. Those that share a holder are placed in turn,
+// and each is made as much smaller as it takes to stay inside, and clear of those before it.
 import ./geometry { Point }
 import ./morph { Plan }
 import ./motion { Motion, Setting }
 import ./partners { Couple }
+import ./room { Fit, Scene }
+import ./silhouette { Silhouette }
+import ./wall { Wall }
 
 // `route` has the way from the holder's center to the outline's own, at evenly spaced fractions and
 // with the holder's turn taken off.
-data Seat { holder: Size, route: List<Point> }
+data Seat { holder: Size, route: List<Point>, fit: Fit }
 
 // Each list has an item for each of a frame's outlines. Only those that are held have seats.
 pub type Seating { motions: List<Motion>, seats: List<Seat?> }
@@ -22,12 +26,30 @@ pub fn Seating.new(couples: [Couple], plans: [Plan], take motions: List<Motion>)
 
     start = Setting.new(plans[holder].at(0.0), motions[holder].axes_at(0.0))
     finish = Setting.new(plans[holder].at(1.0), motions[holder].axes_at(1.0))
+    var first_walls: List<Wall> = [Wall.new(plans[holder].at(0.0))]
+    var last_walls: List<Wall> = [Wall.new(plans[holder].at(1.0))]
     for couple in family {
-      seats.push(Seat { holder, route: straight_route(couple, motions[seats.size], start, finish) })
+      moves = motions[seats.size]
+      (first, last) = (plans[seats.size].at(0.0), plans[seats.size].at(1.0))
+      var ends = List<Scene>()
+      if couple.from is not none { ends.push(scene_of(first, moves.centers[0], first_walls)) }
+      if couple.to is not none { ends.push(scene_of(last, moves.centers[1], last_walls)) }
+      seats.push(Seat {
+        holder,
+        route: straight_route(couple, moves, start, finish),
+        fit: Fit.new(ends),
+      })
+
+      first_walls.push(Wall.new(first))
+      last_walls.push(Wall.new(last))
     }
   }
 
   Seating { motions, seats }
+}
+
+fn scene_of(vertices: [Point], center: Point, walls: [Wall]) -> Scene {
+  Scene { own: Silhouette.new(vertices.map(vertex => vertex - center)), center, walls }
 }
 
 // An outline that's left over is a point at one end, and that's wherever its holder carries it.
@@ -45,21 +67,35 @@ fn point_on(route: [Point], fraction: F64) -> Point {
   route[step] * (F64(step + 1) - time) + route[step + 1] * (time - F64(step))
 }
 
+data Placement { center: Point, scale: F64 }
+
 // Returns a frame, given the one that each outline's own plan makes.
 pub fn Seating.placed(self, alone: [List<Point>], fraction: F64) -> List<List<Point>> {
-  var frame = List<List<Point>>(), centers = List<Point>()
+  var frame = List<List<Point>>(), placements = List<Placement>(), walls = List<Wall>()
   for k, vertices in alone {
     own_center = @motions[k].axes_at(fraction).center
     seat = @seats[k] else {
       frame.push(vertices)
-      centers.push(own_center)
+      placements.push(Placement { center: own_center, scale: 1.0 })
       continue
     }
 
-    heading = @motions[seat.holder].axes_at(fraction).heading
-    center = centers[seat.holder] + point_on(seat.route, fraction).rotate(heading)
-    frame.push(vertices.map(vertex => center + (vertex - own_center)))
-    centers.push(center)
+    if @seats[k - 1]?.holder != seat.holder { walls = [Wall.new(frame[seat.holder])] }
+    (carrier, around) = (@motions[seat.holder], placements[seat.holder])
+    offset = point_on(seat.route, fraction).rotate(carrier.axes_at(fraction).heading)
+    center = around.center + offset * around.scale
+    offsets = vertices.map(vertex => vertex - own_center)
+
+    // A holder that only grows or shrinks does so in one piece with all that it holds.
+    scale = if carrier.has_point_end() {
+      around.scale
+    } else {
+      seat.fit.scale(Silhouette.new(offsets), center, walls)
+    }
+
+    frame.push(offsets.map(each => center + each * scale))
+    placements.push(Placement { center, scale })
+    walls.push(Wall.new(frame[k]))
   }
 
   frame

@@ -82,7 +82,7 @@ pub fn blob(count: Size, seed: u64) -> List<Point> {
   if area(corners) > 0.0 { corners } else { corners.reversed() }
 }
 
-fn first_crossing(corners: [Point]) -> (Int, Int)? {
+pub fn first_crossing(corners: [Point]) -> (Int, Int)? {
   for k in 0..corners.size {
     for j in 0..k - 1 {
       (a, b, c, d) = (corners[j], corners[j + 1], corners[k], corners[(k + 1) % corners.size])

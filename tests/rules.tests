@@ -7,7 +7,7 @@ import ../shapes {
 }
 
 // Checks one side of a plan against the frame at that end.
-fn expect_one_lap(corners: [Point], places: [Place], frame: [Point], is_reversed: Bool) {
+pub fn expect_one_lap(corners: [Point], places: [Place], frame: [Point], is_reversed: Bool) {
   step = if is_reversed { corners.size - 1 } else { 1 }
   expect places.count(place => place is :corner(_)) == corners.size
   for k, place in places {
@@ -133,16 +133,20 @@ fn share(part: F64, whole: F64) -> F64 {
   if whole > 0.0 { part / whole } else { 0.0 }
 }
 
-// Closes in on the fastest moment of each tenth of the morph, where a jump would be.
 pub fn expect_no_jump(found: Plan) {
   size = perimeter(found.at(0.0)) + perimeter(found.at(1.0))
+  expect_no_jump_in(size, fraction => found.at(fraction))
+}
+
+// Closes in on the fastest moment of each tenth of the morph, where a jump would be.
+pub fn expect_no_jump_in(size: F64, frame_at: fn(F64) -> List<Point>) {
   for tenth in 0..10 {
     var early = F64(tenth) / 10.0, late = F64(tenth + 1) / 10.0
-    var before = found.at(early), after = found.at(late)
+    var before = frame_at(early), after = frame_at(late)
     stride = difference(before, after)
     for _ in 0..24 {
       middle = (early + late) / 2.0
-      frame = found.at(middle)
+      frame = frame_at(middle)
       if difference(before, frame) > difference(frame, after) {
         (late, after) = (middle, frame)
       } else {

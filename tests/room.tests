@@ -1,0 +1,172 @@
+// Checks that held outlines stay inside and apart, through the calls that a user has.
+import morph { Match, Point, ShapePin, ShapePlan, plan_shapes }
+import random { Rng }
+import vectors { vec2 }
+import ../shapes {
+  area, blob, box, difference, distance, first_crossing, perimeter, points, polygon, star, turned,
+  wire_center,
+}
+import ./flaws { Damage, damaged }
+import ./rules { expect_no_jump_in, expect_one_lap }
+import ./whole { Shape, hundredths, is_like }
+import ./whole_pins { eight, pin, relisted_eight }
+
+const rounding = 1e-7
+
+// Returns how far a point is inside an outline, which is negative if it's outside.
+pub fn depth_in(corners: [Point], point: Point) -> F64 {
+  var least = F64.infinity(), is_inside = false
+  for k, a in corners {
+    b = corners[(k + 1) % corners.size]
+    along = if a == b { 0.0 } else { (point - a).dot(b - a) / (b - a).length_squared() }
+    least = min(least, (point - a.mix(b, along.clamp(0.0, 1.0))).length())
+    if (a.y > point.y) != (b.y > point.y) and point.x < a.mix(b, (point.y - a.y) / (b.y - a.y)).x {
+      is_inside = not is_inside
+    }
+  }
+
+  if is_inside { least } else { -least }
+}
+
+// Returns the depth in `other` of each vertex, and of each piece that `other` cuts the edges into.
+fn depths_in(other: [Point], vertices: [Point]) -> List<F64> {
+  var probes = copy vertices
+  for j, a in vertices {
+    side = vertices[(j + 1) % vertices.size] - a
+    var cuts: List<F64> = [0.0, 1.0]
+    for k, c in other {
+      across = other[(k + 1) % other.size] - c
+      (own, theirs) =
+        ((c - a).cross(across) / side.cross(across), (c - a).cross(side) / side.cross(across))
+      if 0.0 < own < 1.0 and 0.0 <= theirs <= 1.0 { cuts.push(own) }
+    }
+
+    cuts.sort()
+    for k in 1..cuts.size { probes.push(a + side * ((cuts[k - 1] + cuts[k]) / 2.0)) }
+  }
+
+  probes.map(probe => depth_in(other, probe))
+}
+
+fn are_apart(a: [Point], b: [Point]) -> Bool {
+  (depths_in(a, b) + depths_in(b, a)).all(depth => depth <= rounding)
+    and min(depth_in(a, wire_center(a)), depth_in(b, wire_center(a))) <= rounding
+}
+
+fn expect_inside_and_apart(found: ShapePlan, shape: Shape) {
+  for k, each in found.outlines {
+    holder = each.holder else continue
+    if perimeter(shape[k]) <= rounding { continue }
+    expect depths_in(shape[holder], shape[k]).all(depth => depth >= -rounding)
+      or first_crossing(shape[holder]) is not none
+    for other in 0..k {
+      if found.outlines[other].holder == holder and perimeter(shape[other]) > rounding {
+        expect are_apart(shape[other], shape[k])
+      }
+    }
+  }
+}
+
+// Checks the rules that hold for every shape, however its outlines wind.
+pub fn expect_each_outline(from: Shape, to: Shape, found: ShapePlan) {
+  (start, finish) = (found.at(0.0), found.at(1.0))
+  expect found.outlines.filter_map(each => each.from).sorted() == List.filled_by(from.size, k => k)
+  expect found.outlines.filter_map(each => each.to).sorted() == List.filled_by(to.size, k => k)
+  for k, each in found.outlines {
+    if each.from is some(index) {
+      expect_one_lap(
+        from[index],
+        each.matches.map(pair => pair.from),
+        start[k],
+        each.is_from_reversed,
+      )
+    }
+
+    if each.to is some(index) {
+      expect_one_lap(to[index], each.matches.map(pair => pair.to), finish[k], each.is_to_reversed)
+    }
+  }
+
+  expect_no_jump_in(
+    (from + to).sum(corners => perimeter(corners)),
+    fraction => found.at(fraction).flat_map(each => each),
+  )
+}
+
+pub fn checked_plan(from: Shape, to: Shape, pins: [ShapePin] = [], steps: Int = 100) -> ShapePlan {
+  found = plan_shapes(from, to, pins)
+  expect_each_outline(from, to, found)
+  for step in 0..=steps {
+    shape = found.at(F64(step) / F64(steps))
+    expect_inside_and_apart(found, shape)
+    for k, each in found.outlines {
+      expect (if each.is_hole { -area(shape[k]) } else { area(shape[k]) }) >= -rounding
+    }
+  }
+
+  found
+}
+
+pub fn zero() -> Shape { [box(5, 0, 19, 24), box(8, 3, 16, 21)] }
+
+pub fn six() -> Shape {
+  [
+    points([(5, 0), (19, 0), (19, 3), (8, 3), (8, 10), (19, 10), (19, 24), (5, 24)]),
+    box(8, 13, 16, 21),
+  ]
+}
+
+test "the hole of a 0 stays inside on the way to a 6, and back" {
+  _ = checked_plan(zero(), six())
+  _ = checked_plan(six(), zero())
+}
+
+test "an 8's holes change places without overlapping" {
+  found = checked_plan(eight(), relisted_eight(), [pin(0, 0, 0, 0), pin(1, 0, 1, 0)])
+  expect found.outlines.all(each => each.from == each.to)
+  expect hundredths(found).all(shape => difference(shape[0], found.at(0.0)[0]) < 1e-9)
+}
+
+test "a flawed hole stays inside too" {
+  var rng = random.new(1)
+  damage = each(Damage.missed_closing, :knots, :scribble)
+  flawed = [zero(), six()].map(shape => [shape[0], damaged(shape[1], damage, edit rng)])
+  _ = checked_plan(flawed[0], flawed[1], [], 20)
+}
+
+// Adds outlines that can be seen whole from their centers, inside a holder and often all but
+// touching something.
+fn add_held(edit shape: Shape, holder: [Point], tries: Int, edit rng: Rng) {
+  var held: Shape = []
+  for _ in 0..tries {
+    center = holder[rng.below(holder.size)].mix(wire_center(holder), rng.float())
+    gap = ([depth_in(holder, center)] + held.map(other => -depth_in(other, center))).min()
+      else panic("there's a holder")
+    if gap < 0.05 { continue }
+    kind = [polygon(3), polygon(8), star(4), box(-4, -1, 4, 1).map(p => p / 4.2)][rng.below(4)]
+    size = gap * [0.5, 0.999][rng.below(2)]
+    held.push(turned(kind, 7.0 * rng.float()).map(p => center + p * size))
+  }
+
+  shape += held
+}
+
+pub fn drawn_shape(edit rng: Rng) -> Shape {
+  var shape: Shape = []
+  for k in 0..1 + rng.below(2) {
+    part = blob(3 + rng.below(8), u64(rng.below(1 << 40))).map(p => (p + vec2(F64(k), 0.0)) * 24.0)
+    first_hole = shape.size
+    add_held(edit shape, part, rng.below(8), edit rng)
+    for hole in copy shape[first_hole..] { add_held(edit shape, hole, rng.below(3), edit rng) }
+    shape.push(if rng.below(2) == 0 { part.reversed() } else { part })
+  }
+
+  rng.shuffle(edit shape)
+  shape
+}
+
+test "the rules hold between any two drawn shapes" (seed: u64) {
+  var rng = random.new(seed)
+  (from, to) = (drawn_shape(edit rng), drawn_shape(edit rng))
+  _ = checked_plan(from, to, [], 20)
+}
