@@ -42,6 +42,14 @@ pub fn nearest_on(start: Point, end: Point, point: Point) -> Point {
   }
 }
 
+// Returns the scale that puts a point on an edge, if there's a positive one.
+pub fn ray_to(point: Point, start: Point, end: Point) -> F64? {
+  (before, after) = (point.cross(start), point.cross(end))
+  if before == after or not (min(before, after) <= 0.0 <= max(before, after)) { return none }
+  scale = start.mix(end, before / (before - after)).dot(point) / point.length_squared()
+  if scale > 0.0 { scale } else { none }
+}
+
 pub data Balance { center: Point, perimeter: F64 }
 
 // Returns an outline's length, and where it would balance if it were made of wire. Unlike the mean
@@ -82,6 +90,10 @@ pub fn Bounds.new(points: [Point]) -> Bounds {
 
 pub fn Bounds.around(center: Point, radius: F64) -> Bounds {
   Bounds { low: center - vec2(radius, radius), high: center + vec2(radius, radius) }
+}
+
+pub fn Bounds.joined(self, other: Bounds) -> Bounds {
+  Bounds { low: @low.min(other.low), high: @high.max(other.high) }
 }
 
 pub fn Bounds.meets(self, other: Bounds) -> Bool {

@@ -18,8 +18,10 @@ pub fn Motion.new(start: Pose, finish: Pose) -> Motion {
 pub fn Motion.has_point_end(self) -> Bool { @reaches.has(0.0) }
 
 pub fn Motion.axes_at(self, fraction: F64) -> Axes {
+  // This rounds just as the center of a blended frame does.
+  center = @centers[0] + (@centers[1] - @centers[0]) * fraction
   Axes {
-    center: @centers[0] * (1.0 - fraction) + @centers[1] * fraction,
+    center: if fraction == 1.0 { @centers[1] } else { center },
     unit: @reaches[0] * (1.0 - fraction) + @reaches[1] * fraction,
     heading: cos_sin(@turn * fraction),
   }

@@ -5,12 +5,11 @@ import ./morph { Plan }
 import ./motion { Motion, Setting }
 import ./partners { Couple }
 import ./room { Fit, Scene }
+import ./route { Rehearsal, Route }
 import ./silhouette { Silhouette }
 import ./wall { Wall }
 
-// `route` has the way from the holder's center to the outline's own, at evenly spaced fractions and
-// with the holder's turn taken off.
-data Seat { holder: Size, route: List<Point>, fit: Fit }
+data Seat { holder: Size, route: Route, fit: Fit }
 
 // Each list has an item for each of a frame's outlines. Only those that are held have seats.
 pub type Seating { motions: List<Motion>, seats: List<Seat?> }
@@ -28,18 +27,16 @@ pub fn Seating.new(couples: [Couple], plans: [Plan], take motions: List<Motion>)
     finish = Setting.new(plans[holder].at(1.0), motions[holder].axes_at(1.0))
     var first_walls: List<Wall> = [Wall.new(plans[holder].at(0.0))]
     var last_walls: List<Wall> = [Wall.new(plans[holder].at(1.0))]
+    var rehearsal = Rehearsal.new(plans[holder], motions[holder])
     for couple in family {
       moves = motions[seats.size]
       (first, last) = (plans[seats.size].at(0.0), plans[seats.size].at(1.0))
       var ends = List<Scene>()
       if couple.from is not none { ends.push(scene_of(first, moves.centers[0], first_walls)) }
       if couple.to is not none { ends.push(scene_of(last, moves.centers[1], last_walls)) }
-      seats.push(Seat {
-        holder,
-        route: straight_route(couple, moves, start, finish),
-        fit: Fit.new(ends),
-      })
-
+      straight = Route.straight(couple, moves, start, finish)
+      chosen = rehearsal.add(couple, plans[seats.size], moves, straight)
+      seats.push(Seat { holder, route: chosen, fit: Fit.new(ends) })
       first_walls.push(Wall.new(first))
       last_walls.push(Wall.new(last))
     }
@@ -50,21 +47,6 @@ pub fn Seating.new(couples: [Couple], plans: [Plan], take motions: List<Motion>)
 
 fn scene_of(vertices: [Point], center: Point, walls: [Wall]) -> Scene {
   Scene { own: Silhouette.new(vertices.map(vertex => vertex - center)), center, walls }
-}
-
-// An outline that's left over is a point at one end, and that's wherever its holder carries it.
-fn straight_route(couple: Couple, own: Motion, start: Setting, finish: Setting) -> List<Point> {
-  (first, last) = (start.axes.local(own.centers[0]), finish.axes.local(own.centers[1]))
-  [
-    (if couple.from is none { finish.carried(last, start) } else { first }) * start.axes.unit,
-    (if couple.to is none { start.carried(first, finish) } else { last }) * finish.axes.unit,
-  ]
-}
-
-fn point_on(route: [Point], fraction: F64) -> Point {
-  time = fraction * F64(route.size - 1)
-  step = min(time.floor().to_int() else panic("a fraction is finite"), route.size - 2)
-  route[step] * (F64(step + 1) - time) + route[step + 1] * (time - F64(step))
 }
 
 data Placement { center: Point, scale: F64 }
@@ -82,7 +64,7 @@ pub fn Seating.placed(self, alone: [List<Point>], fraction: F64) -> List<List<Po
 
     if @seats[k - 1]?.holder != seat.holder { walls = [Wall.new(frame[seat.holder])] }
     (carrier, around) = (@motions[seat.holder], placements[seat.holder])
-    offset = point_on(seat.route, fraction).rotate(carrier.axes_at(fraction).heading)
+    offset = seat.route.at(fraction).rotate(carrier.axes_at(fraction).heading)
     center = around.center + offset * around.scale
     offsets = vertices.map(vertex => vertex - own_center)
 

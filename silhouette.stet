@@ -4,7 +4,7 @@
 // outline, if all of it can be seen from there. A wall that slid across one of the silhouette's
 // sides that point at the center would take much of its room at once. So each vertex also has a
 // *spoke*, which widens toward the center, and meets such a wall gradually.
-import ./geometry { Bounds, Point, nearest_on, reach_of, wrap_angle }
+import ./geometry { Bounds, Point, nearest_on, ray_to, reach_of, wrap_angle }
 import ./wall { Wall }
 
 data Polar { point: Point, radius: F64, angle: F64 }
@@ -127,12 +127,4 @@ fn Side.scale_for_edge(self, a: Polar, b: Polar, taper: F64, limit: F64) -> F64 
   }
 
   least
-}
-
-// Returns the scale that puts a point on an edge, if there's a positive one.
-fn ray_to(point: Point, start: Point, end: Point) -> F64? {
-  (before, after) = (point.cross(start), point.cross(end))
-  if before == after or not (min(before, after) <= 0.0 <= max(before, after)) { return none }
-  scale = start.mix(end, before / (before - after)).dot(point) / point.length_squared()
-  if scale > 0.0 { scale } else { none }
 }

@@ -64,6 +64,12 @@ pub fn Track.new(outline: Outline, fixed: [Int], detail: Size, blur: F64 = 0.0) 
   Track { size, stations, pieces, fixed: fixed_stations, doubt: blur * F64(least_pieces) }
 }
 
+// Returns the indexes of the corners that matter most to an outline's shape.
+pub fn telling_corners(outline: Outline, detail: Size) -> List<Int> {
+  simplify(outline, [landmark(outline)], detail, 0.0)
+    .map(span => span.first.floor_mod(outline.size()))
+}
+
 pub fn Track.total_turn(self) -> F64 { @pieces[@size].heading - @pieces[0].heading }
 
 // Returns the corner that's farthest from the center. The slight lean to one side breaks ties the

@@ -62,6 +62,24 @@ fn passes(a: Point, b: Point) -> Int {
   }
 }
 
+// Returns whether a point goes through the wall, as it moves from `start` to `end` and the wall's
+// corners move straight to those of `later`.
+pub fn Wall.is_crossed(self, later: Wall, start: Point, end: Point) -> Bool {
+  way = Segment { start, end }.bounds()
+  if not @bounds.joined(later.bounds).meets(way) { return false }
+  for index, run in @runs {
+    if not run.bounds.joined(later.runs[index].bounds).meets(way) { continue }
+    for k in run.first..run.last {
+      // As the point sees it, the edge sweeps out this quadrilateral.
+      (a, b) = (@ring[k] - start, @ring[k + 1] - start)
+      (c, d) = (later.ring[k + 1] - end, later.ring[k] - end)
+      if passes(a, b) + passes(b, c) + passes(c, d) + passes(d, a) != 0 { return true }
+    }
+  }
+
+  false
+}
+
 // Returns whether two walls cross or touch.
 pub fn Wall.touches(self, other: Wall) -> Bool {
   if not @bounds.meets(other.bounds) { return false }

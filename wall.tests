@@ -1,5 +1,5 @@
 import ./crossing { Spot, is_on, turn }
-import ./shapes { Coordinate, Sketch, outline_of, points, polygon, star }
+import ./shapes { Coordinate, Sketch, box, outline_of, points, polygon, star }
 
 // The model tries every edge against every other, in whole numbers.
 fn model_touches(first: [Spot], second: [Spot]) -> Bool {
@@ -46,4 +46,11 @@ test "a wall surrounds what the nonzero rule fills" {
   expect Wall.new(polygon(400).reversed()).surrounds(vec2(0.0, 0.0))
   expect not Wall.new(polygon(400)).surrounds(vec2(-0.9, 0.9))
   expect not Wall.new(outline_of([(1, 1)])).surrounds(vec2(1.0, 1.0))
+}
+
+test "a point crosses a wall if it goes through, but not if the wall moves along with it" {
+  (here, there) = (Wall.new(box(0, 0, 2, 2)), Wall.new(box(8, 0, 10, 2)))
+  expect here.is_crossed(here, vec2(-1.0, 1.0), vec2(3.0, 1.0))
+  expect here.is_crossed(there, vec2(5.0, 1.0), vec2(5.0, 1.0))
+  expect not here.is_crossed(there, vec2(1.0, 1.0), vec2(9.0, 0.5))
 }
