@@ -1,7 +1,8 @@
 // Describes how an outline moves as a whole, which is what carries the outlines that it holds.
 import ./blend { Pose }
-import ./geometry { Point, cos_sin, reach_of }
+import ./geometry { Point, cos_sin, nearest_on, reach_of }
 import ./outline { negligible }
+import ./wall { Wall }
 
 // The lists have an item for the start and one for the finish. The centers leave flaws out.
 pub data Motion { centers: [Point; 2], reaches: [F64; 2], turn: F64 }
@@ -35,29 +36,41 @@ pub fn Axes.local(self, point: Point) -> Point {
   ((point - @center) / @unit).rotate(Point { ..@heading, y: -@heading.y })
 }
 
-// One end of a holder's morph, with its vertices in its own axes.
-pub type Setting { pub readonly axes: Axes, vertices: List<Point> }
+// One end of a holder's morph, with its wall in its own axes.
+pub type Setting { pub readonly axes: Axes, wall: Wall }
 
 pub fn Setting.new(vertices: [Point], axes: Axes) -> Setting {
-  Setting { axes, vertices: vertices.map(vertex => axes.local(vertex)) }
+  Setting { axes, wall: Wall.new(vertices.map(vertex => axes.local(vertex))) }
 }
 
 // Returns where a place in the holder is carried to at its other end. It moves as the vertices do
 // on average, by Floater's mean value weights. Those are all taken as positive, so that they can't
 // cancel out in a holder that winds or crosses itself.
 pub fn Setting.carried(self, place: Point, other: Setting) -> Point {
+  (own, theirs) = (@wall.ring[..], other.wall.ring[..])
   var moved = Point.zero(), total = 0.0
-  for k, vertex in @vertices {
-    next = (k + 1) % @vertices.size
-    (a, b) = (vertex - place, @vertices[next] - place)
+  for k in 1..own.size {
+    (a, b) = (own[k - 1] - place, own[k] - place)
     (to_a, to_b) = (max(a.length(), negligible), max(b.length(), negligible))
 
     // This is the tangent of half the angle that the edge fills.
     tangent = (a / to_a - b / to_b).length() / max((a / to_a + b / to_b).length(), negligible)
-    moved += (other.vertices[k] - vertex) * (tangent / to_a)
-    moved += (other.vertices[next] - @vertices[next]) * (tangent / to_b)
+    moved += (theirs[k - 1] - own[k - 1]) * (tangent / to_a)
+    moved += (theirs[k] - own[k]) * (tangent / to_b)
     total += tangent / to_a + tangent / to_b
   }
 
   if total > 0.0 { place + moved / total } else { place }
+}
+
+// Returns the nearest offset from the holder's center that isn't outside it. Both have the holder's
+// turn taken off.
+pub fn Setting.brought_inside(self, offset: Point) -> Point {
+  place = offset / @axes.unit
+  if @axes.unit == 0.0 or @wall.surrounds(place) { return offset }
+  on_edges =
+    List.filled_by(@wall.ring.size - 1, k => nearest_on(@wall.ring[k], @wall.ring[k + 1], place))
+  nearest =
+    on_edges.min_by(each => (each - place).length_squared()) else panic("a wall has an edge")
+  nearest * @axes.unit
 }

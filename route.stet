@@ -38,6 +38,16 @@ pub fn Route.straight(couple: Couple, own: Motion, start: Setting, finish: Setti
   Route { offsets: [from * start.axes.unit, to * finish.axes.unit] }
 }
 
+// Makes sure that the point that an outline grows from or shrinks to is in its holder, even if that
+// has no area, or more detail than a rehearsal can see.
+pub fn Route.with_ends_inside(self, couple: Couple, start: Setting, finish: Setting) -> Route {
+  var offsets = copy @offsets
+  last = offsets.size - 1
+  if couple.from is none { offsets[0] = start.brought_inside(offsets[0]) }
+  if couple.to is none { offsets[last] = finish.brought_inside(offsets[last]) }
+  Route { offsets }
+}
+
 pub fn Route.at(self, fraction: F64) -> Point {
   time = fraction * F64(@offsets.size - 1)
   step = min(time.floor().to_int() else panic("a fraction is finite"), @offsets.size - 2)

@@ -36,6 +36,7 @@ pub fn Seating.new(couples: [Couple], plans: [Plan], take motions: List<Motion>)
       if couple.to is not none { ends.push(scene_of(last, moves.centers[1], last_walls)) }
       straight = Route.straight(couple, moves, start, finish)
       chosen = rehearsal.add(couple, plans[seats.size], moves, straight)
+        .with_ends_inside(couple, start, finish)
       seats.push(Seat { holder, route: chosen, fit: Fit.new(ends) })
       first_walls.push(Wall.new(first))
       last_walls.push(Wall.new(last))

@@ -155,6 +155,12 @@ test "a hole that's left over closes at its own pace, where its part is solid" {
     and to[1..].all(hole => depth_in(hole, finish[last][0]) < -0.5)
 }
 
+test "the holes of a part that flattens into a line end up on that line" {
+  line = points([(0, 12), (24, 12)])
+  ends = checked_plan(eight(), [line]).at(1.0) + checked_plan([line], six()).at(0.0)
+  expect ends.all(vertices => depth_in(line, vertices[0]).abs() < rounding)
+}
+
 test "a hole that has room is neither moved aside nor made smaller" {
   (from, to) = (box(1, 1, 9, 5), star(5).map(p => p * 4.0 + vec2(4.5, 30.0)))
   (found, alone) =
