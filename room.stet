@@ -40,8 +40,9 @@ fn shortfall(ends: [Scene], wall: Int, taper: F64) -> F64 {
   1.0 - scale
 }
 
-// A wall doesn't count at all if the outline's center is on the wrong side of it at an end.
-pub fn Fit.heeds(self, wall: Int) -> Bool { @leeways.get(wall) != 1.0 }
+// Returns whether the outline's center should keep from crossing a wall. It needn't if the outline
+// winds round that wall, since its center may then be on either side.
+pub fn Fit.heeds(self, wall: Int) -> Bool { (@leeways.get(wall) else 0.0) < 0.5 }
 
 // Returns the largest scale, up to `limit`, at which an outline has room round a center.
 pub fn Fit.scale(self, own: Silhouette, center: Point, walls: [Wall], limit: F64 = 1.0) -> F64 {

@@ -77,3 +77,12 @@ pub fn drilled_horseshoe() -> Shape {
 test "holes keep their order along a bar that bends into a horseshoe" {
   expect plan_shapes(drilled_bar(), drilled_horseshoe()).outlines.all(each => each.from == each.to)
 }
+
+test "a winding hole whose center is right on its part's side keeps its place" {
+  slot = points([(1, 1), (3, 1), (3, 21), (21, 21), (21, 1), (23, 1), (23, 23), (1, 23)])
+  var part = points([(0, 0), (5, 0), (5, 0), (19, 0), (19, 0), (24, 0), (24, 24), (0, 24)])
+  (part[2].y, part[3].y) = (wire_center(slot).y, wire_center(slot).y)
+  angle = F64(each(0..12)) / 4.0
+  from: Shape = [turned(part, angle), turned(slot, angle)]
+  expect_one_piece(plan_shapes(from, from.map(corners => turned(corners, 1.0))), 1.0)
+}
