@@ -18,15 +18,18 @@ test "an outline is clear of a wall at every smaller scale, and touches it just 
   other = Wall.new(blob(3 + rng.below(12), u64(rng.below(1 << 40))))
   (offsets, center) = (corners.map(p => p - wire_center(corners)), vec2(rng.float(), rng.float()))
   own = Silhouette.new(offsets)
-  exact = own.scale_to_touch(center, other, 1e-9, 1e6)
-  expect other.touches(Wall.new(offsets.map(p => center + p * exact * (1.0 + 1e-9))))
+  exact = own.scale_to_touch(center, other, 1e-9, 100.0)
+
+  // An outline whose center is outside it may never meet the wall.
+  expect exact == 100.0
+    or other.touches(Wall.new(offsets.map(p => center + p * exact * (1.0 + 1e-9))))
   for step in 1..=50 {
     expect not other.touches(
       Wall.new(offsets.map(p => center + p * exact * (F64(step) / 50.0 - 1e-9)))
     )
   }
 
-  expect own.scale_to_touch(center, other, 0.1, 1e6) <= exact * (1.0 + 1e-12)
+  expect own.scale_to_touch(center, other, 0.1, 100.0) <= exact * (1.0 + 1e-12)
 }
 
 test "a spike that slides across a side that points at the center takes its room gradually" {

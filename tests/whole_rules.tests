@@ -8,9 +8,10 @@ import ./whole { Shape }
 import ./whole_pins { eight, pin }
 
 // The first sketch is large enough that it often holds the second, and may be in a box itself.
+// The second is clear of every line through two points of the grid.
 fn tangle_of(sketches: [Sketch; 2], is_boxed: Bool) -> Shape {
   (large, small) = (outline_of(sketches[0]), outline_of(sketches[1]))
-  shape: Shape = [large, small.map(p => p * 0.002 + vec2(0.37, 0.53))]
+  shape: Shape = [large, small.map(p => p * 0.0002 + vec2(0.37, 0.53))]
   if is_boxed { shape + [box(-4, -4, 4, 4)] } else { shape }
 }
 
