@@ -160,6 +160,18 @@ pub fn plan(from: [Point], to: [Point], pins: [Pin] = [], options: Options = Opt
 // Matches two outlines that are carried round by `turn`. Their own turn counts from there.
 fn plan_turning(from: [Point], to: [Point], pins: [Pin], options: Options, turn: F64) -> Plan
     fails Problem {
+  claim if succeeds {
+    traces(result.start.vertices, result.from_places(), from, false)
+  }
+
+  claim if succeeds {
+    traces(result.finish.vertices, result.to_places(), to, result.is_reversed)
+  }
+
+  claim if succeeds {
+    every pin in pins { is_matched(pin, result.matches) }
+  }
+
   check_corners(from, :from)
   check_corners(to, :to)
   for pin in pins {

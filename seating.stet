@@ -54,6 +54,8 @@ data Placement { center: Point, scale: F64 }
 
 // Returns a frame, given the one that each outline's own plan makes.
 pub fn Seating.placed(self, alone: [List<Point>], fraction: F64) -> List<List<Point>> {
+  claim result.size == alone.size and every k, vertices in result { vertices.size == alone[k].size }
+
   var frame = List<List<Point>>(), placements = List<Placement>(), walls = List<Wall>()
   for k, vertices in alone {
     own_center = @motions[k].axes_at(fraction).center

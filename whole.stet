@@ -30,7 +30,10 @@ ShapeProblem is Shown {
   fn text(self) -> Text {
     match self {
       :no_corners(side, index) => "outline {index} of the `{side.name}` shape has no corners"
-      :bad_corner(side, index, corner) => "corner {corner} of outline {index} of the `{side.name}` shape isn't a number within {max_coordinate} of 0"
+      :bad_corner(side, index, corner) => {
+        named = "corner {corner} of outline {index} of the `{side.name}` shape"
+        "{named} isn't a number within {max_coordinate} of 0"
+      }
       :outlines_touch(side, a, b) =>
         "outlines {a} and {b} of the `{side.name}` shape cross or touch, but one has a holder"
       :no_such_outline(pin) => "the pin {pin.label()} names an outline that doesn't exist"
@@ -68,6 +71,8 @@ pub type ShapePlan {
   plans: List<Plan>,
   seating: Seating,
 }
+  claim @plans.size == @outlines.size
+    and every k, each in @outlines { each.matches.size == @plans[k].size() }
 
 // Matches two shapes. Each is a list of closed outlines, in any order and direction.
 pub fn plan_shapes(
@@ -76,6 +81,10 @@ pub fn plan_shapes(
   pins: [ShapePin] = [],
   options: Options = Options {},
 ) -> ShapePlan fails ShapeProblem {
+  claim if succeeds {
+    every k, each in result.outlines { each.is_true_to(result.plans[k], from, to, pins) }
+  }
+
   (from_nesting, to_nesting) = (nesting_of(from, :from), nesting_of(to, :to))
   tied = Ties.new(pins, from_nesting, to_nesting)
   (from_axes, to_axes) = (axes_of(from), axes_of(to))
@@ -89,13 +98,13 @@ pub fn plan_shapes(
   // What a pair holds can only be paired once it's known how that pair turns and bends.
   var outlines = List<FrameOutline>(), plans = List<Plan>(), motions = List<Motion>()
   while plans.size < couples.size {
+    invariant outlines.size == plans.size
+    invariant every k, each in outlines { each.is_true_to(plans[k], from, to, pins) }
+
     couple = couples[plans.size]
     turn = if couple.holder is some(holder) { motions[holder].turn } else { 0.0 }
-    (first, last) = (couple.start(from, to), couple.finish(from, to))
-    found = plan_turning(first, last, tied.pins_on(couple.from), options, turn) catch problem {
-      fail problem_with(couple, problem)
-    }
-
+    is_hole = couple.holder is some(holder) and not outlines[holder].is_hole
+    (described, found) = plan_couple(couple, from, to, pins, options, turn, is_hole)
     moves = Motion.new(found.start, found.finish)
 
     from_held = from_nesting.held_by(couple.from)
@@ -111,15 +120,7 @@ pub fn plan_shapes(
       )
     }
 
-    is_hole = couple.holder is some(holder) and not outlines[holder].is_hole
-    outlines.push(
-      FrameOutline.new(
-        couple,
-        found,
-        is_hole,
-        winding_of(first) else winding_of(found.finish.vertices),
-      )
-    )
+    outlines.push(described)
     plans.push(found)
     motions.push(moves)
   }
@@ -130,6 +131,20 @@ pub fn plan_shapes(
 // Returns the shape at a fraction of the change, with an item for each of `outlines`. Parts have
 // a positive area and holes a negative one, so it can be filled by the nonzero rule.
 pub fn ShapePlan.at(self, fraction: Fraction) -> List<List<Point>> {
+  claim result.size == @outlines.size
+  claim every k, each in @outlines { result[k].size == each.matches.size }
+  claim every k, each in @outlines {
+    if fraction == 0.0 and each.from is not none {
+      identical(result[k], each.directed(@plans[k].start.vertices))
+    }
+  }
+
+  claim every k, each in @outlines {
+    if fraction == 1.0 and each.to is not none {
+      identical(result[k], each.directed(@plans[k].finish.vertices))
+    }
+  }
+
   alone = @plans.map(each => each.at(fraction))
   placed = @seating.placed(alone, fraction)
   List.filled_by(@outlines.size, k => {
@@ -154,6 +169,44 @@ fn nesting_of(shape: [List<Point>], side: Side) -> Nesting fails ShapeProblem {
   }
 }
 
+// `turn` is that of the couple's holder.
+fn plan_couple(
+  couple: Couple,
+  from: [List<Point>],
+  to: [List<Point>],
+  pins: [ShapePin],
+  options: Options,
+  turn: F64,
+  is_hole: Bool,
+) -> (FrameOutline, Plan) fails ShapeProblem {
+  claim if succeeds { result.0.is_true_to(result.1, from, to, pins) }
+
+  (first, last) = (couple.start(from, to), couple.finish(from, to))
+  own_pins = pins.filter(pin => couple.from == pin.from_outline).map(pin => pin.corners())
+  found = plan_turning(first, last, own_pins, options, turn) catch problem {
+    fail problem_with(couple, problem)
+  }
+
+  winding = winding_of(first) else winding_of(found.finish.vertices)
+  is_backward = winding == if is_hole { Winding.counterclockwise } else { Winding.clockwise }
+  proof holds_backward(found, first, last, own_pins)
+  (FrameOutline.new(couple, found, is_hole, is_backward), found)
+}
+
+fn FrameOutline.new(couple: Couple, own: Plan, is_hole: Bool, is_backward: Bool) -> FrameOutline {
+  FrameOutline {
+    from: couple.from,
+    to: couple.to,
+    holder: couple.holder,
+    is_hole,
+    matches: if is_backward { backward(own.matches) } else { own.matches },
+    is_from_reversed: is_backward,
+    is_to_reversed: is_backward != own.is_reversed,
+  }
+}
+
+fn ShapePin.corners(self) -> Pin { Pin { from: @from_corner, to: @to_corner } }
+
 // Returns a pair's refusal of its pins, with the outlines named.
 fn problem_with(couple: Couple, problem: Problem) -> ShapeProblem {
   match problem {
@@ -168,20 +221,6 @@ fn Pin.on(self, couple: Couple) -> ShapePin {
   (some(from_outline), some(to_outline)) =
     (couple.from, couple.to) else panic("only a pair has pins")
   ShapePin { from_outline, from_corner: @from, to_outline, to_corner: @to }
-}
-
-// `winding` is the way that the plan's own frames run, if they have any area.
-fn FrameOutline.new(couple: Couple, found: Plan, is_hole: Bool, winding: Winding?) -> FrameOutline {
-  is_backward = winding == if is_hole { Winding.counterclockwise } else { Winding.clockwise }
-  FrameOutline {
-    from: couple.from,
-    to: couple.to,
-    holder: couple.holder,
-    is_hole,
-    matches: if is_backward { backward(found.matches) } else { found.matches },
-    is_from_reversed: is_backward,
-    is_to_reversed: is_backward != found.is_reversed,
-  }
 }
 
 // Returns a frame of the outline's own plan, running the way that a part or a hole should.
@@ -199,4 +238,121 @@ fn Place.backward(self) -> Place {
     :corner(_) => self
     :between(before, after, along) => :between(after, before, 1.0 - along)
   }
+}
+
+// Whether one of a frame's outlines keeps the rules on corners, order and pins, given its own plan.
+pub spec fn FrameOutline.is_true_to(
+  self,
+  own: Plan,
+  from: [List<Point>],
+  to: [List<Point>],
+  pins: [ShapePin],
+) -> Bool {
+  (start, finish) = (@directed(own.start.vertices), @directed(own.finish.vertices))
+  @matches.size == own.size()
+    and (if @from is some(k) {
+      k < from.size and traces(start, @matches.map(each => each.from), from[k], @is_from_reversed)
+    })
+    and (if @to is some(k) {
+      k < to.size and traces(finish, @matches.map(each => each.to), to[k], @is_to_reversed)
+    })
+    and every pin in pins {
+      if @from == pin.from_outline { is_matched(pin.corners(), @matches) }
+    }
+}
+
+// Whether a frame has every corner of an outline exactly, and goes round it once in order.
+pub spec fn traces(frame: [Point], places: [Place], corners: [Point], is_reversed: Bool) -> Bool {
+  shows_every_corner(frame, places, corners)
+    and goes_round_once(places, corners.size, is_reversed)
+    and advances_along_edges(places)
+    and every place in places { place.corner_behind() < corners.size }
+}
+
+pub spec fn Place.corner_behind(self) -> Int {
+  match self {
+    :corner(index) => index
+    :between(index, _, _) => index
+  }
+}
+
+// Going round a plan the other way keeps the same rules.
+proof fn holds_backward(own: Plan, from: [Point], to: [Point], pins: [Pin]) {
+  require traces(own.start.vertices, own.from_places(), from, false)
+  require traces(own.finish.vertices, own.to_places(), to, own.is_reversed)
+  require every pin in pins { is_matched(pin, own.matches) }
+
+  spec matches = backward(own.matches)
+
+  claim traces(own.start.vertices.reversed(), matches.map(each => each.from), from, true)
+  claim traces(
+    own.finish.vertices.reversed(),
+    matches.map(each => each.to),
+    to,
+    not own.is_reversed,
+  )
+  claim every pin in pins { is_matched(pin, matches) }
+
+  traces_backward(
+    own.start.vertices,
+    own.from_places(),
+    matches.map(each => each.from),
+    from,
+    false,
+  )
+  traces_backward(
+    own.finish.vertices,
+    own.to_places(),
+    matches.map(each => each.to),
+    to,
+    own.is_reversed,
+  )
+}
+
+spec fn are_backward(turned_back: [Place], places: [Place]) -> Bool {
+  turned_back.size == places.size
+    and every k, place in turned_back { identical(place, places[places.size - 1 - k].backward()) }
+}
+
+proof fn traces_backward(
+  frame: [Point],
+  places: [Place],
+  turned_back: [Place],
+  corners: [Point],
+  is_reversed: Bool,
+) {
+  require traces(frame, places, corners, is_reversed), are_backward(turned_back, places)
+  claim traces(frame.reversed(), turned_back, corners, not is_reversed)
+
+  count = places.size
+  prove every k in 1..count {
+    comes_after(turned_back[k - 1], turned_back[k], corners.size, not is_reversed)
+  } by {
+    at = count - 1 - k
+    step_backward(
+      places[if at == 0 { count - 1 } else { at - 1 }],
+      places[at],
+      places[at + 1],
+      corners.size,
+      is_reversed,
+    )
+  }
+
+  step_backward(places[max(count - 2, 0)], places[count - 1], places[0], corners.size, is_reversed)
+  prove shows_every_corner(frame.reversed(), turned_back, corners)
+  prove goes_round_once(turned_back, corners.size, not is_reversed)
+  prove advances_along_edges(turned_back)
+}
+
+spec fn comes_after(place: Place, next: Place, size: Int, is_reversed: Bool) -> Bool {
+  follows(place, next, size, is_reversed)
+    and next.is_not_behind(place)
+    and next.is_within_edge()
+    and next.corner_behind() < size
+}
+
+// Only the step that leads to a place shows that its edge joins two neighbors.
+proof fn step_backward(before: Place, place: Place, next: Place, size: Int, is_reversed: Bool) {
+  require comes_after(before, place, size, is_reversed), comes_after(place, next, size, is_reversed)
+  claim comes_after(next.backward(), place.backward(), size, not is_reversed)
 }
