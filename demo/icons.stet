@@ -1,4 +1,5 @@
-// The demo's outlines. Each fits in a box from -1 to 1, and y points down, as it does in SVG.
+// The demo's outlines and shapes. Each fits in a box from -1 to 1, and y points down, as it does in
+// SVG.
 import math { pi, tau }
 import morph { Point }
 import vectors { vec2 }
@@ -51,6 +52,40 @@ pub fn house() -> List<Point> {
     (-6, 0),
     (-9, 0),
   ])
+}
+
+pub type Shape = List<List<Point>>
+
+pub fn zero() -> Shape { [box(-6, -10, 6, 10), box(-3, -7, 3, 7)] }
+
+pub fn six() -> Shape {
+  [
+    tenths([(-6, -10), (6, -10), (6, -7), (-3, -7), (-3, -2), (6, -2), (6, 10), (-6, 10)]),
+    box(-3, 1, 3, 7),
+  ]
+}
+
+pub fn eight() -> Shape { [box(-6, -10, 6, 10), box(-3, -7, 3, -1), box(-3, 2, 3, 7)] }
+
+pub fn letter_b() -> Shape {
+  [tenths([(-5, -10), (-2, -10), (-2, 0), (5, 0), (5, 10), (-5, 10)]), box(-2, 3, 2, 7)]
+}
+
+pub fn upside_down(shape: Shape) -> Shape { shape.map(corners => corners.map(corner => -corner)) }
+
+pub fn menu() -> Shape { [-6, 0, 6].map(y => box(-8, y - 1, 8, y + 1)) }
+
+pub fn cross() -> Shape {
+  stroke = tenths([(-6, -8), (8, 6), (6, 8), (-8, -6)])
+  [stroke, stroke.map(corner => corner.perpendicular())]
+}
+
+pub fn target() -> Shape { [9, 6, 3].map(half => box(-half, -half, half, half)) }
+
+pub fn ring() -> Shape { [circle(), circle().map(corner => corner * 0.7)] }
+
+fn box(left: Int, top: Int, right: Int, bottom: Int) -> List<Point> {
+  tenths([(left, top), (right, top), (right, bottom), (left, bottom)])
 }
 
 // The angle is clockwise from straight up.
