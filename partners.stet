@@ -61,6 +61,8 @@ pub fn axes_of(shape: [List<Point>]) -> Axes {
 // them.
 pub data Couple { from: Size?, to: Size?, holder: Size? }
 
+pub fn Couple.is_left_over(self) -> Bool { @from is none or @to is none }
+
 pub fn Couple.start(self, from: [List<Point>], to: [List<Point>]) -> List<Point> {
   if @from is some(index) { from[index] } else { center_of(to, @to) }
 }
@@ -101,9 +103,7 @@ pub fn couples_among(
     if not chosen.has(k) { couples.push(Couple { from: none, to: entry.key, holder }) }
   }
 
-  couples.sorted_by(
-    each => (each.from is none or each.to is none, -side_in(from, each.from) - side_in(to, each.to))
-  )
+  couples.sorted_by(each => (each.is_left_over(), -side_in(from, each.from) - side_in(to, each.to)))
 }
 
 fn side_in(profiles: Map<Size, Profile>, index: Size?) -> F64 {

@@ -182,7 +182,10 @@ fn plan_couple(
   claim if succeeds { result.0.is_true_to(result.1, from, to, pins) }
 
   (first, last) = (couple.start(from, to), couple.finish(from, to))
-  own_pins = pins.filter(pin => couple.from == pin.from_outline).map(pin => pin.corners())
+  var own_pins = pins.filter(pin => couple.from == pin.from_outline).map(pin => pin.corners())
+
+  // Any match with a point is as good as another, and a pin spares the search from trying them all.
+  if couple.is_left_over() { own_pins.push(Pin { from: 0, to: 0 }) }
   found = plan_turning(first, last, own_pins, options, turn) catch problem {
     fail problem_with(couple, problem)
   }

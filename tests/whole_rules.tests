@@ -2,7 +2,7 @@
 import morph { Match, Options, Point, ShapePin, plan_shapes }
 import random { Rng }
 import vectors { vec2 }
-import ../shapes { Sketch, box, difference, outline_of }
+import ../shapes { Sketch, box, difference, outline_of, wire_center }
 import ./room { checked_plan, drawn_shape, expect_each_outline, six, zero }
 import ./whole { Shape }
 import ./whole_pins { eight, pin }
@@ -23,6 +23,12 @@ test "outlines that repeat corners, double back and cross themselves keep their 
 ) {
   (from, to) = (tangle_of(from_sketches, is_boxed[0]), tangle_of(to_sketches, is_boxed[1]))
   expect_each_outline(from, to, plan_shapes(from, to, [], options))
+}
+
+test "any outline that's left over shrinks to its center without bending" (sketch: Sketch) {
+  found = plan_shapes([outline_of(sketch)], [])
+  start = found.at(0.0)[0]
+  expect difference(found.at(0.3)[0], start.map(p => p.mix(wire_center(start), 0.3))) < 1e-9
 }
 
 fn drawn_pin(from: Shape, to: Shape, edit rng: Rng) -> ShapePin {

@@ -1,0 +1,59 @@
+// Checks that a whole shape doesn't take much longer to plan than its pairs do one by one.
+import math { tau }
+import morph { Point }
+import vectors { vec2 }
+
+type Shape = List<List<Point>>
+
+fn square(center: Point, half: F64) -> List<Point> {
+  [vec2(-half, -half), vec2(half, -half), vec2(half, half), vec2(-half, half)].map(p => center + p)
+}
+
+fn round(count: Size, center: Point, radius: fn(Int) -> F64) -> List<Point> {
+  List.filled_by(count, k => {
+    angle = tau * F64(k) / F64(count)
+    center + vec2(angle.cos(), angle.sin()) * radius(k)
+  })
+}
+
+// The outlines of `to` should pair with those that `from` begins with, in order.
+fn is_quick(name: Str, from: Shape, to: Shape, most_slowdown: Int) -> Bool {
+  began = Clock.monotonic()
+  for k, corners in to { _ = morph.plan(from[k], corners) }
+  apart = Clock.monotonic() - began
+  plan = morph.plan_shapes(from, to.reversed())
+  whole = Clock.monotonic() - began - apart
+  halfway = plan.at(0.5)
+  frame = Clock.monotonic() - began - apart - whole
+  Console.print("{name}: {whole}, where its pairs take {apart}. A frame takes {frame}")
+  whole <= apart * most_slowdown
+    and halfway.size == from.size
+    and plan.outlines.all(each => each.to is none or each.to.map(k => to.size - 1 - k) == each.from)
+}
+
+fn targets() -> Bool {
+  centers = List.filled_by(100, k => vec2(F64(30 * k + 12), 12.0))
+  from = [12.0, 8.0, 4.0].flat_map(half => centers.map(center => square(center, half)))
+  to = [12.0, 8.0].flat_map(radius => centers.map(center => round(48, center, _ => radius)))
+  is_quick("100 targets", from, to, 5)
+}
+
+fn sieve() -> Bool {
+  centers = List.filled_by(400, k => vec2(F64(k % 20) - 9.5, F64(k / 20) - 9.5))
+  from = [square(Point.zero(), 10.0)] + centers.map(center => square(center, 0.45))
+  to = [round(48, Point.zero(), _ => 14.0)] + centers.map(center => round(12, center, _ => 0.49))
+  is_quick("400 holes", from, to, 5)
+}
+
+// The teeth of one lie within those of the other. This takes about 3 times as long as its pairs,
+// and work that grows as the square of the corners takes over 100.
+fn sunbursts() -> Bool {
+  from = [1.0, 0.9].map(size => round(200_000, Point.zero(), k => size * [1.0, 0.1][k % 2]))
+  is_quick("hollow sunburst", from, from.map(corners => corners.map(p => p * 2.0)), 25)
+}
+
+fn main() -> u8 {
+  if targets() and sieve() and sunbursts() { return 0 }
+  Log.line("that shape is too slow, or its outlines aren't paired in their places")
+  1
+}
