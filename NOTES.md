@@ -1,7 +1,8 @@
 # Notes
 
 ## Open questions
-None.
+- **Should a hole that touches the side of an outermost part be refused?** By the ticket's words it has no holder, so it's a part, and is filled in. That's what happens now. It also means that a frame in which a hole touches can't be used as a new shape.
+- **May a held outline leave its holder while it's only a point?** For now it may, where no way through is found, since nothing shows. A stroke with round caps would draw it as a dot.
 
 ## Rules that must always hold
 1. Every corner that I gave, stray or not, appears exactly at the start or finish, in order.
@@ -42,8 +43,7 @@ None.
 - The same pin may be given twice.
 
 ## Other rules for whole shapes
-- An outline's holder is the one of least area that surrounds it without touching. Only outlines with no holder may cross or touch.
-- Outlines pair if neither has a holder, or if their holders are paired. As many pair as can, by size and place, and listing order only breaks ties. One that's left over shrinks to a point or grows from one, without bending, and takes what it holds along.
-- A pin pairs its outlines and their holders. It's refused if it names no outline, gives one two partners or joins different depths.
-- A pair with no holder morphs as it would alone, but all parts run one way and all holes the other.
-- A held outline moves and turns with its holder. It's only moved aside or made smaller when it's short of room.
+README.md has the rules on holders, pairing, pins and room.
+- An outline that crosses itself surrounds what the nonzero rule fills. It counts as larger than any outline that it holds, whatever its area on balance.
+- An outline that will be short of room may start to move aside well before then.
+- A hole that's made smaller draws the parts in it along, but they only shrink if they're short of room too. If it's left over, they shrink with it in one piece.

@@ -1,5 +1,5 @@
 # morph
-Morphs one closed outline into another, so that the shape turns and unbends without shriveling. It matches the two outlines' corners with the least stretching and bending that it can find, inserts vertices where a corner has no partner, and then blends edge lengths and turning angles.
+Morphs one closed outline into another, so that the shape turns and unbends without shriveling. It matches the two outlines' corners with the least stretching and bending that it can find, inserts vertices where a corner has no partner, and then blends edge lengths and turning angles. It also morphs [whole shapes](#whole-shapes), with holes and several parts.
 
 Add it to a Stet program with `stet add PATH/TO/THIS/FOLDER shapes/morph`.
 
@@ -69,6 +69,65 @@ A shape that looks symmetrical turns into a copy of itself as little as the exac
 
 Pins overrule all this, and a `turn_cost` of 0 turns it off. A figure of eight that's even shows no direction, so list its copy the same way round. An outline that neither crosses nor touches itself runs the way it's drawn, however thin it is. A thin one that touches itself, even when mended, is walked the way that makes it a copy, and pins are judged that way too. Thin means that its area is at most 0.2% of the square of its perimeter. So about one flawed splinter in ten thousand turns inside out on the way to its mirror image. Nothing more is promised of the direction of a hairline that's narrower than its own jitter.
 
+## Whole shapes
+A shape is a list of outlines, in any order and direction. It may have none, like a space.
+
+```stet
+import shapes/morph { Point }
+
+fn box(left: F64, top: F64, right: F64, bottom: F64) -> List<Point> {
+  [(left, top), (right, top), (right, bottom), (left, bottom)].map(((x, y)) => Point { x, y })
+}
+
+fn main() {
+  eight = [box(5.0, 0.0, 19.0, 24.0), box(8.0, 3.0, 16.0, 9.0), box(8.0, 12.0, 16.0, 21.0)]
+  zero = [box(5.0, 0.0, 19.0, 24.0), box(8.0, 3.0, 16.0, 21.0)]
+  plan = morph.plan_shapes(eight, zero)
+
+  // Every frame has three outlines. Draw them as one path, and fill it by the nonzero rule.
+  for vertices in plan.at(0.5) {
+    points = vertices.map(p => "{p.x.to_fixed(1)},{p.y.to_fixed(1)}").join(" ")
+    Console.print("M {points} Z")
+  }
+}
+```
+
+| Call | What it gives |
+|-|-|
+| `plan_shapes(from, to, pins, options)` | A `ShapePlan`, or it fails with a `ShapeProblem`. The last two arguments are optional. |
+| `plan.at(fraction)` | A frame, with an outline for each pair and for each one left over. Parts have a positive area, which is counterclockwise if y points up, and holes a negative one. |
+| `plan.outlines` | A `FrameOutline` for each of a frame's outlines, in the same order. |
+
+| Field of a `FrameOutline` | What it says |
+|-|-|
+| `from`, `to` | Which of your outlines it comes from and goes to. One is none if it grows from a point or shrinks to one. |
+| `holder`, `is_hole` | Its holder's index in the frame, which is less than its own, and whether it's a hole. |
+| `matches` | Each vertex's place on both outlines. A point counts as an outline with one corner. |
+| `is_from_reversed`, `is_to_reversed` | Whether its vertices go backward through each of them. |
+
+**An outline's *holder* is the outline of least area that wholly surrounds it without touching.** One with no holder is a part. One that a part holds is a hole, and one that a hole holds is a part again. Outlines with no holder may cross or touch each other, and any other two that do are refused. So a hole that touches the side of its part isn't a hole.
+
+A pin is a `ShapePin { from_outline, from_corner, to_outline, to_corner }`. It pairs those outlines, and so their holders too. `plan_shapes` refuses pins that name no outline, give an outline two partners or join outlines at different depths. It also refuses whatever `plan` would, for each outline and pair. Each refusal names the outlines.
+
+### Pairing
+Outlines pair if neither has a holder, or if their holders are paired. Pinned ones pair first. Of the rest, as many pair as can, with the least sum of the squares of these differences:
+- **Size:** the square root of the area, twice the reach, and, with much less weight, how much longer the outline is one way than the other.
+- **Place:** the outline's center.
+
+With no holder, these are measured from the middle of the box round the whole shape, in units of half its diagonal. In a holder, they're measured in units of its reach, and a place is compared with the one that the holder's turning and bending would carry it to. Listing order only breaks ties.
+
+One with no partner shrinks to a point, or grows from one, without bending, and takes what it holds along. With no holder, that point is its own center. In a holder, it's where that center is carried to, or somewhere else inside if there's no room on the way.
+
+### Staying inside
+A pair with no holder morphs just as it would alone, but for its direction. What it holds moves and turns with it, and a held outline's own turn counts from its holder's. So if a part and its holes are only moved, scaled and turned, and the part makes that turn, the holes keep their places in it.
+
+**A held outline stays inside its holder, and doesn't overlap others there, though it may touch them.** It goes straight from one place in its holder to the other, unless it would be short of room. Then it takes a detour, and is made smaller about its center wherever that isn't enough, even to a point. That outranks the rules on area, perimeter and center. Pairs get room before those left over, and larger outlines before smaller ones. A slit or a sharp tip counts as up to 12 degrees wide, so that it gives way gradually.
+
+These are the limits:
+- It isn't promised while one of the outlines concerned crosses itself.
+- Nor is it for a held outline that, at either end, winds like a C, so that some of it can't be seen from its center, flaws aside. That one still moves and turns with its holder.
+- If no way through is found, as in a long maze, an outline crosses a wall as a point, which doesn't show when it's filled.
+
 ## How it works
 1. Each outline's flaws are straightened out (flaws.stet). If there are pins, a loop's whole turn is taken off at its tip (loops.stet).
 2. It's then cut into short pieces, at its most telling corners and along its long edges (track.stet).
@@ -77,7 +136,11 @@ Pins overrule all this, and a `turn_cost` of 0 turns it off. A figure of eight t
 5. Both outlines are walked together, which gives a vertex for each corner (walk.stet).
 6. A frame blends each edge's length and heading, shares out the gap that's left, is inflated if it has lost over a fifth of the smaller end's area, gets its flaws back, and is scaled to the blended perimeter, or less if it would reach too far (blend.stet).
 
+A whole shape's outlines are nested (nesting.stet) and paired (ties.stet, partners.stet), and each pair gets such a plan (whole.stet). A route is found for each held outline (route.stet, detour.stet), and each frame fits it into the room that it has there (seating.stet, room.stet, silhouette.stet).
+
 A plan takes a few milliseconds for a few dozen corners, up to a quarter of a second for a thousand, and about a second for a million, or several if they're all teeth. A frame takes about 30 ns a vertex, three or four times that with flaws, and more if it has to be inflated or made smaller. Raising `detail` is costly: hard cases took 3 seconds at 256, and 50 at 512.
+
+A whole shape usually takes little longer to plan than its pairs would, and up to some 50 ms more for each outline that's short of room. With a million corners in each outline, it took six times as long as its pairs. Pairing can grow as the cube of the number of outlines side by side, and 4,900 took 17 seconds.
 
 The search doesn't promise the best of all possible matches, and only a frame's area as a whole is kept, so it may pinch or cross itself. Pins can steer a morph that does.
 
@@ -93,11 +156,16 @@ These hold for every call that doesn't panic.
 - Pins that cross are refused, and nothing is refused but what's listed above. The outline, corner or pins that a refusal names are at fault.
 - Order and crossing go by the outlines as drawn, which is by the signs of their areas, if both show their direction. One does if its area is over 0.21% of the square of its perimeter. So does a thinner one, down to a billionth, if it's found not to cross or touch itself.
 - Mending moves no corner further than the flaw limit, which is at most 0.21% of the perimeter.
+- Every frame of a whole shape has the same outlines, each with a steady number of vertices. At 0 each has every corner of the outline that it comes from, bit for bit, and at 1 of the one that it goes to. Its matches go round both once, in order, and match the corners of every pin on the outline that it comes from.
+- A pin on a whole shape is refused if it names no outline, or if its outlines were found at different depths.
 
 The proofs stop short of these, which are only tested:
 - Finding whether an outline touches itself. That's compared with trying every pair of edges.
 - Which way a thin outline runs if it does touch itself, as with a bow tie or a hairline with a knot.
 - Measuring a perimeter, and the flaw limit's cap of a tenth of the radius.
+- Finding holders, and outlines that touch. Touching is compared with trying every pair of edges.
+- Pairing: that each of your outlines is used once, that a pin's two outlines end up paired, and that no other pairing differs less.
+- The other refusals of whole shapes, and that good shapes and pins aren't refused.
 
 ## What's only tested
 Nothing is proved of the frames in between but their number of vertices.
@@ -116,5 +184,8 @@ Nothing is proved of the frames in between but their number of vertices.
 - The dynamic programming finds the same least cost as trying every pairing.
 - No call panics, on generated outlines that repeat corners, cross themselves or have extreme sizes.
 - Combs, sunbursts, spirals and scribbles of 400,000 corners take at most 25 times as long to plan as a circle.
+- Held outlines stay inside and apart, parts and holes run opposite ways, and nothing jumps, on random shapes with holes and parts within them, with up to two pins. Reversing the list of outlines or of pins changes nothing.
+- Holes keep their places in a part that's moved, scaled and turned, and one that has room is left alone.
+- A row of 100 targets takes at most five times as long to plan as its pairs.
 
 Indexes that aren't proved are checked at run time, and so is that no `along` is NaN.
