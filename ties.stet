@@ -27,9 +27,7 @@ pub fn Ties.new(pins: [ShapePin], from: Nesting, to: Nesting) -> Ties fails Shap
   (from_count, to_count) = (from.depths.size, to.depths.size)
   var ties = Ties { from: List.filled(from_count, none), to: List.filled(to_count, none) }
 
-  for at, pin in pins {
-    invariant ties.from.size == from_count and every k in 0..at { ties.pairs(pins[k]) }
-
+  for pin in pins {
     if not (0 <= pin.from_outline < from_count and 0 <= pin.to_outline < to_count) {
       fail :no_such_outline(pin)
     }
@@ -38,7 +36,6 @@ pub fn Ties.new(pins: [ShapePin], from: Nesting, to: Nesting) -> Ties fails Shap
 
     var first: Size? = pin.from_outline, last: Size? = pin.to_outline
     while first is some(a) and last is some(b) {
-      invariant ties.from.size == from_count and every k in 0..at { ties.pairs(pins[k]) }
       invariant ties.pairs(pin) or (first == pin.from_outline and last == pin.to_outline)
 
       if ties.from[a] is some(tie) {

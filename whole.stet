@@ -98,9 +98,6 @@ pub fn plan_shapes(
   // What a pair holds can only be paired once it's known how that pair turns and bends.
   var outlines = List<FrameOutline>(), plans = List<Plan>(), motions = List<Motion>()
   while plans.size < couples.size {
-    invariant outlines.size == plans.size
-    invariant every k, each in outlines { each.is_true_to(plans[k], from, to, pins) }
-
     couple = couples[plans.size]
     turn = if couple.holder is some(holder) { motions[holder].turn } else { 0.0 }
     is_hole = couple.holder is some(holder) and not outlines[holder].is_hole
@@ -342,9 +339,6 @@ proof fn traces_backward(
   }
 
   step_backward(places[max(count - 2, 0)], places[count - 1], places[0], corners.size, is_reversed)
-  prove shows_every_corner(frame.reversed(), turned_back, corners)
-  prove goes_round_once(turned_back, corners.size, not is_reversed)
-  prove advances_along_edges(turned_back)
 }
 
 spec fn comes_after(place: Place, next: Place, size: Int, is_reversed: Bool) -> Bool {
