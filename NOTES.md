@@ -1,8 +1,7 @@
 # Notes
 
 ## Open questions
-- **Should a hole that touches the side of an outermost part be refused?** By the ticket's words it has no holder, so it's a part, and is filled in. That's what happens now. It also means that a frame in which a hole touches can't be used as a new shape.
-- **May a held outline leave its holder while it's only a point?** For now it may, where no way through is found, since nothing shows. A stroke with round caps would draw it as a dot.
+- **What if a morph changes course at a frame where a hole already shows outside its part?** That takes a held outline that wound like a C in an earlier plan, so rule 12's exception is taken to cover it. The new plan starts exactly there, since refusing the frame or jumping from it seems worse.
 
 ## Rules that must always hold
 1. Every corner that I gave, stray or not, appears exactly at the start or finish, in order.
@@ -18,6 +17,8 @@
 11. The order in which I list my pins never changes the morph.
 12. In a whole shape, a hole never shows outside its part or overlaps another of its holes, and the same goes for parts within a hole. That isn't promised while one of those outlines crosses itself, or for a held outline that winds like a C at either end.
 13. Every outline of a whole shape keeps rules 1 to 5, 7 and 11. For a held outline, rule 12 outranks the rules on area and perimeter.
+14. A plan that changes course starts exactly on every vertex of the old plan's frame, and finishes exactly on every corner of the new target. It's an ordinary plan, and keeps all these rules.
+15. The old plan still gives the same frames afterward.
 
 ## Other rules
 - Two pins on one corner are refused. A caller who wants a corner to split lists it twice, and pins each copy.
@@ -43,7 +44,9 @@
 - The same pin may be given twice.
 
 ## Other rules for whole shapes
-README.md has the rules on holders, pairing, pins and room.
+README.md has the rules on holders, pairing, pins, room and changing course.
+- In a shape that I list, an outline that touches the side of an outermost part is a part. In a frame, each outline keeps the holder that its plan gave it.
+- A held outline may cross a wall while it's only a point, where no way through is found.
 - An outline that crosses itself surrounds what the nonzero rule fills. It counts as larger than any outline that it holds, whatever its area on balance.
 - An outline that will be short of room may start to move aside well before then.
 - A hole that's made smaller draws the parts in it along, but they only shrink if they're short of room too. If it's left over, they shrink with it in one piece.
