@@ -154,10 +154,13 @@ pub fn plan(from: [Point], to: [Point], pins: [Pin] = [], options: Options = Opt
     every pin in pins { is_matched(pin, result.matches) }
   }
 
+  check_corners(from, :from)
+  check_corners(to, :to)
   plan_turning(from, to, pins, options, 0.0)
 }
 
-// Matches two outlines that are carried round by `turn`. Their own turn counts from there.
+// Matches two outlines that are carried round by `turn`. Their own turn counts from there. The
+// caller has checked their corners.
 fn plan_turning(from: [Point], to: [Point], pins: [Pin], options: Options, turn: F64) -> Plan
     fails Problem {
   claim if succeeds {
@@ -172,8 +175,6 @@ fn plan_turning(from: [Point], to: [Point], pins: [Pin], options: Options, turn:
     every pin in pins { is_matched(pin, result.matches) }
   }
 
-  check_corners(from, :from)
-  check_corners(to, :to)
   for pin in pins {
     if not (0 <= pin.from < from.size and 0 <= pin.to < to.size) { fail :pin_out_of_range(pin) }
   }
@@ -258,6 +259,20 @@ pub fn Plan.at(self, fraction: Fraction) -> List<Point> {
   if fraction == 0.0 { return @start.vertices }
   if fraction == 1.0 { return @finish.vertices }
   blend.between(@start, @finish, fraction)
+}
+
+// Changes course: returns a new plan, from this one's frame at a fraction to a new target. That
+// frame's vertices are the corners of `from` in its pins, matches and refusals.
+pub fn Plan.redirected(
+  self,
+  fraction: Fraction,
+  to: [Point],
+  pins: [Pin] = [],
+  options: Options = Options {},
+) -> Plan fails Problem {
+  // The frame isn't checked, since a good one may have swung beyond `max_coordinate`.
+  check_corners(to, :to)
+  plan_turning(@at(fraction), to, pins, options, 0.0)
 }
 
 fn check_corners(corners: [Point], side: Side) fails Problem {

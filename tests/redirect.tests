@@ -1,0 +1,91 @@
+// Changes the course of a single outline's morph, through the calls that a user has.
+import math { pi }
+import morph { Fraction, Options, Pin, Point, plan }
+import vectors { vec2 }
+import ../shapes {
+  Sketch, arrow, box, difference, outline_of, points, star, thin_u, turned, wire_center,
+}
+import ./rules { expect_no_jump, expect_rules, good_pins, plumpness }
+import ./whole { is_like }
+
+test "a sliding box heads for a new place, and the old plan is as it was" {
+  first = plan(box(0, 0, 4, 4), box(20, 0, 24, 4))
+  found = first.redirected(0.5, box(10, 20, 14, 24))
+  expect found.size() == 4 and is_like(found.at(0.0), box(10, 0, 14, 4))
+  expect_rules(first.at(0.5), box(10, 20, 14, 24), found)
+  expect is_like(found.at(0.5), box(10, 10, 14, 14))
+  expect is_like(first.at(0.75), box(15, 0, 19, 4))
+}
+
+test "a growing box changes course twice" {
+  (small, large) = (box(0, 0, 4, 4), box(0, 0, 20, 20))
+  back = plan(small, large).redirected(0.25, small)
+  expect is_like(back.at(0.5), box(0, 0, 6, 6))
+  expect is_like(back.redirected(0.5, large).at(0.5), box(0, 0, 13, 13))
+}
+
+test "a turning arrow turns back without bending" {
+  level = points([(-9, -2), (2, -2), (2, -6), (9, 0), (2, 6), (2, 2), (-9, 2)])
+  back = plan(level, level.map(p => vec2(-p.y, p.x))).redirected(0.5, level)
+  fraction = F64(each(0..=4)) / 4.0
+  expect is_like(centered(back.at(fraction)), turned(centered(level), (1.0 - fraction) * pi / 4.0))
+}
+
+fn centered(corners: [Point]) -> List<Point> { corners.map(p => p - wire_center(corners)) }
+
+test "pins and refusals go by the frame's vertices" {
+  (first, target) = (plan(box(0, 0, 4, 4), box(20, 0, 24, 4)), box(10, 20, 14, 24))
+  vertex =
+    first.at(0.5).find_where(p => (p - vec2(10.0, 0.0)).length() < 1e-9) else panic("it's there")
+  found = first.redirected(0.5, target, [Pin { from: vertex, to: 1 }])
+  pinned = found.matches.find_where(each => each.from == :corner(vertex)) else panic("it's matched")
+  expect found.at(1.0)[pinned] == vec2(14.0, 20.0)
+  expect is_like(found.at(0.5), turned(box(-2, -2, 2, 2), pi / 4.0).map(p => p + 12.0))
+
+  stray = Pin { from: 4, to: 0 }
+  expect first.redirected(0.5, target, [stray]) fails :pin_out_of_range(Pin { from: 4, to: 0 })
+  expect first.redirected(0.5, []) fails :no_corners(:to)
+  expect first.redirected(0.5, target + [vec2(0.0, 1e281)]) fails :bad_corner(:to, 4)
+  crossed = [(0, 0), (1, 2), (2, 1)].map(((from, to)) => Pin { from, to })
+  expect first.redirected(0.5, target, crossed) fails :pins_cross(_, _, _)
+}
+
+test "the old pins and options don't carry over" {
+  first = plan(arrow(), star(5), [Pin { from: 0, to: 0 }], Options { turn_cost: 0.0, detail: 1 })
+  expect first.redirected(0.4, thin_u()).at(0.5) == plan(first.at(0.4), thin_u()).at(0.5)
+}
+
+test "a change of course is the plan from that frame, with any pins and options" (
+  sketches: [Sketch; 3],
+  fraction: Fraction,
+  drawn: [(u8, u8); 2]?,
+  options: Options,
+) {
+  first = plan(outline_of(sketches[0]), outline_of(sketches[1]))
+  (frame, to) = (first.at(fraction), outline_of(sketches[2]))
+  pins: List<Pin> = if drawn is some(pairs) { good_pins(pairs, frame, to) } else { [] }
+  (found, fresh) = (first.redirected(fraction, to, pins, options), plan(frame, to, pins, options))
+  expect found.matches == fresh.matches and found.at(0.5) == fresh.at(0.5)
+  expect_rules(frame, to, found)
+  expect_no_jump(found)
+  expect first.at(fraction) == frame
+}
+
+test "a morph changes course again and again, even at its ends, without shriveling" {
+  icons = [arrow(), star(5).map(p => p * 9.0), thin_u()]
+  var current = plan(icons[1], icons[2])
+  for k in 0..20 {
+    (fraction, to) = ([0.5, 0.0, 0.9, 1.0, 0.1][k % 5], icons[k % 3])
+    frame = current.at(fraction)
+    current = current.redirected(fraction, to)
+    expect_rules(frame, to, current)
+    expect plumpness(current.at(0.5)) >= 0.75 * plumpness(thin_u())
+  }
+}
+
+test "a frame that has swung beyond the limit on coordinates isn't refused" {
+  square = box(-1, -1, 1, 1).map(p => p * 1e280)
+  first = plan(square, square, [Pin { from: 0, to: 1 }])
+  expect first.at(0.5).any(vertex => vertex.x > 1e280)
+  expect_rules(first.at(0.5), square, first.redirected(0.5, square))
+}
