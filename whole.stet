@@ -85,7 +85,22 @@ pub fn plan_shapes(
     every k, each in result.outlines { each.is_true_to(result.plans[k], from, to, pins) }
   }
 
-  (from_nesting, to_nesting) = (nesting_of(from, :from), nesting_of(to, :to))
+  plan_nested(from, nesting_of(from, :from), to, pins, options)
+}
+
+// Matches two shapes, given the holders in the first.
+fn plan_nested(
+  from: [List<Point>],
+  from_nesting: Nesting,
+  to: [List<Point>],
+  pins: [ShapePin],
+  options: Options,
+) -> ShapePlan fails ShapeProblem {
+  claim if succeeds {
+    every k, each in result.outlines { each.is_true_to(result.plans[k], from, to, pins) }
+  }
+
+  to_nesting = nesting_of(to, :to)
   tied = Ties.new(pins, from_nesting, to_nesting)
   (from_axes, to_axes) = (axes_of(from), axes_of(to))
   var couples = couples_among(
@@ -151,6 +166,20 @@ pub fn ShapePlan.at(self, fraction: Fraction) -> List<List<Point>> {
       (fraction == 0.0 and own.from is not none) or (fraction == 1.0 and own.to is not none)
     own.directed(if is_given { alone[k] } else { placed[k] })
   })
+}
+
+// Changes course: returns a new plan, from this one's frame at a fraction to a new target. That
+// frame's outlines and vertices are those of `from` in its pins, matches and refusals. Each outline
+// keeps its holder, even if it's only a point.
+pub fn ShapePlan.redirected(
+  self,
+  fraction: Fraction,
+  to: [List<Point>],
+  pins: [ShapePin] = [],
+  options: Options = Options {},
+) -> ShapePlan fails ShapeProblem {
+  frame = @at(fraction)
+  plan_nested(frame, Nesting.of_frame(frame, @outlines.map(each => each.holder)), to, pins, options)
 }
 
 fn nesting_of(shape: [List<Point>], side: Side) -> Nesting fails ShapeProblem {

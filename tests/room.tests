@@ -96,6 +96,11 @@ pub fn expect_each_outline(from: Shape, to: Shape, found: ShapePlan) {
 
 pub fn checked_plan(from: Shape, to: Shape, pins: [ShapePin] = [], steps: Int = 100) -> ShapePlan {
   found = plan_shapes(from, to, pins)
+  expect_shape_rules(from, to, found, steps)
+  found
+}
+
+pub fn expect_shape_rules(from: Shape, to: Shape, found: ShapePlan, steps: Int) {
   expect_each_outline(from, to, found)
   for step in 0..=steps {
     shape = found.at(F64(step) / F64(steps))
@@ -104,8 +109,6 @@ pub fn checked_plan(from: Shape, to: Shape, pins: [ShapePin] = [], steps: Int = 
       expect (if each.is_hole { -area(shape[k]) } else { area(shape[k]) }) >= -rounding
     }
   }
-
-  found
 }
 
 pub fn zero() -> Shape { [box(5, 0, 19, 24), box(8, 3, 16, 21)] }
