@@ -10,6 +10,8 @@ pub data Nesting {
   depths: List<Int>,
   unheld: List<Size>,
   held: List<List<Size>>,
+  // Whether the shape is a frame, whose outlines needn't be clear of each other.
+  is_of_frame: Bool = false,
 }
 
 // These two outlines cross or touch, and at least one has a holder.
@@ -47,7 +49,7 @@ pub fn Nesting.of_frame(frame: [List<Point>], holders: [Size?]) -> Nesting {
     depths.push(if holder is some(k) { depths[k] + 1 } else { 0 })
   }
 
-  Nesting.of_holders(holders, depths, left_to_right(frame))
+  Nesting { ..Nesting.of_holders(holders, depths, left_to_right(frame)), is_of_frame: true }
 }
 
 fn Nesting.of_holders(take holders: [Size?], take depths: List<Int>, order: [Size]) -> Nesting {

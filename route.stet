@@ -5,6 +5,7 @@
 // spares an outline from being made smaller. So the rehearsal can use few frames and few vertices.
 import ./detour { Journey, is_blocked }
 import ./geometry { Point, reach_of }
+import ./grace { grace_at }
 import ./morph { Plan }
 import ./motion { Axes, Motion, Setting }
 import ./outline { Outline, negligible }
@@ -70,19 +71,35 @@ pub fn Rehearsal.new(holder: Plan, moves: Motion) -> Rehearsal {
 
 fn fraction_at(moment: Int) -> F64 { F64(moment) / F64(steps) }
 
-// Adds the next outline, and returns its route.
-pub fn Rehearsal.add(edit self, couple: Couple, own: Plan, moves: Motion, direct: Route) -> Route {
+// Adds the next outline, and returns its route. `clashes` are those that it has at the start.
+pub fn Rehearsal.add(
+  edit self,
+  couple: Couple,
+  own: Plan,
+  moves: Motion,
+  direct: Route,
+  clashes: Set<Int>,
+) -> Route {
   if @axes.is_empty() { return direct }
   sketches = sketches_of(own, moves, @axes)
   shapes = sketches.map(sketch => Silhouette.new(sketch))
   straight = List.filled_by(steps + 1, k => direct.at(fraction_at(k)) / @axes[k].unit)
   (is_start_free, is_finish_free) = (couple.from is none, couple.to is none)
   given = [0, steps].filter(k => not if k == 0 { is_start_free } else { is_finish_free })
-  ends = given.map(k => Scene { own: shapes[k], center: straight[k], walls: @walls[k] })
-  fit = Fit.new(ends)
+  ends = given.map(k => Scene {
+    own: shapes[k],
+    center: straight[k],
+    walls: @walls[k],
+    clashes: if k == 0 { clashes } else { Set() },
+  })
 
-  is_short = is_blocked(@walls, fit, straight)
-    or any k in 0..=steps { fit.scale(shapes[k], straight[k], @walls[k]) < full_size }
+  fit = Fit.new(ends)
+  graces = List.filled_by(steps + 1, k => grace_at(moves, fraction_at(k)))
+
+  is_short = is_blocked(@walls, fit, straight) or any k in 0..=steps {
+    fit.scale(shapes[k], straight[k], @walls[k], grace: graces[k]) < full_size
+  }
+
   var way = copy straight
   if is_short {
     wanted = room_wanted(sketches, ends, fit)
@@ -90,7 +107,7 @@ pub fn Rehearsal.add(edit self, couple: Couple, own: Plan, moves: Motion, direct
   }
 
   for k, sketch in sketches {
-    scale = fit.scale(shapes[k], way[k], @walls[k])
+    scale = fit.scale(shapes[k], way[k], @walls[k], grace: graces[k])
     @walls[k].push(Wall.new(sketch.map(offset => way[k] + offset * scale)))
   }
 
@@ -102,10 +119,11 @@ pub fn Rehearsal.add(edit self, couple: Couple, own: Plan, moves: Motion, direct
 }
 
 // Returns the silhouettes that an outline would like room for. It asks for no more than it has at
-// the ends.
+// the ends, unless it starts with a clash, where it may have none at all.
 fn room_wanted(sketches: [List<Point>], ends: [Scene], fit: Fit) -> List<Silhouette> {
   var scale = margin, least_reach = berth
   for end in ends {
+    if not end.clashes.is_empty() { continue }
     scale = fit.scale(end.own, end.center, end.walls, scale)
     reach = max(end.own.reach, negligible)
     least_reach = reach * fit.scale(end.own, end.center, end.walls, least_reach / reach)

@@ -1,6 +1,7 @@
 // Places each held outline in its holder's frames. Those that share a holder are placed in turn,
 // and each is made as much smaller as it takes to stay inside, and clear of those before it.
 import ./geometry { Point }
+import ./grace { clashes_of, grace_at, starts_as_speck }
 import ./morph { Plan }
 import ./motion { Motion, Setting }
 import ./partners { Couple }
@@ -14,8 +15,14 @@ data Seat { holder: Size, route: Route, fit: Fit }
 // Each list has an item for each of a frame's outlines. Only those that are held have seats.
 pub type Seating { motions: List<Motion>, seats: List<Seat?> }
 
-// The couples that share a holder have to be together, and after it.
-pub fn Seating.new(couples: [Couple], plans: [Plan], take motions: List<Motion>) -> Seating {
+// The couples that share a holder have to be together, and after it. `is_from_frame` says that
+// they start from another plan's frame.
+pub fn Seating.new(
+  couples: [Couple],
+  plans: [Plan],
+  take motions: List<Motion>,
+  is_from_frame: Bool,
+) -> Seating {
   var seats = List<Seat?>()
   for family in couples.chunks_by(couple => couple.holder) {
     holder = family[0].holder else {
@@ -31,14 +38,22 @@ pub fn Seating.new(couples: [Couple], plans: [Plan], take motions: List<Motion>)
     for couple in family {
       moves = motions[seats.size]
       (first, last) = (plans[seats.size].at(0.0), plans[seats.size].at(1.0))
-      var ends = List<Scene>()
-      if couple.from is not none { ends.push(scene_of(first, moves.centers[0], first_walls)) }
+      first_wall = Wall.new(first)
+      var ends = List<Scene>(), clashes = Set<Int>()
+      if couple.from is not none {
+        if is_from_frame {
+          clashes = clashes_of(first_wall, first_walls, starts_as_speck(moves, motions[holder]))
+        }
+
+        ends.push(Scene { ..scene_of(first, moves.centers[0], first_walls), clashes })
+      }
+
       if couple.to is not none { ends.push(scene_of(last, moves.centers[1], last_walls)) }
       straight = Route.straight(couple, moves, start, finish)
-      chosen = rehearsal.add(couple, plans[seats.size], moves, straight)
+      chosen = rehearsal.add(couple, plans[seats.size], moves, straight, clashes)
         .with_ends_inside(couple, start, finish)
       seats.push(Seat { holder, route: chosen, fit: Fit.new(ends) })
-      first_walls.push(Wall.new(first))
+      first_walls.push(first_wall)
       last_walls.push(Wall.new(last))
     }
   }
@@ -75,7 +90,7 @@ pub fn Seating.placed(self, alone: [List<Point>], fraction: F64) -> List<List<Po
     scale = if carrier.has_point_end() {
       around.scale
     } else {
-      seat.fit.scale(Silhouette.new(offsets), center, walls)
+      seat.fit.scale(Silhouette.new(offsets), center, walls, grace: grace_at(@motions[k], fraction))
     }
 
     frame.push(offsets.map(each => center + each * scale))

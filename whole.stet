@@ -137,7 +137,8 @@ fn plan_nested(
     motions.push(moves)
   }
 
-  ShapePlan { outlines, seating: Seating.new(couples, plans, motions), plans }
+  seated = Seating.new(couples, plans, motions, from_nesting.is_of_frame)
+  ShapePlan { outlines, seating: seated, plans }
 }
 
 // Returns the shape at a fraction of the change, with an item for each of `outlines`. Parts have
