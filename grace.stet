@@ -3,6 +3,7 @@
 // In a listed shape, an outline is clear of all its walls. In a frame it may *clash* with one, by
 // touching it or being on its wrong side. It still has to start at its full size, so that wall
 // gives way, but only while the outline's *grace* lasts.
+import ./geometry { mix }
 import ./motion { Motion }
 import ./wall { Wall }
 
@@ -32,6 +33,13 @@ pub fn clashes_of(own: Wall, walls: [Wall], is_speck: Bool) -> Set<Int> {
 // has grown since the start, so a point that's beyond a wall stays a point until it's through.
 pub fn grace_at(own: Motion, fraction: F64) -> F64 {
   max(1.0 - fraction / period, 0.0) * share_from_start(own, fraction)
+}
+
+// Returns the largest scale for a speck that's *buried*, which is to start inside an outline that's
+// placed after it. It doesn't grow until that one's grace is over, and then grows at an even rate.
+pub fn buried_scale(own: Motion, fraction: F64) -> F64 {
+  grown = if fraction > period { (fraction - period) / (1.0 - period) / fraction } else { 0.0 }
+  mix(grown, 1.0, share_from_start(own, fraction))
 }
 
 // Returns how much of an outline's blended size comes from its start.

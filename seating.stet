@@ -1,7 +1,7 @@
 // Places each held outline in its holder's frames. Those that share a holder are placed in turn,
 // and each is made as much smaller as it takes to stay inside, and clear of those before it.
 import ./geometry { Point }
-import ./grace { clashes_of, grace_at, starts_as_speck }
+import ./grace { buried_scale, clashes_of, grace_at, starts_as_speck }
 import ./morph { Plan }
 import ./motion { Motion, Setting }
 import ./partners { Couple }
@@ -10,7 +10,7 @@ import ./route { Rehearsal, Route }
 import ./silhouette { Silhouette }
 import ./wall { Wall }
 
-data Seat { holder: Size, route: Route, fit: Fit }
+data Seat { holder: Size, route: Route, fit: Fit, is_buried: Bool = false }
 
 // Each list has an item for each of a frame's outlines. Only those that are held have seats.
 pub type Seating { motions: List<Motion>, seats: List<Seat?> }
@@ -56,13 +56,40 @@ pub fn Seating.new(
       first_walls.push(first_wall)
       last_walls.push(Wall.new(last))
     }
+
+    if is_from_frame {
+      eldest = seats.size - family.size
+      mark_buried(edit seats[eldest..], first_walls[1..], motions[eldest..], motions[holder])
+    }
   }
 
   Seating { motions, seats }
 }
 
+// The lists begin with the first outline in a holder. The walls are those at the start.
+fn mark_buried(edit seats: [Seat?], walls: [Wall], motions: [Motion], holder: Motion) {
+  for k, own in walls {
+    edit seat = seats[k] else panic("a held outline has a seat")
+    seat.is_buried = starts_as_speck(motions[k], holder) and any later in k + 1..walls.size {
+      not starts_as_speck(motions[later], holder) and walls[later].surrounds(own.ring[0])
+    }
+  }
+}
+
 fn scene_of(vertices: [Point], center: Point, walls: [Wall]) -> Scene {
   Scene { own: Silhouette.new(vertices.map(vertex => vertex - center)), center, walls }
+}
+
+fn Seat.scale(
+  self,
+  own: Silhouette,
+  center: Point,
+  walls: [Wall],
+  moves: Motion,
+  fraction: F64,
+) -> F64 {
+  fitted = @fit.scale(own, center, walls, grace: grace_at(moves, fraction))
+  if @is_buried { min(fitted, buried_scale(moves, fraction)) } else { fitted }
 }
 
 data Placement { center: Point, scale: F64 }
@@ -90,7 +117,7 @@ pub fn Seating.placed(self, alone: [List<Point>], fraction: F64) -> List<List<Po
     scale = if carrier.has_point_end() {
       around.scale
     } else {
-      seat.fit.scale(Silhouette.new(offsets), center, walls, grace: grace_at(@motions[k], fraction))
+      seat.scale(Silhouette.new(offsets), center, walls, @motions[k], fraction)
     }
 
     frame.push(offsets.map(each => center + each * scale))

@@ -12,7 +12,7 @@ pub fn letter_b() -> Shape {
 }
 
 // Checks that all the distances between vertices grow alike, until they're `growth` times as long.
-fn expect_one_piece(found: ShapePlan, growth: F64) {
+pub fn expect_one_piece(found: ShapePlan, growth: F64) {
   start = found.at(0.0).flat_map(vertices => vertices)
   for step, shape in hundredths(found) {
     (now, scale) = (shape.flat_map(vertices => vertices), 1.0 + (growth - 1.0) * F64(step) / 100.0)
@@ -31,7 +31,7 @@ test "a b turns into a q in one piece" {
 }
 
 // One hole winds round another, and a third has a part in it.
-fn ornament() -> Shape {
+pub fn ornament() -> Shape {
   [
     points([(0, 0), (40, 0), (40, 12), (14, 12), (14, 30), (0, 30)]),
     horseshoe(4.6).map(p => p * 5.0 + vec2(7.0, 22.0)),

@@ -54,7 +54,7 @@ fn are_apart(a: [Point], b: [Point]) -> Bool {
     and min(depth_in(a, wire_center(a)), depth_in(b, wire_center(a))) <= rounding
 }
 
-fn expect_inside_and_apart(found: ShapePlan, shape: Shape) {
+pub fn expect_inside_and_apart(found: ShapePlan, shape: Shape) {
   for k, each in found.outlines {
     holder = each.holder else continue
     if perimeter(shape[k]) <= rounding { continue }
