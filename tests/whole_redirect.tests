@@ -1,10 +1,11 @@
 // Changes the course of a whole shape's morph, through the calls that a user has.
-import morph { Match, Options, ShapePin, ShapePlan, ShapeProblem, plan_shapes }
+import morph { Fraction, Match, Options, ShapePin, ShapePlan, ShapeProblem, plan_shapes }
 import vectors { vec2 }
-import ../shapes { area, box }
+import ../shapes { Sketch, box, perimeter, points }
 import ./room { expect_each_outline, expect_shape_rules, six, zero }
 import ./whole { Shape, cross_icon, hundredths, is_all_at, is_like }
 import ./whole_pins { eight, pin }
+import ./whole_rules { scaled, tangle_of }
 
 pub fn checked_redirect(
   first: ShapePlan,
@@ -119,4 +120,24 @@ test "a whole frame that has swung beyond the limit on coordinates isn't refused
   huge: Shape = [box(-1, -1, 1, 1).map(p => p * 1e280)]
   first = plan_shapes(huge, huge, [pin(0, 0, 0, 1)])
   expect_each_outline(first.at(0.5), huge, first.redirected(0.5, huge))
+}
+
+test "tangled outlines keep their own rules through a change of course" (
+  sketches: [[Sketch; 2]; 3],
+  is_boxed: [Bool; 3],
+  fraction: Fraction,
+  options: Options,
+) {
+  shapes = List.filled_by(3, k => tangle_of(sketches[k], is_boxed[k]))
+  first = plan_shapes(shapes[0], shapes[1])
+  found = first.redirected(fraction, shapes[2], [], options)
+  expect_each_outline(first.at(fraction), shapes[2], found)
+}
+
+test "every frame is finite after a change of course, however unlike the sizes are" {
+  first = plan_shapes(scaled(eight(), each(5e-324, 4e278)), scaled(six(), 1.0, each(0.0, 1e15)))
+  found = first.redirected(each(5e-324, 0.5, 1.0), scaled(eight(), each(1e-320, 4e278)))
+  for fraction in [0.0, 5e-324, 0.1, 1.0 - 1e-16, 1.0] {
+    expect found.at(fraction).all(vertices => vertices.all(vertex => vertex.is_finite()))
+  }
 }

@@ -9,7 +9,7 @@ import ./whole_pins { eight, pin }
 
 // The first sketch is large enough that it often holds the second, and may be in a box itself.
 // The second is clear of every line through two points of the grid.
-fn tangle_of(sketches: [Sketch; 2], is_boxed: Bool) -> Shape {
+pub fn tangle_of(sketches: [Sketch; 2], is_boxed: Bool) -> Shape {
   (large, small) = (outline_of(sketches[0]), outline_of(sketches[1]))
   shape: Shape = [large, small.map(p => p * 0.0002 + vec2(0.37, 0.53))]
   if is_boxed { shape + [box(-4, -4, 4, 4)] } else { shape }
@@ -67,7 +67,7 @@ test "pins are kept, and the order of the pins and of the outlines changes nothi
   }
 }
 
-fn scaled(shape: Shape, scale: F64, shift: F64 = 0.0) -> Shape {
+pub fn scaled(shape: Shape, scale: F64, shift: F64 = 0.0) -> Shape {
   shape.map(corners => corners.map(corner => corner * scale + vec2(shift, 0.0)))
 }
 
