@@ -14,8 +14,8 @@ import ./alignment { Weights }
 import ./blend { Pose }
 import ./course { Course, chart }
 import ./crossing { touches_itself }
-import ./geometry { perimeter_of }
-import ./outline { Outline, Winding, winding_of }
+import ./geometry { Bounds, perimeter_of }
+import ./outline { Outline, Winding, negligible, winding_of }
 import ./pins { stops_for }
 import ./symmetry { run_opposite_ways }
 import ./walk { Progress, Trail, Walk, interleave }
@@ -161,8 +161,14 @@ pub fn plan(from: [Point], to: [Point], pins: [Pin] = [], options: Options = Opt
 
 // Matches two outlines that are carried round by `turn`. Their own turn counts from there. The
 // caller has checked their corners.
-fn plan_turning(from: [Point], to: [Point], pins: [Pin], options: Options, turn: F64) -> Plan
-    fails Problem {
+fn plan_turning(
+  from: [Point],
+  to: [Point],
+  pins: [Pin],
+  options: Options,
+  turn: F64,
+  is_from_frame: Bool = false,
+) -> Plan fails Problem {
   claim if succeeds {
     traces(result.start.vertices, result.from_places(), from, false)
   }
@@ -189,7 +195,9 @@ fn plan_turning(from: [Point], to: [Point], pins: [Pin], options: Options, turn:
   stops = stops_for(pins, from_walk, to_walk)
 
   winding = winding_of(from) else winding_of(to) else :counterclockwise
-  (from_outline, from_blur) = Outline.mended(from_walk.arrange(from), winding)
+  is_point = is_from_frame and is_rounded_point(from, to)
+  from_corners = if is_point { List.filled(from.size, from[0]) } else { from_walk.arrange(from) }
+  (from_outline, from_blur) = Outline.mended(from_corners, winding)
   (to_outline, to_blur) = Outline.mended(to_walk.arrange(to), winding)
   blur = max(from_blur, to_blur)
   upright: read Outline = if turn == 0.0 { to_outline } else { to_outline.turned(-turn) }
@@ -272,7 +280,7 @@ pub fn Plan.redirected(
 ) -> Plan fails Problem {
   // The frame isn't checked, since a good one may have swung beyond `max_coordinate`.
   check_corners(to, :to)
-  plan_turning(@at(fraction), to, pins, options, 0.0)
+  plan_turning(@at(fraction), to, pins, options, 0.0, is_from_frame: true)
 }
 
 fn check_corners(corners: [Point], side: Side) fails Problem {
@@ -285,6 +293,13 @@ fn check_corners(corners: [Point], side: Side) fails Problem {
     is_in_range = corner.x.abs() <= max_coordinate and corner.y.abs() <= max_coordinate
     if not is_in_range { fail :bad_corner(side, index) }
   }
+}
+
+// Returns whether a frame has so nearly vanished that its shape is lost in rounding. The target
+// would be seen to crumple if it grew from that shape.
+fn is_rounded_point(frame: [Point], to: [Point]) -> Bool {
+  rounding = 1000.0 * F64.epsilon() * frame[0].max_abs_component()
+  Bounds.new(frame).extent() < min(rounding, negligible * Bounds.new(to).extent())
 }
 
 fn Options.weights(self) -> Weights {

@@ -100,7 +100,7 @@ fn plan_nested(
     every k, each in result.outlines { each.is_true_to(result.plans[k], from, to, pins) }
   }
 
-  to_nesting = nesting_of(to, :to)
+  (to_nesting, is_from_frame) = (nesting_of(to, :to), from_nesting.is_of_frame)
   tied = Ties.new(pins, from_nesting, to_nesting)
   (from_axes, to_axes) = (axes_of(from), axes_of(to))
   var couples = couples_among(
@@ -116,7 +116,7 @@ fn plan_nested(
     couple = couples[plans.size]
     turn = if couple.holder is some(holder) { motions[holder].turn } else { 0.0 }
     is_hole = couple.holder is some(holder) and not outlines[holder].is_hole
-    (described, found) = plan_couple(couple, from, to, pins, options, turn, is_hole)
+    (described, found) = plan_couple(couple, from, to, pins, options, turn, is_hole, is_from_frame)
     moves = Motion.new(found.start, found.finish)
 
     from_held = from_nesting.held_by(couple.from)
@@ -137,8 +137,7 @@ fn plan_nested(
     motions.push(moves)
   }
 
-  seated = Seating.new(couples, plans, motions, from_nesting.is_of_frame)
-  ShapePlan { outlines, seating: seated, plans }
+  ShapePlan { outlines, seating: Seating.new(couples, plans, motions, is_from_frame), plans }
 }
 
 // Returns the shape at a fraction of the change, with an item for each of `outlines`. Parts have
@@ -205,6 +204,7 @@ fn plan_couple(
   options: Options,
   turn: F64,
   is_hole: Bool,
+  is_from_frame: Bool,
 ) -> (FrameOutline, Plan) fails ShapeProblem {
   claim if succeeds { result.0.is_true_to(result.1, from, to, pins) }
 
@@ -213,7 +213,7 @@ fn plan_couple(
 
   // Any match with a point is as good as another, and a pin spares the search from trying them all.
   if couple.is_left_over() { own_pins.push(Pin { from: 0, to: 0 }) }
-  found = plan_turning(first, last, own_pins, options, turn) catch problem {
+  found = plan_turning(first, last, own_pins, options, turn, is_from_frame) catch problem {
     fail problem_with(couple, problem)
   }
 

@@ -1,9 +1,9 @@
 // Changes the course of a single outline's morph, through the calls that a user has.
 import math { pi }
-import morph { Fraction, Options, Pin, Point, plan }
+import morph { Fraction, Options, Pin, Plan, Point, plan }
 import vectors { vec2 }
 import ../shapes {
-  Sketch, arrow, box, difference, outline_of, points, star, thin_u, turned, wire_center,
+  Sketch, arrow, box, difference, outline_of, perimeter, points, star, thin_u, turned, wire_center,
 }
 import ./rules { expect_no_jump, expect_rules, good_pins, plumpness }
 import ./whole { is_like }
@@ -65,10 +65,24 @@ test "a change of course is the plan from that frame, with any pins and options"
   (frame, to) = (first.at(fraction), outline_of(sketches[2]))
   pins: List<Pin> = if drawn is some(pairs) { good_pins(pairs, frame, to) } else { [] }
   (found, fresh) = (first.redirected(fraction, to, pins, options), plan(frame, to, pins, options))
-  expect found.matches == fresh.matches and found.at(0.5) == fresh.at(0.5)
+  is_as_fresh = found.matches == fresh.matches and found.at(0.5) == fresh.at(0.5)
+  expect is_as_fresh or (perimeter(frame) < 1e-10 and grows_without_bending(found))
   expect_rules(frame, to, found)
   expect_no_jump(found)
   expect first.at(fraction) == frame
+}
+
+fn grows_without_bending(found: Plan) -> Bool {
+  difference(found.at(0.5), found.at(1.0).map(p => p.mix(found.at(0.0)[0], 0.5))) < 1e-9
+}
+
+// Ten steps of 0.1 add up to the second of these fractions.
+test "a frame that's a point, or is but for rounding, grows without bending" {
+  first = plan(thin_u(), [vec2(12.0, 12.0)])
+  (fraction, to) = (1.0 - each(0.0, 1e-16, 2e-16, 1e-14), each(arrow(), star(5).reversed()))
+  found = first.redirected(fraction, to)
+  expect_rules(first.at(fraction), to, found)
+  expect grows_without_bending(found)
 }
 
 test "a morph changes course again and again, even at its ends, without shriveling" {

@@ -55,7 +55,11 @@ test "each bar of a menu goes back to its own place" {
 
 test "outlines that are only points keep their numbers and holders, and grow again" {
   (gone, unborn) = (plan_shapes(washer(), []), plan_shapes([], washer()))
-  for found in [checked_redirect(gone, 1.0, washer()), checked_redirect(unborn, 0.0, washer())] {
+  slip = each(0.0, 1e-16, 4e-16)
+  for found in [
+    checked_redirect(gone, 1.0 - slip, washer()),
+    checked_redirect(unborn, slip, washer()),
+  ] {
     expect found.outlines.map(each => (each.from, each.to)) == [(0, 0), (1, 1)]
     halfway = found.at(0.5)
     expect is_like(halfway[0], box(7, 7, 17, 17)) and is_like(halfway[1], box(10, 10, 14, 14))
