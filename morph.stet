@@ -278,6 +278,25 @@ pub fn Plan.redirected(
   pins: [Pin] = [],
   options: Options = Options {},
 ) -> Plan fails Problem {
+  spec frame = @at(fraction)
+
+  // It starts exactly on every vertex of the frame, and finishes on every corner of the target.
+  claim if succeeds { traces(result.at(0.0), result.from_places(), frame, false) }
+  claim if succeeds {
+    traces(result.at(1.0), result.to_places(), to, result.is_reversed)
+  }
+
+  claim if succeeds { result.size() <= @size() + to.size }
+  claim if succeeds {
+    every pin in pins { is_matched(pin, result.matches) }
+  }
+
+  // Nothing is refused but a bad target and bad pins.
+  spec is_in_range = is_usable(to)
+    and every pin in pins { 0 <= pin.from < @size() and 0 <= pin.to < to.size }
+
+  claim succeeds == (is_in_range and can_all_be_kept(pins, run_opposite_ways(frame, to)))
+
   // The frame isn't checked, since a good one may have swung beyond `max_coordinate`.
   check_corners(to, :to)
   plan_turning(@at(fraction), to, pins, options, 0.0, is_from_frame: true)

@@ -178,6 +178,15 @@ pub fn ShapePlan.redirected(
   pins: [ShapePin] = [],
   options: Options = Options {},
 ) -> ShapePlan fails ShapeProblem {
+  claim if succeeds {
+    every k, each in result.outlines { each.is_true_to(result.plans[k], @at(fraction), to, pins) }
+  }
+
+  // Whatever state the frame is in, it isn't refused.
+  claim if fails :no_corners(side, _) { side is :to }
+  claim if fails :bad_corner(side, _, _) { side is :to }
+  claim if fails :outlines_touch(side, _, _) { side is :to }
+
   frame = @at(fraction)
   plan_nested(frame, Nesting.of_frame(frame, @outlines.map(each => each.holder)), to, pins, options)
 }
