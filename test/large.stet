@@ -1,5 +1,5 @@
 // Morphs two outlines of a million corners each, with no pins, with many, with jitter, and as
-// rounded copies.
+// rounded copies, and then changes course.
 import math { tau }
 import morph { Pin, Point }
 import random
@@ -70,6 +70,14 @@ fn main() -> u8 {
       Log.line("the rounded flower has turned")
       return 1
     }
+  }
+
+  redirected_at = Clock.monotonic()
+  onward = grown.redirected(0.5, from)
+  Console.print("redirected: {onward.size()} vertices in {Clock.monotonic() - redirected_at}")
+  if not onward.at(0.5).all(vertex => 3.0 <= vertex.length() <= 8.0) {
+    Log.line("the redirected flower has lost its shape")
+    return 1
   }
 
   0

@@ -1,4 +1,5 @@
-// Checks that a whole shape doesn't take much longer to plan than its pairs do one by one.
+// Checks that a whole shape doesn't take much longer to plan than its pairs do one by one, and
+// that a large one can change course.
 import math { tau }
 import morph { Point }
 import vectors { vec2 }
@@ -25,8 +26,14 @@ fn is_quick(name: Str, from: Shape, to: Shape, most_slowdown: Int) -> Bool {
   whole = Clock.monotonic() - began - apart
   halfway = plan.at(0.5)
   frame = Clock.monotonic() - began - apart - whole
+  back = plan.redirected(0.5, from)
+  again = Clock.monotonic() - began - apart - whole - frame
   Console.print("{name}: {whole}, where its pairs take {apart}. A frame takes {frame}")
+  Console.print("  Turning back takes {again}")
   whole <= apart * most_slowdown
+    and again <= whole * 25
+    and back.outlines.size == from.size
+    and back.outlines.all(each => each.from is some(k) and plan.outlines[k].from == each.to)
     and halfway.size == from.size
     and plan.outlines.all(each => each.to is none or each.to.map(k => to.size - 1 - k) == each.from)
 }
