@@ -33,7 +33,7 @@
 - A shape that's nearly symmetrical, but beyond README.md's limit, may still bend a little to save a long turn, unless `turn_cost` is 0. If there are flaws, it may bend a little more.
 - Two unlike shapes that are both symmetrical, by the limit on copies, turn at most about 8 degrees further than the coarser symmetry requires. Pins overrule that, and a `turn_cost` of 0 turns it off.
 - The limit on copies stops growing with the perimeter, so a finely toothed shape with visible slips may turn.
-- An outline that's all in one place is a point. The other shape grows from it, or shrinks to it, without bending.
+- An outline that's all in one place is a point. The other shape grows from it, or shrinks to it, without bending. After a change of course, a target also grows that way from an outline that's a point but for rounding.
 - An outline with no area on balance, such as a line or an even figure of eight, is walked as it's listed. So is a figure of eight that's even but for its flaws.
 - An outline that has some area, and neither crosses nor touches itself, runs the way that it's drawn, however thin it is.
 - Where an outline does cross or touch itself, even with its flaws mended, and slipped corners could account for its area, a copy of it is walked the way that makes it one. That outranks the two lines above, and holds with pins too, but not if it's nearly a copy as drawn. If it's a copy both ways, it isn't walked backward at the price of a longer turn.

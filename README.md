@@ -1,5 +1,5 @@
 # morph
-Morphs one closed outline into another, so that the shape turns and unbends without shriveling. It matches the two outlines' corners with the least stretching and bending that it can find, inserts vertices where a corner has no partner, and then blends edge lengths and turning angles. It also morphs [whole shapes](#whole-shapes), with holes and several parts.
+Morphs one closed outline into another, so that the shape turns and unbends without shriveling. It matches the two outlines' corners with the least stretching and bending that it can find, inserts vertices where a corner has no partner, and then blends edge lengths and turning angles. It also morphs [whole shapes](#whole-shapes), with holes and several parts, and a morph can [change course](#changing-course) partway.
 
 Add it to a Stet program with `stet add PATH/TO/THIS/FOLDER shapes/morph`.
 
@@ -31,6 +31,7 @@ To see some morphs, run `stet build demo/main.stet -o tmp/demo && tmp/demo > tmp
 |-|-|
 | `plan(from, to, pins, options)` | A `Plan`, or it fails with a `Problem`. The last two arguments are optional. |
 | `plan.at(fraction)` | The outline at a fraction from 0 to 1. Any other fraction panics, so clamp an easing curve that overshoots. |
+| `plan.redirected(fraction, to, pins, options)` | A new `Plan`, from the frame at that fraction to a new target. See [Changing course](#changing-course). |
 | `plan.size()` | The number of vertices in every frame. It's at most the two outlines' corners together. |
 | `plan.matches` | Each vertex's place on both outlines, as `:corner(index)` or `:between(index, next, along)`. Use it to carry colors or other data along. |
 | `plan.is_reversed` | Whether the outlines run in opposite directions, so that frames go backward through `to`. |
@@ -96,6 +97,7 @@ fn main() {
 |-|-|
 | `plan_shapes(from, to, pins, options)` | A `ShapePlan`, or it fails with a `ShapeProblem`. The last two arguments are optional. |
 | `plan.at(fraction)` | A frame, with an outline for each pair and for each one left over. Parts have a positive area, which is counterclockwise if y points up, and holes a negative one. |
+| `plan.redirected(fraction, to, pins, options)` | A new `ShapePlan`, from the frame at that fraction to a new shape. See [Changing course](#changing-course). |
 | `plan.outlines` | A `FrameOutline` for each of a frame's outlines, in the same order. |
 
 | Field of a `FrameOutline` | What it says |
@@ -105,7 +107,7 @@ fn main() {
 | `matches` | Each vertex's place on both outlines. A point counts as an outline with one corner. |
 | `is_from_reversed`, `is_to_reversed` | Whether its vertices go backward through each of them. |
 
-**An outline's *holder* is the outline of least area that wholly surrounds it without touching.** One with no holder is a part. One that a part holds is a hole, and one that a hole holds is a part again. Outlines with no holder may cross or touch each other, and any other two that do are refused. So a hole that touches the side of its part isn't a hole.
+**An outline's *holder* is the outline of least area that wholly surrounds it without touching.** One with no holder is a part. One that a part holds is a hole, and one that a hole holds is a part again. Outlines with no holder may cross or touch each other, and any other two that do are refused. So in a shape that you list, a hole that touches the side of its part isn't a hole.
 
 A pin is a `ShapePin { from_outline, from_corner, to_outline, to_corner }`. It pairs those outlines, and so their holders too. `plan_shapes` refuses pins that name no outline, give an outline two partners or join outlines at different depths. It also refuses whatever `plan` would, for each outline and pair. Each refusal names the outlines.
 
@@ -128,6 +130,40 @@ These are the limits:
 - Nor is it for a held outline that, at either end, winds like a C, so that some of it can't be seen from its center, flaws aside. That one still moves and turns with its holder.
 - If no way through is found, as in a long maze, an outline crosses a wall as a point, which doesn't show when it's filled.
 
+## Changing course
+`plan.redirected(fraction, to, pins, options)` heads for a new target from wherever a morph has got to. `to` is an outline for a `Plan`, and a whole shape for a `ShapePlan`. The result is an ordinary plan of the same kind, which can change course in its turn. The old plan isn't changed.
+
+```stet
+import shapes/morph { Point }
+
+fn square(side: F64) -> List<Point> {
+  [(0.0, 0.0), (side, 0.0), (side, side), (0.0, side)].map(((x, y)) => Point { x, y })
+}
+
+fn main() {
+  var plan = morph.plan(square(4.0), square(20.0))
+
+  // The button is clicked again a quarter of the way through, when the square is 8 wide.
+  plan = plan.redirected(0.25, square(4.0))
+
+  // Restart your clock, since the new plan runs from 0 to 1. This prints 8.0, 6.0 and 4.0.
+  for fraction in [0.0, 0.5, 1.0] {
+    frame = plan.at(fraction)
+    Console.print((frame[1] - frame[0]).length().to_fixed(1))
+  }
+}
+```
+
+**The new plan starts exactly on the old plan's frame, and that frame is its `from`.** So pins, matches and refusals number the frame's outlines and vertices, even those of an outline that's only a point. The new plan's own frames may list them in another order, so carry your colors along by `matches`, and by each `FrameOutline`'s `from`.
+
+Pins and options are optional, and the old ones don't carry over. A bad target or bad pins are refused as usual, but the frame never is. A fraction outside 0 to 1 panics. The speed and heading may change at once, and going back needn't retrace the way out.
+
+**Each of the frame's outlines keeps its holder.** A hole that touches its part's side is still a hole, and a part that's passing over another is still a part. Passing the frame to `plan_shapes` would lose that.
+- A held outline that's crossing a wall as a point stays a point until it's through. If it's inside one that gets room after it, it waits for the first quarter of the change, while that one makes way.
+- One that wound like a C in an earlier plan may start partly outside its holder, or over another. It's drawn clear in that first quarter, unless it winds at the finish too.
+
+No vertex or outline is ever dropped, so each change of course can add as many vertices as its target has corners. After 500 ticks, a counter's digit had some 10,000, and took 55 ms to plan. Once a morph has finished, begin the next with `plan` or `plan_shapes` to shed them.
+
 ## How it works
 1. Each outline's flaws are straightened out (flaws.stet). If there are pins, a loop's whole turn is taken off at its tip (loops.stet).
 2. It's then cut into short pieces, at its most telling corners and along its long edges (track.stet).
@@ -136,7 +172,7 @@ These are the limits:
 5. Both outlines are walked together, which gives a vertex for each corner (walk.stet).
 6. A frame blends each edge's length and heading, shares out the gap that's left, is inflated if it has lost over a fifth of the smaller end's area, gets its flaws back, and is scaled to the blended perimeter, or less if it would reach too far (blend.stet).
 
-A whole shape's outlines are nested (nesting.stet) and paired (ties.stet, partners.stet), and each pair gets such a plan (whole.stet). A route is found for each held outline (route.stet, detour.stet), and each frame fits it into the room that it has there (seating.stet, room.stet, silhouette.stet).
+A whole shape's outlines are nested (nesting.stet) and paired (ties.stet, partners.stet), and each pair gets such a plan (whole.stet). A route is found for each held outline (route.stet, detour.stet), and each frame fits it into the room that it has there (seating.stet, room.stet, silhouette.stet). After a change of course, a wall that it starts on or beyond gives way at first (grace.stet).
 
 A plan takes a few milliseconds for a few dozen corners, up to a quarter of a second for a thousand, and about a second for a million, or several if they're all teeth. A frame takes about 30 ns a vertex, three or four times that with flaws, and more if it has to be inflated or made smaller. Raising `detail` is costly: hard cases took 3 seconds at 256, and 50 at 512.
 
@@ -158,13 +194,15 @@ These hold for every call that doesn't panic.
 - Mending moves no corner further than the flaw limit, which is at most 0.21% of the perimeter.
 - Every frame of a whole shape has the same outlines, each with a steady number of vertices. At 0 each has every corner of the outline that it comes from, bit for bit, and at 1 of the one that it goes to. Its matches go round both once, in order, and match the corners of every pin on the outline that it comes from.
 - A pin on a whole shape is refused if it names no outline, or if its outlines were found at different depths.
+- When an outline's plan changes course, the new plan starts on every vertex of the old frame and finishes on every corner of the target, bit for bit. Its matches go round both once, in order, and keep every pin. It's refused only for a bad target or bad pins.
+- When a whole shape's plan does, each of the new plan's outlines keeps its corners, order and pins in the same way. No refusal says that the frame has an empty outline, a bad corner or outlines that touch.
 
 The proofs stop short of these, which are only tested:
 - Finding whether an outline touches itself. That's compared with trying every pair of edges.
 - Which way a thin outline runs if it does touch itself, as with a bow tie or a hairline with a knot.
 - Measuring a perimeter, and the flaw limit's cap of a tenth of the radius.
 - Finding holders, and outlines that touch. Touching is compared with trying every pair of edges.
-- Pairing: that each of your outlines is used once, that a pin's two outlines end up paired, and that no other pairing differs less.
+- Pairing: that each of your outlines, or of a frame's, is used once, that a pin's two outlines end up paired, and that no other pairing differs less.
 - The other refusals of whole shapes, and that good shapes and pins aren't refused.
 
 ## What's only tested
@@ -186,6 +224,8 @@ Nothing is proved of the frames in between but their number of vertices.
 - Combs, sunbursts, spirals and scribbles of 400,000 corners take at most 25 times as long to plan as a circle.
 - Held outlines stay inside and apart, parts and holes run opposite ways, and nothing jumps, on random shapes with holes and parts within them, with up to two pins. Reversing the list of outlines or of pins changes nothing.
 - Holes keep their places in a part that's moved, scaled and turned, and one that has room is left alone.
+- After a change of course, outlines keep their holders, held ones stay inside and apart, and nothing jumps. That's on random shapes, and from frames with points, touching holes and overlapping parts.
+- A change of course gives the plan that listing the frame would, on sketches and on an 8 whose holes are clear of each other. But a frame that's a point but for rounding grows as a point does.
 - A row of 100 targets takes at most five times as long to plan as its pairs.
 
 Indexes that aren't proved are checked at run time, and so is that no `along` is NaN.
