@@ -160,7 +160,7 @@ Pins and options are optional, and the old ones don't carry over. A bad target o
 
 **Each of the frame's outlines keeps its holder.** A hole that touches its part's side is still a hole, and a part that's passing over another is still a part. Passing the frame to `plan_shapes` would lose that.
 - A held outline that's crossing a wall as a point stays a point until it's through. If it's inside one that gets room after it, it waits for the first quarter of the change, while that one makes way.
-- One that wound like a C in an earlier plan may start partly outside its holder, or over another. It's drawn clear in that first quarter, unless it winds at the finish too.
+- One that wound like a C in an earlier plan may start partly outside its holder, or over another. It's drawn clear in that first quarter, unless it winds at the finish too, or its holder shrinks away with it.
 
 No vertex or outline is ever dropped, so each change of course can add as many vertices as its target has corners. After 500 ticks, a counter's digit had some 10,000, and took 55 ms to plan. Once a morph has finished, begin the next with `plan` or `plan_shapes` to shed them.
 
