@@ -184,26 +184,35 @@ A shape's turn is the mean of its edges' turns, by length, and is never over hal
 
 ## What's proved
 These hold for every call that doesn't panic.
+
+**For one outline, from `plan`:**
 - The frame at 0 has every corner of the first outline, stray or not, bit for bit, and the frame at 1 has every corner of the second.
 - Every frame has the same number of vertices, which is at most the two outlines' corners together.
-- The matches go round each outline once, in order.
-- Each inserted vertex is assigned to the edge between the corners on either side of it. Its `along` is from 0 to 1, and never behind that of the vertex before it on that edge. At the start or finish it's that share of the way along the edge, but for rounding.
+- The matches go round each outline once, in order. An inserted vertex belongs to the edge between the corners on either side of it, and those on one edge are in order along it.
+- At the start or finish, an inserted vertex lies on that edge, where its match says, but for rounding.
 - Every pinned pair is matched.
-- Pins that cross are refused, and nothing is refused but what's listed above. The outline, corner or pins that a refusal names are at fault.
-- Order and crossing go by the outlines as drawn, which is by the signs of their areas, if both show their direction. One does if its area is over 0.21% of the square of its perimeter. So does a thinner one, down to a billionth, if it's found not to cross or touch itself.
-- Mending moves no corner further than the flaw limit, which is at most 0.21% of the perimeter.
-- Every frame of a whole shape has the same outlines, each with a steady number of vertices. At 0 each has every corner of the outline that it comes from, bit for bit, and at 1 of the one that it goes to. Its matches go round both once, in order, and match the corners of every pin on the outline that it comes from.
-- A pin on a whole shape is refused if it names no outline, or if its outlines were found at different depths.
-- When an outline's plan changes course, the new plan starts on every vertex of the old frame and finishes on every corner of the target, bit for bit. Its matches go round both once, in order, and keep every pin. It's refused only for a bad target or bad pins.
-- When a whole shape's plan does, each of the new plan's outlines keeps its corners, order and pins in the same way. No refusal says that the frame has an empty outline, a bad corner or outlines that touch.
+- Pins that cross are refused, and nothing is refused but what's listed under [Calls](#calls). The outline, corner or pins that a refusal names are at fault.
+- Order and crossing go by the outlines as drawn, clockwise or counterclockwise, if both show their direction. One does if its area is over 0.21% of the square of its perimeter. So does a thinner one, down to a billionth, if it's found not to cross or touch itself. A point or a line shows none.
+- Mending a flaw moves no corner further than the flaw limit, which is at most 0.21% of the perimeter.
 
-The proofs stop short of these, which are only tested:
+**For a whole shape, from `plan_shapes`:**
+- Every frame has the same outlines, each with a steady number of vertices.
+- At 0 each has every corner of the outline that it comes from, bit for bit, and at 1 of the one that it goes to. That none of your outlines is left out or used twice is only tested.
+- Each one's matches go round both of those outlines once, in order.
+- A pinned corner is matched with the corner of the pin's number, in the outline that it goes to. That this is the outline that the pin names is only tested.
+
+**For a change of course, from `redirected`:**
+- An outline's new plan starts on every vertex of the old frame and finishes on every corner of the target, bit for bit. Its matches go round both once, in order, and keep every pin. It's refused only for a target or pins that `plan` would refuse from that frame.
+- A whole shape's new plan keeps the four rules for whole shapes, with the old frame as its first shape. No refusal says that the frame has an empty outline, a bad corner or outlines that touch.
+
+**The proofs also stop short of these, which are only tested:**
 - Finding whether an outline touches itself. That's compared with trying every pair of edges.
 - Which way a thin outline runs if it does touch itself, as with a bow tie or a hairline with a knot.
 - Measuring a perimeter, and the flaw limit's cap of a tenth of the radius.
+- In a whole shape or after a change of course: that matches go by the outlines as drawn, that inserted vertices lie on their edges, and that a refusal names what's at fault.
 - Finding holders, and outlines that touch. Touching is compared with trying every pair of edges.
-- Pairing: that each of your outlines, or of a frame's, is used once, that a pin's two outlines end up paired, and that no other pairing differs less.
-- The other refusals of whole shapes, and that good shapes and pins aren't refused.
+- That no other pairing of outlines differs less.
+- That bad whole shapes and their bad pins are refused, and good ones aren't. The check for a pin that names no outline, or joins different depths, is proved, but not that the calls pass its refusal on.
 
 ## What's only tested
 Nothing is proved of the frames in between but their number of vertices.
