@@ -30,7 +30,7 @@ pub fn depth_in(corners: [Point], point: Point) -> F64 {
 }
 
 // Returns the depth in `other` of each vertex, and of each piece that `other` cuts the edges into.
-fn depths_in(other: [Point], vertices: [Point]) -> List<F64> {
+pub fn depths_in(other: [Point], vertices: [Point]) -> List<F64> {
   var probes = copy vertices
   for j, a in vertices {
     side = vertices[(j + 1) % vertices.size] - a

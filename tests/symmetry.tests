@@ -300,7 +300,7 @@ fn expect_turn_within(degrees: F64, a: [Point], b: [Point]) {
   for found in [plan(a, b), plan(b, a)] { expect mean_turn(found).abs() <= degrees }
 }
 
-fn tenths(pairs: [(Int, Int)]) -> List<Point> { points(pairs).map(corner => corner / 10.0) }
+pub fn tenths(pairs: [(Int, Int)]) -> List<Point> { points(pairs).map(corner => corner / 10.0) }
 
 test "a rounded octagon doesn't spin into a polygon of 14 sides" {
   octagon = tenths([(120, 40), (177, 63), (200, 120), (177, 177)])
