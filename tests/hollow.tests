@@ -1,7 +1,9 @@
 // Checks that a hollow icon keeps its stroke, through the calls that a user has.
-import morph { Point, ShapePin, plan_shapes }
-import ../shapes { area, box, perimeter, points }
-import ./room { checked_plan, depth_in, depths_in }
+import morph { Options, Pin, Point, ShapePin, ShapePlan, plan, plan_shapes }
+import random { Rng }
+import ../shapes { area, box, direction, perimeter, points, polygon, reach_of, star, turned }
+import ./holding { expect_one_piece }
+import ./room { checked_plan, depth_in, depths_in, expect_each_outline }
 import ./symmetry { tenths }
 import ./whole { Shape, hundredths }
 import ./whole_pins { pin }
@@ -71,4 +73,75 @@ test "a hollow L that's pinned at every corner trades the lengths of its arms" {
 
 test "a hollow L with no pins keeps its hole at full size" {
   _ = checked_frames(hollow_l(23, 9), hollow_l(9, 13), 0.5)
+}
+
+// A strip round an arc of radius 8, which goes `half_angle` to each side of the x axis.
+fn arc(half_angle: F64, half_width: F64) -> List<Point> {
+  rays = List.filled_by(7, k => direction(half_angle * F64(k - 3) / 3.0))
+  rays.map(p => p * (8.0 + half_width)) + rays.reversed().map(p => p * (8.0 - half_width))
+}
+
+type Kind = icon | letter_l | letter_c | ring | star
+
+fn Kind.drawn(self, edit rng: Rng) -> Shape {
+  (amount, hole_size) = (rng.float(), 0.5 + 0.47 * rng.float())
+  upright: Shape = match self {
+    :icon => [hollow_arrow(), hollow_check(), hollow_triangle(), hollow_square()][rng.below(4)]
+    :letter_l => hollow_l(6 + rng.below(19), 6 + rng.below(19))
+    :letter_c => [arc(1.0 + 2.0 * amount, 2.0), arc(0.9 + 2.0 * amount, 2.0 * hole_size)]
+    :ring => hollowed(polygon(3 + rng.below(6)), hole_size)
+    :star => hollowed(star(3 + rng.below(3)), hole_size)
+  }
+
+  angle = [0.0, rng.float(), 7.0 * rng.float()][rng.below(3)]
+  upright.map(corners => turned(corners, angle))
+}
+
+fn hollowed(corners: [Point], hole_size: F64) -> Shape {
+  [10.0, 10.0 * hole_size].map(size => corners.map(p => p * size))
+}
+
+// `pins` are those of both the part and the hole.
+fn expect_as_good_as_apart(
+  from: Shape,
+  to: Shape,
+  pins: [Pin],
+  options: Options,
+  found: ShapePlan,
+) {
+  expect_each_outline(from, to, found)
+  (part, hole) = (plan(from[0], to[0], pins, options), plan(from[1], to[1], pins, options))
+  apart = List.filled_by(101, k => [part.at(F64(k) / 100.0), hole.at(F64(k) / 100.0)])
+  if apart.any(shape => stroke(shape[0], shape[1]) < reach_of(shape[0]) / 100.0) { return }
+  for step, shape in hundredths(found) {
+    expect stroke(shape[0], shape[1]) > 1e-6
+    expect perimeter(shape[1]) >= perimeter(apart[step][1]) - 1e-9
+  }
+}
+
+test "an only hole that has room when it's morphed apart stays inside, at its full size" (
+  kind: Kind,
+  other: Kind?,
+  is_pinned: Bool,
+  drawn_options: Options?,
+  seed: u64,
+) {
+  set_time_limit(120s)
+  var rng = random.new(seed)
+  (from, to) = (kind.drawn(edit rng), (other else kind).drawn(edit rng))
+  options = drawn_options else Options {}
+  pins = List.filled(Int(is_pinned), Pin { from: 0, to: 0 })
+  found = plan_shapes(from, to, List.filled_by(2 * pins.size, k => pin(k, 0, k, 0)), options)
+  expect_as_good_as_apart(from, to, pins, options, found)
+
+  (fraction, onward) = (rng.float(), kind.drawn(edit rng))
+  changed = found.redirected(fraction, onward, [], options)
+  expect_as_good_as_apart(found.at(fraction), onward, [], options, changed)
+}
+
+test "an only hole turns with its part, though it would have room if it stayed upright" {
+  from: Shape = [points([(0, -9), (9, 0), (9, 12), (-9, 12), (-9, 0)]), box(1, 1, 3, 3)]
+  (angle, growth) = (each(-2.0, 1.5, 3.1), each(0.2, 1.0))
+  to = from.map(corners => turned(corners, angle).map(p => p * growth + 50.0))
+  expect_one_piece(plan_shapes(from, to), growth)
 }
