@@ -125,6 +125,8 @@ A pair with no holder morphs just as it would alone, but for its direction. What
 
 **A held outline stays inside its holder, and doesn't overlap others there, though it may touch them.** It goes straight from one place in its holder to the other, unless it would be short of room. Then it takes a detour, and is made smaller about its center wherever that isn't enough, even to a point. That outranks the rules on area, perimeter and center. Pairs get room before those left over, and larger outlines before smaller ones. A slit or a sharp tip counts as up to 12 degrees wide, so that it gives way gradually.
 
+**An outermost part's only hole is left alone if it has room, even if it winds like a C.**
+
 These are the limits:
 - It isn't promised while one of the outlines concerned crosses itself.
 - Nor is it for a held outline that, at either end, winds like a C, so that some of it can't be seen from its center, flaws aside. That one still moves and turns with its holder.

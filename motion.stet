@@ -18,6 +18,11 @@ pub fn Motion.new(start: Pose, finish: Pose) -> Motion {
 // Returns whether the outline grows from a point or shrinks to one.
 pub fn Motion.has_point_end(self) -> Bool { @reaches.has(0.0) }
 
+// Returns whether an end is a point, or so far from the origin that its shape is lost in rounding.
+pub fn Motion.is_ever_lost(self) -> Bool {
+  any k in 0..2 { @reaches[k] <= F64.epsilon() * @centers[k].max_abs_component() }
+}
+
 pub fn Motion.axes_at(self, fraction: F64) -> Axes {
   // This rounds just as the center of a blended frame does.
   center = @centers[0] + (@centers[1] - @centers[0]) * fraction

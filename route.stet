@@ -39,6 +39,12 @@ pub fn Route.straight(couple: Couple, own: Motion, start: Setting, finish: Setti
   Route { offsets: [from * start.axes.unit, to * finish.axes.unit] }
 }
 
+// Returns the straight route of an outline that has a partner.
+pub fn Route.of_pair(own: Motion, holder: Motion) -> Route {
+  ends = [holder.axes_at(0.0), holder.axes_at(1.0)]
+  Route { offsets: List.filled_by(2, k => ends[k].local(own.centers[k]) * ends[k].unit) }
+}
+
 // Makes sure that the point that an outline grows from or shrinks to is in its holder, even if that
 // has no area, or more detail than a rehearsal can see.
 pub fn Route.with_ends_inside(self, couple: Couple, start: Setting, finish: Setting) -> Route {

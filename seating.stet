@@ -2,6 +2,7 @@
 // and each is made as much smaller as it takes to stay inside, and clear of those before it.
 import ./geometry { Point }
 import ./grace { buried_scale, clashes_of, grace_at, starts_as_speck }
+import ./hollow { Passage }
 import ./morph { Plan }
 import ./motion { Motion, Setting }
 import ./partners { Couple }
@@ -10,7 +11,8 @@ import ./route { Rehearsal, Route }
 import ./silhouette { Silhouette }
 import ./wall { Wall }
 
-data Seat { holder: Size, route: Route, fit: Fit, is_buried: Bool = false }
+// An outline with no `fit` is known to have room.
+data Seat { holder: Size, route: Route, fit: Fit?, is_buried: Bool = false }
 
 // Each list has an item for each of a frame's outlines. Only those that are held have seats.
 pub type Seating { motions: List<Motion>, seats: List<Seat?> }
@@ -21,12 +23,18 @@ pub fn Seating.new(
   couples: [Couple],
   plans: [Plan],
   take motions: List<Motion>,
+  passages: [Passage],
   is_from_frame: Bool,
 ) -> Seating {
   var seats = List<Seat?>()
   for family in couples.chunks_by(couple => couple.holder) {
     holder = family[0].holder else {
       seats.grow_by(family.size, none)
+      continue
+    }
+
+    if passages[seats.size] is :carried {
+      seats.push(Seat { holder, route: Route.of_pair(motions[seats.size], motions[holder]), fit: none })
       continue
     }
 
@@ -82,13 +90,14 @@ fn scene_of(vertices: [Point], center: Point, walls: [Wall]) -> Scene {
 
 fn Seat.scale(
   self,
-  own: Silhouette,
+  offsets: [Point],
   center: Point,
   walls: [Wall],
   moves: Motion,
   fraction: F64,
 ) -> F64 {
-  fitted = @fit.scale(own, center, walls, grace: grace_at(moves, fraction))
+  fit = @fit else return 1.0
+  fitted = fit.scale(Silhouette.new(offsets), center, walls, grace: grace_at(moves, fraction))
   if @is_buried { min(fitted, buried_scale(moves, fraction)) } else { fitted }
 }
 
@@ -117,7 +126,7 @@ pub fn Seating.placed(self, alone: [List<Point>], fraction: F64) -> List<List<Po
     scale = if carrier.has_point_end() {
       around.scale
     } else {
-      seat.scale(Silhouette.new(offsets), center, walls, @motions[k], fraction)
+      seat.scale(offsets, center, walls, @motions[k], fraction)
     }
 
     frame.push(offsets.map(each => center + each * scale))

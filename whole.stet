@@ -2,6 +2,7 @@
 // holes.
 part of morph
 
+import ./hollow { Hollow, Passage }
 import ./motion { Motion, Setting }
 import ./nesting { Nesting }
 import ./partners { Couple, Profile, axes_of, couples_among }
@@ -112,12 +113,17 @@ fn plan_nested(
 
   // What a pair holds can only be paired once it's known how that pair turns and bends.
   var outlines = List<FrameOutline>(), plans = List<Plan>(), motions = List<Motion>()
+  var passages = List<Passage>()
   while plans.size < couples.size {
     couple = couples[plans.size]
     turn = if couple.holder is some(holder) { motions[holder].turn } else { 0.0 }
     is_hole = couple.holder is some(holder) and not outlines[holder].is_hole
     (described, found) = plan_couple(couple, from, to, pins, options, turn, is_hole, is_from_frame)
-    moves = Motion.new(found.start, found.finish)
+    moves = found.motion()
+    has_room = couple.holder is some(holder)
+      and is_hollow(couples[holder], from_nesting, to_nesting)
+      and plans[holder].with_hole(found).has_room()
+    passages.push(if has_room { :carried } else { :fitted })
 
     from_held = from_nesting.held_by(couple.from)
     to_held = to_nesting.held_by(couple.to)
@@ -137,7 +143,18 @@ fn plan_nested(
     motions.push(moves)
   }
 
-  ShapePlan { outlines, seating: Seating.new(couples, plans, motions, is_from_frame), plans }
+  ShapePlan { outlines, seating: Seating.new(couples, plans, motions, passages, is_from_frame), plans }
+}
+
+// Returns whether a couple is an outermost part with just one hole at each end.
+fn is_hollow(couple: Couple, from: Nesting, to: Nesting) -> Bool {
+  couple.holder is none and from.held_by(couple.from).size == 1 and to.held_by(couple.to).size == 1
+}
+
+fn Plan.motion(self) -> Motion { Motion.new(@start, @finish) }
+
+fn Plan.with_hole(self, hole: Plan) -> Hollow {
+  Hollow { part: self, part_moves: @motion(), hole, hole_moves: hole.motion() }
 }
 
 // Returns the shape at a fraction of the change, with an item for each of `outlines`. Parts have
