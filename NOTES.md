@@ -15,10 +15,11 @@
 9. A shape that looks symmetrical never spins further than the exact shape would, on the way to a copy of itself.
 10. No frame reaches over a tenth further than both ends, unless it has no more area than the smaller end. Rule 8 outranks this: if flaws are heavy or add over a tenth to a perimeter, and they change an end's area by over a fifth of the smaller end's, a frame also keeps the smaller end's area as mended, and may reach further.
 11. The order in which I list my pins never changes the morph.
-12. In a whole shape, a hole never shows outside its part or overlaps another of its holes, and the same goes for parts within a hole. That isn't promised while one of those outlines crosses itself, or for a held outline that winds like a C at either end.
+12. In a whole shape, a hole never shows outside its part or overlaps another of its holes, and the same goes for parts within a hole. That isn't promised while one of those outlines crosses itself, or for a held outline that winds like a C at either end, beyond rule 16.
 13. Every outline of a whole shape keeps rules 1 to 5, 7 and 11. For a held outline, rule 12 outranks the rules on area and perimeter.
 14. A plan that changes course starts exactly on every vertex of the old plan's frame, and finishes exactly on every corner of the new target. It's an ordinary plan, and keeps all these rules.
 15. The old plan still gives the same frames afterward.
+16. An outermost part's only hole, if it has room when they're morphed apart, stays inside at its full size in the whole shape.
 
 ## Other rules
 - Two pins on one corner are refused. A caller who wants a corner to split lists it twice, and pins each copy.

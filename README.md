@@ -121,15 +121,15 @@ With no holder, these are measured from the middle of the box round the whole sh
 One with no partner shrinks to a point, or grows from one, without bending, and takes what it holds along. With no holder, that point is its own center. In a holder, it's where that center is carried to, or somewhere else inside if there's no room on the way.
 
 ### Staying inside
-A pair with no holder morphs just as it would alone, but for its direction. What it holds moves and turns with it, and a held outline's own turn counts from its holder's. So if a part and its holes are only moved, scaled and turned, and the part makes that turn, the holes keep their places in it.
+A pair with no holder morphs just as it would alone, but for its direction. What it holds moves and turns with it, and a held outline's own turn counts from its holder's. An only hole may morph apart instead, as below. If a part and its holes are only moved, scaled and turned, and the part makes that turn, the holes keep their places in it.
 
 **A held outline stays inside its holder, and doesn't overlap others there, though it may touch them.** It goes straight from one place in its holder to the other, unless it would be short of room. Then it takes a detour, and is made smaller about its center wherever that isn't enough, even to a point. That outranks the rules on area, perimeter and center. Pairs get room before those left over, and larger outlines before smaller ones. A slit or a sharp tip counts as up to 12 degrees wide, so that it gives way gradually.
 
-**An outermost part's only hole is left alone if it has room, even if it winds like a C.**
+**An outermost part's only hole stays inside, without touching and at its full size, if it has room when the two are morphed apart.** That's for a part with just one hole at each end, even one that winds like a C. *Apart* means by `plan`, with the same pins and options. Room means staying inside, and clear of the side by a hundredth of the part's reach in each frame. The hole still moves and turns with its part if that leaves it room too. But it morphs just as it would apart if that leaves half as much again, or if it would otherwise be made smaller. In a frame, a hole that has closed to a point still counts as one.
 
 These are the limits:
 - It isn't promised while one of the outlines concerned crosses itself.
-- Nor is it for a held outline that, at either end, winds like a C, so that some of it can't be seen from its center, flaws aside. That one still moves and turns with its holder.
+- Beyond the rule on an only hole, nor is it for a held outline that, at either end, winds like a C, so that some of it can't be seen from its center, flaws aside. That one still moves and turns with its holder, but may leave it, or be made smaller though it has room.
 - If no way through is found, as in a long maze, an outline crosses a wall as a point, which doesn't show when it's filled.
 
 ## Changing course
@@ -174,7 +174,7 @@ No vertex or outline is ever dropped, so each change of course can add as many v
 5. Both outlines are walked together, which gives a vertex for each corner (walk.stet).
 6. A frame blends each edge's length and heading, shares out the gap that's left, is inflated if it has lost over a fifth of the smaller end's area, gets its flaws back, and is scaled to the blended perimeter, or less if it would reach too far (blend.stet).
 
-A whole shape's outlines are nested (nesting.stet) and paired (ties.stet, partners.stet), and each pair gets such a plan (whole.stet). A route is found for each held outline (route.stet, detour.stet), and each frame fits it into the room that it has there (seating.stet, room.stet, silhouette.stet). After a change of course, a wall that it starts on or beyond gives way at first (grace.stet).
+A whole shape's outlines are nested (nesting.stet) and paired (ties.stet, partners.stet), and each pair gets such a plan (whole.stet). An outermost part's only hole is left alone if it stays clear of the side (hollow.stet, sleeve.stet). A route is found for each other held outline (route.stet, detour.stet), and each frame fits it into the room that it has there (seating.stet, room.stet, silhouette.stet). After a change of course, a wall that it starts on or beyond gives way at first (grace.stet).
 
 A plan takes a few milliseconds for a few dozen corners, up to a quarter of a second for a thousand, and about a second for a million, or several if they're all teeth. A frame takes about 30 ns a vertex, three or four times that with flaws, and more if it has to be inflated or made smaller. Raising `detail` is costly: hard cases took 3 seconds at 256, and 50 at 512.
 
@@ -234,7 +234,8 @@ Nothing is proved of the frames in between but their number of vertices.
 - No call panics, on generated outlines that repeat corners, cross themselves or have extreme sizes.
 - Combs, sunbursts, spirals and scribbles of 400,000 corners take at most 25 times as long to plan as a circle.
 - Held outlines stay inside and apart, parts and holes run opposite ways, and nothing jumps, on random shapes with holes and parts within them, with up to two pins. Reversing the list of outlines or of pins changes nothing.
-- Holes keep their places in a part that's moved, scaled and turned, and one that has room is left alone.
+- Holes keep their places in a part that's moved, scaled and turned, and a plain one that has room is left alone.
+- An only hole that has room apart stays inside at its full size, on hollow icons, rings, stars, Ls and Cs, with any options, with a pin on each outline or none, and after a change of course.
 - After a change of course, outlines keep their holders, held ones stay inside and apart, and nothing jumps. That's on random shapes, and from frames with points, touching holes and overlapping parts.
 - A change of course gives the plan that listing the frame would, on sketches and on an 8 whose holes are clear of each other. But a frame that's a point but for rounding grows as a point does.
 - A row of 100 targets takes at most five times as long to plan as its pairs.

@@ -20,7 +20,9 @@ pub fn Motion.has_point_end(self) -> Bool { @reaches.has(0.0) }
 
 // Returns whether an end is a point, or so far from the origin that its shape is lost in rounding.
 pub fn Motion.is_ever_lost(self) -> Bool {
-  any k in 0..2 { @reaches[k] <= F64.epsilon() * @centers[k].max_abs_component() }
+  any k in 0..2 {
+    @reaches[k] <= F64.epsilon() * @centers[k].max_abs_component()
+  }
 }
 
 pub fn Motion.axes_at(self, fraction: F64) -> Axes {

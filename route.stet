@@ -19,7 +19,7 @@ const steps = 48
 const detail = 48
 
 // A scale this near to 1 may only be short of it by rounding.
-const full_size = 1.0 - 1e-6
+pub const full_size = 1.0 - 1e-6
 
 // An outline that has to move looks for this many times the room that it needs, so that it doesn't
 // hug a wall. A small one looks for this share of its holder's reach, so that it doesn't graze one

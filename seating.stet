@@ -14,11 +14,11 @@ import ./wall { Wall }
 // An outline with no `fit` is known to have room.
 data Seat { holder: Size, route: Route, fit: Fit?, is_buried: Bool = false }
 
-// Each list has an item for each of a frame's outlines. Only those that are held have seats.
+// Each list has an item for each of a frame's outlines. Those that morph apart have no seats.
 pub type Seating { motions: List<Motion>, seats: List<Seat?> }
 
 // The couples that share a holder have to be together, and after it. `is_from_frame` says that
-// they start from another plan's frame.
+// they start from another plan's frame. A held outline has to be fitted, unless it's an only one.
 pub fn Seating.new(
   couples: [Couple],
   plans: [Plan],
@@ -28,13 +28,19 @@ pub fn Seating.new(
 ) -> Seating {
   var seats = List<Seat?>()
   for family in couples.chunks_by(couple => couple.holder) {
-    holder = family[0].holder else {
+    if passages[seats.size] is :apart {
       seats.grow_by(family.size, none)
       continue
     }
 
+    holder = family[0].holder else panic("an outline with no holder morphs apart")
     if passages[seats.size] is :carried {
-      seats.push(Seat { holder, route: Route.of_pair(motions[seats.size], motions[holder]), fit: none })
+      seats.push(Seat {
+        holder,
+        route: Route.of_pair(motions[seats.size], motions[holder]),
+        fit: none,
+      })
+
       continue
     }
 

@@ -2,7 +2,7 @@
 // holes.
 part of morph
 
-import ./hollow { Hollow, Passage }
+import ./hollow { Passage, stroke_apart, try_carrying }
 import ./motion { Motion, Setting }
 import ./nesting { Nesting }
 import ./partners { Couple, Profile, axes_of, couples_among }
@@ -118,13 +118,26 @@ fn plan_nested(
     couple = couples[plans.size]
     turn = if couple.holder is some(holder) { motions[holder].turn } else { 0.0 }
     is_hole = couple.holder is some(holder) and not outlines[holder].is_hole
-    (described, found) = plan_couple(couple, from, to, pins, options, turn, is_hole, is_from_frame)
-    moves = found.motion()
-    has_room = couple.holder is some(holder)
-      and is_hollow(couples[holder], from_nesting, to_nesting)
-      and plans[holder].with_hole(found).has_room()
-    passages.push(if has_room { :carried } else { :fitted })
+    var (described, found) =
+      plan_couple(couple, from, to, pins, options, turn, is_hole, is_from_frame)
+    var passage: Passage = if couple.holder is none { :apart } else { :fitted }
+    if couple.holder is some(part) and is_hollow(couples[part], from_nesting, to_nesting) {
+      verdict = try_carrying(plans[part], found)
+      passage = verdict.passage
+      if verdict.to_beat is some(stroke) {
+        alone = if turn == 0.0 {
+          (described, found)
+        } else {
+          plan_couple(couple, from, to, pins, options, 0.0, is_hole, is_from_frame)
+        }
 
+        if stroke_apart(plans[part], alone.1) > stroke {
+          (described, found, passage) = (alone.0, alone.1, :apart)
+        }
+      }
+    }
+
+    moves = found.motion()
     from_held = from_nesting.held_by(couple.from)
     to_held = to_nesting.held_by(couple.to)
     if from_held.size + to_held.size > 0 {
@@ -141,9 +154,14 @@ fn plan_nested(
     outlines.push(described)
     plans.push(found)
     motions.push(moves)
+    passages.push(passage)
   }
 
-  ShapePlan { outlines, seating: Seating.new(couples, plans, motions, passages, is_from_frame), plans }
+  ShapePlan {
+    outlines,
+    seating: Seating.new(couples, plans, motions, passages, is_from_frame),
+    plans,
+  }
 }
 
 // Returns whether a couple is an outermost part with just one hole at each end.
@@ -151,11 +169,7 @@ fn is_hollow(couple: Couple, from: Nesting, to: Nesting) -> Bool {
   couple.holder is none and from.held_by(couple.from).size == 1 and to.held_by(couple.to).size == 1
 }
 
-fn Plan.motion(self) -> Motion { Motion.new(@start, @finish) }
-
-fn Plan.with_hole(self, hole: Plan) -> Hollow {
-  Hollow { part: self, part_moves: @motion(), hole, hole_moves: hole.motion() }
-}
+internal fn Plan.motion(self) -> Motion { Motion.new(@start, @finish) }
 
 // Returns the shape at a fraction of the change, with an item for each of `outlines`. Parts have
 // a positive area and holes a negative one, so it can be filled by the nonzero rule.

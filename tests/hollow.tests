@@ -75,20 +75,22 @@ test "a hollow L with no pins keeps its hole at full size" {
   _ = checked_frames(hollow_l(23, 9), hollow_l(9, 13), 0.5)
 }
 
-// A strip round an arc of radius 8, which goes `half_angle` to each side of the x axis.
-fn arc(half_angle: F64, half_width: F64) -> List<Point> {
-  rays = List.filled_by(7, k => direction(half_angle * F64(k - 3) / 3.0))
+// A strip round an arc of radius 8, which goes `half_angle` to each side of the x axis. `trim` is
+// the share that's cut off its first and last pieces.
+fn arc(half_angle: F64, half_width: F64, trim: F64) -> List<Point> {
+  var rays = List.filled_by(7, k => direction(half_angle * F64(k - 3) / 3.0))
+  (rays[0], rays[6]) = (rays[0].mix(rays[1], trim), rays[6].mix(rays[5], trim))
   rays.map(p => p * (8.0 + half_width)) + rays.reversed().map(p => p * (8.0 - half_width))
 }
 
 type Kind = icon | letter_l | letter_c | ring | star
 
 fn Kind.drawn(self, edit rng: Rng) -> Shape {
-  (amount, hole_size) = (rng.float(), 0.5 + 0.47 * rng.float())
+  (half_angle, hole_size) = (1.0 + 2.0 * rng.float(), 0.5 + 0.47 * rng.float())
   upright: Shape = match self {
     :icon => [hollow_arrow(), hollow_check(), hollow_triangle(), hollow_square()][rng.below(4)]
     :letter_l => hollow_l(6 + rng.below(19), 6 + rng.below(19))
-    :letter_c => [arc(1.0 + 2.0 * amount, 2.0), arc(0.9 + 2.0 * amount, 2.0 * hole_size)]
+    :letter_c => [arc(half_angle, 2.0, 0.0), arc(half_angle, 2.0 * hole_size, 0.3)]
     :ring => hollowed(polygon(3 + rng.below(6)), hole_size)
     :star => hollowed(star(3 + rng.below(3)), hole_size)
   }
