@@ -18,7 +18,7 @@ fn rounded(corners: [Point], places: Int) -> List<Point> {
 }
 
 // Returns the angle that the shape turns through as a whole, added up from frame to frame.
-fn spin(found: Plan) -> F64 {
+pub fn spin(found: Plan) -> F64 {
   frames = frames_of(found).map(frame => centered(frame))
   var angle = 0.0
   for k in 1..frames.size {
@@ -280,7 +280,7 @@ test "a circle or an oval doesn't spin, wherever its corners lie on it" (
 }
 
 // Returns the shape's turn in degrees, which is the mean of its edges' turns, by length.
-fn mean_turn(found: Plan) -> F64 {
+pub fn mean_turn(found: Plan) -> F64 {
   frames = frames_of(found)
   (first, last) = (perimeter(frames[0]), perimeter(frames[20]))
   var turn = 0.0
