@@ -20,6 +20,7 @@
 14. A plan that changes course starts exactly on every vertex of the old plan's frame, and finishes exactly on every corner of the new target. It's an ordinary plan, and keeps all these rules.
 15. The old plan still gives the same frames afterward.
 16. An outermost part's only hole, if it has room when they're morphed apart, stays inside at its full size in the whole shape.
+17. An outline that already lies almost on its target doesn't spin to get there, unless my pins or options ask for that.
 
 ## Other rules
 - Two pins on one corner are refused. A caller who wants a corner to split lists it twice, and pins each copy.

@@ -70,6 +70,16 @@ A shape that looks symmetrical turns into a copy of itself as little as the exac
 
 Pins overrule all this, and a `turn_cost` of 0 turns it off. A figure of eight that's even shows no direction, so list its copy the same way round. An outline that neither crosses nor touches itself runs the way it's drawn, however thin it is. A thin one that touches itself, even when mended, is walked the way that makes it a copy, and pins are judged that way too. Thin means that its area is at most 0.2% of the square of its perimeter. So about one flawed splinter in ten thousand turns inside out on the way to its mirror image. Nothing more is promised of the direction of a hairline that's narrower than its own jitter.
 
+## Almost there
+**An outline lies *almost* on its target if the two stay within a quarter of the larger reach of each other, all the way round, just where they are.** It then bends that little, and doesn't spin, even if it's a closer copy some other way round. No vertex ends up further from its start than about that limit. So an icon that has barely set out goes straight home.
+
+- A copy still makes a short turn rather than melt into its target, as a pentagon does that's turned by 36 degrees. That's at most 47 degrees, and at most 18 more than twice what its edges would turn anyway.
+- A shape that's nearly symmetrical, and is turned further on the spot, does lie almost on its target. So a dial with a shallow notch closes it and opens another. A pin makes it turn.
+- A held outline still goes round with a holder that turns, if its own turn is under a quarter of the holder's.
+- Corners within 0.4% of the perimeter of each other may be skipped in measuring, so the limit is only that exact.
+
+Any pin on the outline overrules this, and a `turn_cost` of 0 turns it off. The other options don't.
+
 ## Whole shapes
 A shape is a list of outlines, in any order and direction. It may have none, like a space.
 
@@ -170,7 +180,7 @@ No vertex or outline is ever dropped, so each change of course can add as many v
 1. Each outline's flaws are straightened out (flaws.stet). If there are pins, a loop's whole turn is taken off at its tip (loops.stet).
 2. It's then cut into short pieces, at its most telling corners and along its long edges (track.stet).
 3. For each starting alignment, dynamic programming pairs the pieces at the least cost (pairing.stet). The best alignment is then polished (alignment.stet).
-4. If the outlines are copies (symmetry.stet, overlay.stet), and that alignment turns or strains the shape more than it need, the corners that lie on each other are matched instead (course.stet). If they're unlike, and turn further than their symmetries require, the search is run again with a limit on the turn.
+4. If the outlines are copies (symmetry.stet, overlay.stet), and that alignment turns or strains the shape more than it need, the corners that lie on each other are matched instead (course.stet). If they're unlike, and turn further than their symmetries require, the search is run again with a limit on the turn. If they lie almost on each other, and the match would move them further, they're matched where they lie (nearness.stet).
 5. Both outlines are walked together, which gives a vertex for each corner (walk.stet).
 6. A frame blends each edge's length and heading, shares out the gap that's left, is inflated if it has lost over a fifth of the smaller end's area, gets its flaws back, and is scaled to the blended perimeter, or less if it would reach too far (blend.stet).
 
@@ -227,8 +237,9 @@ Nothing is proved of the frames in between but their number of vertices.
 - A turned copy is reached by turning, and a bar bends into a horseshoe.
 - Icons with drawn flaws, at either end or both, neither shrivel nor turn inside out, and keep their shape on the way to themselves.
 - A knot doesn't give a thin outline a loop, and flaws don't make a sketch jump.
-- Symmetrical icons, with their corners rounded or slipped and with drawn flaws, turn no further than their symmetry requires. Shapes that plainly aren't symmetrical turn all the way. Two tracings of one circle or oval, with 24 corners or more, turn by at most the mean step between corners and 10 degrees.
+- Symmetrical icons, with their corners rounded or slipped and with drawn flaws, turn no further than their symmetry requires. Shapes that plainly aren't symmetrical turn all the way, to a copy that they don't lie almost on. Two tracings of one circle or oval, with 24 corners or more, turn by at most the mean step between corners and 10 degrees.
 - Rounded regular polygons of 3 to 64 sides turn into each other within the limit above.
+- Dented polygons and stars, and icons near either end of a morph, turn by at most 20 degrees if they lie almost on their targets, and no vertex strays by over a third of the reach.
 - With slight flaws, a frame's center stays within the flaw limit of its even path.
 - The dynamic programming finds the same least cost as trying every pairing.
 - No call panics, on generated outlines that repeat corners, cross themselves or have extreme sizes.

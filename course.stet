@@ -2,7 +2,7 @@
 // time k to time k + 1, and goes at an even speed.
 import math { tau }
 import ./alignment { Weights, align }
-import ./geometry { mix, wrap_angle }
+import ./geometry { length_of, mix, wrap_angle }
 import ./loops { unwound, ways_to_unwind }
 import ./morph { Fraction }
 import ./outline { Outline, negligible }
@@ -23,8 +23,9 @@ pub type Course {
 } where times.size == outline.size()
 
 // `turn` is the angle that the shape turns through as a whole, and `strain` is what it costs to
-// stretch and bend it. `is_copy` says that the outlines were matched by laying one on the other.
-pub data Chart { from: Course, to: Course, turn: F64, strain: F64, is_copy: Bool = false }
+// stretch and bend it. `is_overlaid` says that the outlines were matched by laying one on the
+// other.
+pub data Chart { from: Course, to: Course, turn: F64, strain: F64, is_overlaid: Bool = false }
 
 // A match that costs no more than this doesn't visibly stretch or bend.
 const slight_strain = 0.001
@@ -50,7 +51,7 @@ pub fn chart(
   if likeness(from, to) is some(fit) {
     if not best.is_as_good_as(fit, weights) {
       matched = search(from, to, fit.pairs, weights, detail, blur)
-      best = Chart { ..matched, turn: fit.turn, is_copy: true }
+      best = Chart { ..matched, turn: fit.turn, is_overlaid: true }
     }
 
     if fit.pairs_most_corners() { return best }
@@ -120,24 +121,73 @@ fn search(
 // Returns the heading that an edge ends at, given its headings on the two outlines. The loops that
 // only one copy has are too small to see, so they aren't unwound.
 pub fn Chart.last_heading(self, from: F64, to: F64) -> F64 {
-  if @is_copy { to - tau * ((to - from - @turn) / tau).round() } else { to }
+  if @is_overlaid { to - tau * ((to - from - @turn) / tau).round() } else { to }
 }
 
 // Returns the mean of the edges' turns. Where corners slide, that can be well beyond the turn that
 // lays one outline on the other.
-fn Chart.mean_turn(self) -> F64 {
-  var turn = 0.0
+fn Chart.mean_turn(self) -> F64 { @samples().sum(each => @turn_at(each.time) * each.length) }
+
+// Returns the root mean square of the edges' turns.
+pub fn Chart.typical_turn(self) -> F64 {
+  @samples().sum(each => @turn_at(each.time).powi(2) * each.length).sqrt()
+}
+
+// Returns the farthest that the match moves a place, if the outlines lie as these do.
+pub fn Chart.travel(self, from: Outline, to: Outline) -> F64 {
+  var farthest = 0.0
+  for each in @samples() {
+    start = from.point_at(@from.distance_at(each.time))
+    farthest = max(farthest, length_of(to.point_at(@to.distance_at(each.time)) - start))
+  }
+
+  farthest
+}
+
+fn Chart.turn_at(self, time: F64) -> F64 {
+  first = @from.heading_at(time)
+  @last_heading(first, @to.heading_at(time)) - first
+}
+
+// `length` is the share of the lap that the sample stands for.
+data Sample { time: F64, length: F64 }
+
+fn Chart.samples(self) -> List<Sample> {
+  var samples = List<Sample>()
   for step in 0..@from.distances.size - 1 {
     length = (@from.step_length(step) + @to.step_length(step)) / 2.0
     count = (length * F64(turn_samples)).ceil().to_int() else panic("a share is at most 1")
     for k in 0..count {
-      time = F64(step) + (F64(k) + 0.5) / F64(count)
-      first = @from.heading_at(time)
-      turn += (@last_heading(first, @to.heading_at(time)) - first) * length / F64(count)
+      samples.push(Sample {
+        time: F64(step) + (F64(k) + 0.5) / F64(count),
+        length: length / F64(count),
+      })
     }
   }
 
-  turn
+  samples
+}
+
+// Returns the course that's at each of these distances in turn, and then finishes its lap. Where
+// they go backward, it waits halfway.
+pub fn Course.through(take outline: Outline, marks: [F64]) -> Course {
+  claim result.times.size == outline.size()
+
+  var farthest = marks + [marks[0] + 1.0], nearest = copy farthest
+  for k in 1..marks.size {
+    farthest[k] = marks[k].clamp(farthest[k - 1], marks[0] + 1.0)
+  }
+
+  for k in reverse 1..marks.size { nearest[k] = marks[k].clamp(marks[0], nearest[k + 1]) }
+  distances = List.filled_by(marks.size + 1, k => (farthest[k] + nearest[k]) / 2.0)
+  first = outline.position_at(marks[0])
+  times = List.filled_by(outline.size(), offset => {
+    distance = outline.distance(first + offset)
+    step = distances[1..marks.size].partition_point(end => end <= distance)
+    F64(step) + share(distance, distances[step], distances[step + 1])
+  })
+
+  Course { outline, first, times, distances }
 }
 
 // `strides` has the number of pieces in each step, and makes one lap from the station `start`.

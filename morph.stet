@@ -15,6 +15,7 @@ import ./blend { Pose }
 import ./course { Course, chart }
 import ./crossing { touches_itself }
 import ./geometry { Bounds, perimeter_of }
+import ./nearness { chart_in_place }
 import ./outline { Outline, Winding, negligible, winding_of }
 import ./pins { stops_for }
 import ./symmetry { run_opposite_ways }
@@ -201,7 +202,10 @@ fn plan_turning(
   (to_outline, to_blur) = Outline.mended(to_walk.arrange(to), winding)
   blur = max(from_blur, to_blur)
   upright: read Outline = if turn == 0.0 { to_outline } else { to_outline.turned(-turn) }
-  charted = chart(from_outline, upright, stops, options.weights(), options.detail, blur)
+  searched = chart(from_outline, upright, stops, options.weights(), options.detail, blur)
+  may_spin = not pins.is_empty() or options.turn_cost == 0.0
+  in_place = if may_spin { none } else { chart_in_place(from_outline, to_outline, searched, turn) }
+  charted = in_place else searched
   (from_course, to_course) = (charted.from, charted.to)
   weave = interleave(from_course.times, to_course.times, stops)
 
@@ -251,7 +255,7 @@ fn plan_turning(
 
   // The search's turn can be out where a repeated corner opens, or a loop unwinds across the seam.
   finish.take_short_way(start)
-  if turn != 0.0 { finish.add_turn(turn) }
+  if turn != 0.0 and in_place is none { finish.add_turn(turn) }
   Plan { matches, is_reversed, start, finish }
 }
 

@@ -107,6 +107,14 @@ pub fn Outline.position_at(self, distance: F64) -> Int {
   @distances.partition_point(reached => reached < distance - F64(laps)) + laps * @size()
 }
 
+// Returns the place that's this far round the outline.
+pub fn Outline.point_at(self, distance: F64) -> Point {
+  next = @position_at(distance)
+  (start, end) = (@distance(next - 1), @distance(next))
+  @corner(next - 1)
+    .mix(@corner(next), if end > start { (distance - start) / (end - start) } else { 0.0 })
+}
+
 pub fn Outline.heading(self, position: Int) -> F64 {
   @headings[position.floor_mod(@size())] + F64(position.floor_div(@size())) * @total_turn
 }

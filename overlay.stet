@@ -19,12 +19,17 @@ pub fn Overlay.pairs_most_corners(self) -> Bool { @pairs.size > 2 * @unpaired }
 // `limit` of each other all the way round. Both are about the same size, are centered on the
 // origin, and end with their first corner again. Those first corners are laid on each other.
 pub fn overlay(from: [Point], to: [Point], limit: F64) -> Overlay? {
+  // Passing a corner by itself counts as a gap of half the limit, so that closer corners are
+  // paired.
+  toll = limit * limit / 4.0
+
   // The first corners only give a rough turn. Each walk leads to a better fit, and so to a better
   // walk.
   var spin = ratio(from[0], to[0]).normalize_or_zero()
   var placed = from.map(corner => corner.rotate(spin))
   for round in 1..=most_rounds {
-    Walked { links, pairs } = try walk_together(placed, to, limit)
+    // The fit is still rough, so a gap may be twice the limit.
+    Walked { links, pairs, .. } = try walk_together(placed, to, 2.0 * limit, toll)
     motion = fit(links)
     spin = spin.rotate(motion.spin)
     if round < most_rounds and placed.any(p => (motion.of(p) - p).length() > limit / 10.0) {
@@ -35,7 +40,7 @@ pub fn overlay(from: [Point], to: [Point], limit: F64) -> Overlay? {
     squares = links.map(link => (motion.of(link.from) - link.to).length_squared())
     if not squares.all(square => square <= limit * limit) { break }
     unpaired = links.size - pairs.size
-    misfit = ((squares.sum() + toll(limit) * F64(unpaired)) / F64(links.size)).sqrt()
+    misfit = ((squares.sum() + toll * F64(unpaired)) / F64(links.size)).sqrt()
     return Overlay { turn: spin.y.atan2(spin.x), misfit, pairs, unpaired }
   }
 
@@ -50,8 +55,8 @@ fn Motion.of(self, point: Point) -> Point { point.rotate(@spin) + @shift }
 // Returns a multiple of the spin that takes one point to the other.
 fn ratio(from: Point, to: Point) -> Point { vec2(from.dot(to), from.cross(to)) }
 
-// A place on each outline, which the walk is at together.
-data Link { from: Point, to: Point }
+// A place on each outline, which the walk is at together, and the last corners that it passed.
+pub data Link { from: Point, to: Point, passed: Pair }
 
 // Returns the motion that brings the links' ends closest, by least squares.
 fn fit(links: [Link]) -> Motion {
@@ -70,17 +75,15 @@ fn fit(links: [Link]) -> Motion {
   Motion { spin: spin / spread, shift: to_mean - from_mean.rotate(spin / spread) }
 }
 
-// Passing a corner by itself counts as a gap of half the limit, so that closer corners are paired.
-fn toll(limit: F64) -> F64 { limit * limit / 4.0 }
-
-data Walked { links: List<Link>, pairs: List<Pair> }
+pub data Walked { links: List<Link>, pairs: List<Pair>, cost: F64 }
 
 // The cheapest way found to have passed a corner of each outline, and the cell before it.
 data Cell { at: Pair, cost: F64, previous: Size }
 
 // Walks round both outlines with the least sum of squared gaps, by dynamic programming. Each step
-// passes a corner of one or of both. The fit is still rough, so a gap may be twice the limit.
-fn walk_together(from: [Point], to: [Point], limit: F64) -> Walked? {
+// passes a corner of one or of both. Passing one by itself costs `toll`, and no gap may be over
+// `limit`.
+pub fn walk_together(from: [Point], to: [Point], limit: F64, toll: F64) -> Walked? {
   var cells: List<Cell> = [Cell { at: Pair { from: 0, to: 0 }, cost: 0.0, previous: 0 }]
 
   // Only the cells that can be reached are kept, in order. `above` is the first that can still lead
@@ -98,8 +101,8 @@ fn walk_together(from: [Point], to: [Point], limit: F64) -> Walked? {
         if not (0 <= i - before.at.from <= 1 and 0 <= j - before.at.to <= 1) { continue }
         link = link_for(before.at, at, from, to)
         square = (link.to - link.from).length_squared()
-        cost = before.cost + square + if is_paired(before.at, at) { 0.0 } else { toll(limit) }
-        if square <= 4.0 * limit * limit and cost < best.cost { best = Cell { at, cost, previous } }
+        cost = before.cost + square + if is_paired(before.at, at) { 0.0 } else { toll }
+        if square <= limit * limit and cost < best.cost { best = Cell { at, cost, previous } }
       }
 
       if best.cost.is_finite() { cells.push(best) } else if above == row { break }
@@ -121,9 +124,9 @@ fn trace_back(cells: [Cell], from: [Point], to: [Point]) -> Walked {
     cell = before
   }
 
-  links.push(Link { from: from[0], to: to[0] })
+  links.push(Link { from: from[0], to: to[0], passed: cell.at })
   pairs.push(cell.at)
-  Walked { links, pairs: pairs.reversed() }
+  Walked { links, pairs: pairs.reversed(), cost: cells[cells.size - 1].cost }
 }
 
 fn is_paired(before: Pair, at: Pair) -> Bool { before.from < at.from and before.to < at.to }
@@ -134,5 +137,6 @@ fn link_for(before: Pair, at: Pair, from: [Point], to: [Point]) -> Link {
   Link {
     from: if before.from < at.from { a } else { nearest_on(a, from[at.from + 1], b) },
     to: if before.to < at.to { b } else { nearest_on(b, to[at.to + 1], a) },
+    passed: at,
   }
 }

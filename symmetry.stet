@@ -15,7 +15,7 @@ import ./overlay { Overlay, Pair, overlay }
 const slip = 0.002
 
 // Slips can put a thin shape's turn out by this angle.
-const slipped_turn = 0.03
+pub const slipped_turn = 0.03
 
 // Copies are within this of each other. Their corners may be two slips apart, and the worst slips
 // can lead the fit astray by a little more than that again.
@@ -37,7 +37,7 @@ const near_miss = 1.25
 // These are shares of the perimeter too. A start is tried in every stretch, on laps that skip the
 // corners within a stride of each other. The chosen start is then fitted more finely.
 const stretch = 0.002
-const coarse_stride = 0.004
+pub const coarse_stride = 0.004
 const fine_stride = 0.001
 
 // Returns the way to lay one outline on the other with the least turn, or none if they aren't

@@ -1,14 +1,17 @@
 // Checks that an outline that lies almost on its target doesn't spin, through the calls that a user
 // has.
 import math { tau }
-import morph { Plan, Point, plan }
+import morph { Options, Pin, Plan, Point, plan, plan_shapes }
 import random { Rng }
+import vectors { vec2 }
 import ../shapes {
-  arrow, blob, difference, direction, points, polygon, reach_of, relisted, star, turned,
+  arrow, blob, box, difference, direction, points, polygon, reach_of, relisted, star, turned,
 }
-import ./flaws { travel }
+import ./flaws { Damage, bending, damaged, travel }
+import ./holding { expect_one_piece }
 import ./rules { expect_no_jump, expect_rules }
 import ./symmetry { mean_turn }
+import ./whole { Shape, hundredths }
 
 fn play() -> List<Point> { points([(-6, -8), (8, 0), (-6, 8)]) }
 
@@ -76,4 +79,60 @@ test "no icon spins when it heads home from nearby, or carries on from near its 
       expect_no_spin(first.at(fraction), target, first.redirected(fraction, target))
     }
   }
+}
+
+test "flaws don't make a bent triangle spin" (from: Damage, to: Damage, seed: u64) {
+  set_time_limit(120s)
+  var rng = random.new(seed)
+  expect travel(plan(damaged(bent_play(), from, edit rng), damaged(play(), to, edit rng))) <= 3.0
+}
+
+test "the limit on lying almost on a target is where the README puts it, at any size" {
+  (depth, spins) = each((0.24, false), (0.26, true))
+  size = each(1e-300, 1.0, 1e279)
+
+  // A square, with a narrow notch that's this share of its reach.
+  notch = [vec2(0.01, 1.0), vec2(0.0, 1.0 - depth * 1.47), vec2(-0.01, 1.0)]
+  from = (box(-1, -1, 1, 1)[..3] + notch + [vec2(-1.0, 1.0)]).map(p => p * size)
+  found = plan(from, from.map(p => -p))
+  expect (travel(found) > size) == spins
+}
+
+test "stars with different numbers of long tips don't lie almost on each other" {
+  (from, to) = (star(12), turned(star(each(10, 11)), F64(each(0..6)) / 10.0))
+  expect plan(from, to).matches == plan(from, to.map(p => p * 4.0)).matches
+}
+
+test "a pin, or no cost of turning, still spins an outline that lies almost on its target" {
+  to = turned(play(), tau / 3.0)
+  expect mean_turn(plan(play(), to)).abs() <= 10.0
+  expect bending(plan(play(), to, [Pin { from: 0, to: 0 }]), tau / 3.0) < 1e-9
+  expect bending(plan(play(), to, [], Options { turn_cost: 0.0 }), tau / 3.0) < 1e-9
+}
+
+test "a short turn still reaches a copy without bending, though the two lie almost on each other" {
+  oval = polygon(200).map(corner => corner.times(vec2(10.0, 9.0)))
+  rounded_corner = polygon(32)[..=8].map(p => p + 1.0)
+  button = List.filled_by(4, k => turned(rounded_corner, tau * F64(k) / 4.0)).flat_map(each => each)
+  (shape, degrees) = each((oval, 3), (oval, 20), (polygon(5), 35), (polygon(8), -22), (button, 44))
+  angle = F64(degrees).to_radians()
+  expect bending(plan(shape, turned(shape, angle)), angle) < 1e-9
+}
+
+test "a hole that lies almost on its target doesn't spin, whatever becomes of its part" {
+  part =
+    each(box(-12, -20, 12, 20), box(-50, -12, 30, 12), turned(polygon(3), 1.0).map(p => p * 40.0))
+  frames = hundredths(plan_shapes([box(-12, -20, 12, 20), bent_play()], [part, play()]))
+  for shape in frames {
+    expect difference(
+      shape[1].map(p => p - shape[1][0]),
+      frames[0][1].map(p => p - frames[0][1][0]),
+    ) <= 3.0
+  }
+}
+
+test "a round hole still turns with its part, though it ends up lying on itself" {
+  from: Shape = [arrow().map(p => p - 3.0), polygon(12).map(p => p / 2.0)]
+  angle = tau * F64(each(1, 3, -5)) / 12.0
+  expect_one_piece(plan_shapes(from, from.map(corners => turned(corners, angle))), 1.0)
 }
