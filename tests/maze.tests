@@ -1,9 +1,11 @@
 // Checks that a flaw doesn't change which way a long, winding outline runs, through the calls that
 // a user has.
-import morph { Point, plan, plan_shapes }
+import math { tau }
+import morph { Options, Point, plan, plan_shapes }
+import random { Rng }
 import vectors { vec2 }
-import ../shapes { area, box, points }
-import ./direction { pins_of }
+import ../shapes { area, box, direction, points, relisted, turned }
+import ./direction as directions { pins_of }
 
 // Returns the outline of a maze whose paths and gaps are one pixel wide. Each cell is joined to the
 // one on its left, or else to the one below. It runs counterclockwise from the origin.
@@ -57,4 +59,44 @@ test "good pins on a flawed maze are accepted" {
 
 test "a flawed maze runs as a part does" {
   expect area(plan_shapes([flawed_maze()], [box(0, 0, 39, 39)]).at(0.0)[0]).is_near(799.0, 0.1)
+}
+
+// A coil runs against its maze, and has more area.
+type Flaw = missed_closing | knots | coil
+
+fn Flaw.on(self, clean: [Point], edit rng: Rng) -> List<Point> {
+  match self {
+    :missed_closing => clean + [clean[0] + direction(tau * rng.float()) / 100.0]
+    :knots => {
+      var knotted = List<Point>()
+      for corner in clean {
+        count = if rng.below(50) == 0 { 4 } else { 0 }
+        knotted += [corner]
+          + List.filled_by(count, _ => corner + direction(tau * rng.float()) / 50.0)
+      }
+
+      knotted
+    }
+    :coil => {
+      radius = min(area(clean) / 600.0, 1.0)
+      turns = (area(clean) / radius.powi(2)).to_int() else panic("an area is finite")
+      clean + List.filled_by(3 * turns, k => clean[0] + direction(-tau * F64(k) / 4.0) * radius)
+    }
+  }
+}
+
+// A bridged maze touches itself, with a flaw or without. It has a line of no width across it.
+test "no flaw changes which way a maze runs" (flaw: Flaw, is_bridged: Bool, seed: u64) {
+  set_time_limit(120s)
+  var rng = random.new(seed)
+  cells = 12 + rng.below(40)
+  choices = List.filled_by(cells * cells, _ => rng.below(2) == 0)
+  var clean = maze(cells, (x, y) => choices[x * cells + y])
+  if is_bridged { clean += [clean[0], vec2(F64(cells), F64(cells) + 0.5)] }
+
+  from = turned(flaw.on(relisted(clean, rng.below(clean.size)), edit rng), tau * rng.float())
+  is_backward = rng.below(2) == 0
+  listed = if is_backward { from.reversed() } else { from }
+  found = plan(listed, box(0, 0, 2 * cells, 2 * cells), pins_of([(0, 0)]), Options { detail: 8 })
+  expect found.is_reversed == is_backward
 }
