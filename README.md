@@ -59,6 +59,8 @@ Stray corners, back-steps, knots and jitter that are too small to see don't spoi
 
 **A flaw is a run of corners that stay within 0.21% of the perimeter of the first of them.** That covers anything within a thousandth of the perimeter of one spot. The limit is never more than a tenth of the distance from the outline's center to its farthest corner, which only matters once the perimeter is some 25 times the width. A run isn't a flaw if it's part of a finely sampled curve, which goes on beyond the limit without turning more than half a turn there.
 
+**No flaw changes which way an outline runs, however long and winding it is,** but for the copies and hairlines under [Copies and symmetry](#copies-and-symmetry). A thin outline that touches itself runs the way that it does round most of what it fills, if that's over four fifths of it.
+
 A loop that's clearly wider than the limit is part of the shape, and is unwound if the other outline doesn't have it, unless the two are copies. A single loop is unwound where it is, with any pins or none. If pinned outlines have a loop each, either one becomes the other or each is unwound where it is, whichever stretches and bends the shape less. A shape with several loops may twist.
 
 ## Copies and symmetry
@@ -219,7 +221,7 @@ These hold for every call that doesn't panic.
 
 **The proofs also stop short of these, which are only tested:**
 - Finding whether an outline touches itself. That's compared with trying every pair of edges.
-- Which way a thin outline runs if it does touch itself, as with a bow tie or a hairline with a knot.
+- Which way a thin outline runs if it does touch itself, as with a bow tie, or a hairline or a maze with a knot.
 - Measuring a perimeter, and the flaw limit's cap of a tenth of the radius.
 - In a whole shape or after a change of course: that matches go by the outlines as drawn, that inserted vertices lie on their edges, and that a refusal names what's at fault.
 - Finding holders, and outlines that touch. Touching is compared with trying every pair of edges.

@@ -6,6 +6,7 @@ import math { pi, tau }
 import ./crossing { touches_itself }
 import ./flaws { mend, share_of_perimeter }
 import ./geometry { Point, cos_sin, length_of, perimeter_of, sides_of, wrap_angle }
+import ./ink { winding_of_ink }
 import ./morph { area_share, fan_area, runs_clockwise, shows_its_direction }
 
 // Detail below this share of the perimeter is taken for rounding error.
@@ -187,8 +188,8 @@ pub fn winding_of(corners: [Point]) -> Winding? {
   if area.abs() > share_of_perimeter { return as_drawn }
 
   // Flaws may account for so small an area, but mending mustn't turn a hairline over.
-  as_mended = mended_winding(corners, as_drawn)
-  if as_mended != as_drawn and touches_itself(corners) { as_mended } else { as_drawn }
+  as_seen = winding_of_ink(corners) else mended_winding(corners, as_drawn)
+  if as_seen != as_drawn and touches_itself(corners) { as_seen } else { as_drawn }
 }
 
 fn mended_winding(corners: [Point], guess: Winding) -> Winding? {

@@ -1,0 +1,54 @@
+// Finds which way an outline runs round its *ink*, which is what the nonzero rule fills.
+//
+// A flaw can have any amount of area, by coiling, but has next to no ink. And nothing has to be
+// mended for this, which would wipe out the paths of a fine maze along with its flaws.
+import ./geometry { Bounds, Point, cos_sin, mix }
+import ./outline { Winding, negligible }
+
+// The ink is measured along this many lines, which slant so that they don't follow a grid's rows.
+const line_count = 24
+const slant = 0.3
+
+// An outline shows its direction if this many times as much ink runs one way as the other.
+const clear_lead = 4.0
+
+// `turns` is what an edge adds to the outline's turns round the places beyond it.
+data Crossing { along: F64, turns: Int }
+
+// Returns none if neither way clearly has more ink, as with a figure of eight.
+pub fn winding_of_ink(corners: [Point]) -> Winding? {
+  var counterclockwise = 0.0, clockwise = 0.0
+  for line in crossings_of(corners) {
+    var turns = 0
+    for k in 1..line.size {
+      turns += line[k - 1].turns
+      if turns > 0 { counterclockwise += line[k].along - line[k - 1].along }
+      if turns < 0 { clockwise += line[k].along - line[k - 1].along }
+    }
+  }
+
+  if counterclockwise > clear_lead * clockwise + negligible { return :counterclockwise }
+  if clockwise > clear_lead * counterclockwise + negligible { :clockwise } else { none }
+}
+
+// Returns each line's crossings, in order.
+fn crossings_of(corners: [Point]) -> List<List<Crossing>> {
+  (unit, by_slant) = (Bounds.new(corners).extent(), cos_sin(slant))
+  slanted = corners.map(corner => ((corner - corners[0]) / unit).rotate(by_slant))
+  Bounds { low, high } = Bounds.new(slanted)
+  heights = List.filled_by(line_count, k => mix(low.y, high.y, (F64(k) + 0.5) / F64(line_count)))
+  lines_below = slanted.map(corner => heights.partition_point(height => height < corner.y))
+
+  var lines = List.filled(line_count, List<Crossing>())
+  for k, start in slanted {
+    next = (k + 1) % slanted.size
+    side = slanted[next] - start
+    for line in min(lines_below[k], lines_below[next])..max(lines_below[k], lines_below[next]) {
+      along = start.x + side.x * ((heights[line] - start.y) / side.y)
+      lines[line].push(Crossing { along, turns: if side.y < 0.0 { 1 } else { -1 } })
+    }
+  }
+
+  for edit line in lines { line.sort_by(crossing => crossing.along) }
+  lines
+}
