@@ -31,13 +31,13 @@ pub data Mended {
 }
 
 // Moves the corners of each flaw onto the straight line that bridges it. Every other corner stays
-// exactly where it is.
-pub fn mend(corners: [Point]) -> Mended {
+// exactly where it is. `most` lowers the limit.
+pub fn mend(corners: [Point], most: F64 = F64.infinity()) -> Mended {
   // No corner moves beyond the limit, which is at most the README's. It's NaN if a corner is.
   claim stay_within(result.corners, corners, result.limit)
   claim not (result.limit > 0.0021 * balance(corners).perimeter)
 
-  limit = flaw_limit(corners)
+  limit = min(flaw_limit(corners), most)
   var mended = copy corners
   spots = spots_in(corners, limit)
   for k, spot in spots {

@@ -22,6 +22,9 @@ const fold = 5.0 * pi / 6.0
 // are.
 const most_stray_loops = 3
 
+// Each has a quarter of the limit before it, so the last has a four-thousandth of the first.
+const finer_mendings = 6
+
 pub type Winding = counterclockwise | clockwise
 
 // Returns the sign of an area, or of a turn, that goes this way.
@@ -73,22 +76,38 @@ pub fn Outline.new(take corners: List<Point>, winding: Winding, unseen: F64 = 0.
 }
 
 // Returns an outline with its flaws mended, and the blur that they leave. Mending a narrow part can
-// make its sides cross, so an outline that's clear of itself is left alone if it would gain a loop.
+// make its sides cross. So if the outline would have a loop, it's mended more finely or not at all,
+// where that leaves it clear of itself.
 pub fn Outline.mended(take corners: List<Point>, winding: Winding) -> (Outline, F64) {
   claim result.0.size() == corners.size
 
   mended = mend(corners)
   outline = Outline.new(mended.corners, winding, mended.limit)
-  lap = winding.sign() * tau
-  if outline.total_turn != lap {
-    // A real loop shows in the turns, which spares a sweep.
-    as_drawn = Outline.new(corners, winding)
-    if as_drawn.total_turn == lap and not touches_itself(as_drawn.corners) {
-      return (as_drawn, 0.0)
-    }
+  if outline.total_turn == winding.sign() * tau { return (outline, mended.blur) }
+  if untangled(corners, winding) is some(as_drawn) { return (as_drawn, 0.0) }
+
+  var limit = mended.limit, blur = mended.blur
+  for _ in 0..finer_mendings {
+    if blur == 0.0 { break }
+    finer = mend(corners, limit / 4.0)
+    if untangled(finer.corners, winding) is some(clear) { return (clear, finer.blur) }
+    (limit, blur) = (finer.limit, finer.blur)
   }
 
   (outline, mended.blur)
+}
+
+// Returns the outline with these corners, or none unless it's clear of itself.
+fn untangled(corners: [Point], winding: Winding) -> Outline? {
+  claim if result is some(outline) { outline.size() == corners.size }
+
+  // A real loop shows in the turns, which spares a sweep.
+  outline = Outline.new(corners, winding)
+  if outline.total_turn == winding.sign() * tau and not touches_itself(corners) {
+    outline
+  } else {
+    none
+  }
 }
 
 pub fn Outline.size(self) -> Size { @corners.size }

@@ -6,6 +6,7 @@ import random { Rng }
 import vectors { vec2 }
 import ../shapes { area, box, direction, points, relisted, turned }
 import ./direction as directions { pins_of }
+import ./flaws { frames_of }
 
 // Returns the outline of a maze whose paths and gaps are one pixel wide. Each cell is joined to the
 // one on its left, or else to the one below. It runs counterclockwise from the origin.
@@ -87,13 +88,17 @@ fn Flaw.on(self, clean: [Point], edit rng: Rng) -> List<Point> {
   }
 }
 
+fn drawn_maze(cells: Int, edit rng: Rng) -> List<Point> {
+  choices = List.filled_by(cells * cells, _ => rng.below(2) == 0)
+  maze(cells, (x, y) => choices[x * cells + y])
+}
+
 // A bridged maze touches itself, with a flaw or without. It has a line of no width across it.
 test "no flaw changes which way a maze runs" (flaw: Flaw, is_bridged: Bool, seed: u64) {
   set_time_limit(120s)
   var rng = random.new(seed)
   cells = 12 + rng.below(40)
-  choices = List.filled_by(cells * cells, _ => rng.below(2) == 0)
-  var clean = maze(cells, (x, y) => choices[x * cells + y])
+  var clean = drawn_maze(cells, edit rng)
   if is_bridged { clean += [clean[0], vec2(F64(cells), F64(cells) + 0.5)] }
 
   from = turned(flaw.on(relisted(clean, rng.below(clean.size)), edit rng), tau * rng.float())
@@ -101,4 +106,15 @@ test "no flaw changes which way a maze runs" (flaw: Flaw, is_bridged: Bool, seed
   listed = if is_backward { from.reversed() } else { from }
   found = plan(listed, box(0, 0, 2 * cells, 2 * cells), pins_of([(0, 0)]), Options { detail: 8 })
   expect found.is_reversed == is_backward
+}
+
+test "a missed closing corner or a few knots don't make a maze shrivel" {
+  var rng = random.new(u64(each(0..6)))
+  (clean, flaw) = (drawn_maze(20, edit rng), each(Flaw.missed_closing, :knots))
+  least_areas = [flaw.on(clean, edit rng), clean].map(from => {
+    frames = frames_of(plan(from, box(0, 0, 39, 39), pins_of([(0, 0)])))
+    frames.map(frame => area(frame)).min() else panic("there are frames")
+  })
+
+  expect least_areas[0] >= 0.95 * least_areas[1]
 }
