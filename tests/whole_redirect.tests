@@ -27,7 +27,7 @@ pub fn checked_redirect(
   found
 }
 
-fn washer() -> Shape { [box(2, 2, 22, 22), box(8, 8, 16, 16)] }
+pub fn washer() -> Shape { [box(2, 2, 22, 22), box(8, 8, 16, 16)] }
 
 test "a closing hole opens again, or shrinks away with its part" {
   first = plan_shapes(washer(), washer()[..1])

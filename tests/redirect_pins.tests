@@ -1,0 +1,64 @@
+// Pins an outline that's only a point as a whole shape changes course, through the calls that a
+// user has.
+import morph { Match, ShapePin, ShapePlan, Side, plan_shapes }
+import ../shapes { area, box }
+import ./whole { is_like }
+import ./whole_pins { pin }
+import ./whole_redirect { checked_redirect, washer }
+
+// Pins each of a frame's vertices to the corner that it has at one end, if it has one.
+fn pins_toward(side: Side, found: ShapePlan) -> List<ShapePin> {
+  var pins = List<ShapePin>()
+  for k, each in found.outlines {
+    outline = (if side is :from { each.from } else { each.to }) else continue
+    for vertex, pair in each.matches {
+      place = if side is :from { pair.from } else { pair.to }
+      if place is :corner(corner) { pins.push(pin(k, vertex, outline, corner)) }
+    }
+  }
+
+  pins
+}
+
+fn expect_matched(pins: [ShapePin], found: ShapePlan) {
+  for given in pins {
+    own = found.outlines.first_where(each => each.from == given.from_outline)
+      else panic("it's kept")
+    expect own.to == given.to_outline
+    expect own.matches.has(Match { from: :corner(given.from_corner), to: :corner(given.to_corner) })
+  }
+}
+
+test "a hole that has closed, or has yet to open, is pinned to its own corners" {
+  (first, fraction, side) = each(
+    (plan_shapes(washer(), washer()[..1]), 1.0, Side.from),
+    (plan_shapes(washer()[..1], washer()), 0.0, Side.to),
+  )
+
+  pins = pins_toward(side, first).filter(each => each.from_outline == 1)
+  found = checked_redirect(first, fraction, washer(), pins)
+  expect_matched(pins, found)
+  expect is_like(found.at(0.5)[1], box(10, 10, 14, 14)) and area(found.at(0.5)[1]) < 0.0
+}
+
+fn hole_pins(corners: [Int]) -> List<ShapePin> {
+  List.filled_by(corners.size, k => pin(1, k, 1, corners[k]))
+}
+
+test "pins go either way round a closed hole, but not one that can be seen, and may never cross" {
+  first = plan_shapes(washer(), washer()[..1])
+  found = checked_redirect(first, 1.0, washer(), hole_pins([0, 1, 2, 3]))
+  expect area(found.at(0.5)[1]).is_near(-16.0, 1e-9)
+  expect first.redirected(0.5, washer(), hole_pins([0, 1, 2, 3])) fails :pins_cross(_, _, _)
+  expect first.redirected(each(0.5, 1.0), washer(), hole_pins([0, 2, 1, 3])) fails :pins_cross(
+    _, _, _,
+  )
+}
+
+test "a point that's listed is still pinned as it's listed" {
+  pins = List.filled_by(4, k => pin(0, k, 0, 3 - k))
+  expect plan_shapes([box(5, 5, 5, 5)], washer(), pins) fails :pins_cross(_, _, _)
+  expect plan_shapes(washer(), washer()).redirected(0.5, [box(5, 5, 5, 5)], pins) fails :pins_cross(
+    _, _, _,
+  )
+}
