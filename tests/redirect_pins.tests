@@ -1,7 +1,9 @@
 // Pins an outline that's only a point as a whole shape changes course, through the calls that a
 // user has.
 import morph { Match, ShapePin, ShapePlan, Side, plan_shapes }
+import random
 import ../shapes { area, box }
+import ./room { drawn_shape }
 import ./whole { is_like }
 import ./whole_pins { pin }
 import ./whole_redirect { checked_redirect, washer }
@@ -60,5 +62,22 @@ test "a point that's listed is still pinned as it's listed" {
   expect plan_shapes([box(5, 5, 5, 5)], washer(), pins) fails :pins_cross(_, _, _)
   expect plan_shapes(washer(), washer()).redirected(0.5, [box(5, 5, 5, 5)], pins) fails :pins_cross(
     _, _, _,
+  )
+}
+
+test "any shape that has vanished, or all but, can be pinned back to its own corners" (
+  side: Side,
+  seed: u64,
+) {
+  var rng = random.new(seed)
+  shape = drawn_shape(edit rng)
+  first = if side is :from { plan_shapes(shape, []) } else { plan_shapes([], shape) }
+  size = [0.0, 0.0, 1e-16, 4e-16, 1e-14, 1e-9, 0.5][rng.below(7)]
+  var pins = pins_toward(side, first).filter(_ => rng.below(4) > 0)
+  rng.shuffle(edit pins)
+  pins += copy pins.first_items(2)
+  expect_matched(
+    pins,
+    checked_redirect(first, if side is :from { 1.0 - size } else { size }, shape, pins, 4),
   )
 }
