@@ -8,7 +8,7 @@
 2. Every frame has the same number of vertices.
 3. Matches keep their order around both outlines, and go round once.
 4. A pair that I pin is matched.
-5. Pins that would cross are refused, and good pins aren't. They're judged on the shapes as drawn, except that a thin outline that touches itself, even when mended, is walked the way that makes it a copy.
+5. Pins that would cross are refused, and good pins aren't. They're judged on the shapes as drawn, except that a thin outline that touches itself, even when mended, is walked the way that makes it a copy. In a whole shape's frame, pins may go either way round an outline that's only a point.
 6. The shape doesn't shrivel on the way. A turned copy of a shape is reached by turning it, unless a small bend saves a long turn.
 7. Every frame closes, and the shape never jumps, even at the very start and finish.
 8. A flaw too small to see never makes my shape shrivel or turn inside out, except that a thin outline that touches itself, even when mended, is walked the way that makes it a copy.

@@ -172,6 +172,8 @@ fn main() {
 
 Pins and options are optional, and the old ones don't carry over. A bad target or bad pins are refused as usual, but the frame never is. A fraction outside 0 to 1 panics. The speed and heading may change at once, and going back needn't retrace the way out.
 
+**In a whole shape, an outline of the frame that's only a point shows no direction.** So pins on it may be in order either way round, and only cross if they cross both ways. That goes for one that's a point but for rounding too. A point that you list, or a single outline's frame, is pinned as it's listed.
+
 **Each of the frame's outlines keeps its holder.** A hole that touches its part's side is still a hole, and a part that's passing over another is still a part. Passing the frame to `plan_shapes` would lose that.
 - A held outline that's crossing a wall as a point stays a point until it's through. If it's inside one that gets room after it, it waits for the first quarter of the change, while that one makes way.
 - One that wound like a C in an earlier plan may start partly outside its holder, or over another. It's drawn clear in that first quarter, unless it winds at the finish too, or its holder shrinks away with it.

@@ -17,7 +17,7 @@ import ./crossing { touches_itself }
 import ./geometry { Bounds, perimeter_of }
 import ./nearness { chart_in_place }
 import ./outline { Outline, Winding, negligible, winding_of }
-import ./pins { stops_for }
+import ./pins { go_backward, stops_for }
 import ./symmetry { run_opposite_ways }
 import ./walk { Progress, Trail, Walk, interleave }
 
@@ -157,14 +157,16 @@ pub fn plan(from: [Point], to: [Point], pins: [Pin] = [], options: Options = Opt
 
   check_corners(from, :from)
   check_corners(to, :to)
-  plan_turning(from, to, pins, options, 0.0)
+  plan_turning(from, to, run_opposite_ways(from, to), pins, options, 0.0)
 }
 
 // Matches two outlines that are carried round by `turn`. Their own turn counts from there. The
-// caller has checked their corners.
+// caller has checked their corners. `is_reversed` says to walk `to` backward, since going round the
+// two in opposite directions would turn the shape inside out.
 fn plan_turning(
   from: [Point],
   to: [Point],
+  is_reversed: Bool,
   pins: [Pin],
   options: Options,
   turn: F64,
@@ -186,17 +188,20 @@ fn plan_turning(
     if not (0 <= pin.from < from.size and 0 <= pin.to < to.size) { fail :pin_out_of_range(pin) }
   }
 
-  // Going round the two in opposite directions would turn the shape inside out.
-  is_reversed = run_opposite_ways(from, to)
-
   // Beginning at the lowest pin keeps the order that they're listed in from mattering.
   first = pins.min_by(pin => pin.from) else Pin { from: 0, to: 0 }
   from_walk = Walk { size: from.size, first: first.from, is_reversed: false }
   to_walk = Walk { size: to.size, first: first.to, is_reversed }
   stops = stops_for(pins, from_walk, to_walk)
 
-  winding = winding_of(from) else winding_of(to) else :counterclockwise
-  is_point = is_from_frame and is_rounded_point(from, to)
+  is_point = is_from_frame and is_only_a_point(from, to)
+  shown = if is_point {
+    winding_of(to_walk.arrange(to))
+  } else {
+    winding_of(from) else winding_of(to)
+  }
+
+  winding = shown else :counterclockwise
   from_corners = if is_point { List.filled(from.size, from[0]) } else { from_walk.arrange(from) }
   (from_outline, from_blur) = Outline.mended(from_corners, winding)
   (to_outline, to_blur) = Outline.mended(to_walk.arrange(to), winding)
@@ -303,7 +308,8 @@ pub fn Plan.redirected(
 
   // The frame isn't checked, since a good one may have swung beyond `max_coordinate`.
   check_corners(to, :to)
-  plan_turning(@at(fraction), to, pins, options, 0.0, is_from_frame: true)
+  from = @at(fraction)
+  plan_turning(from, to, run_opposite_ways(from, to), pins, options, 0.0, is_from_frame: true)
 }
 
 fn check_corners(corners: [Point], side: Side) fails Problem {
@@ -318,11 +324,12 @@ fn check_corners(corners: [Point], side: Side) fails Problem {
   }
 }
 
-// Returns whether a frame has so nearly vanished that its shape is lost in rounding. The target
+// Returns whether a frame has vanished, or so nearly that its shape is lost in rounding. The target
 // would be seen to crumple if it grew from that shape.
-fn is_rounded_point(frame: [Point], to: [Point]) -> Bool {
+fn is_only_a_point(frame: [Point], to: [Point]) -> Bool {
   rounding = 1000.0 * F64.epsilon() * frame[0].max_abs_component()
-  Bounds.new(frame).extent() < min(rounding, negligible * Bounds.new(to).extent())
+  extent = Bounds.new(frame).extent()
+  extent == 0.0 or extent < min(rounding, negligible * Bounds.new(to).extent())
 }
 
 fn Options.weights(self) -> Weights {

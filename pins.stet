@@ -51,6 +51,19 @@ pub fn stops_for(pins: [Pin], from: Walk, to: Walk) -> List<Stop> fails Problem 
   stops
 }
 
+// Returns whether pins go backward round `to` as they go forward round `from`, or none if they go
+// as often each way, as any two do. Pins that are in order only step the other way at the seam.
+pub fn go_backward(pins: [Pin]) -> Bool? {
+  sorted = pins.sorted_by(pin => (pin.from, pin.to))
+  var lead = 0
+  for k, pin in sorted {
+    next = sorted[(k + 1) % sorted.size]
+    lead += Int(next.to < pin.to) - Int(next.to > pin.to)
+  }
+
+  if lead == 0 { none } else { lead > 0 }
+}
+
 pub spec fn is_stop_for(stop: Stop, pin: Pin, from: Walk, to: Walk) -> Bool {
   is_within(pin, from, to) and stop.from == from.offset(pin.from) and stop.to == to.offset(pin.to)
 }

@@ -253,11 +253,18 @@ fn plan_couple(
 
   // Any match with a point is as good as another, and a pin spares the search from trying them all.
   if couple.is_left_over() { own_pins.push(Pin { from: 0, to: 0 }) }
-  found = plan_turning(first, last, own_pins, options, turn, is_from_frame) catch problem {
+
+  // A frame's point shows no direction, and the user didn't choose the way that it's listed.
+  is_point = is_from_frame and is_only_a_point(first, last)
+  pinned_way = if is_point { go_backward(own_pins) } else { none }
+  is_reversed = pinned_way else run_opposite_ways(first, last)
+  found = plan_turning(
+    first, last, is_reversed, own_pins, options, turn, is_from_frame,
+  ) catch problem {
     fail problem_with(couple, problem)
   }
 
-  winding = winding_of(first) else winding_of(found.finish.vertices)
+  winding = (if is_point { none } else { winding_of(first) }) else winding_of(found.finish.vertices)
   is_backward = winding == if is_hole { Winding.counterclockwise } else { Winding.clockwise }
   proof holds_backward(found, first, last, own_pins)
   (FrameOutline.new(couple, found, is_hole, is_backward), found)

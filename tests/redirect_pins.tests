@@ -81,3 +81,17 @@ test "any shape that has vanished, or all but, can be pinned back to its own cor
     checked_redirect(first, if side is :from { 1.0 - size } else { size }, shape, pins, 4),
   )
 }
+
+test "a closed hole takes just the pins that are in order one way or the other" {
+  corners: List<Int> = [each(0..4), each(0..4), each(0..4), each(0..4)]
+  is_in_order = [1, 3].any(step => every k in 1..4 { corners[k] == (corners[k - 1] + step) % 4 })
+  first = plan_shapes(washer(), washer()[..1])
+  if is_in_order {
+    expect_matched(
+      hole_pins(corners),
+      checked_redirect(first, 1.0, washer(), hole_pins(corners), 4),
+    )
+  } else {
+    expect first.redirected(1.0, washer(), hole_pins(corners)) fails _
+  }
+}
