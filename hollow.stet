@@ -9,7 +9,7 @@ import ./geometry { Point, mix, perimeter_of }
 import ./morph { Plan }
 import ./motion { Axes, Motion }
 import ./route { Route, full_size }
-import ./sleeve { Sleeves }
+import ./sleeve { Drift, Sleeves }
 
 // README.md promises a hundredth. This allows for a frame that reaches less far than its axes do.
 const thinnest = 0.0025
@@ -20,7 +20,7 @@ const worthwhile = 1.5
 const least_steps = 24
 const longest_step = 1.0 / F64(least_steps)
 
-// The thinnest stroke takes a few hundred frames. Only those that are lost in rounding take this
+// Most holes take a few dozen frames. Only those that are lost in rounding take this
 // many, since their vertices never stop shaking.
 const most_frames = 4000
 
@@ -83,18 +83,28 @@ fn Hollow.least_stroke(self) -> F64 {
     if least == 0.0 or here.fraction == 1.0 { return least }
     next = @frame(min(here.fraction + step, 1.0))
     least = min(least, next.stroke)
-
-    // To get to the side and back, the vertices would have to cover both strokes.
-    share = next.distance_from(here) / (here.stroke + next.stroke)
-    step = min(step * 0.7 / max(share, 0.35), longest_step)
-    if share <= 0.9 { here = next }
+    if here.stays_clear_until(next) {
+      (here, step) = (next, min(1.2 * step, longest_step))
+    } else {
+      step /= 2.0
+    }
   }
 
   0.0
 }
 
-// The vertices are in the part's own axes.
-data Frame { fraction: F64, part: List<Point>, hole: List<Point>, stroke: F64 }
+// One of a frame's outlines, in the part's own axes.
+data Figure { vertices: List<Point>, sleeves: Sleeves }
+
+fn Figure.new(take vertices: List<Point>) -> Figure {
+  Figure { sleeves: Sleeves.new(vertices), vertices }
+}
+
+fn Figure.moves_to(self, later: Figure) -> List<Point> {
+  List.filled_by(@vertices.size, k => later.vertices[k] - @vertices[k])
+}
+
+data Frame { fraction: F64, part: Figure, hole: Figure, stroke: F64 }
 
 fn Hollow.frame(self, fraction: F64) -> Frame {
   axes = @part_moves.axes_at(fraction)
@@ -105,18 +115,22 @@ fn Hollow.frame(self, fraction: F64) -> Frame {
     axes.local(centered.center)
   }
 
-  part = @part.at(fraction).map(vertex => axes.local(vertex))
-  hole = @hole.at(fraction).map(vertex => place + centered.local(vertex))
-  Frame { fraction, stroke: Sleeves.new(part).gap_to(Sleeves.new(hole), thinnest), part, hole }
+  part = Figure.new(@part.at(fraction).map(vertex => axes.local(vertex)))
+  hole = Figure.new(@hole.at(fraction).map(vertex => place + centered.local(vertex)))
+  Frame { fraction, stroke: part.sleeves.gap_to(hole.sleeves, thinnest), part, hole }
 }
 
-// Returns the most that the hole and the side can have closed in on each other between two frames.
-fn Frame.distance_from(self, other: Frame) -> F64 {
-  farthest_move(other.part, @part) + farthest_move(other.hole, @hole)
+// The frames are close enough together for each vertex to go about straight from one to the next.
+fn Frame.stays_clear_until(self, next: Frame) -> Bool {
+  (part_moves, hole_moves) = (@part.moves_to(next.part), @hole.moves_to(next.hole))
+
+  // To get to the side and back, the vertices would have to cover both strokes.
+  longest(part_moves) + longest(hole_moves) <= 0.9 * (@stroke + next.stroke)
+    or Drift.new(@part.sleeves, part_moves).stays_clear_of(Drift.new(@hole.sleeves, hole_moves))
 }
 
-fn farthest_move(before: [Point], after: [Point]) -> F64 {
+fn longest(moves: [Point]) -> F64 {
   var square = 0.0
-  for k, vertex in before { square = max(square, (after[k] - vertex).length_squared()) }
+  for each in moves { square = max(square, each.length_squared()) }
   square.sqrt()
 }

@@ -33,6 +33,17 @@ fn Sleeve.square_to(self, point: Point) -> F64 {
   (nearest_on(@start, @end, point) - point).length_squared()
 }
 
+fn Sleeve.gap_to(self, other: Sleeve) -> F64 { @distance_to(other) - @radius - other.radius }
+
+fn Sleeve.farthest_from(self, other: Sleeve) -> F64 {
+  var square = 0.0
+  for way in [other.start - @start, other.start - @end, other.end - @start, other.end - @end] {
+    square = max(square, way.length_squared())
+  }
+
+  square.sqrt() + @radius + other.radius
+}
+
 // Returns the distance between two axes.
 fn Sleeve.distance_to(self, other: Sleeve) -> F64 {
   if @crosses(other) { return 0.0 }
@@ -74,10 +85,9 @@ pub fn Sleeves.gap_to(self, other: Sleeves, floor: F64) -> F64 {
   var least = F64.infinity(), pending: List<(Int, Int)> = [(1, 1)]
   while pending.pop() is some((own, theirs)) {
     (a, b) = (@tree[own], other.tree[theirs])
-    radii = a.radius + b.radius
-    gap = a.distance_to(b) - radii
+    gap = a.gap_to(b)
     if gap >= least { continue }
-    if 2.0 * radii <= tolerance * max(gap, floor) {
+    if 2.0 * (a.radius + b.radius) <= tolerance * max(gap, floor) {
       if gap < floor { return 0.0 }
       least = gap
     } else if a.radius >= b.radius {
@@ -89,3 +99,37 @@ pub fn Sleeves.gap_to(self, other: Sleeves, floor: F64) -> F64 {
 
   least
 }
+
+// An outline whose corners each move in a straight line. `moves` has the sleeves round those moves.
+pub type Drift { places: read Sleeves, moves: Sleeves }
+
+pub fn Drift.new(places: Sleeves, moves: [Point]) -> Drift {
+  require 2 * moves.size == places.tree.size
+
+  Drift { places, moves: Sleeves.new(moves) }
+}
+
+// Returns whether two outlines are sure not to meet, since no two of their runs close in by as much
+// as the gap between them. Runs that move together can go a long way without that.
+pub fn Drift.stays_clear_of(self, other: Drift) -> Bool {
+  var pending: List<(Int, Int)> = [(1, 1)]
+  while pending.pop() is some((own, theirs)) {
+    (a, b) = (@places.tree[own], other.places.tree[theirs])
+    (a_moves, b_moves) = (@moves.tree[own], other.moves.tree[theirs])
+    if a_moves.farthest_from(b_moves) < a.gap_to(b) { continue }
+
+    // A close call isn't worth following down to single edges.
+    if 2.0 * a_moves.gap_to(b_moves) > a.distance_to(b) + a.radius + b.radius { return false }
+    if @places.can_split(own) and (own <= theirs or not other.places.can_split(theirs)) {
+      pending.extend([(2 * own, theirs), (2 * own + 1, theirs)])
+    } else if other.places.can_split(theirs) {
+      pending.extend([(own, 2 * theirs), (own, 2 * theirs + 1)])
+    } else {
+      return false
+    }
+  }
+
+  true
+}
+
+fn Sleeves.can_split(self, item: Int) -> Bool { 2 * item < @tree.size }

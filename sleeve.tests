@@ -1,5 +1,6 @@
+import random
 import vectors { vec2 }
-import ./shapes { Sketch, box, outline_of, points, polygon, star, turned }
+import ./shapes { Sketch, box, direction, outline_of, points, polygon, star, turned }
 
 fn gap(a: [Point], b: [Point], floor: F64 = 0.0) -> F64 {
   Sleeves.new(a).gap_to(Sleeves.new(b), floor)
@@ -43,4 +44,30 @@ test "a gap is never overstated, and is within the tolerance" (a: Sketch, b: Ske
   // The places that were tried are up to 0.022 from the nearest.
   slow = slow_gap(outline_of(a), other)
   expect 0.95 * (slow - 0.022) <= gap(outline_of(a), other) <= slow + 1e-9
+}
+
+fn stay_clear(a: [Point], a_moves: [Point], b: [Point], b_moves: [Point]) -> Bool {
+  (own, theirs) = (Sleeves.new(a), Sleeves.new(b))
+  Drift.new(own, a_moves).stays_clear_of(Drift.new(theirs, b_moves))
+}
+
+test "a thin ring stays clear of itself as it's squashed, but not as its hole slides" {
+  (part, hole) = (polygon(500), polygon(700).map(p => p * 0.99))
+  squashing = part.map(p => vec2(0.0, -0.1 * p.y))
+  expect stay_clear(part, squashing, hole, hole.map(p => vec2(0.0, -0.1 * p.y)))
+  expect not stay_clear(part, squashing, hole, hole.map(p => vec2(0.011, -0.1 * p.y)))
+}
+
+test "outlines that are said to stay clear never meet" (a: Sketch, b: Sketch, seed: u64) {
+  var rng = random.new(seed)
+  (own, shift, pace) = (outline_of(a), 10.0 * rng.float(), 8.0 * rng.float())
+  other = outline_of(b).map(p => p + vec2(shift, 0.0))
+  own_moves = own.map(_ => direction(7.0 * rng.float()) * pace)
+  other_moves = other.map(_ => direction(7.0 * rng.float()) * pace)
+  if not stay_clear(own, own_moves, other, other_moves) { return }
+  for step in 0..=50 {
+    first = List.filled_by(own.size, k => own[k] + own_moves[k] * F64(step) / 50.0)
+    second = List.filled_by(other.size, k => other[k] + other_moves[k] * F64(step) / 50.0)
+    expect gap(first, second) > 0.0
+  }
 }

@@ -59,8 +59,25 @@ fn sunbursts() -> Bool {
   is_quick("hollow sunburst", from, from.map(corners => corners.map(p => p * 2.0)), 25)
 }
 
+fn hollow_flower(petals: F64) -> Shape {
+  [1.0, 0.992].map(size => {
+    round(
+      200_000,
+      Point.zero(),
+      k => size * (1.0 + 0.3 * (petals * tau * F64(k) / 200_000.0).sin()),
+    )
+  })
+}
+
+// The hole is under a hundredth of the reach from the side, and both move a long way. This takes
+// about 5 times as long as its pairs, and some 50 if no vertex may move further than that at a
+// step.
+fn thin_flowers() -> Bool {
+  is_quick("thin flower", hollow_flower(3.0), hollow_flower(5.0), 25)
+}
+
 fn main() -> u8 {
-  if targets() and sieve() and sunbursts() { return 0 }
+  if targets() and sieve() and sunbursts() and thin_flowers() { return 0 }
   Log.line("that shape is too slow, or its outlines aren't paired in their places")
   1
 }
