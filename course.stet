@@ -118,8 +118,8 @@ fn search(
   Chart { from: from_course, to: to_course, turn: turn + to_course.rewind, strain }
 }
 
-// Returns the heading that an edge ends at, given its headings on the two outlines. The loops that
-// only one copy has are too small to see, so they aren't unwound.
+// Returns the heading that an edge ends at, given its headings on the two outlines. If they're
+// overlaid, a loop that only one has is small, so it shrinks away and isn't unwound.
 pub fn Chart.last_heading(self, from: F64, to: F64) -> F64 {
   if @is_overlaid { to - tau * ((to - from - @turn) / tau).round() } else { to }
 }

@@ -67,6 +67,8 @@ fn closest_match(from: Ring, to: Ring) -> Chart? {
   links = (try best).links.reversed()[1..]
   from_distances = links.map(link => from.distance(link.passed.from, link.from))
   to_distances = links.map(link => to.distance(best_start + link.passed.to, link.to))
+
+  // Strain only serves to choose among the search's matches, so it isn't measured.
   Chart {
     from: Course.through(from.outline, from_distances),
     to: Course.through(to.outline, to_distances),

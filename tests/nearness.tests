@@ -5,7 +5,8 @@ import morph { Options, Pin, Plan, Point, plan, plan_shapes }
 import random { Rng }
 import vectors { vec2 }
 import ../shapes {
-  arrow, blob, box, difference, direction, points, polygon, reach_of, relisted, star, turned,
+  Sketch, arrow, blob, box, difference, direction, outline_of, points, polygon, reach_of, relisted,
+  star, turned,
 }
 import ./flaws { Damage, bending, damaged, travel }
 import ./holding { expect_one_piece }
@@ -85,6 +86,20 @@ test "flaws don't make a bent triangle spin" (from: Damage, to: Damage, seed: u6
   set_time_limit(120s)
   var rng = random.new(seed)
   expect travel(plan(damaged(bent_play(), from, edit rng), damaged(play(), to, edit rng))) <= 3.0
+}
+
+test "a sketch keeps the rules on the way to a shaken one, however it's tangled" (
+  sketch: Sketch,
+  seed: u64,
+) {
+  var rng = random.new(seed)
+  from = outline_of(sketch)
+  to = relisted(shaken(from, 0.25 * reach_of(from), edit rng), rng.below(from.size))
+  for (start, finish) in [(from, to), (to, from)] {
+    found = plan(start, finish)
+    expect_rules(start, finish, found)
+    expect_no_jump(found)
+  }
 }
 
 test "the limit on lying almost on a target is where the README puts it, at any size" {
