@@ -2,12 +2,16 @@
 //
 // A flaw can have any amount of area, by coiling, but has next to no ink. And nothing has to be
 // mended for this, which would wipe out the paths of a fine maze along with its flaws.
-import ./geometry { Bounds, Point, cos_sin, mix }
+import ./flaws { share_of_perimeter }
+import ./geometry { Bounds, Point, cos_sin, mix, perimeter_of }
 import ./outline { Winding, negligible }
 
-// The ink is measured along this many lines, which slant so that they don't follow a grid's rows.
-const line_count = 24
+// The ink is measured along lines, which slant so that they don't follow a grid's rows.
 const slant = 0.3
+
+// The lines are this share of the perimeter apart, so that several cross anything that can be seen.
+const spacing = share_of_perimeter / 4.0
+const least_lines = 24
 
 // An outline shows its direction if this many times as much ink runs one way as the other.
 const clear_lead = 4.0
@@ -15,7 +19,8 @@ const clear_lead = 4.0
 // `turns` is what an edge adds to the outline's turns round the places beyond it.
 data Crossing { along: F64, turns: Int }
 
-// Returns none if neither way clearly has more ink, as with a figure of eight.
+// Returns none if neither way clearly has more ink, as with a figure of eight. The outline mustn't
+// be a point.
 pub fn winding_of_ink(corners: [Point]) -> Winding? {
   var counterclockwise = 0.0, clockwise = 0.0
   for line in crossings_of(corners) {
@@ -36,6 +41,8 @@ fn crossings_of(corners: [Point]) -> List<List<Crossing>> {
   (unit, by_slant) = (Bounds.new(corners).extent(), cos_sin(slant))
   slanted = corners.map(corner => ((corner - corners[0]) / unit).rotate(by_slant))
   Bounds { low, high } = Bounds.new(slanted)
+  needed = ((high.y - low.y) / (spacing * perimeter_of(slanted))).ceil()
+  line_count = max(needed.to_int() else panic("a point has no ink to measure"), least_lines)
   heights = List.filled_by(line_count, k => mix(low.y, high.y, (F64(k) + 0.5) / F64(line_count)))
   lines_below = slanted.map(corner => heights.partition_point(height => height < corner.y))
 

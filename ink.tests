@@ -16,3 +16,9 @@ test "a line and an even figure of eight show no direction" {
   corners = each(points([(0, 0), (1, 2), (3, 6)]), points([(0, 0), (1, 1), (1, 0), (0, 1)]))
   expect winding_of_ink(turned(corners, F64(each(0..7)))) is none
 }
+
+test "a small lobe isn't missed beside a long, thin one" {
+  // Each lobe has an area of 5,000.
+  corners = points([(0, 0), (-10_000, 1), (-10_000, 0), (100, 0), (0, -100)])
+  expect winding_of_ink(turned(corners, F64(each(0..60)) / 10.0)) is none
+}
