@@ -1,7 +1,7 @@
 # Notes
 
 ## Open questions
-- **What if a morph changes course at a frame where a hole already shows outside its part?** That takes a held outline that wound like a C in an earlier plan, so rule 12's exception is taken to cover it. The new plan starts exactly there, since refusing the frame or jumping from it seems worse.
+- **Should a nearly symmetrical shape that's turned on the spot still turn?** A 10 by 9 oval that's turned by 80 degrees, or a dial with a shallow notch, lies almost on its target. Rule 17 makes no exception for it, and rule 6 lets a small bend save a long turn. So it bends, and its holes cross over to their new places. A pin makes it turn.
 
 ## Rules that must always hold
 1. Every corner that I gave, stray or not, appears exactly at the start or finish, in order.
@@ -48,6 +48,7 @@
 ## Other rules for whole shapes
 README.md has the rules on holders, pairing, pins, room and changing course.
 - In a shape that I list, an outline that touches the side of an outermost part is a part. In a frame, each outline keeps the holder that its plan gave it.
+- A held outline lies almost on its target or not by where they are in the picture, whatever its holder does.
 - A held outline may cross a wall while it's only a point, where no way through is found.
 - An outline that crosses itself surrounds what the nonzero rule fills. It counts as larger than any outline that it holds, whatever its area on balance.
 - An outline that will be short of room may start to move aside well before then.

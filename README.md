@@ -61,7 +61,7 @@ Stray corners, back-steps, knots and jitter that are too small to see don't spoi
 
 **No flaw changes which way an outline runs, however long and winding it is,** but for the copies and hairlines under [Copies and symmetry](#copies-and-symmetry). A thin outline that touches itself runs the way that it does round most of what it fills, if that's over four fifths of it.
 
-A loop that's clearly wider than the limit is part of the shape, and is unwound if the other outline doesn't have it, unless the two are copies. A single loop is unwound where it is, with any pins or none. If pinned outlines have a loop each, either one becomes the other or each is unwound where it is, whichever stretches and bends the shape less. A shape with several loops may twist.
+A loop that's clearly wider than the limit is part of the shape, and is unwound if the other outline doesn't have it, unless the two are copies, or lie almost on each other. A single loop is unwound where it is, with any pins or none. If pinned outlines have a loop each, either one becomes the other or each is unwound where it is, whichever stretches and bends the shape less. A shape with several loops may twist.
 
 ## Copies and symmetry
 A shape that looks symmetrical turns into a copy of itself as little as the exact shape would, whatever the copy's size, angle, first corner or direction. So an icon that was exported with one or two decimals just grows, and doesn't spin.
@@ -130,6 +130,8 @@ Outlines pair if neither has a holder, or if their holders are paired. Pinned on
 
 With no holder, these are measured from the middle of the box round the whole shape, in units of half its diagonal. In a holder, they're measured in units of its reach, and a place is compared with the one that the holder's turning and bending would carry it to. Listing order only breaks ties.
 
+So a part that's the same in both shapes may move, as a signal icon's bars do when it gains one. After a change of course, an outline that's only a point may take the place of one that can be seen. Pins prevent both.
+
 One with no partner shrinks to a point, or grows from one, without bending, and takes what it holds along. With no holder, that point is its own center. In a holder, it's where that center is carried to, or somewhere else inside if there's no room on the way.
 
 ### Staying inside
@@ -137,11 +139,11 @@ A pair with no holder morphs just as it would alone, but for its direction. What
 
 **A held outline stays inside its holder, and doesn't overlap others there, though it may touch them.** It goes straight from one place in its holder to the other, unless it would be short of room. Then it takes a detour, and is made smaller about its center wherever that isn't enough, even to a point. That outranks the rules on area, perimeter and center. Pairs get room before those left over, and larger outlines before smaller ones. A slit or a sharp tip counts as up to 12 degrees wide, so that it gives way gradually.
 
-**An outermost part's only hole stays inside, without touching and at its full size, if it has room when the two are morphed apart.** That's for a part with just one hole at each end, even one that winds like a C. *Apart* means by `plan`, with the same pins and options. Room means staying inside, and clear of the side by a hundredth of the part's reach in each frame. The hole still moves and turns with its part if that leaves it room too. But it morphs just as it would apart if that leaves half as much again, or if it would otherwise be made smaller. In a frame, a hole that has closed to a point still counts as one.
+**An outermost part's only hole stays inside, without touching and at its full size, if it has room when the two are morphed apart.** That's for a part with just one hole at each end, even one that winds like a C. *Apart* means by `plan`, with the same pins and options. Room means staying inside, and clear of the side by a hundredth of the part's reach in each frame. The hole still moves and turns with its part if that leaves it room too. But it morphs just as it would apart if that keeps it half as far again from the side, or if it would otherwise be made smaller. In a frame, a hole that has closed to a point still counts as one.
 
 These are the limits:
 - It isn't promised while one of the outlines concerned crosses itself.
-- Beyond the rule on an only hole, nor is it for a held outline that, at either end, winds like a C, so that some of it can't be seen from its center, flaws aside. That one still moves and turns with its holder, but may leave it, or be made smaller though it has room.
+- Nor is it for a held outline that, at either end, winds like a C, so that some of it can't be seen from its center, flaws aside, unless it's an only hole with room. That one still moves and turns with its holder, but may leave it, or be made smaller though it has room.
 - If no way through is found, as in a long maze, an outline crosses a wall as a point, which doesn't show when it's filled.
 
 ## Changing course
@@ -176,7 +178,7 @@ Pins and options are optional, and the old ones don't carry over. A bad target o
 
 **Each of the frame's outlines keeps its holder.** A hole that touches its part's side is still a hole, and a part that's passing over another is still a part. Passing the frame to `plan_shapes` would lose that.
 - A held outline that's crossing a wall as a point stays a point until it's through. If it's inside one that gets room after it, it waits for the first quarter of the change, while that one makes way.
-- One that wound like a C in an earlier plan may start partly outside its holder, or over another. It's drawn clear in that first quarter, unless it winds at the finish too, or its holder shrinks away with it.
+- One that wound like a C in an earlier plan may start partly outside its holder, or over another, since the new plan starts exactly on the frame. It's drawn clear in that first quarter, unless it winds at the finish too, or its holder shrinks away with it.
 
 No vertex or outline is ever dropped, so each change of course can add as many vertices as its target has corners. After 500 ticks, a counter's digit had some 10,000, and took 55 ms to plan. Once a morph has finished, begin the next with `plan` or `plan_shapes` to shed them.
 
@@ -192,11 +194,13 @@ A whole shape's outlines are nested (nesting.stet) and paired (ties.stet, partne
 
 A plan takes a few milliseconds for a few dozen corners, up to a quarter of a second for a thousand, and about a second for a million, or several if they're all teeth. A frame takes about 30 ns a vertex, three or four times that with flaws, and more if it has to be inflated or made smaller. Raising `detail` is costly: hard cases took 3 seconds at 256, and 50 at 512.
 
-A whole shape usually takes little longer to plan than its pairs would, and up to some 50 ms more for each outline that's short of room. With a million corners in each outline, it took six times as long as its pairs. Pairing can grow as the cube of the number of outlines side by side, and 4,900 took 17 seconds.
+A whole shape usually takes little longer to plan than its pairs would, and up to some 50 ms more for each outline that's short of room. That grows if hundreds share a holder, and 1,600 took 170 ms each. An only hole may be planned twice. With 200,000 corners in each outline, a hollow shape took three to six times as long as its pairs, and one with long, fine teeth that face each other takes longer. Pairing can grow as the cube of the number of outlines side by side, and 4,900 took 17 seconds.
 
 The search doesn't promise the best of all possible matches, and only a frame's area as a whole is kept, so it may pinch or cross itself. Pins can steer a morph that does.
 
 A shape's turn is the mean of its edges' turns, by length, and is never over half a turn. If it bends a lot too, its best rigid fit can turn further.
+
+A bar that goes from tall to wide may make a quarter turn. Two pins prevent that, such as on both corners of one side.
 
 ## What's proved
 These hold for every call that doesn't panic.
@@ -226,6 +230,8 @@ These hold for every call that doesn't panic.
 - Which way a thin outline runs if it does touch itself, as with a bow tie, or a hairline or a maze with a knot.
 - Measuring a perimeter, and the flaw limit's cap of a tenth of the radius.
 - In a whole shape or after a change of course: that matches go by the outlines as drawn, that inserted vertices lie on their edges, and that a refusal names what's at fault.
+- Measuring how far an only hole stays from its part's side. That's done when it's planned, at 25 frames or more, and takes each vertex to go straight between them. Every other held outline is fitted into each frame.
+- That pins on a frame's point are accepted if they're in order either way round, and refused if not.
 - Finding holders, and outlines that touch. Touching is compared with trying every pair of edges.
 - That no other pairing of outlines differs less.
 - That bad whole shapes and their bad pins are refused, and good ones aren't. The check for a pin that names no outline, or joins different depths, is proved, but not that the calls pass its refusal on.
@@ -240,6 +246,7 @@ Nothing is proved of the frames in between but their number of vertices.
 - A small loop on a regular polygon is unwound where it is. So is one at either end or both of an icon that's pinned to itself at any of its corners.
 - A turned copy is reached by turning, and a bar bends into a horseshoe.
 - Icons with drawn flaws, at either end or both, neither shrivel nor turn inside out, and keep their shape on the way to themselves.
+- Mazes up to 101 pixels wide run the same way with a missed closing corner, knots or a coil as without.
 - A knot doesn't give a thin outline a loop, and flaws don't make a sketch jump.
 - Symmetrical icons, with their corners rounded or slipped and with drawn flaws, turn no further than their symmetry requires. Shapes that plainly aren't symmetrical turn all the way, to a copy that they don't lie almost on. Two tracings of one circle or oval, with 24 corners or more, turn by at most the mean step between corners and 10 degrees.
 - Rounded regular polygons of 3 to 64 sides turn into each other within the limit above.
