@@ -248,6 +248,11 @@ fn plan_couple(
 ) -> (FrameOutline, Plan) fails ShapeProblem {
   claim if succeeds { result.0.is_true_to(result.1, from, to, pins) }
 
+  // Without these, the claims on a change of course's refusals take the longer search.
+  claim never fails :no_corners(_, _)
+  claim never fails :bad_corner(_, _, _)
+  claim never fails :outlines_touch(_, _, _)
+
   (first, last) = (couple.start(from, to), couple.finish(from, to))
   var own_pins = pins.filter(pin => couple.from == pin.from_outline).map(pin => pin.corners())
 
