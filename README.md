@@ -143,7 +143,7 @@ A pair with no holder morphs just as it would alone, but for its direction. What
 
 These are the limits:
 - It isn't promised while one of the outlines concerned crosses itself.
-- Nor is it for a held outline that, at either end, winds like a C, so that some of it can't be seen from its center, flaws aside, unless it's an only hole with room. That one still moves and turns with its holder, but may leave it, or be made smaller though it has room.
+- Nor is it for a held outline that, at either end, winds like a C, so that some of it can't be seen from its center, flaws aside. That one still moves and turns with its holder. But beyond the rule on an only hole, it may leave it, or be made smaller though it has room.
 - If no way through is found, as in a long maze, an outline crosses a wall as a point, which doesn't show when it's filled.
 
 ## Changing course
@@ -250,7 +250,7 @@ Nothing is proved of the frames in between but their number of vertices.
 - A knot doesn't give a thin outline a loop, and flaws don't make a sketch jump.
 - Symmetrical icons, with their corners rounded or slipped and with drawn flaws, turn no further than their symmetry requires. Shapes that plainly aren't symmetrical turn all the way, to a copy that they don't lie almost on. Two tracings of one circle or oval, with 24 corners or more, turn by at most the mean step between corners and 10 degrees.
 - Rounded regular polygons of 3 to 64 sides turn into each other within the limit above.
-- Dented polygons and stars, and icons near either end of a morph, turn by at most 20 degrees if they lie almost on their targets, and no vertex strays by over a third of the reach.
+- Dented polygons and stars of up to eight corners or tips, and icons near either end of a morph, turn by at most 20 degrees if they lie almost on their targets, and no vertex strays by over a third of the reach.
 - With slight flaws, a frame's center stays within the flaw limit of its even path.
 - The dynamic programming finds the same least cost as trying every pairing.
 - No call panics, on generated outlines that repeat corners, cross themselves or have extreme sizes.
