@@ -1,7 +1,10 @@
 // Checks that a shape that changes its proportions keeps its corners, through the calls that a user
 // has.
 import morph { Point, plan }
-import ../shapes { box, distance, points }
+import random { Rng }
+import vectors { vec2 }
+import ../shapes { arrow, blob, box, distance, points, polygon, star, thin_u, wire_center }
+import ./symmetry { mean_turn }
 
 test "a square that gets wider and shorter is a box halfway" {
   (square, wide) = (box(4, 4, 20, 20), box(1, 7, 23, 17))
@@ -22,5 +25,40 @@ test "a T that gets wider and shorter matches each corner with its own" {
   wide = points([(3, 5), (21, 5), (21, 8), (14, 8), (14, 19), (10, 19), (10, 8), (3, 8)])
   for found in [plan(tall_t(), wide), plan(wide, tall_t())] {
     expect found.size() == 8 and found.matches.all(pair => pair.from == pair.to)
+  }
+}
+
+// Returns a target that nothing near the original lies almost on. Unlike moving it, this rounds no
+// coordinate, and so breaks no tie in another way.
+pub fn far_off(corners: [Point]) -> List<Point> { corners.map(p => p * 4.0) }
+
+// Centers an outline on the origin, and trades up to a quarter of its width for height, or back.
+fn reshaped(corners: [Point], edit rng: Rng) -> List<Point> {
+  (center, change) = (wire_center(corners), 0.5 * rng.float() - 0.25)
+  corners.map(p => (p - center).times(vec2(1.0 + change, 1.0 - change)))
+}
+
+test "a morph that wouldn't spin anyway isn't changed by lying near its target" (seed: u64) {
+  set_time_limit(120s)
+  var rng = random.new(seed)
+  count = 3 + rng.below(6)
+  icons = [
+    box(0, 0, 1, 1),
+    tall_t(),
+    thin_u(),
+    arrow(),
+    polygon(count),
+    star(count),
+    blob(count, seed),
+  ]
+  icon = icons[rng.below(icons.size)]
+  (from, to, onward) =
+    (reshaped(icon, edit rng), reshaped(icon, edit rng), reshaped(icon, edit rng))
+  (first, fraction) = (plan(from, to), rng.float())
+  changed = (first.redirected(fraction, onward), first.redirected(fraction, far_off(onward)))
+
+  // A spin is over 20 degrees, and a plan measures that to within one.
+  for (near, far) in [(first, plan(from, far_off(to))), changed] {
+    if mean_turn(far).abs() <= 19.0 { expect near.matches == far.matches }
   }
 }
