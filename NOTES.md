@@ -21,6 +21,7 @@
 15. The old plan still gives the same frames afterward.
 16. An outermost part's only hole, if it has room when they're morphed apart, stays inside at its full size in the whole shape.
 17. An outline that already lies almost on its target doesn't spin to get there, unless my pins or options ask for that.
+18. A morph that wouldn't spin anyway is never changed by lying near its target.
 
 ## Other rules
 - Two pins on one corner are refused. A caller who wants a corner to split lists it twice, and pins each copy.

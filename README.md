@@ -61,7 +61,7 @@ Stray corners, back-steps, knots and jitter that are too small to see don't spoi
 
 **No flaw changes which way an outline runs, however long and winding it is,** but for the copies and hairlines under [Copies and symmetry](#copies-and-symmetry). A thin outline that touches itself runs the way that it does round most of what it fills, if that's over four fifths of it.
 
-A loop that's clearly wider than the limit is part of the shape, and is unwound if the other outline doesn't have it, unless the two are copies, or lie almost on each other. A single loop is unwound where it is, with any pins or none. If pinned outlines have a loop each, either one becomes the other or each is unwound where it is, whichever stretches and bends the shape less. A shape with several loops may twist.
+A loop that's clearly wider than the limit is part of the shape, and is unwound if the other outline doesn't have it, unless the two are copies, or are [matched where they lie](#almost-there). A single loop is unwound where it is, with any pins or none. If pinned outlines have a loop each, either one becomes the other or each is unwound where it is, whichever stretches and bends the shape less. A shape with several loops may twist.
 
 ## Copies and symmetry
 A shape that looks symmetrical turns into a copy of itself as little as the exact shape would, whatever the copy's size, angle, first corner or direction. So an icon that was exported with one or two decimals just grows, and doesn't spin.
@@ -73,7 +73,9 @@ A shape that looks symmetrical turns into a copy of itself as little as the exac
 Pins overrule all this, and a `turn_cost` of 0 turns it off. A figure of eight that's even shows no direction, so list its copy the same way round. An outline that neither crosses nor touches itself runs the way it's drawn, however thin it is. A thin one that touches itself, even when mended, is walked the way that makes it a copy, and pins are judged that way too. Thin means that its area is at most 0.2% of the square of its perimeter. So about one flawed splinter in ten thousand turns inside out on the way to its mirror image. Nothing more is promised of the direction of a hairline that's narrower than its own jitter.
 
 ## Almost there
-**An outline lies *almost* on its target if the two stay within a quarter of the larger reach of each other, all the way round, just where they are.** It then bends that little, and doesn't spin, even if it's a closer copy some other way round. No vertex ends up further from its start than about that limit. So an icon that has barely set out goes straight home.
+**An outline lies *almost* on its target if the two stay within a quarter of the larger reach of each other, all the way round, just where they are.** It then doesn't *spin*, which is to turn by over 20 degrees, even if it's a closer copy some other way round. So an icon that has barely set out goes straight home.
+
+**A morph that wouldn't spin anyway is matched just as if its target were far away.** One that would is matched where it lies, and no vertex ends up further from its start than about that limit.
 
 - A copy still makes a short turn rather than melt into its target, as a pentagon does that's turned by 36 degrees. That's at most 47 degrees, and at most 18 more than twice what its edges would turn anyway.
 - A shape that's nearly symmetrical, and is turned further on the spot, does lie almost on its target. So a dial with a shallow notch closes it and opens another. A pin makes it turn.
@@ -186,7 +188,7 @@ No vertex or outline is ever dropped, so each change of course can add as many v
 1. Each outline's flaws are straightened out (flaws.stet). If there are pins, a loop's whole turn is taken off at its tip (loops.stet).
 2. It's then cut into short pieces, at its most telling corners and along its long edges (track.stet).
 3. For each starting alignment, dynamic programming pairs the pieces at the least cost (pairing.stet). The best alignment is then polished (alignment.stet).
-4. If the outlines are copies (symmetry.stet, overlay.stet), and that alignment turns or strains the shape more than it need, the corners that lie on each other are matched instead (course.stet). If they're unlike, and turn further than their symmetries require, the search is run again with a limit on the turn. If they lie almost on each other, and the match would move them further, they're matched where they lie (nearness.stet).
+4. If the outlines are copies (symmetry.stet, overlay.stet), and that alignment turns or strains the shape more than it need, the corners that lie on each other are matched instead (course.stet). If they're unlike, and turn further than their symmetries require, the search is run again with a limit on the turn. If they lie almost on each other, and the match would spin them, they're matched where they lie (nearness.stet).
 5. Both outlines are walked together, which gives a vertex for each corner (walk.stet).
 6. A frame blends each edge's length and heading, shares out the gap that's left, is inflated if it has lost over a fifth of the smaller end's area, gets its flaws back, and is scaled to the blended perimeter, or less if it would reach too far (blend.stet).
 
@@ -251,6 +253,7 @@ Nothing is proved of the frames in between but their number of vertices.
 - Symmetrical icons, with their corners rounded or slipped and with drawn flaws, turn no further than their symmetry requires. Shapes that plainly aren't symmetrical turn all the way, to a copy that they don't lie almost on. Two tracings of one circle or oval, with 24 corners or more, turn by at most the mean step between corners and 10 degrees.
 - Rounded regular polygons of 3 to 64 sides turn into each other within the limit above.
 - Dented polygons and stars of up to eight corners or tips, and icons near either end of a morph, turn by at most 20 degrees if they lie almost on their targets, and no vertex strays by over a third of the reach.
+- Icons that change their proportions on the spot, and wouldn't spin, are matched as they are with a target four times the size. That holds after a change of course too.
 - With slight flaws, a frame's center stays within the flaw limit of its even path.
 - The dynamic programming finds the same least cost as trying every pairing.
 - No call panics, on generated outlines that repeat corners, cross themselves or have extreme sizes.

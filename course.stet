@@ -126,7 +126,7 @@ pub fn Chart.last_heading(self, from: F64, to: F64) -> F64 {
 
 // Returns the mean of the edges' turns. Where corners slide, that can be well beyond the turn that
 // lays one outline on the other.
-fn Chart.mean_turn(self) -> F64 { @samples().sum(each => @turn_at(each.time) * each.length) }
+pub fn Chart.mean_turn(self) -> F64 { @samples().sum(each => @turn_at(each.time) * each.length) }
 
 // Returns the root mean square of the edges' turns.
 pub fn Chart.typical_turn(self) -> F64 {

@@ -4,7 +4,7 @@
 // can match a little better a long way round. This goes by where the outlines lie.
 import math { tau }
 import ./course { Chart, Course }
-import ./geometry { Bounds, Point, balance, length_of, mix, nearest_on, reach_of }
+import ./geometry { Bounds, Point, balance, length_of, mix, nearest_on, reach_of, wrap_angle }
 import ./outline { Outline }
 import ./overlay { Walked, walk_together }
 import ./symmetry { coarse_stride, likeness, slipped_turn }
@@ -20,8 +20,11 @@ const toll = share_of_reach * share_of_reach / 2.0
 const short_turn = tau / 8.0 + slipped_turn
 const spare_turn = tau / 20.0
 
+// A spin is a turn of over 20 degrees.
+pub fn is_spin(turn: F64) -> Bool { turn.abs() > tau / 18.0 }
+
 // Returns a match that leaves an outline where it is, if it lies almost on its target and the
-// match that was `found` would move it further. That one's turn counts from `holder_turn`.
+// match that was `found` would spin it. That one's turn counts from `holder_turn`.
 pub fn chart_in_place(from: Outline, to: Outline, found: Chart, holder_turn: F64) -> Chart? {
   claim if result is some(chart) {
     chart.from.times.size == from.size() and chart.to.times.size == to.size()
@@ -35,7 +38,7 @@ pub fn chart_in_place(from: Outline, to: Outline, found: Chart, holder_turn: F64
   limit = share_of_reach * reach
   (first, last) = (Bounds.new(from.corners), Bounds.new(to.corners))
   shift = (first.low - last.low).abs().max((first.high - last.high).abs()).max_abs_component()
-  if shift > limit { return none }
+  if shift > limit or not is_spin(holder_turn + wrap_angle(found.mean_turn())) { return none }
   travel = found.travel(from, to)
   if travel <= limit { return none }
 
