@@ -1,0 +1,48 @@
+// Checks that a box stays a rectangle on the way to another, through the calls that a user has.
+import morph { Plan, Point, plan }
+import vectors { vec2 }
+import ../shapes { area, box, points }
+
+pub fn centered_box(size: Point) -> List<Point> {
+  points([(-1, -1), (1, -1), (1, 1), (-1, 1)]).map(corner => corner.times(size / 2.0))
+}
+
+// Returns every size whose width and height are even numbers from `least` to 24.
+pub fn even_sizes(least: Int) -> List<Point> {
+  lengths = List.filled_by((24 - least) / 2 + 1, k => F64(least + 2 * k))
+  lengths.flat_map(width => lengths.map(height => vec2(width, height)))
+}
+
+fn extent(frame: [Point], way: Point) -> F64 {
+  places = frame.map(vertex => vertex.dot(way)).sorted()
+  places[places.size - 1] - places[0]
+}
+
+// Only a rectangle fills the box that's drawn round it, along its longest edge.
+fn expect_rectangles(found: Plan) {
+  for step in 0..=100 {
+    frame = found.at(F64(step) / 100.0)
+    edges = List.filled_by(frame.size, k => frame[(k + 1) % frame.size] - frame[k])
+    longest = edges.max_by(edge => edge.length()) else panic("a frame has an edge")
+    way = longest.normalize_or_zero()
+    filled = area(frame).abs() / extent(frame, way) / extent(frame, vec2(-way.y, way.x))
+    expect filled.is_near(1.0, 1e-6)
+  }
+}
+
+test "a wide box stays a rectangle on the way to a tall one, and back" {
+  expect_rectangles(plan(box(2, 5, 22, 19), box(5, 3, 19, 21)))
+  expect_rectangles(plan(box(5, 3, 19, 21), box(2, 5, 22, 19)))
+}
+
+test "every frame is a rectangle between boxes that are 10 to 24 each way" {
+  set_time_limit(120s)
+  from = centered_box(even_sizes(10)[each(0..64)])
+  for size in even_sizes(10) { expect_rectangles(plan(from, centered_box(size))) }
+}
+
+test "a thin bar or a hairline stays a rectangle on the way to a square, and back" {
+  (bar, square) = (centered_box(vec2(24.0, each(0.5, 0.05))), centered_box(vec2(20.0, 20.0)))
+  expect_rectangles(plan(bar, square))
+  expect_rectangles(plan(square, bar))
+}
