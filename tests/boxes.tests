@@ -1,7 +1,8 @@
 // Checks that a box stays a rectangle on the way to another, through the calls that a user has.
 import morph { Plan, Point, plan }
+import random { Rng }
 import vectors { vec2 }
-import ../shapes { area, box, points }
+import ../shapes { area, box, points, relisted }
 
 pub fn centered_box(size: Point) -> List<Point> {
   points([(-1, -1), (1, -1), (1, 1), (-1, 1)]).map(corner => corner.times(size / 2.0))
@@ -45,4 +46,47 @@ test "a thin bar or a hairline stays a rectangle on the way to a square, and bac
   (bar, square) = (centered_box(vec2(24.0, each(0.5, 0.05))), centered_box(vec2(20.0, 20.0)))
   expect_rectangles(plan(bar, square))
   expect_rectangles(plan(square, bar))
+}
+
+// Boxes that are about square often lie almost on each other. The others go down to hairlines.
+pub fn drawn_size(is_about_square: Bool, edit rng: Rng) -> Point {
+  shares = vec2(rng.float(), rng.float())
+  if is_about_square {
+    shares * 10.0 + 14.0
+  } else {
+    shares.map(share => F64(1e4).pow(share) / 10.0)
+  }
+}
+
+// Lists an outline from any corner and either way round, with some corners repeated and some added
+// along its edges.
+pub fn listed_anyhow(corners: [Point], edit rng: Rng) -> List<Point> {
+  var listed = List<Point>()
+  for k, corner in corners {
+    listed.push(corner)
+    if rng.below(3) == 0 {
+      listed.push(
+        corner.mix(corners[(k + 1) % corners.size], [0.0, 0.002, 0.1, 0.5, 0.95][rng.below(5)])
+      )
+    }
+  }
+
+  if rng.below(2) == 0 { listed.reverse() }
+  relisted(listed, rng.below(listed.size))
+}
+
+test "any box stays a rectangle on the way to any other, and after a change of course" (
+  is_about_square: Bool,
+  seed: u64,
+) {
+  set_time_limit(120s)
+  var rng = random.new(seed), boxes = List<List<Point>>()
+  for _ in 0..3 {
+    size = drawn_size(is_about_square, edit rng)
+    boxes.push(listed_anyhow(centered_box(size), edit rng))
+  }
+
+  found = plan(boxes[0], boxes[1])
+  expect_rectangles(found)
+  expect_rectangles(found.redirected(rng.float(), boxes[2]))
 }

@@ -1,9 +1,10 @@
 // Checks that a shape that changes its proportions keeps its corners, through the calls that a user
 // has.
+import math { tau }
 import morph { Point, plan }
 import random { Rng }
 import vectors { vec2 }
-import ../shapes { arrow, blob, box, distance, points, polygon, star, thin_u, wire_center }
+import ../shapes { arrow, blob, box, distance, points, polygon, star, thin_u, turned, wire_center }
 import ./symmetry { mean_turn }
 
 test "a square that gets wider and shorter is a box halfway" {
@@ -61,4 +62,15 @@ test "a morph that wouldn't spin anyway isn't changed by lying near its target" 
   for (near, far) in [(first, plan(from, far_off(to))), changed] {
     if mean_turn(far).abs() <= 19.0 { expect near.matches == far.matches }
   }
+}
+
+// A quarter turn would often suit these better.
+test "an icon that's kept from spinning still matches each corner with a corner" (seed: u64) {
+  set_time_limit(120s)
+  var rng = random.new(seed)
+
+  // These are a quarter of a square, of a plus and of a square with notched sides.
+  quarter = points(each([(1, 1)], [(5, -3), (5, 3), (3, 3)], [(6, -1), (5, 0), (6, 1), (6, 6)]))
+  icon = [0.0, 0.25, 0.5, 0.75].flat_map(share => turned(quarter, tau * share))
+  expect plan(reshaped(icon, edit rng), reshaped(icon, edit rng)).size() == icon.size
 }
