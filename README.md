@@ -75,7 +75,7 @@ Pins overrule all this, and a `turn_cost` of 0 turns it off. A figure of eight t
 ## Almost there
 **An outline lies *almost* on its target if the two stay within a quarter of the larger reach of each other, all the way round, just where they are.** It then doesn't *spin*, which is to turn by over 20 degrees, even if it's a closer copy some other way round. So an icon that has barely set out goes straight home.
 
-**A morph that wouldn't spin anyway is matched just as if its target were far away.** One that would is matched where it lies, and no vertex ends up further from its start than about that limit.
+**A morph that wouldn't spin anyway is matched just as if its target were far away.** One that would is matched where it lies, and no vertex ends up further from its start than about that limit. But a corner may go up to twice as far to get to its partner, where it would otherwise be cut off. The shape may then turn by up to 30 degrees.
 
 - A copy still makes a short turn rather than melt into its target, as a pentagon does that's turned by 36 degrees. That's at most 47 degrees, and at most 18 more than twice what its edges would turn anyway.
 - A shape that's nearly symmetrical, and is turned further on the spot, does lie almost on its target. So a dial with a shallow notch closes it and opens another. A pin makes it turn.
@@ -253,7 +253,7 @@ Nothing is proved of the frames in between but their number of vertices.
 - Symmetrical icons, with their corners rounded or slipped and with drawn flaws, turn no further than their symmetry requires. Shapes that plainly aren't symmetrical turn all the way, to a copy that they don't lie almost on. Two tracings of one circle or oval, with 24 corners or more, turn by at most the mean step between corners and 10 degrees.
 - Rounded regular polygons of 3 to 64 sides turn into each other within the limit above.
 - Dented polygons and stars of up to eight corners or tips, and icons near either end of a morph, turn by at most 20 degrees if they lie almost on their targets, and no vertex strays by over a third of the reach.
-- Icons that change their proportions on the spot, and wouldn't spin, are matched as they are with a target four times the size. That holds after a change of course too.
+- Icons that change their proportions on the spot, and wouldn't spin, are matched as they are with a target four times the size. That holds after a change of course too. Three squarish icons match each corner with a corner, even where they would spin.
 - With slight flaws, a frame's center stays within the flaw limit of its even path.
 - The dynamic programming finds the same least cost as trying every pairing.
 - No call panics, on generated outlines that repeat corners, cross themselves or have extreme sizes.

@@ -33,6 +33,9 @@ const slight_strain = 0.001
 // This many samples in a lap find its turn to within a degree.
 const turn_samples = 1000
 
+// A box that lies almost on another can be tilted by nearly this much, which is 30 degrees.
+const upright_turn = tau / 12.0
+
 // Finds the best match between two outlines, and returns the course of each.
 pub fn chart(
   from: Outline,
@@ -60,6 +63,19 @@ pub fn chart(
   // Slips can make two unlike shapes match best a long way round, in a fit or in the search.
   most_turn = shorter_turn(from, to, wrap_angle(best.mean_turn())) else return best
   search(from, to, [], weights, detail, blur, most_turn)
+}
+
+// Finds the best match that leaves an outline about upright.
+pub fn upright_chart(
+  from: Outline,
+  to: Outline,
+  weights: Weights,
+  detail: Size,
+  blur: F64,
+) -> Chart {
+  claim result.from.times.size == from.size() and result.to.times.size == to.size()
+
+  search(from, to, [], weights, detail, blur, upright_turn)
 }
 
 // The search's own match stands if it turns no further than the fit, and hardly strains the shape
@@ -131,6 +147,11 @@ pub fn Chart.mean_turn(self) -> F64 { @samples().sum(each => @turn_at(each.time)
 // Returns the root mean square of the edges' turns.
 pub fn Chart.typical_turn(self) -> F64 {
   @samples().sum(each => @turn_at(each.time).powi(2) * each.length).sqrt()
+}
+
+// Returns the farthest that an edge turns, either way.
+pub fn Chart.widest_turn(self) -> F64 {
+  @samples().map(each => @turn_at(each.time).abs()).max() else panic("a lap has a sample")
 }
 
 // Returns the farthest that the match moves a place, if the outlines lie as these do.

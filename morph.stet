@@ -207,9 +207,15 @@ fn plan_turning(
   (to_outline, to_blur) = Outline.mended(to_walk.arrange(to), winding)
   blur = max(from_blur, to_blur)
   upright: read Outline = if turn == 0.0 { to_outline } else { to_outline.turned(-turn) }
-  searched = chart(from_outline, upright, stops, options.weights(), options.detail, blur)
+  (weights, detail) = (options.weights(), options.detail)
+  searched = chart(from_outline, upright, stops, weights, detail, blur)
   may_spin = not pins.is_empty() or options.turn_cost == 0.0
-  in_place = if may_spin { none } else { chart_in_place(from_outline, to_outline, searched, turn) }
+  in_place = if may_spin {
+    none
+  } else {
+    chart_in_place(from_outline, to_outline, searched, turn, weights, detail, blur)
+  }
+
   charted = in_place else searched
   (from_course, to_course) = (charted.from, charted.to)
   weave = interleave(from_course.times, to_course.times, stops)

@@ -3,7 +3,8 @@
 // The search and the fit for copies both go by shape alone, and a shape that's nearly symmetrical
 // can match a little better a long way round. This goes by where the outlines lie.
 import math { tau }
-import ./course { Chart, Course }
+import ./alignment { Weights }
+import ./course { Chart, Course, upright_chart }
 import ./geometry { Bounds, Point, balance, length_of, mix, nearest_on, reach_of, wrap_angle }
 import ./outline { Outline }
 import ./overlay { Walked, walk_together }
@@ -20,12 +21,27 @@ const toll = share_of_reach * share_of_reach / 2.0
 const short_turn = tau / 8.0 + slipped_turn
 const spare_turn = tau / 20.0
 
+// If no edge turns by over 30 degrees, no corner is seen to be cut off, and that spares a search.
+const cut_turn = tau / 12.0
+
+// To stay sharp, corners may go up to twice the limit. The edges then have to turn by under this
+// share of what they would.
+const sharper = 0.75
+
 // A spin is a turn of over 20 degrees.
 pub fn is_spin(turn: F64) -> Bool { turn.abs() > tau / 18.0 }
 
 // Returns a match that leaves an outline where it is, if it lies almost on its target and the
 // match that was `found` would spin it. That one's turn counts from `holder_turn`.
-pub fn chart_in_place(from: Outline, to: Outline, found: Chart, holder_turn: F64) -> Chart? {
+pub fn chart_in_place(
+  from: Outline,
+  to: Outline,
+  found: Chart,
+  holder_turn: F64,
+  weights: Weights,
+  detail: Size,
+  blur: F64,
+) -> Chart? {
   claim if result is some(chart) {
     chart.from.times.size == from.size() and chart.to.times.size == to.size()
   }
@@ -49,7 +65,13 @@ pub fn chart_in_place(from: Outline, to: Outline, found: Chart, holder_turn: F64
   if in_place.travel(from, to) > min(limit + skipped, travel) { return none }
 
   is_short = found.turn.abs() <= min(short_turn, 2.0 * in_place.typical_turn() + spare_turn)
-  if is_short and likeness(from, to) is not none { none } else { in_place }
+  if is_short and likeness(from, to) is not none { return none }
+
+  // The walk cuts off a corner whose partner is beyond the limit, which a search by shape doesn't.
+  if in_place.widest_turn() <= cut_turn { return in_place }
+  upright = upright_chart(from, to, weights, detail, blur)
+  is_sharper = upright.typical_turn() < sharper * in_place.typical_turn()
+  if is_sharper and upright.travel(from, to) <= 2.0 * limit { upright } else { in_place }
 }
 
 fn reach_from_center(outline: Outline) -> F64 {
