@@ -42,6 +42,7 @@
 - Where an outline does cross or touch itself, even with its flaws mended, and slipped corners could account for its area, a copy of it is walked the way that makes it one. That outranks the two lines above, and holds with pins too, but not if it's nearly a copy as drawn. If it's a copy both ways, it isn't walked backward at the price of a longer turn.
 - Nothing more is promised of the direction of a hairline that's narrower than its own jitter.
 - An outline that neither crosses nor touches itself is left unmended if mending would give it a loop. One that only touches itself at flaws much finer than its own paths has just those mended.
+- The ends of a very thin box aren't flaws while it's being kept a rectangle.
 - A knot that's big enough to see isn't a flaw, even if it's within a thousandth of a very long perimeter.
 - A loop that's nowhere wider than a flaw isn't part of the shape, however long it is. So the tip of a cusp, a spike or a crack turns the way that its sides show where they part. Up to three tips whose sides leave that in doubt turn whichever way leaves no loop. An outline with more keeps its loops.
 - The same pin may be given twice.

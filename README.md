@@ -72,6 +72,9 @@ A shape that looks symmetrical turns into a copy of itself as little as the exac
 
 Pins overrule all this, and a `turn_cost` of 0 turns it off. A figure of eight that's even shows no direction, so list its copy the same way round. An outline that neither crosses nor touches itself runs the way it's drawn, however thin it is. A thin one that touches itself, even when mended, is walked the way that makes it a copy, and pins are judged that way too. Thin means that its area is at most 0.2% of the square of its perimeter. So about one flawed splinter in ten thousand turns inside out on the way to its mirror image. Nothing more is promised of the direction of a hairline that's narrower than its own jitter.
 
+## Boxes
+**A box that becomes another box is a rectangle in every frame,** wherever they lie and however thin they are. A *box* is an exact rectangle at any angle. It may repeat its corners, or have more along its sides. Any pin on the outline overrules this. A `turn_cost` of 0 turns it off, and so does a `crease_cost` that's under the `stretch_cost`.
+
 ## Almost there
 **An outline lies *almost* on its target if the two stay within a quarter of the larger reach of each other, all the way round, just where they are.** It then doesn't *spin*, which is to turn by over 20 degrees, even if it's a closer copy some other way round. So an icon that has barely set out goes straight home.
 
@@ -188,7 +191,7 @@ No vertex or outline is ever dropped, so each change of course can add as many v
 1. Each outline's flaws are straightened out (flaws.stet). If there are pins, a loop's whole turn is taken off at its tip (loops.stet).
 2. It's then cut into short pieces, at its most telling corners and along its long edges (track.stet).
 3. For each starting alignment, dynamic programming pairs the pieces at the least cost (pairing.stet). The best alignment is then polished (alignment.stet).
-4. If the outlines are copies (symmetry.stet, overlay.stet), and that alignment turns or strains the shape more than it need, the corners that lie on each other are matched instead (course.stet). If they're unlike, and turn further than their symmetries require, the search is run again with a limit on the turn. If they lie almost on each other, and the match would spin them, they're matched where they lie (nearness.stet).
+4. If the outlines are copies (symmetry.stet, overlay.stet), and that alignment turns or strains the shape more than it need, the corners that lie on each other are matched instead (course.stet). If they're unlike, and turn further than their symmetries require, the search is run again with a limit on the turn. Two boxes have their right angles matched (boxes.stet). If the outlines lie almost on each other, and the match would spin them, they're matched where they lie (nearness.stet).
 5. Both outlines are walked together, which gives a vertex for each corner (walk.stet).
 6. A frame blends each edge's length and heading, shares out the gap that's left, is inflated if it has lost over a fifth of the smaller end's area, gets its flaws back, and is scaled to the blended perimeter, or less if it would reach too far (blend.stet).
 
@@ -254,6 +257,7 @@ Nothing is proved of the frames in between but their number of vertices.
 - Rounded regular polygons of 3 to 64 sides turn into each other within the limit above.
 - Dented polygons and stars of up to eight corners or tips, and icons near either end of a morph, turn by at most 20 degrees if they lie almost on their targets, and no vertex strays by over a third of the reach.
 - Icons that change their proportions on the spot, and wouldn't spin, are matched as they are with a target four times the size. That holds after a change of course too. Three squarish icons match each corner with a corner, even where they would spin.
+- Upright boxes with one center, up to 10,000 times as long as they're wide, are rectangles in every frame, and after a change of course.
 - With slight flaws, a frame's center stays within the flaw limit of its even path.
 - The dynamic programming finds the same least cost as trying every pairing.
 - No call panics, on generated outlines that repeat corners, cross themselves or have extreme sizes.

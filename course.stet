@@ -2,6 +2,7 @@
 // time k to time k + 1, and goes at an even speed.
 import math { tau }
 import ./alignment { Weights, align }
+import ./boxes { right_angles }
 import ./geometry { length_of, mix, wrap_angle }
 import ./loops { unwound, ways_to_unwind }
 import ./morph { Fraction }
@@ -9,7 +10,7 @@ import ./outline { Outline, negligible }
 import ./overlay { Overlay, Pair }
 import ./symmetry { likeness, shorter_turn }
 import ./track { Track }
-import ./walk { Stop }
+import ./walk { Stop, same_time }
 
 pub type Course {
   outline: Outline,
@@ -48,6 +49,33 @@ pub fn chart(
   claim result.from.times.size == from.size() and result.to.times.size == to.size()
 
   if not stops.is_empty() { return match_pinned(from, to, stops, weights, detail, blur) }
+  best = match_free(from, to, weights, detail, blur)
+  if not weights.keeps_boxes() { return best }
+
+  // A thin box would sooner flatten its corners than stretch its ends into sides.
+  pairs = box_pairs(from, to, best.turn) else return best
+  if pairs.all(pair => best.joins(pair)) { return best }
+  search(from, to, pairs, weights, detail, blur)
+}
+
+// Pairs the right angles of two boxes, or returns none if they aren't boxes. They only make a
+// quarter turn if `turn` is most of one.
+fn box_pairs(from: Outline, to: Outline, turn: F64) -> List<Pair>? {
+  (own, theirs) = (try right_angles(from.corners), try right_angles(to.corners))
+  turns = theirs.map(position => to.heading(position) - from.heading(own[0]))
+  first = turns.find_min_by(each => wrap_angle(each - turn).abs() + wrap_angle(each).abs() / 2.0)
+    else panic("a box has corners")
+  two_laps = theirs + theirs.map(position => position + to.size())
+  List.filled_by(4, k => Pair { from: own[k], to: two_laps[first + k] })
+}
+
+fn Chart.joins(self, pair: Pair) -> Bool {
+  (@from.time_at(pair.from) - @to.time_at(pair.to)).abs() <= same_time
+}
+
+fn match_free(from: Outline, to: Outline, weights: Weights, detail: Size, blur: F64) -> Chart {
+  claim result.from.times.size == from.size() and result.to.times.size == to.size()
+
   var best = search(from, to, [], weights, detail, blur)
   if weights.turn_cost == 0.0 { return best }
 
@@ -74,6 +102,10 @@ pub fn upright_chart(
   blur: F64,
 ) -> Chart {
   claim result.from.times.size == from.size() and result.to.times.size == to.size()
+
+  if weights.keeps_boxes() and box_pairs(from, to, 0.0) is some(pairs) {
+    return search(from, to, pairs, weights, detail, blur)
+  }
 
   search(from, to, [], weights, detail, blur, upright_turn)
 }
@@ -236,6 +268,8 @@ pub fn Course.along(self, offset: Int, time: F64) -> Fraction {
   (start, end) = (@outline.distance(@first + offset), @outline.distance(@first + offset + 1))
   share(@distance_at(time), start, end)
 }
+
+fn Course.time_at(self, position: Int) -> F64 { @times[(position - @first).floor_mod(@times.size)] }
 
 fn Course.step_length(self, step: Int) -> F64 { @distances[step + 1] - @distances[step] }
 

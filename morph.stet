@@ -12,6 +12,7 @@ part whole
 import vectors { Vec2 }
 import ./alignment { Weights }
 import ./blend { Pose }
+import ./boxes { is_box }
 import ./course { Course, chart }
 import ./crossing { touches_itself }
 import ./geometry { Bounds, perimeter_of }
@@ -203,11 +204,12 @@ fn plan_turning(
 
   winding = shown else :counterclockwise
   from_corners = if is_point { List.filled(from.size, from[0]) } else { from_walk.arrange(from) }
-  (from_outline, from_blur) = Outline.mended(from_corners, winding)
-  (to_outline, to_blur) = Outline.mended(to_walk.arrange(to), winding)
+  (weights, detail) = (options.weights(), options.detail)
+  stays_a_box = pins.is_empty() and weights.keeps_boxes() and is_box(from_corners) and is_box(to)
+  (from_outline, from_blur) = outline_to_match(from_corners, winding, stays_a_box)
+  (to_outline, to_blur) = outline_to_match(to_walk.arrange(to), winding, stays_a_box)
   blur = max(from_blur, to_blur)
   upright: read Outline = if turn == 0.0 { to_outline } else { to_outline.turned(-turn) }
-  (weights, detail) = (options.weights(), options.detail)
   searched = chart(from_outline, upright, stops, weights, detail, blur)
   may_spin = not pins.is_empty() or options.turn_cost == 0.0
   in_place = if may_spin {
@@ -336,6 +338,17 @@ fn is_only_a_point(frame: [Point], to: [Point]) -> Bool {
   rounding = 1000.0 * F64.epsilon() * frame[0].max_abs_component()
   extent = Bounds.new(frame).extent()
   extent == 0.0 or extent < min(rounding, negligible * Bounds.new(to).extent())
+}
+
+// Returns an outline and its blur. Mending would take the ends of a very thin box for flaws.
+fn outline_to_match(
+  take corners: List<Point>,
+  winding: Winding,
+  stays_a_box: Bool,
+) -> (Outline, F64) {
+  claim result.0.size() == corners.size
+
+  if stays_a_box { (Outline.new(corners, winding), 0.0) } else { Outline.mended(corners, winding) }
 }
 
 fn Options.weights(self) -> Weights {

@@ -4,6 +4,7 @@
 // can match a little better a long way round. This goes by where the outlines lie.
 import math { tau }
 import ./alignment { Weights }
+import ./boxes { is_box }
 import ./course { Chart, Course, upright_chart }
 import ./geometry { Bounds, Point, balance, length_of, mix, nearest_on, reach_of, wrap_angle }
 import ./outline { Outline }
@@ -68,8 +69,10 @@ pub fn chart_in_place(
   if is_short and likeness(from, to) is not none { return none }
 
   // The walk cuts off a corner whose partner is beyond the limit, which a search by shape doesn't.
-  if in_place.widest_turn() <= cut_turn { return in_place }
+  stays_a_box = weights.keeps_boxes() and is_box(from.corners) and is_box(to.corners)
+  if not stays_a_box and in_place.widest_turn() <= cut_turn { return in_place }
   upright = upright_chart(from, to, weights, detail, blur)
+  if stays_a_box { return upright }
   is_sharper = upright.typical_turn() < sharper * in_place.typical_turn()
   if is_sharper and upright.travel(from, to) <= 2.0 * limit { upright } else { in_place }
 }

@@ -4,7 +4,7 @@
 // reached once and in order.
 
 // Corners that are due this close together are reached at once.
-const same_time = 1e-6
+pub const same_time = 1e-6
 
 // A lap of an outline's corners. An *offset* counts corners from the first one that's reached.
 pub data Walk { size: Size, first: Size, is_reversed: Bool } where first < size

@@ -1,5 +1,5 @@
 // Checks that a box stays a rectangle on the way to another, through the calls that a user has.
-import morph { Plan, Point, plan }
+import morph { Options, Plan, Point, plan }
 import random { Rng }
 import vectors { vec2 }
 import ../shapes { area, box, points, relisted }
@@ -89,4 +89,9 @@ test "any box stays a rectangle on the way to any other, and after a change of c
   found = plan(boxes[0], boxes[1])
   expect_rectangles(found)
   expect_rectangles(found.redirected(rng.float(), boxes[2]))
+}
+
+test "options that favor even corners still spread those of a box" {
+  options = each(Options { crease_cost: 0.0 }, Options { stretch_cost: 1e6 })
+  expect plan(box(0, 9, 24, 15), box(2, 2, 22, 22), [], options).size() > 4
 }

@@ -1,0 +1,32 @@
+// Recognizes a *box*, which is a rectangle at any angle. It may repeat its corners, and have more
+// along its sides, as a frame often does.
+import ./geometry { Point, length_of, perimeter_of }
+import ./outline { negligible }
+
+// Rounding can put the heading of a very short edge out by this angle.
+const slack = 1e-6
+
+// Returns the indexes of a box's four right angles, in order, or none if the outline isn't a box.
+pub fn right_angles(corners: [Point]) -> List<Int>? {
+  shortest = negligible * perimeter_of(corners)
+
+  // Each side is the index where it begins, and its direction.
+  var sides = List<(Int, Point)>()
+  for k, corner in corners {
+    edge = corners[(k + 1) % corners.size] - corner
+    if length_of(edge) <= shortest { continue }
+    direction = edge / length_of(edge)
+    if sides.last() is some((_, before)) {
+      if (direction - before).length() <= slack { continue }
+      if direction.dot(before).abs() > slack { return none }
+    }
+
+    sides.push((k, direction))
+  }
+
+  // The list may begin partway along a side.
+  if sides.size == 5 and (sides[0].1 - sides[4].1).length() <= slack { _ = sides.remove(0) }
+  if sides.size == 4 { sides.map(side => side.0) } else { none }
+}
+
+pub fn is_box(corners: [Point]) -> Bool { right_angles(corners) is not none }
