@@ -12,7 +12,7 @@ fn small_triangle() -> List<Point> { outline([(12.0, 4.0), (18.93, 16.0), (5.07,
 
 fn large_triangle() -> List<Point> { outline([(12.0, 2.0), (20.66, 17.0), (3.34, 17.0)]) }
 
-fn rounded(corners: [Point], places: Int) -> List<Point> {
+pub fn rounded(corners: [Point], places: Int) -> List<Point> {
   unit = F64(10.0).powi(places)
   corners.map(corner => corner.map(part => (part * unit).round() / unit))
 }
@@ -176,11 +176,6 @@ test "an icon turns into a copy of itself no further than its symmetry requires"
   expect travel(found) <= exact_travel + 12.0 * slip * max(size, 10.0)
 }
 
-// Returns a turned copy that's too far off for the outline to lie almost on it.
-fn turned_aside(corners: [Point], angle: F64) -> List<Point> {
-  turned(corners, angle).map(corner => corner + 5.0)
-}
-
 test "a shape that's plainly not symmetrical turns all the way to its copy" {
   long_tip = [vec2(1.15, 0.0)] + star(5)[1..]
   notched = [vec2(0.9, 0.0)] + polygon(100)[1..]
@@ -188,8 +183,8 @@ test "a shape that's plainly not symmetrical turns all the way to its copy" {
   scalene = [vec2(1.1, 0.1)] + polygon(3)[1..]
   shape = each(long_tip, notched, missing_tooth, scalene).map(corner => corner * 10.0)
   angle = F64(each(72, 120, -179)).to_radians()
-  expect bending(plan(shape, turned_aside(shape, angle)), angle) < 1e-9
-  expect spin(plan(rounded(shape, 2), rounded(turned_aside(shape, angle), 2))).is_near(angle, 0.01)
+  expect bending(plan(shape, turned(shape, angle)), angle) < 1e-9
+  expect spin(plan(rounded(shape, 2), rounded(turned(shape, angle), 2))).is_near(angle, 0.01)
 }
 
 test "the limit on symmetry is where the README puts it" {
@@ -200,14 +195,14 @@ test "the limit on symmetry is where the README puts it" {
     points([(1, 1), (-1, 1), (-1, -1), (1, -1)]).map(p => p.times(vec2(1.0 + half, 1.0 - half)))
 
   // At this cost, the search would never choose to stretch by itself.
-  found = plan(oblong, turned_aside(oblong, tau / 4.0), [], Options { stretch_cost: 1e6 })
+  found = plan(oblong, turned(oblong, tau / 4.0), [], Options { stretch_cost: 1e6 })
   expect spin(found).abs().is_near(turn, 1e-6)
 }
 
 test "a round shape doesn't stop short of its copy, though it would nearly fit" {
   oval = polygon(200).map(corner => corner.times(vec2(10.0, 9.0)))
   angle = F64(each(3, 20, 80)).to_radians()
-  expect bending(plan(oval, turned_aside(oval, angle)), angle) < 1e-9
+  expect bending(plan(oval, turned(oval, angle)), angle) < 1e-9
 }
 
 test "a high cost of turning still keeps a copy upright" {
