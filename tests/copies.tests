@@ -1,10 +1,13 @@
 // Checks that a copy that's turned on the spot is reached by turning, through the calls that a user
 // has.
+import math { tau }
 import morph { Point, plan, plan_shapes }
+import random { Rng }
 import vectors { vec2 }
-import ../shapes { box, points, polygon, turned }
-import ./flaws { bending }
+import ../shapes { box, points, polygon, relisted, star, turned }
+import ./flaws { bending, traced }
 import ./holding { expect_one_piece }
+import ./proportions { far_off }
 import ./symmetry { mean_turn, rounded }
 import ./whole { Shape }
 
@@ -39,4 +42,49 @@ test "a dial or an oval still turns on the spot when it's rounded to two decimal
   from = each(dial(48), oval(200))
   to = turned(from, F64(80.0).to_radians())
   expect (mean_turn(plan(rounded(from, 2), rounded(to, 2))) - 80.0).abs() <= 1.0
+}
+
+// Each of these is some 20 wide, and lies almost on itself after some turns about the origin.
+type Kind = dial | oval | tag | traced_tag | card | dented | long_tip | regular
+
+// Returns an outline, and one of those turns.
+fn Kind.drawn(self, edit rng: Rng) -> (List<Point>, F64) {
+  (many, few) = (24 + rng.below(60), 3 + rng.below(6))
+  (corners, order): (List<Point>, Int) = match self {
+    :dial => (dial(many), 360)
+    :oval => (oval(2 * many), 360)
+    :tag => (tag()[0].map(p => p - 12.0), 4)
+    :traced_tag => (traced(tag()[0].map(p => p - 12.0), 10 * many), 4)
+    :card => (box(-10, -7, 10, 7), 4)
+    :dented => (polygon(few).map(p => p * (9.0 + rng.float())), few)
+    :long_tip => ([vec2(11.5, 0.0)] + star(few)[1..].map(p => p * 10.0), few)
+    :regular => (polygon(few).map(p => p * 10.0), 360)
+  }
+
+  (corners, tau * F64(rng.below(order) - order / 2) / F64(order))
+}
+
+test "a copy makes the same turn wherever it lies, and takes its holes along" (
+  kind: Kind,
+  is_rounded: Bool,
+  is_backward: Bool,
+  seed: u64,
+) {
+  set_time_limit(120s)
+  var rng = random.new(seed)
+  (exact, angle) = kind.drawn(edit rng)
+  (growth, shift) = (0.95 + 0.1 * rng.float(), vec2(rng.float(), rng.float()) / 2.0)
+  shape: Shape = [exact, box(1, 0, 2, 1), box(-2, -1, -1, 1)][..2 + rng.below(2)]
+  copied = shape.map(corners => turned(corners, angle).map(p => p * growth + shift))
+
+  listed =
+    relisted(if is_backward { copied[0].reversed() } else { copied[0] }, rng.below(exact.size))
+  (from, to) = if is_rounded { (rounded(exact, 2), rounded(listed, 2)) } else { (exact, listed) }
+  (found, fraction) = (plan(from, to), rng.float())
+  expect found.matches == plan(from, far_off(to)).matches
+  expect found.redirected(fraction, from).matches
+    == found.redirected(fraction, far_off(from)).matches
+
+  makes_whole_turn = mean_turn(plan(exact, far_off(copied[0]))).is_near(angle.to_degrees(), 1e-9)
+  if makes_whole_turn { expect_one_piece(plan_shapes(shape, copied), growth) }
 }

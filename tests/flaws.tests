@@ -146,7 +146,7 @@ pub fn damaged(clean: [Point], damage: Damage, edit rng: Rng) -> List<Point> {
 fn shake(edit rng: Rng) -> Point { vec2(rng.float() - 0.5, rng.float() - 0.5) * 0.02 }
 
 // Returns the same outline, with about `count` corners.
-fn traced(corners: [Point], count: Int) -> List<Point> {
+pub fn traced(corners: [Point], count: Int) -> List<Point> {
   var trace = List<Point>()
   for k, corner in corners {
     next = corners[(k + 1) % corners.size]
