@@ -1,8 +1,5 @@
 # Notes
 
-## Open questions
-- **Should a nearly symmetrical shape that's turned on the spot still turn?** A 10 by 9 oval that's turned by 80 degrees, or a dial with a shallow notch, lies almost on its target. Rule 17 makes no exception for it, and rule 6 lets a small bend save a long turn. So it bends, and its holes cross over to their new places. A pin makes it turn.
-
 ## Rules that must always hold
 1. Every corner that I gave, stray or not, appears exactly at the start or finish, in order.
 2. Every frame has the same number of vertices.
@@ -20,8 +17,9 @@
 14. A plan that changes course starts exactly on every vertex of the old plan's frame, and finishes exactly on every corner of the new target. It's an ordinary plan, and keeps all these rules.
 15. The old plan still gives the same frames afterward.
 16. An outermost part's only hole, if it has room when they're morphed apart, stays inside at its full size in the whole shape.
-17. An outline that already lies almost on its target doesn't spin to get there, unless my pins or options ask for that.
+17. An outline that already lies almost on its target doesn't spin to get there, unless it's only moved, scaled and turned, or my pins or options ask for that.
 18. A morph that wouldn't spin anyway is never changed by lying near its target.
+19. A shape that's only moved, scaled and turned makes the same turn wherever its copy lies, and its holes keep their places if it makes the whole turn.
 
 ## Other rules
 - Two pins on one corner are refused. A caller who wants a corner to split lists it twice, and pins each copy.

@@ -76,12 +76,13 @@ Pins overrule all this, and a `turn_cost` of 0 turns it off. A figure of eight t
 **A box that becomes another box is a rectangle in every frame,** wherever they lie and however thin they are. A *box* is an exact rectangle at any angle. It may repeat its corners, or have more along its sides. Any pin on the outline overrules this. A `turn_cost` of 0 turns it off, and so does a `crease_cost` that's under the `stretch_cost`.
 
 ## Almost there
-**An outline lies *almost* on its target if the two stay within a quarter of the larger reach of each other, all the way round, just where they are.** It then doesn't *spin*, which is to turn by over 20 degrees, even if it's a closer copy some other way round. So an icon that has barely set out goes straight home.
+**An outline lies *almost* on its target if the two stay within a quarter of the larger reach of each other, all the way round, just where they are.** It then doesn't *spin*, which is to turn by over 20 degrees, even if it would fit better some other way round, unless the target is a true copy. So an icon that has barely set out goes straight home.
 
 **A morph that wouldn't spin anyway is matched just as if its target were far away.** One that would is matched where it lies, and no vertex ends up further from its start than about that limit. But a corner may go up to twice as far to get to its partner, where it would otherwise be cut off. The shape may then turn by up to 30 degrees.
 
-- A copy still makes a short turn rather than melt into its target, as a pentagon does that's turned by 36 degrees. That's at most 47 degrees, and at most 18 more than twice what its edges would turn anyway.
-- A shape that's nearly symmetrical, and is turned further on the spot, does lie almost on its target. So a dial with a shallow notch closes it and opens another. A pin makes it turn.
+**A *true copy* morphs just as if it were far away, wherever it lies. That's a copy within a third of the limit on copies, so 0.3% of the perimeter.** It covers an icon some 20 wide that's rounded to two decimals. So a card, a tag or a dial that's turned on the spot turns with its holes in place, and a symmetrical shape turns as little as it can. A shape with hundreds of fine teeth may not be recognized.
+
+- A rougher copy still makes a short turn rather than melt into its target, as a dented pentagon does that's turned by 30 degrees. That's at most 47 degrees, and at most 18 more than twice what its edges would turn anyway.
 - A held outline still goes round with a holder that turns, if its own turn is under a quarter of the holder's.
 - Corners within 0.4% of the perimeter of each other may be skipped in measuring, so the limit is only that exact.
 
@@ -191,7 +192,7 @@ No vertex or outline is ever dropped, so each change of course can add as many v
 1. Each outline's flaws are straightened out (flaws.stet). If there are pins, a loop's whole turn is taken off at its tip (loops.stet).
 2. It's then cut into short pieces, at its most telling corners and along its long edges (track.stet).
 3. For each starting alignment, dynamic programming pairs the pieces at the least cost (pairing.stet). The best alignment is then polished (alignment.stet).
-4. If the outlines are copies (symmetry.stet, overlay.stet), and that alignment turns or strains the shape more than it need, the corners that lie on each other are matched instead (course.stet). If they're unlike, and turn further than their symmetries require, the search is run again with a limit on the turn. Two boxes have their right angles matched (boxes.stet). If the outlines lie almost on each other, and the match would spin them, they're matched where they lie (nearness.stet).
+4. If the outlines are copies (symmetry.stet, overlay.stet), and that alignment turns or strains the shape more than it need, the corners that lie on each other are matched instead (course.stet). If they're unlike, and turn further than their symmetries require, the search is run again with a limit on the turn. Two boxes have their right angles matched (boxes.stet). If the outlines lie almost on each other, and the match would spin them, they're matched where they lie, unless they're true copies (nearness.stet).
 5. Both outlines are walked together, which gives a vertex for each corner (walk.stet).
 6. A frame blends each edge's length and heading, shares out the gap that's left, is inflated if it has lost over a fifth of the smaller end's area, gets its flaws back, and is scaled to the blended perimeter, or less if it would reach too far (blend.stet).
 
@@ -253,11 +254,12 @@ Nothing is proved of the frames in between but their number of vertices.
 - Icons with drawn flaws, at either end or both, neither shrivel nor turn inside out, and keep their shape on the way to themselves.
 - Mazes up to 101 pixels wide run the same way with a missed closing corner, knots or a coil as without.
 - A knot doesn't give a thin outline a loop, and flaws don't make a sketch jump.
-- Symmetrical icons, with their corners rounded or slipped and with drawn flaws, turn no further than their symmetry requires. Shapes that plainly aren't symmetrical turn all the way, to a copy that they don't lie almost on. Two tracings of one circle or oval, with 24 corners or more, turn by at most the mean step between corners and 10 degrees.
+- Symmetrical icons, with their corners rounded or slipped and with drawn flaws, turn no further than their symmetry requires. Shapes that plainly aren't symmetrical turn all the way. Two tracings of one circle or oval, with 24 corners or more, turn by at most the mean step between corners and 10 degrees.
 - Rounded regular polygons of 3 to 64 sides turn into each other within the limit above.
-- Dented polygons and stars of up to eight corners or tips, and icons near either end of a morph, turn by at most 20 degrees if they lie almost on their targets, and no vertex strays by over a third of the reach.
+- Dented polygons and stars of up to eight corners or tips, and icons near either end of a morph, turn by at most 20 degrees if they lie almost on targets that aren't true copies, and no vertex strays by over a third of the reach.
 - Icons that change their proportions on the spot, and wouldn't spin, are matched as they are with a target four times the size. That holds after a change of course too. Three squarish icons match each corner with a corner, even where they would spin.
 - Upright boxes with one center, up to 10,000 times as long as they're wide, are rectangles in every frame, and after a change of course.
+- Dials, ovals, tags, cards, polygons and stars that are turned on the spot, exact or rounded to two decimals, are matched as they are with a copy four times the size, and so is the way back. An exact one that makes the whole turn keeps its holes in place.
 - With slight flaws, a frame's center stays within the flaw limit of its even path.
 - The dynamic programming finds the same least cost as trying every pairing.
 - No call panics, on generated outlines that repeat corners, cross themselves or have extreme sizes.

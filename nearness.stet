@@ -9,7 +9,7 @@ import ./course { Chart, Course, upright_chart }
 import ./geometry { Bounds, Point, balance, length_of, mix, nearest_on, reach_of, wrap_angle }
 import ./outline { Outline }
 import ./overlay { Walked, walk_together }
-import ./symmetry { coarse_stride, likeness, slipped_turn }
+import ./symmetry { coarse_stride, is_true_copy, likeness, slipped_turn }
 
 // Outlines lie almost on each other if they stay within this share of the larger reach.
 const share_of_reach = 0.25
@@ -17,8 +17,8 @@ const share_of_reach = 0.25
 // This is high enough that corners are paired wherever they're within the limit.
 const toll = share_of_reach * share_of_reach / 2.0
 
-// A copy may still be reached by this long a turn, if that's at most `spare_turn` more than twice
-// what its edges would turn anyway. A pentagon would otherwise melt into its turned copy.
+// A rough copy may still be reached by this long a turn, if that's at most `spare_turn` more than
+// twice what its edges would turn anyway. A pentagon that's drawn by hand would otherwise melt.
 const short_turn = tau / 8.0 + slipped_turn
 const spare_turn = tau / 20.0
 
@@ -33,7 +33,8 @@ const sharper = 0.75
 pub fn is_spin(turn: F64) -> Bool { turn.abs() > tau / 18.0 }
 
 // Returns a match that leaves an outline where it is, if it lies almost on its target and the
-// match that was `found` would spin it. That one's turn counts from `holder_turn`.
+// match that was `found` would spin it. That one's turn counts from `holder_turn`. A true copy is
+// left to turn.
 pub fn chart_in_place(
   from: Outline,
   to: Outline,
@@ -57,7 +58,7 @@ pub fn chart_in_place(
   shift = (first.low - last.low).abs().max((first.high - last.high).abs()).max_abs_component()
   if shift > limit or not is_spin(holder_turn + wrap_angle(found.mean_turn())) { return none }
   travel = found.travel(from, to)
-  if travel <= limit { return none }
+  if travel <= limit or is_true_copy(from, to) { return none }
 
   in_place = try closest_match(Ring.new(from, first.low, reach), Ring.new(to, first.low, reach))
 

@@ -24,6 +24,9 @@ const share_of_perimeter = 0.009
 // Fine teeth can make a perimeter so long that its share would hide the whole shape.
 const share_of_radius = 0.25
 
+// True copies are within this share of the limit on copies.
+const true_copy_leeway = 1.0 / 3.0
+
 // Corners that don't lie on each other can each drag a fit round a smooth shape by a little more
 // than the limit. So the turn from one fit to another may be out by this many times the limit.
 const turn_slack = 3.0
@@ -52,6 +55,11 @@ pub fn likeness(from_outline: Outline, to_outline: Outline, leeway: F64 = 1.0) -
   back = try least_overlay(to, from, leeway)
   pairs = back.pairs.map(pair => Pair { from: pair.to, to: pair.from })
   Overlay { ..back, turn: -back.turn, pairs }
+}
+
+// Returns whether one outline is the other, only moved, scaled and turned, but for rounding.
+pub fn is_true_copy(from: Outline, to: Outline) -> Bool {
+  likeness(from, to, true_copy_leeway) is not none
 }
 
 // Returns how far one outline need turn into another, if both are symmetrical and that makes it

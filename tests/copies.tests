@@ -82,8 +82,12 @@ test "a copy makes the same turn wherever it lies, and takes its holes along" (
   (from, to) = if is_rounded { (rounded(exact, 2), rounded(listed, 2)) } else { (exact, listed) }
   (found, fraction) = (plan(from, to), rng.float())
   expect found.matches == plan(from, far_off(to)).matches
-  expect found.redirected(fraction, from).matches
-    == found.redirected(fraction, far_off(from)).matches
+
+  // A frame is only a copy if the shape doesn't bend to save some of the turn.
+  if (mean_turn(found) - angle.to_degrees()).abs() <= 1.0 {
+    expect found.redirected(fraction, from).matches
+      == found.redirected(fraction, far_off(from)).matches
+  }
 
   makes_whole_turn = mean_turn(plan(exact, far_off(copied[0]))).is_near(angle.to_degrees(), 1e-9)
   if makes_whole_turn { expect_one_piece(plan_shapes(shape, copied), growth) }

@@ -5,8 +5,8 @@ import morph { Options, Pin, Plan, Point, plan, plan_shapes }
 import random { Rng }
 import vectors { vec2 }
 import ../shapes {
-  Sketch, arrow, blob, box, difference, direction, outline_of, points, polygon, reach_of, relisted,
-  star, turned,
+  Sketch, arrow, blob, box, difference, direction, outline_of, perimeter, points, polygon, reach_of,
+  relisted, star, turned,
 }
 import ./flaws { Damage, bending, damaged, travel }
 import ./holding { expect_one_piece }
@@ -51,7 +51,8 @@ fn shaken(corners: [Point], most: F64, edit rng: Rng) -> List<Point> {
 
 type Order = Int where 3 <= it <= 8
 
-// The same dents, some corners further round, are what tempts the search most.
+// The same dents, some corners further round, are what tempts the search most. One more dent keeps
+// the target from being a true copy.
 test "a dented shape doesn't spin to match its dents with its target's" (
   order: Order,
   is_star: Bool,
@@ -61,7 +62,8 @@ test "a dented shape doesn't spin to match its dents with its target's" (
   var rng = random.new(seed)
   from = shaken(if is_star { star(order) } else { polygon(order) }, 0.1 * rng.float(), edit rng)
   angle = tau * F64(1 + rng.below(order - 1)) / F64(order)
-  near = relisted(shaken(turned(from, angle), 0.02 * F64(rng.below(2)), edit rng), rng.below(order))
+  copied = shaken(turned([from[0] * 0.88] + from[1..], angle), 0.02 * F64(rng.below(2)), edit rng)
+  near = relisted(copied, rng.below(order))
   to = if is_backward { near.reversed() } else { near }
   expect_no_spin(from, to, plan(from, to))
 }
@@ -102,14 +104,29 @@ test "a sketch keeps the rules on the way to a shaken one, however it's tangled"
   }
 }
 
+// Returns a square, with a narrow notch that's this share of its reach.
+fn notched(depth: F64) -> List<Point> {
+  notch = [vec2(0.01, 1.0), vec2(0.0, 1.0 - depth * 1.47), vec2(-0.01, 1.0)]
+  box(-1, -1, 1, 1)[..3] + notch + [vec2(-1.0, 1.0)]
+}
+
+test "the limit on true copies is where the README puts it, at any size" {
+  (share, turns) = each((0.0025, true), (0.004, false))
+  size = each(1e-300, 1.0, 1e279)
+
+  // The tips of the notches differ by this share of the perimeter, less a little once they're
+  // fitted.
+  shallower = notched(0.2 - share * perimeter(notched(0.2)) / 1.47)
+  found = plan(notched(0.2).map(p => p * size), shallower.map(p => p * -size))
+  expect (travel(found) > size) == turns
+}
+
 test "the limit on lying almost on a target is where the README puts it, at any size" {
   (depth, spins) = each((0.24, false), (0.26, true))
   size = each(1e-300, 1.0, 1e279)
 
-  // A square, with a narrow notch that's this share of its reach.
-  notch = [vec2(0.01, 1.0), vec2(0.0, 1.0 - depth * 1.47), vec2(-0.01, 1.0)]
-  from = (box(-1, -1, 1, 1)[..3] + notch + [vec2(-1.0, 1.0)]).map(p => p * size)
-  found = plan(from, from.map(p => -p))
+  // The target's notch is shallower, since a true copy would turn either way.
+  found = plan(notched(depth).map(p => p * size), notched(depth - 0.03).map(p => p * -size))
   expect (travel(found) > size) == spins
 }
 
@@ -132,6 +149,11 @@ test "a short turn still reaches a copy without bending, though the two lie almo
   (shape, degrees) = each((oval, 3), (oval, 20), (polygon(5), 35), (polygon(8), -22), (button, 44))
   angle = F64(degrees).to_radians()
   expect bending(plan(shape, turned(shape, angle)), angle) < 1e-9
+}
+
+test "a short turn still reaches a rough copy" {
+  dented = [vec2(0.95, 0.0)] + polygon(5)[1..]
+  expect (mean_turn(plan(polygon(5), turned(dented, tau / 12.0))) - 30.0).abs() <= 1.0
 }
 
 test "a hole that lies almost on its target doesn't spin, whatever becomes of its part" {
