@@ -9,7 +9,7 @@ import ./whole { Shape, hundredths }
 import ./whole_pins { pin }
 
 // Returns the least distance between a hole and its part's side. It's negative if the hole is out.
-fn stroke(part: [Point], hole: [Point]) -> F64 {
+pub fn stroke(part: [Point], hole: [Point]) -> F64 {
   gaps = depths_in(part, hole) + part.map(vertex => -depth_in(hole, vertex))
   gaps.min() else panic("an outline has a vertex")
 }
