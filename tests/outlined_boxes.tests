@@ -1,8 +1,9 @@
 // Checks that an outlined box keeps its stroke as it's resized, through the calls that a user has.
 import morph { Point, ShapePlan, plan_shapes }
+import random
 import vectors { vec2 }
 import ../shapes { box }
-import ./boxes { centered_box, even_sizes }
+import ./boxes { centered_box, drawn_size, even_sizes, listed_anyhow }
 import ./hollow { stroke }
 import ./whole { Shape, hundredths }
 
@@ -11,7 +12,9 @@ fn outlined_box(size: Point, width: F64) -> Shape {
 }
 
 fn expect_stroke(found: ShapePlan, least: F64) {
-  for shape in hundredths(found) { expect stroke(shape[0], shape[1]) >= least }
+  for shape in hundredths(found) {
+    for k in 1..shape.size { expect stroke(shape[k - 1], shape[k]) >= least }
+  }
 }
 
 test "a tall outlined box keeps its stroke on the way to a wide one, and back" {
@@ -28,4 +31,39 @@ test "half the stroke is kept between outlined boxes that are 12 to 24 each way"
   for size in even_sizes(12) {
     expect_stroke(plan_shapes(from, outlined_box(size, width)), width / 2.0)
   }
+}
+
+// A window has a thicker bar along one side, and a double frame has another in its hole.
+type Style = even | window | double
+
+// `size` is that of the innermost box.
+fn Style.round(self, size: Point, width: F64) -> Shape {
+  match self {
+    :even => outlined_box(size + vec2(2.0, 2.0) * width, width)
+    :window => [
+      centered_box(size + vec2(2.0, 4.0) * width),
+      centered_box(size).map(p => p + vec2(0.0, width)),
+    ]
+    :double => outlined_box(size + vec2(6.0, 6.0) * width, width)
+      + outlined_box(size + vec2(2.0, 2.0) * width, width)
+  }
+}
+
+test "any outlined box keeps half its stroke as it's resized, and after a change of course" (
+  style: Style,
+  is_about_square: Bool,
+  seed: u64,
+) {
+  set_time_limit(120s)
+  var rng = random.new(seed), drawn = List<Shape>()
+  width = [0.02, 0.5, 1.0, 2.0, 5.0][rng.below(5)]
+  for _ in 0..3 {
+    var shape = style.round(drawn_size(is_about_square, edit rng), width)
+    for edit corners in shape { corners = listed_anyhow(corners, edit rng) }
+    drawn.push(shape)
+  }
+
+  found = plan_shapes(drawn[0], drawn[1])
+  expect_stroke(found, width / 2.0)
+  expect_stroke(found.redirected(rng.float(), drawn[2]), width / 2.0)
 }
