@@ -1,5 +1,8 @@
 # Notes
 
+## Open questions
+- **May an outlined box's hole stay upright if it happens to be a turned copy, though its part isn't?** Far away, the two may both turn. On the spot, rule 17 can keep the part upright, and the hole can't then keep both rule 19 and its stroke. I read rule 19 as being about the whole shape there, so the hole stays upright with its part.
+
 ## Rules that must always hold
 1. Every corner that I gave, stray or not, appears exactly at the start or finish, in order.
 2. Every frame has the same number of vertices.

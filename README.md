@@ -83,7 +83,7 @@ Pins overrule all this, and a `turn_cost` of 0 turns it off. A figure of eight t
 **A *true copy* morphs just as if it were far away, wherever it lies. That's a copy within a third of the limit on copies, so 0.3% of the perimeter.** It covers an icon some 20 wide that's rounded to two decimals. So a card, a tag or a dial that's turned on the spot turns with its holes in place, and a symmetrical shape turns as little as it can. A shape with hundreds of fine teeth may not be recognized.
 
 - A rougher copy still makes a short turn rather than melt into its target, as a dented pentagon does that's turned by 30 degrees. That's at most 47 degrees, and at most 18 more than twice what its edges would turn anyway.
-- A held outline still goes round with a holder that turns, if its own turn is under a quarter of the holder's.
+- A held outline still goes round with a holder that turns, if its own turn is under a quarter of the holder's, or if an outlined box would otherwise lose its stroke.
 - Corners within 0.4% of the perimeter of each other may be skipped in measuring, so the limit is only that exact.
 
 Any pin on the outline overrules this, and a `turn_cost` of 0 turns it off. The other options don't.
@@ -147,6 +147,8 @@ A pair with no holder morphs just as it would alone, but for its direction. What
 
 **An outermost part's only hole stays inside, without touching and at its full size, if it has room when the two are morphed apart.** That's for a part with just one hole at each end, even one that winds like a C. *Apart* means by `plan`, with the same pins and options. Room means staying inside, and clear of the side by a hundredth of the part's reach in each frame. The hole still moves and turns with its part if that leaves it room too. But it morphs just as it would apart if that keeps it half as far again from the side, or if it would otherwise be made smaller. In a frame, a hole that has closed to a point still counts as one.
 
+**An outlined box that only changes its width and height keeps at least half its stroke,** which is the least distance between its hole and its side. If the stroke is even all the way round at both ends, the part and its hole both stay upright, or both turn. Any other outline that's alone in its holder gives up a spin of its own too, if that saves it from losing over a third of the thinner end's stroke, and neither outline then bends much. That means that their edges typically turn within 20 degrees of the whole. A pin on the held outline overrules this, and a `turn_cost` of 0 turns it off.
+
 These are the limits:
 - It isn't promised while one of the outlines concerned crosses itself.
 - Nor is it for a held outline that, at either end, winds like a C, so that some of it can't be seen from its center, flaws aside. That one still moves and turns with its holder. But beyond the rule on an only hole, it may leave it, or be made smaller though it has room.
@@ -196,13 +198,15 @@ No vertex or outline is ever dropped, so each change of course can add as many v
 5. Both outlines are walked together, which gives a vertex for each corner (walk.stet).
 6. A frame blends each edge's length and heading, shares out the gap that's left, is inflated if it has lost over a fifth of the smaller end's area, gets its flaws back, and is scaled to the blended perimeter, or less if it would reach too far (blend.stet).
 
-A whole shape's outlines are nested (nesting.stet) and paired (ties.stet, partners.stet), and each pair gets such a plan (whole.stet). An outermost part's only hole is left alone if it stays clear of the side (hollow.stet, sleeve.stet). A route is found for each other held outline (route.stet, detour.stet), and each frame fits it into the room that it has there (seating.stet, room.stet, silhouette.stet). After a change of course, a wall that it starts on or beyond gives way at first (grace.stet).
+A whole shape's outlines are nested (nesting.stet) and paired (ties.stet, partners.stet), and each pair gets such a plan (whole.stet). An only hole that would spin into the side is matched again, with a limit on its turn. An outermost part's is then left alone if it stays clear of the side (hollow.stet, sleeve.stet). A route is found for each other held outline (route.stet, detour.stet), and each frame fits it into the room that it has there (seating.stet, room.stet, silhouette.stet). After a change of course, a wall that it starts on or beyond gives way at first (grace.stet).
 
 A plan takes a few milliseconds for a few dozen corners, up to a quarter of a second for a thousand, and about a second for a million, or several if they're all teeth. A frame takes about 30 ns a vertex, three or four times that with flaws, and more if it has to be inflated or made smaller. Raising `detail` is costly: hard cases took 3 seconds at 256, and 50 at 512.
 
-A whole shape usually takes little longer to plan than its pairs would, and up to some 50 ms more for each outline that's short of room. That grows if hundreds share a holder, and 1,600 took 170 ms each. An only hole may be planned twice. With 200,000 corners in each outline, a hollow shape took three to six times as long as its pairs, and one with long, fine teeth that face each other takes longer. Pairing can grow as the cube of the number of outlines side by side, and 4,900 took 17 seconds.
+A whole shape usually takes little longer to plan than its pairs would, and up to some 50 ms more for each outline that's short of room. That grows if hundreds share a holder. On the way to a picture frame, a grille of 100 holes took 2 seconds, one of 400 took 25, and one of 1,600 took 275. An only hole may be planned up to three times. With 200,000 corners in each outline, a hollow shape took three to six times as long as its pairs, and one with long, fine teeth that face each other takes longer. Pairing can grow as the cube of the number of outlines side by side, and 4,900 took 17 seconds.
 
 The search doesn't promise the best of all possible matches, and only a frame's area as a whole is kept, so it may pinch or cross itself. Pins can steer a morph that does.
+
+A maze can dip to about 73% of its area on the way to a square, since its own paths may be mended as flaws.
 
 A shape's turn is the mean of its edges' turns, by length, and is never over half a turn. If it bends a lot too, its best rigid fit can turn further.
 
@@ -267,6 +271,7 @@ Nothing is proved of the frames in between but their number of vertices.
 - Held outlines stay inside and apart, parts and holes run opposite ways, and nothing jumps, on random shapes with holes and parts within them, with up to two pins. Reversing the list of outlines or of pins changes nothing.
 - Holes keep their places in a part that's moved, scaled and turned, and a plain one that has room is left alone.
 - An only hole that has room apart stays inside at its full size, on hollow icons, rings, stars, Ls and Cs, with any options, with a pin on each outline or none, and after a change of course.
+- Outlined boxes, windows with one thicker side and double frames keep half their stroke as they're resized, and after a change of course.
 - After a change of course, outlines keep their holders, held ones stay inside and apart, and nothing jumps. That's on random shapes, and from frames with points, touching holes and overlapping parts.
 - A change of course gives the plan that listing the frame would, on sketches and on an 8 whose holes are clear of each other. But a frame that's a point but for rounding grows as a point does.
 - A row of 100 targets takes at most five times as long to plan as its pairs.

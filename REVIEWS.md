@@ -86,4 +86,4 @@ These keep the rules as they're written, but a user would see them.
 **3. Should a bar that only gets longer make a quarter turn?** A progress bar, box 0,0–2,4, goes to box 0,0–20,4. It turns 90 degrees, and is 10.7 high on the way. Pinning 0→0 and 1→1 stops that, but with 0→0 alone it still turns 70 degrees.
 
 ## 2027-01-08: what became of those two reviews
-Both bugs of the second review are fixed, and so are its question 1 and the first review's bug 1. The owner settled the other questions as they stand, and README.md gives each limit. The first review's bug 2, the slow grille, is still open, though README.md now gives its time.
+Both bugs of the second review are fixed, and so are its question 1 and the first review's bug 1. The owner settled the other questions as they stand, and README.md gives each limit. The owner has since settled the first review's bug 2, the slow grille, as it stands too, and README.md gives its time.

@@ -29,6 +29,9 @@ const inflation_rounds = 32
 // Stopping while a frame lacked more plumpness than this would make the frames jump.
 const near_enough = 1e-12
 
+// A shape hardly bends if its edges' turns are typically within 20 degrees of its own.
+const slight_bend = tau / 18.0
+
 // `share` is the edge's share of the perimeter, or 0 if the outline is all in one place.
 pub data Edge { share: F64, heading: F64 }
 
@@ -132,6 +135,17 @@ pub fn Pose.turn_from(self, start: Pose) -> F64 {
   }
 
   turn
+}
+
+pub fn Pose.hardly_bends_from(self, start: Pose) -> Bool {
+  turn = @turn_from(start)
+  var square = 0.0
+  for k, first in start.edges {
+    weight = (first.share + @edges[k].share) / 2.0
+    square += weight * (@edges[k].heading - first.heading - turn).powi(2)
+  }
+
+  square.sqrt() <= slight_bend
 }
 
 pub fn Pose.add_turn(edit self, turn: F64) {

@@ -30,3 +30,17 @@ pub fn right_angles(corners: [Point]) -> List<Int>? {
 }
 
 pub fn is_box(corners: [Point]) -> Bool { right_angles(corners) is not none }
+
+// Returns whether both outlines are boxes, and the hole is the same distance in from every side.
+pub fn has_even_stroke(part: [Point], hole: [Point]) -> Bool {
+  outer = right_angles(part) else return false
+  inner = right_angles(hole) else return false
+  var gaps = List<F64>()
+  for k, index in outer {
+    side = part[outer[(k + 1) % 4]] - part[index]
+    depths = inner.map(corner => (side / length_of(side)).cross(hole[corner] - part[index]).abs())
+    gaps.extend(depths.sorted()[..2])
+  }
+
+  gaps.all(gap => (gap - gaps[0]).abs() <= slack * gaps[0])
+}

@@ -5,9 +5,11 @@
 // A hole that's left alone isn't fitted into each frame. So unlike a route's rehearsal, this looks
 // at every vertex, and at frames so close together that the hole can't get to the side between
 // them.
+import ./boxes { has_even_stroke, is_box }
 import ./geometry { Point, mix, perimeter_of }
 import ./morph { Plan }
 import ./motion { Axes, Motion }
+import ./nearness { is_spin }
 import ./route { Route, full_size }
 import ./sleeve { Drift, Sleeves }
 
@@ -16,6 +18,12 @@ const thinnest = 0.0025
 
 // A hole goes along with its part, unless it would keep this many times the stroke apart.
 const worthwhile = 1.5
+
+// README.md promises half. This allows for a stroke that's thinnest between two frames.
+const kept_stroke = 2.0 / 3.0
+
+// A stroke that's thinner than this is taken for a hole that touches the side.
+const hairline = 1e-6
 
 const least_steps = 24
 const longest_step = 1.0 / F64(least_steps)
@@ -46,16 +54,45 @@ fn Hollow.apart(part: Plan, hole: Plan) -> Hollow {
   Hollow { part, part_moves: part.motion(), hole, hole_moves: hole.motion() }
 }
 
+// The hole's plan has to count its turn from the part's. This is none if the part has no axes to
+// carry it in.
+fn Hollow.carried(part: Plan, hole: Plan) -> Hollow? {
+  hollow = Hollow.apart(part, hole)
+  if hollow.part_moves.is_ever_lost() { return none }
+  Hollow { ..hollow, route: Route.of_pair(hollow.hole_moves, hollow.part_moves) }
+}
+
+// Returns whether a hole spins in a part that hardly bends, and so spoils the stroke. Any spin
+// spoils one that's even all the way round. Here, the part can be any holder.
+pub fn spins_into_side(part: Plan, hole: Plan) -> Bool {
+  turn = hole.motion().turn
+  if not is_spin(turn - part.motion().turn) or not part.hardly_bends() { return false }
+  if [0.0, 1.0].all(end => has_even_stroke(part.at(end), hole.at(end))) { return true }
+
+  // A hole that stays upright in a part that turns may lie almost on its target, and mustn't be
+  // made to spin. But an outlined box has to keep its stroke.
+  are_boxes = [0.0, 1.0].all(end => is_box(part.at(end)) and is_box(hole.at(end)))
+  (is_spin(turn) or are_boxes) and not keeps_its_stroke(part, hole)
+}
+
+// Returns whether a hole that goes along with its part keeps most of the thinner end's stroke, as
+// it's drawn and not as a share.
+pub fn keeps_its_stroke(part: Plan, hole: Plan) -> Bool {
+  hollow = Hollow.carried(part, hole) else return false
+  least = kept_stroke * min(hollow.width_at(0.0), hollow.width_at(1.0))
+  every step in 1..least_steps { hollow.width_at(F64(step) * longest_step) > least }
+}
+
+fn Hollow.width_at(self, fraction: F64) -> F64 {
+  @frame(fraction, floor: hairline).stroke * @part_moves.axes_at(fraction).unit
+}
+
 // `passage` is that of a hole that goes along with its part. It should go apart instead if it would
 // keep a thicker stroke than `to_beat`, which is none if the ends rule that out.
 pub data Verdict { passage: Passage, to_beat: F64? = none }
 
-// The hole's plan has to count its turn from the part's.
 pub fn try_carrying(part: Plan, hole: Plan) -> Verdict {
-  var hollow = Hollow.apart(part, hole)
-  if hollow.part_moves.is_ever_lost() { return Verdict { passage: :fitted } }
-  hollow.route = Route.of_pair(hollow.hole_moves, hollow.part_moves)
-
+  hollow = Hollow.carried(part, hole) else return Verdict { passage: :fitted }
   stroke = hollow.least_stroke()
   to_beat = worthwhile * if stroke > 0.0 and keeps_its_size(hole) { stroke } else { thinnest }
   Verdict {
@@ -106,7 +143,8 @@ fn Figure.moves_to(self, later: Figure) -> List<Point> {
 
 data Frame { fraction: F64, part: Figure, hole: Figure, stroke: F64 }
 
-fn Hollow.frame(self, fraction: F64) -> Frame {
+// A stroke that may be under `floor` is given as 0.
+fn Hollow.frame(self, fraction: F64, floor: F64 = thinnest) -> Frame {
   axes = @part_moves.axes_at(fraction)
   centered = Axes { ..axes, center: @hole_moves.axes_at(fraction).center }
   place = if @route is some(route) {
@@ -117,7 +155,7 @@ fn Hollow.frame(self, fraction: F64) -> Frame {
 
   part = Figure.new(@part.at(fraction).map(vertex => axes.local(vertex)))
   hole = Figure.new(@hole.at(fraction).map(vertex => place + centered.local(vertex)))
-  Frame { fraction, stroke: part.sleeves.gap_to(hole.sleeves, thinnest), part, hole }
+  Frame { fraction, stroke: part.sleeves.gap_to(hole.sleeves, floor), part, hole }
 }
 
 // The frames are close enough together for each vertex to go about straight from one to the next.

@@ -13,7 +13,7 @@ import vectors { Vec2 }
 import ./alignment { Weights }
 import ./blend { Pose }
 import ./boxes { is_box }
-import ./course { Course, chart }
+import ./course { Course, chart, upright_chart }
 import ./crossing { touches_itself }
 import ./geometry { Bounds, perimeter_of }
 import ./nearness { chart_in_place }
@@ -163,7 +163,8 @@ pub fn plan(from: [Point], to: [Point], pins: [Pin] = [], options: Options = Opt
 
 // Matches two outlines that are carried round by `turn`. Their own turn counts from there. The
 // caller has checked their corners. `is_reversed` says to walk `to` backward, since going round the
-// two in opposite directions would turn the shape inside out.
+// two in opposite directions would turn the shape inside out. `is_steadied` keeps their own turn
+// short, and is only for outlines with no pins.
 fn plan_turning(
   from: [Point],
   to: [Point],
@@ -172,6 +173,7 @@ fn plan_turning(
   options: Options,
   turn: F64,
   is_from_frame: Bool = false,
+  is_steadied: Bool = false,
 ) -> Plan fails Problem {
   claim if succeeds {
     traces(result.start.vertices, result.from_places(), from, false)
@@ -210,9 +212,14 @@ fn plan_turning(
   (to_outline, to_blur) = outline_to_match(to_walk.arrange(to), winding, stays_a_box)
   blur = max(from_blur, to_blur)
   upright: read Outline = if turn == 0.0 { to_outline } else { to_outline.turned(-turn) }
-  searched = chart(from_outline, upright, stops, weights, detail, blur)
+  searched = if is_steadied {
+    upright_chart(from_outline, upright, weights, detail, blur)
+  } else {
+    chart(from_outline, upright, stops, weights, detail, blur)
+  }
+
   may_spin = not pins.is_empty() or options.turn_cost == 0.0
-  in_place = if may_spin {
+  in_place = if may_spin or is_steadied {
     none
   } else {
     chart_in_place(from_outline, to_outline, searched, turn, weights, detail, blur)

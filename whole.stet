@@ -2,7 +2,7 @@
 // holes.
 part of morph
 
-import ./hollow { Passage, stroke_apart, try_carrying }
+import ./hollow { Passage, keeps_its_stroke, spins_into_side, stroke_apart, try_carrying }
 import ./motion { Motion, Setting }
 import ./nesting { Nesting }
 import ./partners { Couple, Profile, axes_of, couples_among }
@@ -120,12 +120,34 @@ fn plan_nested(
     is_hole = couple.holder is some(holder) and not outlines[holder].is_hole
     var (described, found) =
       plan_couple(couple, from, to, pins, options, turn, is_hole, is_from_frame)
+    is_only =
+      couple.holder is some(holder) and holds_just_one(couples[holder], from_nesting, to_nesting)
+    may_spin = options.turn_cost == 0.0 or pins.any(pin => couple.from == pin.from_outline)
+
+    // A hole is narrower than its part, so the search turns it sooner.
+    var is_steadied = false
+    if is_only and not may_spin and couple.holder is some(k) and spins_into_side(plans[k], found) {
+      steadied = plan_couple(
+        couple,
+        from,
+        to,
+        pins,
+        options,
+        turn,
+        is_hole,
+        is_from_frame,
+        is_steadied: true,
+      )
+      is_steadied = steadied.1.hardly_bends() and keeps_its_stroke(plans[k], steadied.1)
+      if is_steadied { (described, found) = steadied }
+    }
+
     var passage: Passage = if couple.holder is none { :apart } else { :fitted }
-    if couple.holder is some(part) and is_hollow(couples[part], from_nesting, to_nesting) {
+    if couple.holder is some(part) and is_only and couples[part].holder is none {
       verdict = try_carrying(plans[part], found)
       passage = verdict.passage
       if verdict.to_beat is some(stroke) {
-        alone = if turn == 0.0 {
+        alone = if turn == 0.0 and not is_steadied {
           (described, found)
         } else {
           plan_couple(couple, from, to, pins, options, 0.0, is_hole, is_from_frame)
@@ -164,12 +186,15 @@ fn plan_nested(
   }
 }
 
-// Returns whether a couple is an outermost part with just one hole at each end.
-fn is_hollow(couple: Couple, from: Nesting, to: Nesting) -> Bool {
-  couple.holder is none and from.held_by(couple.from).size == 1 and to.held_by(couple.to).size == 1
+// Returns whether a couple holds just one outline at each end.
+fn holds_just_one(couple: Couple, from: Nesting, to: Nesting) -> Bool {
+  from.held_by(couple.from).size == 1 and to.held_by(couple.to).size == 1
 }
 
 internal fn Plan.motion(self) -> Motion { Motion.new(@start, @finish) }
+
+// Returns whether the outline does little but turn and change its proportions.
+internal fn Plan.hardly_bends(self) -> Bool { @finish.hardly_bends_from(@start) }
 
 // Returns the shape at a fraction of the change, with an item for each of `outlines`. Parts have
 // a positive area and holes a negative one, so it can be filled by the nonzero rule.
@@ -235,7 +260,7 @@ fn nesting_of(shape: [List<Point>], side: Side) -> Nesting fails ShapeProblem {
   }
 }
 
-// `turn` is that of the couple's holder.
+// `turn` is that of the couple's holder, and `is_steadied` says to turn only with it.
 fn plan_couple(
   couple: Couple,
   from: [List<Point>],
@@ -245,6 +270,7 @@ fn plan_couple(
   turn: F64,
   is_hole: Bool,
   is_from_frame: Bool,
+  is_steadied: Bool = false,
 ) -> (FrameOutline, Plan) fails ShapeProblem {
   claim if succeeds { result.0.is_true_to(result.1, from, to, pins) }
 
@@ -264,7 +290,7 @@ fn plan_couple(
   pinned_way = if is_point { go_backward(own_pins) } else { none }
   is_reversed = pinned_way else run_opposite_ways(first, last)
   found = plan_turning(
-    first, last, is_reversed, own_pins, options, turn, is_from_frame,
+    first, last, is_reversed, own_pins, options, turn, is_from_frame, is_steadied,
   ) catch problem {
     fail problem_with(couple, problem)
   }

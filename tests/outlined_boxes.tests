@@ -1,11 +1,12 @@
 // Checks that an outlined box keeps its stroke as it's resized, through the calls that a user has.
-import morph { Point, ShapePlan, plan_shapes }
+import morph { Options, Point, ShapePlan, plan_shapes }
 import random
 import vectors { vec2 }
-import ../shapes { box }
+import ../shapes { arrow, box }
 import ./boxes { centered_box, drawn_size, even_sizes, listed_anyhow }
 import ./hollow { stroke }
 import ./whole { Shape, hundredths }
+import ./whole_pins { pin }
 
 fn outlined_box(size: Point, width: F64) -> Shape {
   [centered_box(size), centered_box(size - vec2(2.0, 2.0) * width)]
@@ -66,4 +67,25 @@ test "any outlined box keeps half its stroke as it's resized, and after a change
   found = plan_shapes(drawn[0], drawn[1])
   expect_stroke(found, width / 2.0)
   expect_stroke(found.redirected(rng.float(), drawn[2]), width / 2.0)
+}
+
+fn is_hole_tilted(found: ShapePlan) -> Bool {
+  hole = found.at(0.25)[1]
+  edges = List.filled_by(hole.size, k => (hole[(k + 1) % hole.size] - hole[k]).abs())
+  edges.all(edge => min(edge.x, edge.y) > 1e-3)
+}
+
+test "a pin, or no cost of turning, still spins an outlined box's hole" {
+  (from, to) = (outlined_box(vec2(14.0, 20.0), 1.0), outlined_box(vec2(16.0, 14.0), 1.0))
+  upright = [pin(0, 0, 0, 0), pin(0, 1, 0, 1)]
+  expect not is_hole_tilted(plan_shapes(from, to, upright))
+  expect is_hole_tilted(plan_shapes(from, to, upright, Options { turn_cost: 0.0 }))
+  expect is_hole_tilted(plan_shapes(from, to, [pin(1, 0, 1, 1)]))
+}
+
+test "a hole still turns in a box if it has room, or would otherwise melt" {
+  part = box(-10, -7, 10, 7)
+  pointer = arrow().map(p => (p - vec2(5.0, 3.0)) * 1.2)
+  (from, to) = each((box(-7, -1, 7, 1), box(-1, -5, 1, 5)), (pointer, pointer.map(p => -p)))
+  expect is_hole_tilted(plan_shapes([part, from], [part, to]))
 }
