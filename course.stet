@@ -69,8 +69,10 @@ fn box_pairs(from: Outline, to: Outline, turn: F64) -> List<Pair>? {
   List.filled_by(4, k => Pair { from: own[k], to: two_laps[first + k] })
 }
 
+// Returns whether two corners are reached together, and so is every repeat of them.
 fn Chart.joins(self, pair: Pair) -> Bool {
-  (@from.time_at(pair.from) - @to.time_at(pair.to)).abs() <= same_time
+  times = @from.times_at(pair.from) + @to.times_at(pair.to)
+  times.all(time => (time - times[0]).abs() <= same_time)
 }
 
 fn match_free(from: Outline, to: Outline, weights: Weights, detail: Size, blur: F64) -> Chart {
@@ -269,7 +271,11 @@ pub fn Course.along(self, offset: Int, time: F64) -> Fraction {
   share(@distance_at(time), start, end)
 }
 
-fn Course.time_at(self, position: Int) -> F64 { @times[(position - @first).floor_mod(@times.size)] }
+// Returns the time of a corner, and of those before it that are in the same place.
+fn Course.times_at(self, position: Int) -> List<F64> {
+  count = position + 1 - @outline.position_at(@outline.distance(position) - negligible)
+  List.filled_by(count, k => @times[(position - k - @first).floor_mod(@times.size)])
+}
 
 fn Course.step_length(self, step: Int) -> F64 { @distances[step + 1] - @distances[step] }
 

@@ -95,3 +95,18 @@ test "options that favor even corners still spread those of a box" {
   options = each(Options { crease_cost: 0.0 }, Options { stretch_cost: 1e6 })
   expect plan(box(0, 9, 24, 15), box(2, 2, 22, 22), [], options).size() > 4
 }
+
+test "a thin box's repeated corner doesn't open to meet a corner along the other's end" {
+  from = points([(907, -6), (-546, -6), (-907, -6), (-907, 6), (-907, 6), (907, 6), (907, 6)])
+  to = points([
+    (9, -2110),
+    (-36, -2110),
+    (-36, 2023),
+    (-36, 2110),
+    (1, 2110),
+    (36, 2110),
+    (36, 2110),
+    (36, -2110),
+  ])
+  expect_rectangles(plan(from, to))
+}
