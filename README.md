@@ -80,7 +80,7 @@ Pins overrule all this, and a `turn_cost` of 0 turns it off. A figure of eight t
 
 **A morph that wouldn't spin anyway is matched just as if its target were far away.** One that would is matched where it lies, and no vertex ends up further from its start than about that limit. But a corner may go up to twice as far to get to its partner, where it would otherwise be cut off. The shape may then turn by up to 30 degrees.
 
-**A *true copy* morphs just as if it were far away, wherever it lies. That's a copy within a third of the limit on copies, so 0.3% of the perimeter.** It covers an icon some 20 wide that's rounded to two decimals. So a card, a tag or a dial that's turned on the spot turns with its holes in place, and a symmetrical shape turns as little as it can. A shape with hundreds of fine teeth may not be recognized.
+**A *true copy* morphs just as if it were far away, wherever it lies. That's a copy within a third of the limit on copies, so 0.3% of the perimeter.** It covers an icon some 20 wide that's rounded to two decimals. So a card, a tag or a dial that's turned on the spot turns with its holes in place, and a symmetrical shape turns as little as it can.
 
 - A rougher copy still makes a short turn rather than melt into its target, as a dented pentagon does that's turned by 30 degrees. That's at most 47 degrees, and at most 18 more than twice what its edges would turn anyway.
 - A held outline still goes round with a holder that turns, if its own turn is under a quarter of the holder's, or if an outlined box would otherwise lose its stroke.

@@ -47,6 +47,8 @@ pub type Outline {
   total_turn: F64,
   // A loop whose whole turn has been taken off the headings.
   unwound: Loop? = none,
+  // The corners as they were given, if any have been mended. `turned` leaves them out.
+  pub readonly drawn: List<Point>? = none,
 } where corners.size >= 1 and distances.size == corners.size and headings.size == corners.size
 
 // `winding` and `unseen` only settle which way the outline turns at hairpins. `unseen` is the
@@ -82,7 +84,8 @@ pub fn Outline.mended(take corners: List<Point>, winding: Winding) -> (Outline, 
   claim result.0.size() == corners.size
 
   mended = mend(corners)
-  outline = Outline.new(mended.corners, winding, mended.limit)
+  var outline = Outline.new(mended.corners, winding, mended.limit)
+  if mended.blur > 0.0 { outline.drawn = corners }
   if outline.total_turn == winding.sign() * tau { return (outline, mended.blur) }
   if untangled(corners, winding) is some(as_drawn) { return (as_drawn, 0.0) }
 
@@ -90,7 +93,10 @@ pub fn Outline.mended(take corners: List<Point>, winding: Winding) -> (Outline, 
   for _ in 0..finer_mendings {
     if blur == 0.0 { break }
     finer = mend(corners, limit / 4.0)
-    if untangled(finer.corners, winding) is some(clear) { return (clear, finer.blur) }
+    if untangled(finer.corners, winding) is some(clear) {
+      return (Outline { ..clear, drawn: corners }, finer.blur)
+    }
+
     (limit, blur) = (finer.limit, finer.blur)
   }
 
@@ -161,6 +167,7 @@ pub fn Outline.turned(self, angle: F64) -> Outline {
     ..self,
     corners: @corners.map(corner => (corner - @corners[0]).rotate(by_angle)),
     headings: @headings.map(heading => heading + angle),
+    drawn: none,
   }
 }
 

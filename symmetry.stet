@@ -59,7 +59,15 @@ pub fn likeness(from_outline: Outline, to_outline: Outline, leeway: F64 = 1.0) -
 
 // Returns whether one outline is the other, only moved, scaled and turned, but for rounding.
 pub fn is_true_copy(from: Outline, to: Outline) -> Bool {
-  likeness(from, to, true_copy_leeway) is not none
+  if likeness(from, to, true_copy_leeway) is not none { return true }
+
+  // Teeth that are about as fine as flaws can be mended differently in each copy.
+  (from.drawn is not none or to.drawn is not none)
+    and likeness(as_drawn(from), as_drawn(to), true_copy_leeway) is not none
+}
+
+fn as_drawn(outline: Outline) -> Outline {
+  Outline.new(outline.drawn else outline.corners, :counterclockwise)
 }
 
 // Returns how far one outline need turn into another, if both are symmetrical and that makes it

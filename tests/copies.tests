@@ -92,3 +92,11 @@ test "a copy makes the same turn wherever it lies, and takes its holes along" (
   makes_whole_turn = mean_turn(plan(exact, far_off(copied[0]))).is_near(angle.to_degrees(), 1e-9)
   if makes_whole_turn { expect_one_piece(plan_shapes(shape, copied), growth) }
 }
+
+test "a knurled dial turns on the spot, though its teeth are as fine as flaws" {
+  rays = polygon(2 * each(167, 172, 260, 300))
+  knurled = List.filled_by(2 * rays.size, k => rays[k / 2] * [9.7, 10.0, 10.0, 9.7][k % 4])
+  exact = [vec2(8.0, 0.0)] + knurled[1..]
+  (from, to) = (rounded(exact, 2), rounded(turned(exact, each(1.4, 2.0, -2.2)), 2))
+  expect plan(from, to).matches == plan(from, far_off(to)).matches
+}
