@@ -73,7 +73,7 @@ A shape that looks symmetrical turns into a copy of itself as little as the exac
 Pins overrule all this, and a `turn_cost` of 0 turns it off. A figure of eight that's even shows no direction, so list its copy the same way round. An outline that neither crosses nor touches itself runs the way it's drawn, however thin it is. A thin one that touches itself, even when mended, is walked the way that makes it a copy, and pins are judged that way too. Thin means that its area is at most 0.2% of the square of its perimeter. So about one flawed splinter in ten thousand turns inside out on the way to its mirror image. Nothing more is promised of the direction of a hairline that's narrower than its own jitter.
 
 ## Boxes
-**A box that becomes another box is a rectangle in every frame,** wherever they lie and however thin they are. A *box* is an exact rectangle at any angle. It may repeat its corners, or have more along its sides. Any pin on the outline overrules this. A `turn_cost` of 0 turns it off, and so does a `crease_cost` that's under the `stretch_cost`.
+**A box that becomes another box is a rectangle in every frame,** wherever they lie, and even if one is a hairline. A *box* is an exact rectangle at any angle. It may repeat its corners, or have more along its sides. Any pin on the outline overrules this. A `turn_cost` of 0 turns it off, and so does a `crease_cost` that's under the `stretch_cost`.
 
 ## Almost there
 **An outline lies *almost* on its target if the two stay within a quarter of the larger reach of each other, all the way round, just where they are.** It then doesn't *spin*, which is to turn by over 20 degrees, even if it would fit better some other way round, unless the target is a true copy. So an icon that has barely set out goes straight home.
@@ -263,7 +263,7 @@ Nothing is proved of the frames in between but their number of vertices.
 - Dented polygons and stars of up to eight corners or tips, and icons near either end of a morph, turn by at most 20 degrees if they lie almost on targets that aren't true copies, and no vertex strays by over a third of the reach.
 - Icons that change their proportions on the spot, and wouldn't spin, are matched as they are with a target four times the size. That holds after a change of course too. Three squarish icons match each corner with a corner, even where they would spin.
 - Upright boxes with one center, up to 10,000 times as long as they're wide, are rectangles in every frame, and after a change of course.
-- Dials, ovals, tags, cards, polygons and stars that are turned on the spot, exact or rounded to two decimals, are matched as they are with a copy four times the size, and so is the way back. An exact one that makes the whole turn keeps its holes in place.
+- Dials, ovals, tags, cards, polygons and stars that are turned on the spot, exact or rounded to two decimals, are matched as they are with a copy four times the size. If they make the whole turn, so is the way back, and an exact one keeps its holes in place.
 - With slight flaws, a frame's center stays within the flaw limit of its even path.
 - The dynamic programming finds the same least cost as trying every pairing.
 - No call panics, on generated outlines that repeat corners, cross themselves or have extreme sizes.
