@@ -147,7 +147,7 @@ A pair with no holder morphs just as it would alone, but for its direction. What
 
 **An outermost part's only hole stays inside, without touching and at its full size, if it has room when the two are morphed apart.** That's for a part with just one hole at each end, even one that winds like a C. *Apart* means by `plan`, with the same pins and options. Room means staying inside, and clear of the side by a hundredth of the part's reach in each frame. The hole still moves and turns with its part if that leaves it room too. But it morphs just as it would apart if that keeps it half as far again from the side, or if it would otherwise be made smaller. In a frame, a hole that has closed to a point still counts as one.
 
-**An outlined box that only changes its width and height keeps at least half its stroke,** which is the least distance between its hole and its side. If the stroke is even all the way round at both ends, the part and its hole both stay upright, or both turn. Any other outline that's alone in its holder gives up a spin of its own too, if that saves it from losing over a third of the thinner end's stroke, and neither outline then bends much. That means that their edges typically turn within 20 degrees of the whole. A pin on the held outline overrules this, and a `turn_cost` of 0 turns it off.
+**An outlined box that only changes its width and height keeps at least half its stroke,** which is the least distance between its hole and its side. If the stroke is even all the way round, or each side's is the same at both ends, the part and its hole both stay upright, or both turn. Any other outline that's alone in its holder gives up a spin of its own too, if that saves it from losing over a third of the thinner end's stroke, and neither outline then bends much. That means that their edges typically turn within 20 degrees of the whole. A pin on the held outline overrules this, and a `turn_cost` of 0 turns it off.
 
 These are the limits:
 - It isn't promised while one of the outlines concerned crosses itself.

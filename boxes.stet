@@ -44,3 +44,16 @@ pub fn has_even_stroke(part: [Point], hole: [Point]) -> Bool {
 
   gaps.all(gap => (gap - gaps[0]).abs() <= slack * gaps[0])
 }
+
+// Returns the way from each of a box's right angles to the nearest of its hole's.
+fn insets(part: [Point], hole: [Point]) -> List<Point>? {
+  (outer, inner) = (try right_angles(part), try right_angles(hole))
+  outer.filter_map(k => inner.map(j => hole[j] - part[k]).min_by(length_of))
+}
+
+// Returns whether two outlined boxes have the same stroke on each side. Each is a part and a hole.
+pub fn have_same_strokes(from: [List<Point>; 2], to: [List<Point>; 2]) -> Bool {
+  first = insets(from[0], from[1]) else return false
+  last = insets(to[0], to[1]) else return false
+  first.all(own => last.any(theirs => length_of(theirs - own) <= slack * length_of(own)))
+}

@@ -5,7 +5,7 @@
 // A hole that's left alone isn't fitted into each frame. So unlike a route's rehearsal, this looks
 // at every vertex, and at frames so close together that the hole can't get to the side between
 // them.
-import ./boxes { has_even_stroke, is_box }
+import ./boxes { has_even_stroke, have_same_strokes, is_box }
 import ./geometry { Point, mix, perimeter_of }
 import ./morph { Plan }
 import ./motion { Axes, Motion }
@@ -63,15 +63,18 @@ fn Hollow.carried(part: Plan, hole: Plan) -> Hollow? {
 }
 
 // Returns whether a hole spins in a part that hardly bends, and so spoils the stroke. Any spin
-// spoils one that's even all the way round. Here, the part can be any holder.
+// spoils a box's, if it's even all the way round or the same at both ends. Here, the part can be
+// any holder.
 pub fn spins_into_side(part: Plan, hole: Plan) -> Bool {
   turn = hole.motion().turn
   if not is_spin(turn - part.motion().turn) or not part.hardly_bends() { return false }
-  if [0.0, 1.0].all(end => has_even_stroke(part.at(end), hole.at(end))) { return true }
+  (from, to) = ([part.at(0.0), hole.at(0.0)], [part.at(1.0), hole.at(1.0)])
+  is_even = has_even_stroke(from[0], from[1]) and has_even_stroke(to[0], to[1])
+  if is_even or have_same_strokes(from, to) { return true }
 
   // A hole that stays upright in a part that turns may lie almost on its target, and mustn't be
   // made to spin. But an outlined box has to keep its stroke.
-  are_boxes = [0.0, 1.0].all(end => is_box(part.at(end)) and is_box(hole.at(end)))
+  are_boxes = from.all(each => is_box(each)) and to.all(each => is_box(each))
   (is_spin(turn) or are_boxes) and not keeps_its_stroke(part, hole)
 }
 

@@ -50,12 +50,7 @@ fn Style.round(self, size: Point, width: F64) -> Shape {
   }
 }
 
-test "any outlined box keeps half its stroke as it's resized, and after a change of course" (
-  style: Style,
-  is_about_square: Bool,
-  seed: u64,
-) {
-  set_time_limit(120s)
+fn expect_half_kept(style: Style, is_about_square: Bool, seed: u64) {
   var rng = random.new(seed), drawn = List<Shape>()
   width = [0.02, 0.5, 1.0, 2.0, 5.0][rng.below(5)]
   for _ in 0..3 {
@@ -67,6 +62,19 @@ test "any outlined box keeps half its stroke as it's resized, and after a change
   found = plan_shapes(drawn[0], drawn[1])
   expect_stroke(found, width / 2.0)
   expect_stroke(found.redirected(rng.float(), drawn[2]), width / 2.0)
+}
+
+test "any outlined box keeps half its stroke as it's resized, and after a change of course" (
+  style: Style,
+  is_about_square: Bool,
+  seed: u64,
+) {
+  set_time_limit(120s)
+  expect_half_kept(style, is_about_square, seed)
+}
+
+test "a window doesn't lose some of its stroke before a change of course, and more after" {
+  expect_half_kept(:window, false, 15)
 }
 
 fn is_hole_tilted(found: ShapePlan) -> Bool {
