@@ -10,8 +10,9 @@ import ../shapes {
 }
 import ./flaws { Damage, bending, damaged, travel }
 import ./holding { expect_one_piece }
+import ./proportions { far_off }
 import ./rules { expect_no_jump, expect_rules }
-import ./symmetry { mean_turn }
+import ./symmetry { centered, mean_turn }
 import ./whole { Shape, hundredths }
 
 fn play() -> List<Point> { points([(-6, -8), (8, 0), (-6, 8)]) }
@@ -51,21 +52,47 @@ fn shaken(corners: [Point], most: F64, edit rng: Rng) -> List<Point> {
 
 type Order = Int where 3 <= it <= 8
 
+// Returns whether `to` is within the README's limit on true copies, corner by corner, once `from`
+// is fitted to it by least squares.
+fn fits_closely(from: [Point], to: [Point]) -> Bool {
+  (own, theirs) = (centered(from), centered(to))
+  var spin = vec2(0.0, 0.0)
+  for k, corner in own { spin += vec2(corner.dot(theirs[k]), corner.cross(theirs[k])) }
+  spread = own.sum(corner => corner.length_squared())
+  fitted = own.map(corner => corner.rotate(spin / spread))
+  growth = reach_of(to) / reach_of(from)
+  difference(fitted, theirs) <= 0.003 * max(perimeter(from) * growth, perimeter(to))
+}
+
 // The same dents, some corners further round, are what tempts the search most. One more dent keeps
-// the target from being a true copy.
-test "a dented shape doesn't spin to match its dents with its target's" (
-  order: Order,
-  is_star: Bool,
-  is_backward: Bool,
-  seed: u64,
-) {
+// the target from being a true copy, but for the odd triangle.
+fn expect_no_spin_to_dents(order: Order, is_star: Bool, is_backward: Bool, seed: u64) {
   var rng = random.new(seed)
   from = shaken(if is_star { star(order) } else { polygon(order) }, 0.1 * rng.float(), edit rng)
   angle = tau * F64(1 + rng.below(order - 1)) / F64(order)
   copied = shaken(turned([from[0] * 0.88] + from[1..], angle), 0.02 * F64(rng.below(2)), edit rng)
   near = relisted(copied, rng.below(order))
   to = if is_backward { near.reversed() } else { near }
-  expect_no_spin(from, to, plan(from, to))
+  listings = List.filled_by(near.size, first => relisted(near, first))
+  limit = 0.25 * max(reach_of(from), reach_of(to))
+  if listings.any(listed => fits_closely(from, listed)) {
+    expect plan(from, to).matches == plan(from, far_off(to)).matches
+  } else if listings.any(listed => difference(from, listed) <= limit) {
+    expect_no_spin(from, to, plan(from, to))
+  }
+}
+
+test "a dented shape doesn't spin to match its dents with its target's" (
+  order: Order,
+  is_star: Bool,
+  is_backward: Bool,
+  seed: u64,
+) {
+  expect_no_spin_to_dents(order, is_star, is_backward, seed)
+}
+
+test "a dented triangle that's a true copy by chance turns as it would far away" {
+  expect_no_spin_to_dents(3, false, false, each(4941565885594583881, 9995403083418875314))
 }
 
 test "no icon spins when it heads home from nearby, or carries on from near its target" (

@@ -34,7 +34,7 @@ pub fn spin(found: Plan) -> F64 {
   angle
 }
 
-fn centered(corners: [Point]) -> List<Point> {
+pub fn centered(corners: [Point]) -> List<Point> {
   mean = vec2(corners.sum(corner => corner.x), corners.sum(corner => corner.y)) / F64(corners.size)
   corners.map(corner => corner - mean)
 }
