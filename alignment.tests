@@ -1,7 +1,7 @@
 import math { tau }
 import ./geometry { Point }
 import ./outline { Outline }
-import ./shapes { arrow, polygon, rectangle, relisted, star, turned }
+import ./tests/helpers/outlines { arrow, polygon, rectangle, relisted, star, turned }
 
 const weights = Weights { stretch_cost: 10.0, crease_cost: 10.0, turn_cost: 0.25 }
 

@@ -1,5 +1,5 @@
-import math { pi }
-import ./shapes { area, difference, direction, distance, perimeter, points, rectangle, relisted }
+import ./tests/helpers/measures { area, difference, distance, perimeter }
+import ./tests/helpers/outlines { direction, points, rectangle, relisted }
 
 fn upright(width: Int, height: Int) -> Pose {
   Pose.new(rectangle(width, height), [0.0, pi / 2.0, pi, 1.5 * pi], :counterclockwise)

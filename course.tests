@@ -1,4 +1,4 @@
-import ./shapes { rectangle }
+import ./tests/helpers/outlines { rectangle }
 
 test "corners are timed in proportion within their steps" {
   // Each side has 12 pieces. The lap begins halfway along the first, and takes two steps.

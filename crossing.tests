@@ -1,15 +1,6 @@
 import random
-import ./shapes { blob, points, star }
-
-pub type Spot = (Int, Int)
-
-pub fn turn(a: Spot, b: Spot, c: Spot) -> Int {
-  (b.0 - a.0) * (c.1 - a.1) - (b.1 - a.1) * (c.0 - a.0)
-}
-
-pub fn is_on(a: Spot, b: Spot, spot: Spot) -> Bool {
-  turn(a, b, spot) == 0 and (a <= spot <= b or b <= spot <= a)
-}
+import ./tests/helpers/grid { Spot, is_on, turn }
+import ./tests/helpers/outlines { blob, points, star }
 
 // The model tries every edge against every corner and every other edge, in whole numbers.
 fn model_touches(listed: [Spot]) -> Bool {

@@ -1,6 +1,6 @@
 import vectors { vec2 }
 import ./room { Scene }
-import ./shapes { box, polygon, thin_u }
+import ./tests/helpers/outlines { box, polygon, thin_u }
 
 // Returns the scale that a small disk has at each moment of its way through walls that stay still.
 fn scales_along(still: [Wall], start: Point, finish: Point, is_finish_free: Bool) -> List<F64> {

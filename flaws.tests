@@ -1,7 +1,8 @@
 import math { tau }
 import random
 import vectors { vec2 }
-import ./shapes { difference, direction, distance, limit_of, points, polygon, rectangle, star }
+import ./tests/helpers/measures { difference, distance, limit_of }
+import ./tests/helpers/outlines { direction, points, polygon, rectangle, star }
 
 test "a stray corner joins its neighbor, and the other corners stay where they are" {
   stray = vec2(0.01, -0.01)

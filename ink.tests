@@ -1,4 +1,4 @@
-import ./shapes { blob, points, polygon, turned }
+import ./tests/helpers/outlines { blob, points, polygon, turned }
 
 test "an outline that's clear of itself runs round its ink as it's drawn" (seed: u64, angle: u8) {
   squashed = blob(3 + Size(seed % 12), seed).map(p => Point { ..p, y: p.y / 1000.0 })

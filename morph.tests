@@ -1,9 +1,7 @@
 import math { pi }
 import vectors { vec2 }
-import ./shapes {
-  Sketch, arrow, difference, horseshoe, outline_of, points, polygon, rectangle, relisted, star,
-  turned,
-}
+import ./tests/helpers/measures { difference }
+import ./tests/helpers/outlines { Sketch, arrow, horseshoe, outline_of, points, polygon, rectangle, relisted, star, turned }
 
 test "a square grows into a bar with no extra vertices" {
   found = plan(rectangle(1, 1), rectangle(9, 1))

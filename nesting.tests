@@ -1,5 +1,5 @@
 import random
-import ./shapes { box, points, thin_u }
+import ./tests/helpers/outlines { box, points, thin_u }
 
 test "a target's rings hold each other, in any order and direction, and at any scale" {
   scale = each(1e-300, 1.0, 1e278)

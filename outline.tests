@@ -1,6 +1,7 @@
 import random
 import vectors { vec2 }
-import ./shapes { blob, direction, perimeter, points, polygon, rectangle }
+import ./tests/helpers/measures { perimeter }
+import ./tests/helpers/outlines { blob, direction, points, polygon, rectangle }
 
 fn degrees(corners: [Point], winding: Winding = :counterclockwise) -> List<F64> {
   outline = Outline.new(corners, winding)

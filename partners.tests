@@ -1,4 +1,5 @@
-import ./shapes { Coordinate, box, distance, points }
+import ./tests/helpers/measures { distance }
+import ./tests/helpers/outlines { Coordinate, box, points }
 
 fn profiles(shape: [List<Point>]) -> List<Profile> {
   shape.map(corners => Profile.new(corners, axes_of(shape)))

@@ -1,8 +1,7 @@
 import random
 import ./morph { Match, plan }
-import ./shapes {
-  Sketch, arrow, difference, distance, outline_of, points, polygon, rectangle, star, turned,
-}
+import ./tests/helpers/measures { difference, distance }
+import ./tests/helpers/outlines { Sketch, arrow, outline_of, points, polygon, rectangle, star, turned }
 
 fn pins_of(pairs: [(Int, Int)]) -> List<Pin> { pairs.map(((from, to)) => Pin { from, to }) }
 

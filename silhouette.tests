@@ -1,6 +1,7 @@
 import random
 import vectors { vec2 }
-import ./shapes { blob, box, points, polygon, wire_center }
+import ./tests/helpers/measures { wire_center }
+import ./tests/helpers/outlines { blob, box, points, polygon }
 
 test "a square grows until it touches the nearest side of a box, at any scale" {
   size = each(1e-300, 1.0, 1e278)

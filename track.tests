@@ -1,5 +1,5 @@
 import math { tau }
-import ./shapes { points, polygon, rectangle }
+import ./tests/helpers/outlines { points, polygon, rectangle }
 
 fn track_of(corners: [Point], fixed: [Int], detail: Size) -> Track {
   Track.new(Outline.new(corners, :counterclockwise), fixed, detail)

@@ -1,5 +1,5 @@
-import ./crossing { Spot, is_on, turn }
-import ./shapes { Coordinate, Sketch, box, outline_of, points, polygon, star }
+import ./tests/helpers/grid { Spot, is_on, turn }
+import ./tests/helpers/outlines { Coordinate, Sketch, box, outline_of, points, polygon, star }
 
 // The model tries every edge against every other, in whole numbers.
 fn model_touches(first: [Spot], second: [Spot]) -> Bool {

@@ -2,7 +2,8 @@
 import morph { Options, Plan, Point, plan }
 import random { Rng }
 import vectors { vec2 }
-import ../shapes { area, box, points, relisted }
+import ./helpers/measures { area }
+import ./helpers/outlines { box, points, relisted }
 
 pub fn centered_box(size: Point) -> List<Point> {
   points([(-1, -1), (1, -1), (1, 1), (-1, 1)]).map(corner => corner.times(size / 2.0))

@@ -4,11 +4,10 @@ import math { tau }
 import morph { Point, plan, plan_shapes }
 import random { Rng }
 import vectors { vec2 }
-import ../shapes { box, points, polygon, relisted, star, turned }
-import ./flaws { bending, traced }
+import ./flaws { bending }
+import ./helpers/outlines { box, far_off, points, polygon, relisted, rounded, star, traced, turned }
 import ./holding { expect_one_piece }
-import ./proportions { far_off }
-import ./symmetry { mean_turn, rounded }
+import ./symmetry { mean_turn }
 import ./whole { Shape }
 
 test "an outlined card goes from landscape to portrait in one piece" {

@@ -3,8 +3,9 @@
 import morph { Match, Pin, Point, plan }
 import random
 import vectors { vec2 }
-import ../shapes { area, blob, direction, relisted, turned }
 import ./flaws { Damage, damaged, frames_of }
+import ./helpers/measures { area }
+import ./helpers/outlines { blob, direction, relisted, turned }
 
 fn hairline() -> List<Point> {
   [

@@ -3,10 +3,8 @@ import math { tau }
 import morph { Match, Pin, Plan, Point, plan }
 import random { Rng }
 import vectors { vec2 }
-import ../shapes {
-  Sketch, area, arrow, difference, direction, distance, horseshoe, limit_of, outline_of, perimeter,
-  points, polygon, relisted, star, turned, wire_center,
-}
+import ./helpers/measures { area, difference, distance, limit_of, perimeter, straying, wire_center }
+import ./helpers/outlines { Sketch, arrow, bar, direction, horseshoe, outline_of, points, polygon, relisted, square, star, traced, turned }
 import ./rules { expect_no_jump, expect_rules }
 
 pub fn frames_of(found: Plan) -> List<List<Point>> {
@@ -30,11 +28,7 @@ pub fn bending(found: Plan, angle: F64) -> F64 {
   farthest
 }
 
-fn bar() -> List<Point> { points([(5, 11), (19, 11), (19, 13), (5, 13)]) }
-
 fn flawed_bar() -> List<Point> { bar() + [vec2(5.01, 10.99)] }
-
-fn square() -> List<Point> { points([(4, 4), (20, 4), (20, 20), (4, 20)]) }
 
 test "a bar whose closing corner misses stays still on the way to a clean one, and back" {
   flawed = if each(false, true) { flawed_bar().reversed() } else { flawed_bar() }
@@ -145,18 +139,6 @@ pub fn damaged(clean: [Point], damage: Damage, edit rng: Rng) -> List<Point> {
 // Returns a step of up to 0.01 each way.
 fn shake(edit rng: Rng) -> Point { vec2(rng.float() - 0.5, rng.float() - 0.5) * 0.02 }
 
-// Returns the same outline, with about `count` corners.
-pub fn traced(corners: [Point], count: Int) -> List<Point> {
-  var trace = List<Point>()
-  for k, corner in corners {
-    next = corners[(k + 1) % corners.size]
-    steps = (distance(corner, next) / perimeter(corners) * F64(count)).to_int_clamped(1, count)
-    for step in 0..steps { trace.push(corner.mix(next, F64(step) / F64(steps))) }
-  }
-
-  trace
-}
-
 // Puts knots in place of some corners, and on some edges. Each stays within a thousandth of the
 // perimeter of its spot.
 fn knotted(corners: [Point], count: Int, most_corners: Int, edit rng: Rng) -> List<Point> {
@@ -178,23 +160,6 @@ fn knot(spot: Point, reach: F64, most_corners: Int, edit rng: Rng) -> List<Point
     1 + rng.below(most_corners),
     _ => spot + direction(tau * rng.float()) * radius * rng.float().sqrt(),
   )
-}
-
-// Returns how far the farthest vertex is from an outline's edges.
-fn straying(frame: [Point], corners: [Point]) -> F64 {
-  var farthest = 0.0
-  for vertex in frame {
-    var nearest = F64.infinity()
-    for k, corner in corners {
-      side = corners[(k + 1) % corners.size] - corner
-      along = ((vertex - corner).dot(side) / side.length_squared()).clamp(0.0, 1.0)
-      nearest = min(nearest, distance(vertex, corner + side * along))
-    }
-
-    farthest = max(farthest, nearest)
-  }
-
-  farthest
 }
 
 test "an icon doesn't visibly change on the way to itself, whatever flaws it has at either end" (

@@ -1,9 +1,8 @@
 // Checks that held outlines go along with their holders, through the calls that a user has.
-import morph { Point, ShapePlan, plan_shapes }
+import morph { ShapePlan, plan_shapes }
 import vectors { vec2 }
-import ../shapes {
-  area, box, difference, direction, distance, horseshoe, points, polygon, star, turned, wire_center,
-}
+import ./helpers/measures { area, difference, distance, wire_center }
+import ./helpers/outlines { box, direction, horseshoe, points, polygon, star, turned }
 import ./whole { Shape, hundredths }
 import ./whole_pins { eight, relisted_eight }
 

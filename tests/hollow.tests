@@ -1,18 +1,12 @@
 // Checks that a hollow icon keeps its stroke, through the calls that a user has.
 import morph { Options, Pin, Point, ShapePin, ShapePlan, plan, plan_shapes }
 import random { Rng }
-import ../shapes { area, box, direction, perimeter, points, polygon, reach_of, star, turned }
+import ./helpers/measures { area, perimeter, reach_of, stroke }
+import ./helpers/outlines { box, direction, points, polygon, star, tenths, turned }
 import ./holding { expect_one_piece }
-import ./room { checked_plan, depth_in, depths_in, expect_each_outline }
-import ./symmetry { tenths }
+import ./room { checked_plan, expect_each_outline }
 import ./whole { Shape, hundredths }
 import ./whole_pins { pin }
-
-// Returns the least distance between a hole and its part's side. It's negative if the hole is out.
-pub fn stroke(part: [Point], hole: [Point]) -> F64 {
-  gaps = depths_in(part, hole) + part.map(vertex => -depth_in(hole, vertex))
-  gaps.min() else panic("an outline has a vertex")
-}
 
 // Checks the stroke, and that the hole's perimeter changes at an even rate.
 fn checked_frames(from: Shape, to: Shape, least_stroke: F64, pins: [ShapePin] = []) -> List<Shape> {

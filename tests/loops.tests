@@ -2,18 +2,13 @@
 import morph { Pin, Plan, Point, plan }
 import random
 import vectors { vec2 }
-import ../shapes { difference, distance, perimeter, points, polygon, thin_u }
 import ./direction { pins_of }
 import ./flaws { frames_of, travel }
+import ./helpers/measures { difference, distance, perimeter }
+import ./helpers/outlines { looped_bar, points, polygon, square, thin_u }
 import ./rules { expect_no_jump, expect_rules }
 import ./shriveling { IconNumber, icons }
 import ./swelling { flip }
-
-fn looped_bar() -> List<Point> {
-  points([(5, 11), (19, 11), (19, 13), (5, 13)]) + [vec2(5.1, 10.9)]
-}
-
-fn square() -> List<Point> { points([(4, 4), (20, 4), (20, 20), (4, 20)]) }
 
 test "a looped bar has the same frames for every order of its pins" {
   pins = pins_of([(0, 0), (1, 1), (2, 2), (3, 3)])

@@ -4,13 +4,10 @@ import math { tau }
 import morph { Options, Pin, Plan, Point, plan, plan_shapes }
 import random { Rng }
 import vectors { vec2 }
-import ../shapes {
-  Sketch, arrow, blob, box, difference, direction, outline_of, perimeter, points, polygon, reach_of,
-  relisted, star, turned,
-}
 import ./flaws { Damage, bending, damaged, travel }
+import ./helpers/measures { difference, perimeter, reach_of }
+import ./helpers/outlines { Sketch, arrow, blob, box, direction, far_off, outline_of, points, polygon, relisted, star, turned }
 import ./holding { expect_one_piece }
-import ./proportions { far_off }
 import ./rules { expect_no_jump, expect_rules }
 import ./symmetry { centered, mean_turn }
 import ./whole { Shape, hundredths }

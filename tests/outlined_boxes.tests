@@ -2,9 +2,9 @@
 import morph { Options, Point, ShapePlan, plan_shapes }
 import random
 import vectors { vec2 }
-import ../shapes { arrow, box }
 import ./boxes { centered_box, drawn_size, even_sizes, listed_anyhow }
-import ./hollow { stroke }
+import ./helpers/measures { stroke }
+import ./helpers/outlines { arrow, box }
 import ./whole { Shape, hundredths }
 import ./whole_pins { pin }
 

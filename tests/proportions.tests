@@ -4,7 +4,8 @@ import math { tau }
 import morph { Point, plan }
 import random { Rng }
 import vectors { vec2 }
-import ../shapes { arrow, blob, box, distance, points, polygon, star, thin_u, turned, wire_center }
+import ./helpers/measures { distance, wire_center }
+import ./helpers/outlines { arrow, blob, box, far_off, points, polygon, star, thin_u, turned }
 import ./symmetry { mean_turn }
 
 test "a square that gets wider and shorter is a box halfway" {
@@ -28,10 +29,6 @@ test "a T that gets wider and shorter matches each corner with its own" {
     expect found.size() == 8 and found.matches.all(pair => pair.from == pair.to)
   }
 }
-
-// Returns a target that nothing near the original lies almost on. Unlike moving it, this rounds no
-// coordinate, and so breaks no tie in another way.
-pub fn far_off(corners: [Point]) -> List<Point> { corners.map(p => p * 4.0) }
 
 // Centers an outline on the origin, and trades up to a quarter of its width for height, or back.
 fn reshaped(corners: [Point], edit rng: Rng) -> List<Point> {

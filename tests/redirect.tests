@@ -2,11 +2,9 @@
 import math { pi }
 import morph { Fraction, Options, Pin, Plan, Point, plan }
 import vectors { vec2 }
-import ../shapes {
-  Sketch, arrow, box, difference, outline_of, perimeter, points, star, thin_u, turned, wire_center,
-}
-import ./rules { expect_no_jump, expect_rules, good_pins, plumpness }
-import ./whole { is_like }
+import ./helpers/measures { difference, is_like, perimeter, plumpness, wire_center }
+import ./helpers/outlines { Sketch, arrow, box, outline_of, points, star, thin_u, turned }
+import ./rules { expect_no_jump, expect_rules, good_pins }
 
 test "a sliding box heads for a new place, and the old plan is as it was" {
   first = plan(box(0, 0, 4, 4), box(20, 0, 24, 4))

@@ -2,9 +2,9 @@
 // user has.
 import morph { Match, ShapePin, ShapePlan, Side, plan_shapes }
 import random
-import ../shapes { area, box }
+import ./helpers/measures { area, is_like }
+import ./helpers/outlines { box }
 import ./room { drawn_shape }
-import ./whole { is_like }
 import ./whole_pins { pin }
 import ./whole_redirect { checked_redirect, washer }
 

@@ -2,9 +2,10 @@
 // user could list as a shape.
 import morph { plan_shapes }
 import random
-import ../shapes { box, perimeter, points, turned }
+import ./helpers/measures { depth_in, perimeter }
+import ./helpers/outlines { box, points, turned }
 import ./holding { expect_one_piece, ornament }
-import ./room { depth_in, drawn_shape, expect_each_outline, expect_inside_and_apart, six, zero }
+import ./room { drawn_shape, expect_each_outline, expect_inside_and_apart, six, zero }
 import ./whole { Shape, hundredths }
 import ./whole_pins { eight, pin, relisted_eight }
 import ./whole_redirect { checked_redirect }

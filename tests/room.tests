@@ -2,52 +2,15 @@
 import morph { Point, ShapePin, ShapePlan, plan, plan_shapes }
 import random { Rng }
 import vectors { vec2 }
-import ../shapes {
-  area, blob, box, difference, distance, first_crossing, perimeter, points, polygon, star, turned,
-  wire_center,
-}
 import ./flaws { Damage, damaged }
+import ./helpers/measures { area, depth_in, depths_in, difference, first_crossing, perimeter, wire_center }
+import ./helpers/outlines { blob, box, points, polygon, star, turned }
 import ./holding { drilled_bar, drilled_horseshoe }
 import ./rules { expect_no_jump_in, expect_one_lap }
 import ./whole { Shape, hundredths }
 import ./whole_pins { eight, pin, relisted_eight }
 
 const rounding = 1e-7
-
-// Returns how far a point is inside an outline, which is negative if it's outside.
-pub fn depth_in(corners: [Point], point: Point) -> F64 {
-  var least = F64.infinity(), is_inside = false
-  for k, a in corners {
-    b = corners[(k + 1) % corners.size]
-    along = if a == b { 0.0 } else { (point - a).dot(b - a) / (b - a).length_squared() }
-    least = min(least, (point - a.mix(b, along.clamp(0.0, 1.0))).length())
-    if (a.y > point.y) != (b.y > point.y) and point.x < a.mix(b, (point.y - a.y) / (b.y - a.y)).x {
-      is_inside = not is_inside
-    }
-  }
-
-  if is_inside { least } else { -least }
-}
-
-// Returns the depth in `other` of each vertex, and of each piece that `other` cuts the edges into.
-pub fn depths_in(other: [Point], vertices: [Point]) -> List<F64> {
-  var probes = copy vertices
-  for j, a in vertices {
-    side = vertices[(j + 1) % vertices.size] - a
-    var cuts: List<F64> = [0.0, 1.0]
-    for k, c in other {
-      across = other[(k + 1) % other.size] - c
-      (own, theirs) =
-        ((c - a).cross(across) / side.cross(across), (c - a).cross(side) / side.cross(across))
-      if 0.0 < own < 1.0 and 0.0 <= theirs <= 1.0 { cuts.push(own) }
-    }
-
-    cuts.sort()
-    for k in 1..cuts.size { probes.push(a + side * ((cuts[k - 1] + cuts[k]) / 2.0)) }
-  }
-
-  probes.map(probe => depth_in(other, probe))
-}
 
 fn are_apart(a: [Point], b: [Point]) -> Bool {
   (depths_in(a, b) + depths_in(b, a)).all(depth => depth <= rounding)

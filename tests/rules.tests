@@ -1,10 +1,8 @@
 // Tries the rules in NOTES.md on all sorts of outlines, through the calls that a user has.
 import math { pi, tau }
 import morph { Options, Pin, Place, Plan, Point, plan }
-import ../shapes {
-  Sketch, area, arrow, difference, distance, horseshoe, outline_of, perimeter, polygon, reach_of,
-  rectangle, relisted, star, turned, wire_center,
-}
+import ./helpers/measures { area, difference, distance, perimeter, plumpness, reach_of, wire_center }
+import ./helpers/outlines { Sketch, arrow, horseshoe, outline_of, polygon, rectangle, relisted, star, turned }
 
 // Checks one side of a plan against the frame at that end.
 pub fn expect_one_lap(corners: [Point], places: [Place], frame: [Point], is_reversed: Bool) {
@@ -260,9 +258,6 @@ test "every frame is finite, however near its size comes to the least float" (
 fn icons() -> List<List<Point>> {
   [arrow(), star(5), star(3), polygon(3), polygon(24), rectangle(8, 1), horseshoe(4.6)]
 }
-
-// Returns the area that the shape would have if its perimeter were 1.
-pub fn plumpness(corners: [Point]) -> F64 { area(corners) / perimeter(corners).powi(2) }
 
 test "no icon shrivels or jumps on the way to another" {
   from = icons()[each(0..7)]

@@ -1,11 +1,9 @@
 // Checks that shapes keep their area on the way, through the calls that a user has.
 import morph { Options, Pin, Plan, Point, plan }
-import ../shapes {
-  Sketch, area, arrow, blob, difference, direction, horseshoe, outline_of, perimeter, points,
-  polygon, rectangle, relisted, star, turned,
-}
 import ./flaws { frames_of }
-import ./rules { expect_no_jump, expect_rules, good_pins, plumpness }
+import ./helpers/measures { area, difference, perimeter, plumpness }
+import ./helpers/outlines { Sketch, arrow, blob, box, direction, horseshoe, looped_bar, outline_of, points, polygon, rectangle, relisted, star, turned }
+import ./rules { expect_no_jump, expect_rules, good_pins }
 
 // Each pair of digits is a corner's x and y.
 fn drawing(corners: Str) -> List<Point> {
@@ -202,14 +200,9 @@ test "a line, a hairline or a flattened T doesn't turn inside out on the way to 
   expect_right_side_out(plan(from, to, [Pin { from: 0, to: each(0..16) }]))
 }
 
-// Its closing corner misses by enough to make a loop that isn't a flaw.
-fn looped_bar() -> List<Point> {
-  points([(50, 110), (190, 110), (190, 130), (50, 130), (51, 109)])
-}
-
 test "a bar with a small loop keeps its area on the way to a square" {
-  square = rectangle(140, 140)
-  expect_no_shriveling(looped_bar(), square, plan(looped_bar(), square))
+  (from, to) = (looped_bar().map(corner => corner * 10.0), rectangle(140, 140))
+  expect_no_shriveling(from, to, plan(from, to))
 }
 
 type Percent = Int where 1 <= it <= 20
@@ -261,8 +254,8 @@ test "no outline shrivels, however it crosses itself" (
 }
 
 test "a bar with a small loop doesn't writhe on the way to a square" {
-  square = points([(50, 50), (190, 50), (190, 190), (50, 190)])
-  for frame in frames_of(plan(looped_bar(), square)) {
+  (from, to) = (looped_bar().map(corner => corner * 10.0), box(50, 50, 190, 190))
+  for frame in frames_of(plan(from, to)) {
     expect frame.all(vertex => 40.0 <= vertex.x <= 200.0 and 40.0 <= vertex.y <= 200.0)
   }
 }

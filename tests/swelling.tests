@@ -3,9 +3,10 @@ import math { tau }
 import morph { Plan, Point, plan }
 import random
 import vectors { vec2 }
-import ../shapes { area, distance, perimeter, points, polygon, reach_of, star, thin_u, turned }
 import ./direction { pins_of }
 import ./flaws { Damage, damaged, frames_of }
+import ./helpers/measures { area, distance, perimeter, reach_of }
+import ./helpers/outlines { points, polygon, star, thin_u, turned }
 import ./rules { expect_no_jump, expect_rules }
 
 // Gives a shape of radius 1 a radius of 10 round (12, 12), with its first corner at (12, 2).

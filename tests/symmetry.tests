@@ -3,19 +3,15 @@ import math { tau }
 import morph { Match, Options, Pin, Plan, Point, plan }
 import random { Rng }
 import vectors { vec2 }
-import ../shapes { area, direction, perimeter, points, polygon, rectangle, relisted, star, turned }
 import ./flaws { Damage, bending, damaged, frames_of, travel }
+import ./helpers/measures { area, perimeter }
+import ./helpers/outlines { direction, points, polygon, rectangle, relisted, rounded, star, tenths, turned }
 
 fn outline(pairs: [(F64, F64)]) -> List<Point> { pairs.map(((x, y)) => vec2(x, y)) }
 
 fn small_triangle() -> List<Point> { outline([(12.0, 4.0), (18.93, 16.0), (5.07, 16.0)]) }
 
 fn large_triangle() -> List<Point> { outline([(12.0, 2.0), (20.66, 17.0), (3.34, 17.0)]) }
-
-pub fn rounded(corners: [Point], places: Int) -> List<Point> {
-  unit = F64(10.0).powi(places)
-  corners.map(corner => corner.map(part => (part * unit).round() / unit))
-}
 
 // Returns the angle that the shape turns through as a whole, added up from frame to frame.
 pub fn spin(found: Plan) -> F64 {
@@ -299,8 +295,6 @@ pub fn mean_turn(found: Plan) -> F64 {
 fn expect_turn_within(degrees: F64, a: [Point], b: [Point]) {
   for found in [plan(a, b), plan(b, a)] { expect mean_turn(found).abs() <= degrees }
 }
-
-pub fn tenths(pairs: [(Int, Int)]) -> List<Point> { points(pairs).map(corner => corner / 10.0) }
 
 test "a rounded octagon doesn't spin into a polygon of 14 sides" {
   octagon = tenths([(120, 40), (177, 63), (200, 120), (177, 177)])

@@ -1,22 +1,13 @@
 // Morphs whole shapes, through the calls that a user has.
 import morph { Point, ShapePlan, ShapeProblem, plan, plan_shapes }
 import vectors { vec2 }
-import ../shapes { area, arrow, box, distance, points, polygon, star, wire_center }
+import ./helpers/measures { area, distance, is_all_at, is_like, wire_center }
+import ./helpers/outlines { arrow, box, points, polygon, star }
 
 pub type Shape = List<List<Point>>
 
 pub fn hundredths(found: ShapePlan) -> List<Shape> {
   List.filled_by(101, k => found.at(F64(k) / 100.0))
-}
-
-// Returns whether an outline has these corners and no others, in any order.
-pub fn is_like(vertices: [Point], corners: [Point]) -> Bool {
-  corners.all(corner => vertices.any(vertex => distance(vertex, corner) < 1e-9))
-    and area(vertices).abs().is_near(area(corners).abs(), 1e-9)
-}
-
-pub fn is_all_at(vertices: [Point], x: F64, y: F64) -> Bool {
-  vertices.all(vertex => distance(vertex, vec2(x, y)) < 1e-9)
 }
 
 pub fn cross_icon() -> Shape {

@@ -1,7 +1,8 @@
 // Pins whole shapes, through the calls that a user has.
 import morph { Match, ShapePin, ShapeProblem, plan_shapes }
-import ../shapes { area, box }
-import ./whole { Shape, cross_icon, hundredths, is_all_at }
+import ./helpers/measures { area, is_all_at }
+import ./helpers/outlines { box }
+import ./whole { Shape, cross_icon, hundredths }
 
 pub fn pin(from_outline: Int, from_corner: Int, to_outline: Int, to_corner: Int) -> ShapePin {
   ShapePin { from_outline, from_corner, to_outline, to_corner }

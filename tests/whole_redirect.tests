@@ -1,9 +1,10 @@
 // Changes the course of a whole shape's morph, through the calls that a user has.
 import morph { Fraction, Match, Options, ShapePin, ShapePlan, ShapeProblem, plan_shapes }
 import vectors { vec2 }
-import ../shapes { Sketch, box, perimeter, points }
+import ./helpers/measures { is_all_at, is_like }
+import ./helpers/outlines { Sketch, box }
 import ./room { expect_each_outline, expect_shape_rules, six, zero }
-import ./whole { Shape, cross_icon, hundredths, is_all_at, is_like }
+import ./whole { Shape, cross_icon, hundredths }
 import ./whole_pins { eight, pin }
 import ./whole_rules { scaled, tangle_of }
 

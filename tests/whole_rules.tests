@@ -1,8 +1,9 @@
 // Tries the rules for whole shapes on awkward ones, through the calls that a user has.
-import morph { Match, Options, Point, ShapePin, plan_shapes }
+import morph { Match, Options, ShapePin, plan_shapes }
 import random { Rng }
 import vectors { vec2 }
-import ../shapes { Sketch, box, difference, outline_of, wire_center }
+import ./helpers/measures { difference, wire_center }
+import ./helpers/outlines { Sketch, box, outline_of }
 import ./room { checked_plan, drawn_shape, expect_each_outline, six, zero }
 import ./whole { Shape }
 import ./whole_pins { eight, pin }
