@@ -1,7 +1,9 @@
 import math { pi }
 import vectors { vec2 }
 import ./tests/helpers/measures { difference }
-import ./tests/helpers/outlines { Sketch, arrow, horseshoe, outline_of, points, polygon, rectangle, relisted, star, turned }
+import ./tests/helpers/outlines {
+  Sketch, arrow, horseshoe, outline_of, points, polygon, rectangle, relisted, star, turned,
+}
 
 test "a square grows into a bar with no extra vertices" {
   found = plan(rectangle(1, 1), rectangle(9, 1))
@@ -73,7 +75,7 @@ test "a refused outline is named in the message" {
   )
 }
 
-fn mean_turn(found: Plan) -> F64 {
+fn planned_turn(found: Plan) -> F64 {
   (first, last) = (found.start.edges, found.finish.edges)
   var turn = 0.0
   for k, edge in first {
@@ -87,14 +89,14 @@ fn mean_turn(found: Plan) -> F64 {
 test "a shape goes the short way round where a loop unwinds across the seam" {
   (from, to) = (points([(1, 0), (0, 1), (1, 1)]), points([(3, 0), (2, 0), (0, 3), (0, 1)]))
   options = Options { stretch_cost: 0.1, crease_cost: 57.0, turn_cost: 0.0, detail: 0 }
-  expect mean_turn(plan(from, to, [], options)).abs() <= pi
+  expect planned_turn(plan(from, to, [], options)).abs() <= pi
 }
 
 test "a shape goes the short way round where a repeated corner opens" {
   line = points([(0, 0), (0, 0), (-1, 0)])
   pins = [Pin { from: 1, to: 0 }, Pin { from: 0, to: 2 }]
   options = Options { stretch_cost: 0.0, crease_cost: 0.0, turn_cost: 0.0, detail: 0 }
-  expect mean_turn(plan(line, line[..1] + line, pins, options)).abs() <= pi
+  expect planned_turn(plan(line, line[..1] + line, pins, options)).abs() <= pi
 }
 
 test "on average, a sketch's edges are never planned to make more than half a turn" (
@@ -109,7 +111,7 @@ test "on average, a sketch's edges are never planned to make more than half a tu
   }
 
   found = plan(outline_of(from), outline_of(to), pins, options else Options {})
-  expect mean_turn(found).abs() <= pi + 1e-6
+  expect planned_turn(found).abs() <= pi + 1e-6
 }
 
 test "an outline that's carried round makes that turn, and its own the short way from there" {

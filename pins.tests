@@ -1,9 +1,10 @@
 import random
 import ./morph { Match, plan }
 import ./tests/helpers/measures { difference, distance }
-import ./tests/helpers/outlines { Sketch, arrow, outline_of, points, polygon, rectangle, star, turned }
-
-fn pins_of(pairs: [(Int, Int)]) -> List<Pin> { pairs.map(((from, to)) => Pin { from, to }) }
+import ./tests/helpers/outlines {
+  Sketch, arrow, outline_of, points, polygon, rectangle, star, turned,
+}
+import ./tests/helpers/pins { pins_of }
 
 test "a pin makes a square turn, where it would have stayed still" {
   found = plan(rectangle(2, 2), rectangle(2, 2), pins_of([(0, 1)]))

@@ -1,6 +1,8 @@
 import random
 import vectors { vec2 }
-import ./tests/helpers/outlines { Sketch, box, direction, outline_of, points, polygon, star, turned }
+import ./tests/helpers/outlines {
+  Sketch, box, direction, outline_of, points, polygon, star, turned,
+}
 
 fn gap(a: [Point], b: [Point], floor: F64 = 0.0) -> F64 {
   Sleeves.new(a).gap_to(Sleeves.new(b), floor)

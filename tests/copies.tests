@@ -4,10 +4,9 @@ import math { tau }
 import morph { Point, plan, plan_shapes }
 import random { Rng }
 import vectors { vec2 }
-import ./flaws { bending }
+import ./helpers/frames { bending, mean_turn }
 import ./helpers/outlines { box, far_off, points, polygon, relisted, rounded, star, traced, turned }
 import ./holding { expect_one_piece }
-import ./symmetry { mean_turn }
 import ./whole { Shape }
 
 test "an outlined card goes from landscape to portrait in one piece" {

@@ -3,9 +3,11 @@
 import morph { Match, Pin, Point, plan }
 import random
 import vectors { vec2 }
-import ./flaws { Damage, damaged, frames_of }
+import ./helpers/damage { Damage, damaged }
+import ./helpers/frames { frames_of }
 import ./helpers/measures { area }
 import ./helpers/outlines { blob, direction, relisted, turned }
+import ./helpers/pins { pins_of }
 
 fn hairline() -> List<Point> {
   [
@@ -20,8 +22,6 @@ fn hairline() -> List<Point> {
 }
 
 fn mirrored(corners: [Point]) -> List<Point> { corners.map(corner => vec2(corner.x, -corner.y)) }
-
-pub fn pins_of(pairs: [(Int, Int)]) -> List<Pin> { pairs.map(((from, to)) => Pin { from, to }) }
 
 test "good pins from a hairline to its mirror image are kept, and crossing ones are refused" {
   (from, to) = (hairline(), mirrored(hairline()))

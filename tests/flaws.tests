@@ -1,31 +1,15 @@
 // Checks that flaws too small to see don't spoil a morph, through the calls that a user has.
 import math { tau }
-import morph { Match, Pin, Plan, Point, plan }
+import morph { Match, Pin, Point, plan }
 import random { Rng }
 import vectors { vec2 }
-import ./helpers/measures { area, difference, distance, limit_of, perimeter, straying, wire_center }
-import ./helpers/outlines { Sketch, arrow, bar, direction, horseshoe, outline_of, points, polygon, relisted, square, star, traced, turned }
-import ./rules { expect_no_jump, expect_rules }
-
-pub fn frames_of(found: Plan) -> List<List<Point>> {
-  List.filled_by(21, k => found.at(F64(k) / 20.0))
-}
-
-// Returns the farthest that any vertex gets from where it began.
-pub fn travel(found: Plan) -> F64 {
-  start = found.at(0.0)
-  frames_of(found).map(frame => difference(frame, start)).max() else panic("there are frames")
-}
-
-// Returns the farthest that any vertex gets from where an even turn would put it.
-pub fn bending(found: Plan, angle: F64) -> F64 {
-  var farthest = 0.0
-  for k, frame in frames_of(found) {
-    rigid = turned(found.at(0.0), angle * F64(k) / 20.0)
-    farthest = max(farthest, difference(frame.map(p => p - frame[0]), rigid.map(p => p - rigid[0])))
-  }
-
-  farthest
+import ./helpers/checks { expect_no_jump, expect_rules }
+import ./helpers/damage { Damage, damaged, knotted, shake }
+import ./helpers/frames { bending, frames_of, travel }
+import ./helpers/measures { area, distance, limit_of, perimeter, straying, wire_center }
+import ./helpers/outlines {
+  Sketch, arrow, bar, direction, horseshoe, outline_of, points, polygon, relisted, square, star,
+  turned,
 }
 
 fn flawed_bar() -> List<Point> { bar() + [vec2(5.01, 10.99)] }
@@ -110,10 +94,6 @@ fn cracked_square() -> List<Point> {
 
 type IconNumber = Int where 0 <= it < 11
 
-// `knots` has up to 12 spots with a few corners each, and `scribble` has one spot with so many that
-// they're a good part of the perimeter. `jitter` shakes every corner of a close tracing.
-pub type Damage = none_at_all | missed_closing | knots | scribble | traced_knots | jitter
-
 data Specimen { icon: IconNumber, damage: Damage, seed: u64, is_backward: Bool }
 
 fn Specimen.clean(self) -> List<Point> { icons()[@icon] }
@@ -123,43 +103,6 @@ fn Specimen.flawed(self) -> List<Point> {
   clean = relisted(@clean(), rng.below(@clean().size))
   flawed = damaged(clean, @damage, edit rng)
   if @is_backward { flawed.reversed() } else { flawed }
-}
-
-pub fn damaged(clean: [Point], damage: Damage, edit rng: Rng) -> List<Point> {
-  match damage {
-    :none_at_all => clean
-    :missed_closing => clean + [clean[0] + shake(edit rng)]
-    :knots => knotted(clean, 1 + rng.below(12), 6, edit rng)
-    :scribble => knotted(clean, 1, 500, edit rng)
-    :traced_knots => knotted(traced(clean, 3000), 1 + rng.below(12), 6, edit rng)
-    :jitter => traced(clean, 300 + rng.below(9000)).map(corner => corner + shake(edit rng))
-  }
-}
-
-// Returns a step of up to 0.01 each way.
-fn shake(edit rng: Rng) -> Point { vec2(rng.float() - 0.5, rng.float() - 0.5) * 0.02 }
-
-// Puts knots in place of some corners, and on some edges. Each stays within a thousandth of the
-// perimeter of its spot.
-fn knotted(corners: [Point], count: Int, most_corners: Int, edit rng: Rng) -> List<Point> {
-  spots = List.filled_by(count, _ => rng.below(2 * corners.size))
-  reach = perimeter(corners) / 1000.0
-  var outline = List<Point>()
-  for k, corner in corners {
-    on_edge = corner.mix(corners[(k + 1) % corners.size], rng.float())
-    outline += if spots.has(2 * k) { knot(corner, reach, most_corners, edit rng) } else { [corner] }
-    if spots.has(2 * k + 1) { outline += knot(on_edge, reach, most_corners, edit rng) }
-  }
-
-  outline
-}
-
-fn knot(spot: Point, reach: F64, most_corners: Int, edit rng: Rng) -> List<Point> {
-  radius = reach * [1.0, 0.1, 1e-4][rng.below(3)]
-  List.filled_by(
-    1 + rng.below(most_corners),
-    _ => spot + direction(tau * rng.float()) * radius * rng.float().sqrt(),
-  )
 }
 
 test "an icon doesn't visibly change on the way to itself, whatever flaws it has at either end" (

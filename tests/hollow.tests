@@ -3,10 +3,10 @@ import morph { Options, Pin, Point, ShapePin, ShapePlan, plan, plan_shapes }
 import random { Rng }
 import ./helpers/measures { area, perimeter, reach_of, stroke }
 import ./helpers/outlines { box, direction, points, polygon, star, tenths, turned }
+import ./helpers/pins { pin }
 import ./holding { expect_one_piece }
 import ./room { checked_plan, expect_each_outline }
 import ./whole { Shape, hundredths }
-import ./whole_pins { pin }
 
 // Checks the stroke, and that the hole's perimeter changes at an even rate.
 fn checked_frames(from: Shape, to: Shape, least_stroke: F64, pins: [ShapePin] = []) -> List<Shape> {

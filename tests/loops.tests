@@ -2,13 +2,12 @@
 import morph { Pin, Plan, Point, plan }
 import random
 import vectors { vec2 }
-import ./direction { pins_of }
-import ./flaws { frames_of, travel }
+import ./helpers/checks { expect_no_jump, expect_rules }
+import ./helpers/frames { frames_of, travel }
 import ./helpers/measures { difference, distance, perimeter }
 import ./helpers/outlines { looped_bar, points, polygon, square, thin_u }
-import ./rules { expect_no_jump, expect_rules }
+import ./helpers/pins { flip, pins_of }
 import ./shriveling { IconNumber, icons }
-import ./swelling { flip }
 
 test "a looped bar has the same frames for every order of its pins" {
   pins = pins_of([(0, 0), (1, 1), (2, 2), (3, 3)])

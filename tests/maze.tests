@@ -4,10 +4,10 @@ import math { tau }
 import morph { Options, Point, plan, plan_shapes }
 import random { Rng }
 import vectors { vec2 }
-import ./direction as directions { pins_of }
-import ./flaws { frames_of }
+import ./helpers/frames { frames_of }
 import ./helpers/measures { area }
 import ./helpers/outlines { box, direction, points, relisted, turned }
+import ./helpers/pins { pins_of }
 
 // Returns the outline of a maze whose paths and gaps are one pixel wide. Each cell is joined to the
 // one on its left, or else to the one below. It runs counterclockwise from the origin.

@@ -4,12 +4,14 @@ import math { tau }
 import morph { Options, Pin, Plan, Point, plan, plan_shapes }
 import random { Rng }
 import vectors { vec2 }
-import ./flaws { Damage, bending, damaged, travel }
-import ./helpers/measures { difference, perimeter, reach_of }
-import ./helpers/outlines { Sketch, arrow, blob, box, direction, far_off, outline_of, points, polygon, relisted, star, turned }
+import ./helpers/checks { expect_no_jump, expect_rules }
+import ./helpers/damage { Damage, damaged }
+import ./helpers/frames { bending, mean_turn, travel }
+import ./helpers/measures { difference, less_mean, perimeter, reach_of }
+import ./helpers/outlines {
+  Sketch, arrow, blob, box, direction, far_off, outline_of, points, polygon, relisted, star, turned,
+}
 import ./holding { expect_one_piece }
-import ./rules { expect_no_jump, expect_rules }
-import ./symmetry { centered, mean_turn }
 import ./whole { Shape, hundredths }
 
 fn play() -> List<Point> { points([(-6, -8), (8, 0), (-6, 8)]) }
@@ -52,7 +54,7 @@ type Order = Int where 3 <= it <= 8
 // Returns whether `to` is within the README's limit on true copies, corner by corner, once `from`
 // is fitted to it by least squares.
 fn fits_closely(from: [Point], to: [Point]) -> Bool {
-  (own, theirs) = (centered(from), centered(to))
+  (own, theirs) = (less_mean(from), less_mean(to))
   var spin = vec2(0.0, 0.0)
   for k, corner in own { spin += vec2(corner.dot(theirs[k]), corner.cross(theirs[k])) }
   spread = own.sum(corner => corner.length_squared())

@@ -5,8 +5,8 @@ import vectors { vec2 }
 import ./boxes { centered_box, drawn_size, even_sizes, listed_anyhow }
 import ./helpers/measures { stroke }
 import ./helpers/outlines { arrow, box }
+import ./helpers/pins { pin }
 import ./whole { Shape, hundredths }
-import ./whole_pins { pin }
 
 fn outlined_box(size: Point, width: F64) -> Shape {
   [centered_box(size), centered_box(size - vec2(2.0, 2.0) * width)]

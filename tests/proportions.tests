@@ -4,9 +4,9 @@ import math { tau }
 import morph { Point, plan }
 import random { Rng }
 import vectors { vec2 }
+import ./helpers/frames { mean_turn }
 import ./helpers/measures { distance, wire_center }
 import ./helpers/outlines { arrow, blob, box, far_off, points, polygon, star, thin_u, turned }
-import ./symmetry { mean_turn }
 
 test "a square that gets wider and shorter is a box halfway" {
   (square, wide) = (box(4, 4, 20, 20), box(1, 7, 23, 17))

@@ -1,10 +1,11 @@
 // Changes the course of a single outline's morph, through the calls that a user has.
 import math { pi }
-import morph { Fraction, Options, Pin, Plan, Point, plan }
+import morph { Fraction, Options, Pin, Plan, plan }
 import vectors { vec2 }
-import ./helpers/measures { difference, is_like, perimeter, plumpness, wire_center }
+import ./helpers/checks { expect_no_jump, expect_rules }
+import ./helpers/measures { difference, is_like, less_wire_center, perimeter, plumpness }
 import ./helpers/outlines { Sketch, arrow, box, outline_of, points, star, thin_u, turned }
-import ./rules { expect_no_jump, expect_rules, good_pins }
+import ./helpers/pins { good_pins }
 
 test "a sliding box heads for a new place, and the old plan is as it was" {
   first = plan(box(0, 0, 4, 4), box(20, 0, 24, 4))
@@ -26,10 +27,11 @@ test "a turning arrow turns back without bending" {
   level = points([(-9, -2), (2, -2), (2, -6), (9, 0), (2, 6), (2, 2), (-9, 2)])
   back = plan(level, level.map(p => vec2(-p.y, p.x))).redirected(0.5, level)
   fraction = F64(each(0..=4)) / 4.0
-  expect is_like(centered(back.at(fraction)), turned(centered(level), (1.0 - fraction) * pi / 4.0))
+  expect is_like(
+    less_wire_center(back.at(fraction)),
+    turned(less_wire_center(level), (1.0 - fraction) * pi / 4.0),
+  )
 }
-
-fn centered(corners: [Point]) -> List<Point> { corners.map(p => p - wire_center(corners)) }
 
 test "pins and refusals go by the frame's vertices" {
   (first, target) = (plan(box(0, 0, 4, 4), box(20, 0, 24, 4)), box(10, 20, 14, 24))

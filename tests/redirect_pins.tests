@@ -4,8 +4,8 @@ import morph { Match, ShapePin, ShapePlan, Side, plan_shapes }
 import random
 import ./helpers/measures { area, is_like }
 import ./helpers/outlines { box }
+import ./helpers/pins { pin }
 import ./room { drawn_shape }
-import ./whole_pins { pin }
 import ./whole_redirect { checked_redirect, washer }
 
 // Pins each of a frame's vertices to the corner that it has at one end, if it has one.

@@ -4,10 +4,11 @@ import morph { plan_shapes }
 import random
 import ./helpers/measures { depth_in, perimeter }
 import ./helpers/outlines { box, points, turned }
+import ./helpers/pins { pin }
 import ./holding { expect_one_piece, ornament }
 import ./room { drawn_shape, expect_each_outline, expect_inside_and_apart, six, zero }
 import ./whole { Shape, hundredths }
-import ./whole_pins { eight, pin, relisted_eight }
+import ./whole_pins { eight, relisted_eight }
 import ./whole_redirect { checked_redirect }
 
 test "holes that are squeezing past each other stay apart" {

@@ -2,13 +2,16 @@
 import morph { Point, ShapePin, ShapePlan, plan, plan_shapes }
 import random { Rng }
 import vectors { vec2 }
-import ./flaws { Damage, damaged }
-import ./helpers/measures { area, depth_in, depths_in, difference, first_crossing, perimeter, wire_center }
+import ./helpers/checks { expect_no_jump_in, expect_one_lap }
+import ./helpers/damage { Damage, damaged }
+import ./helpers/measures {
+  area, depth_in, depths_in, difference, first_crossing, perimeter, wire_center,
+}
 import ./helpers/outlines { blob, box, points, polygon, star, turned }
+import ./helpers/pins { pin }
 import ./holding { drilled_bar, drilled_horseshoe }
-import ./rules { expect_no_jump_in, expect_one_lap }
 import ./whole { Shape, hundredths }
-import ./whole_pins { eight, pin, relisted_eight }
+import ./whole_pins { eight, relisted_eight }
 
 const rounding = 1e-7
 

@@ -1,96 +1,13 @@
 // Tries the rules in NOTES.md on all sorts of outlines, through the calls that a user has.
 import math { pi, tau }
-import morph { Options, Pin, Place, Plan, Point, plan }
-import ./helpers/measures { area, difference, distance, perimeter, plumpness, reach_of, wire_center }
-import ./helpers/outlines { Sketch, arrow, horseshoe, outline_of, polygon, rectangle, relisted, star, turned }
-
-// Checks one side of a plan against the frame at that end.
-pub fn expect_one_lap(corners: [Point], places: [Place], frame: [Point], is_reversed: Bool) {
-  step = if is_reversed { corners.size - 1 } else { 1 }
-  expect places.count(place => place is :corner(_)) == corners.size
-  for k, place in places {
-    (last_corner, along) = progress(place)
-    match places[(k + 1) % places.size] {
-      :corner(next) => expect next == (last_corner + step) % corners.size
-      :between(before, after, next_along) => {
-        expect before == last_corner and after == (before + step) % corners.size
-        expect along <= next_along <= 1.0
-      }
-    }
-
-    match place {
-      :corner(index) => expect frame[k] == corners[index]
-      :between(before, after, _) => expect_on_edge(frame[k], corners[before], corners[after], along)
-    }
-  }
+import morph { Options, Pin, Plan, Point, plan }
+import ./helpers/checks { expect_no_jump, expect_rules }
+import ./helpers/frames { follow_edges }
+import ./helpers/measures { difference, distance, perimeter, plumpness, wire_center }
+import ./helpers/outlines {
+  Sketch, arrow, horseshoe, outline_of, polygon, rectangle, relisted, star, turned,
 }
-
-fn expect_on_edge(vertex: Point, start: Point, end: Point, along: F64) {
-  length = distance(start, end)
-  rounding = 1e-14 * (length + distance(start, Point.zero())) + 1e-320
-  expect distance(start, vertex).is_near(along * length, rounding)
-  expect distance(vertex, end).is_near((1.0 - along) * length, rounding)
-}
-
-fn progress(place: Place) -> (Int, F64) {
-  match place {
-    :corner(index) => (index, 0.0)
-    :between(before, _, along) => (before, along)
-  }
-}
-
-// How far a frame reaches beyond 1.1 times the farther-reaching end, and how much more area it has
-// than the smaller end. The unit is the ends' perimeters together, so that nothing overflows.
-data Excess { reach: F64, area: F64 }
-
-fn excess_of(frame: [Point], start: [Point], finish: [Point]) -> Excess {
-  unit = perimeter(start) + perimeter(finish)
-  (own, first, last) = (in_units(frame, unit), in_units(start, unit), in_units(finish, unit))
-
-  // Ends with no area on balance don't show which side is the inside.
-  both = area(first) + area(last)
-  sign = if (if both.abs() > 1e-9 { both } else { area(own) }) < 0.0 { -1.0 } else { 1.0 }
-  Excess {
-    reach: reach_of(own) - 1.1 * max(reach_of(first), reach_of(last)),
-    area: sign * area(own) - min(sign * area(first), sign * area(last)),
-  }
-}
-
-fn in_units(corners: [Point], unit: F64) -> List<Point> {
-  corners.map(corner => (corner - corners[0]) / unit)
-}
-
-pub fn expect_rules(from: [Point], to: [Point], found: Plan) {
-  (start, finish) = (found.at(0.0), found.at(1.0))
-  expect_one_lap(from, found.matches.map(each => each.from), start, false)
-  expect_one_lap(to, found.matches.map(each => each.to), finish, found.is_reversed)
-  expect found.size() <= from.size + to.size
-
-  // Rounding grows with the size of the shapes, and with their distance from the origin.
-  size = perimeter(from) + perimeter(to)
-  rounding =
-    1e-12 * (size + distance(from[0], Point.zero()) + distance(to[0], Point.zero())) + 1e-320
-  for fraction in [0.0, 0.1, 0.5, 0.9, 1.0] {
-    frame = found.at(fraction)
-    expect frame.size == found.size()
-    blended = (1.0 - fraction) * perimeter(from) + fraction * perimeter(to)
-    expect perimeter(frame) <= blended + rounding
-    if size == 0.0 { continue }
-
-    (excess, slack) = (excess_of(frame, start, finish), 1e-9 + rounding / size)
-    expect excess.reach <= slack or excess.area <= slack
-
-    // A frame is only made smaller to keep it from swelling, and no further than that takes.
-    if perimeter(frame) < blended - rounding {
-      expect excess.reach >= -slack and excess.area >= -slack
-    }
-  }
-
-  // The exact frames at the ends are where the blended ones lead.
-  travel = size + distance(from[0], to[0])
-  expect difference(found.at(1e-9), start) <= 1e-6 * travel + rounding
-  expect difference(found.at(1.0 - 1e-9), finish) <= 1e-6 * travel + rounding
-}
+import ./helpers/pins { good_pins }
 
 // Checks how the shape moves as a whole. Flaws may shift its center, so it mustn't have any.
 fn expect_even_motion(from: [Point], to: [Point], found: Plan) {
@@ -104,56 +21,22 @@ fn expect_even_motion(from: [Point], to: [Point], found: Plan) {
   expect_no_jump(found)
 }
 
-// Follows each edge from frame to frame. The shape's turn is the mean of theirs, by length.
+// The shape's turn is the mean of its edges' turns, by length.
 fn expect_short_turn(found: Plan) {
-  frames = List.filled_by(101, step => found.at(F64(step) / 100.0))
-  (first, last) = (perimeter(frames[0]), perimeter(frames[100]))
-  var turn = 0.0, doubt = 0.0
-  for k in 0..found.size() {
-    sides = frames.map(frame => frame[(k + 1) % frame.size] - frame[k])
-    (start, finish) = (sides[0].length(), sides[100].length())
-    weight = (share(start, first) + share(finish, last)) / 2.0
-    seen = sides.filter(side => side.length() > 1e-9)
-    for j in 1..seen.size {
-      turn += weight * seen[j - 1].cross(seen[j]).atan2(seen[j - 1].dot(seen[j]))
-    }
+  edges = follow_edges(found, 100)
+  turn = edges.sum(edge => edge.weight * edge.turn())
 
-    // Closing a tangle can shrink an edge until its ends pass each other, which looks like a turn.
-    // morph.tests checks the turn that's planned for those edges too.
-    blended = List.filled_by(101, step => start + (finish - start) * F64(step) / 100.0)
-    if any step in 1..100 { sides[step].length() < blended[step] / 2.0 } { doubt += weight * tau }
+  // Closing a tangle can shrink an edge until its ends pass each other, which looks like a turn.
+  // morph.tests checks the turn that's planned for those edges too.
+  var doubt = 0.0
+  for edge in edges {
+    lengths = edge.sides.map(side => side.length())
+    blended =
+      List.filled_by(101, step => lengths[0] + (lengths[100] - lengths[0]) * F64(step) / 100.0)
+    if any step in 1..100 { lengths[step] < blended[step] / 2.0 } { doubt += edge.weight * tau }
   }
 
   expect turn.abs() <= pi + doubt + 1e-6
-}
-
-fn share(part: F64, whole: F64) -> F64 {
-  if whole > 0.0 { part / whole } else { 0.0 }
-}
-
-pub fn expect_no_jump(found: Plan) {
-  size = perimeter(found.at(0.0)) + perimeter(found.at(1.0))
-  expect_no_jump_in(size, fraction => found.at(fraction))
-}
-
-// Closes in on the fastest moment of each tenth of the morph, where a jump would be.
-pub fn expect_no_jump_in(size: F64, frame_at: fn(F64) -> List<Point>) {
-  for tenth in 0..10 {
-    var early = F64(tenth) / 10.0, late = F64(tenth + 1) / 10.0
-    var before = frame_at(early), after = frame_at(late)
-    stride = difference(before, after)
-    for _ in 0..24 {
-      middle = (early + late) / 2.0
-      frame = frame_at(middle)
-      if difference(before, frame) > difference(frame, after) {
-        (late, after) = (middle, frame)
-      } else {
-        (early, before) = (middle, frame)
-      }
-    }
-
-    expect difference(before, after) <= 1e-5 * (size + stride)
-  }
 }
 
 test "the rules hold for any two sketches" (from_sketch: Sketch, to_sketch: Sketch) {
@@ -185,12 +68,6 @@ test "a figure of eight that's pinned to its other lobe doesn't collapse or jump
 
   expect_rules(eight, eight, found)
   expect difference(found.at(0.499), found.at(0.501)) < 0.05
-}
-
-// Two pins can't cross, so they're good unless they share a corner.
-pub fn good_pins(drawn: [(u8, u8); 2], from: [Point], to: [Point]) -> List<Pin> {
-  pins = drawn.map(((a, b)) => Pin { from: Int(a) % from.size, to: Int(b) % to.size })
-  if pins[0].from == pins[1].from or pins[0].to == pins[1].to { pins[..1] } else { pins }
 }
 
 test "a bow tie moves evenly into a line, though one edge's ends pass each other" {

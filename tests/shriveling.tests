@@ -1,9 +1,13 @@
 // Checks that shapes keep their area on the way, through the calls that a user has.
 import morph { Options, Pin, Plan, Point, plan }
-import ./flaws { frames_of }
+import ./helpers/checks { expect_no_jump, expect_rules }
+import ./helpers/frames { frames_of }
 import ./helpers/measures { area, difference, perimeter, plumpness }
-import ./helpers/outlines { Sketch, arrow, blob, box, direction, horseshoe, looped_bar, outline_of, points, polygon, rectangle, relisted, star, turned }
-import ./rules { expect_no_jump, expect_rules, good_pins }
+import ./helpers/outlines {
+  Sketch, arrow, blob, box, direction, horseshoe, looped_bar, outline_of, points, polygon,
+  rectangle, relisted, star, turned,
+}
+import ./helpers/pins { good_pins }
 
 // Each pair of digits is a corner's x and y.
 fn drawing(corners: Str) -> List<Point> {

@@ -1,13 +1,14 @@
 // Checks that shapes stay in their box on the way, through the calls that a user has.
 import math { tau }
-import morph { Plan, Point, plan }
+import morph { Point, plan }
 import random
 import vectors { vec2 }
-import ./direction { pins_of }
-import ./flaws { Damage, damaged, frames_of }
+import ./helpers/checks { expect_no_jump, expect_rules }
+import ./helpers/damage { Damage, damaged }
+import ./helpers/frames { frames_of }
 import ./helpers/measures { area, distance, perimeter, reach_of }
 import ./helpers/outlines { points, polygon, star, thin_u, turned }
-import ./rules { expect_no_jump, expect_rules }
+import ./helpers/pins { flip, pins_of }
 
 // Gives a shape of radius 1 a radius of 10 round (12, 12), with its first corner at (12, 2).
 fn as_icon(corners: [Point]) -> List<Point> {
@@ -27,13 +28,6 @@ test "a badge stays in its box on the way to a circle, and back" {
       expect area(frame) >= area(badge) - 1e-9
     }
   }
-}
-
-// Bends the arms of the thin U, which may have more corners after its own, until they point the
-// other way.
-pub fn flip(letter: [Point]) -> Plan {
-  flipped = thin_u().map(corner => vec2(corner.x, 24.0 - corner.y))
-  plan(letter, flipped, pins_of([(0, 1), (1, 0), (4, 5), (5, 4)]))
 }
 
 test "a thin U still straightens into a long bar" {

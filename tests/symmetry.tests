@@ -1,39 +1,20 @@
 // Checks that a shape that looks symmetrical doesn't spin, through the calls that a user has.
 import math { tau }
-import morph { Match, Options, Pin, Plan, Point, plan }
+import morph { Match, Options, Pin, Point, plan }
 import random { Rng }
 import vectors { vec2 }
-import ./flaws { Damage, bending, damaged, frames_of, travel }
+import ./helpers/damage { Damage, damaged }
+import ./helpers/frames { bending, mean_turn, spin, travel }
 import ./helpers/measures { area, perimeter }
-import ./helpers/outlines { direction, points, polygon, rectangle, relisted, rounded, star, tenths, turned }
+import ./helpers/outlines {
+  direction, points, polygon, rectangle, relisted, rounded, star, tenths, turned,
+}
 
 fn outline(pairs: [(F64, F64)]) -> List<Point> { pairs.map(((x, y)) => vec2(x, y)) }
 
 fn small_triangle() -> List<Point> { outline([(12.0, 4.0), (18.93, 16.0), (5.07, 16.0)]) }
 
 fn large_triangle() -> List<Point> { outline([(12.0, 2.0), (20.66, 17.0), (3.34, 17.0)]) }
-
-// Returns the angle that the shape turns through as a whole, added up from frame to frame.
-pub fn spin(found: Plan) -> F64 {
-  frames = frames_of(found).map(frame => centered(frame))
-  var angle = 0.0
-  for k in 1..frames.size {
-    var across = 0.0, along = 0.0
-    for j, vertex in frames[k - 1] {
-      across += vertex.cross(frames[k][j])
-      along += vertex.dot(frames[k][j])
-    }
-
-    angle += across.atan2(along)
-  }
-
-  angle
-}
-
-pub fn centered(corners: [Point]) -> List<Point> {
-  mean = vec2(corners.sum(corner => corner.x), corners.sum(corner => corner.y)) / F64(corners.size)
-  corners.map(corner => corner - mean)
-}
 
 test "a rounded triangle only grows or shrinks, however it's listed" {
   (small, upright) = each(
@@ -273,23 +254,6 @@ test "a circle or an oval doesn't spin, wherever its corners lie on it" (
 
   // A corner may slide as far as its neighbor, and each fit may be out by a few degrees more.
   expect spin(found).abs() <= tau / F64(min(from_count, to_count)) + F64(10.0).to_radians()
-}
-
-// Returns the shape's turn in degrees, which is the mean of its edges' turns, by length.
-pub fn mean_turn(found: Plan) -> F64 {
-  frames = frames_of(found)
-  (first, last) = (perimeter(frames[0]), perimeter(frames[20]))
-  var turn = 0.0
-  for k in 0..found.size() {
-    sides = frames.map(frame => frame[(k + 1) % frame.size] - frame[k])
-    weight = (sides[0].length() / first + sides[20].length() / last) / 2.0
-    seen = sides.filter(side => side.length() > 1e-9)
-    for j in 1..seen.size {
-      turn += weight * seen[j - 1].cross(seen[j]).atan2(seen[j - 1].dot(seen[j]))
-    }
-  }
-
-  turn.to_degrees()
 }
 
 fn expect_turn_within(degrees: F64, a: [Point], b: [Point]) {

@@ -2,11 +2,8 @@
 import morph { Match, ShapePin, ShapeProblem, plan_shapes }
 import ./helpers/measures { area, is_all_at }
 import ./helpers/outlines { box }
+import ./helpers/pins { pin }
 import ./whole { Shape, cross_icon, hundredths }
-
-pub fn pin(from_outline: Int, from_corner: Int, to_outline: Int, to_corner: Int) -> ShapePin {
-  ShapePin { from_outline, from_corner, to_outline, to_corner }
-}
 
 pub fn eight() -> Shape { [box(5, 0, 19, 24), box(8, 3, 16, 10), box(8, 14, 16, 21)] }
 

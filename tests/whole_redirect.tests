@@ -3,9 +3,10 @@ import morph { Fraction, Match, Options, ShapePin, ShapePlan, ShapeProblem, plan
 import vectors { vec2 }
 import ./helpers/measures { is_all_at, is_like }
 import ./helpers/outlines { Sketch, box }
+import ./helpers/pins { pin }
 import ./room { expect_each_outline, expect_shape_rules, six, zero }
 import ./whole { Shape, cross_icon, hundredths }
-import ./whole_pins { eight, pin }
+import ./whole_pins { eight }
 import ./whole_rules { scaled, tangle_of }
 
 pub fn checked_redirect(

@@ -4,9 +4,10 @@ import random { Rng }
 import vectors { vec2 }
 import ./helpers/measures { difference, wire_center }
 import ./helpers/outlines { Sketch, box, outline_of }
+import ./helpers/pins { pin }
 import ./room { checked_plan, drawn_shape, expect_each_outline, six, zero }
 import ./whole { Shape }
-import ./whole_pins { eight, pin }
+import ./whole_pins { eight }
 
 // The first sketch is large enough that it often holds the second, and may be in a box itself.
 // The second is clear of every line through two points of the grid.

@@ -29,6 +29,17 @@ pub fn wire_center(corners: [Point]) -> Point {
   moment / perimeter(corners)
 }
 
+// Moves an outline so that its center as a loop of wire is on the origin.
+pub fn less_wire_center(corners: [Point]) -> List<Point> {
+  corners.map(p => p - wire_center(corners))
+}
+
+// Moves an outline so that the mean of its corners is on the origin.
+pub fn less_mean(corners: [Point]) -> List<Point> {
+  mean = vec2(corners.sum(corner => corner.x), corners.sum(corner => corner.y)) / F64(corners.size)
+  corners.map(corner => corner - mean)
+}
+
 pub fn reach_of(corners: [Point]) -> F64 {
   center = wire_center(corners)
   corners.map(corner => distance(corner, center)).max() else panic("there's a corner")
