@@ -38,9 +38,9 @@ fn scribble() -> List<Point> {
   List.filled_by(count, _ => Point { x: rng.float(), y: rng.float() })
 }
 
-type Shape = comb | upright_comb | sunburst | spiral | scribble | coil | shuttle | dot
+type AwkwardOutline = comb | upright_comb | sunburst | spiral | scribble | coil | shuttle | dot
 
-fn Shape.corners(self) -> List<Point> {
+fn AwkwardOutline.corners(self) -> List<Point> {
   match self {
     :comb => comb()
     :upright_comb => comb().map(corner => Point { x: corner.y, y: corner.x })
@@ -62,7 +62,7 @@ fn time_to_mirror(corners: [Point]) -> Duration {
 
 fn main() -> u8 {
   usual = time_to_mirror(circle())
-  for shape in Shape.all {
+  for shape in AwkwardOutline.all {
     took = time_to_mirror(shape.corners())
     Console.print("{shape.name}: {took}, where a circle takes {usual}")
     if took > usual * most_slowdown {

@@ -6,7 +6,7 @@ import vectors { vec2 }
 
 type Shape = List<List<Point>>
 
-fn square(center: Point, half: F64) -> List<Point> {
+fn square_around(center: Point, half: F64) -> List<Point> {
   [vec2(-half, -half), vec2(half, -half), vec2(half, half), vec2(-half, half)].map(p => center + p)
 }
 
@@ -40,14 +40,14 @@ fn is_quick(name: Str, from: Shape, to: Shape, most_slowdown: Int) -> Bool {
 
 fn targets() -> Bool {
   centers = List.filled_by(100, k => vec2(F64(30 * k + 12), 12.0))
-  from = [12.0, 8.0, 4.0].flat_map(half => centers.map(center => square(center, half)))
+  from = [12.0, 8.0, 4.0].flat_map(half => centers.map(center => square_around(center, half)))
   to = [12.0, 8.0].flat_map(radius => centers.map(center => round(48, center, _ => radius)))
   is_quick("100 targets", from, to, 5)
 }
 
 fn sieve() -> Bool {
   centers = List.filled_by(400, k => vec2(F64(k % 20) - 9.5, F64(k / 20) - 9.5))
-  from = [square(Point.zero(), 10.0)] + centers.map(center => square(center, 0.45))
+  from = [square_around(Point.zero(), 10.0)] + centers.map(center => square_around(center, 0.45))
   to = [round(48, Point.zero(), _ => 14.0)] + centers.map(center => round(12, center, _ => 0.49))
   is_quick("400 holes", from, to, 5)
 }

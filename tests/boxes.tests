@@ -1,19 +1,10 @@
 // Checks that a box stays a rectangle on the way to another, through the calls that a user has.
 import morph { Options, Plan, Point, plan }
-import random { Rng }
+import random
 import vectors { vec2 }
+import ./helpers/boxes { centered_box, drawn_size, even_sizes, listed_anyhow }
 import ./helpers/measures { area }
-import ./helpers/outlines { box, points, relisted }
-
-pub fn centered_box(size: Point) -> List<Point> {
-  points([(-1, -1), (1, -1), (1, 1), (-1, 1)]).map(corner => corner.times(size / 2.0))
-}
-
-// Returns every size whose width and height are even numbers from `least` to 24.
-pub fn even_sizes(least: Int) -> List<Point> {
-  lengths = List.filled_by((24 - least) / 2 + 1, k => F64(least + 2 * k))
-  lengths.flat_map(width => lengths.map(height => vec2(width, height)))
-}
+import ./helpers/outlines { box, points }
 
 fn extent(frame: [Point], way: Point) -> F64 {
   places = frame.map(vertex => vertex.dot(way)).sorted()
@@ -47,33 +38,6 @@ test "a thin bar or a hairline stays a rectangle on the way to a square, and bac
   (bar, square) = (centered_box(vec2(24.0, each(0.5, 0.05))), centered_box(vec2(20.0, 20.0)))
   expect_rectangles(plan(bar, square))
   expect_rectangles(plan(square, bar))
-}
-
-// Boxes that are about square often lie almost on each other. The others go down to hairlines.
-pub fn drawn_size(is_about_square: Bool, edit rng: Rng) -> Point {
-  shares = vec2(rng.float(), rng.float())
-  if is_about_square {
-    shares * 10.0 + 14.0
-  } else {
-    shares.map(share => F64(1e4).pow(share) / 10.0)
-  }
-}
-
-// Lists an outline from any corner and either way round, with some corners repeated and some added
-// along its edges.
-pub fn listed_anyhow(corners: [Point], edit rng: Rng) -> List<Point> {
-  var listed = List<Point>()
-  for k, corner in corners {
-    listed.push(corner)
-    if rng.below(3) == 0 {
-      listed.push(
-        corner.mix(corners[(k + 1) % corners.size], [0.0, 0.002, 0.1, 0.5, 0.95][rng.below(5)])
-      )
-    }
-  }
-
-  if rng.below(2) == 0 { listed.reverse() }
-  relisted(listed, rng.below(listed.size))
 }
 
 test "any box stays a rectangle on the way to any other, and after a change of course" (

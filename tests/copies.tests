@@ -6,8 +6,8 @@ import random { Rng }
 import vectors { vec2 }
 import ./helpers/frames { bending, mean_turn }
 import ./helpers/outlines { box, far_off, points, polygon, relisted, rounded, star, traced, turned }
-import ./holding { expect_one_piece }
-import ./whole { Shape }
+import ./helpers/shapes { Shape }
+import ./helpers/whole_checks { expect_one_piece }
 
 test "an outlined card goes from landscape to portrait in one piece" {
   (from, to) = (box(2, 5, 22, 19), box(5, 2, 19, 22))
@@ -43,10 +43,10 @@ test "a dial or an oval still turns on the spot when it's rounded to two decimal
 }
 
 // Each of these is some 20 wide, and lies almost on itself after some turns about the origin.
-type Kind = dial | oval | tag | traced_tag | card | dented | long_tip | regular
+type RoundishIcon = dial | oval | tag | traced_tag | card | dented | long_tip | regular
 
 // Returns an outline, and one of those turns.
-fn Kind.drawn(self, edit rng: Rng) -> (List<Point>, F64) {
+fn RoundishIcon.drawn(self, edit rng: Rng) -> (List<Point>, F64) {
   (many, few) = (24 + rng.below(60), 3 + rng.below(6))
   (corners, order): (List<Point>, Int) = match self {
     :dial => (dial(many), 360)
@@ -63,7 +63,7 @@ fn Kind.drawn(self, edit rng: Rng) -> (List<Point>, F64) {
 }
 
 test "a copy makes the same turn wherever it lies, and takes its holes along" (
-  kind: Kind,
+  kind: RoundishIcon,
   is_rounded: Bool,
   is_backward: Bool,
   seed: u64,

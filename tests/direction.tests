@@ -9,7 +9,7 @@ import ./helpers/measures { area }
 import ./helpers/outlines { blob, direction, relisted, turned }
 import ./helpers/pins { pins_of }
 
-fn hairline() -> List<Point> {
+fn spiked_hairline() -> List<Point> {
   [
     (0.0, 0.0),
     (100.0, 0.0),
@@ -24,14 +24,14 @@ fn hairline() -> List<Point> {
 fn mirrored(corners: [Point]) -> List<Point> { corners.map(corner => vec2(corner.x, -corner.y)) }
 
 test "good pins from a hairline to its mirror image are kept, and crossing ones are refused" {
-  (from, to) = (hairline(), mirrored(hairline()))
+  (from, to) = (spiked_hairline(), mirrored(spiked_hairline()))
   expect plan(from, to, pins_of([(0, 1), (1, 0), (4, 4)])) succeeds
   expect plan(from, to, pins_of([(0, 0), (1, 1), (4, 4)])) fails :pins_cross(_, _, _)
 }
 
 test "a hairline doesn't turn inside out on the way to its mirror image" {
-  for frame in frames_of(plan(hairline(), mirrored(hairline()))) {
-    expect area(frame) >= 0.8 * area(hairline())
+  for frame in frames_of(plan(spiked_hairline(), mirrored(spiked_hairline()))) {
+    expect area(frame) >= 0.8 * area(spiked_hairline())
   }
 }
 
@@ -42,8 +42,8 @@ test "flaws don't make a hairline pass for its mirror image" (
 ) {
   set_time_limit(120s)
   var rng = random.new(seed)
-  from = damaged(hairline(), from_damage, edit rng)
-  expect plan(from, damaged(mirrored(hairline()), to_damage, edit rng)).is_reversed
+  from = damaged(spiked_hairline(), from_damage, edit rng)
+  expect plan(from, damaged(mirrored(spiked_hairline()), to_damage, edit rng)).is_reversed
 }
 
 type Level = Int where 0 <= it <= 9
@@ -51,11 +51,11 @@ type Bend = Int where 1 <= it <= 9
 
 // None of these crosses or touches itself, and most are so thin that slips could account for their
 // area. A strip has spikes at some of its nine posts, and is bent by up to 4.5 radians.
-type Shape = squashed(Level, u64) | strip(Strip)
+type ThinOutline = squashed(Level, u64) | strip(Strip)
 
 data Strip { thinness: Level, bend: Bend?, spikes: [(Level, Level); 3] }
 
-fn Shape.corners(self) -> List<Point> {
+fn ThinOutline.corners(self) -> List<Point> {
   match self {
     :squashed(level, seed) =>
       blob(3 + Size(seed % 12), seed).map(p => p.times(vec2(100.0, 100.0 * F64(0.4).powi(level))))
@@ -78,7 +78,7 @@ fn Strip.corners(self) -> List<Point> {
 
 data Listing { is_mirrored: Bool, is_backward: Bool, angle: u8, first: u8 }
 
-fn Listing.of(self, shape: Shape) -> List<Point> {
+fn Listing.of(self, shape: ThinOutline) -> List<Point> {
   upright = if @is_mirrored { mirrored(shape.corners()) } else { shape.corners() }
   corners = relisted(turned(upright, F64(@angle)), Int(@first) % upright.size)
   if @is_backward { corners.reversed() } else { corners }
@@ -119,8 +119,8 @@ fn expect_as_drawn(from: [Point], start: Listing, to: [Point], finish: Listing, 
 }
 
 test "outlines that don't touch themselves are matched and pinned as drawn, however thin" (
-  shape: Shape,
-  other: Shape,
+  shape: ThinOutline,
+  other: ThinOutline,
   start: Listing,
   finish: Listing,
   seed: u64,

@@ -66,7 +66,7 @@ test "a finely sampled ellipse is still a curve, and turns without bending" {
 }
 
 // Each of these is about 20 units across, and runs counterclockwise.
-fn icons() -> List<List<Point>> {
+fn clean_icons() -> List<List<Point>> {
   small = [star(5), star(3), polygon(3), polygon(24), horseshoe(4.6), heart(), crescent()]
   [bar(), square(), arrow().map(p => p * 2.0)]
     + small.map(icon => icon.map(p => p * 10.0))
@@ -92,11 +92,11 @@ fn cracked_square() -> List<Point> {
   points([(4, 4), (12, 4), (12, 9), (12, 4), (20, 4), (20, 9), (24, 9), (20, 9), (20, 20), (4, 20)])
 }
 
-type IconNumber = Int where 0 <= it < 11
+type CleanIconNumber = Int where 0 <= it < 11
 
-data Specimen { icon: IconNumber, damage: Damage, seed: u64, is_backward: Bool }
+data Specimen { icon: CleanIconNumber, damage: Damage, seed: u64, is_backward: Bool }
 
-fn Specimen.clean(self) -> List<Point> { icons()[@icon] }
+fn Specimen.clean(self) -> List<Point> { clean_icons()[@icon] }
 
 fn Specimen.flawed(self) -> List<Point> {
   var rng = random.new(@seed)
@@ -167,7 +167,7 @@ test "flaws turn with their shape" {
 }
 
 test "a flaw that crosses the two sides of a cusp or a crack doesn't add a loop" {
-  (clean, index, shift) = each((icons()[8], 1, 0.03), (cracked_square(), 3, -0.01))
+  (clean, index, shift) = each((clean_icons()[8], 1, 0.03), (cracked_square(), 3, -0.01))
   var flawed = copy clean
   flawed[index].x += shift
   expect straying(plan(flawed, clean).at(0.5), clean) <= 0.1
@@ -229,13 +229,13 @@ test "a flawed line's center keeps to its even path on the way to a sunburst" {
   expect drift(line, sunburst) <= max(limit_of(line), limit_of(sunburst))
 }
 
-type Shape = icon(IconNumber) | line | sunburst(u8)
+type CleanOutline = icon(CleanIconNumber) | line | sunburst(u8)
 
 // Returns the shape at a perimeter of 60, with flaws that add under a thousandth to that. Some
 // corners get a spare one just before them, and the closing corner misses.
-fn slightly_flawed(shape: Shape, edit rng: Rng) -> List<Point> {
+fn slightly_flawed(shape: CleanOutline, edit rng: Rng) -> List<Point> {
   drawn = match shape {
-    :icon(number) => icons()[number]
+    :icon(number) => clean_icons()[number]
     :line => points([(0, 0), (1, 0)])
     :sunburst(tips) => star(50 + Size(tips))
   }
@@ -253,8 +253,8 @@ fn slightly_flawed(shape: Shape, edit rng: Rng) -> List<Point> {
 }
 
 test "slight flaws keep any frame's center within the flaw limit of its even path" (
-  from_shape: Shape,
-  to_shape: Shape,
+  from_shape: CleanOutline,
+  to_shape: CleanOutline,
   angle: u8,
   seed: u64,
 ) {

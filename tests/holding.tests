@@ -1,43 +1,20 @@
 // Checks that held outlines go along with their holders, through the calls that a user has.
-import morph { ShapePlan, plan_shapes }
+import morph { plan_shapes }
 import vectors { vec2 }
-import ./helpers/measures { area, difference, distance, wire_center }
-import ./helpers/outlines { box, direction, horseshoe, points, polygon, star, turned }
-import ./whole { Shape, hundredths }
-import ./whole_pins { eight, relisted_eight }
+import ./helpers/frames { hundredths }
+import ./helpers/measures { area, difference, wire_center }
+import ./helpers/outlines { box, points, turned }
+import ./helpers/shapes { Shape, drilled_bar, drilled_horseshoe, eight, ornament, relisted_eight }
+import ./helpers/whole_checks { expect_one_piece }
 
-pub fn letter_b() -> Shape {
+fn letter_b() -> Shape {
   [points([(6, 0), (10, 0), (10, 12), (18, 12), (18, 24), (6, 24)]), box(9, 15, 15, 21)]
-}
-
-// Checks that all the distances between vertices grow alike, until they're `growth` times as long.
-pub fn expect_one_piece(found: ShapePlan, growth: F64) {
-  start = found.at(0.0).flat_map(vertices => vertices)
-  for step, shape in hundredths(found) {
-    (now, scale) = (shape.flat_map(vertices => vertices), 1.0 + (growth - 1.0) * F64(step) / 100.0)
-    for j in 0..shape[0].size {
-      for k in 0..now.size {
-        expect distance(now[j], now[k]).is_near(scale * distance(start[j], start[k]), 1e-9)
-      }
-    }
-  }
 }
 
 test "a b turns into a q in one piece" {
   found = plan_shapes(letter_b(), letter_b().map(corners => corners.map(p => vec2(24.0, 24.0) - p)))
   expect_one_piece(found, 1.0)
   expect hundredths(found).all(shape => area(shape[1]).is_near(-36.0, 1e-9))
-}
-
-// One hole winds round another, and a third has a part in it.
-pub fn ornament() -> Shape {
-  [
-    points([(0, 0), (40, 0), (40, 12), (14, 12), (14, 30), (0, 30)]),
-    horseshoe(4.6).map(p => p * 5.0 + vec2(7.0, 22.0)),
-    star(5).map(p => p * 2.0 + vec2(7.0, 22.0)),
-    box(20, 1, 39, 11),
-    box(22, 2, 26, 6),
-  ]
 }
 
 test "what a part holds keeps its place as the part is moved, scaled and turned" {
@@ -62,15 +39,6 @@ test "an 8 stays still on the way to itself, with its holes listed the other way
   for shape in hundredths(found) {
     for k, vertices in found.at(0.0) { expect difference(shape[k], vertices) < 1e-9 }
   }
-}
-
-pub fn drilled_bar() -> Shape {
-  [box(0, 0, 50, 5)] + List.filled_by(5, k => polygon(8).map(p => p + vec2(F64(10 * k + 5), 2.5)))
-}
-
-pub fn drilled_horseshoe() -> Shape {
-  centers = List.filled_by(5, k => direction(0.92 * F64(k - 2) - 1.57) * 9.9)
-  [horseshoe(4.6).map(p => p * 12.0)] + centers.map(center => polygon(8).map(p => p + center))
 }
 
 test "holes keep their order along a bar that bends into a horseshoe" {

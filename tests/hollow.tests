@@ -1,12 +1,12 @@
 // Checks that a hollow icon keeps its stroke, through the calls that a user has.
 import morph { Options, Pin, Point, ShapePin, ShapePlan, plan, plan_shapes }
 import random { Rng }
+import ./helpers/frames { hundredths }
 import ./helpers/measures { area, perimeter, reach_of, stroke }
 import ./helpers/outlines { box, direction, points, polygon, star, tenths, turned }
 import ./helpers/pins { pin }
-import ./holding { expect_one_piece }
-import ./room { checked_plan, expect_each_outline }
-import ./whole { Shape, hundredths }
+import ./helpers/shapes { Shape }
+import ./helpers/whole_checks { checked_plan, expect_each_outline, expect_one_piece }
 
 // Checks the stroke, and that the hole's perimeter changes at an even rate.
 fn checked_frames(from: Shape, to: Shape, least_stroke: F64, pins: [ShapePin] = []) -> List<Shape> {
@@ -77,9 +77,9 @@ fn arc(half_angle: F64, half_width: F64, trim: F64) -> List<Point> {
   rays.map(p => p * (8.0 + half_width)) + rays.reversed().map(p => p * (8.0 - half_width))
 }
 
-type Kind = icon | letter_l | letter_c | ring | star
+type HollowIcon = icon | letter_l | letter_c | ring | star
 
-fn Kind.drawn(self, edit rng: Rng) -> Shape {
+fn HollowIcon.drawn(self, edit rng: Rng) -> Shape {
   (half_angle, hole_size) = (1.0 + 2.0 * rng.float(), 0.5 + 0.47 * rng.float())
   upright: Shape = match self {
     :icon => [hollow_arrow(), hollow_check(), hollow_triangle(), hollow_square()][rng.below(4)]
@@ -116,8 +116,8 @@ fn expect_as_good_as_apart(
 }
 
 test "an only hole that has room when it's morphed apart stays inside, at its full size" (
-  kind: Kind,
-  other: Kind?,
+  kind: HollowIcon,
+  other: HollowIcon?,
   is_pinned: Bool,
   drawn_options: Options?,
   seed: u64,

@@ -4,10 +4,10 @@ import random
 import vectors { vec2 }
 import ./helpers/checks { expect_no_jump, expect_rules }
 import ./helpers/frames { frames_of, travel }
+import ./helpers/icons { IconNumber, icons }
 import ./helpers/measures { difference, distance, perimeter }
 import ./helpers/outlines { looped_bar, points, polygon, square, thin_u }
 import ./helpers/pins { flip, pins_of }
-import ./shriveling { IconNumber, icons }
 
 test "a looped bar has the same frames for every order of its pins" {
   pins = pins_of([(0, 0), (1, 1), (2, 2), (3, 3)])
@@ -36,12 +36,12 @@ test "a looped bar grows calmly into a square, with all its corners pinned or a 
 
 // A `kink` has three corners. A `ring` leaves its edge and comes back at one corner, and so does a
 // `curl`, whose corners are closer together than a flaw. An `ear` overshoots the edge's end.
-type Style = kink | ring | curl | ear
+type LoopStyle = kink | ring | curl | ear
 
-data Loop { style: Style, edge: u8, is_inside: Bool }
+data SmallLoop { style: LoopStyle, edge: u8, is_inside: Bool }
 
 // The loop is about a hundredth of the perimeter across, or less on a short edge.
-fn Loop.added_to(self, corners: [Point]) -> List<Point> {
+fn SmallLoop.added_to(self, corners: [Point]) -> List<Point> {
   at = Int(@edge) % corners.size
   (start, end, next) =
     (corners[at], corners[(at + 1) % corners.size], corners[(at + 2) % corners.size])
@@ -72,8 +72,8 @@ fn index_in(looped: [Point], corner: Point) -> Int {
 
 test "a loop at either end or both is unwound where it is, whichever corners are pinned" (
   number: IconNumber,
-  from_loop: Loop?,
-  to_loop: Loop?,
+  from_loop: SmallLoop?,
+  to_loop: SmallLoop?,
   seed: u64,
 ) {
   set_time_limit(120s)
@@ -91,7 +91,9 @@ test "a loop at either end or both is unwound where it is, whichever corners are
 }
 
 test "a loop isn't mistaken for the half turns that a U's arms make" {
-  looped = Loop { style: each(Style.all), edge: 7, is_inside: each(false, true) }.added_to(thin_u())
+  looped = SmallLoop { style: each(LoopStyle.all), edge: 7, is_inside: each(false, true) }.added_to(
+    thin_u()
+  )
   expect flip(looped).at(0.5).all(vertex => (vertex.y - 12.0).abs() <= 4.0)
 }
 

@@ -6,13 +6,13 @@ import random { Rng }
 import vectors { vec2 }
 import ./helpers/checks { expect_no_jump, expect_rules }
 import ./helpers/damage { Damage, damaged }
-import ./helpers/frames { bending, mean_turn, travel }
+import ./helpers/frames { bending, hundredths, mean_turn, travel }
 import ./helpers/measures { difference, less_mean, perimeter, reach_of }
 import ./helpers/outlines {
   Sketch, arrow, blob, box, direction, far_off, outline_of, points, polygon, relisted, star, turned,
 }
-import ./holding { expect_one_piece }
-import ./whole { Shape, hundredths }
+import ./helpers/shapes { Shape }
+import ./helpers/whole_checks { expect_one_piece }
 
 fn play() -> List<Point> { points([(-6, -8), (8, 0), (-6, 8)]) }
 

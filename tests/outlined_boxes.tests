@@ -2,11 +2,12 @@
 import morph { Options, Point, ShapePlan, plan_shapes }
 import random
 import vectors { vec2 }
-import ./boxes { centered_box, drawn_size, even_sizes, listed_anyhow }
+import ./helpers/boxes { centered_box, drawn_size, even_sizes, listed_anyhow }
+import ./helpers/frames { hundredths }
 import ./helpers/measures { stroke }
 import ./helpers/outlines { arrow, box }
 import ./helpers/pins { pin }
-import ./whole { Shape, hundredths }
+import ./helpers/shapes { Shape }
 
 fn outlined_box(size: Point, width: F64) -> Shape {
   [centered_box(size), centered_box(size - vec2(2.0, 2.0) * width)]
@@ -35,10 +36,10 @@ test "half the stroke is kept between outlined boxes that are 12 to 24 each way"
 }
 
 // A window has a thicker bar along one side, and a double frame has another in its hole.
-type Style = even | window | double
+type StrokeStyle = even | window | double
 
 // `size` is that of the innermost box.
-fn Style.round(self, size: Point, width: F64) -> Shape {
+fn StrokeStyle.round(self, size: Point, width: F64) -> Shape {
   match self {
     :even => outlined_box(size + vec2(2.0, 2.0) * width, width)
     :window => [
@@ -50,7 +51,7 @@ fn Style.round(self, size: Point, width: F64) -> Shape {
   }
 }
 
-fn expect_half_kept(style: Style, is_about_square: Bool, seed: u64) {
+fn expect_half_kept(style: StrokeStyle, is_about_square: Bool, seed: u64) {
   var rng = random.new(seed), drawn = List<Shape>()
   width = [0.02, 0.5, 1.0, 2.0, 5.0][rng.below(5)]
   for _ in 0..3 {
@@ -65,7 +66,7 @@ fn expect_half_kept(style: Style, is_about_square: Bool, seed: u64) {
 }
 
 test "any outlined box keeps half its stroke as it's resized, and after a change of course" (
-  style: Style,
+  style: StrokeStyle,
   is_about_square: Bool,
   seed: u64,
 ) {

@@ -5,8 +5,8 @@ import random
 import ./helpers/measures { area, is_like }
 import ./helpers/outlines { box }
 import ./helpers/pins { pin }
-import ./room { drawn_shape }
-import ./whole_redirect { checked_redirect, washer }
+import ./helpers/shapes { drawn_shape, washer }
+import ./helpers/whole_checks { checked_redirect }
 
 // Pins each of a frame's vertices to the corner that it has at one end, if it has one.
 fn pins_toward(side: Side, found: ShapePlan) -> List<ShapePin> {

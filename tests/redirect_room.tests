@@ -2,14 +2,14 @@
 // user could list as a shape.
 import morph { plan_shapes }
 import random
+import ./helpers/frames { hundredths }
 import ./helpers/measures { depth_in, perimeter }
 import ./helpers/outlines { box, points, turned }
 import ./helpers/pins { pin }
-import ./holding { expect_one_piece, ornament }
-import ./room { drawn_shape, expect_each_outline, expect_inside_and_apart, six, zero }
-import ./whole { Shape, hundredths }
-import ./whole_pins { eight, relisted_eight }
-import ./whole_redirect { checked_redirect }
+import ./helpers/shapes { Shape, drawn_shape, eight, ornament, relisted_eight, six, zero }
+import ./helpers/whole_checks {
+  checked_redirect, expect_each_outline, expect_inside_and_apart, expect_one_piece,
+}
 
 test "holes that are squeezing past each other stay apart" {
   first = plan_shapes(eight(), relisted_eight(), [pin(0, 0, 0, 0), pin(1, 0, 1, 0)])

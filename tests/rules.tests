@@ -132,13 +132,13 @@ test "every frame is finite, however near its size comes to the least float" (
   expect (found.at(fraction) + found.at(1.0 - fraction)).all(vertex => vertex.is_finite())
 }
 
-fn icons() -> List<List<Point>> {
+fn simple_icons() -> List<List<Point>> {
   [arrow(), star(5), star(3), polygon(3), polygon(24), rectangle(8, 1), horseshoe(4.6)]
 }
 
 test "no icon shrivels or jumps on the way to another" {
-  from = icons()[each(0..7)]
-  upright = icons()[each(0..7)].map(corner => corner / 2.0)
+  from = simple_icons()[each(0..7)]
+  upright = simple_icons()[each(0..7)].map(corner => corner / 2.0)
   to = turned(upright, 2.5).reversed()
   found = plan(from, to)
   expect_rules(from, to, found)

@@ -2,44 +2,13 @@
 import morph { Options, Pin, Plan, Point, plan }
 import ./helpers/checks { expect_no_jump, expect_rules }
 import ./helpers/frames { frames_of }
+import ./helpers/icons { IconNumber, icons, letter_m, letter_s }
 import ./helpers/measures { area, difference, perimeter, plumpness }
 import ./helpers/outlines {
-  Sketch, arrow, blob, box, direction, horseshoe, looped_bar, outline_of, points, polygon,
-  rectangle, relisted, star, turned,
+  Sketch, blob, box, direction, looped_bar, outline_of, points, polygon, rectangle, relisted,
+  turned,
 }
 import ./helpers/pins { good_pins }
-
-// Each pair of digits is a corner's x and y.
-fn drawing(corners: Str) -> List<Point> {
-  points(corners.words().map(word => (Int(word[0] - '0'), Int(word[1] - '0'))))
-}
-
-fn letter_m() -> List<Point> { drawing("00 20 25 42 65 60 80 88 68 45 28 08") }
-
-fn letter_s() -> List<Point> { drawing("00 60 65 25 27 67 69 09 03 43 42 02") }
-
-// They all run counterclockwise.
-pub fn icons() -> List<List<Point>> {
-  [
-    letter_m(),
-    letter_s(),
-    drawing("00 60 62 22 24 54 55 25 27 67 69 09"),              // E
-    drawing("00 60 62 22 29 09"),                                // L
-    drawing("30 50 57 87 89 09 07 37"),                          // T
-    drawing("00 70 79 69 61 11 19 09"),                          // U
-    drawing("00 80 82 32 87 89 09 07 57 02"),                    // Z
-    drawing("00 90 99 09 02 72 77 37 36 66 63 13 18 88 81 01"),  // A spiral
-    drawing("30 60 63 93 96 66 69 39 36 06 03 33"),              // A plus
-    drawing("31 97 79 35 26 04"),                                // A check mark
-    arrow(),
-    star(5),
-    star(12),
-    polygon(3),
-    polygon(24),
-    rectangle(8, 1),
-    horseshoe(4.6),
-  ]
-}
 
 // Areas are signed, so a part that's inside out counts against them.
 fn expect_area_kept(from: [Point], to: [Point], found: Plan) {
@@ -83,11 +52,10 @@ test "no letter or icon shrivels on the way to another" {
   for to in icons() { expect_no_shriveling(from, to, plan(from, to)) }
 }
 
-pub type IconNumber = Int where 0 <= it < 17
 type Count = Int where 3 <= it <= 30
-type Shape = icon(IconNumber) | blob(Count, u64)
+type UntangledOutline = icon(IconNumber) | blob(Count, u64)
 
-fn Shape.corners(self) -> List<Point> {
+fn UntangledOutline.corners(self) -> List<Point> {
   match self {
     :icon(number) => icons()[number]
     :blob(count, seed) => blob(count, seed).map(corner => corner * 10.0)
@@ -95,8 +63,8 @@ fn Shape.corners(self) -> List<Point> {
 }
 
 test "no shape shrivels or jumps, whatever its pins and options" (
-  from_shape: Shape,
-  to_shape: Shape,
+  from_shape: UntangledOutline,
+  to_shape: UntangledOutline,
   angle: u8,
   drawn: [(u8, u8); 2],
   options: Options?,
@@ -138,8 +106,8 @@ test "a closing corner that misses doesn't turn a thin shape inside out" {
 }
 
 test "a thin shape doesn't shrivel or turn inside out" (
-  from_shape: Shape,
-  to_shape: Shape,
+  from_shape: UntangledOutline,
+  to_shape: UntangledOutline,
   thinness: Count,
   drawn: [(u8, u8); 2],
 ) {
@@ -164,8 +132,8 @@ test "a hairline keeps its area as it bends into a Z" {
 type Bend = Int where -80 <= it <= 80
 type Headings = List<Bend> where 1 <= it.size <= 4
 
-// Returns a stroke that's narrower than a flaw. It has a leg at each heading, in degrees.
-fn hairline(headings: Headings, thinness: Count) -> List<Point> {
+// Returns a strip that's narrower than a flaw. It has a leg at each heading, in degrees.
+fn bent_hairline(headings: Headings, thinness: Count) -> List<Point> {
   var path: List<Point> = [Point.zero()]
   for k, heading in headings { path.push(path[k] + direction(F64(heading).to_radians())) }
   path + path.reversed().map(corner => Point { ..corner, y: corner.y + 0.01 / F64(thinness) })
@@ -178,7 +146,7 @@ test "no hairline shrivels or jumps" (
   drawn: [(u8, u8); 2],
 ) {
   set_time_limit(120s)
-  (from, to) = (hairline(from_headings, thinness), hairline(to_headings, thinness))
+  (from, to) = (bent_hairline(from_headings, thinness), bent_hairline(to_headings, thinness))
   pins = good_pins(drawn, from, to)
   for count in 0..=pins.size {
     found = plan(from, to, pins[..count])
@@ -212,9 +180,9 @@ test "a bar with a small loop keeps its area on the way to a square" {
 type Percent = Int where 1 <= it <= 20
 
 // A loop halfway along an edge, whose size is a share of that edge.
-data Loop { edge: u8, size: Percent, is_inside: Bool }
+data Kink { edge: u8, size: Percent, is_inside: Bool }
 
-fn Loop.added_to(self, corners: [Point]) -> List<Point> {
+fn Kink.added_to(self, corners: [Point]) -> List<Point> {
   listed = relisted(corners, Int(@edge) % corners.size)
   (start, end) = (listed[listed.size - 1], listed[0])
   unit = (end - start) * F64(@size) / 100.0
@@ -223,16 +191,16 @@ fn Loop.added_to(self, corners: [Point]) -> List<Point> {
     + points([(1, 0), (0, height), (-1, 0)]).map(step => start.mix(end, 0.5) + step.rotate(unit))
 }
 
-type Loops = List<Loop> where it.size <= 3
-type Tangle = looped(Shape, Loops) | sketch(Sketch)
+type Kinks = List<Kink> where it.size <= 3
+type Tangle = looped(UntangledOutline, Kinks) | sketch(Sketch)
 
 // Its area is never negative.
 fn Tangle.corners(self) -> List<Point> {
   corners = match self {
     :sketch(sketch) => outline_of(sketch)
-    :looped(shape, loops) => {
+    :looped(shape, kinks) => {
       var looped = shape.corners()
-      for each in loops { looped = each.added_to(looped) }
+      for kink in kinks { looped = kink.added_to(looped) }
       looped
     }
   }
@@ -283,11 +251,11 @@ fn share_swung(found: Plan) -> F64 {
 test "a small loop on a regular polygon is unwound where it is" (
   from_count: Count,
   to_count: Count,
-  drawn: Loop,
+  drawn: Kink,
   angle: u8,
 ) {
   set_time_limit(120s)
-  looped = Loop { ..drawn, size: min(drawn.size, 5) }.added_to(polygon(from_count))
+  looped = Kink { ..drawn, size: min(drawn.size, 5) }.added_to(polygon(from_count))
   plain = turned(polygon(to_count), F64(angle))
   for found in [plan(looped, plain), plan(plain, looped)] { expect share_swung(found) <= 0.25 }
 }

@@ -68,21 +68,21 @@ test "a house still turns to reach its turned copy, without bending" {
 
 // An exact icon, which is the same after a turn of one part in `order`. It's centered on the
 // origin, and its farthest corner is 1 away.
-data Icon { corners: List<Point>, order: Int }
+data SymmetricalIcon { corners: List<Point>, order: Int }
 
 // Returns the icon that has these corners, and then the same again for each other part of the turn.
-fn repeated(part: [Point], order: Int) -> Icon {
+fn repeated(part: [Point], order: Int) -> SymmetricalIcon {
   radius = part.map(corner => corner.length()).max() else panic("a part has corners")
   parts = List.filled_by(order, k => turned(part, tau * F64(k) / F64(order)))
-  Icon { corners: parts.flat_map(each => each.map(corner => corner / radius)), order }
+  SymmetricalIcon { corners: parts.flat_map(each => each.map(corner => corner / radius)), order }
 }
 
-fn gear(teeth: Int, depth: F64) -> Icon {
+fn gear(teeth: Int, depth: F64) -> SymmetricalIcon {
   part = polygon(2 * teeth)[..2]
   repeated([part[0] * (1.0 - depth), part[0], part[1], part[1] * (1.0 - depth)], teeth)
 }
 
-fn icons() -> List<Icon> {
+fn symmetrical_icons() -> List<SymmetricalIcon> {
   petal = polygon(120)[..24].map(p => p * (1.0 + 0.3 * (5.0 * p.y.atan2(p.x)).cos()))
   rounded_corner = polygon(32)[..=8].map(p => p + 3.0)
   ellipse = polygon(60)[..30].map(p => p.times(vec2(10.0, 6.0)))
@@ -93,12 +93,12 @@ fn icons() -> List<Icon> {
     // These are a plus, a pinwheel, a crossed star, a bow tie, an asterisk of no width and a thin
     // plus.
     + [repeated(points([(3, -1), (3, 1), (1, 1)]), 4), repeated(points([(3, 0), (6, 5)]), 3)]
-    + [Icon { corners: [0, 2, 4, 1, 3].map(k => polygon(5)[k]), order: 5 }]
-    + [Icon { corners: [1, 7, 11, 5].map(k => polygon(12)[k]), order: 1 }]
+    + [SymmetricalIcon { corners: [0, 2, 4, 1, 3].map(k => polygon(5)[k]), order: 5 }]
+    + [SymmetricalIcon { corners: [1, 7, 11, 5].map(k => polygon(12)[k]), order: 1 }]
     + [repeated(points([(0, 0), (1, 0)]), 3), repeated(points([(200, -1), (200, 1), (1, 1)]), 4)]
 }
 
-type IconNumber = Int where 0 <= it < 26
+type SymmetricalIconNumber = Int where 0 <= it < 26
 
 // How the corners slip. `one_corner` and `every_corner` move them by all that the README allows.
 type Slip = exact | two_decimals | one_decimal | one_corner | every_corner
@@ -125,7 +125,7 @@ fn nudged(corner: Point, reach: F64, edit rng: Rng) -> Point {
 }
 
 test "an icon turns into a copy of itself no further than its symmetry requires" (
-  number: IconNumber,
+  number: SymmetricalIconNumber,
   from: Export,
   to: Export,
   degrees: u16?,
@@ -133,7 +133,7 @@ test "an icon turns into a copy of itself no further than its symmetry requires"
   is_backward: Bool,
 ) {
   set_time_limit(120s)
-  Icon { corners, order } = icons()[number]
+  SymmetricalIcon { corners, order } = symmetrical_icons()[number]
   (angle, size) = (F64(degrees else 0).to_radians(), 8.0 + F64(growth) / 16.0)
   copied = to.of(turned(corners, angle).map(corner => corner * size))
 

@@ -1,18 +1,10 @@
 // Morphs whole shapes, through the calls that a user has.
-import morph { Point, ShapePlan, ShapeProblem, plan, plan_shapes }
+import morph { Point, ShapeProblem, plan, plan_shapes }
 import vectors { vec2 }
+import ./helpers/frames { hundredths }
 import ./helpers/measures { area, distance, is_all_at, is_like, wire_center }
-import ./helpers/outlines { arrow, box, points, polygon, star }
-
-pub type Shape = List<List<Point>>
-
-pub fn hundredths(found: ShapePlan) -> List<Shape> {
-  List.filled_by(101, k => found.at(F64(k) / 100.0))
-}
-
-pub fn cross_icon() -> Shape {
-  [points([(5, 4), (20, 19), (19, 20), (4, 5)]), points([(19, 4), (20, 5), (5, 20), (4, 19)])]
-}
+import ./helpers/outlines { arrow, box, polygon, star }
+import ./helpers/shapes { Shape, cross_icon }
 
 fn either_way(corners: [Point], is_backward: Bool) -> List<Point> {
   if is_backward { corners.reversed() } else { corners }

@@ -1,13 +1,10 @@
 // Pins whole shapes, through the calls that a user has.
 import morph { Match, ShapePin, ShapeProblem, plan_shapes }
+import ./helpers/frames { hundredths }
 import ./helpers/measures { area, is_all_at }
 import ./helpers/outlines { box }
 import ./helpers/pins { pin }
-import ./whole { Shape, cross_icon, hundredths }
-
-pub fn eight() -> Shape { [box(5, 0, 19, 24), box(8, 3, 16, 10), box(8, 14, 16, 21)] }
-
-pub fn relisted_eight() -> Shape { [0, 2, 1].map(k => eight()[k]) }
+import ./helpers/shapes { Shape, cross_icon, eight, relisted_eight }
 
 test "a menu's outer bars become an X, and its middle one shrinks" {
   menu: Shape = [box(3, 5, 21, 7), box(3, 11, 21, 13), box(3, 17, 21, 19)]

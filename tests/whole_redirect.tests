@@ -1,35 +1,12 @@
 // Changes the course of a whole shape's morph, through the calls that a user has.
-import morph { Fraction, Match, Options, ShapePin, ShapePlan, ShapeProblem, plan_shapes }
+import morph { Fraction, Match, Options, ShapePin, ShapeProblem, plan_shapes }
 import vectors { vec2 }
+import ./helpers/frames { hundredths }
 import ./helpers/measures { is_all_at, is_like }
 import ./helpers/outlines { Sketch, box }
 import ./helpers/pins { pin }
-import ./room { expect_each_outline, expect_shape_rules, six, zero }
-import ./whole { Shape, cross_icon, hundredths }
-import ./whole_pins { eight }
-import ./whole_rules { scaled, tangle_of }
-
-pub fn checked_redirect(
-  first: ShapePlan,
-  fraction: F64,
-  to: Shape,
-  pins: [ShapePin] = [],
-  steps: Int = 100,
-) -> ShapePlan {
-  frame = first.at(fraction)
-  found = first.redirected(fraction, to, pins)
-  expect first.at(fraction) == frame
-  expect_shape_rules(frame, to, found, steps)
-  for each in found.outlines {
-    before = first.outlines[each.from else continue]
-    expect each.is_hole == before.is_hole
-    if each.holder is some(holder) { expect found.outlines[holder].from == before.holder }
-  }
-
-  found
-}
-
-pub fn washer() -> Shape { [box(2, 2, 22, 22), box(8, 8, 16, 16)] }
+import ./helpers/shapes { Shape, cross_icon, eight, scaled, six, tangle_of, washer, zero }
+import ./helpers/whole_checks { checked_redirect, expect_each_outline }
 
 test "a closing hole opens again, or shrinks away with its part" {
   first = plan_shapes(washer(), washer()[..1])

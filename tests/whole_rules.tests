@@ -1,21 +1,11 @@
 // Tries the rules for whole shapes on awkward ones, through the calls that a user has.
 import morph { Match, Options, ShapePin, plan_shapes }
 import random { Rng }
-import vectors { vec2 }
 import ./helpers/measures { difference, wire_center }
 import ./helpers/outlines { Sketch, box, outline_of }
 import ./helpers/pins { pin }
-import ./room { checked_plan, drawn_shape, expect_each_outline, six, zero }
-import ./whole { Shape }
-import ./whole_pins { eight }
-
-// The first sketch is large enough that it often holds the second, and may be in a box itself.
-// The second is clear of every line through two points of the grid.
-pub fn tangle_of(sketches: [Sketch; 2], is_boxed: Bool) -> Shape {
-  (large, small) = (outline_of(sketches[0]), outline_of(sketches[1]))
-  shape: Shape = [large, small.map(p => p * 0.0002 + vec2(0.37, 0.53))]
-  if is_boxed { shape + [box(-4, -4, 4, 4)] } else { shape }
-}
+import ./helpers/shapes { Shape, drawn_shape, eight, scaled, six, tangle_of, zero }
+import ./helpers/whole_checks { checked_plan, expect_each_outline }
 
 test "outlines that repeat corners, double back and cross themselves keep their own rules" (
   from_sketches: [Sketch; 2],
@@ -67,10 +57,6 @@ test "pins are kept, and the order of the pins and of the outlines changes nothi
         })
     )
   }
-}
-
-pub fn scaled(shape: Shape, scale: F64, shift: F64 = 0.0) -> Shape {
-  shape.map(corners => corners.map(corner => corner * scale + vec2(shift, 0.0)))
 }
 
 test "a 0 becomes a 6 in the same way at extreme sizes" {

@@ -1,11 +1,16 @@
 // Measures how a morph moves, by looking at its frames.
-import morph { Plan, Point }
+import morph { Plan, Point, ShapePlan }
 import ./measures { difference, less_mean, perimeter }
 import ./outlines { turned }
+import ./shapes { Shape }
 
 // Returns the frames at the start, and after each of some even steps.
 pub fn frames_of(found: Plan, steps: Size = 20) -> List<List<Point>> {
   List.filled_by(steps + 1, k => found.at(F64(k) / F64(steps)))
+}
+
+pub fn hundredths(found: ShapePlan) -> List<Shape> {
+  List.filled_by(101, k => found.at(F64(k) / 100.0))
 }
 
 // Returns the farthest that any vertex gets from where it began.
