@@ -3,8 +3,10 @@ import morph { Options, Plan, Point, plan }
 import random
 import vectors { vec2 }
 import ./helpers/boxes { centered_box, drawn_size, even_sizes, listed_anyhow }
-import ./helpers/measures { area }
+import ./helpers/frames { mean_turn }
+import ./helpers/measures { area, distance, is_like, wire_center }
 import ./helpers/outlines { box, points }
+import ./helpers/pins { pins_of }
 
 fn extent(frame: [Point], way: Point) -> F64 {
   places = frame.map(vertex => vertex.dot(way)).sorted()
@@ -74,4 +76,29 @@ test "a thin box's repeated corner doesn't open to meet a corner along the other
     (36, -2110),
   ])
   expect_rectangles(plan(from, to))
+}
+
+// Checks that a frame has just four sides, and that these are their lengths.
+fn expect_sides(frame: [Point], long: F64, short: F64) {
+  expect frame.size == 4
+  lengths = List.filled_by(4, k => distance(frame[k], frame[(k + 1) % 4])).sorted()
+  for k, length in [short, short, long, long] { expect lengths[k].is_near(length, 1e-9) }
+}
+
+test "a tilted box stays a rectangle on the way to a level one" {
+  found = plan(points([(0, 0), (8, 6), (5, 10), (-3, 4)]), box(20, 0, 40, 1))
+  expect_rectangles(found)
+  expect_sides(found.at(0.5), 15.0, 3.0)
+  expect distance(wire_center(found.at(0.5)), vec2(16.25, 2.75)) < 1e-9
+}
+
+test "a progress bar makes a quarter turn, unless both corners of a side are pinned" {
+  (from, to) = (box(0, 0, 2, 4), box(0, 0, 20, 4))
+  free = plan(from, to)
+  expect mean_turn(free).abs().is_near(90.0, 1e-9)
+  expect_rectangles(free)
+  expect_sides(free.at(0.5), 12.0, 3.0)
+
+  pinned = plan(from, to, pins_of([(0, 0), (1, 1)]))
+  expect mean_turn(pinned).abs() < 1e-9 and is_like(pinned.at(0.5), box(0, 0, 11, 4))
 }

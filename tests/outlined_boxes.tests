@@ -1,10 +1,10 @@
 // Checks that an outlined box keeps its stroke as it's resized, through the calls that a user has.
-import morph { Options, Point, ShapePlan, plan_shapes }
+import morph { Options, Point, ShapePlan, plan, plan_shapes }
 import random
 import vectors { vec2 }
 import ./helpers/boxes { centered_box, drawn_size, even_sizes, listed_anyhow }
-import ./helpers/frames { hundredths }
-import ./helpers/measures { stroke }
+import ./helpers/frames { hundredths, mean_turn }
+import ./helpers/measures { is_like, stroke }
 import ./helpers/outlines { arrow, box }
 import ./helpers/pins { pin }
 import ./helpers/shapes { Shape }
@@ -78,11 +78,15 @@ test "a window doesn't lose some of its stroke before a change of course, and mo
   expect_half_kept(:window, false, 15)
 }
 
-fn is_hole_tilted(found: ShapePlan) -> Bool {
-  hole = found.at(0.25)[1]
-  edges = List.filled_by(hole.size, k => (hole[(k + 1) % hole.size] - hole[k]).abs())
-  edges.all(edge => min(edge.x, edge.y) > 1e-3)
+// Returns how far each edge's end is from being level with its start, or straight above it.
+fn tilts(vertices: [Point]) -> List<F64> {
+  edges = List.filled_by(vertices.size, k => vertices[(k + 1) % vertices.size] - vertices[k])
+  edges.map(edge => min(edge.x.abs(), edge.y.abs()))
 }
+
+fn is_upright(vertices: [Point]) -> Bool { tilts(vertices).all(tilt => tilt < 1e-9) }
+
+fn is_hole_tilted(found: ShapePlan) -> Bool { tilts(found.at(0.25)[1]).all(tilt => tilt > 1e-3) }
 
 test "a pin, or no cost of turning, still spins an outlined box's hole" {
   (from, to) = (outlined_box(vec2(14.0, 20.0), 1.0), outlined_box(vec2(16.0, 14.0), 1.0))
@@ -97,4 +101,19 @@ test "a hole still turns in a box if it has room, or would otherwise melt" {
   pointer = arrow().map(p => (p - vec2(5.0, 3.0)) * 1.2)
   (from, to) = each((box(-7, -1, 7, 1), box(-1, -5, 1, 5)), (pointer, pointer.map(p => -p)))
   expect is_hole_tilted(plan_shapes([part, from], [part, to]))
+}
+
+test "a hole stays upright with its part, though alone it would turn into its copy" {
+  from: Shape = [box(-10, -12, 10, 12), box(-2, -4, 2, 4)]
+  to: Shape = [box(-14, -11, 14, 11), box(-6, -3, 6, 3)]
+  expect mean_turn(plan(from[1], to[1])).abs().is_near(90.0, 1e-9)
+
+  found = plan_shapes(from, to)
+  for shape in hundredths(found) {
+    expect shape.all(vertices => is_upright(vertices))
+    expect stroke(shape[0], shape[1]).is_near(8.0, 1e-9)
+  }
+
+  expect is_like(found.at(0.5)[0], centered_box(vec2(24.0, 23.0)))
+  expect is_like(found.at(0.5)[1], centered_box(vec2(8.0, 7.0)))
 }

@@ -1,10 +1,10 @@
 // Pins an outline that's only a point as a whole shape changes course, through the calls that a
 // user has.
-import morph { Match, ShapePin, ShapePlan, Side, plan_shapes }
+import morph { Match, Pin, Plan, Point, ShapePin, ShapePlan, Side, plan, plan_shapes }
 import random
 import ./helpers/measures { area, is_like }
-import ./helpers/outlines { box }
-import ./helpers/pins { pin }
+import ./helpers/outlines { box, points }
+import ./helpers/pins { pin, pins_of }
 import ./helpers/shapes { drawn_shape, washer }
 import ./helpers/whole_checks { checked_redirect }
 
@@ -94,4 +94,22 @@ test "a closed hole takes just the pins that are in order one way or the other" 
   } else {
     expect first.redirected(1.0, washer(), hole_pins(corners)) fails _
   }
+}
+
+test "a box that has shrunk away can be pinned backward in a whole shape, but not by itself" {
+  corners = box(0, 0, 4, 4)
+  pins = List.filled_by(4, k => pin(0, k, 0, 3 - k))
+  halfway = plan_shapes([corners], []).redirected(1.0, [corners], pins).at(0.5)[0]
+  expect is_like(halfway, box(1, 1, 3, 3)) and area(halfway).is_near(4.0, 1e-9)
+
+  shrunk = plan(corners, points([(2, 2)]))
+  forward = shrunk.redirected(1.0, corners, pins_of([(0, 0), (1, 1), (2, 2), (3, 3)]))
+  expect is_like(forward.at(0.5), box(1, 1, 3, 3))
+  expect refusal(shrunk, corners, pins_of([(0, 3), (1, 2), (2, 1), (3, 0)]))
+    == "the pins 0->3, 1->2 and 2->1 would cross"
+}
+
+fn refusal(finished: Plan, to: [Point], pins: [Pin]) -> Text? {
+  _ = finished.redirected(1.0, to, pins) catch problem { return "{problem}" }
+  none
 }

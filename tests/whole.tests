@@ -79,6 +79,19 @@ test "each target in a row becomes the ring in its own place" {
   }
 }
 
+test "an outline that touches its part's side is a part, and one that's clear of it is a hole" {
+  part = box(0, 0, 24, 24)
+  touching = plan_shapes([part, box(0, 8, 12, 16)], [part])
+  expect touching.outlines[1].holder is none and not touching.outlines[1].is_hole
+  expect is_like(touching.at(0.5)[1], box(3, 10, 9, 14))
+  expect area(touching.at(0.5)[1]).is_near(24.0, 1e-9)
+
+  clear = plan_shapes([part, box(1, 8, 12, 16)], [part])
+  expect clear.outlines[1].holder == 0 and clear.outlines[1].is_hole
+  expect is_like(clear.at(0.5)[1], box(15, 40, 37, 56).map(p => p / 4.0))
+  expect area(clear.at(0.5)[1]).is_near(-22.0, 1e-9)
+}
+
 test "outlines that cross are refused once either has a holder" {
   expect plan_shapes([], cross_icon() + [box(0, 0, 24, 24)]) fails :outlines_touch(:to, 0, 1)
   slashed: Shape = [box(0, 0, 24, 24), box(10, -5, 12, 30), box(4, 4, 20, 20)]

@@ -48,6 +48,14 @@ test "outlines that are only points keep their numbers and holders, and grow aga
   expect still_gone.size == 2 and still_gone.all(vertices => is_all_at(vertices, 12.0, 12.0))
 }
 
+test "a pin keeps a dot from giving its place to one that's only a point" {
+  (dots, pins) = (List.filled_by(6, k => box(10 * k, 0, 10 * k + 2, 2)), [pin(0, 0, 0, 0)])
+  found = plan_shapes(dots, dots[..1], pins).redirected(1.0, dots[..1], pins)
+  halfway = found.at(0.5)
+  expect halfway.size == 6 and is_like(halfway[0], dots[0])
+  for k in 1..6 { expect is_all_at(halfway[k], F64(10 * k + 1), 1.0) }
+}
+
 test "a part that's passing over another is still a part" {
   (large, left, right) = (box(0, 0, 20, 20), box(-14, 8, -10, 12), box(30, 8, 34, 12))
   back = checked_redirect(plan_shapes([large, left], [large, right]), 0.5, [large, left])
