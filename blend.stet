@@ -4,9 +4,10 @@ import math { pi, tau }
 import vectors { vec2 }
 import ./flaws { share_of_perimeter }
 import ./geometry {
-  Balance, Point, area_of, balance, length_of, mix, perimeter_of, reach_of, sides_of,
+  Balance, Point, area_of, balance, cos_sin, length_of, mix, negligible, perimeter_of, reach_of,
+  relative_area, sides_of,
 }
-import ./outline { Winding, negligible, relative_area }
+import ./outline { Winding }
 
 // How much of the gap in a blended outline is closed by swinging its edges, beside changing their
 // lengths. Lengths alone would keep every angle, but can't close a gap across a thin shape.
@@ -170,10 +171,7 @@ pub fn between(start: Pose, finish: Pose, fraction: F64) -> List<Point> {
   var strokes = List.filled_by(count, k => {
     (first, last) = (start.edges[k], finish.edges[k])
     heading = mix(first.heading, last.heading, fraction)
-    Stroke {
-      length: mix(first.share, last.share, coming / perimeter),
-      direction: vec2(heading.cos(), heading.sin()),
-    }
+    Stroke { length: mix(first.share, last.share, coming / perimeter), direction: cos_sin(heading) }
   })
 
   curl_if_straight(edit strokes)
@@ -324,11 +322,7 @@ fn with_flaws(
 }
 
 fn Pose.flaw(self, vertex: Size, turn: F64) -> Point {
-  if @flaws.is_empty() {
-    vec2(0.0, 0.0)
-  } else {
-    @flaws[vertex].rotate(vec2(turn.cos(), turn.sin()))
-  }
+  if @flaws.is_empty() { vec2(0.0, 0.0) } else { @flaws[vertex].rotate(cos_sin(turn)) }
 }
 
 fn moved(vertices: [Point], steps: [Point], amount: F64) -> List<Point> {
@@ -360,7 +354,7 @@ fn curl_if_straight(edit strokes: [Stroke]) {
   var from_middle = -0.5
   for edit stroke in strokes {
     angle = curl * (from_middle + stroke.length / 2.0)
-    stroke.direction = stroke.direction.rotate(vec2(angle.cos(), angle.sin()))
+    stroke.direction = stroke.direction.rotate(cos_sin(angle))
     from_middle += stroke.length
   }
 }

@@ -1,7 +1,6 @@
 // Recognizes a *box*, which is a rectangle at any angle. It may repeat its corners, and have more
 // along its sides, as a frame often does.
-import ./geometry { Point, length_of, perimeter_of }
-import ./outline { negligible }
+import ./geometry { Point, length_of, negligible, perimeter_of }
 
 // Rounding can put the heading of a very short edge out by this angle.
 const slack = 1e-6

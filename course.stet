@@ -3,10 +3,10 @@
 import math { tau }
 import ./alignment { Weights, align }
 import ./boxes { right_angles }
-import ./geometry { length_of, mix, wrap_angle }
+import ./geometry { length_of, mix, negligible, wrap_angle }
 import ./loops { unwound, ways_to_unwind }
 import ./morph { Fraction }
-import ./outline { Outline, negligible }
+import ./outline { Outline }
 import ./overlay { Overlay, Pair }
 import ./symmetry { likeness, shorter_turn }
 import ./track { Track }

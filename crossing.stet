@@ -1,6 +1,6 @@
 // Finds out whether an outline crosses or touches itself, by Shamos and Hoey's method. A line
 // sweeps across it from left to right, and each edge is tried against its neighbors on that line.
-import ./geometry { Point, perimeter_of }
+import ./geometry { Point, perimeter_of, side_of_line, straddle_each_other }
 
 // Adding an edge moves the others on its shelf, so a shelf is split before that gets slow.
 const edges_per_shelf = 256
@@ -91,16 +91,11 @@ fn tidied(outline: [Point]) -> List<Point> {
 data Edge { left: Point, right: Point }
 
 // The result is positive for a point above the edge's line, and negative for one below it.
-fn Edge.side_of(self, point: Point) -> F64 { (@right - @left).cross(point - @left) }
+fn Edge.side_of(self, point: Point) -> F64 { side_of_line(@left, @right, point) }
 
 fn Edge.meets(self, other: Edge) -> Bool {
   // Edges that share an end can only meet again by lying along each other.
   if @left == other.left { return @side_of(other.right) == 0.0 }
   if @right == other.right { return @side_of(other.left) == 0.0 }
-  @is_straddled_by(other) and other.is_straddled_by(self)
-}
-
-fn Edge.is_straddled_by(self, other: Edge) -> Bool {
-  (a, b) = (@side_of(other.left), @side_of(other.right))
-  min(a, b) <= 0.0 <= max(a, b)
+  straddle_each_other(@left, @right, other.left, other.right)
 }

@@ -4,8 +4,7 @@
 // choices for each moment, dynamic programming finds the cheapest way among them. The choices begin
 // all over the holder, and then close in on the best way so far.
 import math { tau }
-import ./geometry { Bounds, Point, area_of, cos_sin, ray_to, sides_of }
-import ./outline { negligible }
+import ./geometry { Bounds, Point, area_of, cos_sin, negligible, ray_to, sides_of }
 import ./room { Fit }
 import ./silhouette { Silhouette }
 import ./wall { Wall }

@@ -5,8 +5,10 @@
 // The corners are gathered into *spots*. Each has the corners that stay within the limit of its
 // first. A spot is a flaw, unless it's part of a curve that goes on without doubling back.
 import math { pi }
-import ./geometry { Balance, Point, balance, length_of, perimeter_of, reach_of, sides_of }
-import ./outline { hairpin, negligible }
+import ./geometry {
+  Balance, Point, balance, length_of, negligible, perimeter_of, reach_of, sides_of,
+}
+import ./outline { hairpin }
 
 // A flaw stays within a thousandth of the perimeter of one place, so it's up to two across. The
 // rest is slack, which also keeps the edges of any regular polygon from tying with the limit.

@@ -1,8 +1,12 @@
-// Small measurements on points and closed lists of points.
+// Small measurements on points, edges and closed lists of points.
 import math { tau }
 import vectors { Vec2, vec2 }
+import ./morph { area_share }
 
 pub type Point = Vec2<F64>
+
+// Detail below this share of the perimeter is taken for rounding error.
+pub const negligible = 1e-9
 
 // Vec2.length squares its parts, which fails on very large and very small outlines.
 pub fn length_of(side: Point) -> F64 { side.x.hypot(side.y) }
@@ -29,7 +33,43 @@ pub fn area_of(corners: [Point]) -> F64 {
   twice / 2.0
 }
 
+// Returns the area in square perimeters, which keeps the products from overflowing or vanishing.
+pub fn relative_area(corners: [Point]) -> F64 {
+  claim identical(result, area_share(corners))
+
+  perimeter = perimeter_of(corners)
+  if perimeter == 0.0 { return 0.0 }
+
+  offsets = corners.map(corner => (corner - corners[0]) / perimeter)
+  var area = 0.0
+  for k in 1..offsets.size { area += offsets[k - 1].cross(offsets[k]) / 2.0 }
+
+  area
+}
+
 pub fn mix(start: F64, finish: F64, fraction: F64) -> F64 { start + (finish - start) * fraction }
+
+// The result is positive for a point to the left of the line from `start` to `end`, and negative
+// for one to its right.
+pub fn side_of_line(start: Point, end: Point, point: Point) -> F64 {
+  (end - start).cross(point - start)
+}
+
+// Returns whether c and d are on opposite sides of the line through a and b, and neither is on it.
+pub fn separates(a: Point, b: Point, c: Point, d: Point) -> Bool {
+  side_of_line(a, b, c) * side_of_line(a, b, d) < 0.0
+}
+
+// Returns whether the edge from a to b and the one from c to d each reach or cross the other's
+// line.
+pub fn straddle_each_other(a: Point, b: Point, c: Point, d: Point) -> Bool {
+  is_straddled(a, b, c, d) and is_straddled(c, d, a, b)
+}
+
+fn is_straddled(a: Point, b: Point, c: Point, d: Point) -> Bool {
+  (first, second) = (side_of_line(a, b, c), side_of_line(a, b, d))
+  min(first, second) <= 0.0 <= max(first, second)
+}
 
 // Returns the place on the edge from `start` to `end` that's nearest to a point.
 pub fn nearest_on(start: Point, end: Point, point: Point) -> Point {

@@ -3,8 +3,8 @@
 // A flaw can have any amount of area, by coiling, but has next to no ink. And nothing has to be
 // mended for this, which would wipe out the paths of a fine maze along with its flaws.
 import ./flaws { share_of_perimeter }
-import ./geometry { Bounds, Point, cos_sin, mix, perimeter_of }
-import ./outline { Winding, negligible }
+import ./geometry { Bounds, Point, cos_sin, mix, negligible, perimeter_of }
+import ./outline { Winding }
 
 // The ink is measured along lines, which slant so that they don't follow a grid's rows.
 const slant = 0.3

@@ -3,8 +3,8 @@
 // A loop adds a whole turn to the headings that follow it. If that turn comes off anywhere else,
 // every edge in between has to make a whole turn on the way, and the shape twists.
 import math { pi }
-import ./geometry { Point, nearest_on }
-import ./outline { Loop, Outline, negligible }
+import ./geometry { Point, nearest_on, negligible, separates }
+import ./outline { Loop, Outline }
 
 // Corners within this share of the perimeter are skipped, which bounds the work. It's under half
 // the size of a flaw.
@@ -42,8 +42,8 @@ pub fn unwound(outline: Outline, turns: Int) -> Outline? {
 // Returns the positions of the two edges that meet to close the shortest loop that turns this way.
 fn shortest_loop(outline: Outline, sign: F64) -> (Int, Int)? {
   // A loop may lie across the start, so these go round twice.
-  lap = outline.lap(0, stride)
-  positions = lap + lap[1..].map(position => position + outline.size())
+  positions = outline.two_laps(stride)
+  lap_steps = positions.size / 2
   corners = positions.map(each => (outline.corner(each) - outline.corner(0)) / outline.perimeter)
   distances = positions.map(each => outline.distance(each))
 
@@ -55,8 +55,8 @@ fn shortest_loop(outline: Outline, sign: F64) -> (Int, Int)? {
   headings = edges.map(edge => sign * outline.heading(edge))
 
   var shortest: (Int, Int)? = none, least_length = longest_loop
-  for i in 0..lap.size - 1 {
-    for j in i + 2..i + lap.size - 2 {
+  for i in 0..lap_steps {
+    for j in i + 2..i + lap_steps - 1 {
       length = distances[j] - distances[i + 1]
       if length >= least_length { break }
       is_loop = headings[j] - headings[i] > pi
@@ -77,9 +77,4 @@ fn closes_loop(a: Point, b: Point, c: Point, d: Point) -> Bool {
 
 fn lies_on(start: Point, end: Point, point: Point) -> Bool {
   (point - nearest_on(start, end, point)).length() <= negligible
-}
-
-// Returns whether c and d are on opposite sides of the line through a and b.
-fn separates(a: Point, b: Point, c: Point, d: Point) -> Bool {
-  (b - a).cross(c - a) * (b - a).cross(d - a) < 0.0
 }

@@ -15,10 +15,10 @@ import ./blend { Pose }
 import ./boxes { is_box }
 import ./course { Course, chart, upright_chart }
 import ./crossing { touches_itself }
-import ./geometry { Bounds, perimeter_of }
+import ./geometry { Bounds, negligible, perimeter_of }
 import ./nearness { chart_in_place }
-import ./outline { Outline, Winding, negligible, winding_of }
-import ./pins { go_backward, stops_for }
+import ./outline { Outline, Winding, winding_of }
+import ./pins { stops_for }
 import ./symmetry { run_opposite_ways }
 import ./walk { Progress, Trail, Walk, interleave }
 

@@ -1,7 +1,6 @@
 // Describes how an outline moves as a whole, which is what carries the outlines that it holds.
 import ./blend { Pose }
-import ./geometry { Point, cos_sin, nearest_on, reach_of }
-import ./outline { negligible }
+import ./geometry { Point, cos_sin, nearest_on, negligible, reach_of }
 import ./wall { Wall }
 
 // The lists have an item for the start and one for the finish. The centers leave flaws out.
@@ -18,12 +17,8 @@ pub fn Motion.new(start: Pose, finish: Pose) -> Motion {
 // Returns whether the outline grows from a point or shrinks to one.
 pub fn Motion.has_point_end(self) -> Bool { @reaches.has(0.0) }
 
-// Returns whether an end is a point, or so far from the origin that its shape is lost in rounding.
-pub fn Motion.is_ever_lost(self) -> Bool {
-  any k in 0..2 {
-    @reaches[k] <= F64.epsilon() * @centers[k].max_abs_component()
-  }
-}
+// Returns whether the outline's shape is lost at either end.
+pub fn Motion.is_ever_lost(self) -> Bool { @axes_at(0.0).is_lost() or @axes_at(1.0).is_lost() }
 
 pub fn Motion.axes_at(self, fraction: F64) -> Axes {
   // This rounds just as the center of a blended frame does.
@@ -37,6 +32,10 @@ pub fn Motion.axes_at(self, fraction: F64) -> Axes {
 
 // Seen in its own axes, an outline stays on the origin, doesn't turn, and reaches about 1.
 pub data Axes { center: Point, unit: F64, heading: Point }
+
+// Returns whether the outline is a point, or so far from the origin that its shape is lost in
+// rounding.
+pub fn Axes.is_lost(self) -> Bool { @unit <= F64.epsilon() * @center.max_abs_component() }
 
 pub fn Axes.local(self, point: Point) -> Point {
   if @unit == 0.0 { return Point.zero() }

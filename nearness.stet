@@ -111,10 +111,9 @@ fn closest_match(from: Ring, to: Ring) -> Chart? {
 type Ring { outline: read Outline, size: Int, positions: List<Int>, corners: List<Point> }
 
 fn Ring.new(outline: Outline, origin: Point, reach: F64) -> Ring {
-  lap = outline.lap(0, coarse_stride)
-  positions = lap + lap[1..].map(position => position + outline.size())
+  positions = outline.two_laps(coarse_stride)
   corners = positions.map(position => (outline.corner(position) - origin) / reach)
-  Ring { outline, size: lap.size - 1, positions, corners }
+  Ring { outline, size: positions.size / 2, positions, corners }
 }
 
 // Returns the corners from one edge round to the same again, so that no pair of corners is forced.

@@ -1,6 +1,5 @@
 // Finds out which of a shape's outlines holds which.
-import ./geometry { Point, perimeter_of }
-import ./outline { relative_area }
+import ./geometry { Point, perimeter_of, relative_area }
 import ./wall { Wall }
 
 // Outlines go by their indexes in the shape. Those in `unheld`, and in each list of `held`, are in

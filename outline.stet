@@ -5,12 +5,9 @@
 import math { pi, tau }
 import ./crossing { touches_itself }
 import ./flaws { mend, share_of_perimeter }
-import ./geometry { Point, cos_sin, length_of, perimeter_of, sides_of, wrap_angle }
+import ./geometry { Point, cos_sin, length_of, negligible, relative_area, sides_of, wrap_angle }
 import ./ink { winding_of_ink }
-import ./morph { area_share, fan_area, runs_clockwise, shows_its_direction }
-
-// Detail below this share of the perimeter is taken for rounding error.
-pub const negligible = 1e-9
+import ./morph { runs_clockwise, shows_its_direction }
 
 // A corner that turns more than this is a hairpin, whose two sides a flaw could have swapped.
 pub const hairpin = 2.0 * pi / 3.0
@@ -160,6 +157,13 @@ pub fn Outline.lap(self, first: Int, stride: F64) -> List<Int> {
   positions
 }
 
+// Returns the positions of a lap from the first corner, and then of the same steps again, so that a
+// lap from any of them is a slice.
+pub fn Outline.two_laps(self, stride: F64) -> List<Int> {
+  lap = @lap(0, stride)
+  lap + lap[1..].map(position => position + @size())
+}
+
 // Returns the same outline, turned about its first corner and moved so that that's the origin.
 pub fn Outline.turned(self, angle: F64) -> Outline {
   by_angle = cos_sin(angle)
@@ -235,20 +239,6 @@ fn winding_for(signed: F64) -> Winding? {
   } else {
     :clockwise
   }
-}
-
-// Returns the area in square perimeters, which keeps the products from overflowing or vanishing.
-pub fn relative_area(corners: [Point]) -> F64 {
-  claim identical(result, area_share(corners))
-
-  perimeter = perimeter_of(corners)
-  if perimeter == 0.0 { return 0.0 }
-
-  offsets = corners.map(corner => (corner - corners[0]) / perimeter)
-  var area = 0.0
-  for k in 1..offsets.size { area += offsets[k - 1].cross(offsets[k]) / 2.0 }
-
-  area
 }
 
 // Returns each side's heading, and the sum of the turns. `directed` lists the sides that are long

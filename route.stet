@@ -4,11 +4,11 @@
 // Nothing that's promised rests on this, since every frame is fitted exactly. A good route just
 // spares an outline from being made smaller. So the rehearsal can use few frames and few vertices.
 import ./detour { Journey, is_blocked }
-import ./geometry { Point, reach_of }
+import ./geometry { Point, negligible, reach_of }
 import ./grace { grace_at }
 import ./morph { Plan }
 import ./motion { Axes, Motion, Setting }
-import ./outline { Outline, negligible }
+import ./outline { Outline }
 import ./partners { Couple }
 import ./room { Fit, Scene }
 import ./silhouette { Silhouette }
@@ -68,9 +68,7 @@ pub type Rehearsal { axes: List<Axes> = [], walls: List<List<Wall>> = [] }
 
 pub fn Rehearsal.new(holder: Plan, moves: Motion) -> Rehearsal {
   axes = List.filled_by(steps + 1, k => moves.axes_at(fraction_at(k)))
-  if axes.any(each => each.unit <= F64.epsilon() * each.center.max_abs_component()) {
-    return Rehearsal {}
-  }
+  if axes.any(each => each.is_lost()) { return Rehearsal {} }
 
   Rehearsal { walls: sketches_of(holder, moves, axes).map(sketch => [Wall.new(sketch)]), axes }
 }

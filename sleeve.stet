@@ -2,7 +2,7 @@
 //
 // A *sleeve* is all that's within some radius of a straight axis, and holds a run of edges. It lies
 // along its run, since an upright box round a long, slanting tooth would rule out little.
-import ./geometry { Bounds, Point, nearest_on }
+import ./geometry { Bounds, Point, nearest_on, separates }
 
 // A gap is measured to within this share of itself, and is never overstated.
 const tolerance = 0.05
@@ -53,13 +53,9 @@ fn Sleeve.distance_to(self, other: Sleeve) -> F64 {
 
 // Without their bounds, rounding could make two axes on one line seem to cross.
 fn Sleeve.crosses(self, other: Sleeve) -> Bool {
-  @separates_ends_of(other)
-    and other.separates_ends_of(self)
+  separates(@start, @end, other.start, other.end)
+    and separates(other.start, other.end, @start, @end)
     and Bounds.new([@start, @end]).meets(Bounds.new([other.start, other.end]))
-}
-
-fn Sleeve.separates_ends_of(self, other: Sleeve) -> Bool {
-  (@end - @start).cross(other.start - @start) * (@end - @start).cross(other.end - @start) < 0.0
 }
 
 // `tree` has an outline's sleeves. Item k holds the items 2k and 2k + 1, and the second half hold

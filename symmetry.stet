@@ -6,9 +6,9 @@
 import math { tau }
 import ./crossing { touches_itself }
 import ./flaws { mend }
-import ./geometry { Point, balance, nearest_on, reach_of, wrap_angle }
+import ./geometry { Point, balance, nearest_on, reach_of, relative_area, wrap_angle }
 import ./morph { runs_clockwise, shows_its_direction }
-import ./outline { Outline, relative_area, winding_of }
+import ./outline { Outline, winding_of }
 import ./overlay { Overlay, Pair, overlay }
 
 // A corner may be out of place by this share of the perimeter.

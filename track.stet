@@ -3,8 +3,8 @@
 //
 // A corner that isn't a station is still in the plan. It keeps its place in proportion between the
 // stations on either side.
-import ./geometry { Point, balance, length_of, mix, nearest_on }
-import ./outline { Outline, negligible }
+import ./geometry { Point, balance, length_of, mix, nearest_on, negligible }
+import ./outline { Outline }
 import ./pairing { Piece }
 
 // Long edges get stations of their own, so that a corner can land partway along one. No piece is

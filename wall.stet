@@ -1,6 +1,6 @@
 // An outline as others meet it: what it surrounds, and what it touches.
 import vectors { vec2 }
-import ./geometry { Bounds, Point }
+import ./geometry { Bounds, Point, straddle_each_other }
 
 // This covers the rounding in turning a point whose coordinates are about 1.
 const slack = 1e-14
@@ -128,10 +128,5 @@ fn path_meets(path: [Point], edges: [Segment]) -> Bool {
 }
 
 fn Segment.meets(self, other: Segment) -> Bool {
-  @bounds().meets(other.bounds()) and @is_straddled_by(other) and other.is_straddled_by(self)
-}
-
-fn Segment.is_straddled_by(self, other: Segment) -> Bool {
-  (a, b) = ((@end - @start).cross(other.start - @start), (@end - @start).cross(other.end - @start))
-  min(a, b) <= 0.0 <= max(a, b)
+  @bounds().meets(other.bounds()) and straddle_each_other(@start, @end, other.start, other.end)
 }

@@ -6,6 +6,7 @@ import ./hollow { Passage, keeps_its_stroke, spins_into_side, stroke_apart, try_
 import ./motion { Motion, Setting }
 import ./nesting { Nesting }
 import ./partners { Couple, Profile, axes_of, couples_among }
+import ./pins { go_backward }
 import ./seating { Seating }
 import ./ties { Ties }
 
