@@ -2,7 +2,7 @@
 // and heading. Headings don't wrap, so blending them blends the turns between the edges too.
 import math { pi, tau }
 import vectors { vec2 }
-import ./flaws { share_of_perimeter }
+import ./flaws { flaw_share }
 import ./geometry {
   Balance, Point, area_of, balance, cos_sin, length_of, mix, negligible, perimeter_of, reach_of,
   relative_area, sides_of,
@@ -168,17 +168,17 @@ pub fn between(start: Pose, finish: Pose, fraction: F64) -> List<Point> {
   if perimeter == 0.0 { return List.filled(count, center) }
 
   // The work is done at a perimeter of 1, so that no size of outline can overflow or vanish.
-  var strokes = List.filled_by(count, k => {
+  var rods = List.filled_by(count, k => {
     (first, last) = (start.edges[k], finish.edges[k])
     heading = mix(first.heading, last.heading, fraction)
-    Stroke { length: mix(first.share, last.share, coming / perimeter), direction: cos_sin(heading) }
+    Rod { length: mix(first.share, last.share, coming / perimeter), direction: cos_sin(heading) }
   })
 
-  curl_if_straight(edit strokes)
+  curl_if_straight(edit rods)
 
   // Sides that bend at different times can close up or cross, so the area is put back too.
   least = least_plumpness(start.bulk, finish.bulk, perimeter)
-  mended = filled_out(draw_closed(strokes), least, start.winding, perimeter)
+  mended = filled_out(draw_closed(rods), least, start.winding, perimeter)
   if start.flaws.is_empty() and finish.flaws.is_empty() {
     scale = scale_to_fit(mended, Point.zero(), start.bulk, finish.bulk, start.winding)
     return mended.map(vertex => center + vertex * scale)
@@ -271,7 +271,7 @@ fn filled_out(
 
 // Flaws that add under a thousandth to the perimeter can't pull the center as far as this.
 fn Pose.has_heavy_flaws(self) -> Bool {
-  length_of(@flawed_center - @center) > 2.0 * share_of_perimeter * @perimeter
+  length_of(@flawed_center - @center) > 2.0 * flaw_share * @perimeter
 }
 
 // Jitter or a coil this long changes an outline's plumpness in ways that can't be seen.
@@ -329,58 +329,59 @@ fn moved(vertices: [Point], steps: [Point], amount: F64) -> List<Point> {
   List.filled_by(vertices.size, k => vertices[k] + steps[k] * amount)
 }
 
-data Stroke { length: F64, direction: Point }
+// One of a frame's edges, before it's joined to the others. It can stretch and swing a little.
+data Rod { length: F64, direction: Point }
 
-// Returns how far a stroke's end moves when it's pulled. Long strokes give more than short ones,
+// Returns how far a rod's end moves when it's pulled. Long rods give more than short ones,
 // and all give more along their length than across it.
-fn Stroke.give(self, pull: Point) -> Point {
+fn Rod.give(self, pull: Point) -> Point {
   (pull * swing + @direction * (@direction.dot(pull) * (1.0 - swing))) * @length
 }
 
-// Returns the way back from the end of the last stroke to the start of the first.
-fn gap_in(strokes: [Stroke]) -> Point {
+// Returns the way back from the end of the last rod to the start of the first.
+fn gap_in(rods: [Rod]) -> Point {
   var gap = vec2(0.0, 0.0)
-  for stroke in strokes { gap -= stroke.direction * stroke.length }
+  for rod in rods { gap -= rod.direction * rod.length }
   gap
 }
 
 // The turns of outlines that cross themselves can cancel out, and closing a straight line would
-// shrink it to a point. So the straighter the strokes are, the more they're curled, up to a whole
+// shrink it to a point. So the straighter the rods are, the more they're curled, up to a whole
 // circle.
-fn curl_if_straight(edit strokes: [Stroke]) {
-  curl = tau * (gap_in(strokes).length() - widest_gap) / (1.0 - widest_gap)
+fn curl_if_straight(edit rods: [Rod]) {
+  curl = tau * (gap_in(rods).length() - widest_gap) / (1.0 - widest_gap)
   if curl <= 0.0 { return }
 
   var from_middle = -0.5
-  for edit stroke in strokes {
-    angle = curl * (from_middle + stroke.length / 2.0)
-    stroke.direction = stroke.direction.rotate(cos_sin(angle))
-    from_middle += stroke.length
+  for edit rod in rods {
+    angle = curl * (from_middle + rod.length / 2.0)
+    rod.direction = rod.direction.rotate(cos_sin(angle))
+    from_middle += rod.length
   }
 }
 
-// Lays the strokes end to end. They seldom come back to where they began, so each gives way to the
+// Lays the rods end to end. They seldom come back to where they began, so each gives way to the
 // one pull that closes the gap. That's the least-squares way to share out the change.
-fn draw_closed(strokes: [Stroke]) -> List<Point> {
-  pull = pull_across(gap_in(strokes), strokes)
+fn draw_closed(rods: [Rod]) -> List<Point> {
+  pull = pull_across(gap_in(rods), rods)
   var vertices = List<Point>(), pen = vec2(0.0, 0.0)
-  for stroke in strokes {
+  for rod in rods {
     vertices.push(pen)
-    pen += stroke.direction * stroke.length + stroke.give(pull)
+    pen += rod.direction * rod.length + rod.give(pull)
   }
 
   vertices
 }
 
-// Returns the pull that moves the end of the last stroke across a gap.
-fn pull_across(gap: Point, strokes: [Stroke]) -> Point {
+// Returns the pull that moves the end of the last rod across a gap.
+fn pull_across(gap: Point, rods: [Rod]) -> Point {
   var give_x = vec2(0.0, 0.0), give_y = vec2(0.0, 0.0)
-  for stroke in strokes {
-    give_x += stroke.give(vec2(1.0, 0.0))
-    give_y += stroke.give(vec2(0.0, 1.0))
+  for rod in rods {
+    give_x += rod.give(vec2(1.0, 0.0))
+    give_y += rod.give(vec2(0.0, 1.0))
   }
 
-  // The divisor is at least `swing` times the square of the strokes' whole length.
+  // The divisor is at least `swing` times the square of the rods' whole length.
   vec2(gap.cross(give_y), give_x.cross(gap)) / give_x.cross(give_y)
 }
 
@@ -390,18 +391,18 @@ fn inflated(vertices: [Point], area: F64) -> List<Point> {
   claim result.size == vertices.size
 
   sides = sides_of(vertices)
-  strokes = sides.map(side => Stroke { length: side.length(), direction: side.normalize_or_zero() })
+  rods = sides.map(side => Rod { length: side.length(), direction: side.normalize_or_zero() })
 
   // A change to a side adds the most area if it's at right angles to the way to its middle.
   pushes = List.filled_by(sides.size, k => (vertices[k] + sides[k] / 2.0).rotate(vec2(0.0, 1.0)))
   var gap = vec2(0.0, 0.0)
-  for k, stroke in strokes { gap -= stroke.give(pushes[k]) }
-  pull = pull_across(gap, strokes)
+  for k, rod in rods { gap -= rod.give(pushes[k]) }
+  pull = pull_across(gap, rods)
 
   var steps = List<Point>(), step = vec2(0.0, 0.0), gain = 0.0
-  for k, stroke in strokes {
+  for k, rod in rods {
     steps.push(step)
-    change = stroke.give(pushes[k] + pull)
+    change = rod.give(pushes[k] + pull)
     step += change
     gain += change.dot(pushes[k] + pull)
   }

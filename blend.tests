@@ -29,15 +29,15 @@ test "one point moves to another" {
 }
 
 test "the gap is shared out, and none is left for the last edge" (drawn: List<(u8, u8)>) {
-  // The last stroke has no length, so its vertex shows where the pen ended up.
+  // The last rod has no length, so its vertex shows where the pen ended up.
   total = drawn.sum(((length, _)) => F64(length) + 1.0)
-  var strokes = drawn.map(((length, angle)) => Stroke {
+  var rods = drawn.map(((length, angle)) => Rod {
     length: (F64(length) + 1.0) / total,
     direction: direction(F64(angle)),
   })
 
-  strokes.push(Stroke { length: 0.0, direction: direction(0.0) })
-  vertices = draw_closed(strokes)
+  rods.push(Rod { length: 0.0, direction: direction(0.0) })
+  vertices = draw_closed(rods)
   expect distance(vertices[0], vertices[drawn.size]) < 1e-12
 }
 

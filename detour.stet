@@ -121,28 +121,28 @@ fn places_near(way: [Point], moment: Int, round: Int) -> List<Point> {
 }
 
 // `scale` says how much room the outline has at the place. `cost` is that of the cheapest way
-// there, which comes from the stop `previous` of the moment before.
-data Stop { place: Point, scale: F64, cost: F64, previous: Size = 0 }
+// there, which comes from the waypoint `previous` of the moment before.
+data Waypoint { place: Point, scale: F64, cost: F64, previous: Size = 0 }
 
 fn Journey.cheapest(self, choices: [List<Point>], speed_cost: F64) -> List<Point> {
   last = choices.size - 1
-  var stops = List<List<Stop>>()
+  var waypoints = List<List<Waypoint>>()
   for moment, places in choices {
     is_fixed = (moment == 0 and not @is_start_free) or (moment == last and not @is_finish_free)
     allowed = if is_fixed { @straight[moment..=moment] } else { places[..] }
-    here = allowed.map(place => @stop_at(moment, place))
-    stops.push(
+    here = allowed.map(place => @waypoint_at(moment, place))
+    waypoints.push(
       if moment == 0 {
         here
       } else {
-        here.map(stop => @reached(stop, moment, stops[moment - 1], speed_cost))
+        here.map(waypoint => @reached(waypoint, moment, waypoints[moment - 1], speed_cost))
       }
     )
   }
 
   var way = List<Point>()
-  var at = stops[last].find_min_by(stop => stop.cost) else panic("there's a choice")
-  for row in reverse stops {
+  var at = waypoints[last].find_min_by(waypoint => waypoint.cost) else panic("there's a choice")
+  for row in reverse waypoints {
     way.push(row[at].place)
     at = row[at].previous
   }
@@ -150,33 +150,40 @@ fn Journey.cheapest(self, choices: [List<Point>], speed_cost: F64) -> List<Point
   way.reversed()
 }
 
-fn Journey.stop_at(self, moment: Int, place: Point) -> Stop {
+fn Journey.waypoint_at(self, moment: Int, place: Point) -> Waypoint {
   scale = @fit.scale(@wanted[moment], place, @walls[moment])
   rate = (1.0 - scale).powi(2) + straying_cost * (place - @straight[moment]).length_squared()
-  Stop { place, scale, cost: rate / F64(@straight.size - 1) }
+  Waypoint { place, scale, cost: rate / F64(@straight.size - 1) }
 }
 
-// Adds the cheapest way to get to a stop.
-fn Journey.reached(self, stop: Stop, moment: Int, earlier: [Stop], speed_cost: F64) -> Stop {
-  var floors = earlier.map(before => before.cost + speed_cost * @haste(moment, before, stop, 1.0))
+// Adds the cheapest way to get to a waypoint.
+fn Journey.reached(
+  self,
+  waypoint: Waypoint,
+  moment: Int,
+  earlier: [Waypoint],
+  speed_cost: F64,
+) -> Waypoint {
+  var floors =
+    earlier.map(before => before.cost + speed_cost * @haste(moment, before, waypoint, 1.0))
 
   // Walls are slow to try, so that's only done for the steps that could still be the cheapest.
   var least = F64.infinity(), previous: Size = 0
   while floors.find_min_by(floor => floor) is some(k) and floors[k] < least {
     before = earlier[k]
-    crossing = crossing_cost(@walls[moment - 1], @walls[moment], @fit, before.place, stop.place)
+    crossing = crossing_cost(@walls[moment - 1], @walls[moment], @fit, before.place, waypoint.place)
     if replace(edit floors[k], F64.infinity()) + crossing >= least { continue }
-    midway = @scale_midway(moment, before.place, stop.place)
-    cost = before.cost + crossing + speed_cost * @haste(moment, before, stop, midway)
+    midway = @scale_midway(moment, before.place, waypoint.place)
+    cost = before.cost + crossing + speed_cost * @haste(moment, before, waypoint, midway)
     if cost < least { (least, previous) = (cost, k) }
   }
 
-  Stop { ..stop, cost: stop.cost + least, previous }
+  Waypoint { ..waypoint, cost: waypoint.cost + least, previous }
 }
 
 // Returns a step's share of the mean square of the speed. A sudden loss of room counts as speed
 // too.
-fn Journey.haste(self, moment: Int, before: Stop, after: Stop, scale_midway: F64) -> F64 {
+fn Journey.haste(self, moment: Int, before: Waypoint, after: Waypoint, scale_midway: F64) -> F64 {
   drift = @straight[moment] - @straight[moment - 1]
   tightest = min(min(before.scale, after.scale), scale_midway)
   resized = (before.scale + after.scale - 2.0 * tightest) * @wanted[moment].reach

@@ -12,7 +12,7 @@ import ./outline { hairpin }
 
 // A flaw stays within a thousandth of the perimeter of one place, so it's up to two across. The
 // rest is slack, which also keeps the edges of any regular polygon from tying with the limit.
-pub const share_of_perimeter = 0.0021
+pub const flaw_share = 0.0021
 
 // Jitter or fine teeth can make a perimeter so long that its share would be easy to see.
 const share_of_width = 0.05
@@ -20,7 +20,7 @@ const share_of_width = 0.05
 // Returns the distance within which detail is too small to see.
 fn flaw_limit(corners: [Point]) -> F64 {
   Balance { center, perimeter } = balance(corners)
-  min(share_of_perimeter * perimeter, share_of_width * 2.0 * reach_of(corners, center))
+  min(flaw_share * perimeter, share_of_width * 2.0 * reach_of(corners, center))
 }
 
 pub data Mended {

@@ -134,17 +134,17 @@ fn Hollow.least_stroke(self) -> F64 {
 }
 
 // One of a frame's outlines, in the part's own axes.
-data Figure { vertices: List<Point>, sleeves: Sleeves }
+data Sleeved { vertices: List<Point>, sleeves: Sleeves }
 
-fn Figure.new(take vertices: List<Point>) -> Figure {
-  Figure { sleeves: Sleeves.new(vertices), vertices }
+fn Sleeved.new(take vertices: List<Point>) -> Sleeved {
+  Sleeved { sleeves: Sleeves.new(vertices), vertices }
 }
 
-fn Figure.moves_to(self, later: Figure) -> List<Point> {
+fn Sleeved.moves_to(self, later: Sleeved) -> List<Point> {
   List.filled_by(@vertices.size, k => later.vertices[k] - @vertices[k])
 }
 
-data Frame { fraction: F64, part: Figure, hole: Figure, stroke: F64 }
+data Frame { fraction: F64, part: Sleeved, hole: Sleeved, stroke: F64 }
 
 // A stroke that may be under `floor` is given as 0.
 fn Hollow.frame(self, fraction: F64, floor: F64 = thinnest) -> Frame {
@@ -156,8 +156,8 @@ fn Hollow.frame(self, fraction: F64, floor: F64 = thinnest) -> Frame {
     axes.local(centered.center)
   }
 
-  part = Figure.new(@part.at(fraction).map(vertex => axes.local(vertex)))
-  hole = Figure.new(@hole.at(fraction).map(vertex => place + centered.local(vertex)))
+  part = Sleeved.new(@part.at(fraction).map(vertex => axes.local(vertex)))
+  hole = Sleeved.new(@hole.at(fraction).map(vertex => place + centered.local(vertex)))
   Frame { fraction, stroke: part.sleeves.gap_to(hole.sleeves, floor), part, hole }
 }
 

@@ -2,7 +2,7 @@
 //
 // A flaw can have any amount of area, by coiling, but has next to no ink. And nothing has to be
 // mended for this, which would wipe out the paths of a fine maze along with its flaws.
-import ./flaws { share_of_perimeter }
+import ./flaws { flaw_share }
 import ./geometry { Bounds, Point, cos_sin, mix, negligible, perimeter_of }
 import ./outline { Winding }
 
@@ -10,7 +10,7 @@ import ./outline { Winding }
 const slant = 0.3
 
 // The lines are this share of the perimeter apart, so that several cross anything that can be seen.
-const spacing = share_of_perimeter / 4.0
+const spacing = flaw_share / 4.0
 const least_lines = 24
 
 // An outline shows its direction if this many times as much ink runs one way as the other.

@@ -17,10 +17,11 @@ const share_of_reach = 0.25
 // This is high enough that corners are paired wherever they're within the limit.
 const toll = share_of_reach * share_of_reach / 2.0
 
-// A rough copy may still be reached by this long a turn, if that's at most `spare_turn` more than
-// twice what its edges would turn anyway. A pentagon that's drawn by hand would otherwise melt.
+// A rough copy may still be reached by this long a turn, if that's at most `rough_copy_allowance`
+// more than twice what its edges would turn anyway. A pentagon that's drawn by hand would otherwise
+// melt.
 const short_turn = tau / 8.0 + slipped_turn
-const spare_turn = tau / 20.0
+const rough_copy_allowance = tau / 20.0
 
 // If no edge turns by over 30 degrees, no corner is seen to be cut off, and that spares a search.
 const cut_turn = tau / 12.0
@@ -66,7 +67,8 @@ pub fn chart_in_place(
   skipped = coarse_stride * max(from.perimeter, to.perimeter)
   if in_place.travel(from, to) > min(limit + skipped, travel) { return none }
 
-  is_short = found.turn.abs() <= min(short_turn, 2.0 * in_place.typical_turn() + spare_turn)
+  is_short =
+    found.turn.abs() <= min(short_turn, 2.0 * in_place.typical_turn() + rough_copy_allowance)
   if is_short and likeness(from, to) is not none { return none }
 
   // The walk cuts off a corner whose partner is beyond the limit, which a search by shape doesn't.

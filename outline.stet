@@ -4,7 +4,7 @@
 // that a walk can begin anywhere and go all the way round by counting up.
 import math { pi, tau }
 import ./crossing { touches_itself }
-import ./flaws { mend, share_of_perimeter }
+import ./flaws { mend, flaw_share }
 import ./geometry { Point, cos_sin, length_of, negligible, relative_area, sides_of, wrap_angle }
 import ./ink { winding_of_ink }
 import ./morph { runs_clockwise, shows_its_direction }
@@ -215,7 +215,7 @@ pub fn winding_of(corners: [Point]) -> Winding? {
 
   area = relative_area(corners)
   as_drawn = try winding_for(area)
-  if area.abs() > share_of_perimeter { return as_drawn }
+  if area.abs() > flaw_share { return as_drawn }
 
   // Flaws may account for so small an area, but mending mustn't turn a hairline over.
   as_seen = winding_of_ink(corners) else mended_winding(corners, as_drawn)

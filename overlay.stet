@@ -30,14 +30,14 @@ pub fn overlay(from: [Point], to: [Point], limit: F64) -> Overlay? {
   for round in 1..=most_rounds {
     // The fit is still rough, so a gap may be twice the limit.
     Walked { links, pairs, .. } = try walk_together(placed, to, 2.0 * limit, toll)
-    motion = fit(links)
-    spin = spin.rotate(motion.spin)
-    if round < most_rounds and placed.any(p => (motion.of(p) - p).length() > limit / 10.0) {
-      placed = placed.map(corner => motion.of(corner))
+    transform = fit(links)
+    spin = spin.rotate(transform.spin)
+    if round < most_rounds and placed.any(p => (transform.of(p) - p).length() > limit / 10.0) {
+      placed = placed.map(corner => transform.of(corner))
       continue
     }
 
-    squares = links.map(link => (motion.of(link.from) - link.to).length_squared())
+    squares = links.map(link => (transform.of(link.from) - link.to).length_squared())
     if not squares.all(square => square <= limit * limit) { break }
     unpaired = links.size - pairs.size
     misfit = ((squares.sum() + toll * F64(unpaired)) / F64(links.size)).sqrt()
@@ -48,9 +48,9 @@ pub fn overlay(from: [Point], to: [Point], limit: F64) -> Overlay? {
 }
 
 // Multiplying by `spin`, as a complex number, both turns and scales.
-data Motion { spin: Point, shift: Point }
+data Transform { spin: Point, shift: Point }
 
-fn Motion.of(self, point: Point) -> Point { point.rotate(@spin) + @shift }
+fn Transform.of(self, point: Point) -> Point { point.rotate(@spin) + @shift }
 
 // Returns a multiple of the spin that takes one point to the other.
 fn ratio(from: Point, to: Point) -> Point { vec2(from.dot(to), from.cross(to)) }
@@ -58,8 +58,8 @@ fn ratio(from: Point, to: Point) -> Point { vec2(from.dot(to), from.cross(to)) }
 // A place on each outline, which the walk is at together, and the last corners that it passed.
 pub data Link { from: Point, to: Point, passed: Pair }
 
-// Returns the motion that brings the links' ends closest, by least squares.
-fn fit(links: [Link]) -> Motion {
+// Returns the transform that brings the links' ends closest, by least squares.
+fn fit(links: [Link]) -> Transform {
   var from_mean = Point.zero(), to_mean = Point.zero()
   for link in links {
     from_mean += link.from / F64(links.size)
@@ -72,7 +72,7 @@ fn fit(links: [Link]) -> Motion {
     spread += (link.from - from_mean).length_squared()
   }
 
-  Motion { spin: spin / spread, shift: to_mean - from_mean.rotate(spin / spread) }
+  Transform { spin: spin / spread, shift: to_mean - from_mean.rotate(spin / spread) }
 }
 
 pub data Walked { links: List<Link>, pairs: List<Pair>, cost: F64 }

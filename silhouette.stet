@@ -71,7 +71,7 @@ pub fn Silhouette.scale_to_touch(self, center: Point, wall: Wall, taper: F64, li
     (start, end) = ((edge.start - center) / unit, (edge.end - center) / unit)
     nearest = nearest_on(start, end, Point.zero())
     if nearest.length() >= least { continue }
-    side = Side { start: Polar.new(start), nearest: Polar.new(nearest), end: Polar.new(end) }
+    side = WallSide { start: Polar.new(start), nearest: Polar.new(nearest), end: Polar.new(end) }
     least = @scale_to_side(
       side,
       Sector.across(side.start, side.end, side.nearest.radius),
@@ -85,13 +85,13 @@ pub fn Silhouette.scale_to_touch(self, center: Point, wall: Wall, taper: F64, li
 }
 
 // One of a wall's edges, as it's seen from the center.
-data Side { start: Polar, nearest: Polar, end: Polar }
+data WallSide { start: Polar, nearest: Polar, end: Polar }
 
 // Searches the edges under one item of the tree. The side lies across `span`, and beyond its
 // radius.
 fn Silhouette.scale_to_side(
   self,
-  side: Side,
+  side: WallSide,
   span: Sector,
   item: Int,
   taper: F64,
@@ -113,7 +113,7 @@ fn Silhouette.scale_to_side(
 
 // Two edges first touch where an end of one lies on the other. Where such a touch slips off the end
 // of an edge, a spoke gives the same scale, so the least of them all never jumps.
-fn Side.scale_for_edge(self, a: Polar, b: Polar, taper: F64, limit: F64) -> F64 {
+fn WallSide.scale_for_edge(self, a: Polar, b: Polar, taper: F64, limit: F64) -> F64 {
   var least = limit
   if ray_to(a.point, @start.point, @end.point) is some(scale) { least = min(least, scale) }
   for place in [@start, @nearest, @end] {

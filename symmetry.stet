@@ -17,9 +17,9 @@ const slip = 0.002
 // Slips can put a thin shape's turn out by this angle.
 pub const slipped_turn = 0.03
 
-// Copies are within this of each other. Their corners may be two slips apart, and the worst slips
-// can lead the fit astray by a little more than that again.
-const share_of_perimeter = 0.009
+// Copies are within this share of the perimeter of each other. Their corners may be two slips
+// apart, and the worst slips can lead the fit astray by a little more than that again.
+const copy_share = 0.009
 
 // Fine teeth can make a perimeter so long that its share would hide the whole shape.
 const share_of_radius = 0.25
@@ -32,7 +32,7 @@ const true_copy_leeway = 1.0 / 3.0
 const turn_slack = 3.0
 
 // Unlike shapes may turn this much further than their symmetry requires, which is 8 degrees.
-const spare_turn = tau / 45.0
+const turn_beyond_symmetry = tau / 45.0
 
 // A hairline fits about as well either way round, so just missing the limit one way shows nothing.
 const near_miss = 1.25
@@ -73,14 +73,14 @@ fn as_drawn(outline: Outline) -> Outline {
 // Returns how far one outline need turn into another, if both are symmetrical and that makes it
 // less than `turn`.
 pub fn shorter_turn(from: Outline, to: Outline, turn: F64) -> F64? {
-  if from.is_point() or to.is_point() or turn.abs() <= spare_turn { return none }
+  if from.is_point() or to.is_point() or turn.abs() <= turn_beyond_symmetry { return none }
 
   // The simpler outline is quicker to try, and usually settles it.
   simpler = if from.size() <= to.size() { from } else { to }
   finer = if from.size() <= to.size() { to } else { from }
-  first = least_turn_like(turn, simpler) + spare_turn
+  first = least_turn_like(turn, simpler) + turn_beyond_symmetry
   if first >= turn.abs() { return none }
-  both = max(first, least_turn_like(turn, finer) + spare_turn)
+  both = max(first, least_turn_like(turn, finer) + turn_beyond_symmetry)
   if both < turn.abs() { both } else { none }
 }
 
@@ -203,7 +203,7 @@ fn Figure.perimeter(self) -> F64 { @outline.perimeter / @radius }
 fn Figure.corner(self, position: Int) -> Point { (@outline.corner(position) - @center) / @radius }
 
 // Returns how far a copy may stray from the figure.
-fn Figure.limit(self) -> F64 { min(share_of_perimeter * @perimeter(), share_of_radius) }
+fn Figure.limit(self) -> F64 { min(copy_share * @perimeter(), share_of_radius) }
 
 // Returns how far the nearest fit can be from a turn at which the figure is symmetrical.
 fn Figure.slack(self, limit: F64) -> F64 { turn_slack * limit + @untried_turn(limit) }
