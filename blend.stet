@@ -7,7 +7,7 @@ import ./geometry {
   Balance, Point, area_of, balance, cos_sin, length_of, mix, negligible, perimeter_of, reach_of,
   relative_area, sides_of,
 }
-import ./outline { Winding }
+import ./winding { Winding }
 
 // How much of the gap in a blended outline is closed by swinging its edges, beside changing their
 // lengths. Lengths alone would keep every angle, but can't close a gap across a thin shape.

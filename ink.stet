@@ -1,10 +1,9 @@
-// Finds which way an outline runs round its *ink*, which is what the nonzero rule fills.
+// Measures an outline's *ink*, which is what the nonzero rule fills.
 //
 // A flaw can have any amount of area, by coiling, but has next to no ink. And nothing has to be
 // mended for this, which would wipe out the paths of a fine maze along with its flaws.
 import ./flaws { flaw_share }
-import ./geometry { Bounds, Point, cos_sin, mix, negligible, perimeter_of }
-import ./outline { Winding }
+import ./geometry { Bounds, Point, cos_sin, mix, perimeter_of }
 
 // The ink is measured along lines, which slant so that they don't follow a grid's rows.
 const slant = 0.3
@@ -13,15 +12,14 @@ const slant = 0.3
 const spacing = flaw_share / 4.0
 const least_lines = 24
 
-// An outline shows its direction if this many times as much ink runs one way as the other.
-const clear_lead = 4.0
-
 // `turns` is what an edge adds to the outline's turns round the places beyond it.
 data Crossing { along: F64, turns: Int }
 
-// Returns none if neither way clearly has more ink, as with a figure of eight. The outline mustn't
-// be a point.
-pub fn winding_of_ink(corners: [Point]) -> Winding? {
+// How much ink an outline runs round each way. Only the ratio means anything.
+pub data Ink { counterclockwise: F64, clockwise: F64 }
+
+// The outline mustn't be a point.
+pub fn ink_of(corners: [Point]) -> Ink {
   var counterclockwise = 0.0, clockwise = 0.0
   for line in crossings_of(corners) {
     var turns = 0
@@ -32,8 +30,7 @@ pub fn winding_of_ink(corners: [Point]) -> Winding? {
     }
   }
 
-  if counterclockwise > clear_lead * clockwise + negligible { return :counterclockwise }
-  if clockwise > clear_lead * counterclockwise + negligible { :clockwise } else { none }
+  Ink { counterclockwise, clockwise }
 }
 
 // Returns each line's crossings, in order.

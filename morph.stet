@@ -17,10 +17,10 @@ import ./course { Course, chart, upright_chart }
 import ./crossing { touches_itself }
 import ./geometry { Bounds, negligible, perimeter_of }
 import ./nearness { chart_in_place }
-import ./outline { Outline, Winding, winding_of }
+import ./outline { Outline }
 import ./pins { stops_for }
-import ./symmetry { run_opposite_ways }
 import ./walk { Progress, Trail, Walk, interleave }
+import ./winding { Winding, run_opposite_ways, winding_of }
 
 // Within this, no perimeter and no frame can overflow.
 pub const max_coordinate = 1e280

@@ -4,10 +4,9 @@
 // that a walk can begin anywhere and go all the way round by counting up.
 import math { pi, tau }
 import ./crossing { touches_itself }
-import ./flaws { mend, flaw_share }
-import ./geometry { Point, cos_sin, length_of, negligible, relative_area, sides_of, wrap_angle }
-import ./ink { winding_of_ink }
-import ./morph { runs_clockwise, shows_its_direction }
+import ./flaws { mend }
+import ./geometry { Point, cos_sin, length_of, negligible, sides_of, wrap_angle }
+import ./winding { Winding }
 
 // A corner that turns more than this is a hairpin, whose two sides a flaw could have swapped.
 pub const hairpin = 2.0 * pi / 3.0
@@ -22,13 +21,6 @@ const most_stray_loops = 3
 // Each has a quarter of the limit before it, so the last has a four-thousandth of the first.
 const finer_mendings = 6
 
-pub type Winding = counterclockwise | clockwise
-
-// Returns the sign of an area, or of a turn, that goes this way.
-pub fn Winding.sign(self) -> F64 {
-  if self is :counterclockwise { 1.0 } else { -1.0 }
-}
-
 // The edges at the positions `first` and `last` meet, and `tip` is a corner between them. `turns`
 // is 1 if the loop runs counterclockwise, and -1 if it runs clockwise.
 pub data Loop { first: Int, tip: Int, last: Int, turns: Int }
@@ -41,7 +33,7 @@ pub type Outline {
   // Each edge's angle from the x axis. These don't wrap, so neighbors differ by the turn between
   // them.
   headings: List<F64>,
-  total_turn: F64,
+  pub readonly total_turn: F64,
   // A loop whose whole turn has been taken off the headings.
   unwound: Loop? = none,
   // The corners as they were given, if any have been mended. `turned` leaves them out.
@@ -204,41 +196,6 @@ pub fn Outline.smoothed(self, pinned: [Int]) -> Outline? {
   }
 
   Outline { ..self, headings }
-}
-
-// Returns the way that an outline runs round its area, or none if it has no area on balance, as
-// with a line or an even figure of eight.
-pub fn winding_of(corners: [Point]) -> Winding? {
-  claim if shows_its_direction(corners) {
-    result == if runs_clockwise(corners) { Winding.clockwise } else { Winding.counterclockwise }
-  }
-
-  area = relative_area(corners)
-  as_drawn = try winding_for(area)
-  if area.abs() > flaw_share { return as_drawn }
-
-  // Flaws may account for so small an area, but mending mustn't turn a hairline over.
-  as_seen = winding_of_ink(corners) else mended_winding(corners, as_drawn)
-  if as_seen != as_drawn and touches_itself(corners) { as_seen } else { as_drawn }
-}
-
-fn mended_winding(corners: [Point], guess: Winding) -> Winding? {
-  mended = mend(corners)
-  area = relative_area(mended.corners)
-  if mended.blur == 0.0 or area.abs() > mended.blur / 2.0 { return winding_for(area) }
-
-  // If it's still in doubt, the turns decide. Those of a figure of eight cancel out.
-  winding_for(Outline.new(mended.corners, guess, mended.limit).total_turn)
-}
-
-fn winding_for(signed: F64) -> Winding? {
-  if signed.abs() < negligible {
-    none
-  } else if signed > 0.0 {
-    :counterclockwise
-  } else {
-    :clockwise
-  }
 }
 
 // Returns each side's heading, and the sum of the turns. `directed` lists the sides that are long

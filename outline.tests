@@ -1,7 +1,9 @@
 import random
 import vectors { vec2 }
+import ./geometry { relative_area }
 import ./tests/helpers/measures { perimeter }
-import ./tests/helpers/outlines { blob, direction, points, polygon, rectangle }
+import ./tests/helpers/outlines { blob, direction, points, rectangle }
+import ./winding { winding_of }
 
 fn degrees(corners: [Point], winding: Winding = :counterclockwise) -> List<F64> {
   outline = Outline.new(corners, winding)
@@ -42,19 +44,6 @@ test "a spike turns with the outline, and a slit turns against it" {
   corners =
     points([(0, 0), (2, 0), (2, -1), (2, 0), (4, 0), (4, 4), (2, 4), (2, 3), (2, 4), (0, 4)])
   expect degrees(corners) == [0.0, -90.0, 90.0, 0.0, 90.0, 180.0, 270.0, 90.0, 180.0, 270.0, 360.0]
-}
-
-test "the winding is found at any scale" {
-  scale = each(1e-300, 1.0, 1e280)
-  corners = polygon(5).map(corner => corner * scale)
-  expect winding_of(corners) == :counterclockwise
-  expect winding_of(corners.reversed()) == :clockwise
-}
-
-test "a point, a line and an even figure of eight have no winding" {
-  expect winding_of(points([(1, 1)])) is none
-  expect winding_of(points([(0, 0), (1, 2), (3, 6)])) is none
-  expect winding_of(points([(0, 0), (1, 1), (1, 0), (0, 1)])) is none
 }
 
 test "a hairpin whose sides cross is a loop only if the loop is wide enough to see" {

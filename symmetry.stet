@@ -4,15 +4,12 @@
 // corners can change a lot, so it would spin a symmetrical shape to match one slip with another.
 // This goes by where the outlines lie.
 import math { tau }
-import ./crossing { touches_itself }
-import ./flaws { mend }
-import ./geometry { Point, balance, nearest_on, reach_of, relative_area, wrap_angle }
-import ./morph { runs_clockwise, shows_its_direction }
-import ./outline { Outline, winding_of }
+import ./geometry { Point, balance, nearest_on, reach_of, wrap_angle }
+import ./outline { Outline }
 import ./overlay { Overlay, Pair, overlay }
 
 // A corner may be out of place by this share of the perimeter.
-const slip = 0.002
+pub const slip = 0.002
 
 // Slips can put a thin shape's turn out by this angle.
 pub const slipped_turn = 0.03
@@ -33,9 +30,6 @@ const turn_slack = 3.0
 
 // Unlike shapes may turn this much further than their symmetry requires, which is 8 degrees.
 const turn_beyond_symmetry = tau / 45.0
-
-// A hairline fits about as well either way round, so just missing the limit one way shows nothing.
-const near_miss = 1.25
 
 // These are shares of the perimeter too. A start is tried in every stretch, on laps that skip the
 // corners within a stride of each other. The chosen start is then fitted more finely.
@@ -143,51 +137,6 @@ fn has_order(fits: [Overlay], turn: F64, order: Int, slack: F64) -> Bool {
   }
 
   true
-}
-
-// Returns whether `b` has to be walked backward to go round the same way as `a`.
-pub fn run_opposite_ways(a: [Point], b: [Point]) -> Bool {
-  claim if shows_its_direction(a) and shows_its_direction(b) {
-    result == (runs_clockwise(a) != runs_clockwise(b))
-  }
-
-  is_opposite = winding_of(a) is some(first) and winding_of(b) is some(second) and first != second
-
-  // Slips may have decided a winding, so a copy is walked the way that makes it one. But a thin
-  // shape's mirror image can pass for a copy too, and only a tangle shows that slips were at work.
-  (is_a_thin, is_b_thin) = (is_thin(a), is_thin(b))
-  has_slipped = (is_a_thin or is_b_thin)
-    and is_copy_against_windings(a, b, is_opposite)
-    and ((is_a_thin and is_tangled(a)) or (is_b_thin and is_tangled(b)))
-  is_opposite != has_slipped
-}
-
-// Returns whether `b` is a copy of `a` when it's walked the other way from what the windings say.
-fn is_copy_against_windings(a: [Point], b: [Point], is_opposite: Bool) -> Bool {
-  as_wound = if is_opposite { b.reversed() } else { copy b }
-  turn = turn_to_copy(a, as_wound.reversed()) else return false
-  turn_as_wound = turn_to_copy(a, as_wound, near_miss) else return true
-
-  // A figure of eight can be a copy both ways, and mustn't turn further than an even one would as
-  // it's listed.
-  is_opposite and turn_as_wound > turn + slipped_turn
-}
-
-// Returns whether an outline touches itself, other than by its flaws.
-fn is_tangled(corners: [Point]) -> Bool {
-  touches_itself(corners) and touches_itself(mend(corners).corners)
-}
-
-// Returns whether slips could account for an outline's area. Jitter makes any outline seem thin
-// until it's mended, by lengthening its perimeter.
-fn is_thin(corners: [Point]) -> Bool {
-  relative_area(corners).abs() <= slip and relative_area(mend(corners).corners).abs() <= slip
-}
-
-fn turn_to_copy(from: [Point], to: [Point], leeway: F64 = 1.0) -> F64? {
-  (a, b) = (mend(from).corners, mend(to).corners)
-  found = try likeness(Outline.new(a, :counterclockwise), Outline.new(b, :counterclockwise), leeway)
-  found.turn.abs()
 }
 
 // An outline as it would be if it were centered on the origin, and scaled to a radius of 1.
