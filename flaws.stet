@@ -4,11 +4,16 @@
 //
 // The corners are gathered into *spots*. Each has the corners that stay within the limit of its
 // first. A spot is a flaw, unless it's part of a curve that goes on without doubling back.
-import math { pi }
+//
+// Mending a narrow part can make its sides cross, so it may be tried again with a finer limit.
+import math { pi, tau }
+import ./crossing { touches_itself }
 import ./geometry {
   Balance, Point, balance, length_of, negligible, perimeter_of, reach_of, sides_of,
 }
-import ./outline { hairpin }
+import ./hairpins { hairpin }
+import ./outline { Outline }
+import ./winding { Winding }
 
 // A flaw stays within a thousandth of the perimeter of one place, so it's up to two across. The
 // rest is slack, which also keeps the edges of any regular polygon from tying with the limit.
@@ -16,6 +21,47 @@ pub const flaw_share = 0.0021
 
 // Jitter or fine teeth can make a perimeter so long that its share would be easy to see.
 const share_of_width = 0.05
+
+// Each has a quarter of the limit before it, so the last has a four-thousandth of the first.
+const finer_mendings = 6
+
+// Returns an outline with its flaws mended, and the blur that they leave. If it would have a loop,
+// it's mended more finely or not at all, where that leaves it clear of itself.
+pub fn mended_outline(take corners: List<Point>, winding: Winding) -> (Outline, F64) {
+  claim result.0.size() == corners.size
+
+  mended = mend(corners)
+  var outline = Outline.new(mended.corners, winding, mended.limit)
+  if mended.blur > 0.0 { outline = outline.mended_from(corners) }
+  if outline.total_turn == winding.sign() * tau { return (outline, mended.blur) }
+  if untangled(corners, winding) is some(as_drawn) { return (as_drawn, 0.0) }
+
+  var limit = mended.limit, blur = mended.blur
+  for _ in 0..finer_mendings {
+    if blur == 0.0 { break }
+    finer = mend(corners, limit / 4.0)
+    if untangled(finer.corners, winding) is some(clear) {
+      return (clear.mended_from(corners), finer.blur)
+    }
+
+    (limit, blur) = (finer.limit, finer.blur)
+  }
+
+  (outline, mended.blur)
+}
+
+// Returns the outline with these corners, or none unless it's clear of itself.
+fn untangled(corners: [Point], winding: Winding) -> Outline? {
+  claim if result is some(outline) { outline.size() == corners.size }
+
+  // A real loop shows in the turns, which spares a sweep.
+  outline = Outline.new(corners, winding)
+  if outline.total_turn == winding.sign() * tau and not touches_itself(corners) {
+    outline
+  } else {
+    none
+  }
+}
 
 // Returns the distance within which detail is too small to see.
 fn flaw_limit(corners: [Point]) -> F64 {

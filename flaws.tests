@@ -1,8 +1,9 @@
-import math { tau }
 import random
 import vectors { vec2 }
-import ./tests/helpers/measures { difference, distance, limit_of }
-import ./tests/helpers/outlines { direction, points, polygon, rectangle, star }
+import ./geometry { relative_area }
+import ./tests/helpers/measures { difference, distance, limit_of, perimeter }
+import ./tests/helpers/outlines { blob, direction, points, polygon, rectangle, star }
+import ./winding { winding_of }
 
 test "a stray corner joins its neighbor, and the other corners stay where they are" {
   stray = vec2(0.01, -0.01)
@@ -63,4 +64,25 @@ test "no corner of a shaky curve is moved beyond the limit" (shake: u8, extra: u
   expect_within_limit(
     polygon(400 + 8 * Size(extra)).map(p => p + direction(tau * rng.float()) * reach * rng.float())
   )
+}
+
+test "neither a knot nor its mending gives a thin outline a loop, or hides its direction" (
+  seed: u64,
+) {
+  set_time_limit(120s)
+  var rng = random.new(seed)
+  for _ in 0..300 {
+    stretch = vec2(10.0 + 90.0 * rng.float(), 1.0)
+    clean = blob(4 + rng.below(11), u64(rng.below(1 << 40))).map(corner => corner.times(stretch))
+
+    // The knot is too small to change the area by more than a fifth.
+    reach = perimeter(clean) * min(0.001, relative_area(clean) / 5.0)
+    var knotted = copy clean[1..]
+    for _ in 0..3 {
+      knotted.push(clean[0] + direction(tau * rng.float()) * reach * rng.float())
+    }
+
+    expect winding_of(knotted) == :counterclockwise
+    expect mended_outline(knotted, :counterclockwise).0.total_turn == tau
+  }
 }

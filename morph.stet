@@ -15,6 +15,7 @@ import ./blend { Pose }
 import ./boxes { is_box }
 import ./course { Course, chart, upright_chart }
 import ./crossing { touches_itself }
+import ./flaws { mended_outline }
 import ./geometry { Bounds, negligible, perimeter_of }
 import ./nearness { chart_in_place }
 import ./outline { Outline }
@@ -355,7 +356,7 @@ fn outline_to_match(
 ) -> (Outline, F64) {
   claim result.0.size() == corners.size
 
-  if stays_a_box { (Outline.new(corners, winding), 0.0) } else { Outline.mended(corners, winding) }
+  if stays_a_box { (Outline.new(corners, winding), 0.0) } else { mended_outline(corners, winding) }
 }
 
 fn Options.weights(self) -> Weights {

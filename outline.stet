@@ -2,24 +2,10 @@
 //
 // Edge k runs from corner k to the next. A *position* counts corners or edges without wrapping, so
 // that a walk can begin anywhere and go all the way round by counting up.
-import math { pi, tau }
-import ./crossing { touches_itself }
-import ./flaws { mend }
+import math { tau }
 import ./geometry { Point, cos_sin, length_of, negligible, sides_of, wrap_angle }
+import ./hairpins { settle_hairpins }
 import ./winding { Winding }
-
-// A corner that turns more than this is a hairpin, whose two sides a flaw could have swapped.
-pub const hairpin = 2.0 * pi / 3.0
-
-// Beyond this turn, a side runs back along itself, and no longer shows where it lies.
-const fold = 5.0 * pi / 6.0
-
-// An outline with more loops than this was drawn with them, as a spirograph is, however narrow they
-// are.
-const most_stray_loops = 3
-
-// Each has a quarter of the limit before it, so the last has a four-thousandth of the first.
-const finer_mendings = 6
 
 // The edges at the positions `first` and `last` meet, and `tip` is a corner between them. `turns`
 // is 1 if the loop runs counterclockwise, and -1 if it runs clockwise.
@@ -66,43 +52,9 @@ pub fn Outline.new(take corners: List<Point>, winding: Winding, unseen: F64 = 0.
   Outline { corners, perimeter, distances, headings, total_turn }
 }
 
-// Returns an outline with its flaws mended, and the blur that they leave. Mending a narrow part can
-// make its sides cross. So if the outline would have a loop, it's mended more finely or not at all,
-// where that leaves it clear of itself.
-pub fn Outline.mended(take corners: List<Point>, winding: Winding) -> (Outline, F64) {
-  claim result.0.size() == corners.size
-
-  mended = mend(corners)
-  var outline = Outline.new(mended.corners, winding, mended.limit)
-  if mended.blur > 0.0 { outline.drawn = corners }
-  if outline.total_turn == winding.sign() * tau { return (outline, mended.blur) }
-  if untangled(corners, winding) is some(as_drawn) { return (as_drawn, 0.0) }
-
-  var limit = mended.limit, blur = mended.blur
-  for _ in 0..finer_mendings {
-    if blur == 0.0 { break }
-    finer = mend(corners, limit / 4.0)
-    if untangled(finer.corners, winding) is some(clear) {
-      return (Outline { ..clear, drawn: corners }, finer.blur)
-    }
-
-    (limit, blur) = (finer.limit, finer.blur)
-  }
-
-  (outline, mended.blur)
-}
-
-// Returns the outline with these corners, or none unless it's clear of itself.
-fn untangled(corners: [Point], winding: Winding) -> Outline? {
-  claim if result is some(outline) { outline.size() == corners.size }
-
-  // A real loop shows in the turns, which spares a sweep.
-  outline = Outline.new(corners, winding)
-  if outline.total_turn == winding.sign() * tau and not touches_itself(corners) {
-    outline
-  } else {
-    none
-  }
+// Returns the same outline, with a record of the corners that it was mended from.
+pub fn Outline.mended_from(take self, take drawn: List<Point>) -> Outline {
+  Outline { ..self, drawn }
 }
 
 pub fn Outline.size(self) -> Size { @corners.size }
@@ -223,91 +175,4 @@ fn headings_of(sides: [Point], directed: [Int], winding: Winding, unseen: F64) -
   }
 
   (headings, total_turn)
-}
-
-// Where an outline doubles back, a flaw or rounding can decide whether it seems to turn left or
-// right, and the wrong choice would make the morph unwind a loop that can't be seen. So a hairpin
-// turns the way that its sides show where they part. Turn k comes at the end of length k.
-fn settle_hairpins(edit turns: List<F64>, lengths: [F64], winding: Winding, unseen: F64) {
-  sign = winding.sign()
-  measured = copy turns
-
-  // Jitter can make one side of a line a little longer than the other, so this is short of half a
-  // lap.
-  far_end = 0.45 * lengths.sum()
-  var reversals = List<Size>(), doubts = List<(F64, Size)>()
-  for k, turn in measured {
-    if turn.abs() <= hairpin { continue }
-    Parting { reach, gap } = parting_from(k, measured, lengths, unseen, far_end)
-
-    // Sides that never part are those of a line, whose ends both turn with the outline.
-    side = if gap.abs() > unseen { gap } else if reach == far_end { sign } else { 0.0 }
-    is_overruled = side.sign() == -turn.sign()
-    if is_overruled { turns[k] -= tau * turn.sign() }
-    if side == 0.0 and turn.abs() > pi - negligible {
-      reversals.push(k)
-    } else if side == 0.0 or is_overruled {
-      doubts.push((gap.abs(), k))
-    }
-  }
-
-  settle_reversals(edit turns, reversals, sign)
-  settle_doubts(edit turns, doubts.sorted_by(((gap, _)) => gap).map(((_, k)) => k), sign)
-}
-
-// `gap` is how far apart a hairpin's sides are at the distance `reach` from its tip. It's positive
-// if they're placed as they would be by a left turn.
-data Parting { reach: F64, gap: F64 }
-
-// Follows both sides of a hairpin until they're seen to part, one of them folds, or they reach
-// `far_end`.
-fn parting_from(tip: Size, turns: [F64], lengths: [F64], unseen: F64, far_end: F64) -> Parting {
-  count = turns.size
-  var back = tip, ahead = (tip + 1) % count, back_end = lengths[back], ahead_end = lengths[ahead]
-  var reach = 0.0, gap = 0.0, angle = pi * turns[tip].sign() - turns[tip]
-  loop {
-    end = min(min(back_end, ahead_end), far_end)
-    gap += (end - reach) * 2.0 * (angle.clamp(-pi, pi) / 2.0).sin()
-    reach = end
-    is_back = back_end <= ahead_end
-    corner = if is_back { (back + count - 1) % count } else { ahead }
-    if gap.abs() > unseen or reach == far_end or turns[corner].abs() > fold {
-      return Parting { reach, gap }
-    }
-
-    angle -= turns[corner]
-    if is_back {
-      back = corner
-      back_end += lengths[back]
-    } else {
-      ahead = (corner + 1) % count
-      ahead_end += lengths[ahead]
-    }
-  }
-}
-
-// Settles the places where the outline doubles straight back, and whose sides don't show which way.
-// Each is a spike, which turns with the outline, until that makes more than one lap. The rest are
-// slits, and are told by the turns beside them.
-fn settle_reversals(edit turns: List<F64>, take reversals: List<Size>, sign: F64) {
-  count = turns.size
-  for k in reversals { turns[k] = sign * pi }
-
-  reversals.sort_by(k => -sign * (turns[(k + count - 1) % count] + turns[(k + 1) % count]))
-  var laps = (sign * turns.sum() / tau).round()
-  for k in reversals {
-    if laps <= 1.0 { break }
-    turns[k] = -sign * pi
-    laps -= 1.0
-  }
-}
-
-// Settles the hairpins whose sides fold again before they're seen to part, or part against the turn
-// at the tip. As many are turned the other way as it takes to leave one lap, or none if that can't
-// be done. `doubts` begins with the narrowest.
-fn settle_doubts(edit turns: List<F64>, doubts: [Size], sign: F64) {
-  excess = (turns.sum() / tau - sign).round().to_int() else panic("turns are finite")
-  suspects = doubts.filter(k => turns[k] * F64(excess) > 0.0)
-  if excess.abs() > min(suspects.size, most_stray_loops) { return }
-  for k in suspects[..excess.abs()] { turns[k] -= tau * turns[k].sign() }
 }

@@ -1,9 +1,5 @@
-import random
 import vectors { vec2 }
-import ./geometry { relative_area }
-import ./tests/helpers/measures { perimeter }
-import ./tests/helpers/outlines { blob, direction, points, rectangle }
-import ./winding { winding_of }
+import ./tests/helpers/outlines { points, rectangle }
 
 fn degrees(corners: [Point], winding: Winding = :counterclockwise) -> List<F64> {
   outline = Outline.new(corners, winding)
@@ -51,25 +47,4 @@ test "a hairpin whose sides cross is a loop only if the loop is wide enough to s
   corners = points([(0, 0), (100, 0), (100, 100), (50, 100), (50, 50), (51, 100), (0, 100)])
   laps = [0.5, 2.0].map(unseen => Outline.new(corners, :counterclockwise, unseen).total_turn / tau)
   expect laps == [2.0, 1.0]
-}
-
-test "neither a knot nor its mending gives a thin outline a loop, or hides its direction" (
-  seed: u64,
-) {
-  set_time_limit(120s)
-  var rng = random.new(seed)
-  for _ in 0..300 {
-    stretch = vec2(10.0 + 90.0 * rng.float(), 1.0)
-    clean = blob(4 + rng.below(11), u64(rng.below(1 << 40))).map(corner => corner.times(stretch))
-
-    // The knot is too small to change the area by more than a fifth.
-    reach = perimeter(clean) * min(0.001, relative_area(clean) / 5.0)
-    var knotted = copy clean[1..]
-    for _ in 0..3 {
-      knotted.push(clean[0] + direction(tau * rng.float()) * reach * rng.float())
-    }
-
-    expect winding_of(knotted) == :counterclockwise
-    expect Outline.mended(knotted, :counterclockwise).0.total_turn == tau
-  }
 }
