@@ -13,10 +13,11 @@ import vectors { Vec2 }
 import ./alignment { Weights }
 import ./blend { Pose }
 import ./boxes { is_box }
-import ./course { Course, chart, upright_chart }
+import ./course { Course }
 import ./crossing { touches_itself }
 import ./flaws { mended_outline }
 import ./geometry { Bounds, negligible, perimeter_of }
+import ./matching { chart, upright_chart }
 import ./nearness { chart_in_place }
 import ./outline { Outline }
 import ./pins { stops_for }

@@ -5,8 +5,10 @@
 import math { tau }
 import ./alignment { Weights }
 import ./boxes { is_box }
-import ./course { Chart, Course, upright_chart }
+import ./chart { Chart }
+import ./course { Course }
 import ./geometry { Bounds, Point, balance, length_of, mix, nearest_on, reach_of, wrap_angle }
+import ./matching { upright_chart }
 import ./outline { Outline }
 import ./overlay { Walked, walk_together }
 import ./symmetry { coarse_stride, is_true_copy, likeness, slipped_turn }
@@ -99,12 +101,10 @@ fn closest_match(from: Ring, to: Ring) -> Chart? {
   from_distances = links.map(link => from.distance(link.passed.from, link.from))
   to_distances = links.map(link => to.distance(best_start + link.passed.to, link.to))
 
-  // Strain only serves to choose among the search's matches, so it isn't measured.
   Chart {
     from: Course.through(from.outline, from_distances),
     to: Course.through(to.outline, to_distances),
     turn: 0.0,
-    strain: 0.0,
     is_overlaid: true,
   }
 }
