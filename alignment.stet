@@ -16,9 +16,6 @@ const polish_rounds = 8
 // morph.Options says what these mean.
 pub data Weights { stretch_cost: F64, crease_cost: F64, turn_cost: F64 }
 
-// A box stays a rectangle, unless any turn is free or even corners matter more than sharp ones.
-pub fn Weights.keeps_boxes(self) -> Bool { @turn_cost > 0.0 and @crease_cost >= @stretch_cost }
-
 // The steps make one lap of both tracks, beginning at these two stations.
 pub data Alignment { from_start: Size, to_start: Size, steps: List<Step> }
 

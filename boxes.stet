@@ -1,12 +1,14 @@
 // Recognizes a *box*, which is a rectangle at any angle. It may repeat its corners, and have more
 // along its sides, as a frame often does.
-import ./geometry { Point, length_of, negligible, perimeter_of }
+import ./geometry { Point, length_of, negligible, perimeter_of, wrap_angle }
+import ./outline { Outline }
+import ./overlay { Pair }
 
 // Rounding can put the heading of a very short edge out by this angle.
 const slack = 1e-6
 
 // Returns the indexes of a box's four right angles, in order, or none if the outline isn't a box.
-pub fn right_angles(corners: [Point]) -> List<Int>? {
+fn right_angles(corners: [Point]) -> List<Int>? {
   shortest = negligible * perimeter_of(corners)
 
   // Each side is the index where it begins, and its direction.
@@ -29,6 +31,24 @@ pub fn right_angles(corners: [Point]) -> List<Int>? {
 }
 
 pub fn is_box(corners: [Point]) -> Bool { right_angles(corners) is not none }
+
+// The positions of two boxes' right angles. Those of `to` go round twice. `turns` has the turn that
+// takes the first box's first side to each side of the other.
+pub type Boxes { from: List<Int>, to: List<Int>, turns: List<F64> }
+
+// Returns none unless both outlines are boxes.
+pub fn Boxes.of(from: Outline, to: Outline) -> Boxes? {
+  (own, theirs) = (try right_angles(from.corners), try right_angles(to.corners))
+  turns = theirs.map(position => to.heading(position) - from.heading(own[0]))
+  Boxes { from: own, to: theirs + theirs.map(position => position + to.size()), turns }
+}
+
+// Pairs the right angles. They only make a quarter turn if `turn` is most of one.
+pub fn Boxes.pairs(self, turn: F64) -> List<Pair> {
+  first = @turns.find_min_by(each => wrap_angle(each - turn).abs() + wrap_angle(each).abs() / 2.0)
+    else panic("a box has corners")
+  List.filled_by(4, k => Pair { from: @from[k], to: @to[first + k] })
+}
 
 // Returns whether both outlines are boxes, and the hole is the same distance in from every side.
 pub fn has_even_stroke(part: [Point], hole: [Point]) -> Bool {

@@ -13,6 +13,11 @@ const turn_samples = 1000
 // were matched by laying one on the other.
 pub data Chart { from: Course, to: Course, turn: F64, is_overlaid: Bool = false }
 
+// Whether every corner of both outlines has a time.
+pub spec fn Chart.covers(self, from: Outline, to: Outline) -> Bool {
+  @from.times.size == from.size() and @to.times.size == to.size()
+}
+
 // Returns whether two corners are reached together, and so is every repeat of them.
 pub fn Chart.joins(self, pair: Pair) -> Bool {
   times = @from.times_at(pair.from) + @to.times_at(pair.to)

@@ -7,9 +7,9 @@
 // them.
 import ./boxes { has_even_stroke, have_same_strokes, is_box }
 import ./geometry { Point, mix, perimeter_of }
+import ./matching { is_spin }
 import ./morph { Plan }
 import ./motion { Axes, Motion }
-import ./nearness { is_spin }
 import ./route { Route, full_size }
 import ./sleeve { Drift, Sleeves }
 

@@ -10,17 +10,12 @@ pub module
 part whole
 
 import vectors { Vec2 }
-import ./alignment { Weights }
 import ./blend { Pose }
-import ./boxes { is_box }
 import ./course { Course }
 import ./crossing { touches_itself }
-import ./flaws { mended_outline }
 import ./geometry { Bounds, negligible, perimeter_of }
-import ./matching { chart, upright_chart }
-import ./nearness { chart_in_place }
-import ./outline { Outline }
-import ./pins { stops_for }
+import ./matching { Carriage, Choice, choose_match }
+import ./pins { Laps, stops_for }
 import ./walk { Progress, Trail, Walk, interleave }
 import ./winding { Winding, run_opposite_ways, winding_of }
 
@@ -207,27 +202,10 @@ fn plan_turning(
   }
 
   winding = shown else :counterclockwise
-  from_corners = if is_point { List.filled(from.size, from[0]) } else { from_walk.arrange(from) }
-  (weights, detail) = (options.weights(), options.detail)
-  stays_a_box = pins.is_empty() and weights.keeps_boxes() and is_box(from_corners) and is_box(to)
-  (from_outline, from_blur) = outline_to_match(from_corners, winding, stays_a_box)
-  (to_outline, to_blur) = outline_to_match(to_walk.arrange(to), winding, stays_a_box)
-  blur = max(from_blur, to_blur)
-  upright: read Outline = if turn == 0.0 { to_outline } else { to_outline.turned(-turn) }
-  searched = if is_steadied {
-    upright_chart(from_outline, upright, weights, detail, blur)
-  } else {
-    chart(from_outline, upright, stops, weights, detail, blur)
-  }
-
-  may_spin = not pins.is_empty() or options.turn_cost == 0.0
-  in_place = if may_spin or is_steadied {
-    none
-  } else {
-    chart_in_place(from_outline, to_outline, searched, turn, weights, detail, blur)
-  }
-
-  charted = in_place else searched
+  from_corners: [Point] = if is_point { List.filled(from.size, from[0]) } else { from }
+  laps = Laps { from: from_walk, to: to_walk, stops }
+  chosen = choose_match(from_corners, to, laps, winding, options, Carriage { turn, is_steadied })
+  Choice { chart: charted, from: from_outline, to: to_outline, added_turn } = chosen
   (from_course, to_course) = (charted.from, charted.to)
   weave = interleave(from_course.times, to_course.times, stops)
 
@@ -277,7 +255,7 @@ fn plan_turning(
 
   // The search's turn can be out where a repeated corner opens, or a loop unwinds across the seam.
   finish.take_short_way(start)
-  if turn != 0.0 and in_place is none { finish.add_turn(turn) }
+  if added_turn != 0.0 { finish.add_turn(added_turn) }
   Plan { matches, is_reversed, start, finish }
 }
 
@@ -347,21 +325,6 @@ fn is_only_a_point(frame: [Point], to: [Point]) -> Bool {
   rounding = 1000.0 * F64.epsilon() * frame[0].max_abs_component()
   extent = Bounds.new(frame).extent()
   extent == 0.0 or extent < min(rounding, negligible * Bounds.new(to).extent())
-}
-
-// Returns an outline and its blur. Mending would take the ends of a very thin box for flaws.
-fn outline_to_match(
-  take corners: List<Point>,
-  winding: Winding,
-  stays_a_box: Bool,
-) -> (Outline, F64) {
-  claim result.0.size() == corners.size
-
-  if stays_a_box { (Outline.new(corners, winding), 0.0) } else { mended_outline(corners, winding) }
-}
-
-fn Options.weights(self) -> Weights {
-  Weights { stretch_cost: @stretch_cost, crease_cost: @crease_cost, turn_cost: @turn_cost }
 }
 
 // Returns each vertex's place on one outline, numbered as the user listed it.

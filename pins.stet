@@ -2,6 +2,9 @@
 import ./morph { Pin, Problem, can_all_be_kept, share_a_corner, would_cross }
 import ./walk { Stop, Walk, are_rising }
 
+// The order in which two outlines' corners are taken, and where the pins join them.
+pub data Laps { from: Walk, to: Walk, stops: List<Stop> }
+
 // Returns a stop for each different pin.
 pub fn stops_for(pins: [Pin], from: Walk, to: Walk) -> List<Stop> fails Problem {
   proved require not from.is_reversed
