@@ -23,7 +23,7 @@ import ./pins { Laps }
 import ./symmetry { is_true_copy, likeness, shorter_turn, slipped_turn }
 import ./track { Track }
 import ./walk { Stop }
-import ./winding { Winding }
+import ./winding { Ends, Winding }
 
 // A match that costs no more than this doesn't visibly stretch or bend.
 const slight_strain = 0.001
@@ -55,10 +55,9 @@ pub data Carriage { turn: F64 = 0.0, is_steadied: Bool = false }
 // chart's own.
 pub data Choice { chart: Chart, from: Outline, to: Outline, added_turn: F64 }
 
-// The corners are as they're listed, and the result has them in the order of the laps.
+// The result has the corners in the order of the laps.
 pub fn choose_match(
-  from: [Point],
-  to: [Point],
+  ends: Ends,
   laps: Laps,
   winding: Winding,
   options: Options,
@@ -72,10 +71,17 @@ pub fn choose_match(
     and options.turn_cost > 0.0
     and options.crease_cost >= options.stretch_cost
 
+  // What's left of a frame that has all but vanished is only rounding.
+  from = if ends.is_from_point {
+    List.filled(laps.from.size, ends.from[0])
+  } else {
+    laps.from.arrange(ends.from)
+  }
+
   // Mending would take the ends of a very thin box for flaws.
-  is_mended = not (keeps_boxes and is_box(from) and is_box(to))
-  (start, from_blur) = outline_to_match(laps.from.arrange(from), winding, is_mended)
-  (finish, to_blur) = outline_to_match(laps.to.arrange(to), winding, is_mended)
+  is_mended = not (keeps_boxes and is_box(from) and is_box(ends.to))
+  (start, from_blur) = outline_to_match(from, winding, is_mended)
+  (finish, to_blur) = outline_to_match(laps.to.arrange(ends.to), winding, is_mended)
   terms = Terms {
     weights: weights_of(options),
     detail: options.detail,

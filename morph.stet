@@ -3,21 +3,19 @@
 //     plan = morph.plan(square, star)
 //     halfway = plan.at(0.5)
 //
+// This file has the calls for one outline, and their claims. planning.stet does their work, and
 // whole.stet does the same for whole shapes, with holes and several parts.
 
 pub module
 
-part whole
+part planning, whole
 
 import vectors { Vec2 }
 import ./blend { Pose }
-import ./course { Course }
 import ./crossing { touches_itself }
-import ./geometry { Bounds, negligible, perimeter_of }
-import ./matching { Carriage, Choice, choose_match }
-import ./pins { Laps, stops_for }
-import ./walk { Progress, Trail, Walk, interleave }
-import ./winding { Winding, run_opposite_ways, winding_of }
+import ./geometry { perimeter_of }
+import ./walk { Progress, Walk }
+import ./winding { Ends, run_opposite_ways }
 
 // Within this, no perimeter and no frame can overflow.
 pub const max_coordinate = 1e280
@@ -155,108 +153,7 @@ pub fn plan(from: [Point], to: [Point], pins: [Pin] = [], options: Options = Opt
 
   check_corners(from, :from)
   check_corners(to, :to)
-  plan_turning(from, to, run_opposite_ways(from, to), pins, options, 0.0)
-}
-
-// Matches two outlines that are carried round by `turn`. Their own turn counts from there. The
-// caller has checked their corners. `is_reversed` says to walk `to` backward, since going round the
-// two in opposite directions would turn the shape inside out. `is_steadied` keeps their own turn
-// short, and is only for outlines with no pins.
-fn plan_turning(
-  from: [Point],
-  to: [Point],
-  is_reversed: Bool,
-  pins: [Pin],
-  options: Options,
-  turn: F64,
-  is_from_frame: Bool = false,
-  is_steadied: Bool = false,
-) -> Plan fails Problem {
-  claim if succeeds {
-    traces(result.start.vertices, result.from_places(), from, false)
-  }
-
-  claim if succeeds {
-    traces(result.finish.vertices, result.to_places(), to, result.is_reversed)
-  }
-
-  claim if succeeds {
-    every pin in pins { is_matched(pin, result.matches) }
-  }
-
-  for pin in pins {
-    if not (0 <= pin.from < from.size and 0 <= pin.to < to.size) { fail :pin_out_of_range(pin) }
-  }
-
-  // Beginning at the lowest pin keeps the order that they're listed in from mattering.
-  first = pins.min_by(pin => pin.from) else Pin { from: 0, to: 0 }
-  from_walk = Walk { size: from.size, first: first.from, is_reversed: false }
-  to_walk = Walk { size: to.size, first: first.to, is_reversed }
-  stops = stops_for(pins, from_walk, to_walk)
-
-  is_point = is_from_frame and is_only_a_point(from, to)
-  shown = if is_point {
-    winding_of(to_walk.arrange(to))
-  } else {
-    winding_of(from) else winding_of(to)
-  }
-
-  winding = shown else :counterclockwise
-  from_corners: [Point] = if is_point { List.filled(from.size, from[0]) } else { from }
-  laps = Laps { from: from_walk, to: to_walk, stops }
-  chosen = choose_match(from_corners, to, laps, winding, options, Carriage { turn, is_steadied })
-  Choice { chart: charted, from: from_outline, to: to_outline, added_turn } = chosen
-  (from_course, to_course) = (charted.from, charted.to)
-  weave = interleave(from_course.times, to_course.times, stops)
-
-  // The lap begins at the lowest pin, or else wherever the search chose.
-  from_lap = if pins.is_empty() { from_walk.advanced(from_course.first) } else { from_walk }
-  to_lap = if pins.is_empty() { to_walk.advanced(to_course.first) } else { to_walk }
-  from_places = places_on(from_lap, weave.from, from_course, weave.times)
-  to_places = places_on(to_lap, weave.to, to_course, weave.times)
-  matches = List.filled_by(from_places.size, k => Match { from: from_places[k], to: to_places[k] })
-
-  // Without these steps, the claims on order take the longer search.
-  prove identical(matches.map(each => each.from), from_places)
-  prove identical(matches.map(each => each.to), to_places)
-
-  // Each pin is a stop, each stop is a vertex, and numbering that vertex gives the pin back.
-  prove every pin in pins { is_matched(pin, matches) } by {
-    prove from_walk.corner(from_walk.offset(pin.from)) == pin.from
-    prove to_walk.corner(to_walk.offset(pin.to)) == pin.to
-    prove any k in 0..matches.size {
-      weave.from.marks[k].is_at(from_walk.offset(pin.from))
-        and weave.to.marks[k].is_at(to_walk.offset(pin.to))
-    }
-  }
-
-  // An outline that's all in one place has no headings of its own, so the other just grows from it.
-  from_headings = weave.from.marks.map(mark => from_course.heading(mark.offset))
-  to_headings = List.filled_by(
-    weave.to.marks.size,
-    k => charted.last_heading(from_headings[k], to_course.heading(weave.to.marks[k].offset)),
-  )
-
-  start = pose_of(
-    from,
-    from_walk.restore(from_outline.corners),
-    from_places,
-    if from_outline.is_point() { to_headings } else { from_headings },
-    winding,
-  )
-
-  var finish = pose_of(
-    to,
-    to_walk.restore(to_outline.corners),
-    to_places,
-    if to_outline.is_point() { from_headings } else { to_headings },
-    winding,
-  )
-
-  // The search's turn can be out where a repeated corner opens, or a loop unwinds across the seam.
-  finish.take_short_way(start)
-  if added_turn != 0.0 { finish.add_turn(added_turn) }
-  Plan { matches, is_reversed, start, finish }
+  plan_between(Ends.new(from, to), pins, options)
 }
 
 // Returns the number of vertices in each frame.
@@ -304,7 +201,7 @@ pub fn Plan.redirected(
   // The frame isn't checked, since a good one may have swung beyond `max_coordinate`.
   check_corners(to, :to)
   from = @at(fraction)
-  plan_turning(from, to, run_opposite_ways(from, to), pins, options, 0.0, is_from_frame: true)
+  plan_between(Ends.from_frame(from, to), pins, options)
 }
 
 fn check_corners(corners: [Point], side: Side) fails Problem {
@@ -316,90 +213,6 @@ fn check_corners(corners: [Point], side: Side) fails Problem {
   for index, corner in corners {
     is_in_range = corner.x.abs() <= max_coordinate and corner.y.abs() <= max_coordinate
     if not is_in_range { fail :bad_corner(side, index) }
-  }
-}
-
-// Returns whether a frame has vanished, or so nearly that its shape is lost in rounding. The target
-// would be seen to crumple if it grew from that shape.
-fn is_only_a_point(frame: [Point], to: [Point]) -> Bool {
-  rounding = 1000.0 * F64.epsilon() * frame[0].max_abs_component()
-  extent = Bounds.new(frame).extent()
-  extent == 0.0 or extent < min(rounding, negligible * Bounds.new(to).extent())
-}
-
-// Returns each vertex's place on one outline, numbered as the user listed it.
-fn places_on(lap: Walk, trail: Trail, course: Course, times: [F64]) -> List<Place> {
-  proved require trail.corners == lap.size
-  claim result.size == trail.marks.size
-  claim every k, place in result { is_place_for(place, trail.marks[k], lap) }
-  claim goes_round_once(result, lap.size, lap.is_reversed)
-  claim advances_along_edges(result)
-  claim every index in 0..lap.size {
-    any place in result { place.is_corner(index) }
-  } by {
-    prove any mark in trail.marks { mark.is_at(lap.offset(index)) }
-  }
-
-  var places = List<Place>()
-  for k, mark in trail.marks {
-    invariant places.size == k and every j in 0..k { is_place_for(places[j], trail.marks[j], lap) }
-    invariant every place in places { place.is_within_edge() }
-    invariant every j in 1..k { places[j].is_not_behind(places[j - 1]) }
-    invariant if k > 0 and trail.marks[k - 1].offset == lap.size - 1 {
-      places[0].is_not_behind(places[k - 1])
-    }
-
-    corner = lap.corner(mark.offset)
-    if mark.is_corner {
-      places.push(:corner(corner))
-      continue
-    }
-
-    // Rounding mustn't put a vertex behind the one before, or carry the lap past its own start.
-    least = if places.last() is some(:between(_, _, previous)) { previous } else { 0.0 }
-    most = if mark.offset == lap.size - 1 and places[0] is :between(_, _, first) {
-      first
-    } else {
-      1.0
-    }
-
-    along = course.along(mark.offset, times[k]).clamp(least, most)
-    places.push(:between(corner, lap.corner(mark.offset + 1), along))
-  }
-
-  places
-}
-
-fn pose_of(
-  corners: [Point],
-  mended: [Point],
-  places: [Place],
-  headings: [F64],
-  winding: Winding,
-) -> Pose {
-  claim result.vertices.size == places.size
-  claim shows_every_insertion(result.vertices, places, corners)
-  claim every k, place in places {
-    if place is :corner(index) {
-      index < corners.size and identical(result.vertices[k], corners[index])
-    }
-  }
-
-  claim if every index in 0..corners.size {
-    any place in places { place.is_corner(index) }
-  } {
-    shows_every_corner(result.vertices, places, corners)
-  }
-
-  vertices = places.map(place => point_at(corners, place))
-  if mended == corners { return Pose.new(vertices, headings, winding) }
-  Pose.flawed(vertices, places.map(place => point_at(mended, place)), headings, winding)
-}
-
-fn point_at(corners: [Point], place: Place) -> Point {
-  match place {
-    :corner(index) => corners[index]
-    :between(before, after, along) => corners[before] + (corners[after] - corners[before]) * along
   }
 }
 

@@ -117,14 +117,8 @@ test "on average, a sketch's edges are never planned to make more than half a tu
 test "an outline that's carried round makes that turn, and its own the short way from there" {
   (carried, own) = (each(-3.0, 1.0, pi, 5.0), each(0.0, 0.3))
   corners = each(arrow(), rectangle(2, 2))
-  found = plan_turning(
-    corners,
-    relisted(turned(corners, carried + own), 1),
-    false,
-    [],
-    Options {},
-    carried,
-  )
+  to = relisted(turned(corners, carried + own), 1)
+  found = plan_between(Ends.new(corners, to), [], Options {}, Carriage { turn: carried })
   (frame, expected) = (found.at(0.3), turned(found.at(0.0), 0.3 * (carried + own)))
   expect difference(frame.map(p => p - frame[0]), expected.map(p => p - expected[0])) < 1e-9
   expect found.finish.turn_from(found.start).is_near(carried + own, 1e-9)

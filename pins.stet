@@ -1,12 +1,27 @@
 // Puts the user's pins in the order that they're reached, and refuses those that can't all be kept.
 import ./morph { Pin, Problem, can_all_be_kept, share_a_corner, would_cross }
 import ./walk { Stop, Walk, are_rising }
+import ./winding { Ends }
 
 // The order in which two outlines' corners are taken, and where the pins join them.
 pub data Laps { from: Walk, to: Walk, stops: List<Stop> }
 
+pub fn Laps.new(ends: Ends, pins: [Pin]) -> Laps fails Problem {
+  for pin in pins {
+    if not (0 <= pin.from < ends.from.size and 0 <= pin.to < ends.to.size) {
+      fail :pin_out_of_range(pin)
+    }
+  }
+
+  // Beginning at the lowest pin keeps the order that they're listed in from mattering.
+  first = pins.min_by(pin => pin.from) else Pin { from: 0, to: 0 }
+  from = Walk { size: ends.from.size, first: first.from, is_reversed: false }
+  to = Walk { size: ends.to.size, first: first.to, is_reversed: ends.is_reversed }
+  Laps { from, to, stops: stops_for(pins, from, to) }
+}
+
 // Returns a stop for each different pin.
-pub fn stops_for(pins: [Pin], from: Walk, to: Walk) -> List<Stop> fails Problem {
+fn stops_for(pins: [Pin], from: Walk, to: Walk) -> List<Stop> fails Problem {
   proved require not from.is_reversed
   proved require every pin in pins { is_within(pin, from, to) }
   proved require pins.is_empty() or pins.has(Pin { from: from.first, to: to.first })

@@ -6,9 +6,9 @@ import ./hollow { Passage, keeps_its_stroke, spins_into_side, stroke_apart, try_
 import ./motion { Motion, Setting }
 import ./nesting { Nesting }
 import ./partners { Couple, Profile, axes_of, couples_among }
-import ./pins { go_backward }
 import ./seating { Seating }
 import ./ties { Ties }
+import ./winding { winding_of }
 
 // A corner of each shape, which have to be matched. That pairs their outlines, and so their
 // holders.
@@ -287,16 +287,12 @@ fn plan_couple(
   if couple.is_left_over() { own_pins.push(Pin { from: 0, to: 0 }) }
 
   // A frame's point shows no direction, and the user didn't choose the way that it's listed.
-  is_point = is_from_frame and is_only_a_point(first, last)
-  pinned_way = if is_point { go_backward(own_pins) } else { none }
-  is_reversed = pinned_way else run_opposite_ways(first, last)
-  found = plan_turning(
-    first, last, is_reversed, own_pins, options, turn, is_from_frame, is_steadied,
-  ) catch problem {
+  ends = if is_from_frame { Ends.from_frame(first, last, own_pins) } else { Ends.new(first, last) }
+  found = plan_between(ends, own_pins, options, Carriage { turn, is_steadied }) catch problem {
     fail problem_with(couple, problem)
   }
 
-  winding = (if is_point { none } else { winding_of(first) }) else winding_of(found.finish.vertices)
+  winding = ends.from_winding else winding_of(found.finish.vertices)
   is_backward = winding == if is_hole { Winding.counterclockwise } else { Winding.clockwise }
   proof holds_backward(found, first, last, own_pins)
   (FrameOutline.new(couple, found, is_hole, is_backward), found)

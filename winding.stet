@@ -3,14 +3,16 @@
 // An outline's *winding* is nearly always the sign of its area. But if it's thin and touches
 // itself, flaws may have decided that sign. It then goes by its ink, or failing that by its mended
 // shape. Slipped corners can mislead those too, so a thin, tangled outline is walked the way that
-// makes it a copy of the other, if there is one.
+// makes it a copy of the other, if there is one. A frame that's only a point has no winding at all.
 import ./crossing { touches_itself }
 import ./flaws { flaw_share, mend }
-import ./geometry { Point, negligible, relative_area }
+import ./geometry { Bounds, Point, negligible, relative_area }
 import ./ink { Ink, ink_of }
-import ./morph { runs_clockwise, shows_its_direction }
+import ./morph { Pin, runs_clockwise, shows_its_direction }
 import ./outline { Outline }
+import ./pins { go_backward }
 import ./symmetry { likeness, slip, slipped_turn }
+import ./walk { Walk }
 
 // An outline shows its direction if this many times as much ink runs one way as the other.
 const clear_lead = 4.0
@@ -110,4 +112,46 @@ fn turn_to_copy(from: [Point], to: [Point], leeway: F64 = 1.0) -> F64? {
   (a, b) = (mend(from).corners, mend(to).corners)
   found = try likeness(Outline.new(a, :counterclockwise), Outline.new(b, :counterclockwise), leeway)
   found.turn.abs()
+}
+
+// The two outlines of a morph, and the ways that they run. Their corners have been checked.
+pub data Ends {
+  from: [Point],
+  to: [Point],
+  // Whether `from` is another plan's frame, and is a point, or is but for rounding.
+  is_from_point: Bool = false,
+  from_winding: Winding?,
+  // Whether to walk `to` backward. Going round the two in opposite directions would turn the shape
+  // inside out.
+  is_reversed: Bool,
+}
+
+pub fn Ends.new(from: [Point], to: [Point]) -> Ends {
+  Ends { from, to, from_winding: winding_of(from), is_reversed: run_opposite_ways(from, to) }
+}
+
+// If the frame is only a point, `leading_pins` say which way to walk `to`, where they show a way.
+pub fn Ends.from_frame(frame: [Point], to: [Point], leading_pins: [Pin] = []) -> Ends {
+  if not is_only_a_point(frame, to) { return Ends.new(frame, to) }
+  is_reversed = go_backward(leading_pins) else run_opposite_ways(frame, to)
+  Ends { from: frame, to, is_from_point: true, from_winding: none, is_reversed }
+}
+
+// Returns whether a frame has vanished, or so nearly that its shape is lost in rounding. The target
+// would be seen to crumple if it grew from that shape.
+fn is_only_a_point(frame: [Point], to: [Point]) -> Bool {
+  rounding = 1000.0 * F64.epsilon() * frame[0].max_abs_component()
+  extent = Bounds.new(frame).extent()
+  extent == 0.0 or extent < min(rounding, negligible * Bounds.new(to).extent())
+}
+
+// Returns the way that the frames are taken to run, given the walk round `to`.
+pub fn Ends.winding(self, to_walk: Walk) -> Winding {
+  shown = if @is_from_point {
+    winding_of(to_walk.arrange(@to))
+  } else {
+    @from_winding else winding_of(@to)
+  }
+
+  shown else :counterclockwise
 }
