@@ -2,8 +2,7 @@
 // and each is made as much smaller as it takes to stay inside, and clear of those before it.
 import ./geometry { Point }
 import ./grace { buried_scale, clashes_of, grace_at, starts_as_speck }
-import ./hollow { Passage }
-import ./morph { Plan }
+import ./morph { Fraction, FrameOutline, Plan }
 import ./motion { Motion, Setting }
 import ./partners { Couple }
 import ./room { Fit, Scene }
@@ -11,81 +10,106 @@ import ./route { Rehearsal, Route }
 import ./silhouette { Silhouette }
 import ./wall { Wall }
 
+// How an outline gets from its start to its finish.
+pub type Passage =
+  // It takes a route through its holder, and is made smaller wherever it's short of room.
+  | fitted
+  // It goes straight from one place in its holder to the other, at its full size.
+  | carried
+  // It morphs just as it would with no holder.
+  | apart
+
+// One of a frame's outlines, once it's planned. `plan` and `motion` are its own, before it's placed
+// in its holder.
+pub data Member {
+  couple: Couple,
+  outline: FrameOutline,
+  plan: Plan,
+  motion: Motion,
+  passage: Passage,
+}
+
+pub fn Member.setting_at(self, end: Fraction) -> Setting {
+  Setting.new(@plan.at(end), @motion.axes_at(end))
+}
+
 // An outline with no `fit` is known to have room.
 data Seat { holder: Size, route: Route, fit: Fit?, is_buried: Bool = false }
 
 // Each list has an item for each of a frame's outlines. Those that morph apart have no seats.
 pub type Seating { motions: List<Motion>, seats: List<Seat?> }
 
-// The couples that share a holder have to be together, and after it. `is_from_frame` says that
-// they start from another plan's frame. A held outline has to be fitted, unless it's an only one.
-pub fn Seating.new(
-  couples: [Couple],
-  plans: [Plan],
-  take motions: List<Motion>,
-  passages: [Passage],
-  is_from_frame: Bool,
-) -> Seating {
+// The members that share a holder have to be together, and after it. `is_from_frame` says that they
+// start from another plan's frame.
+pub fn Seating.new(members: [Member], is_from_frame: Bool) -> Seating {
   var seats = List<Seat?>()
-  for family in couples.chunks_by(couple => couple.holder) {
-    if passages[seats.size] is :apart {
+  for family in members.chunks_by(member => member.couple.holder) {
+    holder = family[0].couple.holder else {
       seats.grow_by(family.size, none)
       continue
     }
 
-    holder = family[0].holder else panic("an outline with no holder morphs apart")
-    if passages[seats.size] is :carried {
-      seats.push(Seat {
-        holder,
-        route: Route.of_pair(motions[seats.size], motions[holder]),
-        fit: none,
-      })
-
-      continue
-    }
-
-    start = Setting.new(plans[holder].at(0.0), motions[holder].axes_at(0.0))
-    finish = Setting.new(plans[holder].at(1.0), motions[holder].axes_at(1.0))
-    var first_walls: List<Wall> = [Wall.new(plans[holder].at(0.0))]
-    var last_walls: List<Wall> = [Wall.new(plans[holder].at(1.0))]
-    var rehearsal = Rehearsal.new(plans[holder], motions[holder])
-    for couple in family {
-      moves = motions[seats.size]
-      (first, last) = (plans[seats.size].at(0.0), plans[seats.size].at(1.0))
-      first_wall = Wall.new(first)
-      var ends = List<Scene>(), clashes = Set<Int>()
-      if couple.from is not none {
-        if is_from_frame {
-          clashes = clashes_of(first_wall, first_walls, starts_as_speck(moves, motions[holder]))
-        }
-
-        ends.push(Scene { ..scene_of(first, moves.centers[0], first_walls), clashes })
+    // A held outline is always fitted, unless it's an only one.
+    match family[0].passage {
+      :apart => seats.push(none)
+      :carried => {
+        route = Route.of_pair(family[0].motion, members[holder].motion)
+        seats.push(Seat { holder, route, fit: none })
       }
-
-      if couple.to is not none { ends.push(scene_of(last, moves.centers[1], last_walls)) }
-      straight = Route.straight(couple, moves, start, finish)
-      chosen = rehearsal.add(couple, plans[seats.size], moves, straight, clashes)
-        .with_ends_inside(couple, start, finish)
-      seats.push(Seat { holder, route: chosen, fit: Fit.new(ends) })
-      first_walls.push(first_wall)
-      last_walls.push(Wall.new(last))
-    }
-
-    if is_from_frame {
-      eldest = seats.size - family.size
-      mark_buried(edit seats[eldest..], first_walls[1..], motions[eldest..], motions[holder])
+      :fitted => {
+        for seat in fitted_seats(family, members[holder], is_from_frame) { seats.push(seat) }
+      }
     }
   }
 
-  Seating { motions, seats }
+  Seating { motions: members.map(member => member.motion), seats }
 }
 
-// The lists begin with the first outline in a holder. The walls are those at the start.
-fn mark_buried(edit seats: [Seat?], walls: [Wall], motions: [Motion], holder: Motion) {
+// Finds a route and a fit for each of the outlines in one holder.
+fn fitted_seats(family: [Member], holder: Member, is_from_frame: Bool) -> List<Seat> {
+  (start, finish) = (holder.setting_at(0.0), holder.setting_at(1.0))
+  var first_walls: List<Wall> = [Wall.new(holder.plan.at(0.0))]
+  var last_walls: List<Wall> = [Wall.new(holder.plan.at(1.0))]
+  var rehearsal = Rehearsal.new(holder.plan, holder.motion), seats = List<Seat>()
+  for member in family {
+    Member { couple, plan, motion, .. } = member
+    (first, last) = (plan.at(0.0), plan.at(1.0))
+    first_wall = Wall.new(first)
+    var ends = List<Scene>(), clashes = Set<Int>()
+    if couple.from is not none {
+      if is_from_frame {
+        clashes = clashes_of(first_wall, first_walls, starts_as_speck(motion, holder.motion))
+      }
+
+      ends.push(Scene { ..scene_of(first, motion.centers[0], first_walls), clashes })
+    }
+
+    if couple.to is not none { ends.push(scene_of(last, motion.centers[1], last_walls)) }
+    straight = Route.straight(couple, motion, start, finish)
+    route = rehearsal.add(couple, plan, motion, straight, clashes)
+    seats.push(Seat {
+      holder: couple.holder else panic("a fitted outline has a holder"),
+      route: route.with_ends_inside(couple, start, finish),
+      fit: Fit.new(ends),
+    })
+
+    first_walls.push(first_wall)
+    last_walls.push(Wall.new(last))
+  }
+
+  if is_from_frame {
+    mark_buried(edit seats, family, first_walls[1..], holder.motion)
+  }
+
+  seats
+}
+
+// Each list has an item for each of the outlines in one holder. The walls are those at the start.
+fn mark_buried(edit seats: [Seat], family: [Member], walls: [Wall], holder: Motion) {
+  are_specks = family.map(member => starts_as_speck(member.motion, holder))
   for k, own in walls {
-    edit seat = seats[k] else panic("a held outline has a seat")
-    seat.is_buried = starts_as_speck(motions[k], holder) and any later in k + 1..walls.size {
-      not starts_as_speck(motions[later], holder) and walls[later].surrounds(own.ring[0])
+    seats[k].is_buried = are_specks[k] and any later in k + 1..walls.size {
+      not are_specks[later] and walls[later].surrounds(own.ring[0])
     }
   }
 }

@@ -2,11 +2,11 @@
 // holes.
 part of morph
 
-import ./hollow { Passage, keeps_its_stroke, spins_into_side, stroke_apart, try_carrying }
-import ./motion { Motion, Setting }
+import ./motion { Motion }
 import ./nesting { Nesting }
+import ./only_hole { plan_only_hole }
 import ./partners { Couple, Profile, axes_of, couples_among }
-import ./seating { Seating }
+import ./seating { Member, Passage, Seating }
 import ./ties { Ties }
 import ./winding { winding_of }
 
@@ -90,108 +90,6 @@ pub fn plan_shapes(
   plan_nested(from, nesting_of(from, :from), to, pins, options)
 }
 
-// Matches two shapes, given the holders in the first.
-fn plan_nested(
-  from: [List<Point>],
-  from_nesting: Nesting,
-  to: [List<Point>],
-  pins: [ShapePin],
-  options: Options,
-) -> ShapePlan fails ShapeProblem {
-  claim if succeeds {
-    every k, each in result.outlines { each.is_true_to(result.plans[k], from, to, pins) }
-  }
-
-  (to_nesting, is_from_frame) = (nesting_of(to, :to), from_nesting.is_of_frame)
-  tied = Ties.new(pins, from_nesting, to_nesting)
-  (from_axes, to_axes) = (axes_of(from), axes_of(to))
-  var couples = couples_among(
-    Map.of(from_nesting.unheld, k => (k, Profile.new(from[k], from_axes))),
-    Map.of(to_nesting.unheld, k => (k, Profile.new(to[k], to_axes))),
-    tied,
-    none,
-  )
-
-  // What a pair holds can only be paired once it's known how that pair turns and bends.
-  var outlines = List<FrameOutline>(), plans = List<Plan>(), motions = List<Motion>()
-  var passages = List<Passage>()
-  while plans.size < couples.size {
-    couple = couples[plans.size]
-    turn = if couple.holder is some(holder) { motions[holder].turn } else { 0.0 }
-    is_hole = couple.holder is some(holder) and not outlines[holder].is_hole
-    var (described, found) =
-      plan_couple(couple, from, to, pins, options, turn, is_hole, is_from_frame)
-    is_only =
-      couple.holder is some(holder) and holds_just_one(couples[holder], from_nesting, to_nesting)
-    may_spin = options.turn_cost == 0.0 or pins.any(pin => couple.from == pin.from_outline)
-
-    // A hole is narrower than its part, so the search turns it sooner.
-    var is_steadied = false
-    if is_only and not may_spin and couple.holder is some(k) and spins_into_side(plans[k], found) {
-      steadied = plan_couple(
-        couple,
-        from,
-        to,
-        pins,
-        options,
-        turn,
-        is_hole,
-        is_from_frame,
-        is_steadied: true,
-      )
-      is_steadied = steadied.1.hardly_bends() and keeps_its_stroke(plans[k], steadied.1)
-      if is_steadied { (described, found) = steadied }
-    }
-
-    var passage: Passage = if couple.holder is none { :apart } else { :fitted }
-    if couple.holder is some(part) and is_only and couples[part].holder is none {
-      verdict = try_carrying(plans[part], found)
-      passage = verdict.passage
-      if verdict.to_beat is some(stroke) {
-        alone = if turn == 0.0 and not is_steadied {
-          (described, found)
-        } else {
-          plan_couple(couple, from, to, pins, options, 0.0, is_hole, is_from_frame)
-        }
-
-        if stroke_apart(plans[part], alone.1) > stroke {
-          (described, found, passage) = (alone.0, alone.1, :apart)
-        }
-      }
-    }
-
-    moves = found.motion()
-    from_held = from_nesting.held_by(couple.from)
-    to_held = to_nesting.held_by(couple.to)
-    if from_held.size + to_held.size > 0 {
-      start = Setting.new(found.start.vertices, moves.axes_at(0.0))
-      finish = Setting.new(found.finish.vertices, moves.axes_at(1.0))
-      couples += couples_among(
-        Map.of(from_held, k => (k, Profile.held_at_start(from[k], start, finish))),
-        Map.of(to_held, k => (k, Profile.held_at_finish(to[k], start, finish))),
-        tied,
-        plans.size,
-      )
-    }
-
-    outlines.push(described)
-    plans.push(found)
-    motions.push(moves)
-    passages.push(passage)
-  }
-
-  ShapePlan {
-    outlines,
-    seating: Seating.new(couples, plans, motions, passages, is_from_frame),
-    plans,
-  }
-}
-
-// Returns whether a couple holds just one outline at each end.
-fn holds_just_one(couple: Couple, from: Nesting, to: Nesting) -> Bool {
-  from.held_by(couple.from).size == 1 and to.held_by(couple.to).size == 1
-}
-
 internal fn Plan.motion(self) -> Motion { Motion.new(@start, @finish) }
 
 // Returns whether the outline does little but turn and change its proportions.
@@ -261,41 +159,132 @@ fn nesting_of(shape: [List<Point>], side: Side) -> Nesting fails ShapeProblem {
   }
 }
 
-// `turn` is that of the couple's holder, and `is_steadied` says to turn only with it.
-fn plan_couple(
-  couple: Couple,
+// Matches two shapes, given the holders in the first.
+fn plan_nested(
   from: [List<Point>],
+  from_nesting: Nesting,
   to: [List<Point>],
   pins: [ShapePin],
   options: Options,
-  turn: F64,
-  is_hole: Bool,
-  is_from_frame: Bool,
-  is_steadied: Bool = false,
-) -> (FrameOutline, Plan) fails ShapeProblem {
-  claim if succeeds { result.0.is_true_to(result.1, from, to, pins) }
+) -> ShapePlan fails ShapeProblem {
+  claim if succeeds {
+    every k, each in result.outlines { each.is_true_to(result.plans[k], from, to, pins) }
+  }
+
+  to_nesting = nesting_of(to, :to)
+  ties = Ties.new(pins, from_nesting, to_nesting)
+  request = Request { from, to, from_nesting, to_nesting, pins, ties, options }
+
+  // This works inward, since what a pair holds can only be paired once it's known how that pair
+  // turns and bends.
+  var couples = request.outermost_couples(), members = List<Member>()
+  while members.size < couples.size {
+    invariant every each in members { each.outline.is_true_to(each.plan, from, to, pins) }
+
+    member = request.plan_couple(couples[members.size], members)
+    couples += request.couples_in(member, members.size)
+    members.push(member)
+  }
+
+  seating = Seating.new(members, from_nesting.is_of_frame)
+  var outlines = List<FrameOutline>(), plans = List<Plan>()
+  for member in take members {
+    outlines.push(take member.outline)
+    plans.push(take member.plan)
+  }
+
+  ShapePlan { outlines, plans, seating }
+}
+
+// Two shapes that are to be morphed, with all that's known before any pair is planned.
+type Request {
+  from: [List<Point>],
+  to: [List<Point>],
+  from_nesting: read Nesting,
+  to_nesting: Nesting,
+  pins: [ShapePin],
+  ties: Ties,
+  options: Options,
+}
+
+fn Request.outermost_couples(self) -> List<Couple> {
+  (from_axes, to_axes) = (axes_of(@from), axes_of(@to))
+  couples_among(
+    Map.of(@from_nesting.unheld, k => (k, Profile.new(@from[k], from_axes))),
+    Map.of(@to_nesting.unheld, k => (k, Profile.new(@to[k], to_axes))),
+    @ties,
+    none,
+  )
+}
+
+// Pairs up the outlines in a holder, which has this index in the frame.
+fn Request.couples_in(self, holder: Member, index: Size) -> List<Couple> {
+  from_held = @from_nesting.held_by(holder.couple.from)
+  to_held = @to_nesting.held_by(holder.couple.to)
+  if from_held.is_empty() and to_held.is_empty() { return [] }
+
+  (start, finish) = (holder.setting_at(0.0), holder.setting_at(1.0))
+  couples_among(
+    Map.of(from_held, k => (k, Profile.held_at_start(@from[k], start, finish))),
+    Map.of(to_held, k => (k, Profile.held_at_finish(@to[k], start, finish))),
+    @ties,
+    index,
+  )
+}
+
+// `earlier` has the members so far, and so the couple's holder.
+fn Request.plan_couple(self, couple: Couple, earlier: [Member]) -> Member fails ShapeProblem {
+  claim if succeeds { result.outline.is_true_to(result.plan, @from, @to, @pins) }
 
   // Without these, the claims on a change of course's refusals take the longer search.
   claim never fails :no_corners(_, _)
   claim never fails :bad_corner(_, _, _)
   claim never fails :outlines_touch(_, _, _)
 
-  (first, last) = (couple.start(from, to), couple.finish(from, to))
-  var own_pins = pins.filter(pin => couple.from == pin.from_outline).map(pin => pin.corners())
+  (first, last) = (couple.start(@from, @to), couple.finish(@from, @to))
+  var pins = @pins.filter(pin => couple.from == pin.from_outline).map(pin => pin.corners())
 
   // Any match with a point is as good as another, and a pin spares the search from trying them all.
-  if couple.is_left_over() { own_pins.push(Pin { from: 0, to: 0 }) }
+  if couple.is_left_over() { pins.push(Pin { from: 0, to: 0 }) }
 
-  // A frame's point shows no direction, and the user didn't choose the way that it's listed.
-  ends = if is_from_frame { Ends.from_frame(first, last, own_pins) } else { Ends.new(first, last) }
-  found = plan_between(ends, own_pins, options, Carriage { turn, is_steadied }) catch problem {
+  // The user didn't choose the way that a frame's point is listed, so the pins may lead either way.
+  ends = if @from_nesting.is_of_frame {
+    Ends.from_frame(first, last, pins)
+  } else {
+    Ends.new(first, last)
+  }
+
+  (found, passage) = @plan_in_holder(ends, pins, couple.holder, earlier) catch problem {
     fail problem_with(couple, problem)
   }
 
+  is_hole = couple.holder is some(holder) and not earlier[holder].outline.is_hole
   winding = ends.from_winding else winding_of(found.finish.vertices)
   is_backward = winding == if is_hole { Winding.counterclockwise } else { Winding.clockwise }
-  proof holds_backward(found, first, last, own_pins)
-  (FrameOutline.new(couple, found, is_hole, is_backward), found)
+  proof holds_backward(found, first, last, pins)
+  outline = FrameOutline.new(couple, found, is_hole, is_backward)
+  Member { couple, outline, motion: found.motion(), plan: found, passage }
+}
+
+// Plans a pair of outlines to go along with their holder, if they have one.
+fn Request.plan_in_holder(
+  self,
+  ends: Ends,
+  pins: [Pin],
+  holder_index: Size?,
+  earlier: [Member],
+) -> (Plan, Passage) fails Problem {
+  claim if succeeds { result.0.is_true_to(ends.from, ends.to, pins) }
+
+  index = holder_index else return (plan_between(ends, pins, @options), :apart)
+  holder = earlier[index]
+  if @holds_just_one(holder.couple) { return plan_only_hole(ends, pins, @options, holder) }
+  (plan_between(ends, pins, @options, Carriage { turn: holder.motion.turn }), :fitted)
+}
+
+// Returns whether a couple holds just one outline at each end.
+fn Request.holds_just_one(self, couple: Couple) -> Bool {
+  @from_nesting.held_by(couple.from).size == 1 and @to_nesting.held_by(couple.to).size == 1
 }
 
 fn FrameOutline.new(couple: Couple, own: Plan, is_hole: Bool, is_backward: Bool) -> FrameOutline {
