@@ -54,7 +54,7 @@ pub fn plan_only_hole(ends: Ends, pins: [Pin], options: Options, part: Member) -
 
 // Returns whether a hole spins in a part that hardly bends, and so spoils the stroke. Any spin
 // spoils a box's, if it's even all the way round or the same at both ends.
-pub fn spins_into_side(part: Plan, hole: Plan) -> Bool {
+fn spins_into_side(part: Plan, hole: Plan) -> Bool {
   turn = hole.motion().turn
   if not is_spin(turn - part.motion().turn) or not part.hardly_bends() { return false }
   (from, to) = ([part.at(0.0), hole.at(0.0)], [part.at(1.0), hole.at(1.0)])

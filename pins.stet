@@ -7,6 +7,9 @@ import ./winding { Ends }
 pub data Laps { from: Walk, to: Walk, stops: List<Stop> }
 
 pub fn Laps.new(ends: Ends, pins: [Pin]) -> Laps fails Problem {
+  claim succeeds == are_good(pins, ends)
+  claim if fails problem { names_bad_pins(problem, pins, ends) }
+
   for pin in pins {
     if not (0 <= pin.from < ends.from.size and 0 <= pin.to < ends.to.size) {
       fail :pin_out_of_range(pin)
@@ -80,6 +83,23 @@ pub fn go_backward(pins: [Pin]) -> Bool? {
   }
 
   if lead == 0 { none } else { lead > 0 }
+}
+
+pub spec fn names_corners(pin: Pin, ends: Ends) -> Bool {
+  0 <= pin.from < ends.from.size and 0 <= pin.to < ends.to.size
+}
+
+pub spec fn are_good(pins: [Pin], ends: Ends) -> Bool {
+  (every pin in pins { names_corners(pin, ends) }) and can_all_be_kept(pins, ends.is_reversed)
+}
+
+pub spec fn names_bad_pins(problem: Problem, pins: [Pin], ends: Ends) -> Bool {
+  match problem {
+    :no_corners(_) | :bad_corner(_, _) => false
+    :pin_out_of_range(pin) => pins.has(pin) and not names_corners(pin, ends)
+    :pins_share_corner(a, b) => share_a_corner(a, b, pins)
+    :pins_cross(a, b, c) => would_cross(a, b, c, pins, ends.is_reversed)
+  }
 }
 
 pub spec fn is_stop_for(stop: Stop, pin: Pin, from: Walk, to: Walk) -> Bool {

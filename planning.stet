@@ -4,7 +4,7 @@ part of morph
 import ./chart { Chart }
 import ./course { Course }
 import ./matching { Carriage, Choice, choose_match }
-import ./pins { Laps }
+import ./pins { Laps, are_good, names_bad_pins }
 import ./walk { Trail, Weave, interleave }
 import ./winding { Winding }
 
@@ -14,13 +14,26 @@ internal fn plan_between(
   options: Options,
   carriage: Carriage = Carriage {},
 ) -> Plan fails Problem {
+  claim succeeds == are_good(pins, ends)
+  claim if fails problem { names_bad_pins(problem, pins, ends) }
+  claim if succeeds { result.is_reversed == ends.is_reversed }
+  claim if succeeds { result.size() <= ends.from.size + ends.to.size }
   claim if succeeds { result.is_true_to(ends.from, ends.to, pins) }
+  claim if succeeds {
+    shows_every_insertion(result.start.vertices, result.from_places(), ends.from)
+      and shows_every_insertion(result.finish.vertices, result.to_places(), ends.to)
+  }
 
   laps = Laps.new(ends, pins)
   winding = ends.winding(laps.to)
   chosen = choose_match(ends, laps, winding, options, carriage)
   weave = interleave(chosen.chart.from.times, chosen.chart.to.times, laps.stops)
-  matches = matches_of(weave, chosen.chart, laps)
+  (from_places, to_places) = places_of(weave, chosen.chart, laps)
+  matches = List.filled_by(from_places.size, k => Match { from: from_places[k], to: to_places[k] })
+
+  // Without these steps, the claims on order take the longer search.
+  prove identical(matches.map(each => each.from), from_places)
+  prove identical(matches.map(each => each.to), to_places)
 
   // Each pin is a stop, each stop is a vertex, and numbering that vertex gives the pin back.
   prove every pin in pins { is_matched(pin, matches) } by {
@@ -32,11 +45,11 @@ internal fn plan_between(
     }
   }
 
-  (from_headings, to_headings) = headings_of(weave, chosen)
+  (from_headings, to_headings) = edge_headings(weave, chosen)
   (from_mended, to_mended) =
     (laps.from.restore(chosen.from.corners), laps.to.restore(chosen.to.corners))
-  start = pose_of(ends.from, from_mended, matches.map(each => each.from), from_headings, winding)
-  var finish = pose_of(ends.to, to_mended, matches.map(each => each.to), to_headings, winding)
+  start = pose_of(ends.from, from_mended, from_places, from_headings, winding)
+  var finish = pose_of(ends.to, to_mended, to_places, to_headings, winding)
 
   // The search's turn can be out where a repeated corner opens, or a loop unwinds across the seam.
   finish.take_short_way(start)
@@ -44,8 +57,8 @@ internal fn plan_between(
   Plan { matches, is_reversed: ends.is_reversed, start, finish }
 }
 
-// Returns each vertex's places on both outlines.
-fn matches_of(weave: Weave, chart: Chart, laps: Laps) -> List<Match> {
+// Returns each vertex's place on each outline.
+fn places_of(weave: Weave, chart: Chart, laps: Laps) -> (List<Place>, List<Place>) {
   proved require weave.from.corners == laps.from.size and weave.to.corners == laps.to.size
 
   // A frame begins at the lowest pin, or else wherever the search chose.
@@ -54,7 +67,7 @@ fn matches_of(weave: Weave, chart: Chart, laps: Laps) -> List<Match> {
   to_lap = if is_pinned { laps.to } else { laps.to.advanced(chart.to.first) }
   from = places_on(from_lap, weave.from, chart.from, weave.times)
   to = places_on(to_lap, weave.to, chart.to, weave.times)
-  List.filled_by(from.size, k => Match { from: from[k], to: to[k] })
+  (from, to)
 }
 
 // Returns each vertex's place on one outline, numbered as the user listed it.
@@ -101,7 +114,7 @@ fn places_on(lap: Walk, trail: Trail, course: Course, times: [F64]) -> List<Plac
 }
 
 // Returns the heading of the edge after each vertex, at the start and at the finish.
-fn headings_of(weave: Weave, chosen: Choice) -> (List<F64>, List<F64>) {
+fn edge_headings(weave: Weave, chosen: Choice) -> (List<F64>, List<F64>) {
   chart = chosen.chart
   from = weave.from.marks.map(mark => chart.from.heading(mark.offset))
   to = List.filled_by(
