@@ -4,6 +4,7 @@ part of morph
 import ./chart { Chart }
 import ./course { Course }
 import ./matching { Carriage, Choice, choose_match }
+import ./outline { Outline }
 import ./pins { Laps, are_good, names_bad_pins }
 import ./walk { Trail, Weave, interleave }
 import ./winding { Winding }
@@ -26,9 +27,9 @@ internal fn plan_between(
 
   laps = Laps.new(ends, pins)
   winding = ends.winding(laps.to)
-  chosen = choose_match(ends, laps, winding, options, carriage)
-  weave = interleave(chosen.chart.from.times, chosen.chart.to.times, laps.stops)
-  (from_places, to_places) = places_of(weave, chosen.chart, laps)
+  Choice { chart, from, to, added_turn } = choose_match(ends, laps, winding, options, carriage)
+  weave = interleave(chart.from.times, chart.to.times, laps.stops)
+  (from_places, to_places) = places_of(weave, chart, laps)
   matches = List.filled_by(from_places.size, k => Match { from: from_places[k], to: to_places[k] })
 
   // Without these steps, the claims on order take the longer search.
@@ -45,15 +46,13 @@ internal fn plan_between(
     }
   }
 
-  (from_headings, to_headings) = edge_headings(weave, chosen)
-  (from_mended, to_mended) =
-    (laps.from.restore(chosen.from.corners), laps.to.restore(chosen.to.corners))
-  start = pose_of(ends.from, from_mended, from_places, from_headings, winding)
-  var finish = pose_of(ends.to, to_mended, to_places, to_headings, winding)
+  (from_headings, to_headings) = edge_headings(weave, chart, from, to)
+  start = pose_of(ends.from, laps.from.restore(from.corners), from_places, from_headings, winding)
+  var finish = pose_of(ends.to, laps.to.restore(to.corners), to_places, to_headings, winding)
 
   // The search's turn can be out where a repeated corner opens, or a loop unwinds across the seam.
   finish.take_short_way(start)
-  if chosen.added_turn != 0.0 { finish.add_turn(chosen.added_turn) }
+  if added_turn != 0.0 { finish.add_turn(added_turn) }
   Plan { matches, is_reversed: ends.is_reversed, start, finish }
 }
 
@@ -114,20 +113,19 @@ fn places_on(lap: Walk, trail: Trail, course: Course, times: [F64]) -> List<Plac
 }
 
 // Returns the heading of the edge after each vertex, at the start and at the finish.
-fn edge_headings(weave: Weave, chosen: Choice) -> (List<F64>, List<F64>) {
-  chart = chosen.chart
-  from = weave.from.marks.map(mark => chart.from.heading(mark.offset))
-  to = List.filled_by(
+fn edge_headings(weave: Weave, chart: Chart, from: Outline, to: Outline) -> (List<F64>, List<F64>) {
+  first = weave.from.marks.map(mark => chart.from.heading(mark.offset))
+  last = List.filled_by(
     weave.to.marks.size,
-    k => chart.last_heading(from[k], chart.to.heading(weave.to.marks[k].offset)),
+    k => chart.last_heading(first[k], chart.to.heading(weave.to.marks[k].offset)),
   )
 
   // An outline that's all in one place has no headings of its own, so the other just grows from it.
-  match (chosen.from.is_point(), chosen.to.is_point()) {
-    (false, false) => (from, to)
-    (false, true) => (from, from)
-    (true, false) => (to, to)
-    (true, true) => (to, from)
+  match (from.is_point(), to.is_point()) {
+    (false, false) => (first, last)
+    (false, true) => (first, first)
+    (true, false) => (last, last)
+    (true, true) => (last, first)
   }
 }
 
